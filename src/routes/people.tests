@@ -1,0 +1,32 @@
+import server/scenarios
+import ../scenes { add_shelter, coordinator, id_of, sign_up, with_server, worker }
+
+with scenarios
+
+test "an account opens nothing until it has a role, or after it's lost it" {
+  with_server(() => {
+    (cora, ann) = (coordinator(), sign_up("ann"))
+    path = "/people/{id_of(ann)}/role"
+    expect ann.get("/shelters").status() == 403
+    expect ann.put(path, `{"outreach":"east"}`).status() == 403
+
+    expect cora.put(path, `{"outreach":"east"}`).status() == 200
+    expect ann.get("/me").text_at("role.outreach") == "east"
+    expect ann.get("/shelters").status() == 200
+    expect ann.get("/people").status() == 403
+    expect cora.get("/people").int_at("people.size") == 2
+
+    expect cora.delete(path).status() == 204
+    expect ann.get("/shelters").status() == 403
+  })
+}
+
+test "a role needs a real shelter, and someone who isn't a coordinator" {
+  with_server(() => {
+    (cora, north) = (coordinator(), add_shelter("north"))
+    expect north.staff.get("/me").text_at("role.shelter") == north.id
+    expect cora.put("/people/{id_of(worker("ann"))}/role", `{"shelter":"x"}`).status() == 404
+    expect cora.put("/people/nobody/role", `{"outreach":"east"}`).status() == 404
+    expect cora.put("/people/{id_of(cora)}/role", `{"outreach":"east"}`).status() == 409
+  })
+}

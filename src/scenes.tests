@@ -1,0 +1,40 @@
+// Helpers for the tests that run the real server on a simulated network, disk and clock.
+import json
+import server/scenarios { TestClient, anonymous, as_user }
+import ./main
+
+pub fn with_server(scene: fn()) {
+  settings = ["COORDINATOR_NAME=cora", "COORDINATOR_PASSWORD=cora password"]
+  scenarios.run(main.main, settings: settings, scene)
+}
+
+pub fn sign_up(name: Str) -> TestClient {
+  as_user(name).with_login(anonymous().post("/join", "name={name}&password={name}+password", :form))
+}
+
+pub fn log_in(name: Str) -> TestClient {
+  as_user(name)
+    .with_login(anonymous().post("/login", "name={name}&password={name}+password", :form))
+}
+
+pub fn coordinator() -> TestClient { log_in("cora") }
+
+pub fn id_of(client: TestClient) -> Text { client.get("/me").text_at("id") }
+
+pub fn sign_up_as(name: Str, kind: Str, value: Str) -> TestClient {
+  client = sign_up(name)
+  role = json.object().put(kind, value).finish()
+  expect coordinator().put("/people/{id_of(client)}/role", role).status() == 200
+  client
+}
+
+// Returns an outreach worker, whose team has the same name.
+pub fn worker(name: Str) -> TestClient { sign_up_as(name, "outreach", name) }
+
+pub data TestShelter { id: Text, staff: TestClient }
+
+pub fn add_shelter(name: Str) -> TestShelter {
+  profile = json.object().put("name", name).put("address", "1 Main St").finish()
+  id = coordinator().post("/shelters", profile).text_at("id")
+  TestShelter { id, staff: sign_up_as("{name}-staff", "shelter", id) }
+}

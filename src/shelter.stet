@@ -1,0 +1,6 @@
+// What a shelter tells the city about itself.
+import json { Json }
+
+pub type Name = Text where not it.is_blank() and it.size <= 200, "must be 1 to 200 bytes"
+
+pub data Shelter is Json { name: Name, address: Name }
