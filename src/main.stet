@@ -4,6 +4,8 @@
 import cores
 import settings
 import system
+import tzdata
+import zone { Zone }
 import server/auth
 import server/config
 import server/http
@@ -25,15 +27,22 @@ fn sign_in(request: http.SignInRequest) -> auth.SignIn<Text> {
   members.identify_caller(request, database.members())
 }
 
+// This has no default, since UTC in its place would release beds at the wrong times.
+fn city_zone() -> Zone {
+  name = settings.text("TIME_ZONE") else fail settings.invalid("TIME_ZONE", "it isn't set")
+  tzdata.load(name) else fail settings.invalid("TIME_ZONE", "use a name such as Europe/Oslo")
+}
+
 pub fn main() {
   system.private_file_modes()  // so that this machine's other users can't read what it saves
   host = settings.host("HOST") else "127.0.0.1"
   port = settings.port("PORT") else 8080
+  clocks = city_zone()
   http_config = http.Config { max_body: 65_536, staff_role: coordinator_role }
 
   // Check the settings first, since opening the data may upgrade it, and that can't be undone.
   http_config.validate(host)
-  with saved_state.Store = database.open() {
+  with settings.Given = settings.give(clocks), saved_state.Store = database.open() {
     members.add_admin_from_env("COORDINATOR_NAME", "COORDINATOR_PASSWORD", database)
     cores.each(config.core_count(port), _ => {
       http.serve(

@@ -4,7 +4,7 @@ import server/scenarios { TestClient, anonymous, as_user }
 import ./main
 
 pub fn with_server(scene: fn()) {
-  settings = ["COORDINATOR_NAME=cora", "COORDINATOR_PASSWORD=cora password"]
+  settings = ["TIME_ZONE=UTC", "COORDINATOR_NAME=cora", "COORDINATOR_PASSWORD=cora password"]
   scenarios.run(main.main, settings: settings, scene)
 }
 
@@ -33,8 +33,13 @@ pub fn worker(name: Str) -> TestClient { sign_up_as(name, "outreach", name) }
 
 pub data TestShelter { id: Text, staff: TestClient }
 
-pub fn add_shelter(name: Str) -> TestShelter {
-  profile = json.object().put("name", name).put("address", "1 Main St").finish()
-  id = coordinator().post("/shelters", profile).text_at("id")
+// `more` is any further fields, each after a comma.
+pub fn profile(name: Str, closes: Str = "23:00", more: Str = "") -> Text {
+  hours = json.object().put("opens", "17:00").put("return_by", "20:00").put("closes", closes)
+  `{"name":"` + name + `","address":"1 Main St","hours":` + hours.finish() + more + "}"
+}
+
+pub fn open_shelter(name: Str, closes: Str = "23:00", more: Str = "") -> TestShelter {
+  id = coordinator().post("/shelters", profile(name, closes, more)).text_at("id")
   TestShelter { id, staff: sign_up_as("{name}-staff", "shelter", id) }
 }

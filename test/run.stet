@@ -9,6 +9,8 @@ data Login is Json { name: Text, password: Text }
 data Joined is Json { token: Text }
 data Added is Json { id: Text }
 
+const shelter = `{"name":"N","address":"1 Main St","hours":{"opens":"12:00","return_by":"20:00","closes":"11:59"}}`
+
 // Starts the server, and waits until it says that it's ready.
 fn start() -> exec.Child {
   program = settings.program("PROGRAM") else panic("PROGRAM isn't set")
@@ -17,6 +19,7 @@ fn start() -> exec.Child {
     error: :inherit,
     overrides: exec.any_environment(),
     settings: [
+      exec.EnvVar { name: "TIME_ZONE", value: "UTC" },
       exec.EnvVar { name: "COORDINATOR_NAME", value: "cora" },
       exec.EnvVar { name: "COORDINATOR_PASSWORD", value: "a long password" },
     ],
@@ -33,7 +36,7 @@ fn main() {
   login = Login { name: "cora", password: "a long password" }
   token = api.post_json<Joined>("/login", json.encode(login)).token
   api.auth = web.bearer_from_secret(copy token, url)
-  _ = api.post_json<Added>("/shelters", `{"name":"North","address":"1 Main St"}`)
+  _ = api.post_json<Added>("/shelters", shelter)
 
   // On Windows, :term is a kill.
   stopped = exec.stop(server, :term, 10s)

@@ -1,5 +1,5 @@
 import server/scenarios
-import ../scenes { add_shelter, coordinator, id_of, sign_up, with_server, worker }
+import ../scenes { open_shelter, coordinator, id_of, sign_up, with_server, worker }
 
 with scenarios
 
@@ -23,7 +23,7 @@ test "an account opens nothing until it has a role, or after it's lost it" {
 
 test "a role needs a real shelter, and someone who isn't a coordinator" {
   with_server(() => {
-    (cora, north) = (coordinator(), add_shelter("north"))
+    (cora, north) = (coordinator(), open_shelter("north"))
     expect north.staff.get("/me").text_at("role.shelter") == north.id
     expect cora.put("/people/{id_of(worker("ann"))}/role", `{"shelter":"x"}`).status() == 404
     expect cora.put("/people/nobody/role", `{"outreach":"east"}`).status() == 404
