@@ -13,6 +13,7 @@ import server/members
 import server/saved_state
 import ./routes/accounts
 import ./routes/people
+import ./routes/rooms
 import ./routes/shelters
 import ./state { coordinator_role, database }
 
@@ -20,6 +21,7 @@ fn add_routes(edit router: http.Router<Text>) {
   accounts.add_routes(edit router)
   people.add_routes(edit router)
   shelters.add_routes(edit router)
+  rooms.add_routes(edit router)
   router.health("/healthz", () => true)
 }
 

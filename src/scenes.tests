@@ -43,3 +43,7 @@ pub fn open_shelter(name: Str, closes: Str = "23:00", more: Str = "") -> TestShe
   id = coordinator().post("/shelters", profile(name, closes, more)).text_at("id")
   TestShelter { id, staff: sign_up_as("{name}-staff", "shelter", id) }
 }
+
+pub fn TestShelter.put_room(self, name: Str, plan: Str) {
+  expect @staff.put("/shelters/{@id}/rooms/{name}", plan).status() == 200
+}

@@ -11,3 +11,51 @@ pub data Shelter is Json {
   hours: Hours,
   conditions: Conditions = Conditions {},
 }
+
+pub type BedCount = Int where 0 <= it <= 1_000
+pub data Beds { standard: BedCount = 0, accessible: BedCount = 0 }
+pub Beds is Json
+
+// An overflow room opens only on a cold night. A closed one takes nobody new and renews no stay.
+pub type Use = regular | overflow | closed
+
+// A party has to meet the room's conditions as well as the shelter's. A private room holds one
+// party at a time, however many beds it has.
+pub data RoomPlan {
+  beds: Beds,
+  use: Use = :regular,
+  is_private: Bool = false,
+  conditions: Conditions = Conditions {},
+}
+
+pub RoomPlan is Json
+
+// A room, and how much of it is held. No Room can exist that has more beds held than it has.
+pub data Room { plan: RoomPlan, held: Beds = Beds {}, parties: Size = 0 }
+  where can_hold(plan, held, parties)
+
+pub fn can_hold(plan: RoomPlan, held: Beds, parties: Int) -> Bool {
+  held.standard <= plan.beds.standard
+    and held.accessible <= plan.beds.accessible
+    and (parties <= 1 or not plan.is_private)
+}
+
+// Returns the beds that a new party could have tonight.
+pub fn Room.free_beds(self, is_cold: Bool) -> Beds {
+  claim result.standard + @held.standard <= @plan.beds.standard
+  claim result.accessible + @held.accessible <= @plan.beds.accessible
+
+  if not @plan.is_open(is_cold) or (@plan.is_private and @parties > 0) { return Beds {} }
+  Beds {
+    standard: @plan.beds.standard - @held.standard,
+    accessible: @plan.beds.accessible - @held.accessible,
+  }
+}
+
+pub fn RoomPlan.is_open(self, is_cold: Bool) -> Bool {
+  match @use {
+    :regular => true
+    :overflow => is_cold
+    :closed => false
+  }
+}
