@@ -56,8 +56,10 @@ pub data Hours {
 
 pub Hours is Json
 
+pub type Grace = Duration where 1m <= it <= 12h
+
 // A shelter's hours on one night.
-pub data Doors { opens: Moment, return_by: Moment, closes: Moment, grace: Duration }
+pub data Doors { opens: Moment, return_by: Moment, closes: Moment, grace: Grace }
 
 pub fn Hours.on(self, night: Night) -> Doors {
   Doors {

@@ -1,0 +1,47 @@
+// Whether a party can reach a shelter in time, and how long a bed there is held for them.
+import json { Json }
+import ./night { Doors }
+
+pub type Minutes = Int where 0 <= it <= 1_440
+
+// The worker's estimate of the journey. `minutes_to` is by shelter id, and `minutes` is for every
+// other shelter. Without `minutes`, only the shelters that are listed are considered.
+pub data Trip {
+  minutes: Minutes? = none,
+  minutes_to: Map<Text, Minutes> = Map(),
+  avoid: Set<Text> = Set(),
+  leaves_at: Moment? = none,  // for a party that can't set off yet
+}
+
+pub Trip is Json
+
+pub data Arrival { minutes: Minutes, arrive_by: Moment }
+
+// Returns none if the party won't go to this shelter, or can't be there before it closes.
+pub fn Trip.arrival(self, shelter: Str, doors: Doors, now: Moment) -> Arrival? {
+  claim (result is not none) == @is_in_time(shelter, doors, now)
+  claim if result is some(found) { @allows_time(shelter, doors, now, found.arrive_by) }
+
+  if @avoid.has(shelter) { return none }
+  minutes = try (@minutes_to.get(shelter) else @minutes)
+  earliest = max(max(now, @leaves_at else now) + 1m * minutes, doors.opens)
+  if earliest >= doors.closes { return none }
+  Arrival { minutes, arrive_by: min(earliest + doors.grace, doors.closes) }
+}
+
+spec fn Trip.can_be_there_by(self, shelter: Str, now: Moment, deadline: Moment) -> Bool {
+  known = @minutes_to.get(shelter) else @minutes
+  minutes = known else return false
+  now + 1m * minutes < deadline and (@leaves_at else now) + 1m * minutes < deadline
+}
+
+pub spec fn Trip.is_in_time(self, shelter: Str, doors: Doors, now: Moment) -> Bool {
+  not @avoid.has(shelter)
+    and doors.opens < doors.closes
+    and @can_be_there_by(shelter, now, doors.closes)
+}
+
+// A fair arrival time is one that the party can make, while the doors are open.
+pub spec fn Trip.allows_time(self, shelter: Str, doors: Doors, now: Moment, by: Moment) -> Bool {
+  @can_be_there_by(shelter, now, by) and doors.opens < by <= doors.closes
+}
