@@ -20,6 +20,8 @@ pub type People = List<Person> where 1 <= it.size <= max_party_size
 pub data Party { people: People, has_pet: Bool = false, meets: Requirements = [] }
 pub Party is Json
 
+pub fn Party.accessible_need(self) -> Size { @people.count(person => person.needs_accessible_bed) }
+
 // The defaults admit everyone.
 pub data Conditions {
   min_age: Age = 0,
