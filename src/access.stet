@@ -1,6 +1,9 @@
 // Who may do what. Handlers ask these functions, and don't test the caller themselves.
 import error
 import server/http { SignedIn }
+import server/private_rows
+import ./booking { Identity }
+import ./shelter { Name }
 import ./state { coordinator_role, State }
 
 // Anyone can sign up, so an account opens nothing until a coordinator has given it a role.
@@ -10,6 +13,24 @@ pub fn require_any_role(state: State, caller: SignedIn<Text>) {
 
 pub fn require_staff_of(state: State, member_id: Str, shelter_id: Str) {
   if state.roles.get(member_id) != some(:shelter(shelter_id)) { fail not_allowed() }
+}
+
+pub fn team_of(state: State, member_id: Str) -> Name {
+  some(:outreach(team)) = state.roles.get(member_id) else fail not_allowed()
+  team
+}
+
+// Returns who a request is for. Another team's request gets 404, as if it didn't exist.
+pub fn client(state: State, member_id: Str, id: Str) -> Identity {
+  claim if succeeds {
+    state.identities.row(id) is some(row)
+      and state.roles.row(member_id) is some(:outreach(team))
+      and team == row.owner
+  }
+
+  reader = private_rows.read_as(team_of(state, member_id))
+  stored = error.found(state.identities.get(id))
+  error.found(stored.read(reader))
 }
 
 fn not_allowed() -> error.Error {

@@ -10,18 +10,25 @@ import server/auth
 import server/config
 import server/http
 import server/members
+import server/private_rows
 import server/saved_state
+import ./access
 import ./routes/accounts
 import ./routes/people
+import ./routes/requests
 import ./routes/rooms
 import ./routes/shelters
 import ./state { coordinator_role, database }
+
+// A party's name and note can be read only through these, whose claims say who may see them.
+claim never uses private_rows.read_as except [access.client]
 
 fn add_routes(edit router: http.Router<Text>) {
   accounts.add_routes(edit router)
   people.add_routes(edit router)
   shelters.add_routes(edit router)
   rooms.add_routes(edit router)
+  requests.add_routes(edit router)
   router.health("/healthz", () => true)
 }
 

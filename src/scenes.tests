@@ -1,6 +1,7 @@
 // Helpers for the tests that run the real server on a simulated network, disk and clock.
 import json
-import server/scenarios { TestClient, anonymous, as_user }
+import time
+import server/scenarios { Reply, TestClient, anonymous, as_user, checkpoint, move_clock, wait }
 import ./main
 
 pub fn with_server(scene: fn()) {
@@ -46,4 +47,26 @@ pub fn open_shelter(name: Str, closes: Str = "23:00", more: Str = "") -> TestShe
 
 pub fn TestShelter.put_room(self, name: Str, plan: Str) {
   expect @staff.put("/shelters/{@id}/rooms/{name}", plan).status() == 200
+}
+
+pub fn beds(standard: Int, accessible: Int = 0, use: Str = "regular") -> Text {
+  counts = json.object().put("standard", standard).put("accessible", accessible)
+  json.object().object("beds", counts).put("use", use).finish()
+}
+
+// Asks for beds for adults who are 20 minutes from every shelter.
+pub fn ask(client: TestClient, people: Int = 1, trip: Str = `{"minutes":20}`) -> Reply {
+  adults = List.filled(people, `{"age":40,"gender":"woman"}`).join(",")
+  name = `{"name":"Guest of ` + client.name + `",`
+  client.post("/requests", name + `"party":{"people":[` + adults + `]},"trip":` + trip + "}")
+}
+
+// Returns a time such as "18:00" on a day of March 2027. A scene begins on the 1st, at 09:00.
+pub fn march(wall: Str, day: Int = 1) -> Text { "2027-03-{day.zero_pad(2)}T{wall}:00.000Z" }
+
+// Moves the clock, and gives the server's jobs time to notice.
+pub fn set_clock(wall: Str, day: Int = 1) {
+  target = time.parse(march(wall, day)) else panic("that's a time")
+  move_clock(target - Moment.from_ms(checkpoint().at))
+  wait(3s)
 }

@@ -30,6 +30,9 @@ pub data RoomPlan {
 
 pub RoomPlan is Json
 
+// A shelter's id, and the name of one of its rooms.
+pub type RoomKey = (Text, Text)
+
 // A room, and how much of it is held. No Room can exist that has more beds held than it has.
 pub data Room { plan: RoomPlan, held: Beds = Beds {}, parties: Size = 0 }
   where can_hold(plan, held, parties)
@@ -50,6 +53,24 @@ pub fn Room.free_beds(self, is_cold: Bool) -> Beds {
     standard: @plan.beds.standard - @held.standard,
     accessible: @plan.beds.accessible - @held.accessible,
   }
+}
+
+pub fn Room.with_party(self, beds: Beds) -> Room {
+  held = Beds {
+    standard: @held.standard + beds.standard,
+    accessible: @held.accessible + beds.accessible,
+  }
+
+  Room { plan: @plan, held, parties: @parties + 1 }
+}
+
+pub fn Room.without_party(self, beds: Beds) -> Room {
+  held = Beds {
+    standard: @held.standard - beds.standard,
+    accessible: @held.accessible - beds.accessible,
+  }
+
+  Room { plan: @plan, held, parties: @parties - 1 }
 }
 
 pub fn RoomPlan.is_open(self, is_cold: Bool) -> Bool {

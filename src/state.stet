@@ -1,8 +1,10 @@
 // The stored data, and the rules that every change to it has to follow.
 import json { Json }
+import server/private_rows { Private }
 import server/saved_state { Tx }
 import server/store
-import ./shelter { Name, Room, Shelter }
+import ./booking { Booking, Identity }
+import ./shelter { Name, Room, RoomKey, Shelter }
 
 // Coordinators are the server library's staff. Everyone else has a Role, or no rights at all.
 pub const coordinator_role = 1
@@ -11,25 +13,50 @@ pub const coordinator_role = 1
 pub type Role = outreach(Name) | shelter(Text)
 pub Role is Json
 
-// A shelter's id, and the name of one of its rooms.
-pub type RoomKey = (Text, Text)
+pub data BookingIndexes { team: store.Index<Text>, stage: store.Index<Text> }
+
+pub BookingIndexes is store.Indexes<Text, Booking> {
+  fn add_keys(edit self, _id: Text, booking: Booking) {
+    @team.add(booking.team)
+    if booking.status is :waiting { @stage.add("waiting") }
+    if booking.status.place() is not none { @stage.add("holding") }
+  }
+}
 
 pub type State {
   pub roles: store.Table<Text, Role> = store.Table(),  // by member id
   pub shelters: store.Table<Text, Shelter> = store.Table(),
   pub rooms: store.Table<RoomKey, Room> = store.Table(),
+
+  // Later ids sort after earlier ones, so a booking's id is also its place in line.
+  pub bookings: store.Table<Text, Booking, store.InMemory, BookingIndexes> = store.Table(),
+
+  // These have their booking's id, and belong to its team.
+  pub identities: store.Table<Text, Private<Identity>> = store.Table(),
 }
 
 pub State is store.Tables
 
 pub const database = saved_state.Database<State>.new()
 
+pub fn State.booking(self, id: Str) -> Booking {
+  @bookings.get(id) else panic("the booking has been looked up already")
+}
+
+pub fn State.room(self, key: RoomKey) -> Room {
+  @rooms.get(key) else panic("a room isn't removed while beds in it are held")
+}
+
+pub fn State.count_ahead_of(self, id: Str) -> Int {
+  @bookings.all_with_key(it => it.stage, "waiting").before(id).count()
+}
+
 pub State is saved_state.Stored {
   keeps_members = true
 
   fn rules(before: State, after: State, edit tx: Tx) {
     // A new table won't compile until it's listed here.
-    State { roles, shelters, rooms } = after
+    State { roles, shelters, rooms, bookings, identities: _ } = after
 
     is_coordinator = tx.role >= coordinator_role
     tx.guard_rule(
@@ -47,6 +74,14 @@ pub State is saved_state.Stored {
       "a shelter has at most 50 rooms",
       rooms.all_changes(before.rooms, ((id, _), _, _) => rooms.count_under(id) <= 50),
       message: "A shelter can have at most 50 rooms.",
+    )
+
+    open_requests =
+      bookings.count_by(it => it.stage, "waiting") + bookings.count_by(it => it.stage, "holding")
+    tx.guard_rule(
+      "a city has at most 10,000 open requests",
+      open_requests <= 10_000,
+      message: "A city can have at most 10,000 open requests.",
     )
   }
 }

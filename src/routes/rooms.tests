@@ -1,5 +1,5 @@
 import server/scenarios
-import ../scenes { open_shelter, with_server, worker }
+import ../scenes { ask, beds, open_shelter, set_clock, with_server, worker }
 
 with scenarios
 
@@ -27,5 +27,21 @@ test "a shelter has at most 50 rooms" {
     north = open_shelter("north")
     for number in 0..50 { north.put_room("{number}", `{"beds":{}}`) }
     expect north.staff.put("/shelters/{north.id}/rooms/50", `{"beds":{}}`).status() == 409
+  })
+}
+
+test "beds that are held can't be taken away" {
+  with_server(() => {
+    (north, ann) = (open_shelter("north"), worker("ann"))
+    dorm = "/shelters/{north.id}/rooms/dorm"
+    north.put_room("dorm", beds(3))
+    set_clock("18:00")
+    for _ in 0..2 { _ = ask(ann) }
+
+    expect north.staff.put(dorm, beds(1, accessible: 2)).status() == 409
+    expect north.staff.put(dorm, `{"beds":{"standard":3},"is_private":true}`).status() == 409
+    expect north.staff.delete(dorm).status() == 409
+    expect north.staff.put(dorm, beds(3, use: "closed")).int_at("held.standard") == 2
+    expect ask(ann).text_at("status") == "waiting"
   })
 }

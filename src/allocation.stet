@@ -1,0 +1,60 @@
+// Moves bookings between the line and the beds.
+import ./booking { Booking, Place, Status }
+import ./night { Night, night_at }
+import ./placement { Site, Vacancy }
+import ./shelter { Beds }
+import ./state { State }
+
+// Finds beds for a party that has just joined the line. Those ahead of it can't use any that are
+// free, or they'd have them already.
+pub fn place_newcomer(edit state: State, id: Str, now: Moment) {
+  var sites = sites_with_beds(state, night_at(now))
+  try_to_place(edit state, edit sites, id, now)
+}
+
+fn try_to_place(edit state: State, edit sites: List<Site>, id: Str, now: Moment) {
+  booking = state.booking(id)
+  offer = placement.best_offer(sites, booking.party, booking.trip, now) else return
+  edit site = sites[offer.site]
+  place = Place { shelter: site.id, room: site.rooms[offer.pick.room].name, beds: offer.pick.beds }
+  set_status(edit state, id, :reserved(place, offer.arrive_by))
+
+  free = state.room(place.room_key()).free_beds(false)
+  if free == Beds {} {
+    _ = site.rooms.remove(offer.pick.room)
+  } else {
+    site.rooms[offer.pick.room].free = free
+  }
+}
+
+fn sites_with_beds(state: State, tonight: Night) -> List<Site> {
+  var sites = List<Site>()
+  for (id, shelter) in state.shelters.all().to_list() {
+    rooms = vacancies(state, id)
+    if rooms.is_empty() { continue }
+    sites.push(Site { id, conditions: shelter.conditions, doors: shelter.hours.on(tonight), rooms })
+  }
+
+  sites
+}
+
+pub fn vacancies(state: State, shelter: Str) -> List<Vacancy> {
+  state.rooms.all().under(shelter).to_list().filter_map((((_, name), room)) => {
+    free = room.free_beds(false)
+    if free == Beds {} { none } else { Vacancy { name, plan: room.plan, free } }
+  })
+}
+
+// Every change of status goes through here, to keep the rooms' counts in step with the bookings.
+fn set_status(edit state: State, id: Str, take status: Status) {
+  booking = state.booking(id)
+  if booking.status.place() is some(place) {
+    state.rooms.put(place.room_key(), state.room(place.room_key()).without_party(place.beds))
+  }
+
+  if status.place() is some(place) {
+    state.rooms.put(place.room_key(), state.room(place.room_key()).with_party(place.beds))
+  }
+
+  state.bookings.put(id, Booking { ..booking, status })
+}

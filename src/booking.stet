@@ -1,0 +1,34 @@
+// One party's request for beds, from joining the line to leaving the shelter.
+import json { Json }
+import ./admission { Party }
+import ./shelter { Beds, Name, RoomKey }
+import ./trip { Trip }
+
+pub type Note = Text where it.size <= 1_000
+
+// Who a party is. It's stored apart from their Booking, where only access.stet can read it.
+pub data Identity { name: Name, note: Note }
+
+pub data Place { shelter: Text, room: Text, beds: Beds }
+pub Place is Json
+
+pub fn Place.room_key(self) -> RoomKey { (@shelter, @room) }
+
+pub type Status = waiting | reserved(place: Place, arrive_by: Moment)
+
+// Returns the beds that are held, if any are.
+pub fn Status.place(self) -> Place? {
+  match self {
+    :reserved(place, _) => place
+    :waiting => none
+  }
+}
+
+// A party holds beds for all of its people in one room, or none at all.
+pub data Booking { team: Name, party: Party, trip: Trip, status: Status = :waiting }
+  where status.place() is not some(place) or is_enough(place.beds, party)
+
+pub fn is_enough(beds: Beds, party: Party) -> Bool {
+  beds.standard + beds.accessible == party.people.size
+    and beds.accessible >= party.accessible_need()
+}

@@ -1,0 +1,81 @@
+// Outreach workers ask for beds, and follow their team's requests.
+import error
+import format { Flat }
+import json { Json }
+import server/http { Created, Reply, Request, Response, SignedIn }
+import server/private_rows { Private }
+import server/verbs { Verbs }
+import ../access
+import ../admission { Party }
+import ../allocation
+import ../booking { Booking, Identity, Note }
+import ../shelter { Name }
+import ../state { database, State }
+import ../trip { Trip }
+import ./paging { Wanted }
+import ./views { status_view, StatusView }
+
+pub fn add_routes(edit router: http.Router<Text>) {
+  router.read("GET /requests", list_requests)
+  router.read("GET /requests/:id", show_request)
+
+  // allow(mass-assignment): a Party and a Trip are only what the worker says about them.
+  router.write("POST /requests", add_request)
+}
+
+data RequestView is Json {
+  id: Text,
+  name: Text,
+  note: Text,
+  progress: Flat<StatusView>,
+  place_in_line: Int?,
+  party: Party,
+  trip: Trip,
+}
+
+data RequestPage is Json { requests: List<RequestView>, next: Text? }
+
+// Fails with 404 unless the request is from this member's team.
+fn view(state: State, member_id: Str, id: Str) -> RequestView {
+  Identity { name, note } = access.client(state, member_id, id)
+  Booking { party, trip, status, .. } = state.booking(id)
+  place_in_line = if status is :waiting { some(state.count_ahead_of(id) + 1) } else { none }
+  RequestView { id, name, note, progress: Flat(status_view(status)), place_in_line, party, trip }
+}
+
+fn list_requests(caller: SignedIn<Text>, request: Request, wanted: Wanted) -> RequestPage {
+  database.read(request, state => {
+    newest_first =
+      state.bookings.all_with_key(it => it.team, access.team_of(state, caller.id)).reversed()
+    page = newest_first.page(wanted.from, wanted.limit, (id, _) => some(view(state, caller.id, id)))
+    RequestPage { requests: page.items, next: page.next }
+  })
+}
+
+fn show_request(caller: SignedIn<Text>, id: Str) -> RequestView {
+  view(database.state(), caller.id, id)
+}
+
+data NewRequest is Json { name: Name, note: Note = "", party: Party, trip: Trip }
+
+fn add_request(caller: SignedIn<Text>, request: Request, new: NewRequest) -> Response {
+  database.write(request, caller, (state, tx) => {
+    team = access.team_of(state, tx.user_id)
+    check_trip(state, new.trip)
+    id = tx.new_id()
+    state.identities.insert(id, Private(team, Identity { name: new.name, note: new.note }))
+    state.bookings.insert(id, Booking { team, party: new.party, trip: new.trip })
+    allocation.place_newcomer(edit state, id, tx.now)
+    Created(view(state, tx.user_id, id)).respond()
+  })
+}
+
+// A mistyped id mustn't pass, since the party may be avoiding that shelter for their safety.
+fn check_trip(state: State, trip: Trip) {
+  named = trip.minutes_to.keys() + trip.avoid.keys()
+  error.check(named.all(id => state.shelters.has(id)), "The trip names an unknown shelter.")
+  error.check(
+    trip.minutes is not none or not trip.minutes_to.is_empty(),
+    "The trip needs minutes or minutes_to.",
+  )
+}

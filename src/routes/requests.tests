@@ -1,0 +1,52 @@
+import tasks
+import server/scenarios
+import ../scenes {
+  ask, beds, coordinator, open_shelter, set_clock, sign_up_as, with_server, worker,
+}
+
+with scenarios
+
+test "a worker is told the room and the arrival time, or the place in line" {
+  with_server(() => {
+    (north, ann) = (open_shelter("north"), worker("ann"))
+    north.put_room("dorm", beds(2))
+    set_clock("18:00")
+
+    expect ask(ann, people: 3).text_at("status") == "waiting"
+    placed = ask(ann, people: 2)
+    expect placed.text_at("status") == "reserved" and placed.text_at("place.room") == "dorm"
+    expect placed.text_at("arrive_by").starts_with("2027-03-01T18:50")
+    expect ask(ann).int_at("place_in_line") == 2
+    expect ann.get("/requests").int_at("requests.size") == 3
+  })
+}
+
+test "only the team that made a request can see it" {
+  with_server(() => {
+    (north, ann, bo) = (open_shelter("north"), worker("ann"), worker("bo"))
+    path = "/requests/{ask(ann).text_at("id")}"
+    expect sign_up_as("night-shift", "outreach", "ann").get(path).status() == 200
+    expect bo.get(path).status() == 404 and bo.get("/requests").int_at("requests.size") == 0
+    expect north.staff.get(path).status() == 403 and coordinator().get(path).status() == 403
+  })
+}
+
+test "a trip has to name real shelters, and lead somewhere" {
+  with_server(() => {
+    ann = worker("ann")
+    expect ask(ann, trip: `{"minutes":5,"avoid":["typo"]}`).status() == 400
+    expect ask(ann, trip: `{"minutes_to":{"typo":5}}`).status() == 400
+    expect ask(ann, trip: "\{}").status() == 400
+    expect ask(ann, people: 0).status() == 400
+  })
+}
+
+test "when several workers ask for the last bed at once, one of them gets it" {
+  with_server(() => {
+    (north, ann) = (open_shelter("north"), worker("ann"))
+    north.put_room("dorm", beds(1))
+    set_clock("18:00")
+    statuses = simulate(only: [], () => tasks.map_index(3, _ => ask(ann).text_at("status")))
+    expect statuses.sorted() == ["reserved", "waiting", "waiting"]
+  })
+}

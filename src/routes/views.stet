@@ -1,0 +1,13 @@
+// What both a worker and a shelter are shown of a booking's status.
+import json { Json }
+import ../booking { Place, Status }
+
+pub data StatusView { status: Text, place: Place? = none, arrive_by: Moment? = none }
+pub StatusView is Json
+
+pub fn status_view(status: Status) -> StatusView {
+  match status {
+    :waiting => StatusView { status: "waiting" }
+    :reserved(place, arrive_by) => StatusView { status: "reserved", place, arrive_by }
+  }
+}
