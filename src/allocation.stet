@@ -1,9 +1,46 @@
-// Moves bookings between the line and the beds.
+// Moves bookings between the line and the beds. Each pub function leaves nobody waiting who could
+// use a free bed.
+import error
 import ./booking { Booking, Place, Status }
 import ./night { Night, night_at }
 import ./placement { Site, Vacancy }
 import ./shelter { Beds }
 import ./state { State }
+
+// Does whatever the passing of time calls for.
+pub fn catch_up(edit state: State, now: Moment) {
+  tonight = night_at(now)
+  if state.last_night_served != some(tonight.date) {
+    state.last_night_served = tonight.date
+    serve_line(edit state, now)
+  }
+}
+
+// The party no longer wants beds.
+pub fn cancel(edit state: State, id: Str, now: Moment) {
+  match state.booking(id).status {
+    :waiting => set_status(edit state, id, :canceled(now))
+    :reserved(_, _) => give_up_beds(edit state, id, :canceled(now), now)
+    :canceled(_) => fail wrong_status("This request has already ended.")
+  }
+}
+
+fn give_up_beds(edit state: State, id: Str, take status: Status, now: Moment) {
+  set_status(edit state, id, status)
+  serve_line(edit state, now)
+}
+
+fn wrong_status(take reason: error.Sentence) -> error.Error {
+  error.conflict(reason, code: "wrong_status")
+}
+
+// Offers the free beds to everyone who is waiting, in the order that they asked. A party that
+// nothing suits is left as it is, and so keeps its place.
+pub fn serve_line(edit state: State, now: Moment) {
+  var sites = sites_with_beds(state, night_at(now))
+  if sites.is_empty() { return }
+  for id in state.line() { try_to_place(edit state, edit sites, id, now) }
+}
 
 // Finds beds for a party that has just joined the line. Those ahead of it can't use any that are
 // free, or they'd have them already.

@@ -14,13 +14,13 @@ pub Place is Json
 
 pub fn Place.room_key(self) -> RoomKey { (@shelter, @room) }
 
-pub type Status = waiting | reserved(place: Place, arrive_by: Moment)
+pub type Status = waiting | reserved(place: Place, arrive_by: Moment) | canceled(at: Moment)
 
 // Returns the beds that are held, if any are.
 pub fn Status.place(self) -> Place? {
   match self {
     :reserved(place, _) => place
-    :waiting => none
+    :waiting | :canceled(_) => none
   }
 }
 

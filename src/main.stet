@@ -9,10 +9,13 @@ import zone { Zone }
 import server/auth
 import server/config
 import server/http
+import server/jobs
 import server/members
 import server/private_rows
 import server/saved_state
 import ./access
+import ./allocation
+import ./night
 import ./routes/accounts
 import ./routes/people
 import ./routes/requests
@@ -30,6 +33,19 @@ fn add_routes(edit router: http.Router<Text>) {
   rooms.add_routes(edit router)
   requests.add_routes(edit router)
   router.health("/healthz", () => true)
+  add_jobs(edit router)
+}
+
+fn add_jobs(edit router: http.Router<Text>) {
+  router.background(
+    () => jobs.daily(
+      database,
+      "begin the night",
+      settings.Given<Zone>.get(),
+      (state, tx) => allocation.catch_up(edit state, tx.now),
+      hour: night.turnover_hour,
+    )
+  )
 }
 
 fn sign_in(request: http.SignInRequest) -> auth.SignIn<Text> {

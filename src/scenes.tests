@@ -61,6 +61,20 @@ pub fn ask(client: TestClient, people: Int = 1, trip: Str = `{"minutes":20}`) ->
   client.post("/requests", name + `"party":{"people":[` + adults + `]},"trip":` + trip + "}")
 }
 
+pub data TestRequest { id: Text, worker: TestClient }
+
+// Asks for beds, and returns the request so that a test can see what becomes of it.
+pub fn follow(client: TestClient, people: Int = 1, trip: Str = `{"minutes":20}`) -> TestRequest {
+  TestRequest { id: ask(client, people, trip).text_at("id"), worker: client }
+}
+
+pub fn TestRequest.show(self) -> Reply { @worker.get("/requests/{@id}") }
+pub fn TestRequest.status(self) -> Text { @show().text_at("status") }
+
+pub fn TestRequest.post(self, action: Str, body: Str = "") -> Reply {
+  @worker.post("/requests/{@id}/{action}", body)
+}
+
 // Returns a time such as "18:00" on a day of March 2027. A scene begins on the 1st, at 09:00.
 pub fn march(wall: Str, day: Int = 1) -> Text { "2027-03-{day.zero_pad(2)}T{wall}:00.000Z" }
 

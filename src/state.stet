@@ -1,5 +1,6 @@
 // The stored data, and the rules that every change to it has to follow.
 import json { Json }
+import time
 import server/private_rows { Private }
 import server/saved_state { Tx }
 import server/store
@@ -33,6 +34,9 @@ pub type State {
 
   // These have their booking's id, and belong to its team.
   pub identities: store.Table<Text, Private<Identity>> = store.Table(),
+
+  // The latest night whose beds have been offered to the line.
+  pub last_night_served: time.Date? = none,
 }
 
 pub State is store.Tables
@@ -47,16 +51,20 @@ pub fn State.room(self, key: RoomKey) -> Room {
   @rooms.get(key) else panic("a room isn't removed while beds in it are held")
 }
 
+// Returns the ids of those who are waiting, from first to last.
+pub fn State.line(self) -> List<Text> { @bookings.all_with_key(it => it.stage, "waiting").keys() }
+
 pub fn State.count_ahead_of(self, id: Str) -> Int {
   @bookings.all_with_key(it => it.stage, "waiting").before(id).count()
 }
 
 pub State is saved_state.Stored {
   keeps_members = true
+  keeps_jobs = true
 
   fn rules(before: State, after: State, edit tx: Tx) {
     // A new table won't compile until it's listed here.
-    State { roles, shelters, rooms, bookings, identities: _ } = after
+    State { roles, shelters, rooms, bookings, identities: _, last_night_served: _ } = after
 
     is_coordinator = tx.role >= coordinator_role
     tx.guard_rule(

@@ -12,6 +12,7 @@ import ../booking { Booking, Identity, Note }
 import ../shelter { Name }
 import ../state { database, State }
 import ../trip { Trip }
+import ./changes
 import ./paging { Wanted }
 import ./views { status_view, StatusView }
 
@@ -21,6 +22,7 @@ pub fn add_routes(edit router: http.Router<Text>) {
 
   // allow(mass-assignment): a Party and a Trip are only what the worker says about them.
   router.write("POST /requests", add_request)
+  router.write("POST /requests/:id/cancel", cancel)
 }
 
 data RequestView is Json {
@@ -59,7 +61,7 @@ fn show_request(caller: SignedIn<Text>, id: Str) -> RequestView {
 data NewRequest is Json { name: Name, note: Note = "", party: Party, trip: Trip }
 
 fn add_request(caller: SignedIn<Text>, request: Request, new: NewRequest) -> Response {
-  database.write(request, caller, (state, tx) => {
+  changes.write(request, caller, (state, tx) => {
     team = access.team_of(state, tx.user_id)
     check_trip(state, new.trip)
     id = tx.new_id()
@@ -67,6 +69,14 @@ fn add_request(caller: SignedIn<Text>, request: Request, new: NewRequest) -> Res
     state.bookings.insert(id, Booking { team, party: new.party, trip: new.trip })
     allocation.place_newcomer(edit state, id, tx.now)
     Created(view(state, tx.user_id, id)).respond()
+  })
+}
+
+fn cancel(caller: SignedIn<Text>, request: Request, id: Str) -> Response {
+  changes.write(request, caller, (state, tx) => {
+    _ = access.client(state, tx.user_id, id)
+    allocation.cancel(edit state, id, tx.now)
+    http.json_of(200, view(state, tx.user_id, id))
   })
 }
 

@@ -5,8 +5,10 @@ import json { Json }
 import server/http { Request, Response, SignedIn }
 import server/verbs { Verbs }
 import ../access
+import ../allocation
 import ../shelter { Beds, can_hold, Name, Room, RoomPlan }
 import ../state { database }
+import ./changes
 
 pub fn add_routes(edit router: http.Router<Text>) {
   router.read("GET /shelters/:id/rooms", list_rooms)
@@ -39,18 +41,18 @@ fn put_room(
   name: Name,
   plan: RoomPlan,
 ) -> Response {
-  database.write(request, caller, (state, tx) => {
+  changes.write(request, caller, (state, tx) => {
     access.require_staff_of(state, tx.user_id, id)
     current = state.rooms.get((id, name)) else Room { plan }
     if not can_hold(plan, current.held, current.parties) { fail beds_held() }
-    room = Room { ..current, plan }
-    state.rooms.put((id, name), room)
-    http.json_of(200, view(name, room))
+    state.rooms.put((id, name), Room { ..current, plan })
+    allocation.serve_line(edit state, tx.now)
+    http.json_of(200, view(name, state.room((id, name))))
   })
 }
 
 fn remove_room(caller: SignedIn<Text>, request: Request, id: Str, name: Name) -> Response {
-  database.write(request, caller, (state, tx) => {
+  changes.write(request, caller, (state, tx) => {
     access.require_staff_of(state, tx.user_id, id)
     room = error.found(state.rooms.get((id, name)))
     if room.parties > 0 { fail beds_held() }

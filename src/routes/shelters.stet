@@ -5,9 +5,11 @@ import time
 import server/http { Created, Reply, Request, Response, SignedIn, Staff }
 import server/verbs { Verbs }
 import ../access
+import ../allocation
 import ../night { Night, night_at }
 import ../shelter { Shelter }
 import ../state { database }
+import ./changes
 
 pub fn add_routes(edit router: http.Router<Text>) {
   router.read("GET /shelters", list_shelters)
@@ -44,9 +46,10 @@ fn add_shelter(caller: Staff<Text>, request: Request, shelter: Shelter) -> Respo
 }
 
 fn edit_shelter(caller: SignedIn<Text>, request: Request, id: Str, shelter: Shelter) -> Response {
-  database.write(request, caller, (state, tx) => {
+  changes.write(request, caller, (state, tx) => {
     access.require_staff_of(state, tx.user_id, id)
     state.shelters.put(id, shelter)
+    allocation.serve_line(edit state, tx.now)
     http.json_of(200, view(id, shelter, night_at(tx.now)))
   })
 }

@@ -9,5 +9,6 @@ pub fn status_view(status: Status) -> StatusView {
   match status {
     :waiting => StatusView { status: "waiting" }
     :reserved(place, arrive_by) => StatusView { status: "reserved", place, arrive_by }
+    :canceled(_) => StatusView { status: "canceled" }
   }
 }

@@ -1,0 +1,52 @@
+// How the line is served, as workers and staff see it.
+import server/scenarios
+import ./scenes { ask, beds, follow, open_shelter, profile, set_clock, with_server, worker }
+
+with scenarios
+
+test "a family that doesn't fit keeps its place, and gets the first room that does" {
+  with_server(() => {
+    (north, ann) = (open_shelter("north"), worker("ann"))
+    north.put_room("dorm", beds(3))
+    set_clock("18:00")
+    first = follow(ann, people: 2)
+    family = follow(ann, people: 3)
+    single = follow(ann)
+    expect single.status() == "reserved" and family.show().int_at("place_in_line") == 1
+
+    expect single.post("cancel").text_at("status") == "canceled"
+    pair = follow(ann, people: 2)
+    expect first.post("cancel").status() == 200
+    expect family.status() == "reserved" and pair.show().int_at("place_in_line") == 1
+    expect first.post("cancel").status() == 409
+    expect worker("bo").post("/requests/{family.id}/cancel", "").status() == 404
+  })
+}
+
+test "new beds and later hours go to the line, in order" {
+  with_server(() => {
+    (north, ann) = (open_shelter("north"), worker("ann"))
+    set_clock("22:00")
+    (far, near, last) = (follow(ann, trip: `{"minutes":90}`), follow(ann), follow(ann))
+    north.put_room("dorm", beds(1))
+    expect [far, near, last].map(each => each.status()) == ["waiting", "reserved", "waiting"]
+
+    set_clock("22:45")
+    north.put_room("annex", beds(1))
+    expect last.status() == "waiting"
+    _ = north.staff.put("/shelters/{north.id}", profile("north", closes: "01:00"))
+    expect far.status() == "reserved" and last.status() == "waiting"
+  })
+}
+
+test "those who ask after closing time are placed at noon" {
+  with_server(() => {
+    (north, ann) = (open_shelter("north"), worker("ann"))
+    north.put_room("dorm", beds(1))
+    early = follow(ann)
+    set_clock("11:59")
+    expect early.status() == "waiting"
+    set_clock("12:00")
+    expect early.show().text_at("arrive_by") == scenes.march("17:30")
+  })
+}

@@ -1,0 +1,18 @@
+// The way that a route changes anything to do with beds.
+import server/http { Request, Response, SignedIn }
+import server/saved_state { Edit }
+import ../allocation
+import ../state { database, State }
+
+// The background jobs can run late, so this first does whatever is due. Otherwise a newcomer could
+// take a bed that's owed to someone else.
+pub inline fn write(
+  request: Request,
+  caller: SignedIn<Text>,
+  change: Edit<State, Response>,
+) -> Response {
+  database.write(request, caller, (state, tx) => {
+    allocation.catch_up(edit state, tx.now)
+    change(edit state, edit tx)
+  })
+}
