@@ -33,6 +33,21 @@ pub fn client(state: State, member_id: Str, id: Str) -> Identity {
   error.found(stored.read(reader))
 }
 
+// Returns who one of a shelter's guests is. Anyone who isn't on its list gets 404.
+pub fn guest(state: State, member_id: Str, shelter_id: Str, id: Str) -> Identity {
+  claim if succeeds {
+    state.roles.row(member_id) is some(:shelter(workplace))
+      and state.bookings.row(id) is some(row)
+      and row.status.shelter() == some(workplace)
+  }
+
+  require_staff_of(state, member_id, shelter_id)
+  booking = error.found(state.bookings.get(id))
+  if booking.status.shelter() != some(shelter_id) { fail error.not_found() }
+  stored = state.identities.get(id) else panic("every booking has an identity")
+  stored.read(private_rows.read_as(booking.team)) else panic("it belongs to the booking's team")
+}
+
 fn not_allowed() -> error.Error {
   error.forbidden("Your role doesn't allow that.", code: "not_allowed")
 }

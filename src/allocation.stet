@@ -21,8 +21,22 @@ pub fn cancel(edit state: State, id: Str, now: Moment) {
   match state.booking(id).status {
     :waiting => set_status(edit state, id, :canceled(now))
     :reserved(_, _) => give_up_beds(edit state, id, :canceled(now), now)
-    :canceled(_) => fail wrong_status("This request has already ended.")
+    :checked_in(_) => fail wrong_status("They have checked in, so the shelter checks them out.")
+    :checked_out(_) | :canceled(_) => fail wrong_status("This request has already ended.")
   }
+}
+
+pub fn check_in(edit state: State, id: Str, _now: Moment) {
+  :reserved(place, _) = state.booking(id).status else fail wrong_status("They aren't expected.")
+  set_status(edit state, id, :checked_in(place))
+}
+
+pub fn check_out(edit state: State, id: Str, now: Moment) {
+  if state.booking(id).status is not :checked_in(_) {
+    fail wrong_status("They aren't checked in. A reserved bed is held until its arrival time.")
+  }
+
+  give_up_beds(edit state, id, :checked_out(now), now)
 }
 
 fn give_up_beds(edit state: State, id: Str, take status: Status, now: Moment) {

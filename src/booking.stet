@@ -14,15 +14,23 @@ pub Place is Json
 
 pub fn Place.room_key(self) -> RoomKey { (@shelter, @room) }
 
-pub type Status = waiting | reserved(place: Place, arrive_by: Moment) | canceled(at: Moment)
+pub type Status =
+  | waiting
+  | reserved(place: Place, arrive_by: Moment)
+  | checked_in(place: Place)
+  | checked_out(at: Moment)
+  | canceled(at: Moment)
 
 // Returns the beds that are held, if any are.
 pub fn Status.place(self) -> Place? {
   match self {
-    :reserved(place, _) => place
-    :waiting | :canceled(_) => none
+    :reserved(place, _) | :checked_in(place) => place
+    :waiting | :checked_out(_) | :canceled(_) => none
   }
 }
+
+// Returns the shelter whose guest list the party is on.
+pub fn Status.shelter(self) -> Text? { @place()?.shelter }
 
 // A party holds beds for all of its people in one room, or none at all.
 pub data Booking { team: Name, party: Party, trip: Trip, status: Status = :waiting }

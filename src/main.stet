@@ -17,6 +17,7 @@ import ./access
 import ./allocation
 import ./night
 import ./routes/accounts
+import ./routes/guests
 import ./routes/people
 import ./routes/requests
 import ./routes/rooms
@@ -24,7 +25,7 @@ import ./routes/shelters
 import ./state { coordinator_role, database }
 
 // A party's name and note can be read only through these, whose claims say who may see them.
-claim never uses private_rows.read_as except [access.client]
+claim never uses private_rows.read_as except [access.client, access.guest]
 
 fn add_routes(edit router: http.Router<Text>) {
   accounts.add_routes(edit router)
@@ -32,6 +33,7 @@ fn add_routes(edit router: http.Router<Text>) {
   shelters.add_routes(edit router)
   rooms.add_routes(edit router)
   requests.add_routes(edit router)
+  guests.add_routes(edit router)
   router.health("/healthz", () => true)
   add_jobs(edit router)
 }

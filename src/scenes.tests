@@ -75,6 +75,12 @@ pub fn TestRequest.post(self, action: Str, body: Str = "") -> Reply {
   @worker.post("/requests/{@id}/{action}", body)
 }
 
+pub fn TestShelter.guests(self) -> Reply { @staff.get("/shelters/{@id}/guests") }
+
+pub fn TestShelter.post(self, guest: TestRequest, action: Str, body: Str = "") -> Reply {
+  @staff.post("/shelters/{@id}/guests/{guest.id}/{action}", body)
+}
+
 // Returns a time such as "18:00" on a day of March 2027. A scene begins on the 1st, at 09:00.
 pub fn march(wall: Str, day: Int = 1) -> Text { "2027-03-{day.zero_pad(2)}T{wall}:00.000Z" }
 

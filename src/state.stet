@@ -14,11 +14,16 @@ pub const coordinator_role = 1
 pub type Role = outreach(Name) | shelter(Text)
 pub Role is Json
 
-pub data BookingIndexes { team: store.Index<Text>, stage: store.Index<Text> }
+pub data BookingIndexes {
+  team: store.Index<Text>,
+  guest_list: store.Index<Text>,
+  stage: store.Index<Text>,
+}
 
 pub BookingIndexes is store.Indexes<Text, Booking> {
   fn add_keys(edit self, _id: Text, booking: Booking) {
     @team.add(booking.team)
+    if booking.status.shelter() is some(shelter) { @guest_list.add(shelter) }
     if booking.status is :waiting { @stage.add("waiting") }
     if booking.status.place() is not none { @stage.add("holding") }
   }

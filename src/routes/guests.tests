@@ -1,0 +1,45 @@
+import server/scenarios { anonymous, checkpoint }
+import ../scenes { beds, coordinator, follow, open_shelter, set_clock, with_server, worker }
+
+with scenarios
+
+test "a guest is checked in, and their bed goes to the line when they check out" {
+  with_server(() => {
+    (north, ann) = (open_shelter("north"), worker("ann"))
+    north.put_room("dorm", beds(1))
+    set_clock("18:00")
+    (guest, next) = (follow(ann), follow(ann))
+    expect north.post(next, "check-in").status() == 404
+    expect north.post(guest, "check-out").status() == 409  // That would release the bed early.
+
+    expect north.post(guest, "check-in").text_at("status") == "checked_in"
+    expect north.post(guest, "check-in").status() == 409
+    expect guest.post("cancel").status() == 409
+    expect next.status() == "waiting"
+
+    expect north.post(guest, "check-out").text_at("status") == "checked_out"
+    expect next.status() == "reserved"
+    expect north.guests().int_at("guests.size") == 1
+  })
+}
+
+test "only a shelter's own staff see its guest list" {
+  with_server(() => {
+    (north, south, ann) = (open_shelter("north"), open_shelter("south"), worker("ann"))
+    north.put_room("dorm", beds(1))
+    set_clock("18:00")
+    since = checkpoint()
+    guest = follow(ann)
+    expect north.guests().text_at("guests.0.name") == "Guest of ann"
+    expect south.guests().int_at("guests.size") == 0
+
+    for outsider in [south.staff, ann, coordinator()] {
+      expect outsider.get("/shelters/{north.id}/guests").status() == 403
+      expect outsider.post("/shelters/{north.id}/guests/{guest.id}/check-in", "").status() == 403
+    }
+
+    expect anonymous().get("/shelters/{north.id}/guests").status() == 401
+    expect south.post(guest, "check-in").status() == 404
+    expect since.places_reached("Guest of ann").is_empty()
+  })
+}
