@@ -7,10 +7,14 @@ import ./placement { Site, Vacancy }
 import ./shelter { Beds }
 import ./state { State }
 
-// Does whatever the passing of time calls for.
+// Does whatever the passing of time calls for. Beds that come free together are offered together,
+// or someone behind a family could take the first of them.
 pub fn catch_up(edit state: State, now: Moment) {
   tonight = night_at(now)
-  if state.last_night_served != some(tonight.date) {
+  due = state.due_by(now)
+  for id in due { set_status(edit state, id, :missed(now)) }
+
+  if not due.is_empty() or state.last_night_served != some(tonight.date) {
     state.last_night_served = tonight.date
     serve_line(edit state, now)
   }
@@ -19,7 +23,7 @@ pub fn catch_up(edit state: State, now: Moment) {
 // The party no longer wants beds.
 pub fn cancel(edit state: State, id: Str, now: Moment) {
   match state.booking(id).status {
-    :waiting => set_status(edit state, id, :canceled(now))
+    :waiting | :missed(_) => set_status(edit state, id, :canceled(now))
     :reserved(_, _) => give_up_beds(edit state, id, :canceled(now), now)
     :checked_in(_) => fail wrong_status("They have checked in, so the shelter checks them out.")
     :checked_out(_) | :canceled(_) => fail wrong_status("This request has already ended.")
@@ -29,6 +33,18 @@ pub fn cancel(edit state: State, id: Str, now: Moment) {
 pub fn check_in(edit state: State, id: Str, _now: Moment) {
   :reserved(place, _) = state.booking(id).status else fail wrong_status("They aren't expected.")
   set_status(edit state, id, :checked_in(place))
+}
+
+// Agrees a later arrival, which may be after closing time.
+pub fn excuse(edit state: State, id: Str, until: Moment, now: Moment) {
+  :reserved(place, arrive_by) =
+    state.booking(id).status else fail wrong_status("They have no reservation to extend.")
+  error.check(until < night_at(now).ends(), "That time isn't in the night that they're due.")
+  if until < arrive_by {
+    fail error.conflict("An arrival time can't be made earlier.", code: "earlier_than_agreed")
+  }
+
+  set_status(edit state, id, :reserved(place, until))
 }
 
 pub fn check_out(edit state: State, id: Str, now: Moment) {

@@ -1,6 +1,7 @@
 // How the line is served, as workers and staff see it.
 import server/scenarios
-import ./scenes { ask, beds, follow, open_shelter, profile, set_clock, with_server, worker }
+import server/scenarios
+import ./scenes { ask, beds, follow, march, open_shelter, profile, set_clock, with_server, worker }
 
 with scenarios
 
@@ -47,6 +48,55 @@ test "those who ask after closing time are placed at noon" {
     set_clock("11:59")
     expect early.status() == "waiting"
     set_clock("12:00")
-    expect early.show().text_at("arrive_by") == scenes.march("17:30")
+    expect early.show().text_at("arrive_by") == march("17:30")
+  })
+}
+
+test "a missed bed goes to the first in line who can still get there" {
+  with_server(() => {
+    (north, ann) = (open_shelter("north"), worker("ann"))
+    north.put_room("dorm", beds(1))
+    set_clock("21:00")
+    (absent, far, near) = (follow(ann), follow(ann, trip: `{"minutes":75}`), follow(ann))
+    set_clock("21:49")
+    expect absent.status() == "reserved"
+
+    set_clock("21:51")
+    expect [absent, far, near].map(each => each.status()) == ["missed", "waiting", "reserved"]
+    expect near.show().text_at("arrive_by").starts_with("2027-03-01T22:41")
+  })
+}
+
+test "beds that are missed at the same time go to a family before those behind it" {
+  with_server(() => {
+    (north, ann) = (open_shelter("north"), worker("ann"))
+    north.put_room("dorm", beds(2))
+    set_clock("13:00")
+    for _ in 0..2 {
+      expect follow(ann).show().text_at("arrive_by") == march("17:30")
+    }
+
+    (family, single) = (follow(ann, people: 2), follow(ann))
+    set_clock("17:30")
+    expect family.status() == "reserved" and single.status() == "waiting"
+  })
+}
+
+test "an excused guest's bed is kept, even past closing time and a restart" {
+  with_server(() => {
+    (north, ann) = (open_shelter("north"), worker("ann"))
+    north.put_room("dorm", beds(1))
+    set_clock("18:00")
+    (late, next) = (follow(ann), follow(ann))
+    expect north.excuse(late, march("01:00", day: 2)).status() == 200
+    expect north.excuse(late, march("22:00")).status() == 409
+    expect north.excuse(late, march("12:00", day: 2)).status() == 400
+
+    scenarios.power_loss()
+    scenarios.start([])
+    set_clock("00:59", day: 2)
+    expect north.post(late, "check-in").status() == 200
+    set_clock("01:30", day: 2)
+    expect late.status() == "checked_in" and next.status() == "waiting"
   })
 }

@@ -18,6 +18,7 @@ pub type Status =
   | waiting
   | reserved(place: Place, arrive_by: Moment)
   | checked_in(place: Place)
+  | missed(at: Moment)
   | checked_out(at: Moment)
   | canceled(at: Moment)
 
@@ -25,12 +26,20 @@ pub type Status =
 pub fn Status.place(self) -> Place? {
   match self {
     :reserved(place, _) | :checked_in(place) => place
-    :waiting | :checked_out(_) | :canceled(_) => none
+    :waiting | :missed(_) | :checked_out(_) | :canceled(_) => none
   }
 }
 
 // Returns the shelter whose guest list the party is on.
 pub fn Status.shelter(self) -> Text? { @place()?.shelter }
+
+// Returns when the status changes by itself, if nobody changes it first.
+pub fn Status.deadline(self) -> Moment? {
+  match self {
+    :reserved(_, arrive_by) => arrive_by
+    :waiting | :checked_in(_) | :missed(_) | :checked_out(_) | :canceled(_) => none
+  }
+}
 
 // A party holds beds for all of its people in one room, or none at all.
 pub data Booking { team: Name, party: Party, trip: Trip, status: Status = :waiting }

@@ -40,6 +40,14 @@ fn add_routes(edit router: http.Router<Text>) {
 
 fn add_jobs(edit router: http.Router<Text>) {
   router.background(
+    () => jobs.when_due(
+      database,
+      state => state.bookings.times(it => it.deadline),
+      (state, tx, _) => allocation.catch_up(edit state, tx.now),
+    )
+  )
+
+  router.background(
     () => jobs.daily(
       database,
       "begin the night",

@@ -81,6 +81,10 @@ pub fn TestShelter.post(self, guest: TestRequest, action: Str, body: Str = "") -
   @staff.post("/shelters/{@id}/guests/{guest.id}/{action}", body)
 }
 
+pub fn TestShelter.excuse(self, guest: TestRequest, until: Str) -> Reply {
+  @post(guest, "excuse", json.object().put("arrive_by", until).finish())
+}
+
 // Returns a time such as "18:00" on a day of March 2027. A scene begins on the 1st, at 09:00.
 pub fn march(wall: Str, day: Int = 1) -> Text { "2027-03-{day.zero_pad(2)}T{wall}:00.000Z" }
 

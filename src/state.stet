@@ -18,11 +18,13 @@ pub data BookingIndexes {
   team: store.Index<Text>,
   guest_list: store.Index<Text>,
   stage: store.Index<Text>,
+  deadline: store.Due,
 }
 
 pub BookingIndexes is store.Indexes<Text, Booking> {
   fn add_keys(edit self, _id: Text, booking: Booking) {
     @team.add(booking.team)
+    @deadline.add(booking.status.deadline())
     if booking.status.shelter() is some(shelter) { @guest_list.add(shelter) }
     if booking.status is :waiting { @stage.add("waiting") }
     if booking.status.place() is not none { @stage.add("holding") }
@@ -58,6 +60,11 @@ pub fn State.room(self, key: RoomKey) -> Room {
 
 // Returns the ids of those who are waiting, from first to last.
 pub fn State.line(self) -> List<Text> { @bookings.all_with_key(it => it.stage, "waiting").keys() }
+
+// Returns the ids of the bookings whose deadlines have come.
+pub fn State.due_by(self, now: Moment) -> List<Text> {
+  @bookings.all_by(it => it.deadline.index).through(now).keys()
+}
 
 pub fn State.count_ahead_of(self, id: Str) -> Int {
   @bookings.all_with_key(it => it.stage, "waiting").before(id).count()

@@ -16,6 +16,7 @@ pub fn add_routes(edit router: http.Router<Text>) {
   router.read("GET /shelters/:shelter/guests", list_guests)
   router.write("POST /shelters/:shelter/guests/:id/check-in", check_in)
   router.write("POST /shelters/:shelter/guests/:id/check-out", check_out)
+  router.write("POST /shelters/:shelter/guests/:id/excuse", excuse)
 }
 
 // This leaves out the trip, which says where else a party might go and where they won't.
@@ -65,6 +66,22 @@ fn check_out(caller: SignedIn<Text>, request: Request, shelter: Str, id: Str) ->
   changes.write(request, caller, (state, tx) => {
     identity = access.guest(state, tx.user_id, shelter, id)
     allocation.check_out(edit state, id, tx.now)
+    http.json_of(200, view(state, id, identity))
+  })
+}
+
+data Excuse is Json { arrive_by: Moment }
+
+fn excuse(
+  caller: SignedIn<Text>,
+  request: Request,
+  shelter: Str,
+  id: Str,
+  late: Excuse,
+) -> Response {
+  changes.write(request, caller, (state, tx) => {
+    identity = access.guest(state, tx.user_id, shelter, id)
+    allocation.excuse(edit state, id, late.arrive_by, tx.now)
     http.json_of(200, view(state, id, identity))
   })
 }
