@@ -1,18 +1,20 @@
 // Moves bookings between the line and the beds. Each pub function leaves nobody waiting who could
 // use a free bed.
 import error
+import ./admission { Party }
 import ./booking { Booking, Place, Status }
 import ./night { Night, night_at }
 import ./placement { Site, Vacancy }
 import ./shelter { Beds }
 import ./state { State }
+import ./trip { Trip }
 
 // Does whatever the passing of time calls for. Beds that come free together are offered together,
 // or someone behind a family could take the first of them.
 pub fn catch_up(edit state: State, now: Moment) {
   tonight = night_at(now)
   due = state.due_by(now)
-  for id in due { set_status(edit state, id, :missed(now)) }
+  for id in due { pass_deadline(edit state, id, tonight, now) }
 
   if not due.is_empty() or state.last_night_served != some(tonight.date) {
     state.last_night_served = tonight.date
@@ -20,10 +22,42 @@ pub fn catch_up(edit state: State, now: Moment) {
   }
 }
 
+fn pass_deadline(edit state: State, id: Str, tonight: Night, now: Moment) {
+  next: Status = match state.booking(id).status {
+    :reserved(place, _) => :overdue(place.shelter, tonight.ends())
+    :overdue(_, _) => :missed(now)
+    else => panic("no other status has a deadline")
+  }
+
+  set_status(edit state, id, next)
+}
+
+// Gives a party a new trip. If they missed a bed, this puts them back at their place in line.
+pub fn rejoin(edit state: State, id: Str, take trip: Trip, now: Moment) {
+  booking = state.booking(id)
+  if booking.status is not (:waiting | :overdue(_, _) | :missed(_)) {
+    fail wrong_status("They aren't waiting, and haven't missed a bed.")
+  }
+
+  // A worker who only has a new travel time mustn't undo what was ruled out for the party's safety.
+  trip.avoid.add_all(booking.trip.avoid)
+  state.bookings.put(id, Booking { ..booking, trip, status: :waiting })
+  place_newcomer(edit state, id, now)
+}
+
+// The party won't go to the shelter that they were given, and goes back to its place in line.
+pub fn decline(edit state: State, id: Str, now: Moment) {
+  var booking = state.booking(id)
+  :reserved(place, _) = booking.status else fail wrong_status("They have no reservation.")
+  booking.trip.avoid.add(place.shelter)
+  state.bookings.put(id, booking)
+  give_up_beds(edit state, id, :waiting, now)
+}
+
 // The party no longer wants beds.
 pub fn cancel(edit state: State, id: Str, now: Moment) {
   match state.booking(id).status {
-    :waiting | :missed(_) => set_status(edit state, id, :canceled(now))
+    :waiting | :overdue(_, _) | :missed(_) => set_status(edit state, id, :canceled(now))
     :reserved(_, _) => give_up_beds(edit state, id, :canceled(now), now)
     :checked_in(_) => fail wrong_status("They have checked in, so the shelter checks them out.")
     :checked_out(_) | :canceled(_) => fail wrong_status("This request has already ended.")
@@ -31,8 +65,24 @@ pub fn cancel(edit state: State, id: Str, now: Moment) {
 }
 
 pub fn check_in(edit state: State, id: Str, _now: Moment) {
-  :reserved(place, _) = state.booking(id).status else fail wrong_status("They aren't expected.")
+  booking = state.booking(id)
+  place = match booking.status {
+    :reserved(held, _) => held
+    :overdue(shelter, _) => place_within(state, shelter, booking.party)
+      else fail error.conflict("Their beds were released, and none are left.", code: "no_beds")
+    else => fail wrong_status("They aren't expected.")
+  }
+
   set_status(edit state, id, :checked_in(place))
+}
+
+// Returns the best free place for a party that's already at this shelter.
+fn place_within(state: State, shelter: Str, party: Party) -> Place? {
+  profile = state.shelters.get(shelter) else panic("a shelter is never removed")
+  if not profile.conditions.admit(party) { return none }
+  rooms = vacancies(state, shelter)
+  pick = try placement.best_room(rooms, party)
+  Place { shelter, room: rooms[pick.room].name, beds: pick.beds }
 }
 
 // Agrees a later arrival, which may be after closing time.

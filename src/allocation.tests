@@ -100,3 +100,50 @@ test "an excused guest's bed is kept, even past closing time and a restart" {
     expect late.status() == "checked_in" and next.status() == "waiting"
   })
 }
+
+test "a party that missed a bed can go back to its place in line" {
+  with_server(() => {
+    (north, ann) = (open_shelter("north"), worker("ann"))
+    north.put_room("dorm", beds(2))
+    set_clock("18:00")
+    (family, second, third) = (follow(ann, people: 2), follow(ann), follow(ann, people: 2))
+    expect family.post("rejoin", `{"minutes":5}`).status() == 409
+
+    set_clock("19:00")
+    expect family.post("rejoin", `{"minutes":5}`).int_at("place_in_line") == 1
+    _ = second.post("cancel")
+    expect family.status() == "reserved" and third.status() == "waiting"
+  })
+}
+
+test "a party that declines a shelter keeps its place, and isn't sent there again" {
+  with_server(() => {
+    (north, south, ann) = (open_shelter("north"), open_shelter("south"), worker("ann"))
+    north.put_room("dorm", beds(2))
+    set_clock("18:00")
+    (wary, pair) = (follow(ann), follow(ann, people: 2))
+    expect wary.post("decline").int_at("place_in_line") == 1
+    expect pair.status() == "reserved" and north.guests().int_at("guests.size") == 1
+
+    _ = pair.post("cancel")
+    expect wary.post("rejoin", `{"minutes":5}`).text_at("status") == "waiting"
+    south.put_room("dorm", beds(1))
+    expect wary.show().text_at("place.shelter") == south.id
+  })
+}
+
+test "someone who turns up late is taken in that night, but not in another's bed" {
+  with_server(() => {
+    (north, ann) = (open_shelter("north"), worker("ann"))
+    north.put_room("dorm", beds(2))
+    set_clock("18:00")
+    (lucky, unlucky, next) = (follow(ann), follow(ann), follow(ann))
+    set_clock("19:00")
+    expect north.post(lucky, "check-in").text_at("status") == "checked_in"
+    expect north.post(unlucky, "check-in").text_at("error") == "no_beds"
+    expect next.status() == "reserved"
+
+    set_clock("12:00", day: 2)
+    expect north.post(unlucky, "check-in").status() == 404 and unlucky.status() == "missed"
+  })
+}

@@ -18,6 +18,8 @@ pub type Status =
   | waiting
   | reserved(place: Place, arrive_by: Moment)
   | checked_in(place: Place)
+  // They missed their time and hold nothing, but the shelter may still take them in tonight.
+  | overdue(shelter: Text, night_ends: Moment)
   | missed(at: Moment)
   | checked_out(at: Moment)
   | canceled(at: Moment)
@@ -26,17 +28,20 @@ pub type Status =
 pub fn Status.place(self) -> Place? {
   match self {
     :reserved(place, _) | :checked_in(place) => place
-    :waiting | :missed(_) | :checked_out(_) | :canceled(_) => none
+    :waiting | :overdue(_, _) | :missed(_) | :checked_out(_) | :canceled(_) => none
   }
 }
 
 // Returns the shelter whose guest list the party is on.
-pub fn Status.shelter(self) -> Text? { @place()?.shelter }
+pub fn Status.shelter(self) -> Text? {
+  if self is :overdue(shelter, _) { shelter } else { @place()?.shelter }
+}
 
 // Returns when the status changes by itself, if nobody changes it first.
 pub fn Status.deadline(self) -> Moment? {
   match self {
     :reserved(_, arrive_by) => arrive_by
+    :overdue(_, night_ends) => night_ends
     :waiting | :checked_in(_) | :missed(_) | :checked_out(_) | :canceled(_) => none
   }
 }

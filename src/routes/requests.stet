@@ -23,6 +23,10 @@ pub fn add_routes(edit router: http.Router<Text>) {
   // allow(mass-assignment): a Party and a Trip are only what the worker says about them.
   router.write("POST /requests", add_request)
   router.write("POST /requests/:id/cancel", cancel)
+  router.write("POST /requests/:id/decline", decline)
+
+  // allow(mass-assignment): as above.
+  router.write("POST /requests/:id/rejoin", rejoin)
 }
 
 data RequestView is Json {
@@ -76,6 +80,23 @@ fn cancel(caller: SignedIn<Text>, request: Request, id: Str) -> Response {
   changes.write(request, caller, (state, tx) => {
     _ = access.client(state, tx.user_id, id)
     allocation.cancel(edit state, id, tx.now)
+    http.json_of(200, view(state, tx.user_id, id))
+  })
+}
+
+fn decline(caller: SignedIn<Text>, request: Request, id: Str) -> Response {
+  changes.write(request, caller, (state, tx) => {
+    _ = access.client(state, tx.user_id, id)
+    allocation.decline(edit state, id, tx.now)
+    http.json_of(200, view(state, tx.user_id, id))
+  })
+}
+
+fn rejoin(caller: SignedIn<Text>, request: Request, id: Str, trip: Trip) -> Response {
+  changes.write(request, caller, (state, tx) => {
+    _ = access.client(state, tx.user_id, id)
+    check_trip(state, trip)
+    allocation.rejoin(edit state, id, trip, tx.now)
     http.json_of(200, view(state, tx.user_id, id))
   })
 }

@@ -10,7 +10,7 @@ pub fn status_view(status: Status) -> StatusView {
     :waiting => StatusView { status: "waiting" }
     :reserved(place, arrive_by) => StatusView { status: "reserved", place, arrive_by }
     :checked_in(place) => StatusView { status: "checked_in", place }
-    :missed(_) => StatusView { status: "missed" }
+    :overdue(_, _) | :missed(_) => StatusView { status: "missed" }
     :checked_out(_) => StatusView { status: "checked_out" }
     :canceled(_) => StatusView { status: "canceled" }
   }
