@@ -2,7 +2,7 @@
 // use a free bed.
 import error
 import ./admission { Party }
-import ./booking { Booking, Place, Status }
+import ./booking { Booking, Place, Status, Stay }
 import ./night { Night, night_at }
 import ./placement { Site, Vacancy }
 import ./shelter { Beds }
@@ -15,6 +15,7 @@ pub fn catch_up(edit state: State, now: Moment) {
   tonight = night_at(now)
   due = state.due_by(now)
   for id in due { pass_deadline(edit state, id, tonight, now) }
+  for id in due { move_out_of_accessible_beds(edit state, id) }
 
   if not due.is_empty() or state.last_night_served != some(tonight.date) {
     state.last_night_served = tonight.date
@@ -25,11 +26,43 @@ pub fn catch_up(edit state: State, now: Moment) {
 fn pass_deadline(edit state: State, id: Str, tonight: Night, now: Moment) {
   next: Status = match state.booking(id).status {
     :reserved(place, _) => :overdue(place.shelter, tonight.ends())
+    :checked_in(stay) => renewal(state, stay, tonight, now)
     :overdue(_, _) => :missed(now)
     else => panic("no other status has a deadline")
   }
 
   set_status(edit state, id, next)
+}
+
+// Carries a stay into a new night. If its room has closed, the party goes back to its place in
+// line, unless it has already been given a time to return.
+fn renewal(state: State, stay: Stay, tonight: Night, now: Moment) -> Status {
+  excused_until = stay.excused_until else now
+  is_open = state.room(stay.place.room_key()).plan.is_open(false)
+  if not is_open and excused_until <= now { return :waiting }
+
+  // After an outage, return_by may have passed with nobody able to check in.
+  doors = state.shelter(stay.place.shelter).hours.on(tonight)
+  :reserved(stay.place, max(max(doors.return_by, now + doors.grace), excused_until))
+}
+
+// A renewed stay keeps accessible beds that it doesn't need only if its shelter has no others. It
+// isn't moved from a regular room to an overflow one, which would end the stay with the cold.
+fn move_out_of_accessible_beds(edit state: State, id: Str) {
+  booking = state.booking(id)
+  :reserved(place, arrive_by) = booking.status else return
+  if place.beds.accessible == booking.party.accessible_need() { return }
+
+  is_in_overflow = state.room(place.room_key()).plan.use is :overflow
+  set_status(edit state, id, :waiting)  // so that the party's own beds count as free
+  var rooms = vacancies(state, place.shelter)
+  rooms.retain(room => is_in_overflow or room.plan.use is :regular)
+  chosen = match best_place(place.shelter, rooms, booking.party) {
+    some(other) if other.beds.accessible < place.beds.accessible => other
+    else => place
+  }
+
+  set_status(edit state, id, :reserved(chosen, arrive_by))
 }
 
 // Gives a party a new trip. If they missed a bed, this puts them back at their place in line.
@@ -64,37 +97,56 @@ pub fn cancel(edit state: State, id: Str, now: Moment) {
   }
 }
 
-pub fn check_in(edit state: State, id: Str, _now: Moment) {
+pub fn check_in(edit state: State, id: Str, now: Moment) {
   booking = state.booking(id)
   place = match booking.status {
     :reserved(held, _) => held
-    :overdue(shelter, _) => place_within(state, shelter, booking.party)
+    :overdue(shelter, _) => place_for_latecomer(state, shelter, booking.party)
       else fail error.conflict("Their beds were released, and none are left.", code: "no_beds")
     else => fail wrong_status("They aren't expected.")
   }
 
-  set_status(edit state, id, :checked_in(place))
+  set_status(edit state, id, :checked_in(Stay { place, night_ends: night_at(now).ends() }))
 }
 
-// Returns the best free place for a party that's already at this shelter.
-fn place_within(state: State, shelter: Str, party: Party) -> Place? {
-  profile = state.shelters.get(shelter) else panic("a shelter is never removed")
-  if not profile.conditions.admit(party) { return none }
-  rooms = vacancies(state, shelter)
+fn place_for_latecomer(state: State, shelter: Str, party: Party) -> Place? {
+  if not state.shelter(shelter).conditions.admit(party) { return none }
+  best_place(shelter, vacancies(state, shelter), party)
+}
+
+fn best_place(shelter: Str, rooms: [Vacancy], party: Party) -> Place? {
   pick = try placement.best_room(rooms, party)
   Place { shelter, room: rooms[pick.room].name, beds: pick.beds }
 }
 
-// Agrees a later arrival, which may be after closing time.
+// Agrees a later arrival, which may be after closing time. For a guest who has already checked in
+// tonight, it's for the next night.
 pub fn excuse(edit state: State, id: Str, until: Moment, now: Moment) {
-  :reserved(place, arrive_by) =
-    state.booking(id).status else fail wrong_status("They have no reservation to extend.")
-  error.check(until < night_at(now).ends(), "That time isn't in the night that they're due.")
-  if until < arrive_by {
-    fail error.conflict("An arrival time can't be made earlier.", code: "earlier_than_agreed")
+  tonight = night_at(now)
+  next: Status = match state.booking(id).status {
+    :reserved(place, arrive_by) => {
+      check_excuse(until, agreed: arrive_by, night: tonight)
+      :reserved(place, until)
+    }
+    :checked_in(stay) => {
+      check_excuse(until, agreed: stay.excused_until, night: tonight.next())
+      if not state.room(stay.place.room_key()).plan.is_open(false) {
+        fail error.conflict("Their room won't be open that night.", code: "room_closed")
+      }
+
+      :checked_in(Stay { ..stay, excused_until: until })
+    }
+    else => fail wrong_status("They have no bed to keep.")
   }
 
-  set_status(edit state, id, :reserved(place, until))
+  set_status(edit state, id, next)
+}
+
+fn check_excuse(until: Moment, agreed: Moment?, night: Night) {
+  error.check(night.starts() <= until < night.ends(), "That isn't in the night that they're due.")
+  if agreed is some(earliest) and until < earliest {
+    fail error.conflict("An arrival time can't be made earlier.", code: "earlier_than_agreed")
+  }
 }
 
 pub fn check_out(edit state: State, id: Str, now: Moment) {

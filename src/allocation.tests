@@ -1,7 +1,9 @@
 // How the line is served, as workers and staff see it.
 import server/scenarios
 import server/scenarios
-import ./scenes { ask, beds, follow, march, open_shelter, profile, set_clock, with_server, worker }
+import ./scenes {
+  ask, beds, follow, march, open_shelter, profile, set_clock, TestRequest, with_server, worker,
+}
 
 with scenarios
 
@@ -145,5 +147,81 @@ test "someone who turns up late is taken in that night, but not in another's bed
 
     set_clock("12:00", day: 2)
     expect north.post(unlucky, "check-in").status() == 404 and unlucky.status() == "missed"
+  })
+}
+
+test "a stay is renewed ahead of the line, until the guest doesn't come back" {
+  with_server(() => {
+    (north, ann) = (open_shelter("north"), worker("ann"))
+    north.put_room("dorm", beds(1))
+    set_clock("18:00")
+    (guest, next) = (follow(ann), follow(ann))
+    for day in 2..=3 {
+      expect north.post(guest, "check-in").status() == 200
+      set_clock("19:59", day)
+      expect guest.status() == "reserved" and next.status() == "waiting"
+    }
+
+    set_clock("21:00", day: 3)
+    expect guest.status() == "missed" and next.status() == "reserved"
+  })
+}
+
+test "a guest can be excused in the morning for the coming night" {
+  with_server(() => {
+    (north, ann) = (open_shelter("north"), worker("ann"))
+    north.put_room("dorm", beds(2))
+    set_clock("18:00")
+    (late, other) = (follow(ann), follow(ann))
+    for guest in [late, other] { _ = north.post(guest, "check-in") }
+
+    set_clock("07:00", day: 2)
+    expect north.excuse(late, march("11:00", day: 2)).status() == 400
+    expect north.excuse(late, march("23:30", day: 2)).status() == 200
+    expect north.excuse(late, march("22:00", day: 2)).status() == 409
+    north.put_room("dorm", beds(2, use: "closed"))
+    expect north.excuse(other, march("23:30", day: 2)).text_at("error") == "room_closed"
+
+    set_clock("12:00", day: 2)
+    expect late.show().text_at("arrive_by") == march("23:30", day: 2)
+    expect other.show().int_at("place_in_line") == 1
+  })
+}
+
+test "at renewal, an accessible bed that isn't needed is swapped for a standard one" {
+  with_server(() => {
+    (north, ann) = (open_shelter("north"), worker("ann"))
+    north.put_room("dorm", beds(1, accessible: 1))
+    set_clock("18:00")
+    (leaving, staying) = (follow(ann), follow(ann))
+    for guest in [leaving, staying] { _ = north.post(guest, "check-in") }
+    expect staying.show().int_at("place.beds.accessible") == 1
+
+    person = `{"age":70,"gender":"man","needs_accessible_bed":true}`
+    body = `{"name":"Wes","party":{"people":[` + person + `]},"trip":{"minutes":5}}`
+    wes = TestRequest { id: ann.post("/requests", body).text_at("id"), worker: ann }
+    _ = north.post(leaving, "check-out")
+    expect wes.status() == "waiting"
+
+    set_clock("12:00", day: 2)
+    expect staying.show().json_at("place.beds") == `{"standard":1,"accessible":0}`
+    expect wes.show().json_at("place.beds") == `{"standard":0,"accessible":1}`
+  })
+}
+
+test "a stay survives an outage that lasts past the time to return" {
+  with_server(() => {
+    (north, ann) = (open_shelter("north"), worker("ann"))
+    north.put_room("dorm", beds(1))
+    set_clock("18:00")
+    (guest, next) = (follow(ann), follow(ann))
+    _ = north.post(guest, "check-in")
+
+    scenarios.kill()
+    set_clock("21:00", day: 3)
+    scenarios.start([])
+    scenarios.wait(3s)
+    expect guest.show().text_at("arrive_by").starts_with("2027-03-03T21:30")
+    expect next.status() == "waiting"
   })
 }

@@ -14,10 +14,13 @@ pub Place is Json
 
 pub fn Place.room_key(self) -> RoomKey { (@shelter, @room) }
 
+// `excused_until` is an arrival time that staff have agreed for the following night.
+pub data Stay { place: Place, night_ends: Moment, excused_until: Moment? = none }
+
 pub type Status =
   | waiting
   | reserved(place: Place, arrive_by: Moment)
-  | checked_in(place: Place)
+  | checked_in(Stay)
   // They missed their time and hold nothing, but the shelter may still take them in tonight.
   | overdue(shelter: Text, night_ends: Moment)
   | missed(at: Moment)
@@ -27,7 +30,8 @@ pub type Status =
 // Returns the beds that are held, if any are.
 pub fn Status.place(self) -> Place? {
   match self {
-    :reserved(place, _) | :checked_in(place) => place
+    :reserved(place, _) => place
+    :checked_in(stay) => stay.place
     :waiting | :overdue(_, _) | :missed(_) | :checked_out(_) | :canceled(_) => none
   }
 }
@@ -41,8 +45,9 @@ pub fn Status.shelter(self) -> Text? {
 pub fn Status.deadline(self) -> Moment? {
   match self {
     :reserved(_, arrive_by) => arrive_by
+    :checked_in(stay) => stay.night_ends
     :overdue(_, night_ends) => night_ends
-    :waiting | :checked_in(_) | :missed(_) | :checked_out(_) | :canceled(_) => none
+    :waiting | :missed(_) | :checked_out(_) | :canceled(_) => none
   }
 }
 

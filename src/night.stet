@@ -20,7 +20,8 @@ pub fn Night.containing(clocks: Frozen<Zone>, moment: Moment) -> Night {
 
 pub fn Night.next(self) -> Night { Night { date: add_days(@date, 1), clocks: @clocks } }
 
-pub fn Night.ends(self) -> Moment { @next().at(noon) }
+pub fn Night.starts(self) -> Moment { @at(noon) }
+pub fn Night.ends(self) -> Moment { @next().starts() }
 
 // Returns when the clocks first reach this time during the night. If they skip it, that's when they
 // jump, so a later time of the night is never an earlier moment.

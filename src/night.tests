@@ -21,17 +21,17 @@ test "a time after midnight is on the following date" {
 test "doors close the first time that the clocks reach their time" {
   spring = new_york(moment("2027-03-13T15:00:00-05:00"))
   expect spring.at(wall("02:30")) == moment("2027-03-14T03:00:00-04:00")
-  expect spring.ends() - spring.at(noon) == 23h
+  expect spring.ends() - spring.starts() == 23h
 
   autumn = new_york(moment("2027-11-06T15:00:00-04:00"))
   expect autumn.at(wall("01:30")) == moment("2027-11-07T01:30:00-04:00")
-  expect autumn.ends() - autumn.at(noon) == 25h
+  expect autumn.ends() - autumn.starts() == 25h
 }
 
 test "every moment is inside its night" (minutes: u32) {
   now = Moment.epoch() + 1m * Int(minutes / 16)
   night = new_york(now)
-  expect night.at(noon) <= now < night.ends()
+  expect night.starts() <= now < night.ends()
 }
 
 fn accepts(opens: Str, return_by: Str, closes: Str) -> Bool {

@@ -54,6 +54,10 @@ pub fn State.booking(self, id: Str) -> Booking {
   @bookings.get(id) else panic("the booking has been looked up already")
 }
 
+pub fn State.shelter(self, id: Str) -> Shelter {
+  @shelters.get(id) else panic("a shelter is never removed")
+}
+
 pub fn State.room(self, key: RoomKey) -> Room {
   @rooms.get(key) else panic("a room isn't removed while beds in it are held")
 }

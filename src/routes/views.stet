@@ -9,7 +9,11 @@ pub fn status_view(status: Status) -> StatusView {
   match status {
     :waiting => StatusView { status: "waiting" }
     :reserved(place, arrive_by) => StatusView { status: "reserved", place, arrive_by }
-    :checked_in(place) => StatusView { status: "checked_in", place }
+    :checked_in(stay) => StatusView {
+      status: "checked_in",
+      place: stay.place,
+      arrive_by: stay.excused_until,
+    }
     :overdue(_, _) | :missed(_) => StatusView { status: "missed" }
     :checked_out(_) => StatusView { status: "checked_out" }
     :canceled(_) => StatusView { status: "canceled" }
