@@ -15,7 +15,7 @@ pub fn catch_up(edit state: State, now: Moment) {
   tonight = night_at(now)
   due = state.due_by(now)
   for id in due { pass_deadline(edit state, id, tonight, now) }
-  for id in due { move_out_of_accessible_beds(edit state, id) }
+  for id in due { move_out_of_accessible_beds(edit state, id, tonight) }
 
   if not due.is_empty() or state.last_night_served != some(tonight.date) {
     state.last_night_served = tonight.date
@@ -38,7 +38,7 @@ fn pass_deadline(edit state: State, id: Str, tonight: Night, now: Moment) {
 // line, unless it has already been given a time to return.
 fn renewal(state: State, stay: Stay, tonight: Night, now: Moment) -> Status {
   excused_until = stay.excused_until else now
-  is_open = state.room(stay.place.room_key()).plan.is_open(false)
+  is_open = state.room(stay.place.room_key()).plan.is_open(state.is_cold(tonight))
   if not is_open and excused_until <= now { return :waiting }
 
   // After an outage, return_by may have passed with nobody able to check in.
@@ -48,14 +48,14 @@ fn renewal(state: State, stay: Stay, tonight: Night, now: Moment) -> Status {
 
 // A renewed stay keeps accessible beds that it doesn't need only if its shelter has no others. It
 // isn't moved from a regular room to an overflow one, which would end the stay with the cold.
-fn move_out_of_accessible_beds(edit state: State, id: Str) {
+fn move_out_of_accessible_beds(edit state: State, id: Str, tonight: Night) {
   booking = state.booking(id)
   :reserved(place, arrive_by) = booking.status else return
   if place.beds.accessible == booking.party.accessible_need() { return }
 
   is_in_overflow = state.room(place.room_key()).plan.use is :overflow
   set_status(edit state, id, :waiting)  // so that the party's own beds count as free
-  var rooms = vacancies(state, place.shelter)
+  var rooms = vacancies(state, place.shelter, tonight)
   rooms.retain(room => is_in_overflow or room.plan.use is :regular)
   chosen = match best_place(place.shelter, rooms, booking.party) {
     some(other) if other.beds.accessible < place.beds.accessible => other
@@ -98,20 +98,20 @@ pub fn cancel(edit state: State, id: Str, now: Moment) {
 }
 
 pub fn check_in(edit state: State, id: Str, now: Moment) {
-  booking = state.booking(id)
+  (booking, tonight) = (state.booking(id), night_at(now))
   place = match booking.status {
     :reserved(held, _) => held
-    :overdue(shelter, _) => place_for_latecomer(state, shelter, booking.party)
+    :overdue(shelter, _) => place_for_latecomer(state, shelter, booking.party, tonight)
       else fail error.conflict("Their beds were released, and none are left.", code: "no_beds")
     else => fail wrong_status("They aren't expected.")
   }
 
-  set_status(edit state, id, :checked_in(Stay { place, night_ends: night_at(now).ends() }))
+  set_status(edit state, id, :checked_in(Stay { place, night_ends: tonight.ends() }))
 }
 
-fn place_for_latecomer(state: State, shelter: Str, party: Party) -> Place? {
+fn place_for_latecomer(state: State, shelter: Str, party: Party, tonight: Night) -> Place? {
   if not state.shelter(shelter).conditions.admit(party) { return none }
-  best_place(shelter, vacancies(state, shelter), party)
+  best_place(shelter, vacancies(state, shelter, tonight), party)
 }
 
 fn best_place(shelter: Str, rooms: [Vacancy], party: Party) -> Place? {
@@ -130,7 +130,7 @@ pub fn excuse(edit state: State, id: Str, until: Moment, now: Moment) {
     }
     :checked_in(stay) => {
       check_excuse(until, agreed: stay.excused_until, night: tonight.next())
-      if not state.room(stay.place.room_key()).plan.is_open(false) {
+      if not state.room(stay.place.room_key()).plan.is_open(state.is_cold(tonight.next())) {
         fail error.conflict("Their room won't be open that night.", code: "room_closed")
       }
 
@@ -188,7 +188,7 @@ fn try_to_place(edit state: State, edit sites: List<Site>, id: Str, now: Moment)
   place = Place { shelter: site.id, room: site.rooms[offer.pick.room].name, beds: offer.pick.beds }
   set_status(edit state, id, :reserved(place, offer.arrive_by))
 
-  free = state.room(place.room_key()).free_beds(false)
+  free = state.room(place.room_key()).free_beds(state.is_cold(night_at(now)))
   if free == Beds {} {
     _ = site.rooms.remove(offer.pick.room)
   } else {
@@ -199,7 +199,7 @@ fn try_to_place(edit state: State, edit sites: List<Site>, id: Str, now: Moment)
 fn sites_with_beds(state: State, tonight: Night) -> List<Site> {
   var sites = List<Site>()
   for (id, shelter) in state.shelters.all().to_list() {
-    rooms = vacancies(state, id)
+    rooms = vacancies(state, id, tonight)
     if rooms.is_empty() { continue }
     sites.push(Site { id, conditions: shelter.conditions, doors: shelter.hours.on(tonight), rooms })
   }
@@ -207,9 +207,10 @@ fn sites_with_beds(state: State, tonight: Night) -> List<Site> {
   sites
 }
 
-pub fn vacancies(state: State, shelter: Str) -> List<Vacancy> {
+pub fn vacancies(state: State, shelter: Str, tonight: Night) -> List<Vacancy> {
+  is_cold = state.is_cold(tonight)
   state.rooms.all().under(shelter).to_list().filter_map((((_, name), room)) => {
-    free = room.free_beds(false)
+    free = room.free_beds(is_cold)
     if free == Beds {} { none } else { Vacancy { name, plan: room.plan, free } }
   })
 }

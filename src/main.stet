@@ -17,6 +17,7 @@ import ./access
 import ./allocation
 import ./night
 import ./routes/accounts
+import ./routes/cold_nights
 import ./routes/guests
 import ./routes/people
 import ./routes/requests
@@ -34,6 +35,7 @@ fn add_routes(edit router: http.Router<Text>) {
   rooms.add_routes(edit router)
   requests.add_routes(edit router)
   guests.add_routes(edit router)
+  cold_nights.add_routes(edit router)
   router.health("/healthz", () => true)
   add_jobs(edit router)
 }

@@ -5,6 +5,7 @@ import server/private_rows { Private }
 import server/saved_state { Tx }
 import server/store
 import ./booking { Booking, Identity }
+import ./night { Night }
 import ./shelter { Name, Room, RoomKey, Shelter }
 
 // Coordinators are the server library's staff. Everyone else has a Role, or no rights at all.
@@ -35,6 +36,7 @@ pub type State {
   pub roles: store.Table<Text, Role> = store.Table(),  // by member id
   pub shelters: store.Table<Text, Shelter> = store.Table(),
   pub rooms: store.Table<RoomKey, Room> = store.Table(),
+  pub cold_nights: store.Table<time.Date, Moment> = store.Table(),  // when each was declared
 
   // Later ids sort after earlier ones, so a booking's id is also its place in line.
   pub bookings: store.Table<Text, Booking, store.InMemory, BookingIndexes> = store.Table(),
@@ -62,6 +64,8 @@ pub fn State.room(self, key: RoomKey) -> Room {
   @rooms.get(key) else panic("a room isn't removed while beds in it are held")
 }
 
+pub fn State.is_cold(self, night: Night) -> Bool { @cold_nights.has(night.date) }
+
 // Returns the ids of those who are waiting, from first to last.
 pub fn State.line(self) -> List<Text> { @bookings.all_with_key(it => it.stage, "waiting").keys() }
 
@@ -80,12 +84,18 @@ pub State is saved_state.Stored {
 
   fn rules(before: State, after: State, edit tx: Tx) {
     // A new table won't compile until it's listed here.
-    State { roles, shelters, rooms, bookings, identities: _, last_night_served: _ } = after
+    State { roles, shelters, rooms, cold_nights, bookings, identities: _, last_night_served: _ } =
+      after
 
     is_coordinator = tx.role >= coordinator_role
     tx.guard_rule(
       "only a coordinator gives or takes a role",
       is_coordinator or roles.all_changes(before.roles, (_, _, _) => false),
+    )
+
+    tx.guard_rule(
+      "only a coordinator declares or withdraws a cold night",
+      is_coordinator or cold_nights.all_changes(before.cold_nights, (_, _, _) => false),
     )
 
     tx.guard_rule(

@@ -1,6 +1,6 @@
 // The way that a route changes anything to do with beds.
-import server/http { Request, Response, SignedIn }
-import server/saved_state { Edit }
+import server/http { Request, Response }
+import server/saved_state { Author, Edit }
 import ../allocation
 import ../state { database, State }
 
@@ -8,7 +8,7 @@ import ../state { database, State }
 // take a bed that's owed to someone else.
 pub inline fn write(
   request: Request,
-  caller: SignedIn<Text>,
+  caller: any Author,
   change: Edit<State, Response>,
 ) -> Response {
   database.write(request, caller, (state, tx) => {

@@ -8,7 +8,7 @@ import ../access
 import ../allocation
 import ../night { Night, night_at }
 import ../shelter { Shelter }
-import ../state { database }
+import ../state { database, State }
 import ./changes
 
 pub fn add_routes(edit router: http.Router<Text>) {
@@ -21,19 +21,48 @@ pub fn add_routes(edit router: http.Router<Text>) {
   router.write("PUT /shelters/:id", edit_shelter)
 }
 
-data ShelterView is Json { id: Text, profile: format.Flat<Shelter>, closes_at: Moment }
-data ShelterList is Json { night: time.Date, shelters: List<ShelterView> }
-
-fn view(id: Str, shelter: Shelter, tonight: Night) -> ShelterView {
-  ShelterView { id, profile: format.Flat(shelter), closes_at: shelter.hours.on(tonight).closes }
+// `free` counts the empty beds in the rooms that are open tonight, whatever the time is.
+data ShelterView is Json {
+  id: Text,
+  profile: format.Flat<Shelter>,
+  closes_at: Moment,
+  free: Totals,
 }
 
-fn list_shelters(caller: SignedIn<Text>, request: Request) -> ShelterList {
+data Totals { standard: Int, accessible: Int }
+
+data City is Json {
+  night: time.Date,
+  is_cold: Bool,
+  requests_waiting: Int,
+  shelters: List<ShelterView>,
+}
+
+fn view(state: State, id: Str, tonight: Night) -> ShelterView {
+  (shelter, rooms) = (state.shelter(id), allocation.vacancies(state, id, tonight))
+  free = Totals {
+    standard: rooms.sum(room => Int(room.free.standard)),
+    accessible: rooms.sum(room => Int(room.free.accessible)),
+  }
+
+  ShelterView {
+    id,
+    profile: format.Flat(shelter),
+    closes_at: shelter.hours.on(tonight).closes,
+    free,
+  }
+}
+
+fn list_shelters(caller: SignedIn<Text>, request: Request) -> City {
   tonight = night_at(Clock.now())
   database.read(request, state => {
     access.require_any_role(state, caller)
-    shelters = state.shelters.all().to_list().map(((id, shelter)) => view(id, shelter, tonight))
-    ShelterList { night: tonight.date, shelters }
+    City {
+      night: tonight.date,
+      is_cold: state.is_cold(tonight),
+      requests_waiting: state.bookings.count_by(it => it.stage, "waiting"),
+      shelters: state.shelters.all().keys().map(id => view(state, id, tonight)),
+    }
   })
 }
 
@@ -41,7 +70,7 @@ fn add_shelter(caller: Staff<Text>, request: Request, shelter: Shelter) -> Respo
   database.write(request, caller, (state, tx) => {
     id = tx.new_id()
     state.shelters.insert(id, shelter)
-    Created(view(id, shelter, night_at(tx.now))).respond()
+    Created(view(state, id, night_at(tx.now))).respond()
   })
 }
 
@@ -50,6 +79,6 @@ fn edit_shelter(caller: SignedIn<Text>, request: Request, id: Str, shelter: Shel
     access.require_staff_of(state, tx.user_id, id)
     state.shelters.put(id, shelter)
     allocation.serve_line(edit state, tx.now)
-    http.json_of(200, view(id, shelter, night_at(tx.now)))
+    http.json_of(200, view(state, id, night_at(tx.now)))
   })
 }
