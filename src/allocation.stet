@@ -157,6 +157,14 @@ pub fn check_out(edit state: State, id: Str, now: Moment) {
   give_up_beds(edit state, id, :checked_out(now), now)
 }
 
+// Erases a request that ended long ago.
+pub fn forget(edit state: State, id: Str, now: Moment) {
+  require state.booking(id).status.forget_at() is some(at) and at <= now
+
+  state.bookings.remove(id)
+  state.identities.remove(id)
+}
+
 fn give_up_beds(edit state: State, id: Str, take status: Status, now: Moment) {
   set_status(edit state, id, status)
   serve_line(edit state, now)

@@ -51,6 +51,14 @@ pub fn Status.deadline(self) -> Moment? {
   }
 }
 
+// Returns when the booking is erased, along with who it was for.
+pub fn Status.forget_at(self) -> Moment? {
+  match self {
+    :missed(at) | :checked_out(at) | :canceled(at) => at + 24h * 30
+    :waiting | :reserved(_, _) | :checked_in(_) | :overdue(_, _) => none
+  }
+}
+
 // A party holds beds for all of its people in one room, or none at all.
 pub data Booking { team: Name, party: Party, trip: Trip, status: Status = :waiting }
   where status.place() is not some(place) or is_enough(place.beds, party)

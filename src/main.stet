@@ -44,6 +44,14 @@ fn add_jobs(edit router: http.Router<Text>) {
   router.background(
     () => jobs.when_due(
       database,
+      state => state.bookings.times(it => it.forget_at),
+      (state, tx, id) => allocation.forget(edit state, id, tx.now),
+    )
+  )
+
+  router.background(
+    () => jobs.when_due(
+      database,
       state => state.bookings.times(it => it.deadline),
       (state, tx, _) => allocation.catch_up(edit state, tx.now),
     )

@@ -15,17 +15,21 @@ pub const coordinator_role = 1
 pub type Role = outreach(Name) | shelter(Text)
 pub Role is Json
 
+pub data Forgetting {}
+
 pub data BookingIndexes {
   team: store.Index<Text>,
   guest_list: store.Index<Text>,
   stage: store.Index<Text>,
   deadline: store.Due,
+  forget_at: store.Due<Forgetting>,
 }
 
 pub BookingIndexes is store.Indexes<Text, Booking> {
   fn add_keys(edit self, _id: Text, booking: Booking) {
     @team.add(booking.team)
     @deadline.add(booking.status.deadline())
+    @forget_at.add(booking.status.forget_at())
     if booking.status.shelter() is some(shelter) { @guest_list.add(shelter) }
     if booking.status is :waiting { @stage.add("waiting") }
     if booking.status.place() is not none { @stage.add("holding") }

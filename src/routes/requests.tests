@@ -1,7 +1,8 @@
 import tasks
 import server/scenarios
+import server/scenarios
 import ../scenes {
-  ask, beds, coordinator, open_shelter, set_clock, sign_up_as, with_server, worker,
+  ask, beds, coordinator, follow, log_in, open_shelter, set_clock, sign_up_as, with_server, worker,
 }
 
 with scenarios
@@ -48,5 +49,22 @@ test "when several workers ask for the last bed at once, one of them gets it" {
     set_clock("18:00")
     statuses = simulate(only: [], () => tasks.map_index(3, _ => ask(ann).text_at("status")))
     expect statuses.sorted() == ["reserved", "waiting", "waiting"]
+  })
+}
+
+test "a request is erased 30 days after it ends, and never while it's waiting" {
+  with_server(() => {
+    (ann, bo) = (worker("ann"), worker("bo"))
+    (ended, waiting) = (follow(ann), follow(bo))
+    _ = ended.post("cancel")
+    set_clock("08:00", day: 31)
+    expect scenarios.count_files_containing("Guest of ann") > 0
+    expect ended.status() == "canceled" and waiting.status() == "waiting"
+
+    set_clock("10:00", day: 31)
+    expect log_in("ann").get("/requests/{ended.id}").status() == 404
+    scenarios.wait(scenarios.day * 2)
+    expect scenarios.count_files_containing("Guest of ann") == 0
+    expect log_in("bo").get("/requests/{waiting.id}").text_at("status") == "waiting"
   })
 }
