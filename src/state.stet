@@ -5,6 +5,7 @@ import server/private_rows { Private }
 import server/saved_state { Tx }
 import server/store
 import ./booking { Booking, Identity }
+import ./guards
 import ./night { Night }
 import ./shelter { Name, Room, RoomKey, Shelter }
 
@@ -86,40 +87,22 @@ pub State is saved_state.Stored {
   keeps_members = true
   keeps_jobs = true
 
+  // This runs after every change, whichever route or job made it. If a rule is broken, nothing is
+  // saved.
   fn rules(before: State, after: State, edit tx: Tx) {
-    // A new table won't compile until it's listed here.
-    State { roles, shelters, rooms, cold_nights, bookings, identities: _, last_night_served: _ } =
-      after
+    // A new table won't compile until it's listed here. Give it a rule in guards.stet.
+    State {
+      roles: _,
+      shelters: _,
+      rooms: _,
+      cold_nights: _,
+      bookings: _,
+      identities: _,
+      last_night_served: _,
+    } = after
 
-    is_coordinator = tx.role >= coordinator_role
-    tx.guard_rule(
-      "only a coordinator gives or takes a role",
-      is_coordinator or roles.all_changes(before.roles, (_, _, _) => false),
-    )
-
-    tx.guard_rule(
-      "only a coordinator declares or withdraws a cold night",
-      is_coordinator or cold_nights.all_changes(before.cold_nights, (_, _, _) => false),
-    )
-
-    tx.guard_rule(
-      "a city has at most 100 shelters",
-      shelters.size() <= 100,
-      message: "A city can have at most 100 shelters.",
-    )
-
-    tx.guard_rule(
-      "a shelter has at most 50 rooms",
-      rooms.all_changes(before.rooms, ((id, _), _, _) => rooms.count_under(id) <= 50),
-      message: "A shelter can have at most 50 rooms.",
-    )
-
-    open_requests =
-      bookings.count_by(it => it.stage, "waiting") + bookings.count_by(it => it.stage, "holding")
-    tx.guard_rule(
-      "a city has at most 10,000 open requests",
-      open_requests <= 10_000,
-      message: "A city can have at most 10,000 open requests.",
-    )
+    guards.keep_promises(before, after, edit tx)
+    guards.keep_to_roles(before, after, edit tx)
+    guards.keep_within_limits(before, after, edit tx)
   }
 }

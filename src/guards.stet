@@ -1,0 +1,112 @@
+// The rules that every change to the stored data has to pass. They don't call the code that they
+// check.
+import server/saved_state { Tx }
+import ./booking { Booking, Place }
+import ./shelter { Room, RoomKey }
+import ./state { coordinator_role, State }
+
+pub fn keep_promises(before: State, after: State, edit tx: Tx) {
+  // A Room's counts can't be over its beds, so this is what stops a bed being promised twice.
+  counts_match = adds_up(before, after, place => place.beds.standard, room => room.held.standard)
+    and adds_up(before, after, place => place.beds.accessible, room => room.held.accessible)
+    and adds_up(before, after, _ => 1, room => room.parties)
+  tx.guard_rule("a room's counts add up the bookings in it", counts_match)
+
+  role = before.roles.get(tx.user_id)
+  no_early_release = after.bookings.all_changes(before.bookings, (_, was, became) => {
+    was is not some(booking)
+      or role == some(:outreach(booking.team))
+      or is_held_long_enough(booking, became, tx.now)
+  })
+
+  tx.guard_rule("only its holder gives up a bed before the arrival time", no_early_release)
+
+  // A booking's id is its place in line, so it has that for as long as it's waiting.
+  none_dropped = after.bookings.all_changes(before.bookings, (_, was, became) => {
+    was is not some(booking)
+      or booking.status is not :waiting
+      or became?.status is some(:waiting | :reserved(_, _) | :checked_in(_))
+      or role == some(:outreach(booking.team))
+  })
+
+  tx.guard_rule("only its team takes a party out of the line unplaced", none_dropped)
+}
+
+fn adds_up(before: State, after: State, amount: fn(Place) -> Int, total: fn(Room) -> Int) -> Bool {
+  after.bookings.totals_match(
+    before.bookings,
+    key: booking => booking.status.place()?.room_key() else no_room(),
+    amount: booking => if booking.status.place() is some(place) { amount(place) } else { 0 },
+    totals: after.rooms,
+    totals_before: before.rooms,
+    total: room => total(room),
+  )
+}
+
+fn no_room() -> RoomKey { ("", "") }
+
+fn is_held_long_enough(was: Booking, became: Booking?, now: Moment) -> Bool {
+  match was.status {
+    :reserved(place, agreed) if now < agreed => match became?.status {
+      some(:reserved(kept, arrive_by)) => kept == place and arrive_by >= agreed
+      some(:checked_in(stay)) => stay.place == place
+      else => false
+    }
+    else => true
+  }
+}
+
+pub fn keep_to_roles(before: State, after: State, edit tx: Tx) {
+  is_coordinator = tx.role >= coordinator_role
+  tx.guard_rule(
+    "only a coordinator gives or takes a role",
+    is_coordinator or after.roles.all_changes(before.roles, (_, _, _) => false),
+  )
+
+  tx.guard_rule(
+    "only a coordinator declares or withdraws a cold night",
+    is_coordinator or after.cold_nights.all_changes(before.cold_nights, (_, _, _) => false),
+  )
+
+  role = before.roles.get(tx.user_id)
+  own_shelter = after.shelters.all_changes(before.shelters, (id, was, became) => {
+    became is not none and if was is none { is_coordinator } else { role == some(:shelter(id)) }
+  })
+
+  own_rooms = after.rooms.all_changes(before.rooms, ((id, _), was, became) => {
+    was?.plan == became?.plan or role == some(:shelter(id))
+  })
+
+  tx.guard_rule("only its staff change a shelter or its rooms", own_shelter and own_rooms)
+
+  // The owner of an identity decides who can read it.
+  own_clients = after.identities.all_changes(before.identities, (id, was, became) => match became {
+    some(row) => was is none and role is some(:outreach(team)) and team == row.owner
+    none => not after.bookings.has(id)
+  })
+
+  tx.guard_rule("a party's identity stays with the team that entered it", own_clients)
+}
+
+// These keep the line quick enough to serve in one change. A request can meet them, and gets 409.
+pub fn keep_within_limits(before: State, after: State, edit tx: Tx) {
+  tx.guard_rule(
+    "a city has at most 100 shelters",
+    after.shelters.size() <= 100,
+    message: "A city can have at most 100 shelters.",
+  )
+
+  tx.guard_rule(
+    "a shelter has at most 50 rooms",
+    after.rooms.all_changes(before.rooms, ((id, _), _, _) => after.rooms.count_under(id) <= 50),
+    message: "A shelter can have at most 50 rooms.",
+  )
+
+  open_requests = after.bookings.count_by(it => it.stage, "waiting")
+    + after.bookings.count_by(it => it.stage, "holding")
+  tx.guard_rule(
+    "a city has at most 10,000 open requests",
+    open_requests <= 10_000,
+    message: "A city can have at most 10,000 open requests.",
+  )
+}
