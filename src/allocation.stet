@@ -67,23 +67,23 @@ fn move_out_of_accessible_beds(edit state: State, id: Str, tonight: Night) {
 
 // Gives a party a new trip. If they missed a bed, this puts them back at their place in line.
 pub fn rejoin(edit state: State, id: Str, take trip: Trip, now: Moment) {
-  booking = state.booking(id)
-  if booking.status is not (:waiting | :overdue(_, _) | :missed(_)) {
+  if state.booking(id).status is not (:waiting | :overdue(_, _) | :missed(_)) {
     fail wrong_status("They aren't waiting, and haven't missed a bed.")
   }
 
   // A worker who only has a new travel time mustn't undo what was ruled out for the party's safety.
-  trip.avoid.add_all(booking.trip.avoid)
-  state.bookings.put(id, Booking { ..booking, trip, status: :waiting })
+  trip.avoid.add_all(state.trip(id).avoid)
+  state.trips.put(id, trip)
+  set_status(edit state, id, :waiting)
   place_newcomer(edit state, id, now)
 }
 
 // The party won't go to the shelter that they were given, and goes back to its place in line.
 pub fn decline(edit state: State, id: Str, now: Moment) {
-  var booking = state.booking(id)
-  :reserved(place, _) = booking.status else fail wrong_status("They have no reservation.")
-  booking.trip.avoid.add(place.shelter)
-  state.bookings.put(id, booking)
+  :reserved(place, _) = state.booking(id).status else fail wrong_status("They have no reservation.")
+  var trip = state.trip(id)
+  trip.avoid.add(place.shelter)
+  state.trips.put(id, trip)
   give_up_beds(edit state, id, :waiting, now)
 }
 
@@ -158,10 +158,9 @@ pub fn check_out(edit state: State, id: Str, now: Moment) {
 }
 
 // Erases a request that ended long ago.
-pub fn forget(edit state: State, id: Str, now: Moment) {
-  require state.booking(id).status.forget_at() is some(at) and at <= now
-
+pub fn forget(edit state: State, id: Str) {
   state.bookings.remove(id)
+  state.trips.remove(id)
   state.identities.remove(id)
 }
 
@@ -190,8 +189,7 @@ pub fn place_newcomer(edit state: State, id: Str, now: Moment) {
 }
 
 fn try_to_place(edit state: State, edit sites: List<Site>, id: Str, now: Moment) {
-  booking = state.booking(id)
-  offer = placement.best_offer(sites, booking.party, booking.trip, now) else return
+  offer = placement.best_offer(sites, state.booking(id).party, state.trip(id), now) else return
   edit site = sites[offer.site]
   place = Place { shelter: site.id, room: site.rooms[offer.pick.room].name, beds: offer.pick.beds }
   set_status(edit state, id, :reserved(place, offer.arrive_by))
@@ -234,5 +232,6 @@ fn set_status(edit state: State, id: Str, take status: Status) {
     state.rooms.put(place.room_key(), state.room(place.room_key()).with_party(place.beds))
   }
 
+  // allow(slow-guard): the loop is over one party.
   state.bookings.put(id, Booking { ..booking, status })
 }

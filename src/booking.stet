@@ -2,7 +2,6 @@
 import json { Json }
 import ./admission { Party }
 import ./shelter { Beds, Name, RoomKey }
-import ./trip { Trip }
 
 pub type Note = Text where it.size <= 1_000
 
@@ -60,7 +59,7 @@ pub fn Status.forget_at(self) -> Moment? {
 }
 
 // A party holds beds for all of its people in one room, or none at all.
-pub data Booking { team: Name, party: Party, trip: Trip, status: Status = :waiting }
+pub data Booking { team: Name, party: Party, status: Status = :waiting }
   where status.place() is not some(place) or is_enough(place.beds, party)
 
 pub fn is_enough(beds: Beds, party: Party) -> Bool {

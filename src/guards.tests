@@ -6,7 +6,6 @@ import server/saved_state
 import ./admission { Party, Person }
 import ./booking { Identity, Status }
 import ./shelter { Beds, RoomPlan }
-import ./trip { Trip }
 
 const agreed = Moment.epoch() + 1h
 
@@ -18,7 +17,7 @@ fn empty_dorm() -> Room { Room { plan: RoomPlan { beds: Beds { standard: 1 } } }
 
 fn put(edit state: State, id: Str, take status: Status) {
   party = Party { people: [Person { age: 40, gender: :man }] }
-  state.bookings.put(id, Booking { team: "east", party, trip: Trip {}, status })
+  state.bookings.put(id, Booking { team: "east", party, status })
 }
 
 // Returns the rule that this edit breaks, or "". It starts with "a" due at north's only bed, and

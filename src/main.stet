@@ -31,11 +31,16 @@ claim never uses private_rows.read_as except [access.client, access.guest]
 fn add_routes(edit router: http.Router<Text>) {
   accounts.add_routes(edit router)
   people.add_routes(edit router)
-  shelters.add_routes(edit router)
-  rooms.add_routes(edit router)
-  requests.add_routes(edit router)
-  guests.add_routes(edit router)
-  cold_nights.add_routes(edit router)
+
+  // One change can compare the whole line with every room in the city. All of these need a role.
+  router.with(http.Options { cpu: 30s }, group => {
+    shelters.add_routes(edit group)
+    rooms.add_routes(edit group)
+    requests.add_routes(edit group)
+    guests.add_routes(edit group)
+    cold_nights.add_routes(edit group)
+  })
+
   router.health("/healthz", () => true)
   add_jobs(edit router)
 }
@@ -45,7 +50,7 @@ fn add_jobs(edit router: http.Router<Text>) {
     () => jobs.when_due(
       database,
       state => state.bookings.times(it => it.forget_at),
-      (state, tx, id) => allocation.forget(edit state, id, tx.now),
+      (state, _, id) => allocation.forget(edit state, id),
     )
   )
 
@@ -75,7 +80,8 @@ fn sign_in(request: http.SignInRequest) -> auth.SignIn<Text> {
 // This has no default, since UTC in its place would release beds at the wrong times.
 fn city_zone() -> Zone {
   name = settings.text("TIME_ZONE") else fail settings.invalid("TIME_ZONE", "it isn't set")
-  tzdata.load(name) else fail settings.invalid("TIME_ZONE", "use a name such as Europe/Oslo")
+  found = tzdata.load(name) else zone.parse_posix(name)
+  found else fail settings.invalid("TIME_ZONE", "use a name such as Europe/Oslo")
 }
 
 pub fn main() {

@@ -8,6 +8,7 @@ import ./booking { Booking, Identity }
 import ./guards
 import ./night { Night }
 import ./shelter { Name, Room, RoomKey, Shelter }
+import ./trip { Trip }
 
 // Coordinators are the server library's staff. Everyone else has a Role, or no rights at all.
 pub const coordinator_role = 1
@@ -46,7 +47,9 @@ pub type State {
   // Later ids sort after earlier ones, so a booking's id is also its place in line.
   pub bookings: store.Table<Text, Booking, store.InMemory, BookingIndexes> = store.Table(),
 
-  // These have their booking's id, and belong to its team.
+  // These have their booking's id. A trip can be long, so it's kept out of the row that's rewritten
+  // at every noon. An identity belongs to the booking's team.
+  pub trips: store.Table<Text, Trip> = store.Table(),
   pub identities: store.Table<Text, Private<Identity>> = store.Table(),
 
   // The latest night whose beds have been offered to the line.
@@ -60,6 +63,8 @@ pub const database = saved_state.Database<State>.new()
 pub fn State.booking(self, id: Str) -> Booking {
   @bookings.get(id) else panic("the booking has been looked up already")
 }
+
+pub fn State.trip(self, id: Str) -> Trip { @trips.get(id) else panic("every booking has a trip") }
 
 pub fn State.shelter(self, id: Str) -> Shelter {
   @shelters.get(id) else panic("a shelter is never removed")
@@ -97,6 +102,7 @@ pub State is saved_state.Stored {
       rooms: _,
       cold_nights: _,
       bookings: _,
+      trips: _,
       identities: _,
       last_night_served: _,
     } = after

@@ -44,7 +44,8 @@ data RequestPage is Json { requests: List<RequestView>, next: Text? }
 // Fails with 404 unless the request is from this member's team.
 fn view(state: State, member_id: Str, id: Str) -> RequestView {
   Identity { name, note } = access.client(state, member_id, id)
-  Booking { party, trip, status, .. } = state.booking(id)
+  Booking { party, status, .. } = state.booking(id)
+  trip = state.trip(id)
   place_in_line = if status is :waiting { some(state.count_ahead_of(id) + 1) } else { none }
   RequestView { id, name, note, progress: Flat(status_view(status)), place_in_line, party, trip }
 }
@@ -70,7 +71,8 @@ fn add_request(caller: SignedIn<Text>, request: Request, new: NewRequest) -> Res
     check_trip(state, new.trip)
     id = tx.new_id()
     state.identities.insert(id, Private(team, Identity { name: new.name, note: new.note }))
-    state.bookings.insert(id, Booking { team, party: new.party, trip: new.trip })
+    state.bookings.insert(id, Booking { team, party: new.party })
+    state.trips.insert(id, new.trip)
     allocation.place_newcomer(edit state, id, tx.now)
     Created(view(state, tx.user_id, id)).respond()
   })

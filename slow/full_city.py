@@ -1,0 +1,135 @@
+#!/usr/bin/env python3
+"""Runs the built server, whose path is in PROGRAM, on the largest city that its limits allow.
+
+Every request is as large as it can be. The two slowest changes are tried: a line that has to be
+compared with every room and fits none, and a noon at which every stay is renewed.
+"""
+import http.client, json, os, subprocess, sys, tempfile, threading, time
+from concurrent.futures import ThreadPoolExecutor
+
+SHELTERS, ROOMS, REQUESTS, PARTY = 100, 50, 10_000, 20
+SECONDS_TO_NOON = 240
+PORT = int(os.environ.get("PORT", 8099))
+local = threading.local()
+
+
+def call(token, method, path, body=None, expect=(200, 201, 204)):
+    if not hasattr(local, "connection") or time.time() - local.used > 20:
+        local.connection = http.client.HTTPConnection("127.0.0.1", PORT, timeout=60)
+    headers = {"content-type": "application/json"}
+    if token:
+        headers["authorization"] = "Bearer " + token
+    local.connection.request(method, path, body and json.dumps(body), headers)
+    reply = local.connection.getresponse()
+    text, local.used = reply.read(), time.time()
+    assert reply.status in expect, (method, path, reply.status, text[:300])
+    return json.loads(text) if text else None
+
+
+def timed(what, action):
+    began = time.time()
+    result = action()
+    print(f"{time.time() - began:7.2f} s  {what}", flush=True)
+    return result
+
+
+def each(items, action):
+    with ThreadPoolExecutor(8) as pool:
+        return list(pool.map(action, items))
+
+
+def join(cora, name, role):
+    member = call(None, "POST", "/join", {"name": name, "password": "a long password"})
+    call(cora, "PUT", f"/people/{member['id']}/role", role)
+    return member["token"]
+
+
+def run(noon):
+    cora = call(None, "POST", "/login", {"name": "cora", "password": "a long password"})["token"]
+    ann = join(cora, "ann", {"outreach": "e" * 200})
+    hours = {"opens": "12:00", "return_by": "11:59:59", "closes": "11:59:59", "grace_minutes": 720}
+    profile = {"name": "n" * 200, "address": "a" * 200, "hours": hours}
+    ids = [call(cora, "POST", "/shelters", profile)["id"] for _ in range(SHELTERS)]
+    call(cora, "POST", "/shelters", profile, expect=[409])
+    staff = dict(zip(ids, each(ids, lambda id: join(cora, id, {"shelter": id}))))
+    everything = ["sober", "photo_id", "local_resident", "veteran"]
+
+    def put_rooms(max_age):
+        conditions = {"max_age": max_age, "requires": everything}
+        plan = {"beds": {"standard": 30, "accessible": 30}, "use": "overflow", "conditions": conditions}
+        rooms = [(id, str(number).rjust(200, "r")) for id in ids for number in range(ROOMS)]
+        each(rooms, lambda r: call(staff[r[0]], "PUT", f"/shelters/{r[0]}/rooms/{r[1]}", plan))
+
+    timed("enter the rooms", lambda: put_rooms(max_age=60))
+
+    # Only the last of each party is too old for the rooms.
+    people = [{"age": 40, "gender": "other"}] * (PARTY - 1) + [{"age": 70, "gender": "other"}]
+    wanted = {
+        "name": "n" * 200,
+        "note": "n" * 1000,
+        "party": {"people": people, "meets": everything},
+        "trip": {"minutes_to": {id: 0 for id in ids}},
+    }
+    ask = lambda _: call(ann, "POST", "/requests", wanted)["id"]
+    requests = timed("fill the line", lambda: each(range(REQUESTS), ask))
+    call(ann, "POST", "/requests", wanted, expect=[409])
+
+    city = lambda: call(ann, "GET", "/shelters")
+    cold = "/cold-nights/" + city()["night"]
+    timed("declare a cold night that suits nobody", lambda: call(cora, "PUT", cold))
+    assert timed("list the city", city)["requests_waiting"] == REQUESTS
+    timed("list requests", lambda: call(ann, "GET", "/requests?limit=200"))
+
+    call(cora, "DELETE", cold)
+    put_rooms(max_age=130)
+    timed("declare a cold night that suits everyone", lambda: call(cora, "PUT", cold))
+    assert city()["requests_waiting"] == 0
+    timed("list guests", lambda: call(staff[ids[0]], "GET", f"/shelters/{ids[0]}/guests?limit=200"))
+
+    def check_in(id):
+        shelter = call(ann, "GET", f"/requests/{id}")["place"]["shelter"]
+        call(staff[shelter], "POST", f"/shelters/{shelter}/guests/{id}/check-in")
+
+    timed("check everyone in", lambda: each(requests, check_in))
+    tomorrow = time.strftime("%F", time.gmtime(noon))
+    call(cora, "PUT", "/cold-nights/" + tomorrow)
+
+    assert time.time() < noon, "this machine needs a larger SECONDS_TO_NOON"
+    time.sleep(noon - time.time())
+
+    # Only reads are sent, so that it's the server's own job that has to do the work.
+    def wait_for_renewal():
+        while call(ann, "GET", f"/requests/{requests[0]}")["status"] != "reserved":
+            assert time.time() < noon + 30, "the stays weren't renewed"
+            time.sleep(0.05)
+
+    timed("renew every stay", wait_for_renewal)
+    statuses = each(requests, lambda id: call(ann, "GET", f"/requests/{id}")["status"])
+    assert set(statuses) == {"reserved"}, set(statuses)
+
+
+def main():
+    # The city's zone is chosen so that its noon comes soon.
+    noon = int(time.time()) + SECONDS_TO_NOON
+    behind = noon % 86400 - 43200
+    offset = ("-" if behind < 0 else "") + time.strftime("%T", time.gmtime(abs(behind)))
+    with tempfile.TemporaryDirectory() as data:
+        settings = {
+            "PORT": str(PORT),
+            "DATA": data,
+            "TIME_ZONE": "CITY" + offset,
+            "COORDINATOR_NAME": "cora",
+            "COORDINATOR_PASSWORD": "a long password",
+        }
+        server = subprocess.Popen(
+            [os.environ["PROGRAM"]], env=settings, stdout=subprocess.PIPE, stderr=sys.stderr
+        )
+        try:
+            assert server.stdout.readline(), "the server didn't start"
+            run(noon)
+        finally:
+            server.terminate()
+            server.wait()
+
+
+main()
