@@ -34,29 +34,68 @@ pub data Conditions {
 
 pub Conditions is Json
 
-// A child who comes with an adult may be of any gender, so that a women's shelter doesn't turn away
-// a mother because of her son.
-pub fn Conditions.admit(self, party: Party) -> Bool {
-  claim if result {
-    every person in party.people { @min_age <= person.age <= @max_age }
+// What conditions ask about a party. It's worked out once, since a party may be compared with
+// thousands of rooms.
+pub type Applicant {
+  pub readonly party: Party,
+  pub readonly accessible_need: Size,
+  youngest: Age,
+  oldest: Age,
+  genders: List<Gender>,
+}
+  claim @accessible_need == @party.people.count(person => person.needs_accessible_bed)
+  claim every person in @party.people { @youngest <= person.age <= @oldest }
+  claim any person in @party.people { person.age == @youngest }
+  claim any person in @party.people { person.age == @oldest }
+  claim every person in @party.people {
+    @genders.has(person.gender) or is_with_adult(person, @party)
+  }
+  claim every gender in @genders {
+    any person in @party.people {
+      person.gender == gender and not is_with_adult(person, @party)
+    }
   }
 
-  claim if result {
-    every person in party.people { person.age < 18 or @genders.has(person.gender) }
+pub fn Applicant.new(take party: Party) -> Applicant {
+  claim result.party == party
+
+  var youngest: Age = party.people[0].age, oldest: Age = party.people[0].age
+  for person in party.people {
+    youngest = min(youngest, person.age)
+    oldest = max(oldest, person.age)
   }
 
-  claim if result {
-    every requirement in @requires { party.meets.has(requirement) }
+  // A child who comes with an adult may be of any gender, so that a women's shelter doesn't turn
+  // away a mother because of her son.
+  var genders = List<Gender>()
+  for person in party.people {
+    is_accompanied_child = person.age < adult_age and oldest >= adult_age
+    if not is_accompanied_child { genders.push_unique(person.gender) }
   }
 
-  claim if result {
-    party.people.size >= @min_party_size and (@allows_pets or not party.has_pet)
-  }
+  Applicant { accessible_need: party.accessible_need(), party, youngest, oldest, genders }
+}
 
-  if party.people.size < @min_party_size or (party.has_pet and not @allows_pets) { return false }
-  has_adult = party.people.any(person => person.age >= adult_age)
-  @requires.all(requirement => party.meets.has(requirement)) and party.people.all(person => {
-    is_accompanied_child = has_adult and person.age < adult_age
-    @min_age <= person.age <= @max_age and (is_accompanied_child or @genders.has(person.gender))
-  })
+pub fn Conditions.admit(self, applicant: Applicant) -> Bool {
+  claim result == @are_met_by(applicant.party)
+
+  party = applicant.party
+  @min_age <= applicant.youngest
+    and applicant.oldest <= @max_age
+    and party.people.size >= @min_party_size
+    and (@allows_pets or not party.has_pet)
+    and applicant.genders.all(gender => @genders.has(gender))
+    and @requires.all(requirement => party.meets.has(requirement))
+}
+
+pub spec fn Conditions.are_met_by(self, party: Party) -> Bool {
+  party.people.size >= @min_party_size
+    and (@allows_pets or not party.has_pet)
+    and every requirement in @requires { party.meets.has(requirement) }
+    and every person in party.people { @min_age <= person.age <= @max_age }
+    and every person in party.people { @genders.has(person.gender) or is_with_adult(person, party) }
+}
+
+spec fn is_with_adult(child: Person, party: Party) -> Bool {
+  child.age < 18 and any person in party.people { person.age >= 18 }
 }

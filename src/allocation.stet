@@ -1,7 +1,7 @@
 // Moves bookings between the line and the beds. Each pub function leaves nobody waiting who could
 // use a free bed.
 import error
-import ./admission { Party }
+import ./admission { Applicant, Party }
 import ./booking { Booking, Place, Status, Stay }
 import ./night { Night, night_at }
 import ./placement { Site, Vacancy }
@@ -110,12 +110,12 @@ pub fn check_in(edit state: State, id: Str, now: Moment) {
 }
 
 fn place_for_latecomer(state: State, shelter: Str, party: Party, tonight: Night) -> Place? {
-  if not state.shelter(shelter).conditions.admit(party) { return none }
+  if not state.shelter(shelter).conditions.admit(Applicant(party)) { return none }
   best_place(shelter, vacancies(state, shelter, tonight), party)
 }
 
 fn best_place(shelter: Str, rooms: [Vacancy], party: Party) -> Place? {
-  pick = try placement.best_room(rooms, party)
+  pick = try placement.best_room(rooms, Applicant(party))
   Place { shelter, room: rooms[pick.room].name, beds: pick.beds }
 }
 
@@ -189,7 +189,8 @@ pub fn place_newcomer(edit state: State, id: Str, now: Moment) {
 }
 
 fn try_to_place(edit state: State, edit sites: List<Site>, id: Str, now: Moment) {
-  offer = placement.best_offer(sites, state.booking(id).party, state.trip(id), now) else return
+  applicant = Applicant(state.booking(id).party)
+  offer = placement.best_offer(sites, applicant, state.trip(id), now) else return
   edit site = sites[offer.site]
   place = Place { shelter: site.id, room: site.rooms[offer.pick.room].name, beds: offer.pick.beds }
   set_status(edit state, id, :reserved(place, offer.arrive_by))

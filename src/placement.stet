@@ -1,5 +1,5 @@
 // Chooses a room for one party, among those that have free beds.
-import ./admission { Conditions, Party }
+import ./admission { Applicant, Conditions, Party }
 import ./night { Doors }
 import ./shelter { Beds, RoomPlan }
 import ./trip { Trip }
@@ -21,18 +21,41 @@ Cost is Ordered
 
 // `room` is a position in the list of rooms that it was chosen from.
 pub type Pick { pub readonly room: Size, pub readonly beds: Beds, cost: Cost }
+  claim @cost.accessible_beds == @beds.accessible
 
 // `site` is a position in the list of sites.
 pub data Offer { site: Size, pick: Pick, arrive_by: Moment }
 
 // Returns the best place in the city for this party, or none if there's nowhere that suits it.
 // Between rooms that cost the same, the nearest wins.
-pub fn best_offer(sites: [Site], party: Party, trip: Trip, now: Moment) -> Offer? {
+pub fn best_offer(sites: [Site], applicant: Applicant, trip: Trip, now: Moment) -> Offer? {
+  spec party = applicant.party
+
+  // The party gets an offer whenever any room suits it.
+  claim (result is not none) == any site in sites {
+    site.is_option(party, trip, now) and any room in site.rooms { room.suits(party) }
+  }
+
+  // An offer is one that the party can reach, will be admitted to, and all fit in.
+  claim if result is some(offer) {
+    offer.site < sites.size
+      and sites[offer.site].is_option(party, trip, now)
+      and offer.pick.is_sound(sites[offer.site].rooms, party)
+      and trip.allows_time(sites[offer.site].id, sites[offer.site].doors, now, offer.arrive_by)
+  }
+
+  // No room that suits the party, anywhere in the city, would have spared an accessible bed.
+  claim if result is some(offer) {
+    every site in sites {
+      if site.is_option(party, trip, now) { offer.pick.is_sparing(site.rooms, party) }
+    }
+  }
+
   var best: Offer? = none, best_minutes = 0
   for at, site in sites {
     arrival = trip.arrival(site.id, site.doors, now) else continue
-    if not site.conditions.admit(party) { continue }
-    pick = best_room(site.rooms, party) else continue
+    if not site.conditions.admit(applicant) { continue }
+    pick = best_room(site.rooms, applicant) else continue
     if best is some(other) and (other.pick.cost, best_minutes) <= (pick.cost, arrival.minutes) {
       continue
     }
@@ -45,14 +68,20 @@ pub fn best_offer(sites: [Site], party: Party, trip: Trip, now: Moment) -> Offer
 }
 
 // Returns the best of these rooms that can take the whole party.
-pub fn best_room(rooms: [Vacancy], party: Party) -> Pick? {
-  (size, need) = (party.people.size, party.accessible_need())
+pub fn best_room(rooms: [Vacancy], applicant: Applicant) -> Pick? {
+  claim (result is not none) == any room in rooms { room.suits(applicant.party) }
+  claim if result is some(pick) {
+    pick.is_sound(rooms, applicant.party) and pick.is_sparing(rooms, applicant.party)
+  }
+
+  (size, need) = (applicant.party.people.size, applicant.accessible_need)
   var best: Pick? = none
   for at, room in rooms {
+    if not room.plan.conditions.admit(applicant) { continue }
     beds = beds_for(size, need, room.free) else continue
     cost = cost_of(room, beds)
     if best is some(other) and other.cost <= cost { continue }
-    if room.plan.conditions.admit(party) { best = Pick { room: at, beds, cost } }
+    best = Pick { room: at, beds, cost }
   }
 
   best
@@ -74,5 +103,35 @@ fn cost_of(room: Vacancy, beds: Beds) -> Cost {
     idle_accessible_beds: if is_private { room.free.accessible - beds.accessible } else { 0 },
     is_overflow: room.plan.use is :overflow,
     idle_beds: if is_private { room.free.standard - beds.standard } else { 0 },
+  }
+}
+
+// ## The terms of the claims
+
+spec fn need_of(party: Party) -> Int { party.people.count(person => person.needs_accessible_bed) }
+
+spec fn Site.is_option(self, party: Party, trip: Trip, now: Moment) -> Bool {
+  trip.is_in_time(@id, @doors, now) and @conditions.are_met_by(party)
+}
+
+spec fn Vacancy.suits(self, party: Party) -> Bool {
+  @plan.conditions.are_met_by(party)
+    and @free.accessible >= need_of(party)
+    and @free.standard + @free.accessible >= party.people.size
+}
+
+// Everyone has a free bed that they can use, in one room that admits them.
+spec fn Pick.is_sound(self, rooms: [Vacancy], party: Party) -> Bool {
+  @room < rooms.size
+    and rooms[@room].suits(party)
+    and @beds.standard + @beds.accessible == party.people.size
+    and @beds.standard <= rooms[@room].free.standard
+    and need_of(party) <= @beds.accessible <= rooms[@room].free.accessible
+}
+
+// If it takes an accessible bed that isn't needed, none of these rooms has more standard beds.
+spec fn Pick.is_sparing(self, rooms: [Vacancy], party: Party) -> Bool {
+  @beds.accessible == need_of(party) or every room in rooms {
+    not room.suits(party) or room.free.standard <= @beds.standard
   }
 }

@@ -29,7 +29,7 @@ fn placed(people: [Person], far: [Vacancy], near: [Vacancy]) -> Text {
   ]
 
   trip = Trip { minutes: 50, minutes_to: Map.of_pairs([("near", 5)]) }
-  offer = best_offer(sites, Party { people }, trip, now) else return "nowhere"
+  offer = best_offer(sites, Applicant(Party { people }), trip, now) else return "nowhere"
   (site, beds) = (sites[offer.site], offer.pick.beds)
   "{site.id} {site.rooms[offer.pick.room].name} {beds.standard}+{beds.accessible}"
 }
