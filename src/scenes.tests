@@ -88,9 +88,13 @@ pub fn TestShelter.excuse(self, guest: TestRequest, until: Str) -> Reply {
 // Returns a time such as "18:00" on a day of March 2027. A scene begins on the 1st, at 09:00.
 pub fn march(wall: Str, day: Int = 1) -> Text { "2027-03-{day.zero_pad(2)}T{wall}:00.000Z" }
 
+pub fn time_until(wall: Str, day: Int = 1) -> Duration {
+  target = time.parse(march(wall, day)) else panic("that's a time")
+  target - Moment.from_ms(checkpoint().at)
+}
+
 // Moves the clock, and gives the server's jobs time to notice.
 pub fn set_clock(wall: Str, day: Int = 1) {
-  target = time.parse(march(wall, day)) else panic("that's a time")
-  move_clock(target - Moment.from_ms(checkpoint().at))
+  move_clock(time_until(wall, day))
   wait(3s)
 }

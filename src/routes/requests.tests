@@ -22,13 +22,20 @@ test "a worker is told the room and the arrival time, or the place in line" {
   })
 }
 
-test "only the team that made a request can see it" {
+test "only the team that made a request can see or change it" {
   with_server(() => {
     (north, ann, bo) = (open_shelter("north"), worker("ann"), worker("bo"))
     path = "/requests/{ask(ann).text_at("id")}"
     expect sign_up_as("night-shift", "outreach", "ann").get(path).status() == 200
     expect bo.get(path).status() == 404 and bo.get("/requests").int_at("requests.size") == 0
     expect north.staff.get(path).status() == 403 and coordinator().get(path).status() == 403
+
+    for (action, body) in [("cancel", ""), ("decline", ""), ("rejoin", `{"minutes":1}`)] {
+      expect bo.post("{path}/{action}", body).status() == 404
+      expect north.staff.post("{path}/{action}", body).status() == 403
+    }
+
+    expect ann.get(path).int_at("trip.minutes") == 20
   })
 }
 
