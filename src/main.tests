@@ -19,55 +19,88 @@ fn in_the_evening(scene: fn()) {
   })
 }
 
-// A customer here is a shelter, along with a team that sends people only there.
-fn set_up_customer(name: Str) -> Customer {
-  set_up(name, id => json.object().object("minutes_to", json.object().put(id, 20)).finish())
-}
-
-// The search can't replay an id that's a key in an object, so this team sends people anywhere.
-fn set_up_for_search(name: Str) -> Customer { set_up(name, _ => `{"minutes":20}`) }
-
-fn set_up(name: Str, trip_to: fn(Str) -> Text) -> Customer {
+// Any team may send people to any shelter, so shelters are kept apart in one test, and teams in
+// another. Here a customer is a shelter, and the team that sends it guests serves everyone.
+fn set_up_shelter(name: Str) -> Customer {
   (shelter, team, cora) = (open_shelter(name), worker(name), coordinator())
   spare = sign_up_as("{name}-spare", "shelter", shelter.id)
-  shelter.put_room("dorm", beds(3, accessible: 1))
-  shelter.put_room("hall", beds(1, use: "overflow"))
-  trip = trip_to(shelter.id)
-  guests = List.filled_by(4, _ => follow(team, trip: trip))
-  _ = shelter.excuse(guests[0], march("23:30"))
-  for guest in guests[1..3] { _ = shelter.post(guest, "check-in") }
-  _ = guests[3].post("decline")
-  _ = follow(team, trip: trip)
-  _ = follow(team, people: 5, trip: trip).post("rejoin", `{"minutes":20}`)  // They fit nowhere.
+  dismissal = cora.new_request("DELETE", "/people/{id_of(spare)}/role", "")
   _ = shelter.staff.put("/shelters/{shelter.id}", profile(name))
-  _ = cora.put("/cold-nights/2027-03-02", "")
+  for room in ["dorm", "hall", "loft"] { shelter.put_room(room, beds(4)) }
+  _ = shelter.staff.delete("/shelters/{shelter.id}/rooms/loft")
+
+  trip = json.object().object("minutes_to", json.object().put(shelter.id, 20)).finish()
+  guests = List.filled_by(4, _ => follow(team, trip: trip))
+  for guest in guests[..2] { _ = shelter.post(guest, "check-in") }
+  _ = shelter.post(guests[0], "check-out")
+  _ = shelter.excuse(guests[2], march("23:30"))
 
   Customer {
-    people: [shelter.staff, team],
-    staff: [cora],
+    people: [shelter.staff],
+    staff: [cora, team],
     staff_only: ["/people/*", "POST /shelters", "PUT DELETE /cold-nights/:night"],
-    refused: [
-      (team, "/shelters/:shelter/guests/*"),
-      (shelter.staff, "/requests/*"),
-      (cora, "/shelters/:shelter/guests/*"),
-      (cora, "/requests/*"),
-    ],
-    leavers: [(spare, cora.new_request("DELETE", "/people/{id_of(spare)}/role", ""))],
+    refused: [(team, "/shelters/:shelter/guests/*"), (cora, "/shelters/:shelter/guests/*")],
+    leavers: [(spare, dismissal)],
   }
 }
 
-test "each route keeps shelters and teams apart" {
+test "each route keeps shelters apart" {
   set_time_limit(15m)
-  access_test.run(in_the_evening, set_up_customer, [
+  access_test.run(in_the_evening, set_up_shelter, [
     // Everyone with a role sees every shelter's hours, rooms and counts.
     :shared("GET /shelters"),
     :shared("GET /shelters/:id/rooms"),
     :shared("GET /cold-nights"),
-
-    // A trip may name any shelter. requests.tests checks that these keep teams apart otherwise.
-    :shared("POST /requests"),
-    :shared("POST /requests/:id/rejoin"),
+    :untested("/requests/*"),
   ])
+}
+
+fn with_one_shelter(scene: fn()) {
+  in_the_evening(() => {
+    open_shelter("north").put_room("dorm", beds(100))
+    scene()
+  })
+}
+
+fn set_up_team(name: Str) -> Customer {
+  (team, spare, cora) = (worker(name), sign_up_as("{name}-spare", "outreach", name), coordinator())
+  dismissal = cora.new_request("DELETE", "/people/{id_of(spare)}/role", "")
+  requests = List.filled_by(3, _ => follow(team))
+  _ = requests[0].post("decline")
+  _ = requests[0].post("rejoin", `{"minutes":5}`)
+  Customer {
+    people: [team],
+    staff: [cora],
+    refused: [(cora, "/requests/*")],
+    leavers: [(spare, dismissal)],
+  }
+}
+
+test "each route keeps teams apart" {
+  set_time_limit(15m)
+  access_test.run(with_one_shelter, set_up_team, [
+    :shared_table("rooms"),  // A room counts the beds that every team holds.
+    :untested("/shelters/*"),
+    :untested("/people/*"),
+    :untested("/cold-nights/*"),
+  ])
+}
+
+// A small shelter, and a team whose requests reach each status. It sends people anywhere, since the
+// search can't replay an id that's a key in an object.
+fn set_up_for_search(name: Str) -> Customer {
+  (shelter, team, cora) = (open_shelter(name), worker(name), coordinator())
+  _ = shelter.staff.put("/shelters/{shelter.id}", profile(name))
+  _ = cora.put("/cold-nights/2027-03-02", "")
+  shelter.put_room("dorm", beds(3, accessible: 1))
+  shelter.put_room("hall", beds(1, use: "overflow"))
+  guests = List.filled_by(4, _ => follow(team))
+  _ = shelter.excuse(guests[0], march("23:30"))
+  for guest in guests[1..3] { _ = shelter.post(guest, "check-in") }
+  _ = guests[3].post("decline")
+  _ = follow(team)
+  _ = follow(team, people: 5).post("rejoin", `{"minutes":20}`)
+  Customer { people: [shelter.staff, team], staff: [cora] }
 }
 
 test "no sequence of requests breaks a rule" (seed: request_search.Seed) {
