@@ -41,8 +41,13 @@ fn renewal(state: State, stay: Stay, tonight: Night, now: Moment) -> Status {
   is_open = state.room(stay.place.room_key()).plan.is_open(state.is_cold(tonight))
   if not is_open and excused_until <= now { return :waiting }
 
-  // After an outage, return_by may have passed with nobody able to check in.
+  // After an outage, return_by may have passed with nobody able to check in. If the doors have
+  // closed too, nobody else could use the beds tonight, and the guests may well be asleep in them.
   doors = state.shelter(stay.place.shelter).hours.on(tonight)
+  if now >= doors.closes {
+    return :checked_in(Stay { ..stay, night_ends: tonight.ends() })
+  }
+
   :reserved(stay.place, max(max(doors.return_by, now + doors.grace), excused_until))
 }
 

@@ -225,3 +225,20 @@ test "a stay survives an outage that lasts past the time to return" {
     expect next.status() == "waiting"
   })
 }
+
+test "a stay survives an outage that lasts past closing time" {
+  with_server(() => {
+    (north, ann) = (open_shelter("north"), worker("ann"))
+    north.put_room("dorm", beds(1))
+    set_clock("18:00")
+    (guest, next) = (follow(ann), follow(ann))
+    _ = north.post(guest, "check-in")
+
+    scenarios.kill()
+    set_clock("03:00", day: 3)
+    scenarios.start([])
+    for wall in ["03:01", "06:00", "12:00"] { set_clock(wall, day: 3) }
+    expect guest.show().text_at("arrive_by") == march("20:00", day: 3)
+    expect next.status() == "waiting"
+  })
+}
