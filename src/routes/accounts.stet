@@ -1,4 +1,6 @@
-// Signing up and logging in.
+// Signing up, logging in and changing a password.
+import json { Json }
+import server/account { Password }
 import server/http { Anyone, NoLimit, Request, Response, SignedIn }
 import server/members
 import server/verbs { Verbs }
@@ -11,6 +13,7 @@ pub fn add_routes(edit router: http.Router<Text>) {
   router.with(members.slow, group => {
     group.write("POST /join", join)
     group.write("POST /login", log_in)
+    group.write("POST /password", change_password)
   })
 }
 
@@ -25,4 +28,13 @@ fn log_in(_: Anyone<NoLimit>, request: Request) -> Response {
 
 fn log_out(caller: SignedIn<Text>, request: Request) -> Response {
   members.log_out(request, caller, database)
+}
+
+data NewPassword is Json { password: Password, new_password: Password }
+
+// This ends all of the member's sessions, as after a lost phone, and replies with a new token.
+fn change_password(caller: SignedIn<Text>, request: Request, sent: NewPassword) -> Response {
+  members.new_password(request, caller, sent.password, sent.new_password, database, (_, member) => {
+    http.json_of(200, member)
+  })
 }

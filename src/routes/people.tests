@@ -1,4 +1,5 @@
 import server/scenarios
+import server/scenarios
 import ../scenes { open_shelter, coordinator, id_of, sign_up, with_server, worker }
 
 with scenarios
@@ -28,5 +29,14 @@ test "a role needs a real shelter, and someone who isn't a coordinator" {
     expect cora.put("/people/{id_of(worker("ann"))}/role", `{"shelter":"x"}`).status() == 404
     expect cora.put("/people/nobody/role", `{"outreach":"east"}`).status() == 404
     expect cora.put("/people/{id_of(cora)}/role", `{"outreach":"east"}`).status() == 409
+  })
+}
+
+test "a new password signs out a lost phone" {
+  with_server(() => {
+    (phone, desk) = (worker("ann"), scenes.log_in("ann"))
+    changed = desk.post("/password", `{"password":"ann password","new_password":"a fresh secret"}`)
+    expect phone.get("/requests").status() == 401
+    expect scenarios.as_user("ann").with_login(changed).get("/requests").status() == 200
   })
 }
