@@ -52,6 +52,7 @@ test "each route keeps shelters apart" {
     :shared("GET /shelters/:id/rooms"),
     :shared("GET /cold-nights"),
     :untested("/requests/*"),
+    :untested("POST /password"),  // It takes no id, and people.tests has a scene for it.
   ])
 }
 
@@ -82,6 +83,7 @@ test "each route keeps teams apart" {
     :shared_table("rooms"),  // A room counts the beds that every team holds.
     :untested("/shelters/*"),
     :untested("/people/*"),
+    :untested("POST /password"),
     :untested("/cold-nights/*"),
   ])
 }
