@@ -24,3 +24,33 @@ otherwise.
    before they can get there.
 6. Nobody waits while a bed that suits them is free, or loses it to someone who asked later.
 7. Only a shelter's own staff can see its guest list.
+
+## Other rules
+- A request keeps its first place in line for as long as it exists, even after it has declined or
+  missed a bed, or its overflow room has closed.
+- Among suitable rooms, a party gets the one that uses the fewest accessible beds. Ties go to the one
+  that shuts the fewest accessible beds in a private room, then to regular before overflow, then to
+  the one that shuts the fewest other beds, and then to the nearest.
+- A standard overflow bed counts as suitable on a cold night, so it's used before an accessible one.
+- For a renewal or a latecomer at the door, "suitable" means within that shelter. At renewal, a guest
+  in an accessible bed that they don't need is moved if a better place is free there, but never from
+  a regular room to an overflow one. Nobody is moved during a night.
+- A child who comes with an adult is exempt from a condition on gender, but not from one on age.
+- A stay has no maximum length, and is renewed even if the conditions have changed since it began.
+- Changing a shelter's hours, closing a room or withdrawing a cold night leaves held beds held.
+- A stay that has been excused for the coming night is renewed even if its room is closed afterward.
+  An excuse is refused if the room is already due to be shut that night.
+- Staff can't cancel a reservation, and a worker can't end a stay that's checked in.
+- Shelters that a party has declined or asked to avoid stay ruled out when it rejoins. To lift that,
+  make a new request.
+- A party that missed its bed stays on that shelter's guest list until noon, so that staff can take it
+  in if beds are free.
+- Reservations that pass their time while the server is down are released when it starts. A stay
+  that's renewed late gets at least the shelter's grace, and if the doors have already closed, it
+  stays checked in until the next noon.
+- If the clocks repeat one of a shelter's times, the first counts. If they skip it, the jump does.
+- A request is erased 30 days after it's canceled or checked out, or after the end of the night
+  that it missed.
+- A shelter can't be removed. To retire one, close its rooms.
+- A coordinator can't hold another role, but could give one to a second account of their own. So
+  coordinators have to be trusted with that.
