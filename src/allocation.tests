@@ -1,8 +1,8 @@
 // How the line is served, as workers and staff see it.
 import server/scenarios
-import server/scenarios
 import ./scenes {
-  ask, beds, follow, march, open_shelter, profile, set_clock, TestRequest, with_server, worker,
+  ask, beds, coordinator, follow, jump_clock, march, open_shelter, profile, set_clock, TestRequest,
+  with_server, worker,
 }
 
 with scenarios
@@ -240,5 +240,83 @@ test "a stay survives an outage that lasts past closing time" {
     for wall in ["03:01", "06:00", "12:00"] { set_clock(wall, day: 3) }
     expect guest.show().text_at("arrive_by") == march("20:00", day: 3)
     expect next.status() == "waiting"
+  })
+}
+
+test "a request that comes before the jobs have run doesn't jump the line" {
+  with_server(() => {
+    (north, ann) = (open_shelter("north"), worker("ann"))
+    north.put_room("dorm", beds(1))
+    early = follow(ann)
+    jump_clock("12:01")
+    expect ask(ann).int_at("place_in_line") == 1 and early.status() == "reserved"
+
+    next = follow(ann)
+    jump_clock("17:31")
+    expect north.post(early, "check-in").text_at("error") == "no_beds"
+    expect next.post("rejoin", `{"minutes":5}`).int_at("place_in_line") == 1
+  })
+}
+
+test "a latecomer has to meet the shelter's conditions as they are now" {
+  with_server(() => {
+    (north, ann) = (open_shelter("north"), worker("ann"))
+    north.put_room("dorm", beds(1))
+    set_clock("18:00")
+    late = follow(ann)
+    set_clock("19:00")
+    path = "/shelters/{north.id}"
+    _ = north.staff.put(path, profile("north", more: `,"conditions":{"genders":["man"]}`))
+    expect north.post(late, "check-in").text_at("error") == "no_beds"
+
+    _ = north.staff.put(path, profile("north"))
+    expect north.post(late, "check-in").status() == 200
+  })
+}
+
+test "a guest in overflow can be excused only if the next night is cold" {
+  with_server(() => {
+    (north, ann, cora) = (open_shelter("north"), worker("ann"), coordinator())
+    north.put_room("hall", beds(1, use: "overflow"))
+    _ = cora.put("/cold-nights/2027-03-01", "")
+    set_clock("18:00")
+    guest = follow(ann)
+    _ = north.post(guest, "check-in")
+    expect north.excuse(guest, march("23:30", day: 2)).text_at("error") == "room_closed"
+
+    _ = cora.delete("/cold-nights/2027-03-01")
+    _ = cora.put("/cold-nights/2027-03-02", "")
+    expect north.excuse(guest, march("23:30", day: 2)).status() == 200
+  })
+}
+
+test "a guest is moved out of an accessible bed into overflow only from overflow" {
+  with_server(() => {
+    (north, ann, cora) = (open_shelter("north"), worker("ann"), coordinator())
+    use = each("regular", "overflow")
+    for night in ["2027-03-01", "2027-03-02"] { _ = cora.put("/cold-nights/{night}", "") }
+    north.put_room("dorm", beds(0, accessible: 1, use: use))
+    set_clock("18:00")
+    guest = follow(ann)
+    _ = north.post(guest, "check-in")
+    north.put_room("hall", beds(1, use: "overflow"))
+
+    set_clock("12:00", day: 2)
+    expect guest.show().text_at("place.room") == if use == "regular" { "dorm" } else { "hall" }
+  })
+}
+
+test "at renewal, a family is moved out of accessible beds together" {
+  with_server(() => {
+    (north, ann) = (open_shelter("north"), worker("ann"))
+    north.put_room("dorm", beds(1, accessible: 2))
+    set_clock("18:00")
+    family = follow(ann, people: 3)
+    _ = north.post(family, "check-in")
+    north.put_room("annex", beds(3))
+
+    set_clock("12:00", day: 2)
+    expect family.show().text_at("place.room") == "annex"
+    expect family.show().json_at("place.beds") == `{"standard":3,"accessible":0}`
   })
 }

@@ -95,6 +95,9 @@ pub fn time_until(wall: Str, day: Int = 1) -> Duration {
 
 // Moves the clock, and gives the server's jobs time to notice.
 pub fn set_clock(wall: Str, day: Int = 1) {
-  move_clock(time_until(wall, day))
+  jump_clock(wall, day)
   wait(3s)
 }
+
+// Moves the clock, and returns before the server's jobs have noticed.
+pub fn jump_clock(wall: Str, day: Int = 1) { move_clock(time_until(wall, day)) }

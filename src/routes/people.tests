@@ -1,6 +1,7 @@
 import server/scenarios
-import server/scenarios
-import ../scenes { open_shelter, coordinator, id_of, sign_up, with_server, worker }
+import ../scenes {
+  beds, coordinator, follow, id_of, open_shelter, set_clock, sign_up, with_server, worker,
+}
 
 with scenarios
 
@@ -38,5 +39,23 @@ test "a new password signs out a lost phone" {
     changed = desk.post("/password", `{"password":"ann password","new_password":"a fresh secret"}`)
     expect phone.get("/requests").status() == 401
     expect scenarios.as_user("ann").with_login(changed).get("/requests").status() == 200
+  })
+}
+
+test "someone who has left a shelter can't get a guest's name by repeating a request" {
+  with_server(() => {
+    (north, ann, cora) = (open_shelter("north"), worker("ann"), coordinator())
+    north.put_room("dorm", beds(1))
+    set_clock("18:00")
+    check_in = "/shelters/{north.id}/guests/{follow(ann).id}/check-in"
+    repeater = north.staff.with_header("idempotency-key", "first")
+    for _ in 0..2 {
+      expect repeater.post(check_in, "").text_at("name") == "Guest of ann"
+    }
+
+    role = "/people/{id_of(north.staff)}/role"
+    _ = if each(true, false) { cora.delete(role) } else { cora.put(role, `{"outreach":"west"}`) }
+    repeat = repeater.post(check_in, "")
+    expect repeat.status() == 409 and not repeat.contains("Guest of ann")
   })
 }

@@ -1,6 +1,5 @@
 import tasks
 import server/scenarios
-import server/scenarios
 import ../scenes {
   ask, beds, coordinator, follow, log_in, open_shelter, set_clock, sign_up_as, with_server, worker,
 }
@@ -70,6 +69,7 @@ test "a request is erased 30 days after it ends, and never while it's waiting" {
 
     set_clock("10:00", day: 31)
     expect log_in("ann").get("/requests/{ended.id}").status() == 404
+    for name in ["bookings", "trips", "identities"] { expect scenarios.stored_rows(name).size == 1 }
     scenarios.wait(scenarios.day * 2)
     expect scenarios.count_files_containing("Guest of ann") == 0
     expect log_in("bo").get("/requests/{waiting.id}").text_at("status") == "waiting"
