@@ -15,7 +15,7 @@ pub fn catch_up(edit state: State, now: Moment) {
   tonight = night_at(now)
   due = state.due_by(now)
   for id in due { pass_deadline(edit state, id, tonight, now) }
-  for id in due { move_out_of_accessible_beds(edit state, id, tonight) }
+  free_accessible_beds(edit state, due, tonight)
 
   if not due.is_empty() or state.last_night_served != some(tonight.date) {
     state.last_night_served = tonight.date
@@ -51,23 +51,41 @@ fn renewal(state: State, stay: Stay, tonight: Night, now: Moment) -> Status {
   :reserved(stay.place, max(max(doors.return_by, now + doors.grace), excused_until))
 }
 
+// One party's move can free standard beds for another, so a shelter is gone through again until
+// nobody in it moves. That ends, since each move takes up fewer accessible beds.
+fn free_accessible_beds(edit state: State, renewed: [Text], tonight: Night) {
+  var ids = copy renewed
+  while not ids.is_empty() {
+    var shelters = Set<Text>()
+    for id in ids {
+      if move_out_of_accessible_beds(edit state, id, tonight) is some(moved) {
+        shelters.add(moved.shelter)
+      }
+    }
+
+    ids.retain(id => state.booking(id).status.shelter() is some(shelter) and shelters.has(shelter))
+  }
+}
+
 // A renewed stay keeps accessible beds that it doesn't need only if its shelter has no others. It
 // isn't moved from a regular room to an overflow one, which would end the stay with the cold.
-fn move_out_of_accessible_beds(edit state: State, id: Str, tonight: Night) {
+// Returns the new place, if there is one.
+fn move_out_of_accessible_beds(edit state: State, id: Str, tonight: Night) -> Place? {
   booking = state.booking(id)
-  :reserved(place, arrive_by) = booking.status else return
-  if place.beds.accessible == booking.party.accessible_need() { return }
+  :reserved(place, arrive_by) = booking.status else return none
+  if place.beds.accessible == booking.party.accessible_need() { return none }
 
   is_in_overflow = state.room(place.room_key()).plan.use is :overflow
   set_status(edit state, id, :waiting)  // so that the party's own beds count as free
   var rooms = vacancies(state, place.shelter, tonight)
   rooms.retain(room => is_in_overflow or room.plan.use is :regular)
-  chosen = match best_place(place.shelter, rooms, booking.party) {
+  better: Place? = match best_place(place.shelter, rooms, booking.party) {
     some(other) if other.beds.accessible < place.beds.accessible => other
-    else => place
+    else => none
   }
 
-  set_status(edit state, id, :reserved(chosen, arrive_by))
+  set_status(edit state, id, :reserved(better else place, arrive_by))
+  better
 }
 
 // Gives a party a new trip. If they missed a bed, this puts them back at their place in line.

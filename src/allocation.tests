@@ -320,3 +320,20 @@ test "at renewal, a family is moved out of accessible beds together" {
     expect family.show().json_at("place.beds") == `{"standard":3,"accessible":0}`
   })
 }
+
+test "a standard bed that one move frees goes to a guest who was looked at earlier" {
+  with_server(() => {
+    (north, ann) = (open_shelter("north"), worker("ann"))
+    north.put_room("dorm", beds(0, accessible: 1))
+    set_clock("18:00")
+    single = follow(ann)
+    north.put_room("dorm", beds(1, accessible: 2))
+    pair = follow(ann, people: 2)
+    for guest in [single, pair] { _ = north.post(guest, "check-in") }
+    north.put_room("twin", `{"beds":{"standard":2},"conditions":{"min_party_size":2}}`)
+
+    set_clock("12:00", day: 2)
+    expect pair.show().text_at("place.room") == "twin"
+    expect single.show().json_at("place.beds") == `{"standard":1,"accessible":0}`
+  })
+}
