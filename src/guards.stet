@@ -1,9 +1,10 @@
 // The rules that every change to the stored data has to pass. They don't call the code that they
 // check.
 import server/saved_state { Tx }
-import ./booking { Booking, Place }
+import ./booking { Booking, Place, Status, Stay }
+import ./night { night_at }
 import ./shelter { Room, RoomKey }
-import ./state { coordinator_role, State }
+import ./state { coordinator_role, Role, State }
 
 pub fn keep_promises(before: State, after: State, edit tx: Tx) {
   // A Room's counts can't be over its beds, so this is what stops a bed being promised twice.
@@ -12,14 +13,22 @@ pub fn keep_promises(before: State, after: State, edit tx: Tx) {
     and adds_up(before, after, _ => 1, room => room.parties)
   tx.guard_rule("a room's counts add up the bookings in it", counts_match)
 
-  role = before.roles.get(tx.user_id)
+  (role, now) = (before.roles.get(tx.user_id), tx.now)
   no_early_release = after.bookings.all_changes(before.bookings, (_, was, became) => {
     was is not some(booking)
       or role == some(:outreach(booking.team))
-      or is_held_long_enough(booking, became, tx.now)
+      or is_held_long_enough(booking, became, now)
   })
 
   tx.guard_rule("only its holder gives up a bed before the arrival time", no_early_release)
+
+  stays_kept = after.bookings.all_changes(before.bookings, (_, was, became) => {
+    was is not some(booking)
+      or booking.status is not :checked_in(stay)
+      or (became is some(next) and keeps_stay(before, stay, next.status, booking.team, role, now))
+  })
+
+  tx.guard_rule("a guest keeps their beds, and an excused time, until they leave", stays_kept)
 
   // A booking's id is its place in line, so it has that for as long as it's waiting.
   none_dropped = after.bookings.all_changes(before.bookings, (_, was, became) => {
@@ -54,6 +63,49 @@ fn is_held_long_enough(was: Booking, became: Booking?, now: Moment) -> Bool {
     }
     else => true
   }
+}
+
+// A change may renew a stay and then act on it, as when a team cancels just after noon.
+fn keeps_stay(
+  before: State,
+  stay: Stay,
+  next: Status,
+  team: Str,
+  role: Role?,
+  now: Moment,
+) -> Bool {
+  is_staff = role == some(:shelter(stay.place.shelter))
+  if next is :checked_out(_) { return is_staff }
+  if now < stay.night_ends {
+    return next is :checked_in(kept)
+      and kept.place == stay.place
+      and kept.night_ends >= stay.night_ends
+      and keeps_excuse(stay, kept.excused_until)
+  }
+
+  if role is some(:outreach(name)) and name == team { return true }
+  if not is_owed_another_night(before, stay, now) {
+    return next is :waiting | :reserved(_, _) | :checked_in(_)
+  }
+
+  match next {
+    :reserved(place, arrive_by) =>
+      place.shelter == stay.place.shelter and arrive_by > now and keeps_excuse(stay, arrive_by)
+    :checked_in(kept) => kept.place.shelter == stay.place.shelter
+      and (is_staff or keeps_excuse(stay, kept.excused_until))
+    else => false
+  }
+}
+
+fn keeps_excuse(stay: Stay, until: Moment?) -> Bool {
+  stay.excused_until is not some(agreed) or (until is some(kept) and kept >= agreed)
+}
+
+fn is_owed_another_night(before: State, stay: Stay, now: Moment) -> Bool {
+  use = before.rooms.get(stay.place.room_key())?.plan.use
+  (stay.excused_until is some(agreed) and now < agreed)
+    or use is some(:regular)
+    or (use is some(:overflow) and before.cold_nights.has(night_at(now).date))
 }
 
 pub fn keep_to_roles(before: State, after: State, edit tx: Tx) {

@@ -1,11 +1,15 @@
 // These break each rule on purpose. The routes never do, so nothing else would notice if a rule
 // were weakened.
+import settings
 import time
+import zone { Zone }
 import server/private_rows { Private }
 import server/saved_state
 import ./admission { Party, Person }
-import ./booking { Identity, Status }
-import ./shelter { Beds, RoomPlan }
+import ./booking { Identity }
+import ./shelter { Beds, RoomPlan, Use }
+
+with settings.Given = settings.give(Zone.new_utc())
 
 const agreed = Moment.epoch() + 1h
 
@@ -20,9 +24,9 @@ fn put(edit state: State, id: Str, take status: Status) {
   state.bookings.put(id, Booking { team: "east", party, status })
 }
 
-// Returns the rule that this edit breaks, or "". It starts with "a" due at north's only bed, and
-// "b" waiting. Ann's team asked for both, Bo is in another team, and Nia works at north.
-fn broken(user: Str, make_edit: fn(edit State), now: Moment = Moment.epoch()) -> Text {
+// Here "a" is due at north's only bed, and "b" is waiting. Ann's team asked for both, Bo is in
+// another team, and Nia works at north.
+fn city() -> State {
   var before = State {}
   before.roles.put("ann", :outreach("east"))
   before.roles.put("bo", :outreach("west"))
@@ -30,7 +34,15 @@ fn broken(user: Str, make_edit: fn(edit State), now: Moment = Moment.epoch()) ->
   before.rooms.put(("north", "dorm"), empty_dorm().with_party(place().beds))
   put(edit before, "a", :reserved(place(), agreed))
   put(edit before, "b", :waiting)
+  before
+}
 
+fn broken(user: Str, make_edit: fn(edit State), now: Moment = Moment.epoch()) -> Text {
+  broken_from(city(), user, now, make_edit)
+}
+
+// Returns the rule that this edit breaks, or "".
+fn broken_from(before: State, user: Str, now: Moment, make_edit: fn(edit State)) -> Text {
   var after = copy before, tx = saved_state.fake_tx(user, now)
   make_edit(edit after)
   saved_state.run_rules(before, after, edit tx)
@@ -55,6 +67,75 @@ test "a bed can't be released early, except by its holder's team" {
   expect broken("", release, now: agreed) == "" and broken("ann", release) == ""
   expect broken("nia", state => put(edit state, "a", :reserved(place(), agreed - 1ms)))
     .contains("arrival time")
+}
+
+const noon = Moment.epoch() + 12h
+const excused = noon + 11h
+
+fn stay(excused_until: Moment? = none) -> Stay {
+  Stay { place: place(), night_ends: noon, excused_until }
+}
+
+// Returns whether this user may give `next` to a guest who has this stay.
+fn may_change(
+  user: Str,
+  was: Stay,
+  next: Status,
+  now: Moment,
+  use: Use = :regular,
+  is_cold: Bool = false,
+) -> Bool {
+  var before = city()
+  plan = RoomPlan { ..empty_dorm().plan, use }
+  before.rooms.put(("north", "dorm"), Room { plan }.with_party(place().beds))
+  if is_cold { before.cold_nights.put(time.date(noon), noon) }
+  put(edit before, "a", :checked_in(was))
+  rule = broken_from(before, user, now, state => {
+    put(edit state, "a", next)
+    if next.place() is none { state.rooms.put(("north", "dorm"), Room { plan }) }
+  })
+
+  expect rule == "" or rule.contains("until they leave")
+  rule == ""
+}
+
+test "only its shelter can end a stay during the night" {
+  night = noon - 1ms
+  for user in ["", "ann", "bo", "nia"] {
+    expect may_change(user, stay(), :checked_out(night), night) == (user == "nia")
+    endings: List<Status> = [
+      :waiting,
+      :canceled(night),
+      :reserved(place(), excused),
+      :checked_in(Stay { ..stay(), night_ends: night }),
+    ]
+
+    expect endings.all(next => not may_change(user, stay(), next, night))
+  }
+}
+
+test "a stay is renewed at noon if its room is open" {
+  expect may_change("", stay(), :reserved(place(), noon + 8h), noon)
+  expect not may_change("", stay(), :reserved(place(), noon), noon)
+  expect not may_change("bo", stay(), :waiting, noon)
+  expect not may_change("", stay(), :waiting, noon, use: :overflow, is_cold: true)
+  expect may_change("", stay(), :waiting, noon, use: :overflow)
+  expect may_change("", stay(), :waiting, noon, use: :closed)
+  expect not may_change("", stay(), :missed(noon), noon, use: :closed)
+  expect may_change("ann", stay(), :canceled(noon), noon)
+}
+
+test "a time that's excused for the next night can't be lost or made earlier" {
+  for now in [noon - 1ms, noon] {
+    expect not may_change("", stay(excused), :checked_in(stay()), now)
+    expect not may_change("", stay(excused), :checked_in(stay(excused - 1ms)), now)
+    expect may_change("nia", stay(excused), :checked_in(stay(excused + 1ms)), now)
+  }
+
+  expect not may_change("nia", stay(excused), :checked_in(stay()), noon - 1ms)
+  expect may_change("", stay(excused), :reserved(place(), excused), noon)
+  expect not may_change("nia", stay(excused), :reserved(place(), excused - 1ms), noon)
+  expect not may_change("", stay(excused), :waiting, noon, use: :closed)
 }
 
 test "a party can't be dropped from the line, except by its team" {

@@ -30,6 +30,7 @@ fn new_city() -> State {
   for id in shelters {
     hours = Hours { opens: hour(17), return_by: hour(20), closes: hour(closing_hour(id)) }
     conditions = Conditions { allows_pets: id == "late" }
+    state.roles.put(id, :shelter(id))
     state.shelters.put(id, Shelter { name: id, address: id, hours, conditions })
   }
 
@@ -72,6 +73,7 @@ fn take_step(edit state: State, edit rng: Rng, step: Int, now: Moment) -> Text {
   }
 
   id = live[rng.below(live.size)]
+  staff = state.booking(id).status.shelter() else ""
   match kind {
     3 => allocation.cancel(edit state, id, now)
     4 => allocation.decline(edit state, id, now)
@@ -104,7 +106,7 @@ fn take_step(edit state: State, edit rng: Rng, step: Int, now: Moment) -> Text {
     }
   }
 
-  if 3 <= kind <= 5 { "ann" } else { "" }
+  if 3 <= kind <= 5 { "ann" } else if kind == 6 { staff } else { "" }
 }
 
 test "no run of requests, arrivals and nights does any of the harms" (seed: u64) {
