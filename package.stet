@@ -10,3 +10,4 @@ limits src/main.stet
   // Only the allocation code moves beds, and only access.stet opens a party's identity.
   only src/access may use private_rows.read_as
   only src/allocation may use src/shelter.Room.with_party, src/shelter.Room.without_party
+  nobody may use saved_state.Tx.skip_proof

@@ -26,11 +26,13 @@ pub fn client(state: State, member_id: Str, id: Str) -> Identity {
     state.identities.row(id) is some(row)
       and state.roles.row(member_id) is some(:outreach(team))
       and team == row.owner
+      and state.bookings.row(id)?.team == some(team)
   }
 
-  reader = private_rows.read_as(team_of(state, member_id))
+  team = team_of(state, member_id)
+  if state.bookings.get(id)?.team != some(team) { fail error.not_found() }
   stored = error.found(state.identities.get(id))
-  error.found(stored.read(reader))
+  error.found(stored.read(private_rows.read_as(team)))
 }
 
 // Returns who one of a shelter's guests is. Anyone who isn't on its list gets 404.

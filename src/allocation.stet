@@ -7,15 +7,21 @@ import ./night { Night, night_at }
 import ./placement { Site, Vacancy }
 import ./shelter { Beds }
 import ./state { State }
+import ./transitions {
+  is_renewal, only_beds_moved, only_caught_up, only_line_served, only_moved, only_time_passed,
+  status_of,
+}
 import ./trip { Trip }
 
 // Does whatever the passing of time calls for. Beds that come free together are offered together,
 // or someone behind a family could take the first of them.
 pub fn catch_up(edit state: State, now: Moment) {
+  claim only_beds_moved(old state, state)
+  claim state.last_night_served is some(date) and only_caught_up(old state, state, date, now)
+
   tonight = night_at(now)
   due = state.due_by(now)
-  for id in due { pass_deadline(edit state, id, tonight, now) }
-  free_accessible_beds(edit state, due, tonight)
+  pass_deadlines(edit state, due, tonight, now)
 
   if not due.is_empty() or state.last_night_served != some(tonight.date) {
     state.last_night_served = tonight.date
@@ -23,20 +29,40 @@ pub fn catch_up(edit state: State, now: Moment) {
   }
 }
 
-fn pass_deadline(edit state: State, id: Str, tonight: Night, now: Moment) {
-  next: Status = match state.booking(id).status {
-    :reserved(place, _) => :overdue(place.shelter, tonight.ends())
-    :checked_in(stay) => renewal(state, stay, tonight, now)
-    :overdue(_, _) => :missed(now)
-    else => panic("no other status has a deadline")
+// Each time is compared again here, so that no release rests on what the index found.
+fn pass_deadlines(edit state: State, due: [Text], tonight: Night, now: Moment) {
+  claim only_beds_moved(old state, state)
+  claim only_time_passed(old state, state, tonight.date, now)
+
+  var renewed = List<Text>()
+  for id in due {
+    invariant only_beds_moved(old state, state)
+    invariant only_time_passed(old state, state, tonight.date, now)
+    invariant every each in renewed {
+      status_of(old state, each) is some(:checked_in(stay)) and now >= stay.night_ends
+    }
+
+    next: Status = match state.booking(id).status {
+      :reserved(place, arrive_by) if now >= arrive_by => :overdue(place.shelter, tonight.ends())
+      :checked_in(stay) if now >= stay.night_ends => {
+        renewed.push(id)
+        renewal(state, stay, tonight, now)
+      }
+      :overdue(_, night_ends) if now >= night_ends => :missed(now)
+      else => continue
+    }
+
+    set_status(edit state, id, next)
   }
 
-  set_status(edit state, id, next)
+  free_accessible_beds(edit state, renewed, tonight)
 }
 
 // Carries a stay into a new night. If its room has closed, the party goes back to its place in
 // line, unless it has already been given a time to return.
 fn renewal(state: State, stay: Stay, tonight: Night, now: Moment) -> Status {
+  claim is_renewal(state, stay, result, tonight.date, now)
+
   excused_until = stay.excused_until else now
   is_open = state.room(stay.place.room_key()).plan.is_open(state.is_cold(tonight))
   if not is_open and excused_until <= now { return :waiting }
@@ -54,10 +80,18 @@ fn renewal(state: State, stay: Stay, tonight: Night, now: Moment) -> Status {
 // One party's move can free standard beds for another, so a shelter is gone through again until
 // nobody in it moves. That ends, since each move takes up fewer accessible beds.
 fn free_accessible_beds(edit state: State, renewed: [Text], tonight: Night) {
+  claim only_beds_moved(old state, state)
+  claim only_moved(old state, state, renewed)
+
   var ids = copy renewed
   while not ids.is_empty() {
+    invariant only_beds_moved(old state, state), only_moved(old state, state, renewed)
+    invariant every id in ids { renewed.has(id) }
+
     var shelters = Set<Text>()
     for id in ids {
+      invariant only_beds_moved(old state, state), only_moved(old state, state, renewed)
+
       if move_out_of_accessible_beds(edit state, id, tonight) is some(moved) {
         shelters.add(moved.shelter)
       }
@@ -71,6 +105,9 @@ fn free_accessible_beds(edit state: State, renewed: [Text], tonight: Night) {
 // isn't moved from a regular room to an overflow one, which would end the stay with the cold.
 // Returns the new place, if there is one.
 fn move_out_of_accessible_beds(edit state: State, id: Str, tonight: Night) -> Place? {
+  claim only_beds_moved(old state, state)
+  claim only_moved(old state, state, [id])
+
   booking = state.booking(id)
   :reserved(place, arrive_by) = booking.status else return none
   if place.beds.accessible == booking.party.accessible_need() { return none }
@@ -182,6 +219,7 @@ pub fn check_out(edit state: State, id: Str, now: Moment) {
 
 // Erases a request that ended long ago.
 pub fn forget(edit state: State, id: Str) {
+  if state.booking(id).status is not (:missed(_) | :checked_out(_) | :canceled(_)) { return }
   state.bookings.remove(id)
   state.trips.remove(id)
   state.identities.remove(id)
@@ -199,19 +237,34 @@ fn wrong_status(take reason: error.Sentence) -> error.Error {
 // Offers the free beds to everyone who is waiting, in the order that they asked. A party that
 // nothing suits is left as it is, and so keeps its place.
 pub fn serve_line(edit state: State, now: Moment) {
+  claim only_beds_moved(old state, state), only_line_served(old state, state)
+
   var sites = sites_with_beds(state, night_at(now))
   if sites.is_empty() { return }
-  for id in state.line() { try_to_place(edit state, edit sites, id, now) }
+  line = state.line()
+  for done, id in line {
+    invariant only_beds_moved(old state, state), only_line_served(old state, state)
+    invariant every i in done..line.size { status_of(state, line[i]) is some(:waiting) }
+
+    try_to_place(edit state, edit sites, id, now)
+  }
 }
 
 // Finds beds for a party that has just joined the line. Those ahead of it can't use any that are
 // free, or they'd have them already.
 pub fn place_newcomer(edit state: State, id: Str, now: Moment) {
+  proved require status_of(state, id) is some(:waiting)
+  claim only_beds_moved(old state, state), only_line_served(old state, state)
+
   var sites = sites_with_beds(state, night_at(now))
   try_to_place(edit state, edit sites, id, now)
 }
 
 fn try_to_place(edit state: State, edit sites: List<Site>, id: Str, now: Moment) {
+  proved require status_of(state, id) is some(:waiting)
+  claim only_beds_moved(old state, state), only_line_served(old state, state)
+  claim state.bookings.differs_only_at((old state).bookings, id)
+
   applicant = Applicant(state.booking(id).party)
   offer = placement.best_offer(sites, applicant, state.trip(id), now) else return
   edit site = sites[offer.site]
@@ -247,6 +300,10 @@ pub fn vacancies(state: State, shelter: Str, tonight: Night) -> List<Vacancy> {
 
 // Every change of status goes through here, to keep the rooms' counts in step with the bookings.
 fn set_status(edit state: State, id: Str, take status: Status) {
+  claim only_beds_moved(old state, state)
+  claim state.bookings.differs_only_at((old state).bookings, id)
+  claim identical(status_of(state, id), some(status))
+
   booking = state.booking(id)
   if booking.status.place() is some(place) {
     state.rooms.put(place.room_key(), state.room(place.room_key()).without_party(place.beds))

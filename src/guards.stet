@@ -1,10 +1,10 @@
 // The rules that every change to the stored data has to pass. They don't call the code that they
 // check.
+import time { Date }
 import server/saved_state { Tx }
 import ./booking { Booking, Place, Status, Stay }
-import ./night { night_at }
 import ./shelter { Room, RoomKey }
-import ./state { coordinator_role, Role, State }
+import ./state { coordinator_role, State }
 
 pub fn keep_promises(before: State, after: State, edit tx: Tx) {
   // A Room's counts can't be over its beds, so this is what stops a bed being promised twice.
@@ -20,15 +20,27 @@ pub fn keep_promises(before: State, after: State, edit tx: Tx) {
       or is_held_long_enough(booking, became, now)
   })
 
-  tx.guard_rule("only its holder gives up a bed before the arrival time", no_early_release)
+  kept_time =
+    tx.keeps_rule("only its holder gives up a bed before the arrival time", no_early_release)
+  proved require kept_time
 
   stays_kept = after.bookings.all_changes(before.bookings, (_, was, became) => {
     was is not some(booking)
       or booking.status is not :checked_in(stay)
-      or (became is some(next) and keeps_stay(before, stay, next.status, booking.team, role, now))
+      or (became is some(next)
+        and keeps_stay(
+          stay,
+          next.status,
+          is_open: is_open_on(before, stay.place, after.last_night_served),
+          is_staff: role == some(:shelter(stay.place.shelter)),
+          is_team: role == some(:outreach(booking.team)),
+          now: now,
+        ))
   })
 
-  tx.guard_rule("a guest keeps their beds, and an excused time, until they leave", stays_kept)
+  kept_stays =
+    tx.keeps_rule("a guest keeps their beds, and an excused time, until they leave", stays_kept)
+  proved require kept_stays
 
   // A booking's id is its place in line, so it has that for as long as it's waiting.
   none_dropped = after.bookings.all_changes(before.bookings, (_, was, became) => {
@@ -38,7 +50,8 @@ pub fn keep_promises(before: State, after: State, edit tx: Tx) {
       or role == some(:outreach(booking.team))
   })
 
-  tx.guard_rule("only its team takes a party out of the line unplaced", none_dropped)
+  kept_line = tx.keeps_rule("only its team takes a party out of the line unplaced", none_dropped)
+  proved require kept_line
 }
 
 fn adds_up(before: State, after: State, amount: fn(Place) -> Int, total: fn(Room) -> Int) -> Bool {
@@ -67,14 +80,13 @@ fn is_held_long_enough(was: Booking, became: Booking?, now: Moment) -> Bool {
 
 // A change may renew a stay and then act on it, as when a team cancels just after noon.
 fn keeps_stay(
-  before: State,
   stay: Stay,
   next: Status,
-  team: Str,
-  role: Role?,
+  is_open: Bool,
+  is_staff: Bool,
+  is_team: Bool,
   now: Moment,
 ) -> Bool {
-  is_staff = role == some(:shelter(stay.place.shelter))
   if next is :checked_out(_) { return is_staff }
   if now < stay.night_ends {
     return next is :checked_in(kept)
@@ -83,8 +95,8 @@ fn keeps_stay(
       and keeps_excuse(stay, kept.excused_until)
   }
 
-  if role is some(:outreach(name)) and name == team { return true }
-  if not is_owed_another_night(before, stay, now) {
+  if is_team { return true }
+  if not is_open and (stay.excused_until else now) <= now {
     return next is :waiting | :reserved(_, _) | :checked_in(_)
   }
 
@@ -101,11 +113,12 @@ fn keeps_excuse(stay: Stay, until: Moment?) -> Bool {
   stay.excused_until is not some(agreed) or (until is some(kept) and kept >= agreed)
 }
 
-fn is_owed_another_night(before: State, stay: Stay, now: Moment) -> Bool {
-  use = before.rooms.get(stay.place.room_key())?.plan.use
-  (stay.excused_until is some(agreed) and now < agreed)
-    or use is some(:regular)
-    or (use is some(:overflow) and before.cold_nights.has(night_at(now).date))
+fn is_open_on(state: State, place: Place, night: Date?) -> Bool {
+  match state.rooms.get(place.room_key())?.plan.use {
+    some(:regular) => true
+    some(:overflow) => night is some(date) and state.cold_nights.has(date)
+    some(:closed) | none => false
+  }
 }
 
 pub fn keep_to_roles(before: State, after: State, edit tx: Tx) {

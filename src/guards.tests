@@ -1,15 +1,11 @@
 // These break each rule on purpose. The routes never do, so nothing else would notice if a rule
 // were weakened.
-import settings
 import time
-import zone { Zone }
 import server/private_rows { Private }
 import server/saved_state
 import ./admission { Party, Person }
 import ./booking { Identity }
 import ./shelter { Beds, RoomPlan, Use }
-
-with settings.Given = settings.give(Zone.new_utc())
 
 const agreed = Moment.epoch() + 1h
 
@@ -91,6 +87,7 @@ fn may_change(
   if is_cold { before.cold_nights.put(time.date(noon), noon) }
   put(edit before, "a", :checked_in(was))
   rule = broken_from(before, user, now, state => {
+    state.last_night_served = time.date(now - 12h)
     put(edit state, "a", next)
     if next.place() is none { state.rooms.put(("north", "dorm"), Room { plan }) }
   })

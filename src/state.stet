@@ -7,6 +7,7 @@ import server/store
 import ./booking { Booking, Identity }
 import ./guards
 import ./night { Night }
+import ./occupancy
 import ./shelter { Name, Room, RoomKey, Shelter }
 import ./trip { Trip }
 
@@ -77,7 +78,18 @@ pub fn State.room(self, key: RoomKey) -> Room {
 pub fn State.is_cold(self, night: Night) -> Bool { @cold_nights.has(night.date) }
 
 // Returns the ids of those who are waiting, from first to last.
-pub fn State.line(self) -> List<Text> { @bookings.all_with_key(it => it.stage, "waiting").keys() }
+pub fn State.line(self) -> List<Text> {
+  claim every id in result { @bookings.row(id)?.status is some(:waiting) }
+  claim every id: Text {
+    if @bookings.row(id)?.status is some(:waiting) { result.has(id) }
+  }
+
+  claim every j in 0..result.size {
+    every i in 0..j { result[i] < result[j] }
+  }
+
+  @bookings.all_with_key(it => it.stage, "waiting").keys()
+}
 
 // Returns the ids of the bookings whose deadlines have come.
 pub fn State.due_by(self, now: Moment) -> List<Text> {
@@ -110,5 +122,10 @@ pub State is saved_state.Stored {
     guards.keep_promises(before, after, edit tx)
     guards.keep_to_roles(before, after, edit tx)
     guards.keep_within_limits(before, after, edit tx)
+
+    // The `if` leaves out only the tests that break a rule on purpose.
+    if not tx.skips_proof {
+      proved require if occupancy.adds_up(before) { occupancy.adds_up(after) }
+    }
   }
 }

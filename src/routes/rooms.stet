@@ -55,7 +55,7 @@ fn remove_room(caller: SignedIn<Text>, request: Request, id: Str, name: Name) ->
   changes.write(request, caller, (state, tx) => {
     access.require_staff_of(state, tx.user_id, id)
     room = error.found(state.rooms.get((id, name)))
-    if room.parties > 0 { fail beds_held() }
+    if room.parties > 0 or room.held != Beds {} { fail beds_held() }
     state.rooms.remove((id, name))
     http.empty(204)
   })

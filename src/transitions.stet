@@ -1,0 +1,94 @@
+// What the steps in allocation.stet may do to the stored data. These are the terms of their claims,
+// from which the rules in guards.stet are proved.
+import time { Date }
+import ./booking { Status, Stay }
+import ./occupancy { adds_up }
+import ./state { State }
+
+pub spec fn status_of(state: State, id: Text) -> Status? { state.bookings.row(id)?.status }
+
+// Nothing has changed but bookings' statuses, rooms' counts and the night that was last served. If
+// the counts added up before, they still do.
+pub spec fn only_beds_moved(was: State, state: State) -> Bool {
+  (adds_up(state) or not adds_up(was))
+    and identical(state.roles, was.roles)
+    and identical(state.shelters, was.shelters)
+    and identical(state.cold_nights, was.cold_nights)
+    and identical(state.trips, was.trips)
+    and identical(state.identities, was.identities)
+    and state.bookings.has_same_origin(was.bookings)
+    and state.rooms.has_same_origin(was.rooms)
+    and every key: (Text, Text) {
+      identical(state.rooms.row(key)?.plan, was.rooms.row(key)?.plan)
+    }
+    and every id: Text {
+      identical(state.bookings.row(id)?.team, was.bookings.row(id)?.team)
+        and identical(state.bookings.row(id)?.party, was.bookings.row(id)?.party)
+    }
+}
+
+// Each booking is as it was, or has gone from the line to a reservation.
+pub spec fn only_line_served(was: State, state: State) -> Bool {
+  every id: Text {
+    identical(status_of(state, id), status_of(was, id))
+      or (status_of(was, id) is some(:waiting) and status_of(state, id) is some(:reserved(_, _)))
+  }
+}
+
+// Each booking is as it was, or is one of `ids` and has other beds in its shelter until the same
+// time.
+pub spec fn only_moved(was: State, state: State, ids: [Text]) -> Bool {
+  every id: Text {
+    identical(status_of(state, id), status_of(was, id))
+      or (ids.has(id)
+        and status_of(was, id) is some(:reserved(from, agreed))
+        and status_of(state, id) is some(:reserved(to, arrive_by))
+        and to.shelter == from.shelter
+        and arrive_by == agreed)
+  }
+}
+
+// Each booking is as it was, unless its time has come.
+pub spec fn only_time_passed(was: State, state: State, tonight: Date, now: Moment) -> Bool {
+  every id: Text {
+    if status_of(was, id) is some(status) {
+      status_of(state, id) is some(next) and can_follow(was, status, next, tonight, now)
+    }
+  }
+}
+
+// The same, but those who are then waiting may have been given beds.
+pub spec fn only_caught_up(was: State, state: State, tonight: Date, now: Moment) -> Bool {
+  every id: Text {
+    if status_of(was, id) is some(status) {
+      status_of(state, id) is some(next)
+        and (can_follow(was, status, next, tonight, now)
+          or (can_follow(was, status, :waiting, tonight, now) and next is :reserved(_, _)))
+    }
+  }
+}
+
+spec fn can_follow(was: State, status: Status, next: Status, tonight: Date, now: Moment) -> Bool {
+  identical(next, status) or match status {
+    :reserved(_, arrive_by) => now >= arrive_by and next is :overdue(_, _) | :missed(_)
+    :checked_in(stay) => now >= stay.night_ends and is_renewal(was, stay, next, tonight, now)
+    :overdue(_, night_ends) => now >= night_ends and next is :missed(_)
+    :waiting | :missed(_) | :checked_out(_) | :canceled(_) => false
+  }
+}
+
+// A stay goes back to the line only if its room is shut tonight, and no time was excused.
+pub spec fn is_renewal(was: State, stay: Stay, next: Status, tonight: Date, now: Moment) -> Bool {
+  use = was.rooms.row((stay.place.shelter, stay.place.room))?.plan.use
+  is_cold = was.cold_nights.row(tonight) is not none
+  is_open = use is some(:regular) or (use is some(:overflow) and is_cold)
+  excused_until = stay.excused_until else now
+  match next {
+    :waiting => not is_open and excused_until <= now
+    :reserved(place, arrive_by) =>
+      place.shelter == stay.place.shelter and arrive_by > now and arrive_by >= excused_until
+    :checked_in(kept) =>
+      identical(kept.place, stay.place) and kept.excused_until == stay.excused_until
+    else => false
+  }
+}
