@@ -13,20 +13,27 @@ import ./transitions {
 }
 import ./trip { Trip }
 
+// The time of a change. Only `catch_up` makes one, so a step that takes it can't come before what
+// was due, and every step of the change agrees on which night it is.
+pub check Now { pub moment: Moment, pub night: Night }
+
 // Does whatever the passing of time calls for. Beds that come free together are offered together,
 // or someone behind a family could take the first of them.
-pub fn catch_up(edit state: State, now: Moment) {
+pub fn catch_up(edit state: State, moment: Moment) -> Now {
+  claim result.moment == moment and state.last_night_served == some(result.night.date)
   claim only_beds_moved(old state, state)
-  claim state.last_night_served is some(date) and only_caught_up(old state, state, date, now)
+  claim only_caught_up(old state, state, result.night.date, moment)
 
-  tonight = night_at(now)
-  due = state.due_by(now)
-  pass_deadlines(edit state, due, tonight, now)
+  now = Now { moment, night: night_at(moment) }
+  due = state.due_by(moment)
+  pass_deadlines(edit state, due, now.night, moment)
 
-  if not due.is_empty() or state.last_night_served != some(tonight.date) {
-    state.last_night_served = tonight.date
+  if not due.is_empty() or state.last_night_served != some(now.night.date) {
+    state.last_night_served = now.night.date
     serve_line(edit state, now)
   }
+
+  now
 }
 
 // Each time is compared again here, so that no release rests on what the index found.
@@ -126,7 +133,7 @@ fn move_out_of_accessible_beds(edit state: State, id: Str, tonight: Night) -> Pl
 }
 
 // Gives a party a new trip. If they missed a bed, this puts them back at their place in line.
-pub fn rejoin(edit state: State, id: Str, take trip: Trip, now: Moment) {
+pub fn rejoin(edit state: State, id: Str, take trip: Trip, now: Now) {
   if state.booking(id).status is not (:waiting | :overdue(_, _) | :missed(_)) {
     fail wrong_status("They aren't waiting, and haven't missed a bed.")
   }
@@ -139,7 +146,7 @@ pub fn rejoin(edit state: State, id: Str, take trip: Trip, now: Moment) {
 }
 
 // The party won't go to the shelter that they were given, and goes back to its place in line.
-pub fn decline(edit state: State, id: Str, now: Moment) {
+pub fn decline(edit state: State, id: Str, now: Now) {
   :reserved(place, _) = state.booking(id).status else fail wrong_status("They have no reservation.")
   var trip = state.trip(id)
   trip.avoid.add(place.shelter)
@@ -148,17 +155,17 @@ pub fn decline(edit state: State, id: Str, now: Moment) {
 }
 
 // The party no longer wants beds.
-pub fn cancel(edit state: State, id: Str, now: Moment) {
+pub fn cancel(edit state: State, id: Str, now: Now) {
   match state.booking(id).status {
-    :waiting | :overdue(_, _) | :missed(_) => set_status(edit state, id, :canceled(now))
-    :reserved(_, _) => give_up_beds(edit state, id, :canceled(now), now)
+    :waiting | :overdue(_, _) | :missed(_) => set_status(edit state, id, :canceled(now.moment))
+    :reserved(_, _) => give_up_beds(edit state, id, :canceled(now.moment), now)
     :checked_in(_) => fail wrong_status("They have checked in, so the shelter checks them out.")
     :checked_out(_) | :canceled(_) => fail wrong_status("This request has already ended.")
   }
 }
 
-pub fn check_in(edit state: State, id: Str, now: Moment) {
-  (booking, tonight) = (state.booking(id), night_at(now))
+pub fn check_in(edit state: State, id: Str, now: Now) {
+  (booking, tonight) = (state.booking(id), now.night)
   place = match booking.status {
     :reserved(held, _) => held
     :overdue(shelter, _) => place_for_latecomer(state, shelter, booking.party, tonight)
@@ -181,8 +188,8 @@ fn best_place(shelter: Str, rooms: [Vacancy], party: Party) -> Place? {
 
 // Agrees a later arrival, which may be after closing time. For a guest who has already checked in
 // tonight, it's for the next night.
-pub fn excuse(edit state: State, id: Str, until: Moment, now: Moment) {
-  tonight = night_at(now)
+pub fn excuse(edit state: State, id: Str, until: Moment, now: Now) {
+  tonight = now.night
   next: Status = match state.booking(id).status {
     :reserved(place, arrive_by) => {
       check_excuse(until, agreed: arrive_by, night: tonight)
@@ -209,12 +216,12 @@ fn check_excuse(until: Moment, agreed: Moment?, night: Night) {
   }
 }
 
-pub fn check_out(edit state: State, id: Str, now: Moment) {
+pub fn check_out(edit state: State, id: Str, now: Now) {
   if state.booking(id).status is not :checked_in(_) {
     fail wrong_status("They aren't checked in. A reserved bed is held until its arrival time.")
   }
 
-  give_up_beds(edit state, id, :checked_out(now), now)
+  give_up_beds(edit state, id, :checked_out(now.moment), now)
 }
 
 // Erases a request that ended long ago.
@@ -225,7 +232,7 @@ pub fn forget(edit state: State, id: Str) {
   state.identities.remove(id)
 }
 
-fn give_up_beds(edit state: State, id: Str, take status: Status, now: Moment) {
+fn give_up_beds(edit state: State, id: Str, take status: Status, now: Now) {
   set_status(edit state, id, status)
   serve_line(edit state, now)
 }
@@ -236,10 +243,10 @@ fn wrong_status(take reason: error.Sentence) -> error.Error {
 
 // Offers the free beds to everyone who is waiting, in the order that they asked. A party that
 // nothing suits is left as it is, and so keeps its place.
-pub fn serve_line(edit state: State, now: Moment) {
+pub fn serve_line(edit state: State, now: Now) {
   claim only_beds_moved(old state, state), only_line_served(old state, state)
 
-  var sites = sites_with_beds(state, night_at(now))
+  var sites = sites_with_beds(state, now.night)
   if sites.is_empty() { return }
   line = state.line()
   for done, id in line {
@@ -252,26 +259,26 @@ pub fn serve_line(edit state: State, now: Moment) {
 
 // Finds beds for a party that has just joined the line. Those ahead of it can't use any that are
 // free, or they'd have them already.
-pub fn place_newcomer(edit state: State, id: Str, now: Moment) {
+pub fn place_newcomer(edit state: State, id: Str, now: Now) {
   proved require status_of(state, id) is some(:waiting)
   claim only_beds_moved(old state, state), only_line_served(old state, state)
 
-  var sites = sites_with_beds(state, night_at(now))
+  var sites = sites_with_beds(state, now.night)
   try_to_place(edit state, edit sites, id, now)
 }
 
-fn try_to_place(edit state: State, edit sites: List<Site>, id: Str, now: Moment) {
+fn try_to_place(edit state: State, edit sites: List<Site>, id: Str, now: Now) {
   proved require status_of(state, id) is some(:waiting)
   claim only_beds_moved(old state, state), only_line_served(old state, state)
   claim state.bookings.differs_only_at((old state).bookings, id)
 
   applicant = Applicant(state.booking(id).party)
-  offer = placement.best_offer(sites, applicant, state.trip(id), now) else return
+  offer = placement.best_offer(sites, applicant, state.trip(id), now.moment) else return
   edit site = sites[offer.site]
   place = Place { shelter: site.id, room: site.rooms[offer.pick.room].name, beds: offer.pick.beds }
   set_status(edit state, id, :reserved(place, offer.arrive_by))
 
-  free = state.room(place.room_key()).free_beds(state.is_cold(night_at(now)))
+  free = state.room(place.room_key()).free_beds(state.is_cold(now.night))
   if free == Beds {} {
     _ = site.rooms.remove(offer.pick.room)
   } else {

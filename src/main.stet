@@ -58,18 +58,14 @@ fn add_jobs(edit router: http.Router<Text>) {
     () => jobs.when_due(
       database,
       state => state.bookings.times(it => it.deadline),
-      (state, tx, _) => allocation.catch_up(edit state, tx.now),
+      (state, tx, _) => { _ = allocation.catch_up(edit state, tx.now) },
     )
   )
 
   router.background(
-    () => jobs.daily(
-      database,
-      "begin the night",
-      settings.Given<Zone>.get(),
-      (state, tx) => allocation.catch_up(edit state, tx.now),
-      hour: night.turnover_hour,
-    )
+    () => jobs.daily(database, "begin the night", settings.Given<Zone>.get(), (state, tx) => {
+      _ = allocation.catch_up(edit state, tx.now)
+    }, hour: night.turnover_hour)
   )
 }
 

@@ -6,7 +6,7 @@ import time { TimeOfDay }
 import zone { Zone }
 import server/saved_state
 import ./admission { Conditions, Gender, Party, Person }
-import ./allocation
+import ./allocation { Now }
 import ./booking { Booking, Place }
 import ./guards
 import ./night { Hours }
@@ -60,7 +60,7 @@ fn random_party(edit rng: Rng) -> Party {
 fn random_trip(edit rng: Rng) -> Trip { Trip { minutes: rng.below(5) * 30 } }
 
 // Returns who took the step. One that doesn't suit the booking's status is refused, as in a route.
-fn take_step(edit state: State, edit rng: Rng, step: Int, now: Moment) -> Text {
+fn take_step(edit state: State, edit rng: Rng, step: Int, now: Now) -> Text {
   ids = state.bookings.all().keys()
   live = ids.filter(id => state.booking(id).status is not (:canceled(_) | :checked_out(_)))
   kind = rng.below(14)
@@ -79,13 +79,13 @@ fn take_step(edit state: State, edit rng: Rng, step: Int, now: Moment) -> Text {
     4 => allocation.decline(edit state, id, now)
     5 => allocation.rejoin(edit state, id, random_trip(edit rng), now)
     6 => allocation.check_out(edit state, id, now)
-    7 => allocation.excuse(edit state, id, now + 1h * rng.below(30), now)
+    7 => allocation.excuse(edit state, id, now.moment + 1h * rng.below(30), now)
     8 => {
-      date = time.date(now + 12h * (rng.below(3) - 1))
+      date = time.date(now.moment + 12h * (rng.below(3) - 1))
       if rng.below(3) == 0 {
         state.cold_nights.remove(date)
       } else {
-        state.cold_nights.put(date, now)
+        state.cold_nights.put(date, now.moment)
       }
 
       allocation.serve_line(edit state, now)
@@ -115,11 +115,11 @@ test "no run of requests, arrivals and nights does any of the harms" (seed: u64)
   for step in 0..120 {
     now += 10m * rng.below(if rng.below(8) == 0 { 90 } else { 5 })
     var before = copy state
-    allocation.catch_up(edit state, now)
+    caught_up = allocation.catch_up(edit state, now)
     check(before, state, "", now)
 
     before = copy state
-    user = take_step(edit state, edit rng, step, now) catch e {
+    user = take_step(edit state, edit rng, step, caught_up) catch e {
       expect e.status == 400 or e.status == 409
       state = before
       continue

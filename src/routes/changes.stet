@@ -1,7 +1,7 @@
 // The way that a route changes anything to do with beds.
 import server/http { Request, Response }
-import server/saved_state { Author, Edit }
-import ../allocation
+import server/saved_state { Author, EditWith }
+import ../allocation { Now }
 import ../state { database, State }
 
 // The background jobs can run late, so this first does whatever is due. Otherwise a newcomer could
@@ -9,10 +9,10 @@ import ../state { database, State }
 pub inline fn write(
   request: Request,
   caller: any Author,
-  change: Edit<State, Response>,
+  change: EditWith<State, Now, Response>,
 ) -> Response {
   database.write(request, caller, (state, tx) => {
-    allocation.catch_up(edit state, tx.now)
-    change(edit state, edit tx)
+    now = allocation.catch_up(edit state, tx.now)
+    change(edit state, edit tx, now)
   })
 }

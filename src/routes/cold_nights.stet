@@ -27,18 +27,18 @@ fn list_coming(caller: SignedIn<Text>, request: Request) -> ColdNights {
 }
 
 fn declare(caller: Staff<Text>, request: Request, night: Date) -> Response {
-  changes.write(request, caller, (state, tx) => {
-    days_ahead = time.days_between(night_at(tx.now).date, night)
+  changes.write(request, caller, (state, tx, now) => {
+    days_ahead = time.days_between(now.night.date, night)
     error.check(0 <= days_ahead <= 366, "Choose tonight, or a night in the coming year.")
     if not state.cold_nights.has(night) { state.cold_nights.insert(night, tx.now) }
-    allocation.serve_line(edit state, tx.now)
+    allocation.serve_line(edit state, now)
     http.empty(204)
   })
 }
 
 // Overflow beds that are already held stay held.
 fn withdraw(caller: Staff<Text>, request: Request, night: Date) -> Response {
-  changes.write(request, caller, (state, _) => {
+  changes.write(request, caller, (state, _, _) => {
     _ = error.found(state.cold_nights.get(night))
     state.cold_nights.remove(night)
     http.empty(204)

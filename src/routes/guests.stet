@@ -55,17 +55,17 @@ fn list_guests(
 }
 
 fn check_in(caller: SignedIn<Text>, request: Request, shelter: Str, id: Str) -> Response {
-  changes.write(request, caller, (state, tx) => {
+  changes.write(request, caller, (state, tx, now) => {
     identity = access.guest(state, tx.user_id, shelter, id)
-    allocation.check_in(edit state, id, tx.now)
+    allocation.check_in(edit state, id, now)
     http.json_of(200, view(state, id, identity))
   })
 }
 
 fn check_out(caller: SignedIn<Text>, request: Request, shelter: Str, id: Str) -> Response {
-  changes.write(request, caller, (state, tx) => {
+  changes.write(request, caller, (state, tx, now) => {
     identity = access.guest(state, tx.user_id, shelter, id)
-    allocation.check_out(edit state, id, tx.now)
+    allocation.check_out(edit state, id, now)
     http.json_of(200, view(state, id, identity))
   })
 }
@@ -79,9 +79,9 @@ fn excuse(
   id: Str,
   late: Excuse,
 ) -> Response {
-  changes.write(request, caller, (state, tx) => {
+  changes.write(request, caller, (state, tx, now) => {
     identity = access.guest(state, tx.user_id, shelter, id)
-    allocation.excuse(edit state, id, late.arrive_by, tx.now)
+    allocation.excuse(edit state, id, late.arrive_by, now)
     http.json_of(200, view(state, id, identity))
   })
 }

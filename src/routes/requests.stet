@@ -66,39 +66,39 @@ fn show_request(caller: SignedIn<Text>, id: Str) -> RequestView {
 data NewRequest is Json { name: Name, note: Note = "", party: Party, trip: Trip }
 
 fn add_request(caller: SignedIn<Text>, request: Request, new: NewRequest) -> Response {
-  changes.write(request, caller, (state, tx) => {
+  changes.write(request, caller, (state, tx, now) => {
     team = access.team_of(state, tx.user_id)
     check_trip(state, new.trip)
     id = tx.new_id()
     state.identities.insert(id, Private(team, Identity { name: new.name, note: new.note }))
     state.bookings.insert(id, Booking { team, party: new.party })
     state.trips.insert(id, new.trip)
-    allocation.place_newcomer(edit state, id, tx.now)
+    allocation.place_newcomer(edit state, id, now)
     Created(view(state, tx.user_id, id)).respond()
   })
 }
 
 fn cancel(caller: SignedIn<Text>, request: Request, id: Str) -> Response {
-  changes.write(request, caller, (state, tx) => {
+  changes.write(request, caller, (state, tx, now) => {
     _ = access.client(state, tx.user_id, id)
-    allocation.cancel(edit state, id, tx.now)
+    allocation.cancel(edit state, id, now)
     http.json_of(200, view(state, tx.user_id, id))
   })
 }
 
 fn decline(caller: SignedIn<Text>, request: Request, id: Str) -> Response {
-  changes.write(request, caller, (state, tx) => {
+  changes.write(request, caller, (state, tx, now) => {
     _ = access.client(state, tx.user_id, id)
-    allocation.decline(edit state, id, tx.now)
+    allocation.decline(edit state, id, now)
     http.json_of(200, view(state, tx.user_id, id))
   })
 }
 
 fn rejoin(caller: SignedIn<Text>, request: Request, id: Str, trip: Trip) -> Response {
-  changes.write(request, caller, (state, tx) => {
+  changes.write(request, caller, (state, tx, now) => {
     _ = access.client(state, tx.user_id, id)
     check_trip(state, trip)
-    allocation.rejoin(edit state, id, trip, tx.now)
+    allocation.rejoin(edit state, id, trip, now)
     http.json_of(200, view(state, tx.user_id, id))
   })
 }

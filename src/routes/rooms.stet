@@ -41,18 +41,18 @@ fn put_room(
   name: Name,
   plan: RoomPlan,
 ) -> Response {
-  changes.write(request, caller, (state, tx) => {
+  changes.write(request, caller, (state, tx, now) => {
     access.require_staff_of(state, tx.user_id, id)
     current = state.rooms.get((id, name)) else Room { plan }
     if not can_hold(plan, current.held, current.parties) { fail beds_held() }
     state.rooms.put((id, name), Room { ..current, plan })
-    allocation.serve_line(edit state, tx.now)
+    allocation.serve_line(edit state, now)
     http.json_of(200, view(name, state.room((id, name))))
   })
 }
 
 fn remove_room(caller: SignedIn<Text>, request: Request, id: Str, name: Name) -> Response {
-  changes.write(request, caller, (state, tx) => {
+  changes.write(request, caller, (state, tx, _) => {
     access.require_staff_of(state, tx.user_id, id)
     room = error.found(state.rooms.get((id, name)))
     if room.parties > 0 or room.held != Beds {} { fail beds_held() }

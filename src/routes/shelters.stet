@@ -75,10 +75,10 @@ fn add_shelter(caller: Staff<Text>, request: Request, shelter: Shelter) -> Respo
 }
 
 fn edit_shelter(caller: SignedIn<Text>, request: Request, id: Str, shelter: Shelter) -> Response {
-  changes.write(request, caller, (state, tx) => {
+  changes.write(request, caller, (state, tx, now) => {
     access.require_staff_of(state, tx.user_id, id)
     state.shelters.put(id, shelter)
-    allocation.serve_line(edit state, tx.now)
-    http.json_of(200, view(state, id, night_at(tx.now)))
+    allocation.serve_line(edit state, now)
+    http.json_of(200, view(state, id, now.night))
   })
 }
