@@ -3,15 +3,17 @@
 import error
 import ./admission { Applicant, Party }
 import ./booking { Booking, Place, Status, Stay }
+import ./fairness { free_in, is_fair_offer, nothing_suits, suits }
 import ./night { Night, night_at }
-import ./placement { Site, Vacancy }
-import ./shelter { Beds }
+import ./placement { Offer, Site, Vacancy }
+import ./shelter { RoomKey }
 import ./state { State }
 import ./transitions {
   is_renewal, only_beds_moved, only_caught_up, only_line_served, only_moved, only_time_passed,
   status_of,
 }
 import ./trip { Trip }
+import ./vacancies { lists_city }
 
 // The time of a change. Only `catch_up` makes one, so a step that takes it can't come before what
 // was due, and every step of the change agrees on which night it is.
@@ -121,7 +123,7 @@ fn move_out_of_accessible_beds(edit state: State, id: Str, tonight: Night) -> Pl
 
   is_in_overflow = state.room(place.room_key()).plan.use is :overflow
   set_status(edit state, id, :waiting)  // so that the party's own beds count as free
-  var rooms = vacancies(state, place.shelter, tonight)
+  var rooms = vacancies.in_shelter(state, place.shelter, tonight)
   rooms.retain(room => is_in_overflow or room.plan.use is :regular)
   better: Place? = match best_place(place.shelter, rooms, booking.party) {
     some(other) if other.beds.accessible < place.beds.accessible => other
@@ -178,7 +180,7 @@ pub fn check_in(edit state: State, id: Str, now: Now) {
 
 fn place_for_latecomer(state: State, shelter: Str, party: Party, tonight: Night) -> Place? {
   if not state.shelter(shelter).conditions.admit(Applicant(party)) { return none }
-  best_place(shelter, vacancies(state, shelter, tonight), party)
+  best_place(shelter, vacancies.in_shelter(state, shelter, tonight), party)
 }
 
 fn best_place(shelter: Str, rooms: [Vacancy], party: Party) -> Place? {
@@ -246,11 +248,12 @@ fn wrong_status(take reason: error.Sentence) -> error.Error {
 pub fn serve_line(edit state: State, now: Now) {
   claim only_beds_moved(old state, state), only_line_served(old state, state)
 
-  var sites = sites_with_beds(state, now.night)
+  var sites = vacancies.in_city(state, now.night)
   if sites.is_empty() { return }
   line = state.line()
   for done, id in line {
     invariant only_beds_moved(old state, state), only_line_served(old state, state)
+    invariant lists_city(sites, state, now.night)
     invariant every i in done..line.size { status_of(state, line[i]) is some(:waiting) }
 
     try_to_place(edit state, edit sites, id, now)
@@ -263,46 +266,63 @@ pub fn place_newcomer(edit state: State, id: Str, now: Now) {
   proved require status_of(state, id) is some(:waiting)
   claim only_beds_moved(old state, state), only_line_served(old state, state)
 
-  var sites = sites_with_beds(state, now.night)
+  var sites = vacancies.in_city(state, now.night)
   try_to_place(edit state, edit sites, id, now)
 }
 
 fn try_to_place(edit state: State, edit sites: List<Site>, id: Str, now: Now) {
   proved require status_of(state, id) is some(:waiting)
+  proved require lists_city(sites, state, now.night)
+  claim match status_of(state, id) {
+    some(:reserved(place, arrive_by)) =>
+      is_fair_offer(old state, id, place, arrive_by, now.night, now.moment)
+    else => identical(state, old state) and nothing_suits(state, id, now.night, now.moment)
+  }
+
+  claim lists_city(sites, state, now.night)
   claim only_beds_moved(old state, state), only_line_served(old state, state)
   claim state.bookings.differs_only_at((old state).bookings, id)
 
-  applicant = Applicant(state.booking(id).party)
-  offer = placement.best_offer(sites, applicant, state.trip(id), now.moment) else return
-  edit site = sites[offer.site]
+  offer = find_offer(state, sites, id, now) else return
+  site = sites[offer.site]
   place = Place { shelter: site.id, room: site.rooms[offer.pick.room].name, beds: offer.pick.beds }
+  spec was = state
   set_status(edit state, id, :reserved(place, offer.arrive_by))
-
-  free = state.room(place.room_key()).free_beds(state.is_cold(now.night))
-  if free == Beds {} {
-    _ = site.rooms.remove(offer.pick.room)
-  } else {
-    site.rooms[offer.pick.room].free = free
-  }
+  vacancies.refresh(edit sites, offer.site, offer.pick.room, state, now.night, proof_only(was))
 }
 
-fn sites_with_beds(state: State, tonight: Night) -> List<Site> {
-  var sites = List<Site>()
-  for (id, shelter) in state.shelters.all().to_list() {
-    rooms = vacancies(state, id, tonight)
-    if rooms.is_empty() { continue }
-    sites.push(Site { id, conditions: shelter.conditions, doors: shelter.hours.on(tonight), rooms })
+fn find_offer(state: State, sites: [Site], id: Str, now: Now) -> Offer? {
+  proved require lists_city(sites, state, now.night)
+  claim if result is none { nothing_suits(state, id, now.night, now.moment) }
+  claim if result is some(offer) {
+    offer.site < sites.size
+      and offer.pick.room < sites[offer.site].rooms.size
+      and is_fair_offer(
+        state,
+        id,
+        Place {
+          shelter: sites[offer.site].id,
+          room: sites[offer.site].rooms[offer.pick.room].name,
+          beds: offer.pick.beds,
+        },
+        offer.arrive_by,
+        now.night,
+        now.moment,
+      )
   }
 
-  sites
-}
+  (party, trip) = (state.booking(id).party, state.trip(id))
+  prove every key: RoomKey {
+    if suits(state, id, key, now.night, now.moment) {
+      any site in sites {
+        site.is_option(party, trip, now.moment) and any room in site.rooms {
+          room.suits(party) and room.free == free_in(state, key, now.night)
+        }
+      }
+    }
+  }
 
-pub fn vacancies(state: State, shelter: Str, tonight: Night) -> List<Vacancy> {
-  is_cold = state.is_cold(tonight)
-  state.rooms.all().under(shelter).to_list().filter_map((((_, name), room)) => {
-    free = room.free_beds(is_cold)
-    if free == Beds {} { none } else { Vacancy { name, plan: room.plan, free } }
-  })
+  placement.best_offer(sites, Applicant(party), trip, now.moment)
 }
 
 // Every change of status goes through here, to keep the rooms' counts in step with the bookings.
@@ -310,6 +330,9 @@ fn set_status(edit state: State, id: Str, take status: Status) {
   claim only_beds_moved(old state, state)
   claim state.bookings.differs_only_at((old state).bookings, id)
   claim identical(status_of(state, id), some(status))
+  claim if status_of(old state, id)?.place() is none and status.place() is some(place) {
+    state.rooms.differs_only_at((old state).rooms, place.room_key())
+  }
 
   booking = state.booking(id)
   if booking.status.place() is some(place) {

@@ -108,13 +108,15 @@ fn cost_of(room: Vacancy, beds: Beds) -> Cost {
 
 // ## The terms of the claims
 
-spec fn need_of(party: Party) -> Int { party.people.count(person => person.needs_accessible_bed) }
+pub spec fn need_of(party: Party) -> Int {
+  party.people.count(person => person.needs_accessible_bed)
+}
 
-spec fn Site.is_option(self, party: Party, trip: Trip, now: Moment) -> Bool {
+pub spec fn Site.is_option(self, party: Party, trip: Trip, now: Moment) -> Bool {
   trip.is_in_time(@id, @doors, now) and @conditions.are_met_by(party)
 }
 
-spec fn Vacancy.suits(self, party: Party) -> Bool {
+pub spec fn Vacancy.suits(self, party: Party) -> Bool {
   @plan.conditions.are_met_by(party)
     and @free.accessible >= need_of(party)
     and @free.standard + @free.accessible >= party.people.size

@@ -9,6 +9,7 @@ import ../allocation
 import ../night { Night, night_at }
 import ../shelter { Shelter }
 import ../state { database, State }
+import ../vacancies
 import ./changes
 
 pub fn add_routes(edit router: http.Router<Text>) {
@@ -39,7 +40,7 @@ data City is Json {
 }
 
 fn view(state: State, id: Str, tonight: Night) -> ShelterView {
-  (shelter, rooms) = (state.shelter(id), allocation.vacancies(state, id, tonight))
+  (shelter, rooms) = (state.shelter(id), vacancies.in_shelter(state, id, tonight))
   free = Totals {
     standard: rooms.sum(room => Int(room.free.standard)),
     accessible: rooms.sum(room => Int(room.free.accessible)),

@@ -1,0 +1,78 @@
+// Which beds suit a party, and what makes a choice of them fair, in terms of the stored rows. These
+// are written from NOTES.md, and allocation.stet is proved against them.
+import ./admission { Party }
+import ./booking { Place }
+import ./night { Night }
+import ./placement { need_of }
+import ./shelter { Beds, Room, RoomKey }
+import ./state { State }
+
+// Returns the beds that someone new could have in this room tonight.
+pub spec fn free_in(state: State, key: RoomKey, night: Night) -> Beds {
+  room = state.rooms.row(key) else return Beds {}
+  is_cold = state.cold_nights.row(night.date) is not none
+  is_open = room.plan.use is :regular or (room.plan.use is :overflow and is_cold)
+  if not is_open or (room.plan.is_private and room.parties > 0) { return Beds {} }
+  Beds {
+    standard: room.plan.beds.standard - room.held.standard,
+    accessible: room.plan.beds.accessible - room.held.accessible,
+  }
+}
+
+// The room admits the party, and has a free bed that each of them can use.
+pub spec fn has_room_for(state: State, key: RoomKey, party: Party, night: Night) -> Bool {
+  free = free_in(state, key, night)
+  state.rooms.row(key) is some(room)
+    and room.plan.conditions.are_met_by(party)
+    and free.accessible >= need_of(party)
+    and free.standard + free.accessible >= party.people.size
+}
+
+// The shelter admits the party, who will go there and can arrive before it closes.
+pub spec fn can_go_to(state: State, id: Text, shelter: Text, night: Night, now: Moment) -> Bool {
+  state.bookings.row(id) is some(booking)
+    and state.trips.row(id) is some(trip)
+    and state.shelters.row(shelter) is some(profile)
+    and profile.conditions.are_met_by(booking.party)
+    and trip.is_in_time(shelter, profile.hours.on(night), now)
+}
+
+pub spec fn suits(state: State, id: Text, key: RoomKey, night: Night, now: Moment) -> Bool {
+  can_go_to(state, id, key.0, night, now)
+    and state.bookings.row(id) is some(booking)
+    and has_room_for(state, key, booking.party, night)
+}
+
+pub spec fn nothing_suits(state: State, id: Text, night: Night, now: Moment) -> Bool {
+  every key: RoomKey { not suits(state, id, key, night, now) }
+}
+
+// These beds are free, in a room that admits the party.
+pub spec fn is_free_for(state: State, place: Place, party: Party, night: Night) -> Bool {
+  key = (place.shelter, place.room)
+  has_room_for(state, key, party, night)
+    and place.beds.standard <= free_in(state, key, night).standard
+    and place.beds.accessible <= free_in(state, key, night).accessible
+}
+
+// The party can get to these beds by this time. If they include an accessible one that it doesn't
+// need, no room that suits it, anywhere in the city, has more standard beds for it.
+pub spec fn is_fair_offer(
+  state: State,
+  id: Text,
+  place: Place,
+  arrive_by: Moment,
+  night: Night,
+  now: Moment,
+) -> Bool {
+  state.bookings.row(id) is some(booking)
+    and state.trips.row(id) is some(trip)
+    and state.shelters.row(place.shelter) is some(profile)
+    and can_go_to(state, id, place.shelter, night, now)
+    and trip.allows_time(place.shelter, profile.hours.on(night), now, arrive_by)
+    and is_free_for(state, place, booking.party, night)
+    and (place.beds.accessible == need_of(booking.party) or every key: RoomKey {
+      not suits(state, id, key, night, now)
+        or free_in(state, key, night).standard <= place.beds.standard
+    })
+}
