@@ -3,7 +3,10 @@
 import error
 import ./admission { Applicant, Party }
 import ./booking { Booking, Place, Status, Stay }
-import ./fairness { free_in, is_fair_offer, nothing_suits, suits }
+import ./fairness {
+  free_in, has_room_for, is_best_regular_place, is_fair_in_shelter, is_fair_move, is_fair_offer,
+  nothing_suits, suits,
+}
 import ./night { Night, night_at }
 import ./placement { Offer, Site, Vacancy }
 import ./shelter { RoomKey }
@@ -116,6 +119,16 @@ fn free_accessible_beds(edit state: State, renewed: [Text], tonight: Night) {
 fn move_out_of_accessible_beds(edit state: State, id: Str, tonight: Night) -> Place? {
   claim only_beds_moved(old state, state)
   claim only_moved(old state, state, [id])
+  claim match result {
+    some(place) =>
+      status_of(state, id)?.place() == some(place) and is_fair_move(old state, id, place, tonight)
+    none => identical(status_of(state, id), status_of(old state, id))
+  }
+
+  claim if (old state).bookings.row(id) is some(booking)
+      and status_of(state, id) is some(:reserved(place, _)) {
+    is_best_regular_place(old state, place, booking.party, tonight)
+  }
 
   booking = state.booking(id)
   :reserved(place, arrive_by) = booking.status else return none
@@ -130,7 +143,7 @@ fn move_out_of_accessible_beds(edit state: State, id: Str, tonight: Night) -> Pl
     else => none
   }
 
-  set_status(edit state, id, :reserved(better else place, arrive_by))
+  put_status(edit state, id, :reserved(better else place, arrive_by))
   better
 }
 
@@ -167,15 +180,38 @@ pub fn cancel(edit state: State, id: Str, now: Now) {
 }
 
 pub fn check_in(edit state: State, id: Str, now: Now) {
-  (booking, tonight) = (state.booking(id), now.night)
-  place = match booking.status {
-    :reserved(held, _) => held
-    :overdue(shelter, _) => place_for_latecomer(state, shelter, booking.party, tonight)
-      else fail error.conflict("Their beds were released, and none are left.", code: "no_beds")
+  match state.booking(id).status {
+    :reserved(place, _) =>
+      set_status(edit state, id, :checked_in(Stay { place, night_ends: now.night.ends() }))
+    :overdue(shelter, _) => take_in_late(edit state, id, shelter, now.night)
     else => fail wrong_status("They aren't expected.")
   }
+}
 
-  set_status(edit state, id, :checked_in(Stay { place, night_ends: tonight.ends() }))
+fn take_in_late(edit state: State, id: Str, shelter: Str, tonight: Night) {
+  proved require status_of(state, id) is some(:overdue(_, _))
+
+  // They're taken in if, and only if, the shelter admits them and one of its rooms can take them.
+  claim if (old state).bookings.row(id) is some(booking)
+      and (old state).shelters.row(shelter) is some(profile) {
+    succeeds
+      == (profile.conditions.are_met_by(booking.party) and any name: Text {
+        has_room_for(old state, (shelter, name), booking.party, tonight)
+      })
+  }
+
+  claim if succeeds {
+    (old state).bookings.row(id) is some(booking)
+      and status_of(state, id) is some(:checked_in(stay))
+      and is_fair_in_shelter(old state, shelter, stay.place, booking.party, tonight)
+  }
+
+  claim only_beds_moved(old state, state)
+  claim state.bookings.differs_only_at((old state).bookings, id)
+
+  place = place_for_latecomer(state, shelter, state.booking(id).party, tonight)
+    else fail error.conflict("Their beds were released, and none are left.", code: "no_beds")
+  put_status(edit state, id, :checked_in(Stay { place, night_ends: tonight.ends() }))
 }
 
 fn place_for_latecomer(state: State, shelter: Str, party: Party, tonight: Night) -> Place? {
@@ -235,6 +271,8 @@ pub fn forget(edit state: State, id: Str) {
 }
 
 fn give_up_beds(edit state: State, id: Str, take status: Status, now: Now) {
+  proved require status.place() is none
+
   set_status(edit state, id, status)
   serve_line(edit state, now)
 }
@@ -287,7 +325,7 @@ fn try_to_place(edit state: State, edit sites: List<Site>, id: Str, now: Now) {
   site = sites[offer.site]
   place = Place { shelter: site.id, room: site.rooms[offer.pick.room].name, beds: offer.pick.beds }
   spec was = state
-  set_status(edit state, id, :reserved(place, offer.arrive_by))
+  put_status(edit state, id, :reserved(place, offer.arrive_by))
   vacancies.refresh(edit sites, offer.site, offer.pick.room, state, now.night, proof_only(was))
 }
 
@@ -325,8 +363,15 @@ fn find_offer(state: State, sites: [Site], id: Str, now: Now) -> Offer? {
   placement.best_offer(sites, Applicant(party), trip, now.moment)
 }
 
-// Every change of status goes through here, to keep the rooms' counts in step with the bookings.
+// Changes the status of a party that keeps the beds it has, or gives them up.
 fn set_status(edit state: State, id: Str, take status: Status) {
+  proved require status.place() is none or identical(status.place(), status_of(state, id)?.place())
+
+  put_status(edit state, id, status)
+}
+
+// Every change of status goes through here, to keep the rooms' counts in step with the bookings.
+fn put_status(edit state: State, id: Str, take status: Status) {
   claim only_beds_moved(old state, state)
   claim state.bookings.differs_only_at((old state).bookings, id)
   claim identical(status_of(state, id), some(status))

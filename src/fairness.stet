@@ -76,3 +76,47 @@ pub spec fn is_fair_offer(
         or free_in(state, key, night).standard <= place.beds.standard
     })
 }
+
+// The same for someone at a shelter's door, who can only choose among its rooms.
+pub spec fn is_fair_in_shelter(
+  state: State,
+  shelter: Text,
+  place: Place,
+  party: Party,
+  night: Night,
+) -> Bool {
+  place.shelter == shelter
+    and is_free_for(state, place, party, night)
+    and (place.beds.accessible == need_of(party) or every name: Text {
+      not has_room_for(state, (shelter, name), party, night)
+        or free_in(state, (shelter, name), night).standard <= place.beds.standard
+    })
+}
+
+// A move takes up fewer accessible beds, in a room of the same shelter that admits the party. That
+// room is a regular one, unless they were in overflow and tonight is cold.
+pub spec fn is_fair_move(state: State, id: Text, to: Place, night: Night) -> Bool {
+  state.bookings.row(id) is some(booking)
+    and booking.status is :reserved(from, _)
+    and state.rooms.row((from.shelter, from.room)) is some(old_room)
+    and state.rooms.row((from.shelter, to.room)) is some(room)
+    and to.shelter == from.shelter
+    and to.beds.accessible < from.beds.accessible
+    and room.plan.conditions.are_met_by(booking.party)
+    and match room.plan.use {
+      :regular => true
+      :overflow => old_room.plan.use is :overflow and state.cold_nights.row(night.date) is not none
+      :closed => false
+    }
+}
+
+// If these beds include an accessible one that isn't needed, none of the shelter's regular rooms
+// could take the party in more standard beds.
+pub spec fn is_best_regular_place(state: State, place: Place, party: Party, night: Night) -> Bool {
+  place.beds.accessible == need_of(party) or every name: Text {
+    key = (place.shelter, name)
+    state.rooms.row(key)?.plan.use is not some(:regular)
+      or not has_room_for(state, key, party, night)
+      or free_in(state, key, night).standard <= place.beds.standard
+  }
+}

@@ -28,6 +28,14 @@ import ./state { coordinator_role, database }
 // A party's name and note can be read only through these, whose claims say who may see them.
 claim never uses private_rows.read_as except [access.client, access.guest]
 
+// A party gets beds that it didn't have only in the last three, whose claims say which it may get.
+claim never uses allocation.put_status except [
+  allocation.set_status,
+  allocation.try_to_place,
+  allocation.take_in_late,
+  allocation.move_out_of_accessible_beds,
+]
+
 fn add_routes(edit router: http.Router<Text>) {
   accounts.add_routes(edit router)
   people.add_routes(edit router)
