@@ -5,22 +5,22 @@ import ./admission { Applicant, Party }
 import ./booking { Booking, Place, Status, Stay }
 import ./fairness {
   free_in, has_room_for, is_best_regular_place, is_fair_in_shelter, is_fair_move, is_fair_offer,
-  nothing_suits, suits,
+  is_line_served, is_passed_over, nothing_suits, others_are_still_passed_over, suits,
 }
 import ./night { Night, night_at }
 import ./placement { Offer, Site, Vacancy }
 import ./shelter { RoomKey }
 import ./state { State }
 import ./transitions {
-  is_renewal, only_beds_moved, only_caught_up, only_line_served, only_moved, only_time_passed,
-  status_of,
+  frees_no_beds, is_renewal, only_beds_moved, only_caught_up, only_line_served, only_moved,
+  only_time_passed, status_of,
 }
 import ./trip { Trip }
 import ./vacancies { lists_city }
 
 // The time of a change. Only `catch_up` makes one, so a step that takes it can't come before what
 // was due, and every step of the change agrees on which night it is.
-pub check Now { pub moment: Moment, pub night: Night }
+pub check Now { pub moment: Moment, pub night: Night, saved: ProofOnly<State> }
 
 // Does whatever the passing of time calls for. Beds that come free together are offered together,
 // or someone behind a family could take the first of them.
@@ -28,8 +28,9 @@ pub fn catch_up(edit state: State, moment: Moment) -> Now {
   claim result.moment == moment and state.last_night_served == some(result.night.date)
   claim only_beds_moved(old state, state)
   claim only_caught_up(old state, state, result.night.date, moment)
+  claim identical(result.saved, old state) and result.finds_line_served(state)
 
-  now = Now { moment, night: night_at(moment) }
+  now = Now { moment, night: night_at(moment), saved: proof_only(state) }
   due = state.due_by(moment)
   pass_deadlines(edit state, due, now.night, moment)
 
@@ -41,10 +42,28 @@ pub fn catch_up(edit state: State, moment: Moment) -> Now {
   now
 }
 
+// A route's change ends with this. It does nothing, but the route has to be proved to leave nobody
+// waiting whom a free bed suits.
+pub fn finish(state: State, now: Now) {
+  proved require now.finds_line_served(state)
+}
+
+// Whether this change began with the line served, or is the first of its night. Each change leaves
+// it served, so that's true unless the clock has gone back.
+spec fn Now.is_in_step(self) -> Bool {
+  opaque
+  @saved.last_night_served != some(@night.date) or is_line_served(@saved, @night, @moment)
+}
+
+pub spec fn Now.finds_line_served(self, state: State) -> Bool {
+  not @is_in_step() or is_line_served(state, @night, @moment)
+}
+
 // Each time is compared again here, so that no release rests on what the index found.
 fn pass_deadlines(edit state: State, due: [Text], tonight: Night, now: Moment) {
   claim only_beds_moved(old state, state)
   claim only_time_passed(old state, state, tonight.date, now)
+  claim if due.is_empty() { identical(state, old state) }
 
   var renewed = List<Text>()
   for id in due {
@@ -149,6 +168,9 @@ fn move_out_of_accessible_beds(edit state: State, id: Str, tonight: Night) -> Pl
 
 // Gives a party a new trip. If they missed a bed, this puts them back at their place in line.
 pub fn rejoin(edit state: State, id: Str, take trip: Trip, now: Now) {
+  proved require now.finds_line_served(state)
+  claim if succeeds { now.finds_line_served(state) }
+
   if state.booking(id).status is not (:waiting | :overdue(_, _) | :missed(_)) {
     fail wrong_status("They aren't waiting, and haven't missed a bed.")
   }
@@ -157,11 +179,14 @@ pub fn rejoin(edit state: State, id: Str, take trip: Trip, now: Now) {
   trip.avoid.add_all(state.trip(id).avoid)
   state.trips.put(id, trip)
   set_status(edit state, id, :waiting)
+  proof others_are_still_passed_over(old state, state, id, now.night, now.moment)
   place_newcomer(edit state, id, now)
 }
 
 // The party won't go to the shelter that they were given, and goes back to its place in line.
 pub fn decline(edit state: State, id: Str, now: Now) {
+  claim if succeeds { now.finds_line_served(state) }
+
   :reserved(place, _) = state.booking(id).status else fail wrong_status("They have no reservation.")
   var trip = state.trip(id)
   trip.avoid.add(place.shelter)
@@ -171,6 +196,8 @@ pub fn decline(edit state: State, id: Str, now: Now) {
 
 // The party no longer wants beds.
 pub fn cancel(edit state: State, id: Str, now: Now) {
+  claim if succeeds and now.finds_line_served(old state) { now.finds_line_served(state) }
+
   match state.booking(id).status {
     :waiting | :overdue(_, _) | :missed(_) => set_status(edit state, id, :canceled(now.moment))
     :reserved(_, _) => give_up_beds(edit state, id, :canceled(now.moment), now)
@@ -180,12 +207,16 @@ pub fn cancel(edit state: State, id: Str, now: Now) {
 }
 
 pub fn check_in(edit state: State, id: Str, now: Now) {
+  claim if succeeds and now.finds_line_served(old state) { now.finds_line_served(state) }
+
   match state.booking(id).status {
     :reserved(place, _) =>
       set_status(edit state, id, :checked_in(Stay { place, night_ends: now.night.ends() }))
     :overdue(shelter, _) => take_in_late(edit state, id, shelter, now.night)
     else => fail wrong_status("They aren't expected.")
   }
+
+  proof others_are_still_passed_over(old state, state, id, now.night, now.moment)
 }
 
 fn take_in_late(edit state: State, id: Str, shelter: Str, tonight: Night) {
@@ -206,7 +237,7 @@ fn take_in_late(edit state: State, id: Str, shelter: Str, tonight: Night) {
       and is_fair_in_shelter(old state, shelter, stay.place, booking.party, tonight)
   }
 
-  claim only_beds_moved(old state, state)
+  claim only_beds_moved(old state, state), frees_no_beds(old state, state)
   claim state.bookings.differs_only_at((old state).bookings, id)
 
   place = place_for_latecomer(state, shelter, state.booking(id).party, tonight)
@@ -227,6 +258,8 @@ fn best_place(shelter: Str, rooms: [Vacancy], party: Party) -> Place? {
 // Agrees a later arrival, which may be after closing time. For a guest who has already checked in
 // tonight, it's for the next night.
 pub fn excuse(edit state: State, id: Str, until: Moment, now: Now) {
+  claim if succeeds and now.finds_line_served(old state) { now.finds_line_served(state) }
+
   tonight = now.night
   next: Status = match state.booking(id).status {
     :reserved(place, arrive_by) => {
@@ -255,6 +288,8 @@ fn check_excuse(until: Moment, agreed: Moment?, night: Night) {
 }
 
 pub fn check_out(edit state: State, id: Str, now: Now) {
+  claim if succeeds { now.finds_line_served(state) }
+
   if state.booking(id).status is not :checked_in(_) {
     fail wrong_status("They aren't checked in. A reserved bed is held until its arrival time.")
   }
@@ -272,6 +307,7 @@ pub fn forget(edit state: State, id: Str) {
 
 fn give_up_beds(edit state: State, id: Str, take status: Status, now: Now) {
   proved require status.place() is none
+  claim now.finds_line_served(state)
 
   set_status(edit state, id, status)
   serve_line(edit state, now)
@@ -284,6 +320,7 @@ fn wrong_status(take reason: error.Sentence) -> error.Error {
 // Offers the free beds to everyone who is waiting, in the order that they asked. A party that
 // nothing suits is left as it is, and so keeps its place.
 pub fn serve_line(edit state: State, now: Now) {
+  claim is_line_served(state, now.night, now.moment)
   claim only_beds_moved(old state, state), only_line_served(old state, state)
 
   var sites = vacancies.in_city(state, now.night)
@@ -292,6 +329,7 @@ pub fn serve_line(edit state: State, now: Now) {
   for done, id in line {
     invariant only_beds_moved(old state, state), only_line_served(old state, state)
     invariant lists_city(sites, state, now.night)
+    invariant every i in 0..done { is_passed_over(state, line[i], now.night, now.moment) }
     invariant every i in done..line.size { status_of(state, line[i]) is some(:waiting) }
 
     try_to_place(edit state, edit sites, id, now)
@@ -302,6 +340,13 @@ pub fn serve_line(edit state: State, now: Now) {
 // free, or they'd have them already.
 pub fn place_newcomer(edit state: State, id: Str, now: Now) {
   proved require status_of(state, id) is some(:waiting)
+  proved require if now.is_in_step() {
+    every other: Text {
+      other == id or is_passed_over(state, other, now.night, now.moment)
+    }
+  }
+
+  claim now.finds_line_served(state)
   claim only_beds_moved(old state, state), only_line_served(old state, state)
 
   var sites = vacancies.in_city(state, now.night)
@@ -311,6 +356,21 @@ pub fn place_newcomer(edit state: State, id: Str, now: Now) {
 fn try_to_place(edit state: State, edit sites: List<Site>, id: Str, now: Now) {
   proved require status_of(state, id) is some(:waiting)
   proved require lists_city(sites, state, now.night)
+
+  // Nobody who asked earlier could use any bed that's free.
+  proved require if now.is_in_step() {
+    every ahead: Text {
+      if ahead < id { is_passed_over(state, ahead, now.night, now.moment) }
+    }
+  }
+
+  claim is_passed_over(state, id, now.night, now.moment)
+  claim every other: Text {
+    if is_passed_over(old state, other, now.night, now.moment) {
+      is_passed_over(state, other, now.night, now.moment)
+    }
+  }
+
   claim match status_of(state, id) {
     some(:reserved(place, arrive_by)) =>
       is_fair_offer(old state, id, place, arrive_by, now.night, now.moment)
@@ -326,6 +386,7 @@ fn try_to_place(edit state: State, edit sites: List<Site>, id: Str, now: Now) {
   place = Place { shelter: site.id, room: site.rooms[offer.pick.room].name, beds: offer.pick.beds }
   spec was = state
   put_status(edit state, id, :reserved(place, offer.arrive_by))
+  proof others_are_still_passed_over(was, state, id, now.night, now.moment)
   vacancies.refresh(edit sites, offer.site, offer.pick.room, state, now.night, proof_only(was))
 }
 
@@ -372,10 +433,13 @@ fn set_status(edit state: State, id: Str, take status: Status) {
 
 // Every change of status goes through here, to keep the rooms' counts in step with the bookings.
 fn put_status(edit state: State, id: Str, take status: Status) {
+  spec held = status_of(old state, id)?.place()
+
   claim only_beds_moved(old state, state)
   claim state.bookings.differs_only_at((old state).bookings, id)
   claim identical(status_of(state, id), some(status))
-  claim if status_of(old state, id)?.place() is none and status.place() is some(place) {
+  claim if held is none or identical(status.place(), held) { frees_no_beds(old state, state) }
+  claim if held is none and status.place() is some(place) {
     state.rooms.differs_only_at((old state).rooms, place.room_key())
   }
 

@@ -6,6 +6,7 @@ import ./night { Night }
 import ./placement { need_of }
 import ./shelter { Beds, Room, RoomKey }
 import ./state { State }
+import ./transitions { frees_no_beds, status_of }
 
 // Returns the beds that someone new could have in this room tonight.
 pub spec fn free_in(state: State, key: RoomKey, night: Night) -> Beds {
@@ -45,6 +46,40 @@ pub spec fn suits(state: State, id: Text, key: RoomKey, night: Night, now: Momen
 
 pub spec fn nothing_suits(state: State, id: Text, night: Night, now: Moment) -> Bool {
   every key: RoomKey { not suits(state, id, key, night, now) }
+}
+
+// If this party is waiting, that's because nothing suits it.
+pub spec fn is_passed_over(state: State, id: Text, night: Night, now: Moment) -> Bool {
+  status_of(state, id) is not some(:waiting) or nothing_suits(state, id, night, now)
+}
+
+pub spec fn is_line_served(state: State, night: Night, now: Moment) -> Bool {
+  every id: Text { is_passed_over(state, id, night, now) }
+}
+
+// So the line is still served when the night's next change begins.
+pub proof fn time_brings_no_bed_nearer(state: State, night: Night, now: Moment, later: Moment) {
+  require now <= later, is_line_served(state, night, now)
+  claim is_line_served(state, night, later)
+}
+
+// Only a bed that comes free, or a change to a party's own trip, can make something suit it.
+pub proof fn others_are_still_passed_over(
+  was: State,
+  state: State,
+  id: Text,
+  night: Night,
+  now: Moment,
+) {
+  require frees_no_beds(was, state)
+  require identical(state.shelters, was.shelters), identical(state.cold_nights, was.cold_nights)
+  require state.bookings.differs_only_at(was.bookings, id),
+    state.trips.differs_only_at(was.trips, id)
+  claim every other: Text {
+    if other != id and is_passed_over(was, other, night, now) {
+      is_passed_over(state, other, night, now)
+    }
+  }
 }
 
 // These beds are free, in a room that admits the party.

@@ -17,6 +17,7 @@ import ./access
 import ./allocation
 import ./night
 import ./routes/accounts
+import ./routes/changes
 import ./routes/cold_nights
 import ./routes/guests
 import ./routes/people
@@ -27,6 +28,15 @@ import ./state { coordinator_role, database }
 
 // A party's name and note can be read only through these, whose claims say who may see them.
 claim never uses private_rows.read_as except [access.client, access.guest]
+
+// Every other route has to catch up first, and be proved to leave the line served. These three
+// touch no room or booking.
+claim never uses saved_state.Database.write except [
+  changes.write,
+  people.give_role,
+  people.take_role,
+  shelters.add_shelter,
+]
 
 // A party gets beds that it didn't have only in the last three, whose claims say which it may get.
 claim never uses allocation.put_status except [

@@ -27,6 +27,18 @@ pub spec fn only_beds_moved(was: State, state: State) -> Bool {
     }
 }
 
+pub spec fn frees_no_beds(was: State, state: State) -> Bool {
+  every key: (Text, Text) {
+    if state.rooms.row(key) is some(room) {
+      was.rooms.row(key) is some(earlier)
+        and identical(room.plan, earlier.plan)
+        and room.held.standard >= earlier.held.standard
+        and room.held.accessible >= earlier.held.accessible
+        and room.parties >= earlier.parties
+    }
+  }
+}
+
 // Each booking is as it was, or has gone from the line to a reservation.
 pub spec fn only_line_served(was: State, state: State) -> Bool {
   every id: Text {

@@ -13,6 +13,8 @@ pub inline fn write(
 ) -> Response {
   database.write(request, caller, (state, tx) => {
     now = allocation.catch_up(edit state, tx.now)
-    change(edit state, edit tx, now)
+    response = change(edit state, edit tx, now)
+    allocation.finish(state, now)
+    response
   })
 }
