@@ -52,6 +52,25 @@ pub fn keep_promises(before: State, after: State, edit tx: Tx) {
 
   kept_line = tx.keeps_rule("only its team takes a party out of the line unplaced", none_dropped)
   proved require kept_line
+
+  // Another team or party would be another request, in this one's place in line.
+  same_request = after.bookings.all_changes(before.bookings, (_, was, became) => {
+    was is not some(booking)
+      or became is not some(next)
+      or (next.team == booking.team and next.party == booking.party)
+  })
+
+  kept_request = tx.keeps_rule("a request keeps its team and its party", same_request)
+  proved require kept_request
+
+  is_whole = after.bookings.all_changes(before.bookings, (id, was, became) => {
+    (was is none) == (became is none)
+      or (after.trips.has(id) == (became is not none)
+        and after.identities.has(id) == (became is not none))
+  })
+
+  kept_whole = tx.keeps_rule("a request is saved and erased with its trip and identity", is_whole)
+  proved require kept_whole
 }
 
 fn adds_up(before: State, after: State, amount: fn(Place) -> Int, total: fn(Room) -> Int) -> Bool {
@@ -142,7 +161,9 @@ pub fn keep_to_roles(before: State, after: State, edit tx: Tx) {
     was?.plan == became?.plan or role == some(:shelter(id))
   })
 
-  tx.guard_rule("only its staff change a shelter or its rooms", own_shelter and own_rooms)
+  kept_staff =
+    tx.keeps_rule("only its staff change a shelter or its rooms", own_shelter and own_rooms)
+  proved require kept_staff
 
   // The owner of an identity decides who can read it.
   own_clients = after.identities.all_changes(before.identities, (id, was, became) => match became {
@@ -150,7 +171,8 @@ pub fn keep_to_roles(before: State, after: State, edit tx: Tx) {
     none => not after.bookings.has(id)
   })
 
-  tx.guard_rule("a party's identity stays with the team that entered it", own_clients)
+  kept_owner = tx.keeps_rule("a party's identity stays with the team that entered it", own_clients)
+  proved require kept_owner
 }
 
 // These keep the line quick enough to serve in one change. A request can meet them, and gets 409.

@@ -6,6 +6,7 @@ import server/saved_state
 import ./admission { Party, Person }
 import ./booking { Identity }
 import ./shelter { Beds, RoomPlan, Use }
+import ./trip { Trip }
 
 const agreed = Moment.epoch() + 1h
 
@@ -18,6 +19,8 @@ fn empty_dorm() -> Room { Room { plan: RoomPlan { beds: Beds { standard: 1 } } }
 fn put(edit state: State, id: Str, take status: Status) {
   party = Party { people: [Person { age: 40, gender: :man }] }
   state.bookings.put(id, Booking { team: "east", party, status })
+  state.trips.put(id, Trip {})
+  state.identities.put(id, Private("east", Identity { name: id, note: "" }))
 }
 
 // Here "a" is due at north's only bed, and "b" is waiting. Ann's team asked for both, Bo is in
@@ -139,6 +142,25 @@ test "a party can't be dropped from the line, except by its team" {
   expect broken("", state => state.bookings.remove("b")).contains("line")
   expect broken("bo", state => put(edit state, "b", :canceled(agreed))).contains("line")
   expect broken("ann", state => put(edit state, "b", :canceled(agreed))) == ""
+}
+
+test "a request keeps its team and party, and leaves nothing behind when it's erased" {
+  expect broken("ann", state => {
+    _ = state.bookings.update("b", it => { it.team = "west" })
+  }).contains("keeps its team")
+
+  expect broken("ann", state => {
+    _ = state.bookings.update("b", it => { it.party.has_pet = true })
+  }).contains("keeps its team")
+
+  left = each("trip", "identity", "nothing")
+  rule = broken("ann", state => {
+    state.bookings.remove("b")
+    if left != "trip" { state.trips.remove("b") }
+    if left != "identity" { state.identities.remove("b") }
+  })
+
+  expect if left == "nothing" { rule == "" } else { rule.contains("erased") }
 }
 
 test "nobody acts outside their role" {

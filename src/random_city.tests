@@ -4,10 +4,11 @@ import random { Rng }
 import settings
 import time { TimeOfDay }
 import zone { Zone }
+import server/private_rows { Private }
 import server/saved_state
 import ./admission { Conditions, Gender, Party, Person }
 import ./allocation { Now }
-import ./booking { Booking, Place }
+import ./booking { Booking, Identity, Place }
 import ./guards
 import ./night { Hours }
 import ./shelter { Beds, Room, RoomPlan, Shelter, Use }
@@ -68,6 +69,7 @@ fn take_step(edit state: State, edit rng: Rng, step: Int, now: Now) -> Text {
     id = step.zero_pad(4)
     state.bookings.insert(id, Booking { team: "east", party: random_party(edit rng) })
     state.trips.insert(id, random_trip(edit rng))
+    state.identities.insert(id, Private("east", Identity { name: id, note: "" }))
     allocation.place_newcomer(edit state, id, now)
     return "ann"
   }

@@ -1,4 +1,5 @@
 // The city's shelters.
+import error
 import format
 import json { Json }
 import time
@@ -78,6 +79,7 @@ fn add_shelter(caller: Staff<Text>, request: Request, shelter: Shelter) -> Respo
 fn edit_shelter(caller: SignedIn<Text>, request: Request, id: Str, shelter: Shelter) -> Response {
   changes.write(request, caller, (state, tx, now) => {
     access.require_staff_of(state, tx.user_id, id)
+    _ = error.found(state.shelters.get(id))
     state.shelters.put(id, shelter)
     allocation.serve_line(edit state, now)
     http.json_of(200, view(state, id, now.night))
