@@ -11,3 +11,4 @@ limits src/main.stet
   only src/access may use private_rows.read_as
   only src/allocation may use src/shelter.Room.with_party, src/shelter.Room.without_party
   nobody may use saved_state.Tx.skip_proof
+  nobody may use private_rows.Private.read_for_index

@@ -16,6 +16,7 @@ import server/saved_state
 import ./access
 import ./allocation
 import ./night
+import ./privacy
 import ./routes/accounts
 import ./routes/changes
 import ./routes/cold_nights
