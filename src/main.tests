@@ -6,8 +6,8 @@ import server/request_search
 import server/scenarios { anonymous, wait }
 import server/two_worlds
 import ./scenes {
-  ask, beds, coordinator, follow, id_of, march, open_shelter, profile, set_clock, sign_up,
-  sign_up_as, time_until, with_server, worker,
+  ask, beds, coordinator, follow, id_of, march, open_shelter, profile, request_body, set_clock,
+  sign_up, sign_up_as, time_until, with_server, worker,
 }
 
 with scenarios
@@ -25,8 +25,10 @@ fn set_up_shelter(name: Str) -> Customer {
   (shelter, team, cora) = (open_shelter(name), worker(name), coordinator())
   spare = sign_up_as("{name}-spare", "shelter", shelter.id)
   dismissal = cora.new_request("DELETE", "/people/{id_of(spare)}/role", "")
-  _ = shelter.staff.put("/shelters/{shelter.id}", profile(name))
-  for room in ["dorm", "hall", "loft"] { shelter.put_room(room, beds(4)) }
+
+  // The test replays each route's first request, and can only use one that still changes something.
+  _ = shelter.staff.put("/shelters/{shelter.id}", profile("{name} house"))
+  for room in ["loft", "dorm", "hall"] { shelter.put_room(room, beds(4)) }
   _ = shelter.staff.delete("/shelters/{shelter.id}/rooms/loft")
 
   trip = json.object().object("minutes_to", json.object().put(shelter.id, 20)).finish()
@@ -59,6 +61,7 @@ test "each route keeps shelters apart" {
 fn with_one_shelter(scene: fn()) {
   in_the_evening(() => {
     open_shelter("north").put_room("dorm", beds(100))
+    for name in ["south", "west"] { _ = coordinator().post("/shelters", profile(name)) }
     scene()
   })
 }
@@ -69,6 +72,21 @@ fn set_up_team(name: Str) -> Customer {
   requests = List.filled_by(3, _ => follow(team))
   _ = requests[0].post("decline")
   _ = requests[0].post("rejoin", `{"minutes":5}`)
+
+  // These have the fields that the others leave out.
+  ids = List.filled_by(3, i => team.get("/shelters").text_at("shelters.{i}.id"))
+  trip = json
+    .object()
+    .object("minutes_to", json.object().put(ids[0], 5))
+    .put("avoid", ids[1..])
+    .put("leaves_at", march("19:00"))
+    .finish()
+  expect requests[0].post("rejoin", trip).status() == 200
+  people = `{"age":61,"gender":"man","needs_accessible_bed":true},{"age":9,"gender":"other"}`
+  party = `{"people":[` + people + `],"has_pet":true,"meets":["sober","veteran"]}`
+  expect team.post("/requests", request_body("Family of {name}", party, trip, note: "From {name}"))
+      .status()
+    == 201
   Customer {
     people: [team],
     staff: [cora],
@@ -80,7 +98,8 @@ fn set_up_team(name: Str) -> Customer {
 test "each route keeps teams apart" {
   set_time_limit(15m)
   access_test.run(with_one_shelter, set_up_team, [
-    :shared_table("rooms"),  // A room counts the beds that every team holds.
+    :shared_table("rooms"),    // A room counts the beds that every team holds.
+    :shared("GET /shelters"),  // Every team sees the shelters that a trip names.
     :untested("/shelters/*"),
     :untested("/people/*"),
     :untested("POST /password"),
@@ -97,6 +116,7 @@ fn set_up_for_search(name: Str) -> Customer {
   shelter.put_room("dorm", beds(3, accessible: 1))
   shelter.put_room("hall", beds(1, use: "overflow"))
   guests = List.filled_by(4, _ => follow(team))
+  _ = shelter.guests()
   _ = shelter.excuse(guests[0], march("23:30"))
   for guest in guests[1..3] { _ = shelter.post(guest, "check-in") }
   _ = guests[3].post("decline")

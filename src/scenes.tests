@@ -54,11 +54,17 @@ pub fn beds(standard: Int, accessible: Int = 0, use: Str = "regular") -> Text {
   json.object().object("beds", counts).put("use", use).finish()
 }
 
+// `party` and `trip` are JSON.
+pub fn request_body(name: Str, party: Str, trip: Str, note: Str = "") -> Text {
+  identity = `{"name":` + json.quote(name) + `,"note":` + json.quote(note)
+  identity + `,"party":` + party + `,"trip":` + trip + "}"
+}
+
 // Asks for beds for adults who are 20 minutes from every shelter.
 pub fn ask(client: TestClient, people: Int = 1, trip: Str = `{"minutes":20}`) -> Reply {
   adults = List.filled(people, `{"age":40,"gender":"woman"}`).join(",")
-  name = `{"name":"Guest of ` + client.name + `",`
-  client.post("/requests", name + `"party":{"people":[` + adults + `]},"trip":` + trip + "}")
+  party = `{"people":[` + adults + "]}"
+  client.post("/requests", request_body("Guest of {client.name}", party, trip))
 }
 
 pub data TestRequest { id: Text, worker: TestClient }
