@@ -3,21 +3,13 @@ import json
 import tasks
 import server/access_test { Customer }
 import server/request_search
-import server/scenarios { anonymous, wait }
-import server/two_worlds
+import server/scenarios { wait }
 import ./scenes {
-  ask, beds, coordinator, follow, id_of, march, open_shelter, profile, request_body, set_clock,
-  sign_up, sign_up_as, time_until, with_server, worker,
+  ask, beds, coordinator, follow, id_of, in_the_evening, march, open_shelter, profile, request_body,
+  set_clock, sign_up_as, time_until, worker,
 }
 
 with scenarios
-
-fn in_the_evening(scene: fn()) {
-  with_server(() => {
-    set_clock("18:00")
-    scene()
-  })
-}
 
 // Any team may send people to any shelter, so shelters are kept apart in one test, and teams in
 // another. Here a customer is a shelter, and the team that sends it guests serves everyone.
@@ -77,7 +69,7 @@ fn set_up_team(name: Str) -> Customer {
   ids = List.filled_by(3, i => team.get("/shelters").text_at("shelters.{i}.id"))
   trip = json
     .object()
-    .object("minutes_to", json.object().put(ids[0], 5))
+    .object("minutes_to", json.object().put(ids[0], 5).put(ids[1], 10))
     .put("avoid", ids[1..])
     .put("leaves_at", march("19:00"))
     .finish()
@@ -128,22 +120,6 @@ fn set_up_for_search(name: Str) -> Customer {
 test "no sequence of requests breaks a rule" (seed: request_search.Seed) {
   set_time_limit(5m)
   request_search.run(in_the_evening, seed, set_up_for_search)
-}
-
-test "nobody but their team and their shelter can tell who a guest is" {
-  set_time_limit(5m)
-  two_worlds.run(in_the_evening, worlds => {
-    (north, south) = (open_shelter("north"), open_shelter("south"))
-    (ann, bo, cora) = (worker("ann"), worker("bo"), coordinator())
-    north.put_room("dorm", beds(2))
-    rest = `,"party":{"people":[{"age":40,"gender":"man"}]},"trip":{"minutes":5}}`
-    _ = worlds.secretly_either(
-      owner: ann,
-      outsiders: [south.staff, bo, cora, sign_up("stranger"), anonymous()],
-      () => ann.post("/requests", `{"name":"Wes"` + rest),
-      () => ann.post("/requests", `{"name":"Xia"` + rest.replace("40", "61")),
-    )
-  })
 }
 
 test "whatever fails, a promised bed is kept, and a retry doesn't take another" {

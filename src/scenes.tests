@@ -9,6 +9,13 @@ pub fn with_server(scene: fn()) {
   scenarios.run(main.main, settings: settings, scene)
 }
 
+pub fn in_the_evening(scene: fn()) {
+  with_server(() => {
+    set_clock("18:00")
+    scene()
+  })
+}
+
 pub fn sign_up(name: Str) -> TestClient {
   as_user(name).with_login(anonymous().post("/join", "name={name}&password={name}+password", :form))
 }
