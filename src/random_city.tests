@@ -1,41 +1,43 @@
-// Runs a small, crowded city through random steps, and looks for each harm in NOTES.md after every
-// one. The checks are written from those rules, and call none of the code that places people.
+// Sends the real server random requests in a small, crowded city, and looks for each harm in
+// NOTES.md after every one. The checks are in city_model.tests.
+import json
 import random { Rng }
-import settings
 import time { TimeOfDay }
-import zone { Zone }
-import server/private_rows { Private }
-import server/saved_state
+import server/scenarios { Reply, TestClient, checkpoint, move_clock, wait }
 import ./admission { Conditions, Gender, Party, Person }
-import ./allocation { Now }
-import ./booking { Booking, Identity, Place }
-import ./guards
+import ./booking
+import ./city_model { City, night_of, Seen }
 import ./night { Hours }
-import ./shelter { Beds, Room, RoomPlan, Shelter, Use }
-import ./state { State }
+import ./scenes { coordinator, in_the_evening, open_shelter, request_body, TestShelter, worker }
+import ./shelter { Beds, RoomPlan, Shelter, Use }
 import ./trip { Trip }
 
-with settings.Given = settings.give(Zone.new_utc())
+with scenarios
 
-const shelters: List<Text> = ["early", "late"]
+// ## What's drawn
 
-fn closing_hour(shelter: Str) -> Int {
-  if shelter == "early" { 22 } else { 26 }
-}
+fn one_in(edit rng: Rng, n: Int) -> Bool { rng.below(n) == 0 }
 
 fn hour(n: Int) -> TimeOfDay { TimeOfDay.of(n % 24, 0, 0) else panic("that's an hour") }
 
-fn new_city() -> State {
-  var state = State {}
-  state.roles.put("ann", :outreach("east"))
-  for id in shelters {
-    hours = Hours { opens: hour(17), return_by: hour(20), closes: hour(closing_hour(id)) }
-    conditions = Conditions { allows_pets: id == "late" }
-    state.roles.put(id, :shelter(id))
-    state.shelters.put(id, Shelter { name: id, address: id, hours, conditions })
+fn random_conditions(edit rng: Rng) -> Conditions {
+  match rng.below(10) {
+    0 => Conditions { min_age: 18 }
+    1 => Conditions { allows_pets: false }
+    2 => Conditions { genders: [:woman] }
+    3 => Conditions { min_party_size: 2 }
+    else => Conditions {}
   }
+}
 
-  state
+fn random_shelter(edit rng: Rng) -> Shelter {
+  hours = Hours { opens: hour(17), return_by: hour(20), closes: hour(22 + rng.below(5)) }
+  Shelter {
+    name: "A shelter",
+    address: "1 Main St",
+    hours,
+    conditions: random_conditions(edit rng),
+  }
 }
 
 fn random_plan(edit rng: Rng) -> RoomPlan {
@@ -43,170 +45,209 @@ fn random_plan(edit rng: Rng) -> RoomPlan {
   RoomPlan {
     beds: Beds { standard: rng.below(4), accessible: rng.below(3) },
     use: uses[rng.below(6)],
-    is_private: rng.below(4) == 0,
-    conditions: Conditions { min_age: if rng.below(4) == 0 { 18 } else { 0 } },
+    is_private: one_in(edit rng, 4),
+    conditions: random_conditions(edit rng),
   }
 }
 
 fn random_party(edit rng: Rng) -> Party {
   var people = List<Person>()
   for _ in 0..=rng.below(3) {
-    age = if rng.below(5) == 0 { 9 } else { 40 }
-    people.push(Person { age, gender: :other, needs_accessible_bed: rng.below(5) == 0 })
+    age = if one_in(edit rng, 5) { 9 } else { 40 }
+    gender = Gender.all[rng.below(3)]
+    people.push(Person { age, gender, needs_accessible_bed: one_in(edit rng, 5) })
   }
 
-  Party { people, has_pet: rng.below(5) == 0 }
+  Party { people, has_pet: one_in(edit rng, 5) }
 }
 
-fn random_trip(edit rng: Rng) -> Trip { Trip { minutes: rng.below(5) * 30 } }
-
-// Returns who took the step. One that doesn't suit the booking's status is refused, as in a route.
-fn take_step(edit state: State, edit rng: Rng, step: Int, now: Now) -> Text {
-  ids = state.bookings.all().keys()
-  live = ids.filter(id => state.booking(id).status is not (:canceled(_) | :checked_out(_)))
-  kind = rng.below(14)
-  if kind < 3 or live.is_empty() {
-    id = step.zero_pad(4)
-    state.bookings.insert(id, Booking { team: "east", party: random_party(edit rng) })
-    state.trips.insert(id, random_trip(edit rng))
-    state.identities.insert(id, Private("east", Identity { name: id, note: "" }))
-    allocation.place_newcomer(edit state, id, now)
-    return "ann"
+fn random_trip(edit rng: Rng, shelters: [Text], now: Moment) -> Trip {
+  var trip = Trip {}
+  for id in shelters {
+    if one_in(edit rng, 3) { trip.minutes_to[id] = rng.below(5) * 30 }
+    if one_in(edit rng, 10) { trip.avoid.add(id) }
   }
 
-  id = live[rng.below(live.size)]
-  staff = state.booking(id).status.shelter() else ""
-  match kind {
-    3 => allocation.cancel(edit state, id, now)
-    4 => allocation.decline(edit state, id, now)
-    5 => allocation.rejoin(edit state, id, random_trip(edit rng), now)
-    6 => allocation.check_out(edit state, id, now)
-    7 => allocation.excuse(edit state, id, now.moment + 1h * rng.below(30), now)
-    8 => {
-      date = time.date(now.moment + 12h * (rng.below(3) - 1))
-      if rng.below(3) == 0 {
-        state.cold_nights.remove(date)
-      } else {
-        state.cold_nights.put(date, now.moment)
-      }
+  if trip.minutes_to.is_empty() or not one_in(edit rng, 3) { trip.minutes = rng.below(5) * 30 }
+  if one_in(edit rng, 5) { trip.leaves_at = now + 1h * (rng.below(8) - 2) }
+  trip
+}
 
-      allocation.serve_line(edit state, now)
-    }
-    9 | 10 => {
-      key: (Text, Text) = (shelters[rng.below(2)], "room {rng.below(3)}")
-      plan = random_plan(edit rng)
-      room = state.rooms.get(key) else Room { plan }
-      if shelter.can_hold(plan, room.held, room.parties) {
-        state.rooms.put(key, Room { ..room, plan })
-      }
+// ## The steps
 
-      allocation.serve_line(edit state, now)
+data People { ann: TestClient, cora: TestClient, shelters: List<TestShelter> }
+
+fn People.staff(self, shelter: Str) -> TestClient {
+  @shelters.first_where(it => it.id == shelter)?.staff else panic("that's one of the shelters")
+}
+
+data Page is json.Json { requests: List<Seen> }
+
+fn People.read_requests(self) -> List<Seen> {
+  page = json.try_decode<Page>(@ann.get("/requests?limit=200").body) else panic("that's a page")
+  page.requests.reversed()
+}
+
+fn edit_shelter(edit city: City, edit rng: Rng, shelter: TestShelter) {
+  profile = random_shelter(edit rng)
+  expect shelter.staff.put("/shelters/{shelter.id}", json.encode(profile)).status() == 200
+  city.shelters[shelter.id] = profile
+}
+
+fn edit_room(edit city: City, edit rng: Rng, shelter: TestShelter) {
+  key: (Text, Text) = (shelter.id, "room-{rng.below(3)}")
+  path = "/shelters/{shelter.id}/rooms/{key.1}"
+  if city.rooms.has(key) and one_in(edit rng, 6) {
+    is_empty = not city.places().any(place => (place.shelter, place.room) == key)
+    expect shelter.staff.delete(path).status() == if is_empty { 204 } else { 409 }
+    if is_empty { _ = city.rooms.swap_remove(key) }
+    return
+  }
+
+  plan = random_plan(edit rng)
+  fits = city_model.can_hold(key, plan, city.places())
+  expect shelter.staff.put(path, json.encode(plan)).status() == if fits { 200 } else { 409 }
+  if fits { city.rooms[key] = plan }
+}
+
+fn edit_cold_night(edit city: City, edit rng: Rng, cora: TestClient) {
+  night = night_of(city.now + 24h * rng.below(2))
+  if city.cold_nights.has(night) and one_in(edit rng, 2) {
+    expect cora.delete("/cold-nights/{night}").status() == 204
+    _ = city.cold_nights.swap_remove(night)
+  } else {
+    expect cora.put("/cold-nights/{night}", "").status() == 204
+    city.cold_nights.add(night)
+  }
+}
+
+// Returns the status that the request should have afterward, or none if the step was refused. A
+// party that's "waiting" may have been given beds at once.
+fn act_as_worker(city: City, edit rng: Rng, ann: TestClient, seen: Seen) -> Seen? {
+  var trip = seen.trip
+  (action, body, is_allowed): (Str, Text, Bool) = match rng.below(3) {
+    0 => ("cancel", "", seen.status is :waiting | :reserved | :missed)
+    1 => {
+      if seen.place is some(place) { trip.avoid.add(place.shelter) }
+      ("decline", "", seen.status is :reserved)
     }
     else => {
-      expected = live.filter(each => state.booking(each).status is :reserved(_, _) | :overdue(_, _))
-      allocation.check_in(edit state, rng.choice(expected) else id, now)
+      sent = random_trip(edit rng, city.shelters.keys(), city.now)
+      trip = Trip { ..sent, avoid: sent.avoid.union(trip.avoid) }
+      ("rejoin", json.encode(sent), seen.status is :waiting | :missed)
     }
   }
 
-  if 3 <= kind <= 5 { "ann" } else if kind == 6 { staff } else { "" }
+  expect ann.post("/requests/{seen.id}/{action}", body).status()
+    == if is_allowed { 200 } else { 409 }
+  if not is_allowed { return none }
+  Seen {
+    ..seen,
+    trip,
+    status: if action == "cancel" { :canceled } else { :waiting },
+    place: none,
+    arrive_by: none,
+  }
+}
+
+fn check_in(city: City, staff: TestClient, path: Str, shelter: Str, seen: Seen) -> Seen? {
+  choices = city.rooms_for(seen.party, city.places()).filter(it => it.key.0 == shelter)
+  has_bed =
+    not choices.is_empty() and city_model.admits(city.shelters[shelter].conditions, seen.party)
+  is_allowed = seen.status is :reserved or (seen.status is :missed and has_bed)
+  reply = staff.post("{path}/check-in", "")
+  expect reply.status() == if is_allowed { 200 } else { 409 }
+  if not is_allowed { return none }
+
+  place = seen.place
+    else json.try_decode<booking.Place>(reply.json_at("place"))
+    else panic("that's a place")
+  if seen.status is :missed { city_model.check_choice(place, seen.party, choices) }
+  Seen { ..seen, status: :checked_in, place, arrive_by: none }
+}
+
+fn excuse(city: City, staff: TestClient, path: Str, seen: Seen, until: Moment) -> Seen? {
+  due = night_of(if seen.status is :checked_in { city.now + 24h } else { city.now })
+  expected = match seen.place {
+    none => 409
+    some(_) if night_of(until) != due => 400
+    some(_) if until < (seen.arrive_by else until) => 409
+    some(place)
+      if seen.status is :checked_in and not city.is_open((place.shelter, place.room), due) => 409
+    some(_) => 200
+  }
+
+  expect staff.post("{path}/excuse", json.object().put("arrive_by", "{until}").finish()).status()
+    == expected
+  if expected == 200 { Seen { ..seen, arrive_by: until } } else { none }
+}
+
+fn act_as_staff(city: City, edit rng: Rng, people: People, seen: Seen) -> Seen? {
+  shelter = try city.guest_list_of(seen)
+  (staff, path) = (people.staff(shelter), "/shelters/{shelter}/guests/{seen.id}")
+  match rng.below(7) {
+    0 => {
+      is_allowed = seen.status is :checked_in
+      expect staff.post("{path}/check-out", "").status() == if is_allowed { 200 } else { 409 }
+      if is_allowed {
+        Seen { ..seen, status: :checked_out, place: none, arrive_by: none }
+      } else {
+        none
+      }
+    }
+    1 | 2 => excuse(city, staff, path, seen, until: city.now + 1h * (1 + rng.below(30)))
+    else => check_in(city, staff, path, shelter, seen)
+  }
+}
+
+// Sends one request, and makes the same change in the model, apart from serving the line.
+fn take_step(edit city: City, edit rng: Rng, people: People) {
+  shelter = people.shelters[rng.below(2)]
+  live = city.requests.filter(it => it.status is not (:canceled | :checked_out))
+  guests = live.filter(it => city.guest_list_of(it) is not none)
+  changed: Seen? = match rng.below(16) {
+    0..=3 => {
+      (party, trip) =
+        (random_party(edit rng), random_trip(edit rng, city.shelters.keys(), city.now))
+      reply =
+        people.ann.post("/requests", request_body("Wes", json.encode(party), json.encode(trip)))
+      city.requests.push(Seen { id: reply.text_at("id"), status: :waiting, party, trip })
+      none
+    }
+    4 | 5 => return edit_room(edit city, edit rng, shelter)
+    6 => return edit_shelter(edit city, edit rng, shelter)
+    7 => return edit_cold_night(edit city, edit rng, people.cora)
+    8..=10 => act_as_worker(city, edit rng, people.ann, rng.choice(live) else return)
+    else => act_as_staff(city, edit rng, people, rng.choice(guests) else return)
+  }
+
+  for edit seen in city.requests {
+    if changed is some(next) and next.id == seen.id { seen = next }
+  }
 }
 
 test "no run of requests, arrivals and nights does any of the harms" (seed: u64) {
-  set_time_limit(120s)
-  var rng = random.new(seed), state = new_city(), now = Moment.epoch() + 36h
-  for step in 0..120 {
-    now += 10m * rng.below(if rng.below(8) == 0 { 90 } else { 5 })
-    var before = copy state
-    caught_up = allocation.catch_up(edit state, now)
-    check(before, state, "", now)
-
-    before = copy state
-    user = take_step(edit state, edit rng, step, caught_up) catch e {
-      expect e.status == 400 or e.status == 409
-      state = before
-      continue
+  set_time_limit(5m)
+  in_the_evening(() => {
+    shelters = [open_shelter("north"), open_shelter("south")]
+    people = People { ann: worker("ann"), cora: coordinator(), shelters }
+    var rng = random.new(seed)
+    var city = City { now: time.date(Moment.from_ms(checkpoint().at)).start_of_day() + 18h + 10m }
+    for shelter in shelters {
+      edit_shelter(edit city, edit rng, shelter)
+      for _ in 0..3 { edit_room(edit city, edit rng, shelter) }
     }
 
-    check(before, state, user, now)
-  }
-}
+    for _ in 0..100 {
+      // Journeys and hours are in tens of minutes. So with 5 s more each time, no deadline falls in
+      // the few seconds that a step takes.
+      now = city.now + 5s + 10m * rng.below(if one_in(edit rng, 6) { 90 } else { 4 })
+      move_clock(now - Moment.from_ms(checkpoint().at))
+      wait(3s)
+      city.pass_time(now, people.read_requests())
 
-// ## The checks
-
-fn is_open(state: State, place: (Text, Text), now: Moment) -> Bool {
-  use = state.room(place).plan.use
-  use is :regular or (use is :overflow and state.cold_nights.has(time.date(now - 12h)))
-}
-
-fn need(party: Party) -> Int { party.people.count(person => person.needs_accessible_bed) }
-
-// Returns the empty beds of each room that this party could go to, if only `held` were taken.
-fn options(state: State, id: Str, held: [Place], now: Moment) -> List<((Text, Text), Beds)> {
-  (party, trip) = (state.booking(id).party, state.trip(id))
-  arrives = now + 1m * (trip.minutes else panic("each trip here has minutes"))
-  state.rooms.all().to_list().filter_map(((key, room)) => {
-    inside = held.filter(place => (place.shelter, place.room) == key)
-    free = Beds {
-      standard: room.plan.beds.standard - inside.sum(place => Int(place.beds.standard)),
-      accessible: room.plan.beds.accessible - inside.sum(place => Int(place.beds.accessible)),
+      take_step(edit city, edit rng, people)
+      city.serve_line(people.read_requests())
     }
-
-    expect inside.size <= 1 or not room.plan.is_private
-    suits = is_open(state, key, now)
-      and (inside.is_empty() or not room.plan.is_private)
-      and arrives < time.date(now - 12h).start_of_day() + 1h * closing_hour(key.0)
-      and not trip.avoid.has(key.0)
-      and (key.0 == "late" or not party.has_pet)
-      and party.people.all(person => person.age >= room.plan.conditions.min_age)
-      and free.accessible >= need(party)
-      and free.standard + free.accessible >= party.people.size
-    if suits { some((key, free)) } else { none }
   })
-}
-
-fn check(before: State, after: State, user: Str, now: Moment) {
-  var tx = saved_state.fake_tx(user, now)
-  guards.keep_promises(before, after, edit tx)
-  expect tx.broken_rule is none
-
-  holders = after.bookings.all()
-    .to_list()
-    .filter_map(((id, booking)) => { some((id, try booking.status.place())) })
-
-  was_holding = Set.of(
-    holders.map(it => it.0).filter(id => before.bookings.get(id)?.status.place() is not none)
-  )
-  for (id, booking) in after.bookings.all().to_list() {
-    was = before.bookings.get(id)?.status else :waiting
-
-    // The beds that were there at this party's turn, before those behind it were served.
-    ahead = holders.filter(it => it.0 != id and (it.0 < id or was_holding.has(it.0)))
-    match (was, booking.status) {
-      (:checked_in(stay), :waiting) => {
-        expect not is_open(after, stay.place.room_key(), now)
-        expect (stay.excused_until else now) <= now
-      }
-      (:checked_in(stay), :reserved(place, arrive_by)) => {
-        expect now >= stay.night_ends and arrive_by > now
-        expect arrive_by >= (stay.excused_until else now)
-        expect place.shelter == stay.place.shelter or not is_open(after, stay.place.room_key(), now)
-      }
-      (:checked_in(_), next) => expect next is :checked_in(_) | :checked_out(_)
-      (:waiting | :overdue(_, _) | :missed(_), :reserved(place, arrive_by)) => {
-        choices = options(after, id, ahead.map(it => it.1), now)
-        expect arrive_by > now and choices.any(it => it.0 == place.room_key())
-        if place.beds.accessible > need(booking.party) {
-          expect options(after, id, holders.filter(it => it.0 != id).map(it => it.1), now)
-            .all(it => it.1.standard <= place.beds.standard)
-        }
-      }
-      else => {}
-    }
-
-    if booking.status is :waiting {
-      expect options(after, id, ahead.map(it => it.1), now).is_empty()
-    }
-
-    if booking.status is :reserved(_, arrive_by) { expect now <= arrive_by }
-  }
 }

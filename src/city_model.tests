@@ -1,0 +1,212 @@
+// What random_city.tests expects of the server, in a city whose clocks are UTC's. It's written from
+// NOTES.md, and calls none of the code that places people.
+import json { Json }
+import time { Date, TimeOfDay }
+import ./admission { Conditions, Party }
+import ./booking { Place }
+import ./shelter { Beds, RoomKey, RoomPlan, Shelter }
+import ./trip { Trip }
+
+pub type Stage = waiting | reserved | checked_in | missed | checked_out | canceled
+
+// A request, as its team sees it.
+pub data Seen {
+  id: Text,
+  status: Stage,
+  party: Party,
+  trip: Trip,
+  place: Place? = none,
+  arrive_by: Moment? = none,
+  place_in_line: Int? = none,
+}
+
+pub Seen is Json
+
+pub data City {
+  now: Moment,
+  shelters: Map<Text, Shelter> = Map(),
+  rooms: Map<RoomKey, RoomPlan> = Map(),
+  cold_nights: Set<Date> = Set(),
+  requests: List<Seen> = [],                // oldest first
+  missed_tonight: Map<Text, Text> = Map(),  // the shelter, by request
+}
+
+pub data Choice { key: RoomKey, free: Beds }
+
+pub fn night_of(moment: Moment) -> Date { time.date(moment - 12h) }
+
+fn City.tonight_at(self, wall: TimeOfDay) -> Moment {
+  night_of(@now).start_of_day() + 1h * if wall.hour < 12 { wall.hour + 24 } else { wall.hour }
+}
+
+pub fn City.places(self) -> List<Place> { @requests.filter_map(it => it.place) }
+
+pub fn City.guest_list_of(self, seen: Seen) -> Text? {
+  if seen.status is :missed { @missed_tonight.get(seen.id) } else { seen.place?.shelter }
+}
+
+pub fn City.is_open(self, key: RoomKey, night: Date) -> Bool {
+  @rooms[key].use is :regular or (@rooms[key].use is :overflow and @cold_nights.has(night))
+}
+
+pub fn admits(conditions: Conditions, party: Party) -> Bool {
+  has_adult = party.people.any(person => person.age >= 18)
+  party.people.size >= conditions.min_party_size
+    and (conditions.allows_pets or not party.has_pet)
+    and party.people.all(person => person.age >= conditions.min_age)
+    and party.people.all(
+      person => conditions.genders.has(person.gender) or (person.age < 18 and has_adult)
+    )
+}
+
+fn need(party: Party) -> Int { party.people.count(person => person.needs_accessible_bed) }
+
+fn places_in(key: RoomKey, held: [Place]) -> List<Place> {
+  held.filter(place => (place.shelter, place.room) == key)
+}
+
+pub fn can_hold(key: RoomKey, plan: RoomPlan, held: [Place]) -> Bool {
+  inside = places_in(key, held)
+  inside.sum(place => Int(place.beds.standard)) <= plan.beds.standard
+    and inside.sum(place => Int(place.beds.accessible)) <= plan.beds.accessible
+    and (inside.size <= 1 or not plan.is_private)
+}
+
+// Returns the rooms that could take this party tonight, if only `held` were taken.
+pub fn City.rooms_for(self, party: Party, held: [Place]) -> List<Choice> {
+  @rooms.filter_map((key, plan) => {
+    expect can_hold(key, plan, held)
+    inside = places_in(key, held)
+    free = Beds {
+      standard: plan.beds.standard - inside.sum(place => Int(place.beds.standard)),
+      accessible: plan.beds.accessible - inside.sum(place => Int(place.beds.accessible)),
+    }
+
+    suits = @is_open(key, night_of(@now))
+      and (inside.is_empty() or not plan.is_private)
+      and admits(plan.conditions, party)
+      and free.accessible >= need(party)
+      and free.standard + free.accessible >= party.people.size
+    if suits { Choice { key, free } } else { none }
+  })
+}
+
+// Returns the arrival time that this shelter would give, or none if the party can't go there.
+fn City.arrival(self, seen: Seen, shelter: Str) -> Moment? {
+  (trip, profile) = (seen.trip, @shelters[shelter])
+  minutes = try (trip.minutes_to.get(shelter) else trip.minutes)
+  at_door = max(@now, trip.leaves_at else @now) + 1m * minutes
+  closes = @tonight_at(profile.hours.closes)
+  if trip.avoid.has(shelter) or at_door >= closes or not admits(profile.conditions, seen.party) {
+    return none
+  }
+
+  min(max(at_door, @tonight_at(profile.hours.opens)) + 30m, closes)
+}
+
+fn accessible_beds_taken(party: Party, choice: Choice) -> Int {
+  max(need(party), party.people.size - choice.free.standard)
+}
+
+// The whole party is in one of these rooms, and none of them would have spared an accessible bed.
+pub fn check_choice(place: Place, party: Party, choices: [Choice]) {
+  expect choices.any(it => it.key == (place.shelter, place.room))
+  expect place.beds.standard + place.beds.accessible == party.people.size
+  expect some(Int(place.beds.accessible))
+    == choices.map(it => accessible_beds_taken(party, it)).min()
+}
+
+// The server's clock is up to 5 s ahead of `now`.
+fn is_about(actual: Moment?, expected: Moment?) -> Bool {
+  actual is some(a) and expected is some(e) and e <= a < e + 5s
+}
+
+// Goes down the line, and expects `shown` to have given each party beds if any suited it at its
+// turn, and to have changed nothing else.
+pub fn City.serve_line(edit self, shown: [Seen]) {
+  expect shown.size == @requests.size
+  var held = @places(), ahead = 0
+  for i, was in @requests {
+    seen = shown[i]
+    expect seen.id == was.id and seen.party == was.party and seen.trip == was.trip
+    if was.status is not :waiting {
+      expect (seen.status, seen.place, seen.arrive_by) == (was.status, was.place, was.arrive_by)
+      continue
+    }
+
+    choices = @rooms_for(was.party, held).filter(it => @arrival(was, it.key.0) is not none)
+    if choices.is_empty() {
+      ahead += 1
+      expect seen.status is :waiting and seen.place_in_line == ahead
+      continue
+    }
+
+    expect seen.status is :reserved
+    place = seen.place else panic("a reservation has a place")
+    check_choice(place, was.party, choices)
+    expect is_about(seen.arrive_by, @arrival(was, place.shelter))
+    held.push(place)
+  }
+
+  expect held.all(place => @rooms.has((place.shelter, place.room)))
+  expect @rooms.all((key, plan) => can_hold(key, plan, held))
+  @requests = shown
+}
+
+// Releases what has been missed by `now`, renews stays if a night has begun, and serves the line.
+pub fn City.pass_time(edit self, now: Moment, shown: [Seen]) {
+  is_new_night = night_of(now) != night_of(@now)
+  @now = now
+  if is_new_night { @missed_tonight.clear() }
+
+  var renewed = List<Int>()
+  for i in 0..@requests.size {
+    was = @requests[i]
+    place = was.place else continue
+    if was.status is :reserved and (was.arrive_by else now) <= now {
+      @missed_tonight[was.id] = place.shelter
+      @requests[i] = Seen { ..was, status: :missed, place: none, arrive_by: none }
+    } else if was.status is :checked_in and is_new_night {
+      @requests[i] = @renewal(was, place, shown[i])
+      if @requests[i].status is :reserved { renewed.push(i) }
+    }
+  }
+
+  for i in renewed { @check_has_no_better_place(@requests[i]) }
+  @serve_line(shown)
+}
+
+fn City.renewal(self, was: Seen, place: Place, seen: Seen) -> Seen {
+  excused_until = was.arrive_by else @now
+  if not @is_open((place.shelter, place.room), night_of(@now)) and excused_until <= @now {
+    return Seen { ..was, status: :waiting, place: none, arrive_by: none }
+  }
+
+  hours = @shelters[place.shelter].hours
+  if @now >= @tonight_at(hours.closes) { return was }
+  expect is_about(seen.arrive_by, max(max(@tonight_at(hours.return_by), @now + 30m), excused_until))
+
+  kept = seen.place else panic("a renewed stay has a place")
+  if kept != place {
+    key: RoomKey = (kept.shelter, kept.room)
+    expect kept.shelter == place.shelter and kept.beds.accessible < place.beds.accessible
+    expect @is_open(key, night_of(@now)) and admits(@rooms[key].conditions, was.party)
+    expect @may_move((place.shelter, place.room), key)
+  }
+
+  Seen { ..was, status: :reserved, place: kept, arrive_by: seen.arrive_by }
+}
+
+fn City.may_move(self, from: RoomKey, to: RoomKey) -> Bool {
+  to.0 == from.0 and (@rooms[to].use is :regular or @rooms[from].use is :overflow)
+}
+
+fn City.check_has_no_better_place(self, seen: Seen) {
+  place = seen.place else panic("a renewed stay has a place")
+  others = @requests.filter(it => it.id != seen.id).filter_map(it => it.place)
+  for choice in @rooms_for(seen.party, others) {
+    if @may_move((place.shelter, place.room), choice.key) {
+      expect accessible_beds_taken(seen.party, choice) >= place.beds.accessible
+    }
+  }
+}
