@@ -10,5 +10,8 @@ limits src/main.stet
   // Only the allocation code moves beds, and only access.stet opens a party's identity.
   only src/access may use private_rows.read_as
   only src/allocation may use src/shelter.Room.with_party, src/shelter.Room.without_party
+
+  // Each of these would go around a proof.
   nobody may use saved_state.Tx.skip_proof
+  nobody may use saved_state.Database.change
   nobody may use private_rows.Private.read_for_index

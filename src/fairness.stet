@@ -82,10 +82,16 @@ pub proof fn others_are_still_passed_over(
   }
 }
 
-// These beds are free, in a room that admits the party.
+// Everyone in the party has one of these beds, and an accessible one if they need it.
+spec fn is_for_everyone(beds: Beds, party: Party) -> Bool {
+  beds.standard + beds.accessible == party.people.size and beds.accessible >= need_of(party)
+}
+
+// These beds are free, and take the whole party, in a room that admits it.
 pub spec fn is_free_for(state: State, place: Place, party: Party, night: Night) -> Bool {
   key = (place.shelter, place.room)
   has_room_for(state, key, party, night)
+    and is_for_everyone(place.beds, party)
     and place.beds.standard <= free_in(state, key, night).standard
     and place.beds.accessible <= free_in(state, key, night).accessible
 }
@@ -136,6 +142,7 @@ pub spec fn is_fair_move(state: State, id: Text, to: Place, night: Night) -> Boo
     and state.rooms.row((from.shelter, from.room)) is some(old_room)
     and state.rooms.row((from.shelter, to.room)) is some(room)
     and to.shelter == from.shelter
+    and is_for_everyone(to.beds, booking.party)
     and to.beds.accessible < from.beds.accessible
     and room.plan.conditions.are_met_by(booking.party)
     and match room.plan.use {
