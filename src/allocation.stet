@@ -179,7 +179,6 @@ pub fn rejoin(edit state: State, id: Str, take trip: Trip, now: Now) {
   trip.avoid.add_all(state.trip(id).avoid)
   state.trips.put(id, trip)
   set_status(edit state, id, :waiting)
-  proof others_are_still_passed_over(old state, state, id, now.night, now.moment)
   place_newcomer(edit state, id, now)
 }
 

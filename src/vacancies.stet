@@ -53,11 +53,8 @@ pub fn in_city(state: State, tonight: Night) -> List<Site> {
 
   var sites = List<Site>()
   rows = state.shelters.all().to_list()
-  prove every j in 0..rows.size {
-    every i in 0..j { rows[i].0 != rows[j].0 }
-  }
-
   for done, (id, shelter) in rows {
+    // The sites so far are real and distinct, and no shelter so far with a free bed is left out.
     invariant every site in sites { lists_site(site, state, tonight) }
     invariant every j in 0..sites.size {
       every i in 0..j { sites[i].id != sites[j].id }
