@@ -1,0 +1,150 @@
+// What the passing of time does: releasing missed beds, and renewing stays.
+part of allocation
+
+// The time of a change. Only `catch_up` makes one, so a step that takes it can't come before what
+// was due, and every step of the change agrees on which night it is.
+pub check Now { pub moment: Moment, pub night: Night, saved: ProofOnly<State> }
+
+// Does whatever the passing of time calls for. Beds that come free together are offered together,
+// or someone behind a family could take the first of them.
+pub fn catch_up(edit state: State, moment: Moment) -> Now {
+  claim result.moment == moment and state.last_night_served == some(result.night.date)
+  claim only_beds_moved(old state, state)
+  claim only_caught_up(old state, state, result.night.date, moment)
+  claim identical(result.saved, old state) and result.finds_line_served(state)
+
+  now = Now { moment, night: night_at(moment), saved: proof_only(state) }
+  due = state.due_by(moment)
+  pass_deadlines(edit state, due, now.night, moment)
+
+  if not due.is_empty() or state.last_night_served != some(now.night.date) {
+    state.last_night_served = now.night.date
+    serve_line(edit state, now)
+  }
+
+  now
+}
+
+// A route's change ends with this. It does nothing, but the route has to be proved to leave nobody
+// waiting whom a free bed suits.
+pub fn finish(state: State, now: Now) {
+  proved require now.finds_line_served(state)
+}
+
+// Whether this change began with the line served, or is the first of its night. Each change leaves
+// it served, so that's true unless the clock has gone back.
+spec fn Now.is_in_step(self) -> Bool {
+  opaque
+  @saved.last_night_served != some(@night.date) or is_line_served(@saved, @night, @moment)
+}
+
+pub spec fn Now.finds_line_served(self, state: State) -> Bool {
+  not @is_in_step() or is_line_served(state, @night, @moment)
+}
+
+// Each time is compared again here, so that no release rests on what the index found.
+fn pass_deadlines(edit state: State, due: [Text], tonight: Night, now: Moment) {
+  claim only_beds_moved(old state, state)
+  claim only_time_passed(old state, state, tonight.date, now)
+  claim if due.is_empty() { identical(state, old state) }
+
+  var renewed = List<Text>()
+  for id in due {
+    invariant only_beds_moved(old state, state)
+    invariant only_time_passed(old state, state, tonight.date, now)
+    invariant every each in renewed {
+      status_of(old state, each) is some(:checked_in(stay)) and now >= stay.night_ends
+    }
+
+    next: Status = match state.booking(id).status {
+      :reserved(place, arrive_by) if now >= arrive_by => :overdue(place.shelter, tonight.ends())
+      :checked_in(stay) if now >= stay.night_ends => {
+        renewed.push(id)
+        renewal(state, stay, tonight, now)
+      }
+      :overdue(_, night_ends) if now >= night_ends => :missed(now)
+      else => continue
+    }
+
+    set_status(edit state, id, next)
+  }
+
+  free_accessible_beds(edit state, renewed, tonight)
+}
+
+// Carries a stay into a new night. If its room has closed, the party goes back to its place in
+// line, unless it has already been given a time to return.
+fn renewal(state: State, stay: Stay, tonight: Night, now: Moment) -> Status {
+  claim is_renewal(state, stay, result, tonight.date, now)
+
+  excused_until = stay.excused_until else now
+  is_open = state.room(stay.place.room_key()).plan.is_open(state.is_cold(tonight))
+  if not is_open and excused_until <= now { return :waiting }
+
+  // After an outage, return_by may have passed with nobody able to check in. If the doors have
+  // closed too, nobody else could use the beds tonight, and the guests may well be asleep in them.
+  doors = state.shelter(stay.place.shelter).hours.on(tonight)
+  if now >= doors.closes {
+    return :checked_in(Stay { ..stay, night_ends: tonight.ends() })
+  }
+
+  :reserved(stay.place, max(max(doors.return_by, now + doors.grace), excused_until))
+}
+
+// One party's move can free standard beds for another, so a shelter is gone through again until
+// nobody in it moves. That ends, since each move takes up fewer accessible beds.
+fn free_accessible_beds(edit state: State, renewed: [Text], tonight: Night) {
+  claim only_beds_moved(old state, state)
+  claim only_moved(old state, state, renewed)
+
+  var ids = copy renewed
+  while not ids.is_empty() {
+    invariant only_beds_moved(old state, state), only_moved(old state, state, renewed)
+    invariant every id in ids { renewed.has(id) }
+
+    var shelters = Set<Text>()
+    for id in ids {
+      invariant only_beds_moved(old state, state), only_moved(old state, state, renewed)
+
+      if move_out_of_accessible_beds(edit state, id, tonight) is some(moved) {
+        shelters.add(moved.shelter)
+      }
+    }
+
+    ids.retain(id => state.booking(id).status.shelter() is some(shelter) and shelters.has(shelter))
+  }
+}
+
+// A renewed stay keeps accessible beds that it doesn't need only if its shelter has no others. It
+// isn't moved from a regular room to an overflow one, which would end the stay with the cold.
+// Returns the new place, if there is one.
+fn move_out_of_accessible_beds(edit state: State, id: Str, tonight: Night) -> Place? {
+  claim only_beds_moved(old state, state)
+  claim only_moved(old state, state, [id])
+  claim match result {
+    some(place) =>
+      status_of(state, id)?.place() == some(place) and is_fair_move(old state, id, place, tonight)
+    none => identical(status_of(state, id), status_of(old state, id))
+  }
+
+  claim if (old state).bookings.row(id) is some(booking)
+      and status_of(state, id) is some(:reserved(place, _)) {
+    is_best_regular_place(old state, place, booking.party, tonight)
+  }
+
+  booking = state.booking(id)
+  :reserved(place, arrive_by) = booking.status else return none
+  if place.beds.accessible == booking.party.accessible_need() { return none }
+
+  is_in_overflow = state.room(place.room_key()).plan.use is :overflow
+  set_status(edit state, id, :waiting)  // so that the party's own beds count as free
+  var rooms = vacancies.in_shelter(state, place.shelter, tonight)
+  rooms.retain(room => is_in_overflow or room.plan.use is :regular)
+  better: Place? = match best_place(place.shelter, rooms, booking.party) {
+    some(other) if other.beds.accessible < place.beds.accessible => other
+    else => none
+  }
+
+  put_status(edit state, id, :reserved(better else place, arrive_by))
+  better
+}

@@ -1,0 +1,109 @@
+// Gives free beds to those who are waiting.
+part of allocation
+
+// Offers the free beds to everyone who is waiting, in the order that they asked. A party that
+// nothing suits is left as it is, and so keeps its place.
+pub fn serve_line(edit state: State, now: Now) {
+  claim is_line_served(state, now.night, now.moment)
+  claim only_beds_moved(old state, state), only_line_served(old state, state)
+
+  var sites = vacancies.in_city(state, now.night)
+  if sites.is_empty() { return }
+  line = state.line()
+  for done, id in line {
+    invariant only_beds_moved(old state, state), only_line_served(old state, state)
+    invariant lists_city(sites, state, now.night)
+    invariant every i in 0..done { is_passed_over(state, line[i], now.night, now.moment) }
+    invariant every i in done..line.size { status_of(state, line[i]) is some(:waiting) }
+
+    try_to_place(edit state, edit sites, id, now)
+  }
+}
+
+// Finds beds for a party that has just joined the line. Those ahead of it can't use any that are
+// free, or they'd have them already.
+pub fn place_newcomer(edit state: State, id: Str, now: Now) {
+  proved require status_of(state, id) is some(:waiting)
+  proved require if now.is_in_step() {
+    every other: Text {
+      other == id or is_passed_over(state, other, now.night, now.moment)
+    }
+  }
+
+  claim now.finds_line_served(state)
+  claim only_beds_moved(old state, state), only_line_served(old state, state)
+
+  var sites = vacancies.in_city(state, now.night)
+  try_to_place(edit state, edit sites, id, now)
+}
+
+fn try_to_place(edit state: State, edit sites: List<Site>, id: Str, now: Now) {
+  proved require status_of(state, id) is some(:waiting)
+  proved require lists_city(sites, state, now.night)
+
+  // Nobody who asked earlier could use any bed that's free.
+  proved require if now.is_in_step() {
+    every ahead: Text {
+      if ahead < id { is_passed_over(state, ahead, now.night, now.moment) }
+    }
+  }
+
+  claim is_passed_over(state, id, now.night, now.moment)
+  claim every other: Text {
+    if is_passed_over(old state, other, now.night, now.moment) {
+      is_passed_over(state, other, now.night, now.moment)
+    }
+  }
+
+  claim match status_of(state, id) {
+    some(:reserved(place, arrive_by)) =>
+      is_fair_offer(old state, id, place, arrive_by, now.night, now.moment)
+    else => identical(state, old state) and nothing_suits(state, id, now.night, now.moment)
+  }
+
+  claim lists_city(sites, state, now.night)
+  claim only_beds_moved(old state, state), only_line_served(old state, state)
+  claim state.bookings.differs_only_at((old state).bookings, id)
+
+  offer = find_offer(state, sites, id, now) else return
+  site = sites[offer.site]
+  place = Place { shelter: site.id, room: site.rooms[offer.pick.room].name, beds: offer.pick.beds }
+  spec was = state
+  put_status(edit state, id, :reserved(place, offer.arrive_by))
+  proof others_are_still_passed_over(was, state, id, now.night, now.moment)
+  vacancies.refresh(edit sites, offer.site, offer.pick.room, state, now.night, proof_only(was))
+}
+
+fn find_offer(state: State, sites: [Site], id: Str, now: Now) -> Offer? {
+  proved require lists_city(sites, state, now.night)
+  claim if result is none { nothing_suits(state, id, now.night, now.moment) }
+  claim if result is some(offer) {
+    offer.site < sites.size
+      and offer.pick.room < sites[offer.site].rooms.size
+      and is_fair_offer(
+        state,
+        id,
+        Place {
+          shelter: sites[offer.site].id,
+          room: sites[offer.site].rooms[offer.pick.room].name,
+          beds: offer.pick.beds,
+        },
+        offer.arrive_by,
+        now.night,
+        now.moment,
+      )
+  }
+
+  (party, trip) = (state.booking(id).party, state.trip(id))
+  prove every key: RoomKey {
+    if suits(state, id, key, now.night, now.moment) {
+      any site in sites {
+        site.is_option(party, trip, now.moment) and any room in site.rooms {
+          room.suits(party) and room.free == free_in(state, key, now.night)
+        }
+      }
+    }
+  }
+
+  placement.best_offer(sites, Applicant(party), trip, now.moment)
+}
