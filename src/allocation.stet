@@ -73,7 +73,7 @@ pub fn check_in(edit state: State, id: Str, now: Now) {
 }
 
 fn take_in_late(edit state: State, id: Str, shelter: Str, tonight: Night) {
-  proved require status_of(state, id) is some(:overdue(_, _))
+  proved require status_of(state, id) is some(:overdue(missed_at, _)) and missed_at == shelter
 
   // They're taken in if, and only if, the shelter admits them and one of its rooms can take them.
   claim if (old state).bookings.row(id) is some(booking)
