@@ -18,7 +18,9 @@ otherwise.
 ## What must always hold
 1. A bed that I promise is really there: no bed is held for two people at once.
 2. A family is placed together, or keeps its place in line.
-3. A bed is never released before its holder's agreed arrival time, unless they give it up.
+3. A bed is never released before its holder's agreed arrival time, unless they give it up. That
+   includes a time that's been excused for the next night. A guest who is checked in keeps their beds
+   for the night, unless their shelter checks them out.
 4. An accessible bed goes to someone who doesn't need it only when no other suitable bed is free.
 5. Nobody is sent to a shelter that won't admit them, that has no bed they can use, or that closes
    before they can get there.
@@ -33,8 +35,9 @@ otherwise.
   the one that shuts the fewest other beds, and then to the nearest.
 - A standard overflow bed counts as suitable on a cold night, so it's used before an accessible one.
 - For a renewal or a latecomer at the door, "suitable" means within that shelter. At renewal, a guest
-  in an accessible bed that they don't need is moved if a better place is free there, but never from
-  a regular room to an overflow one. Nobody is moved during a night.
+  in an accessible bed that they don't need is moved if a better place is free there, or comes free
+  as another guest is moved, but never from a regular room to an overflow one. Nobody is moved during
+  a night.
 - A child who comes with an adult is exempt from a condition on gender, but not from one on age.
 - A stay has no maximum length, and is renewed even if the conditions have changed since it began.
 - Changing a shelter's hours, closing a room or withdrawing a cold night leaves held beds held.

@@ -40,7 +40,7 @@ after the doors have closed waits for noon.
 | Status | Meaning |
 |-|-|
 | `waiting` | It's in line, at `place_in_line`. It's given beds as soon as some suit it. Nothing is pushed, so workers poll `GET /requests` |
-| `reserved` | `place` is held until `arrive_by`. That's when the party can be there, or opening time if that's later, plus the shelter's grace, and never past closing unless it's excused |
+| `reserved` | `place` is held until `arrive_by`. For a new offer, that's when the party can be there, or opening time if that's later, plus the shelter's grace, and never past closing unless it's excused |
 | `checked_in` | They're in for tonight. At noon they become `reserved` again until the shelter's `return_by`, or `waiting` if their room isn't open that night |
 | `missed` | The beds were released. The party gets no more offers until it rejoins, at its old place in line |
 | `checked_out`, `canceled` | It's over |
@@ -84,27 +84,60 @@ Lists of people, requests and guests take `?limit=`, and `?from=` with the last 
 10,000 open requests of up to 20 people.
 
 ## What's proved, checked and tested
-**Proved,** of the functions that choose a room from a list of free beds:
-- A party is offered beds whenever a room in the list suits it. They're all in one room, they're
-  among its free beds, and there's an accessible one for each person who needs it.
-- The shelter and the room both admit the party, and the arrival time is one that it can make while
-  the doors are open.
-- It takes an accessible bed that it doesn't need only if no suitable room could have given it more
-  standard beds.
+The proofs take the store's word for its tables. They're about changes that are saved: one that panics
+or is refused saves nothing, and that valid requests are accepted is only tested.
 
-Building that list, saving the choice, and working out the night's opening times are only tested.
+**Proved for every route and job,** and also checked on every change (src/guards.stet):
+- No room has more beds held than it has, and no private room is shared (src/occupancy.stet). The proof
+  is that each room's counts stay equal to its bookings, if they were at first, as in a new city. That
+  the counts are within the room's beds is checked whenever a `Room` is made.
+- A reserved bed isn't released, moved or given an earlier time before its arrival time, unless the
+  party's own team does it.
+- A guest who is checked in keeps the same beds, and any time that's been excused, until their night
+  ends or their shelter checks them out. They then keep beds in that shelter if their room is open or
+  the excused time is still to come, and until that time at least. Otherwise they go back to the line.
+  Once the night has ended, their team may give the beds up.
+- A waiting party doesn't leave the line unplaced, unless its own team does it.
+- A request keeps its team and its party, and is saved and erased along with its trip and its name.
+- Only its staff change a shelter or its rooms' plans.
 
-It's also proved that a party's name and note are read from the store only for a member whose role is
-in the team that owns them, or in the shelter whose list the party is on. That routes pass the real
+**Proved of the three steps that give a party beds,** against the rows that are stored at that moment
+(src/fairness.stet). In each, the whole party gets beds in one open room that admits it, with an
+accessible one for each person who needs it.
+- *An offer to the line* is of free beds, in a shelter that admits the party and that it hasn't ruled
+  out, with an arrival time that it can make while the doors are open. It includes an accessible bed
+  that isn't needed only if no suitable room in the city could have given more standard beds.
+- *A latecomer* is found beds at the shelter that they missed if, and only if, it admits them and has
+  a room that suits them. The beds are free, and spare accessible ones in the same way, among its rooms.
+- *A move at renewal* stays within the shelter, keeps the arrival time and uses fewer accessible beds.
+  It goes into overflow only from overflow. That everyone who could be moved is moved is only tested.
+
+**Proved of the line,** for every route that uses `changes.write` and for the jobs that catch up:
+- A party is offered beds only when no free bed suits anyone who's waiting and asked earlier.
+- A change ends with nobody waiting whom a free bed suits.
+
+Both suppose that the change is the first of its night, or began with nobody waiting whom a free bed
+suited. That follows from the change before it, unless the clock has gone back or `TIME_ZONE` has been
+changed. Giving or taking a role, adding a shelter and erasing a request are outside this proof, since
+they free no beds. So is the order of requests' ids, which comes from the store.
+
+**Proved of privacy:** a party's name and note can be read only through two lookups in src/access.stet.
+What those return, or how they refuse, doesn't depend on the name or note, except for the party's own
+team and the staff of the shelter whose list it's on (src/privacy.stet). That routes pass the real
 caller, and keep the rest of a booking as private, is only tested.
 
-**Checked on every change,** which isn't saved if it fails (src/guards.stet, and the types `Room` and
-`Booking`):
-- No room has more beds held than it has, and a party holds all its beds in one room or none.
-- A reserved bed isn't released, moved or given an earlier time before its arrival time, and a waiting
-  party doesn't leave the line unplaced, unless the party's own team does it.
-- Only coordinators change roles and cold nights, and only its staff change a shelter and its rooms.
+**Only checked on every change:** that only coordinators change roles and cold nights, and the limits on
+a city's size.
 
-**Only tested:** the order of the line, reoffers, renewals, excuses for the next night, overflow,
-clock changes, erasing, and surviving crashes and races. Beside the scenes, src/random_city.tests looks
-for each harm after every step of a random city. slow/full_city.py runs the largest city.
+**Only tested:**
+- which night it is, and when a shelter's doors open and close in it, which the proofs take as given
+- that the jobs run, and find what's due, so that a missed bed is released, a stay is renewed and an
+  old request is erased on time
+- the exact arrival time, the choice between rooms that spare as many accessible beds, and which
+  excuses are accepted
+- what a reply shows, such as `place_in_line`, and surviving crashes and races
+
+Beside the scenes, src/random_city.tests sends random requests to the server and compares it with a
+model after each one. src/privacy.tests looks for five kinds of secret in all that outsiders are sent,
+and src/main.tests tries each route as each kind of caller. Those leave out `POST /password`, which has
+a scene. slow/full_city.py runs the largest city.
