@@ -176,3 +176,31 @@ test "a city has at most 10,000 open requests" {
   expect broken("ann", state => for i in 0..9_999 { put(edit state, "{i}", :waiting) })
     .contains("10,000")
 }
+
+fn add_missed(edit state: State, count: Int) {
+  for i in 0..count { put(edit state, "missed-{i}", :overdue("north", noon)) }
+}
+
+test "those who missed a bed tonight count as open, since noon changes each of them" {
+  expect broken("ann", state => add_missed(edit state, 9_998)) == ""
+  expect broken("ann", state => add_missed(edit state, 9_999)).contains("10,000")
+}
+
+test "a latecomer is taken in, or goes back to the line, however many requests are open" {
+  var before = city()
+  for i in 0..9_998 { put(edit before, "{i}", :waiting) }
+  put(edit before, "late", :overdue("north", noon))
+  before.rooms.put(("north", "annex"), empty_dorm())
+
+  expect broken_from(before, "ann", agreed, state => put(edit state, "late", :waiting)) == ""
+  rule = broken_from(before, "nia", agreed, state => {
+    put(edit state, "late", :checked_in(Stay {
+      ..stay(),
+      place: Place { ..place(), room: "annex" },
+    }))
+
+    state.rooms.put(("north", "annex"), empty_dorm().with_party(place().beds))
+  })
+
+  expect rule == ""
+}
