@@ -189,11 +189,9 @@ pub fn keep_within_limits(before: State, after: State, edit tx: Tx) {
     message: "A shelter can have at most 50 rooms.",
   )
 
-  open_requests = after.bookings.count_by(it => it.stage, "waiting")
-    + after.bookings.count_by(it => it.stage, "holding")
   tx.guard_rule(
     "a city has at most 10,000 open requests",
-    open_requests <= 10_000,
+    after.count_open() <= 10_000,
     message: "A city can have at most 10,000 open requests.",
   )
 }

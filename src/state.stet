@@ -30,12 +30,17 @@ pub data BookingIndexes {
 
 pub BookingIndexes is store.Indexes<Text, Booking> {
   fn add_keys(edit self, _id: Text, booking: Booking) {
+    // Open requests are limited, so this keeps all that can come due together to one change's size.
+    claim if booking.status is :waiting or booking.status.deadline() is not none {
+      @stage.has("open")
+    }
+
     @team.add(booking.team)
     @deadline.add(booking.status.deadline())
     @forget_at.add(booking.status.forget_at())
     if booking.status.shelter() is some(shelter) { @guest_list.add(shelter) }
     if booking.status is :waiting { @stage.add("waiting") }
-    if booking.status.place() is not none { @stage.add("holding") }
+    if booking.status is :waiting or booking.status.place() is not none { @stage.add("open") }
   }
 }
 
@@ -95,6 +100,8 @@ pub fn State.line(self) -> List<Text> {
 pub fn State.due_by(self, now: Moment) -> List<Text> {
   @bookings.all_by(it => it.deadline.index).through(now).keys()
 }
+
+pub fn State.count_open(self) -> Int { @bookings.count_by(it => it.stage, "open") }
 
 pub fn State.count_ahead_of(self, id: Str) -> Int {
   @bookings.all_with_key(it => it.stage, "waiting").before(id).count()
