@@ -81,7 +81,7 @@ coordinator gives them a role.
 
 Lists of people, requests and guests take `?limit=`, and `?from=` with the last page's `next`. Send an
 `idempotency-key` header to make a retry safe. A city can have 100 shelters of 50 rooms each, and
-10,000 open requests of up to 20 people.
+10,000 open requests of up to 20 people. A request is open while it's in line or on a guest list.
 
 ## What's proved, checked and tested
 The proofs take the store's word for its tables. They're about changes that are saved: one that panics

@@ -189,9 +189,11 @@ pub fn keep_within_limits(before: State, after: State, edit tx: Tx) {
     message: "A shelter can have at most 50 rooms.",
   )
 
+  // Data from before missed requests were counted may be over the limit, and has to be able to
+  // shrink.
   tx.guard_rule(
     "a city has at most 10,000 open requests",
-    after.count_open() <= 10_000,
+    after.count_open() <= max(10_000, before.count_open()),
     message: "A city can have at most 10,000 open requests.",
   )
 }

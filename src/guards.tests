@@ -192,6 +192,8 @@ test "a latecomer is taken in, or goes back to the line, however many requests a
   put(edit before, "late", :overdue("north", noon))
   before.rooms.put(("north", "annex"), empty_dorm())
 
+  expect broken_from(before, "ann", agreed, state => put(edit state, "new", :waiting))
+    .contains("10,000")
   expect broken_from(before, "ann", agreed, state => put(edit state, "late", :waiting)) == ""
   rule = broken_from(before, "nia", agreed, state => {
     put(edit state, "late", :checked_in(Stay {
