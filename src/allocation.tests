@@ -167,6 +167,23 @@ test "a stay is renewed ahead of the line, until the guest doesn't come back" {
   })
 }
 
+test "a long grace for newcomers doesn't hold a renewed bed past the time to return" {
+  with_server(() => {
+    (north, ann) = (open_shelter("north"), worker("ann"))
+    patient = profile("north").replace(`"opens"`, `"grace_minutes":720,"opens"`)
+    expect north.staff.put("/shelters/{north.id}", patient).status() == 200
+    north.put_room("dorm", beds(1))
+    set_clock("18:00")
+    (guest, next) = (follow(ann), follow(ann))
+    _ = north.post(guest, "check-in")
+
+    set_clock("12:00", day: 2)
+    expect guest.show().text_at("arrive_by") == march("20:00", day: 2)
+    set_clock("20:00", day: 2)
+    expect guest.status() == "missed" and next.status() == "reserved"
+  })
+}
+
 test "a guest can be excused in the morning for the coming night" {
   with_server(() => {
     (north, ann) = (open_shelter("north"), worker("ann"))
