@@ -10,7 +10,7 @@ pub check Now { pub moment: Moment, pub night: Night, saved: ProofOnly<State> }
 pub fn catch_up(edit state: State, moment: Moment) -> Now {
   claim result.moment == moment and state.last_night_served == some(result.night.date)
   claim only_beds_moved(old state, state)
-  claim only_caught_up(old state, state, result.night.date, moment)
+  claim only_caught_up(old state, state, result.night, moment)
   claim identical(result.saved, old state) and result.finds_line_served(state)
 
   now = Now { moment, night: night_at(moment), saved: proof_only(state) }
@@ -45,13 +45,13 @@ pub spec fn Now.finds_line_served(self, state: State) -> Bool {
 // Each time is compared again here, so that no release rests on what the index found.
 fn pass_deadlines(edit state: State, due: [Text], tonight: Night, now: Moment) {
   claim only_beds_moved(old state, state)
-  claim only_time_passed(old state, state, tonight.date, now)
+  claim only_time_passed(old state, state, tonight, now)
   claim if due.is_empty() { identical(state, old state) }
 
   var renewed = List<Text>()
   for id in due {
     invariant only_beds_moved(old state, state)
-    invariant only_time_passed(old state, state, tonight.date, now)
+    invariant only_time_passed(old state, state, tonight, now)
     invariant every each in renewed {
       status_of(old state, each) is some(:checked_in(stay)) and now >= stay.night_ends
     }
@@ -75,7 +75,7 @@ fn pass_deadlines(edit state: State, due: [Text], tonight: Night, now: Moment) {
 // Carries a stay into a new night. If its room has closed, the party goes back to its place in
 // line, unless it has already been given a time to return.
 fn renewal(state: State, stay: Stay, tonight: Night, now: Moment) -> Status {
-  claim is_renewal(state, stay, result, tonight.date, now)
+  claim is_renewal(state, stay, result, tonight, now)
 
   excused_until = stay.excused_until else now
   is_open = state.room(stay.place.room_key()).plan.is_open(state.is_cold(tonight))

@@ -1,7 +1,7 @@
 // What the steps in allocation.stet may do to the stored data. These are the terms of their claims,
 // from which the rules in guards.stet are proved.
-import time { Date }
 import ./booking { Status, Stay }
+import ./night { Night }
 import ./occupancy { adds_up }
 import ./state { State }
 
@@ -61,7 +61,7 @@ pub spec fn only_moved(was: State, state: State, ids: [Text]) -> Bool {
 }
 
 // Each booking is as it was, unless its time has come.
-pub spec fn only_time_passed(was: State, state: State, tonight: Date, now: Moment) -> Bool {
+pub spec fn only_time_passed(was: State, state: State, tonight: Night, now: Moment) -> Bool {
   every id: Text {
     if status_of(was, id) is some(status) {
       status_of(state, id) is some(next) and can_follow(was, status, next, tonight, now)
@@ -70,7 +70,7 @@ pub spec fn only_time_passed(was: State, state: State, tonight: Date, now: Momen
 }
 
 // The same, but those who are then waiting may have been given beds.
-pub spec fn only_caught_up(was: State, state: State, tonight: Date, now: Moment) -> Bool {
+pub spec fn only_caught_up(was: State, state: State, tonight: Night, now: Moment) -> Bool {
   every id: Text {
     if status_of(was, id) is some(status) {
       status_of(state, id) is some(next)
@@ -80,7 +80,7 @@ pub spec fn only_caught_up(was: State, state: State, tonight: Date, now: Moment)
   }
 }
 
-spec fn can_follow(was: State, status: Status, next: Status, tonight: Date, now: Moment) -> Bool {
+spec fn can_follow(was: State, status: Status, next: Status, tonight: Night, now: Moment) -> Bool {
   identical(next, status) or match status {
     :reserved(_, arrive_by) => now >= arrive_by and next is :overdue(_, _) | :missed(_)
     :checked_in(stay) => now >= stay.night_ends and is_renewal(was, stay, next, tonight, now)
@@ -90,17 +90,28 @@ spec fn can_follow(was: State, status: Status, next: Status, tonight: Date, now:
 }
 
 // A stay goes back to the line only if its room is shut tonight, and no time was excused.
-pub spec fn is_renewal(was: State, stay: Stay, next: Status, tonight: Date, now: Moment) -> Bool {
+pub spec fn is_renewal(was: State, stay: Stay, next: Status, tonight: Night, now: Moment) -> Bool {
   use = was.rooms.row((stay.place.shelter, stay.place.room))?.plan.use
-  is_cold = was.cold_nights.row(tonight) is not none
+  is_cold = was.cold_nights.row(tonight.date) is not none
   is_open = use is some(:regular) or (use is some(:overflow) and is_cold)
   excused_until = stay.excused_until else now
   match next {
     :waiting => not is_open and excused_until <= now
-    :reserved(place, arrive_by) =>
-      place.shelter == stay.place.shelter and arrive_by > now and arrive_by >= excused_until
+    :reserved(place, arrive_by) => place.shelter == stay.place.shelter
+      and arrive_by > now
+      and arrive_by >= excused_until
+      and is_time_to_return(was, stay, arrive_by, tonight, now)
     :checked_in(kept) =>
       identical(kept.place, stay.place) and kept.excused_until == stay.excused_until
     else => false
   }
+}
+
+// A guest is never due back before the shelter's hour. If the stay is renewed on time, that hour or
+// an excused time is just when they're due, so the bed can still go to someone else.
+spec fn is_time_to_return(was: State, stay: Stay, by: Moment, tonight: Night, now: Moment) -> Bool {
+  profile = was.shelters.row(stay.place.shelter) else return false
+  return_by = profile.hours.on(tonight).return_by
+  is_on_time = now <= tonight.starts() + 1m and now + 1m <= return_by
+  by >= return_by and (not is_on_time or by == return_by or some(by) == stay.excused_until)
 }
