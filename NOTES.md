@@ -49,8 +49,9 @@ otherwise.
 - A party that missed its bed stays on that shelter's guest list until noon, so that staff can take it
   in if beds are free.
 - Reservations that pass their time while the server is down are released when it starts. A stay
-  that's renewed late gets at least the shelter's grace, and if the doors have already closed, it
-  stays checked in until the next noon.
+  that's renewed late gets the shelter's grace from then, or the time since noon if that's less, even
+  past `return_by` or closing. If the doors have already closed, it stays checked in until the next
+  noon.
 - If the clocks repeat one of a shelter's times, the first counts. If they skip it, the jump does.
 - A request is erased 30 days after it's canceled or checked out, or after the end of the night
   that it missed.

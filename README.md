@@ -112,6 +112,10 @@ accessible one for each person who needs it.
 - *A move at renewal* stays within the shelter, keeps the arrival time and uses fewer accessible beds.
   It goes into overflow only from overflow. That everyone who could be moved is moved is only tested.
 
+**Proved of renewal:** a guest is never due back before the shelter's `return_by`. If the stay is
+renewed within a minute of noon, and `return_by` is at least a minute off, they're due at just that
+time or an excused one.
+
 **Proved of the line,** for every route that uses `changes.write` and for the jobs that catch up:
 - A party is offered beds only when no free bed suits anyone who's waiting and asked earlier.
 - A change ends with nobody waiting whom a free bed suits.
@@ -133,8 +137,8 @@ a city's size.
 - which night it is, and when a shelter's doors open and close in it, which the proofs take as given
 - that the jobs run, and find what's due, so that a missed bed is released, a stay is renewed and an
   old request is erased on time
-- the exact arrival time, the choice between rooms that spare as many accessible beds, and which
-  excuses are accepted
+- the exact arrival time of an offer or a late renewal, the choice between rooms that spare as many
+  accessible beds, and which excuses are accepted
 - what a reply shows, such as `place_in_line`, and surviving crashes and races
 
 Beside the scenes, src/random_city.tests sends random requests to the server and compares it with a

@@ -88,7 +88,9 @@ fn renewal(state: State, stay: Stay, tonight: Night, now: Moment) -> Status {
     return :checked_in(Stay { ..stay, night_ends: tonight.ends() })
   }
 
-  :reserved(stay.place, max(max(doors.return_by, now + doors.grace), excused_until))
+  // The grace makes up for a late renewal, so it's no longer than the delay was.
+  grace = min(doors.grace, max(now - tonight.starts(), 1m))
+  :reserved(stay.place, max(max(doors.return_by, now + grace), excused_until))
 }
 
 // One party's move can free standard beds for another, so a shelter is gone through again until

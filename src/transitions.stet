@@ -3,6 +3,7 @@
 import ./booking { Status, Stay }
 import ./night { Night }
 import ./occupancy { adds_up }
+import ./shelter { Shelter }
 import ./state { State }
 
 pub spec fn status_of(state: State, id: Text) -> Status? { state.bookings.row(id)?.status }
@@ -100,7 +101,7 @@ pub spec fn is_renewal(was: State, stay: Stay, next: Status, tonight: Night, now
     :reserved(place, arrive_by) => place.shelter == stay.place.shelter
       and arrive_by > now
       and arrive_by >= excused_until
-      and is_time_to_return(was, stay, arrive_by, tonight, now)
+      and is_time_to_return(was.shelters.row(stay.place.shelter), stay, arrive_by, tonight, now)
     :checked_in(kept) =>
       identical(kept.place, stay.place) and kept.excused_until == stay.excused_until
     else => false
@@ -109,8 +110,15 @@ pub spec fn is_renewal(was: State, stay: Stay, next: Status, tonight: Night, now
 
 // A guest is never due back before the shelter's hour. If the stay is renewed on time, that hour or
 // an excused time is just when they're due, so the bed can still go to someone else.
-spec fn is_time_to_return(was: State, stay: Stay, by: Moment, tonight: Night, now: Moment) -> Bool {
-  profile = was.shelters.row(stay.place.shelter) else return false
+spec fn is_time_to_return(
+  shelter: Shelter?,
+  stay: Stay,
+  by: Moment,
+  tonight: Night,
+  now: Moment,
+) -> Bool {
+  opaque
+  profile = shelter else return false
   return_by = profile.hours.on(tonight).return_by
   is_on_time = now <= tonight.starts() + 1m and now + 1m <= return_by
   by >= return_by and (not is_on_time or by == return_by or some(by) == stay.excused_until)
