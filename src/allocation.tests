@@ -275,6 +275,29 @@ test "a request that comes before the jobs have run doesn't jump the line" {
   })
 }
 
+test "a party that was too late gets the bed first, once the clocks say that it isn't" {
+  with_server(() => {
+    (north, ann) = (open_shelter("north"), worker("ann"))
+    north.put_room("dorm", beds(1))
+    set_clock("22:50")
+    first = follow(ann)
+    expect first.status() == "waiting"
+
+    match each("clock", "zone") {
+      "clock" => jump_clock("21:50")
+      else => scenarios.start(["TIME_ZONE=America/Chicago"])
+    }
+
+    // It shouldn't take another request for the bed to be offered.
+    if each(false, true) {
+      scenarios.wait(65s)
+      expect first.status() == "reserved"
+    }
+
+    expect ask(ann).text_at("status") == "waiting" and first.status() == "reserved"
+  })
+}
+
 test "a latecomer has to meet the shelter's conditions as they are now" {
   with_server(() => {
     (north, ann) = (open_shelter("north"), worker("ann"))
