@@ -3,6 +3,7 @@
 part deadlines, line
 
 import error
+import time { Date }
 import ./admission { Applicant, Party }
 import ./booking { Booking, Place, Status, Stay }
 import ./fairness {

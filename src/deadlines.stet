@@ -12,6 +12,7 @@ pub fn catch_up(edit state: State, moment: Moment) -> Now {
   claim only_beds_moved(old state, state)
   claim only_caught_up(old state, state, result.night, moment)
   claim identical(result.saved, old state) and result.finds_line_served(state)
+  claim result.is_recorded_in(state)
 
   now = Now { moment, night: night_at(moment), saved: proof_only(state) }
   due = state.due_by(moment)
@@ -22,20 +23,28 @@ pub fn catch_up(edit state: State, moment: Moment) -> Now {
     serve_line(edit state, now)
   }
 
+  state.served_at.clear()
+  state.served_at.put(now.night.date, moment)
   now
 }
 
 // A route's change ends with this. It does nothing, but the route has to be proved to leave nobody
 // waiting whom a free bed suits.
 pub fn finish(state: State, now: Now) {
-  proved require now.finds_line_served(state)
+  proved require now.finds_line_served(state), now.is_recorded_in(state)
 }
 
-// Whether this change began with the line served, or is the first of its night. Each change leaves
-// it served, so that's true unless the clock has gone back.
+spec fn Now.is_recorded_in(self, state: State) -> Bool {
+  every date: Date {
+    state.served_at.row(date) == if date == @night.date { some(@moment) } else { none }
+  }
+}
+
+// Whether the line really was served at the time that the change before this one recorded, which
+// may be later than this one's. Each change is proved to leave it so.
 spec fn Now.is_in_step(self) -> Bool {
   opaque
-  @saved.last_night_served != some(@night.date) or is_line_served(@saved, @night, @moment)
+  @saved.served_at.row(@night.date) is not some(at) or is_line_served(@saved, @night, at)
 }
 
 pub spec fn Now.finds_line_served(self, state: State) -> Bool {

@@ -57,7 +57,7 @@ pub spec fn is_line_served(state: State, night: Night, now: Moment) -> Bool {
   every id: Text { is_passed_over(state, id, night, now) }
 }
 
-// So the line is still served when the night's next change begins.
+// So the line is still served when the night's next change begins, unless the clock has gone back.
 pub proof fn time_brings_no_bed_nearer(state: State, night: Night, now: Moment, later: Moment) {
   require now <= later, is_line_served(state, night, now)
   claim is_line_served(state, night, later)

@@ -60,6 +60,10 @@ pub type State {
 
   // The latest night whose beds have been offered to the line.
   pub last_night_served: time.Date? = none,
+
+  // When the line was last left served, under that night's date. It isn't saved, since the next
+  // start may have another zone, in which the doors close later.
+  pub served_at: store.Table<time.Date, Moment, store.Unsaved> = store.Table(),
 }
 
 pub State is store.Tables
@@ -124,6 +128,7 @@ pub State is saved_state.Stored {
       trips: _,
       identities: _,
       last_night_served: _,
+      served_at: _,
     } = after
 
     guards.keep_promises(before, after, edit tx)
