@@ -52,6 +52,8 @@ otherwise.
   that's renewed late gets the shelter's grace from then, or the time since noon if that's less, even
   past `return_by` or closing. If the doors have already closed, it stays checked in until the next
   noon.
+- If the clock is set back or `TIME_ZONE` is changed, the line is served again within a minute. Times
+  that have been agreed stay as they are.
 - If the clocks repeat one of a shelter's times, the first counts. If they skip it, the jump does.
 - A request is erased 30 days after it's canceled or checked out, or after the end of the night
   that it missed.

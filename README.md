@@ -120,9 +120,9 @@ time or an excused one.
 - A party is offered beds only when no free bed suits anyone who's waiting and asked earlier.
 - A change ends with nobody waiting whom a free bed suits.
 
-Both suppose that the change is the first of its night, or began with nobody waiting whom a free bed
-suited. That follows from the change before it, unless the clock has gone back or `TIME_ZONE` has been
-changed. Giving or taking a role, adding a shelter and erasing a request are outside this proof, since
+Both suppose that the change before it left the line served, at the time that it recorded, as it's
+proved to. The first change after a start supposes nothing, so the clock and `TIME_ZONE` may be
+corrected. Giving or taking a role, adding a shelter and erasing a request are outside this proof, since
 they free no beds. So is the order of requests' ids, which comes from the store.
 
 **Proved of privacy:** a party's name and note can be read only through two lookups in src/access.stet.

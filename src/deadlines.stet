@@ -18,11 +18,12 @@ pub fn catch_up(edit state: State, moment: Moment) -> Now {
   due = state.due_by(moment)
   pass_deadlines(edit state, due, now.night, moment)
 
-  if not due.is_empty() or state.last_night_served != some(now.night.date) {
-    state.last_night_served = now.night.date
-    serve_line(edit state, now)
-  }
+  // At an earlier time, a party that was too late for a free bed may not be.
+  is_still_served =
+    due.is_empty() and state.served_at.get(now.night.date) is some(at) and at <= moment
+  if not is_still_served { serve_line(edit state, now) }
 
+  state.last_night_served = now.night.date
   state.served_at.clear()
   state.served_at.put(now.night.date, moment)
   now

@@ -15,7 +15,6 @@ import server/private_rows
 import server/saved_state
 import ./access
 import ./allocation
-import ./night
 import ./privacy
 import ./routes/accounts
 import ./routes/changes
@@ -81,11 +80,10 @@ fn add_jobs(edit router: http.Router<Text>) {
     )
   )
 
-  router.background(
-    () => jobs.daily(database, "begin the night", settings.Given<Zone>.get(), (state, tx) => {
-      _ = allocation.catch_up(edit state, tx.now)
-    }, hour: night.turnover_hour)
-  )
+  // This serves the line at noon, and after the clock or the zone has been corrected.
+  router.background(() => jobs.every(database, "catch up", 1m, (state, tx) => {
+    _ = allocation.catch_up(edit state, tx.now)
+  }))
 }
 
 fn sign_in(request: http.SignInRequest) -> auth.SignIn<Text> {

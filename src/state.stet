@@ -58,7 +58,7 @@ pub type State {
   pub trips: store.Table<Text, Trip> = store.Table(),
   pub identities: store.Table<Text, Private<Identity>> = store.Table(),
 
-  // The latest night whose beds have been offered to the line.
+  // The night of the latest change, from which the rules know which rooms are open.
   pub last_night_served: time.Date? = none,
 
   // When the line was last left served, under that night's date. It isn't saved, since the next
