@@ -92,12 +92,13 @@ or is refused saves nothing, and that valid requests are accepted is only tested
   is that each room's counts stay equal to its bookings, if they were at first, as in a new city. That
   the counts are within the room's beds is checked whenever a `Room` is made.
 - A reserved bed isn't released, moved or given an earlier time before its arrival time, unless the
-  party's own team does it.
+  party's own team cancels the request or rules that shelter out. Until then, only the shelter's staff
+  can check the party in. Their word is taken for that, and they can then check it out.
 - A guest who is checked in keeps the same beds, and any time that's been excused, until their night
   ends or their shelter checks them out. They then keep beds in that shelter if their room is open or
   the excused time is still to come, and until that time at least. Otherwise they go back to the line.
-  Once the night has ended, their team may give the beds up.
-- A waiting party doesn't leave the line unplaced, unless its own team does it.
+  Once the night has ended, their team may give the beds up in the same two ways.
+- A waiting party doesn't leave the line unplaced, unless its own team cancels it.
 - A request keeps its team and its party, and is saved and erased along with its trip and its name.
 - Only its staff change a shelter or its rooms' plans.
 

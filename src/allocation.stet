@@ -11,12 +11,13 @@ import ./fairness {
   is_line_served, is_passed_over, nothing_suits, others_are_still_passed_over, suits,
 }
 import ./night { Night, night_at }
+import ./occupancy { adds_up }
 import ./placement { Offer, Site, Vacancy }
 import ./shelter { RoomKey }
 import ./state { State }
 import ./transitions {
-  frees_no_beds, is_renewal, only_beds_moved, only_caught_up, only_line_served, only_moved,
-  only_time_passed, status_of,
+  frees_no_beds, has_ruled_out, is_renewal, only_beds_moved, only_caught_up, only_line_served,
+  only_moved, only_time_passed, status_of,
 }
 import ./trip { Trip }
 import ./vacancies { lists_city }
@@ -25,6 +26,7 @@ import ./vacancies { lists_city }
 pub fn rejoin(edit state: State, id: Str, take trip: Trip, now: Now) {
   proved require now.finds_line_served(state)
   claim if succeeds { now.finds_line_served(state) }
+  claim if adds_up(old state) { adds_up(state) }
 
   if state.booking(id).status is not (:waiting | :overdue(_, _) | :missed(_)) {
     fail wrong_status("They aren't waiting, and haven't missed a bed.")
@@ -40,6 +42,15 @@ pub fn rejoin(edit state: State, id: Str, take trip: Trip, now: Now) {
 // The party won't go to the shelter that they were given, and goes back to its place in line.
 pub fn decline(edit state: State, id: Str, now: Now) {
   claim if succeeds { now.finds_line_served(state) }
+  claim if succeeds {
+    status_of(old state, id) is some(:reserved(from, _))
+      and has_ruled_out(state, id, from.shelter)
+      and match status_of(state, id) {
+        some(:waiting) => true
+        some(:reserved(to, _)) => to.shelter != from.shelter
+        else => false
+      }
+  }
 
   :reserved(place, _) = state.booking(id).status else fail wrong_status("They have no reservation.")
   var trip = state.trip(id)
@@ -113,6 +124,20 @@ fn best_place(shelter: Str, rooms: [Vacancy], party: Party) -> Place? {
 // tonight, it's for the next night.
 pub fn excuse(edit state: State, id: Str, until: Moment, now: Now) {
   claim if succeeds and now.finds_line_served(old state) { now.finds_line_served(state) }
+  claim only_beds_moved(old state, state), state.bookings.differs_only_at((old state).bookings, id)
+
+  // They keep their beds, and their time becomes the one that was asked for, which is no earlier.
+  claim if succeeds {
+    match (status_of(old state, id), status_of(state, id)) {
+      (some(:reserved(place, agreed)), some(:reserved(kept, arrive_by))) =>
+        identical(kept, place) and arrive_by == until and until >= agreed
+      (some(:checked_in(stay)), some(:checked_in(kept))) => identical(kept, Stay {
+        ..stay,
+        excused_until: until,
+      }) and until >= (stay.excused_until else until)
+      else => false
+    }
+  }
 
   tonight = now.night
   next: Status = match state.booking(id).status {

@@ -4,7 +4,8 @@ import time { Date }
 import server/saved_state { Tx }
 import ./booking { Booking, Place, Status, Stay }
 import ./shelter { Room, RoomKey }
-import ./state { coordinator_role, State }
+import ./state { coordinator_role, Role, State }
+import ./trip { Trip }
 
 pub fn keep_promises(before: State, after: State, edit tx: Tx) {
   // A Room's counts can't be over its beds, so this is what stops a bed being promised twice.
@@ -14,26 +15,26 @@ pub fn keep_promises(before: State, after: State, edit tx: Tx) {
   tx.guard_rule("a room's counts add up the bookings in it", counts_match)
 
   (role, now) = (before.roles.get(tx.user_id), tx.now)
-  no_early_release = after.bookings.all_changes(before.bookings, (_, was, became) => {
+  no_early_release = after.bookings.all_changes(before.bookings, (id, was, became) => {
     was is not some(booking)
-      or role == some(:outreach(booking.team))
-      or is_held_long_enough(booking, became, now)
+      or is_held_long_enough(booking, became, role, now)
+      or is_given_up(booking, became, after.trips.get(id), role)
   })
 
   kept_time =
     tx.keeps_rule("only its holder gives up a bed before the arrival time", no_early_release)
   proved require kept_time
 
-  stays_kept = after.bookings.all_changes(before.bookings, (_, was, became) => {
+  stays_kept = after.bookings.all_changes(before.bookings, (id, was, became) => {
     was is not some(booking)
       or booking.status is not :checked_in(stay)
+      or (now >= stay.night_ends and is_given_up(booking, became, after.trips.get(id), role))
       or (became is some(next)
         and keeps_stay(
           stay,
           next.status,
           is_open: is_open_on(before, stay.place, after.last_night_served),
           is_staff: role == some(:shelter(stay.place.shelter)),
-          is_team: role == some(:outreach(booking.team)),
           now: now,
         ))
   })
@@ -47,7 +48,7 @@ pub fn keep_promises(before: State, after: State, edit tx: Tx) {
     was is not some(booking)
       or booking.status is not :waiting
       or became?.status is some(:waiting | :reserved(_, _) | :checked_in(_))
-      or role == some(:outreach(booking.team))
+      or (became?.status is some(:canceled(_)) and role == some(:outreach(booking.team)))
   })
 
   kept_line = tx.keeps_rule("only its team takes a party out of the line unplaced", none_dropped)
@@ -86,26 +87,32 @@ fn adds_up(before: State, after: State, amount: fn(Place) -> Int, total: fn(Room
 
 fn no_room() -> RoomKey { ("", "") }
 
-fn is_held_long_enough(was: Booking, became: Booking?, now: Moment) -> Bool {
+fn is_held_long_enough(was: Booking, became: Booking?, role: Role?, now: Moment) -> Bool {
   match was.status {
     :reserved(place, agreed) if now < agreed => match became?.status {
       some(:reserved(kept, arrive_by)) => kept == place and arrive_by >= agreed
-      some(:checked_in(stay)) => stay.place == place
+      some(:checked_in(stay)) => stay.place == place and role == some(:shelter(place.shelter))
       else => false
     }
     else => true
   }
 }
 
-// A change may renew a stay and then act on it, as when a team cancels just after noon.
-fn keeps_stay(
-  stay: Stay,
-  next: Status,
-  is_open: Bool,
-  is_staff: Bool,
-  is_team: Bool,
-  now: Moment,
-) -> Bool {
+// The party's own team has canceled it, or has ruled out the shelter and sent it back to the line.
+fn is_given_up(was: Booking, became: Booking?, trip: Trip?, role: Role?) -> Bool {
+  if role != some(:outreach(was.team)) { return false }
+  held = was.status.place() else return false
+  is_ruled_out = trip is some(kept) and kept.avoid.has(held.shelter)
+  match became?.status {
+    some(:canceled(_)) => true
+    some(:waiting) => is_ruled_out
+    some(:reserved(place, _)) => is_ruled_out and place.shelter != held.shelter
+    else => false
+  }
+}
+
+// A change may renew a stay and then act on it, as when staff check a guest in just after noon.
+fn keeps_stay(stay: Stay, next: Status, is_open: Bool, is_staff: Bool, now: Moment) -> Bool {
   if next is :checked_out(_) { return is_staff }
   if now < stay.night_ends {
     return next is :checked_in(kept)
@@ -114,7 +121,6 @@ fn keeps_stay(
       and keeps_excuse(stay, kept.excused_until)
   }
 
-  if is_team { return true }
   if not is_open and (stay.excused_until else now) <= now {
     return next is :waiting | :reserved(_, _) | :checked_in(_)
   }

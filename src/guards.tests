@@ -58,14 +58,38 @@ test "a bed can't be promised twice, or its room removed" {
   expect broken("nia", state => state.rooms.remove(("north", "dorm"))).contains("add up")
 }
 
-test "a bed can't be released early, except by its holder's team" {
-  for user in ["", "bo", "nia"] {
+fn avoid_north(edit state: State) { state.trips.put("a", Trip { avoid: Set.of(["north"]) }) }
+
+test "a bed can't be released early, or given an earlier time" {
+  for user in ["", "ann", "bo", "nia"] {
     expect broken(user, release, now: agreed - 1ms).contains("arrival time")
+    expect broken(user, state => put(edit state, "a", :reserved(place(), agreed - 1ms)))
+      .contains("arrival time")
   }
 
-  expect broken("", release, now: agreed) == "" and broken("ann", release) == ""
-  expect broken("nia", state => put(edit state, "a", :reserved(place(), agreed - 1ms)))
-    .contains("arrival time")
+  expect broken("", release, now: agreed) == ""
+}
+
+test "a team gives up a bed only by canceling, or by ruling out its shelter" {
+  (user, how) = (each("", "ann", "bo", "nia"), each("cancel", "decline", "drop"))
+  rule = broken(user, state => {
+    release(edit state)
+    put(edit state, "a", if how == "cancel" { :canceled(agreed) } else { :waiting })
+    if how == "decline" { avoid_north(edit state) }
+  })
+
+  expect if user == "ann" and how != "drop" { rule == "" } else { rule.contains("arrival time") }
+  expect broken("ann", state => {
+    put(edit state, "a", :reserved(place(), agreed - 1ms))
+    avoid_north(edit state)
+  }).contains("arrival time")
+}
+
+test "only its shelter can check a party in before its time" {
+  for user in ["", "ann", "bo", "nia"] {
+    expect (broken(user, state => put(edit state, "a", :checked_in(stay()))) == "")
+      == (user == "nia")
+  }
 }
 
 const noon = Moment.epoch() + 12h
@@ -123,6 +147,9 @@ test "a stay is renewed at noon if its room is open" {
   expect may_change("", stay(), :waiting, noon, use: :closed)
   expect not may_change("", stay(), :missed(noon), noon, use: :closed)
   expect may_change("ann", stay(), :canceled(noon), noon)
+  expect not may_change("ann", stay(), :waiting, noon)
+  expect not may_change("ann", stay(), :missed(noon), noon)
+  expect not may_change("ann", stay(excused), :reserved(place(), excused - 1ms), noon)
 }
 
 test "a time that's excused for the next night can't be lost or made earlier" {
@@ -142,6 +169,7 @@ test "a party can't be dropped from the line, except by its team" {
   expect broken("", state => state.bookings.remove("b")).contains("line")
   expect broken("bo", state => put(edit state, "b", :canceled(agreed))).contains("line")
   expect broken("ann", state => put(edit state, "b", :canceled(agreed))) == ""
+  expect broken("ann", state => put(edit state, "b", :missed(agreed))).contains("line")
 }
 
 test "a request keeps its team and party, and leaves nothing behind when it's erased" {
@@ -154,7 +182,9 @@ test "a request keeps its team and party, and leaves nothing behind when it's er
   }).contains("keeps its team")
 
   left = each("trip", "identity", "nothing")
-  rule = broken("ann", state => {
+  var before = city()
+  put(edit before, "b", :canceled(agreed))
+  rule = broken_from(before, "", agreed, state => {
     state.bookings.remove("b")
     if left != "trip" { state.trips.remove("b") }
     if left != "identity" { state.identities.remove("b") }

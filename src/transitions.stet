@@ -40,12 +40,18 @@ pub spec fn frees_no_beds(was: State, state: State) -> Bool {
   }
 }
 
-// Each booking is as it was, or has gone from the line to a reservation.
+// Each booking is as it was, or has gone from the line to a shelter that it hasn't ruled out.
 pub spec fn only_line_served(was: State, state: State) -> Bool {
   every id: Text {
     identical(status_of(state, id), status_of(was, id))
-      or (status_of(was, id) is some(:waiting) and status_of(state, id) is some(:reserved(_, _)))
+      or (status_of(was, id) is some(:waiting)
+        and status_of(state, id) is some(:reserved(place, _))
+        and not has_ruled_out(was, id, place.shelter))
   }
+}
+
+pub spec fn has_ruled_out(state: State, id: Text, shelter: Text) -> Bool {
+  state.trips.row(id) is some(trip) and trip.avoid.has(shelter)
 }
 
 // Each booking is as it was, or is one of `ids` and has other beds in its shelter until the same
