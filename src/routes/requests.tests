@@ -48,6 +48,14 @@ test "a trip has to name real shelters, and lead somewhere" {
   })
 }
 
+test "a time to leave that can't be sent back in RFC 3339 is refused" {
+  with_server(() => {
+    expect ask(worker("ann"), trip: `{"minutes":5,"leaves_at":"9999-12-31T23:59:59-06:00"}`)
+        .status()
+      == 400
+  })
+}
+
 test "when several workers ask for the last bed at once, one of them gets it" {
   with_server(() => {
     (north, ann) = (open_shelter("north"), worker("ann"))
