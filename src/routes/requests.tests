@@ -56,6 +56,25 @@ test "a time to leave that can't be sent back in RFC 3339 is refused" {
   })
 }
 
+test "at the ends of the calendar, each route takes just the times that it can send back" {
+  with_server(() => {
+    ann = worker("ann")
+    waiting = follow(ann)
+    for (wall, too_far) in [("0000-01-01T00:00:00", "+"), ("9999-12-31T23:59:59.999", "-")] {
+      for offset in ["Z", "+00:01", "-00:01", "+23:59", "-23:59"] {
+        trip = `{"minutes":1440,"leaves_at":"` + wall + offset + `"}`
+        for (reply, accepted) in [
+          (ask(ann, trip: trip), 201),
+          (waiting.post("rejoin", trip), 200),
+        ] {
+          expect reply.status() == if offset.starts_with(too_far) { 400 } else { accepted }
+          if reply.status() == accepted { expect reply.text_at("trip.leaves_at").find('-') == 4 }
+        }
+      }
+    }
+  })
+}
+
 test "when several workers ask for the last bed at once, one of them gets it" {
   with_server(() => {
     (north, ann) = (open_shelter("north"), worker("ann"))
