@@ -2,6 +2,7 @@
 import error
 import format { Flat }
 import json { Json }
+import time { Date }
 import server/http { Created, Reply, Request, Response, SignedIn }
 import server/private_rows { Private }
 import server/verbs { Verbs }
@@ -111,4 +112,11 @@ fn check_trip(state: State, trip: Trip) {
     trip.minutes is not none or not trip.minutes_to.is_empty(),
     "The trip needs minutes or minutes_to.",
   )
+
+  // Times are sent back in UTC, and RFC 3339 has only these years.
+  if trip.leaves_at is some(moment) {
+    first = Date { year: 0, month: 1, day: 1 }.start_of_day()
+    end = Date { year: 9999, month: 12, day: 31 }.start_of_day() + 24h
+    error.check(first <= moment < end, "leaves_at has to be in the years 0 to 9999, in UTC.")
+  }
 }
