@@ -42,6 +42,21 @@ test "a new password signs out a lost phone" {
   })
 }
 
+test "a session can't set a password without the old one, or touch another account" {
+  with_server(() => {
+    (ann, bo) = (worker("ann"), worker("bo"))
+    body = `{"password":"bo password","new_password":"a fresh secret"}`
+    expect scenarios.anonymous().post("/password", body).status() == 401
+    expect ann.post("/password", body).status() == 403
+
+    since = scenarios.checkpoint()
+    expect bo.post("/password", body).status() == 200
+    expect since.places_reached("a fresh secret").is_empty()
+    expect ann.get("/requests").status() == 200
+    expect scenes.log_in("ann").get("/requests").status() == 200
+  })
+}
+
 test "someone who has left a shelter can't get a guest's name by repeating a request" {
   with_server(() => {
     (north, ann, cora) = (open_shelter("north"), worker("ann"), coordinator())
