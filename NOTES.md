@@ -14,6 +14,21 @@ otherwise.
 4. **Who can excuse a late arrival?** Only the shelter's staff, since they have to open the door.
 5. **Should two requests for the same person be noticed?** They aren't. Telling one team that
    someone already has a bed would give away a guest list.
+6. **Should overflow guests keep their beds if the next cold night is declared after noon?** They
+   don't. They went back to the line at noon, so someone who asked earlier may get their beds.
+7. **Should an outage extend arrival times?** No. Staff can't check anyone in while the server is down,
+   so when it starts, it may release and offer a bed that a guest is already in. It could give each
+   such reservation the shelter's grace first, and offer the truly missed ones later.
+8. **Should a returning guest leave an accessible bed for an overflow one, or another shelter?** No,
+   since that would break up their stay. Read strictly, SPEC.md's rule on accessible beds says yes.
+9. **Should staff be able to check a party in before the doors open, or before it could be there?**
+   They can. Checking it out then frees the beds early, and neither can be undone.
+10. **Should a party that's waiting have to accept an offer?** No. Its journey is counted from the
+    offer, so if its worker doesn't look in time, it misses the bed and has to rejoin.
+11. **Should waiting requests expire, or each team have a share of the 10,000?** Neither. One team that
+    leaves enough requests open keeps every other from asking, and only that team can cancel them.
+12. **How does a coordinator lose the job, or anyone recover a password?** There's no route for
+    either. Someone who forgets theirs joins under a new name, and is given their role again.
 
 ## What must always hold
 1. A bed that I promise is really there: no bed is held for two people at once.
@@ -47,7 +62,7 @@ otherwise.
 - Shelters that a party has declined or asked to avoid stay ruled out when it rejoins. To lift that,
   make a new request.
 - A party that missed its bed stays on that shelter's guest list until noon, so that staff can take it
-  in if beds are free.
+  in if beds are free. After an outage, it counts as missing the night in which the server came back.
 - Reservations that pass their time while the server is down are released when it starts. A stay
   that's renewed late gets the shelter's grace from then, or the time since noon if that's less, even
   past `return_by` or closing. If the doors have already closed, it stays checked in until the next
@@ -56,7 +71,7 @@ otherwise.
   that have been agreed stay as they are.
 - If the clocks repeat one of a shelter's times, the first counts. If they skip it, the jump does.
 - A request is erased 30 days after it's canceled or checked out, or after the end of the night
-  that it missed.
+  that it missed. If the server was down at that night's end, the days count from when it came back.
 - A shelter can't be removed. To retire one, close its rooms.
 - A coordinator can't hold another role, but could give one to a second account of their own. So
   coordinators have to be trusted with that.

@@ -13,6 +13,8 @@ rules, and the open questions.
 `TIME_ZONE` is the city's, as a name or a POSIX rule. The other two add a coordinator, once for each
 name. It listens on `HOST` and `PORT` (127.0.0.1:8080), and keeps its data in `DATA` (./data). The data
 isn't encrypted and has guests' names in it, so use an encrypted disk, and TLS in front of the server.
+Set `STET_BEHIND_PROXY=https` then, or every caller shares the proxy's limits on sign-ups and wrong
+passwords.
 
 This opens a shelter and books a bed:
 
@@ -104,7 +106,8 @@ or is refused saves nothing, and that valid requests are accepted is only tested
 
 **Proved of the three steps that give a party beds,** against the rows that are stored at that moment
 (src/fairness.stet). In each, the whole party gets beds in one open room that admits it, with an
-accessible one for each person who needs it.
+accessible one for each person who needs it. A new route that wrote to the tables itself would be
+outside these claims, though not outside the ones above.
 - *An offer to the line* is of free beds, in a shelter that admits the party and that it hasn't ruled
   out, with an arrival time that it can make while the doors are open. It includes an accessible bed
   that isn't needed only if no suitable room in the city could have given more standard beds.
@@ -132,7 +135,7 @@ team and the staff of the shelter whose list it's on (src/privacy.stet). That ro
 caller, and keep the rest of a booking as private, is only tested.
 
 **Only checked on every change:** that only coordinators change roles and cold nights, and the limits on
-a city's size.
+a city's size. It's proved that every request that's waiting or has a deadline counts toward its limit.
 
 **Only tested:**
 - which night it is, and when a shelter's doors open and close in it, which the proofs take as given
@@ -145,4 +148,4 @@ a city's size.
 Beside the scenes, src/random_city.tests sends random requests to the server and compares it with a
 model after each one. src/privacy.tests looks for five kinds of secret in all that outsiders are sent,
 and src/main.tests tries each route as each kind of caller. Those leave out `POST /password`, which has
-a scene. slow/full_city.py runs the largest city.
+its own scenes. slow/full_city.py runs the largest city.
