@@ -116,9 +116,10 @@ outside these claims, though not outside the ones above.
 - *A move at renewal* stays within the shelter, keeps the arrival time and uses fewer accessible beds.
   It goes into overflow only from overflow. That everyone who could be moved is moved is only tested.
 
-**Proved of renewal:** a guest is never due back before the shelter's `return_by`. If the stay is
-renewed within a minute of noon, and `return_by` is at least a minute off, they're due at just that
-time or an excused one.
+**Proved of renewal:** the time that a guest is given to return is never before the shelter's
+`return_by`. If the stay is renewed within a minute of noon, and `return_by` is at least a minute off,
+it's just that time or an excused one. That they're given a time, and don't simply stay checked in, is
+only tested.
 
 **Proved of the line,** for every route that uses `changes.write` and for the jobs that catch up:
 - A party is offered beds only when no free bed suits anyone who's waiting and asked earlier.
@@ -126,8 +127,8 @@ time or an excused one.
 
 Both suppose that the change before it left the line served, at the time that it recorded, as it's
 proved to. The first change after a start supposes nothing, so the clock and `TIME_ZONE` may be
-corrected. Giving or taking a role, adding a shelter and erasing a request are outside this proof, since
-they free no beds. So is the order of requests' ids, which comes from the store.
+corrected. Giving or taking a role, adding a shelter and erasing a request are outside this proof,
+since they free no beds. So is the order of requests' ids, which comes from the store.
 
 **Proved of privacy:** a party's name and note can be read only through two lookups in src/access.stet.
 What those return, or how they refuse, doesn't depend on the name or note, except for the party's own

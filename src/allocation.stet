@@ -131,10 +131,8 @@ pub fn excuse(edit state: State, id: Str, until: Moment, now: Now) {
     match (status_of(old state, id), status_of(state, id)) {
       (some(:reserved(place, agreed)), some(:reserved(kept, arrive_by))) =>
         identical(kept, place) and arrive_by == until and until >= agreed
-      (some(:checked_in(stay)), some(:checked_in(kept))) => identical(kept, Stay {
-        ..stay,
-        excused_until: until,
-      }) and until >= (stay.excused_until else until)
+      (some(:checked_in(stay)), some(:checked_in(kept))) => until >= (stay.excused_until else until)
+        and identical(kept, Stay { ..stay, excused_until: until })
       else => false
     }
   }

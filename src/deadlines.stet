@@ -18,7 +18,7 @@ pub fn catch_up(edit state: State, moment: Moment) -> Now {
   due = state.due_by(moment)
   pass_deadlines(edit state, due, now.night, moment)
 
-  // At an earlier time, a party that was too late for a free bed may not be.
+  // If the clock has gone back, a party that was too late for a free bed may now be in time.
   is_still_served =
     due.is_empty() and state.served_at.get(now.night.date) is some(at) and at <= moment
   if not is_still_served { serve_line(edit state, now) }
