@@ -4,31 +4,12 @@
 SPEC.md is a short brief. These are the readings that the program follows until the owner says
 otherwise.
 
-1. **Does "together" mean one room, or one shelter?** One room. A family that no single room can
-   take waits, even if one shelter has enough beds across two rooms.
-2. **Should free beds be saved up for a waiting family?** No. The family keeps its place and gets
-   the first room that fits it, but a bed that it can't use goes to someone behind it and doesn't
-   stay empty. So a large family can wait a long time, unless shelters keep rooms for families.
-3. **Should someone who needs an accessible bed go ahead of the line for one?** No. If it's the
-   only suitable bed for someone who asked earlier, that person gets it.
-4. **Who can excuse a late arrival?** Only the shelter's staff, since they have to open the door.
-5. **Should two requests for the same person be noticed?** They aren't. Telling one team that
-   someone already has a bed would give away a guest list.
 6. **Should overflow guests keep their beds if the next cold night is declared after noon?** They
    don't. They went back to the line at noon, so someone who asked earlier may get their beds.
 7. **Should an outage extend arrival times?** No. Staff can't check anyone in while the server is down,
    so when it starts, it may release and offer a bed that a guest is already in. It could give each
    such reservation the shelter's grace first, and offer the truly missed ones later.
-8. **Should a returning guest leave an accessible bed for an overflow one, or another shelter?** No,
-   since that would break up their stay. Read strictly, SPEC.md's rule on accessible beds says yes.
-9. **Should staff be able to check a party in before the doors open, or before it could be there?**
-   They can. Checking it out then frees the beds early, and neither can be undone.
-10. **Should a party that's waiting have to accept an offer?** No. Its journey is counted from the
-    offer, so if its worker doesn't look in time, it misses the bed and has to rejoin.
-11. **Should waiting requests expire, or each team have a share of the 10,000?** Neither. One team that
-    leaves enough requests open keeps every other from asking, and only that team can cancel them.
-12. **How does a coordinator lose the job, or anyone recover a password?** There's no route for
-    either. Someone who forgets theirs joins under a new name, and is given their role again.
+12. **How does a coordinator lose the job?** There's no route for it.
 
 ## What must always hold
 1. A bed that I promise is really there: no bed is held for two people at once.
@@ -43,6 +24,17 @@ otherwise.
 7. Only a shelter's own staff can see its guest list.
 
 ## Other rules
+- "Together" means one room. A family that no single room can take waits, even if one shelter has
+  enough beds across two rooms.
+- Free beds aren't saved up for a waiting family. It keeps its place and gets the first room that fits
+  it, but a bed that it can't use goes to someone behind it.
+- Someone who needs an accessible bed doesn't go ahead of the line for one. If it's the only suitable
+  bed for someone who asked earlier, that person gets it.
+- A waiting party doesn't have to accept an offer. Its journey is counted from the offer, so if its
+  worker doesn't look in time, it misses the bed and has to rejoin.
+- Two requests for the same person aren't noticed, since saying so would give away a guest list.
+- A waiting request never expires, and a team has no share of its own of the 10,000. One that leaves
+  enough requests open keeps every other from asking, and only that team can cancel them.
 - A request keeps its first place in line for as long as it exists, even after it has declined or
   missed a bed, or its overflow room has closed.
 - Among suitable rooms, a party gets the one that uses the fewest accessible beds. Ties go to the one
@@ -51,14 +43,17 @@ otherwise.
 - A standard overflow bed counts as suitable on a cold night, so it's used before an accessible one.
 - For a renewal or a latecomer at the door, "suitable" means within that shelter. At renewal, a guest
   in an accessible bed that they don't need is moved if a better place is free there, or comes free
-  as another guest is moved, but never from a regular room to an overflow one. Nobody is moved during
-  a night.
+  as another guest is moved, but never from a regular room to an overflow one, or to another shelter.
+  Nobody is moved during a night.
 - A child who comes with an adult is exempt from a condition on gender, but not from one on age.
 - A stay has no maximum length, and is renewed even if the conditions have changed since it began.
 - Changing a shelter's hours, closing a room or withdrawing a cold night leaves held beds held.
+- Only a shelter's staff can excuse a late arrival.
 - A stay that has been excused for the coming night is renewed even if its room is closed afterward.
   An excuse is refused if the room is already due to be shut that night.
 - Staff can't cancel a reservation, and a worker can't end a stay that's checked in.
+- Staff can check a party in before the doors open, or before it could be there. Checking it out then
+  frees the beds early, and neither can be undone.
 - Shelters that a party has declined or asked to avoid stay ruled out when it rejoins. To lift that,
   make a new request.
 - A party that missed its bed stays on that shelter's guest list until noon, so that staff can take it
@@ -75,3 +70,5 @@ otherwise.
 - A shelter can't be removed. To retire one, close its rooms.
 - A coordinator can't hold another role, but could give one to a second account of their own. So
   coordinators have to be trusted with that.
+- A password can't be recovered. Someone who forgets theirs joins under a new name, and is given their
+  role again.
