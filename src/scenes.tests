@@ -84,6 +84,13 @@ pub fn follow(client: TestClient, people: Int = 1, trip: Str = `{"minutes":20}`)
 pub fn TestRequest.show(self) -> Reply { @worker.get("/requests/{@id}") }
 pub fn TestRequest.status(self) -> Text { @show().text_at("status") }
 
+// Whether they're reserved until this time, give or take the seconds that a scene's steps take.
+pub fn TestRequest.is_due_at(self, wall: Str, day: Int = 1) -> Bool {
+  shown = @show()
+  shown.text_at("status") == "reserved"
+    and shown.text_at("arrive_by").starts_with(march(wall, day).trim_suffix("00.000Z"))
+}
+
 pub fn TestRequest.post(self, action: Str, body: Str = "") -> Reply {
   @worker.post("/requests/{@id}/{action}", body)
 }

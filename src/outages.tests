@@ -1,0 +1,114 @@
+// What becomes of reservations and stays while the server is down.
+import server/scenarios { kill, start }
+import ./scenes {
+  beds, follow, in_the_evening, jump_clock, march, open_shelter, set_clock, TestRequest,
+  TestShelter, worker,
+}
+
+with scenarios
+
+// Wes is due at north's only bed at 18:50, and Bo is waiting.
+fn wes_and_bo() -> (TestShelter, TestRequest, TestRequest) {
+  (north, ann) = (open_shelter("north"), worker("ann"))
+  north.put_room("dorm", beds(1))
+  (wes, bo) = (follow(ann), follow(ann))
+  expect wes.is_due_at("18:50") and bo.status() == "waiting"
+  (north, wes, bo)
+}
+
+fn stop_at(wall: Str, day: Int = 1) {
+  set_clock(wall, day)
+  kill()
+}
+
+fn start_at(wall: Str, day: Int = 1) {
+  jump_clock(wall, day)
+  start([])
+}
+
+test "staff can check in a guest whose time passed while the server was down" {
+  in_the_evening(() => {
+    (north, wes, bo) = wes_and_bo()
+    stop_at("18:30")
+    start_at("19:10")
+    expect wes.is_due_at("19:40") and bo.status() == "waiting"
+
+    set_clock("19:35")
+    expect north.post(wes, "check-in").status() == 200
+    set_clock("19:45")
+    expect bo.status() == "waiting"
+  })
+}
+
+test "a bed that isn't claimed within 30 minutes of a start goes to the line" {
+  in_the_evening(() => {
+    (_, wes, bo) = wes_and_bo()
+    stop_at("18:30")
+    start_at("19:10")
+    set_clock("19:39")
+    expect wes.is_due_at("19:40")
+    set_clock("19:40")
+    expect wes.status() == "missed" and bo.is_due_at("20:30")
+  })
+}
+
+test "a start holds a bed for 30 minutes, even past closing or noon" {
+  in_the_evening(() => {
+    (north, wes, bo) = wes_and_bo()
+    (started, due, day) = each(
+      ("18:45", "19:15", 1),
+      ("22:50", "23:20", 1),
+      ("11:50", "12:20", 2),
+      ("13:00", "13:30", 2),
+    )
+
+    stop_at("18:30")
+    start_at(started, day)
+    expect wes.is_due_at(due, day)
+    scenarios.wait(29m, jumps: 10)
+    expect north.post(wes, "check-in").status() == 200 and bo.status() == "waiting"
+  })
+}
+
+test "a start leaves a later time as it is" {
+  in_the_evening(() => {
+    (north, wes, _) = wes_and_bo()
+    _ = north.excuse(wes, march("21:00"))
+    stop_at("18:30")
+    start_at("19:10")
+    expect wes.show().text_at("arrive_by") == march("21:00")
+  })
+}
+
+test "a start doesn't bring back a party that had missed its bed" {
+  in_the_evening(() => {
+    (_, wes, bo) = wes_and_bo()
+    stop_at("19:00")
+    start_at("19:40")
+    expect wes.status() == "missed" and bo.is_due_at("20:10")
+  })
+}
+
+test "an offer that's made at a start keeps its own time" {
+  in_the_evening(() => {
+    (north, ann) = (open_shelter("north"), worker("ann"))
+    north.put_room("dorm", beds(1))
+    set_clock("22:45")
+    wes = follow(ann)
+    stop_at("22:50")
+    start_at("22:35", day: 2)
+    expect wes.is_due_at("23:00", day: 2)
+  })
+}
+
+test "a stay that's renewed at a start keeps the shelter's own grace" {
+  in_the_evening(() => {
+    (north, wes, _) = wes_and_bo()
+    strict = scenes.profile("north").replace(`"opens"`, `"grace_minutes":10,"opens"`)
+    expect north.staff.put("/shelters/{north.id}", strict).status() == 200
+    _ = north.post(wes, "check-in")
+    stop_at("19:00")
+    start_at("21:00", day: 2)
+    expect wes.is_due_at("21:10", day: 2)
+  })
+}
