@@ -16,7 +16,7 @@ import ./placement { Offer, Site, Vacancy }
 import ./shelter { RoomKey }
 import ./state { State }
 import ./transitions {
-  frees_no_beds, has_ruled_out, is_renewal, only_beds_moved, only_caught_up, only_line_served,
+  frees_no_beds, has_just_started, has_ruled_out, holds_reservations, is_renewal, only_beds_moved, only_caught_up, only_line_served,
   only_moved, only_time_passed, status_of,
 }
 import ./trip { Trip }

@@ -153,6 +153,16 @@ pub fn City.serve_line(edit self, shown: [Seen]) {
   @requests = shown
 }
 
+// The server has been down, and has started at `now`.
+pub fn City.restart(edit self, now: Moment, shown: [Seen]) {
+  for i, was in copy @requests {
+    if was.status is :reserved and (was.arrive_by else now) < now + 30m {
+      expect is_about(shown[i].arrive_by, now + 30m)
+      @requests[i].arrive_by = shown[i].arrive_by
+    }
+  }
+}
+
 // Releases what has been missed by `now`, renews stays if a night has begun, and serves the line.
 pub fn City.pass_time(edit self, now: Moment, shown: [Seen]) {
   is_new_night = night_of(now) != night_of(@now)

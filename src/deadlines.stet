@@ -13,6 +13,7 @@ pub fn catch_up(edit state: State, moment: Moment) -> Now {
   claim only_caught_up(old state, state, result.night, moment)
   claim identical(result.saved, old state) and result.finds_line_served(state)
   claim result.is_recorded_in(state)
+  claim if has_just_started(old state) { holds_reservations(old state, state, moment + 30m) }
 
   now = Now { moment, night: night_at(moment), saved: proof_only(state) }
   due = state.due_by(moment)

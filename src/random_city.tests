@@ -226,7 +226,7 @@ fn take_step(edit city: City, edit rng: Rng, people: People) {
   }
 }
 
-test "no run of requests, arrivals and nights does any of the harms" (seed: u64) {
+test "no run of requests, arrivals, nights and outages does any of the harms" (seed: u64) {
   set_time_limit(5m)
   in_the_evening(() => {
     shelters = [open_shelter("north"), open_shelter("south")]
@@ -242,9 +242,14 @@ test "no run of requests, arrivals and nights does any of the harms" (seed: u64)
       // Journeys and hours are in tens of minutes. So with 5 s more each time, no deadline falls in
       // the few seconds that a step takes.
       now = city.now + 5s + 10m * rng.below(if one_in(edit rng, 6) { 90 } else { 4 })
+      is_outage = one_in(edit rng, 6)
+      if is_outage { scenarios.kill() }
       move_clock(now - Moment.from_ms(checkpoint().at))
+      if is_outage { scenarios.start([]) }
       wait(3s)
-      city.pass_time(now, people.read_requests())
+      shown = people.read_requests()
+      if is_outage { city.restart(now, shown) }
+      city.pass_time(now, shown)
 
       take_step(edit city, edit rng, people)
       city.serve_line(people.read_requests())

@@ -1,5 +1,6 @@
 // What the steps in allocation.stet may do to the stored data. These are the terms of their claims,
 // from which the rules in guards.stet are proved.
+import time { Date }
 import ./booking { Status, Stay }
 import ./night { Night }
 import ./occupancy { adds_up }
@@ -64,6 +65,21 @@ pub spec fn only_moved(was: State, state: State, ids: [Text]) -> Bool {
         and status_of(state, id) is some(:reserved(to, arrive_by))
         and to.shelter == from.shelter
         and arrive_by == agreed)
+  }
+}
+
+// No change has caught up since the server started.
+pub spec fn has_just_started(state: State) -> Bool {
+  every date: Date { state.served_at.row(date) is none }
+}
+
+// Whoever had a reservation has the same beds, and is due at `until` or their own time if it's
+// later.
+pub spec fn holds_reservations(was: State, state: State, until: Moment) -> Bool {
+  every id: Text {
+    if status_of(was, id) is some(:reserved(place, agreed)) {
+      identical(status_of(state, id), some(:reserved(place, max(agreed, until))))
+    }
   }
 }
 
