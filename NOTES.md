@@ -6,9 +6,6 @@ otherwise.
 
 6. **Should overflow guests keep their beds if the next cold night is declared after noon?** They
    don't. They went back to the line at noon, so someone who asked earlier may get their beds.
-7. **Should an outage extend arrival times?** No. Staff can't check anyone in while the server is down,
-   so when it starts, it may release and offer a bed that a guest is already in. It could give each
-   such reservation the shelter's grace first, and offer the truly missed ones later.
 12. **How does a coordinator lose the job?** There's no route for it.
 
 ## What must always hold
@@ -22,6 +19,8 @@ otherwise.
    before they can get there.
 6. Nobody waits while a bed that suits them is free, or loses it to someone who asked later.
 7. Only a shelter's own staff can see its guest list.
+8. After a start, a bed that was reserved before the stop stays held for at least 30 minutes, unless
+   it's given up.
 
 ## Other rules
 - "Together" means one room. A family that no single room can take waits, even if one shelter has
@@ -58,10 +57,12 @@ otherwise.
   make a new request.
 - A party that missed its bed stays on that shelter's guest list until noon, so that staff can take it
   in if beds are free. After an outage, it counts as missing the night in which the server came back.
-- Reservations that pass their time while the server is down are released when it starts. A stay
-  that's renewed late gets the shelter's grace from then, or the time since noon if that's less, even
-  past `return_by` or closing. If the doors have already closed, it stays checked in until the next
-  noon.
+- Every start gives reservations their 30 minutes, however short the stop. Whoever was already `missed`
+  stays so, and offers and renewals that are made at the start keep their own times. If nothing can be
+  saved at the start, as on a full disk, the 30 minutes count from when something can.
+- A stay that's renewed late gets the shelter's grace from then, or the time since noon if that's less,
+  even past `return_by` or closing. If the doors have already closed, it stays checked in until the
+  next noon.
 - If the clock is set back or `TIME_ZONE` is changed, the line is served again within a minute. Times
   that have been agreed stay as they are.
 - If the clocks repeat one of a shelter's times, the first counts. If they skip it, the jump does.

@@ -47,6 +47,10 @@ after the doors have closed waits for noon.
 | `missed` | The beds were released. The party gets no more offers until it rejoins, at its old place in line |
 | `checked_out`, `canceled` | It's over |
 
+**Staff have 30 minutes after an outage** to check in whoever came while the server was down. When it
+starts, each reservation that was open is held for at least that long, even past closing or noon, and
+its `arrive_by` shows the new time. After that, a bed that hasn't been claimed goes to the line.
+
 ## Routes
 Anyone can `POST /join` and `POST /login` with a `name` and `password`, and gets a bearer token. That
 allows only `GET /me`, `POST /logout` and `POST /password` (`password`, `new_password`) until a
@@ -116,6 +120,10 @@ outside these claims, though not outside the ones above.
 - *A move at renewal* stays within the shelter, keeps the arrival time and uses fewer accessible beds.
   It goes into overflow only from overflow. That everyone who could be moved is moved is only tested.
 
+**Proved of a start:** the first change to catch up after it leaves each reservation in the same beds,
+due 30 minutes later or at its own time if that's later. The rule above then holds it until that time.
+That the server makes this change as it starts is only tested.
+
 **Proved of renewal:** the time that a guest is given to return is never before the shelter's
 `return_by`. If the stay is renewed within a minute of noon, and `return_by` is at least a minute off,
 it's just that time or an excused one. That they're given a time, and don't simply stay checked in, is
@@ -147,6 +155,6 @@ a city's size. It's proved that every request that's waiting or has a deadline c
 - what a reply shows, such as `place_in_line`, and surviving crashes and races
 
 Beside the scenes, src/random_city.tests sends random requests to the server and compares it with a
-model after each one. src/privacy.tests looks for five kinds of secret in all that outsiders are sent,
+model after each one, with outages between them. src/privacy.tests looks for five kinds of secret in all that outsiders are sent,
 and src/main.tests tries each route as each kind of caller. Those leave out `POST /password`, which has
 its own scenes. slow/full_city.py runs the largest city.

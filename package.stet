@@ -11,7 +11,9 @@ limits src/main.stet
   only src/access may use private_rows.read_as
   only src/allocation may use src/shelter.Room.with_party, src/shelter.Room.without_party
 
+  // main catches up as it starts. A route that did this would go around the proof of the line.
+  only src/main may use saved_state.Database.change
+
   // Each of these would go around a proof.
   nobody may use saved_state.Tx.skip_proof
-  nobody may use saved_state.Database.change
   nobody may use private_rows.Private.read_for_index

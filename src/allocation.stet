@@ -16,8 +16,8 @@ import ./placement { Offer, Site, Vacancy }
 import ./shelter { RoomKey }
 import ./state { State }
 import ./transitions {
-  frees_no_beds, has_just_started, has_ruled_out, holds_reservations, is_renewal, only_beds_moved, only_caught_up, only_line_served,
-  only_moved, only_time_passed, status_of,
+  frees_no_beds, has_just_started, has_ruled_out, holds_reservations, is_renewal, only_beds_moved,
+  only_caught_up, only_line_served, only_moved, only_postponed, only_time_passed, status_of,
 }
 import ./trip { Trip }
 import ./vacancies { lists_city }

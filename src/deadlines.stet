@@ -8,6 +8,7 @@ pub check Now { pub moment: Moment, pub night: Night, saved: ProofOnly<State> }
 // Does whatever the passing of time calls for. Beds that come free together are offered together,
 // or someone behind a family could take the first of them.
 pub fn catch_up(edit state: State, moment: Moment) -> Now {
+  require moment < moment + 30m  // A Moment stops at the end of its range, in the year 20237.
   claim result.moment == moment and state.last_night_served == some(result.night.date)
   claim only_beds_moved(old state, state)
   claim only_caught_up(old state, state, result.night, moment)
@@ -16,6 +17,9 @@ pub fn catch_up(edit state: State, moment: Moment) -> Now {
   claim if has_just_started(old state) { holds_reservations(old state, state, moment + 30m) }
 
   now = Now { moment, night: night_at(moment), saved: proof_only(state) }
+
+  // Staff couldn't check anyone in while the server was down, so this gives them time to.
+  if state.served_at.size() == 0 { hold_reservations(edit state, until: moment + 30m) }
   due = state.due_by(moment)
   pass_deadlines(edit state, due, now.night, moment)
 
@@ -51,6 +55,23 @@ spec fn Now.is_in_step(self) -> Bool {
 
 pub spec fn Now.finds_line_served(self, state: State) -> Bool {
   not @is_in_step() or is_line_served(state, @night, @moment)
+}
+
+fn hold_reservations(edit state: State, until: Moment) {
+  claim only_beds_moved(old state, state), only_postponed(old state, state, until)
+  claim holds_reservations(old state, state, until)
+
+  due = state.due_by(until)
+  for done, id in due {
+    invariant only_beds_moved(old state, state), only_postponed(old state, state, until)
+    invariant every i in 0..done {
+      status_of(state, due[i]) is not some(:reserved(_, arrive_by)) or arrive_by >= until
+    }
+
+    if state.booking(id).status is :reserved(place, arrive_by) and arrive_by < until {
+      set_status(edit state, id, :reserved(place, until))
+    }
+  }
 }
 
 // Each time is compared again here, so that no release rests on what the index found.

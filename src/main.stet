@@ -12,6 +12,7 @@ import server/http
 import server/jobs
 import server/members
 import server/private_rows
+import server/rules
 import server/saved_state
 import ./access
 import ./allocation
@@ -37,6 +38,8 @@ claim never uses saved_state.Database.write except [
   people.take_role,
   shelters.add_shelter,
 ]
+
+claim never uses saved_state.Database.change except [catch_up_at_start]
 
 // A party gets beds that it didn't have only in the last three, whose claims say which it may get.
 claim never uses allocation.put_status except [
@@ -86,6 +89,16 @@ fn add_jobs(edit router: http.Router<Text>) {
   }))
 }
 
+// If this can't be saved, as on a full disk, nor can a check-in. So the server goes on to serve
+// reads, and the first change that is saved counts as the start.
+fn catch_up_at_start() {
+  database.change(rules.no_caller(), (state, tx) => {
+    _ = allocation.catch_up(edit state, tx.now)
+  }) catch e {
+    Log.line("couldn't catch up at the start: {e}")
+  }
+}
+
 fn sign_in(request: http.SignInRequest) -> auth.SignIn<Text> {
   members.identify_caller(request, database.members())
 }
@@ -108,6 +121,7 @@ pub fn main() {
   http_config.validate(host)
   with settings.Given = settings.give(clocks), saved_state.Store = database.open() {
     members.add_admin_from_env("COORDINATOR_NAME", "COORDINATOR_PASSWORD", database)
+    catch_up_at_start()
     cores.each(config.core_count(port), _ => {
       http.serve(
         host,

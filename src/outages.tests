@@ -112,3 +112,30 @@ test "a stay that's renewed at a start keeps the shelter's own grace" {
     expect wes.is_due_at("21:10", day: 2)
   })
 }
+
+test "after a start on a full disk, the 30 minutes count from when a change can be saved" {
+  in_the_evening(() => {
+    (north, wes, bo) = wes_and_bo()
+    stop_at("18:30")
+    scenarios.set_disk_fault(:full)
+    start_at("19:10")
+    set_clock("20:00")
+    expect wes.status() == "reserved" and north.post(wes, "check-in").status() == 507
+
+    scenarios.set_disk_fault(:ok)
+    expect scenarios.becomes_true(2m, () => not wes.is_due_at("18:50"))
+    set_clock("20:29")
+    expect north.post(wes, "check-in").status() == 200 and bo.status() == "waiting"
+  })
+}
+
+test "a start that's cut short leaves the bed held" {
+  set_time_limit(5m)
+  in_the_evening(() => {
+    (north, wes, bo) = wes_and_bo()
+    stop_at("18:30")
+    simulate(() => start_at("19:10"))
+    set_clock("19:39")
+    expect north.post(wes, "check-in").status() == 200 and bo.status() == "waiting"
+  })
+}

@@ -62,7 +62,8 @@ pub type State {
   pub last_night_served: time.Date? = none,
 
   // When the line was last left served, under that night's date. It isn't saved, since the next
-  // start may have another zone, in which the doors close later.
+  // start may have another zone, in which the doors close later. So it's empty until the first
+  // change after a start has caught up.
   pub served_at: store.Table<time.Date, Moment, store.Unsaved> = store.Table(),
 }
 
@@ -102,6 +103,10 @@ pub fn State.line(self) -> List<Text> {
 
 // Returns the ids of the bookings whose deadlines have come.
 pub fn State.due_by(self, now: Moment) -> List<Text> {
+  claim every id: Text {
+    if @bookings.row(id)?.status.deadline() is some(deadline) and deadline <= now { result.has(id) }
+  }
+
   @bookings.all_by(it => it.deadline.index).through(now).keys()
 }
 

@@ -83,6 +83,16 @@ pub spec fn holds_reservations(was: State, state: State, until: Moment) -> Bool 
   }
 }
 
+// Each booking is as it was, or is a reservation whose time has been put off until `until`.
+pub spec fn only_postponed(was: State, state: State, until: Moment) -> Bool {
+  every id: Text {
+    identical(status_of(state, id), status_of(was, id))
+      or (status_of(was, id) is some(:reserved(place, agreed))
+        and agreed < until
+        and identical(status_of(state, id), some(:reserved(place, until))))
+  }
+}
+
 // Each booking is as it was, unless its time has come.
 pub spec fn only_time_passed(was: State, state: State, tonight: Night, now: Moment) -> Bool {
   every id: Text {
@@ -92,15 +102,24 @@ pub spec fn only_time_passed(was: State, state: State, tonight: Night, now: Mome
   }
 }
 
-// The same, but those who are then waiting may have been given beds.
+// The same, but those who are then waiting may have been given beds, and a start may have put off
+// a reservation's time.
 pub spec fn only_caught_up(was: State, state: State, tonight: Night, now: Moment) -> Bool {
   every id: Text {
     if status_of(was, id) is some(status) {
       status_of(state, id) is some(next)
         and (can_follow(was, status, next, tonight, now)
-          or (can_follow(was, status, :waiting, tonight, now) and next is :reserved(_, _)))
+          or (can_follow(was, status, :waiting, tonight, now) and next is :reserved(_, _))
+          or (has_just_started(was) and is_put_off(status, next)))
     }
   }
+}
+
+spec fn is_put_off(status: Status, next: Status) -> Bool {
+  status is :reserved(place, agreed)
+    and next is :reserved(kept, arrive_by)
+    and identical(kept, place)
+    and arrive_by > agreed
 }
 
 spec fn can_follow(was: State, status: Status, next: Status, tonight: Night, now: Moment) -> Bool {
