@@ -139,3 +139,44 @@ test "a start that's cut short leaves the bed held" {
     expect north.post(wes, "check-in").status() == 200 and bo.status() == "waiting"
   })
 }
+
+// Wes is in north's only bed, and is excused until 01:00 for the night of the 2nd.
+fn stop_with_wes_excused() -> (TestShelter, TestRequest) {
+  (north, wes, _) = wes_and_bo()
+  _ = north.post(wes, "check-in")
+  expect north.excuse(wes, march("01:00", day: 3)).status() == 200
+  stop_at("19:00")
+  (north, wes)
+}
+
+test "a guest whose excused time is still to come is expected, though the doors have closed" {
+  in_the_evening(() => {
+    (north, wes) = stop_with_wes_excused()
+    start_at("23:30", day: 2)
+    expect wes.is_due_at("01:00", day: 3)
+
+    if each(true, false) {
+      set_clock("00:45", day: 3)
+      expect north.post(wes, "check-in").status() == 200
+    } else {
+      set_clock("01:00", day: 3)
+      expect wes.status() == "missed"
+    }
+  })
+}
+
+test "a stay that's renewed just before its excused time gets the shelter's grace" {
+  in_the_evening(() => {
+    (_, wes) = stop_with_wes_excused()
+    start_at("00:50", day: 3)
+    expect wes.is_due_at("01:20", day: 3)
+  })
+}
+
+test "a guest stays checked in if the outage lasts past closing and their excused time" {
+  in_the_evening(() => {
+    (_, wes) = stop_with_wes_excused()
+    start_at(each("01:00", "02:00"), day: 3)
+    expect wes.status() == "checked_in"
+  })
+}
