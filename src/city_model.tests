@@ -193,7 +193,7 @@ fn City.renewal(self, was: Seen, place: Place, seen: Seen) -> Seen {
   }
 
   hours = @shelters[place.shelter].hours
-  if @now >= @tonight_at(hours.closes) { return was }
+  if @now >= @tonight_at(hours.closes) and excused_until <= @now { return was }
   expect is_about(seen.arrive_by, max(max(@tonight_at(hours.return_by), @now + 30m), excused_until))
 
   kept = seen.place else panic("a renewed stay has a place")

@@ -131,7 +131,8 @@ spec fn can_follow(was: State, status: Status, next: Status, tonight: Night, now
   }
 }
 
-// A stay goes back to the line only if its room is shut tonight, and no time was excused.
+// A stay goes back to the line only if its room is shut tonight, and no time was excused. It
+// remains checked in only if it's too late for the guests to be on their way.
 pub spec fn is_renewal(was: State, stay: Stay, next: Status, tonight: Night, now: Moment) -> Bool {
   use = was.rooms.row((stay.place.shelter, stay.place.room))?.plan.use
   is_cold = was.cold_nights.row(tonight.date) is not none
@@ -143,10 +144,17 @@ pub spec fn is_renewal(was: State, stay: Stay, next: Status, tonight: Night, now
       and arrive_by > now
       and arrive_by >= excused_until
       and is_time_to_return(was.shelters.row(stay.place.shelter), stay, arrive_by, tonight, now)
-    :checked_in(kept) =>
-      identical(kept.place, stay.place) and kept.excused_until == stay.excused_until
+    :checked_in(kept) => identical(kept.place, stay.place)
+      and kept.excused_until == stay.excused_until
+      and excused_until <= now
+      and has_closed(was.shelters.row(stay.place.shelter), tonight, now)
     else => false
   }
+}
+
+spec fn has_closed(shelter: Shelter?, tonight: Night, now: Moment) -> Bool {
+  opaque
+  shelter is some(profile) and now >= profile.hours.on(tonight).closes
 }
 
 // A guest is never due back before the shelter's hour. If the stay is renewed on time, that hour or
