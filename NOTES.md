@@ -61,8 +61,8 @@ otherwise.
   stays so, and offers and renewals that are made at the start keep their own times. If nothing can be
   saved at the start, as on a full disk, the 30 minutes count from when something can.
 - A stay that's renewed late gets the shelter's grace from then, or the time since noon if that's less,
-  even past `return_by` or closing. If the doors have already closed, it stays checked in until the
-  next noon.
+  even past `return_by` or closing. If the doors have already closed, and no excused time is still to
+  come, it stays checked in until the next noon.
 - If the clock is set back or `TIME_ZONE` is changed, the line is served again within a minute. Times
   that have been agreed stay as they are.
 - If the clocks repeat one of a shelter's times, the first counts. If they skip it, the jump does.

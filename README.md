@@ -126,8 +126,8 @@ That the server makes this change as it starts is only tested.
 
 **Proved of renewal:** the time that a guest is given to return is never before the shelter's
 `return_by`. If the stay is renewed within a minute of noon, and `return_by` is at least a minute off,
-it's just that time or an excused one. That they're given a time, and don't simply stay checked in, is
-only tested.
+it's just that time or an excused one. A renewal leaves them checked in only if the doors have closed
+and no excused time is still to come.
 
 **Proved of the line,** for every route that uses `changes.write` and for the jobs that catch up:
 - A party is offered beds only when no free bed suits anyone who's waiting and asked earlier.

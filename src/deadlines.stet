@@ -114,9 +114,10 @@ fn renewal(state: State, stay: Stay, tonight: Night, now: Moment) -> Status {
   if not is_open and excused_until <= now { return :waiting }
 
   // After an outage, return_by may have passed with nobody able to check in. If the doors have
-  // closed too, nobody else could use the beds tonight, and the guests may well be asleep in them.
+  // closed too, nobody else could use the beds tonight, and the guests may well be asleep in them,
+  // unless they're excused until later.
   doors = state.shelter(stay.place.shelter).hours.on(tonight)
-  if now >= doors.closes {
+  if now >= doors.closes and excused_until <= now {
     return :checked_in(Stay { ..stay, night_ends: tonight.ends() })
   }
 
