@@ -1,5 +1,8 @@
 import server/scenarios
-import ../scenes { beds, coordinator, follow, open_shelter, set_clock, with_server, worker }
+import ../scenes {
+  beds, coordinator, follow, in_the_evening, march, open_shelter, profile, set_clock, TestRequest,
+  TestShelter, with_server, worker,
+}
 
 with scenarios
 
@@ -42,5 +45,83 @@ test "an overflow stay lasts as long as the cold, and then has its place in line
     expect north.post(guest, "check-in").status() == 200
     set_clock("12:00", day: 3)
     expect [guest, next].map(each => each.show().int_at("place_in_line")) == [1, 2]
+  })
+}
+
+// Wes sleeps in north's only bed on the 1st, which is cold, and goes back to the line at noon.
+fn wes_after_a_cold_night() -> (TestShelter, TestRequest) {
+  north = open_shelter("north")
+  north.put_room("hall", beds(1, use: "overflow"))
+  _ = coordinator().put("/cold-nights/2027-03-01", "")
+  wes = follow(worker("ann"))
+  expect north.post(wes, "check-in").status() == 200
+  set_clock("12:00", day: 2)
+  expect wes.status() == "waiting"
+  (north, wes)
+}
+
+test "last night's guest isn't due before return_by when a cold night is declared late" {
+  in_the_evening(() => {
+    (_, wes) = wes_after_a_cold_night()
+    (declared, due, day) = each(("14:00", "20:00", 2), ("19:45", "20:35", 2), ("14:00", "17:30", 3))
+    set_clock(declared, day)
+    expect coordinator().put("/cold-nights/2027-03-0{day}", "").status() == 204
+    expect wes.is_due_at(due, day)
+  })
+}
+
+test "a guest whose room shut has until return_by in any room of that shelter, and no other" {
+  in_the_evening(() => {
+    ((north, wes), south) = (wes_after_a_cold_night(), open_shelter("south"))
+    set_clock("14:00", day: 2)
+    if each(true, false) {
+      south.put_room("dorm", beds(1))
+      expect wes.is_due_at("17:30", day: 2)
+      expect wes.post("decline").text_at("status") == "waiting"
+    }
+
+    north.put_room("dorm", beds(2))
+    expect wes.is_due_at("20:00", day: 2)
+    expect follow(wes.worker).is_due_at("17:30", day: 2)
+  })
+}
+
+test "a guest whose room shut has until return_by as it is now, after a restart or a new trip" {
+  in_the_evening(() => {
+    (north, wes) = wes_after_a_cold_night()
+    scenarios.power_loss()
+    scenarios.start([])
+    expect wes.post("rejoin", `{"minutes":5}`).status() == 200
+    later = profile("north").replace("20:00", "21:00")
+    expect north.staff.put("/shelters/{north.id}", later).status() == 200
+    north.put_room("dorm", beds(1))
+    expect wes.is_due_at("21:00", day: 2)
+  })
+}
+
+test "a guest whose room is closed at noon has until return_by in the room next door" {
+  in_the_evening(() => {
+    north = open_shelter("north")
+    north.put_room("dorm", beds(1))
+    wes = follow(worker("ann"))
+    _ = north.post(wes, "check-in")
+    north.put_room("dorm", beds(1, use: "closed"))
+    north.put_room("annex", beds(1))
+    set_clock("12:00", day: 2)
+    expect wes.show().text_at("place.room") == "annex" and wes.is_due_at("20:00", day: 2)
+  })
+}
+
+test "a guest whose room shut doesn't go ahead of someone who asked earlier" {
+  in_the_evening(() => {
+    (north, ann, cora) = (open_shelter("north"), worker("ann"), coordinator())
+    north.put_room("hall", beds(1, use: "overflow"))
+    _ = cora.put("/cold-nights/2027-03-01", "")
+    (far, wes) = (follow(ann, trip: `{"minutes":300}`), follow(ann))
+    expect north.post(wes, "check-in").status() == 200
+
+    set_clock("14:00", day: 2)
+    _ = cora.put("/cold-nights/2027-03-02", "")
+    expect far.is_due_at("19:30", day: 2) and wes.status() == "waiting"
   })
 }
