@@ -29,6 +29,7 @@ pub data City {
   cold_nights: Set<Date> = Set(),
   requests: List<Seen> = [],                // oldest first
   missed_tonight: Map<Text, Text> = Map(),  // the shelter, by request
+  shut_out_tonight: Map<Text, Text> = Map(),  // the same, for stays that weren't renewed
 }
 
 pub data Choice { key: RoomKey, free: Beds }
@@ -101,7 +102,9 @@ fn City.arrival(self, seen: Seen, shelter: Str) -> Moment? {
     return none
   }
 
-  min(max(at_door, @tonight_at(profile.hours.opens)) + 30m, closes)
+  usual = min(max(at_door, @tonight_at(profile.hours.opens)) + 30m, closes)
+  is_returning = @shut_out_tonight.get(seen.id) == some(shelter)
+  if is_returning { max(usual, @tonight_at(profile.hours.return_by)) } else { usual }
 }
 
 fn accessible_beds_taken(party: Party, choice: Choice) -> Int {
@@ -167,7 +170,10 @@ pub fn City.restart(edit self, now: Moment, shown: [Seen]) {
 pub fn City.pass_time(edit self, now: Moment, shown: [Seen]) {
   is_new_night = night_of(now) != night_of(@now)
   @now = now
-  if is_new_night { @missed_tonight.clear() }
+  if is_new_night {
+    @missed_tonight.clear()
+    @shut_out_tonight.clear()
+  }
 
   var renewed = List<Int>()
   for i in 0..@requests.size {
@@ -179,6 +185,7 @@ pub fn City.pass_time(edit self, now: Moment, shown: [Seen]) {
     } else if was.status is :checked_in and is_new_night {
       @requests[i] = @renewal(was, place, shown[i])
       if @requests[i].status is :reserved { renewed.push(i) }
+      if @requests[i].status is :waiting { @shut_out_tonight[was.id] = place.shelter }
     }
   }
 
