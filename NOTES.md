@@ -4,8 +4,6 @@
 SPEC.md is a short brief. These are the readings that the program follows until the owner says
 otherwise.
 
-6. **Should overflow guests keep their beds if the next cold night is declared after noon?** They
-   don't. They went back to the line at noon, so someone who asked earlier may get their beds.
 12. **How does a coordinator lose the job?** There's no route for it.
 
 ## What must always hold
@@ -21,6 +19,8 @@ otherwise.
 7. Only a shelter's own staff can see its guest list.
 8. After a start, a bed that was reserved before the stop stays held for at least 30 minutes, unless
    it's given up.
+9. A party whose room shut, and that's offered beds at the same shelter that night, is never due before
+   `return_by`.
 
 ## Other rules
 - "Together" means one room. A family that no single room can take waits, even if one shelter has
@@ -47,6 +47,10 @@ otherwise.
 - A child who comes with an adult is exempt from a condition on gender, but not from one on age.
 - A stay has no maximum length, and is renewed even if the conditions have changed since it began.
 - Changing a shelter's hours, closing a room or withdrawing a cold night leaves held beds held.
+- Overflow guests go back to the line at noon if the night hasn't been declared cold. If it's declared
+  later, someone who asked earlier may get their beds.
+- A party whose room shut has until that shelter's `return_by`, as it is at the offer, for the whole of
+  that night, even if it has rejoined or declined another shelter since.
 - Only a shelter's staff can excuse a late arrival.
 - A stay that has been excused for the coming night is renewed even if its room is closed afterward.
   An excuse is refused if the room is already due to be shut that night.

@@ -47,6 +47,11 @@ after the doors have closed waits for noon.
 | `missed` | The beds were released. The party gets no more offers until it rejoins, at its old place in line |
 | `checked_out`, `canceled` | It's over |
 
+**Declare a cold night before noon** if you can, so that those in overflow keep their beds. A party
+whose room is shut goes back to its place in line, where someone who asked earlier may get them. If
+it's offered beds at the same shelter that night, it's due at the usual time for an offer or at
+`return_by`, whichever is later.
+
 **Staff have 30 minutes after an outage** to check in whoever came while the server was down. When it
 starts, each reservation that was open is held for at least that long, even past closing or noon, and
 its `arrive_by` shows the new time. After that, a bed that hasn't been claimed goes to the line.
@@ -114,7 +119,8 @@ accessible one for each person who needs it. A new route that wrote to the table
 outside these claims, though not outside the ones above.
 - *An offer to the line* is of free beds, in a shelter that admits the party and that it hasn't ruled
   out, with an arrival time that it can make while the doors are open. It includes an accessible bed
-  that isn't needed only if no suitable room in the city could have given more standard beds.
+  that isn't needed only if no suitable room in the city could have given more standard beds. If the
+  request says that its room in that shelter shut that night, the time is never before `return_by`.
 - *A latecomer* is found beds at the shelter that they missed if, and only if, it admits them and has
   a room that suits them. The beds are free, and spare accessible ones in the same way, among its rooms.
 - *A move at renewal* stays within the shelter, keeps the arrival time and uses fewer accessible beds.
@@ -143,8 +149,9 @@ What those return, or how they refuse, doesn't depend on the name or note, excep
 team and the staff of the shelter whose list it's on (src/privacy.stet). That routes pass the real
 caller, and keep the rest of a booking as private, is only tested.
 
-**Only checked on every change:** that only coordinators change roles and cold nights, and the limits on
-a city's size. It's proved that every request that's waiting or has a deadline counts toward its limit.
+**Only checked on every change:** that only coordinators change roles and cold nights, that a request
+says where and when its room last shut, and the limits on a city's size. It's proved that every request
+that's waiting or has a deadline counts toward its limit.
 
 **Only tested:**
 - which night it is, and when a shelter's doors open and close in it, which the proofs take as given

@@ -5,10 +5,11 @@ part deadlines, line
 import error
 import time { Date }
 import ./admission { Applicant, Party }
-import ./booking { Booking, Place, Status, Stay }
+import ./booking { Booking, Place, ShutOut, Status, Stay }
 import ./fairness {
   free_in, has_room_for, is_best_regular_place, is_fair_in_shelter, is_fair_move, is_fair_offer,
-  is_line_served, is_passed_over, nothing_suits, others_are_still_passed_over, suits,
+  is_line_served, is_passed_over, keeps_return_by, nothing_suits, others_are_still_passed_over,
+  suits,
 }
 import ./night { Night, night_at }
 import ./occupancy { adds_up }

@@ -1,5 +1,6 @@
 // One party's request for beds, from joining the line to leaving the shelter.
 import json { Json }
+import time { Date }
 import ./admission { Party }
 import ./shelter { Beds, Name, RoomKey }
 
@@ -58,8 +59,11 @@ pub fn Status.forget_at(self) -> Moment? {
   }
 }
 
+// The latest night for which a party's stay wasn't renewed, because its room here was shut.
+pub data ShutOut { shelter: Text, night: Date }
+
 // A party holds beds for all of its people in one room, or none at all.
-pub data Booking { team: Name, party: Party, status: Status = :waiting }
+pub data Booking { team: Name, party: Party, status: Status = :waiting, shut_out: ShutOut? = none }
   where status.place() is not some(place) or is_enough(place.beds, party)
 
 pub fn is_enough(beds: Beds, party: Party) -> Bool {

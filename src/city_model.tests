@@ -27,8 +27,8 @@ pub data City {
   shelters: Map<Text, Shelter> = Map(),
   rooms: Map<RoomKey, RoomPlan> = Map(),
   cold_nights: Set<Date> = Set(),
-  requests: List<Seen> = [],                // oldest first
-  missed_tonight: Map<Text, Text> = Map(),  // the shelter, by request
+  requests: List<Seen> = [],                  // oldest first
+  missed_tonight: Map<Text, Text> = Map(),    // the shelter, by request
   shut_out_tonight: Map<Text, Text> = Map(),  // the same, for stays that weren't renewed
 }
 

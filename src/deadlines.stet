@@ -92,7 +92,13 @@ fn pass_deadlines(edit state: State, due: [Text], tonight: Night, now: Moment) {
       :reserved(place, arrive_by) if now >= arrive_by => :overdue(place.shelter, tonight.ends())
       :checked_in(stay) if now >= stay.night_ends => {
         renewed.push(id)
-        renewal(state, stay, tonight, now)
+        carried = renewal(state, stay, tonight, now)
+        if carried is :waiting {
+          shut_out = ShutOut { shelter: stay.place.shelter, night: tonight.date }
+          state.bookings.put(id, Booking { ..state.booking(id), shut_out })
+        }
+
+        carried
       }
       :overdue(_, night_ends) if now >= night_ends => :missed(now)
       else => continue

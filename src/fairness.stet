@@ -118,7 +118,20 @@ pub spec fn is_fair_offer(
     })
 }
 
-// The same for someone at a shelter's door, who can only choose among its rooms.
+// A party whose room in this shelter shut tonight isn't due there before the other guests are.
+pub spec fn keeps_return_by(
+  state: State,
+  id: Text,
+  shelter: Text,
+  arrive_by: Moment,
+  night: Night,
+) -> Bool {
+  shut = state.bookings.row(id)?.shut_out else return true
+  if shut.shelter != shelter or shut.night != night.date { return true }
+  state.shelters.row(shelter) is some(profile) and arrive_by >= profile.hours.on(night).return_by
+}
+
+// The same as a fair offer, for someone at a shelter's door, who can only choose among its rooms.
 pub spec fn is_fair_in_shelter(
   state: State,
   shelter: Text,

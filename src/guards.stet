@@ -2,7 +2,7 @@
 // check.
 import time { Date }
 import server/saved_state { Tx }
-import ./booking { Booking, Place, Status, Stay }
+import ./booking { Booking, Place, ShutOut, Status, Stay }
 import ./shelter { Room, RoomKey }
 import ./state { coordinator_role, Role, State }
 import ./trip { Trip }
@@ -42,6 +42,16 @@ pub fn keep_promises(before: State, after: State, edit tx: Tx) {
   kept_stays =
     tx.keeps_rule("a guest keeps their beds, and an excused time, until they leave", stays_kept)
   proved require kept_stays
+
+  // An offer goes by this, to give last night's guests until the shelter's return_by.
+  shut_outs_noted = after.bookings.all_changes(before.bookings, (_, was, became) => {
+    was is not some(booking)
+      or became is not some(next)
+      or next.shut_out
+        == (new_shut_out(before, booking, after.last_night_served, now) else booking.shut_out)
+  })
+
+  tx.guard_rule("a request says where and when its room last shut", shut_outs_noted)
 
   // A booking's id is its place in line, so it has that for as long as it's waiting.
   none_dropped = after.bookings.all_changes(before.bookings, (_, was, became) => {
@@ -136,6 +146,13 @@ fn keeps_stay(stay: Stay, next: Status, is_open: Bool, is_staff: Bool, now: Mome
 
 fn keeps_excuse(stay: Stay, until: Moment?) -> Bool {
   stay.excused_until is not some(agreed) or (until is some(kept) and kept >= agreed)
+}
+
+fn new_shut_out(state: State, was: Booking, night: Date?, now: Moment) -> ShutOut? {
+  :checked_in(stay) = was.status else return none
+  has_ended = now >= stay.night_ends and (stay.excused_until else now) <= now
+  if not has_ended or is_open_on(state, stay.place, night) { return none }
+  ShutOut { shelter: stay.place.shelter, night: try night }
 }
 
 fn is_open_on(state: State, place: Place, night: Date?) -> Bool {

@@ -99,6 +99,10 @@ fn stay(excused_until: Moment? = none) -> Stay {
   Stay { place: place(), night_ends: noon, excused_until }
 }
 
+fn note_shut_out(edit state: State, shelter: Str, night: Date) {
+  _ = state.bookings.update("a", it => { it.shut_out = ShutOut { shelter, night } })
+}
+
 // Returns whether this user may give `next` to a guest who has this stay.
 fn may_change(
   user: Str,
@@ -117,6 +121,7 @@ fn may_change(
     state.last_night_served = time.date(now - 12h)
     put(edit state, "a", next)
     if next.place() is none { state.rooms.put(("north", "dorm"), Room { plan }) }
+    if not plan.is_open(is_cold) { note_shut_out(edit state, "north", time.date(noon)) }
   })
 
   expect rule == "" or rule.contains("until they leave")
@@ -150,6 +155,31 @@ test "a stay is renewed at noon if its room is open" {
   expect not may_change("ann", stay(), :waiting, noon)
   expect not may_change("ann", stay(), :missed(noon), noon)
   expect not may_change("ann", stay(excused), :reserved(place(), excused - 1ms), noon)
+}
+
+test "a party whose room shuts is noted for that shelter and night, and stays so" {
+  (tonight, closed) = (time.date(noon), RoomPlan { ..empty_dorm().plan, use: :closed })
+  var before = city()
+  before.rooms.put(("north", "dorm"), Room { plan: closed }.with_party(place().beds))
+  put(edit before, "a", :checked_in(stay()))
+  (shelter, night) = (each("north", "south", "nowhere"), each(tonight, time.date(noon + 24h)))
+  rule = broken_from(before, "", noon, state => {
+    state.last_night_served = tonight
+    state.rooms.put(("north", "dorm"), Room { plan: closed })
+    put(edit state, "a", :waiting)
+    if shelter != "nowhere" { note_shut_out(edit state, shelter, night) }
+  })
+
+  expect if shelter == "north" and night == tonight {
+    rule == ""
+  } else {
+    rule.contains("last shut")
+  }
+
+  var noted = city()
+  note_shut_out(edit noted, "north", tonight)
+  expect broken_from(noted, "nia", agreed, state => put(edit state, "a", :checked_in(stay())))
+    .contains("last shut")
 }
 
 test "a time that's excused for the next night can't be lost or made earlier" {

@@ -61,6 +61,10 @@ fn try_to_place(edit state: State, edit sites: List<Site>, id: Str, now: Now) {
     else => identical(state, old state) and nothing_suits(state, id, now.night, now.moment)
   }
 
+  claim if status_of(state, id) is some(:reserved(place, arrive_by)) {
+    keeps_return_by(old state, id, place.shelter, arrive_by, now.night)
+  }
+
   claim lists_city(sites, state, now.night)
   claim only_beds_moved(old state, state), only_line_served(old state, state)
   claim state.bookings.differs_only_at((old state).bookings, id)
@@ -68,8 +72,15 @@ fn try_to_place(edit state: State, edit sites: List<Site>, id: Str, now: Now) {
   offer = find_offer(state, sites, id, now) else return
   site = sites[offer.site]
   place = Place { shelter: site.id, room: site.rooms[offer.pick.room].name, beds: offer.pick.beds }
+
+  // Last night's guests may not hear of the offer, and would come back at the usual hour.
+  var arrive_by = offer.arrive_by
+  if state.booking(id).shut_out == some(ShutOut { shelter: site.id, night: now.night.date }) {
+    arrive_by = max(arrive_by, site.doors.return_by)
+  }
+
   spec was = state
-  put_status(edit state, id, :reserved(place, offer.arrive_by))
+  put_status(edit state, id, :reserved(place, arrive_by))
   proof others_are_still_passed_over(was, state, id, now.night, now.moment)
   vacancies.refresh(edit sites, offer.site, offer.pick.room, state, now.night, proof_only(was))
 }

@@ -61,6 +61,7 @@ pub type Grace = Duration where 1m <= it <= 12h
 
 // A shelter's hours on one night.
 pub data Doors { opens: Moment, return_by: Moment, closes: Moment, grace: Grace }
+  where return_by <= closes
 
 pub fn Hours.on(self, night: Night) -> Doors {
   Doors {

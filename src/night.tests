@@ -34,6 +34,12 @@ test "every moment is inside its night" (minutes: u32) {
   expect night.starts() <= now < night.ends()
 }
 
+test "guests are due back no later than the doors close, as the clocks change" {
+  night = new_york(moment(each("2027-03-13T15:00:00-05:00", "2027-11-06T15:00:00-04:00")))
+  walls = ["23:00", "00:59", "01:00", "01:30", "01:59", "02:00", "02:30", "03:00", "03:01"]
+  expect walls.map(it => night.at(wall(it))).is_sorted()
+}
+
 fn accepts(opens: Str, return_by: Str, closes: Str) -> Bool {
   sent = json.object().put("opens", opens).put("return_by", return_by).put("closes", closes)
   json.try_decode<Hours>(sent.finish()) is not none
