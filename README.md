@@ -163,5 +163,5 @@ that's waiting or has a deadline counts toward its limit.
 
 Beside the scenes, src/random_city.tests sends random requests to the server and compares it with a
 model after each one, with outages between them. src/privacy.tests looks for five kinds of secret in all that outsiders are sent,
-and src/main.tests tries each route as each kind of caller. Those leave out `POST /password`, which has
+and src/main.tests tries each route as each kind of caller, including accounts that have no role. Those leave out `POST /password`, which has
 its own scenes. slow/full_city.py runs the largest city.

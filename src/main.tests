@@ -3,13 +3,22 @@ import json
 import tasks
 import server/access_test { Customer }
 import server/request_search
-import server/scenarios { wait }
+import server/scenarios { TestClient, wait }
 import ./scenes {
   ask, beds, coordinator, follow, id_of, in_the_evening, march, open_shelter, profile, request_body,
-  set_clock, sign_up_as, time_until, worker,
+  set_clock, sign_up, sign_up_as, time_until, worker,
 }
 
 with scenarios
+
+// Anyone can sign up, so an account that has no role is refused by every route that isn't listed
+// here, including any that's added later.
+fn accounts_with_no_role(name: Str) -> List<(TestClient, Text)> {
+  routes = "/* except /join /login /logout /password /me /healthz"
+  (stranger, dismissed) = (sign_up("{name}-stranger"), worker("{name}-dismissed"))
+  expect coordinator().delete("/people/{id_of(dismissed)}/role").status() == 204
+  [(stranger, routes), (dismissed, routes)]
+}
 
 // Any team may send people to any shelter, so shelters are kept apart in one test, and teams in
 // another. Here a customer is a shelter, and the team that sends it guests serves everyone.
@@ -33,7 +42,8 @@ fn set_up_shelter(name: Str) -> Customer {
     people: [shelter.staff],
     staff: [cora, team],
     staff_only: ["/people/*", "POST /shelters", "PUT DELETE /cold-nights/:night"],
-    refused: [(team, "/shelters/:shelter/guests/*"), (cora, "/shelters/:shelter/guests/*")],
+    refused: [(team, "/shelters/:shelter/guests/*"), (cora, "/shelters/:shelter/guests/*")]
+      + accounts_with_no_role(name),
     leavers: [(spare, dismissal)],
   }
 }
@@ -82,7 +92,7 @@ fn set_up_team(name: Str) -> Customer {
   Customer {
     people: [team],
     staff: [cora],
-    refused: [(cora, "/requests/*")],
+    refused: [(cora, "/requests/*")] + accounts_with_no_role(name),
     leavers: [(spare, dismissal)],
   }
 }

@@ -23,6 +23,20 @@ test "an account opens nothing until it has a role, or after it's lost it" {
   })
 }
 
+test "an account with no role sees nothing of the city" {
+  with_server(() => {
+    (north, stranger, dismissed) = (open_shelter("north"), sign_up("bo"), worker("ann"))
+    expect coordinator().delete("/people/{id_of(dismissed)}/role").status() == 204
+
+    // main.tests tries every route, but not on an empty guest list, where no name is looked up.
+    own = "/shelters/{north.id}"
+    for path in ["/shelters", "{own}/rooms", "{own}/guests", "/cold-nights"] {
+      expect north.staff.get(path).status() == 200
+      expect stranger.get(path).status() == 403 and dismissed.get(path).status() == 403
+    }
+  })
+}
+
 test "a role needs a real shelter, and someone who isn't a coordinator" {
   with_server(() => {
     (cora, north) = (coordinator(), open_shelter("north"))
