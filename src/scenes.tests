@@ -27,6 +27,12 @@ pub fn log_in(name: Str) -> TestClient {
 
 pub fn coordinator() -> TestClient { log_in("cora") }
 
+// Starts the server again, which is how a coordinator is added.
+pub fn add_coordinator(name: Str) -> TestClient {
+  scenarios.start(["COORDINATOR_NAME={name}", "COORDINATOR_PASSWORD={name} password"])
+  log_in(name)
+}
+
 pub fn id_of(client: TestClient) -> Text { client.get("/me").text_at("id") }
 
 pub fn sign_up_as(name: Str, kind: Str, value: Str) -> TestClient {

@@ -1,6 +1,8 @@
+import tasks
 import server/scenarios
 import ../scenes {
-  beds, coordinator, follow, id_of, open_shelter, set_clock, sign_up, with_server, worker,
+  add_coordinator, beds, coordinator, follow, id_of, open_shelter, set_clock, sign_up, with_server,
+  worker,
 }
 
 with scenarios
@@ -86,5 +88,69 @@ test "someone who has left a shelter can't get a guest's name by repeating a req
     _ = if each(true, false) { cora.delete(role) } else { cora.put(role, `{"outreach":"west"}`) }
     repeat = repeater.post(check_in, "")
     expect repeat.status() == 409 and not repeat.contains("Guest of ann")
+  })
+}
+
+test "a coordinator who is removed is an ordinary account from then on, with every token" {
+  with_server(() => {
+    (phone, desk, ann) = (coordinator(), coordinator(), worker("ann"))
+    dan = add_coordinator("dan")
+    (path, outreach) = ("/people/{id_of(phone)}/role", `{"outreach":"east"}`)
+    expect dan.delete(path).status() == 204
+
+    if each(false, true) {
+      name = each("cora", "Cora")
+      scenarios.start(["COORDINATOR_NAME={name}", "COORDINATOR_PASSWORD=cora password"])
+    }
+
+    for cora in [phone, desk, coordinator()] {
+      expect cora.get("/me").json_at("is_coordinator") == "false"
+      expect cora.get("/people").status() == 403 and cora.get("/shelters").status() == 403
+      expect cora.put("/people/{id_of(ann)}/role", outreach).status() == 403
+    }
+
+    expect ann.get("/me").text_at("role.outreach") == "ann"
+    expect dan.delete(path).status() == 404
+    expect dan.put(path, outreach).status() == 200
+    expect phone.get("/requests").status() == 200 and phone.get("/people").status() == 403
+  })
+}
+
+test "a coordinator can't remove themselves, even if there's another" {
+  with_server(() => {
+    caller = if each(false, true) { add_coordinator("dan") } else { coordinator() }
+    expect caller.delete("/people/{id_of(caller)}/role").status() == 409
+    expect caller.get("/me").json_at("is_coordinator") == "true"
+    expect caller.delete("/people/nobody/role").status() == 404
+  })
+}
+
+test "if two coordinators remove each other at once, one remains" {
+  set_time_limit(5m)
+  with_server(() => {
+    pair = [coordinator(), add_coordinator("dan")]
+    paths = pair.map(it => "/people/{id_of(it)}/role")
+    replies = simulate(only: [], () => tasks.map_index(2, i => pair[i].delete(paths[1 - i])))
+    expect replies.map(it => it.status()).sorted() == [204, 403]
+    for i, reply in replies {
+      expect (pair[i].get("/people").status() == 200) == (reply.status() == 204)
+    }
+  })
+}
+
+test "a request that a coordinator began before they were removed saves nothing" {
+  with_server(() => {
+    (cora, ann, dan) = (coordinator(), sign_up("ann"), add_coordinator("dan"))
+    (hers, anns) = ("/people/{id_of(cora)}/role", "/people/{id_of(ann)}/role")
+    (late, removal) = tasks.all(
+      () => cora.with_slow_body(10s).put(anns, `{"outreach":"east"}`),
+      () => {
+        scenarios.wait(5s)
+        dan.delete(hers)
+      },
+    )
+
+    expect removal.status() == 204 and late.status() == 403
+    expect ann.get("/shelters").status() == 403
   })
 }
