@@ -170,6 +170,13 @@ pub fn keep_to_roles(before: State, after: State, edit tx: Tx) {
     is_coordinator or after.roles.all_changes(before.roles, (_, _, _) => false),
   )
 
+  // Whoever removes a coordinator is still one afterward, so the city is never left without.
+  tx.guard_rule(
+    "a coordinator is removed only by another",
+    tx.members.new_roles().is_empty()
+      or (is_coordinator and (tx.members.get(tx.user_id)?.role else 0) >= coordinator_role),
+  )
+
   tx.guard_rule(
     "only a coordinator declares or withdraws a cold night",
     is_coordinator or after.cold_nights.all_changes(before.cold_nights, (_, _, _) => false),

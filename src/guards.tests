@@ -1,11 +1,13 @@
 // These break each rule on purpose. The routes never do, so nothing else would notice if a rule
 // were weakened.
 import time
+import server/members
 import server/private_rows { Private }
 import server/saved_state
 import ./admission { Party, Person }
 import ./booking { Identity }
 import ./shelter { Beds, RoomPlan, Use }
+import ./state { database }
 import ./trip { Trip }
 
 const agreed = Moment.epoch() + 1h
@@ -265,4 +267,21 @@ test "a latecomer is taken in, or goes back to the line, however many requests a
   })
 
   expect rule == ""
+}
+
+test "a coordinator is removed only by another, who remains one" {
+  var first = saved_state.fake_tx("", agreed)
+  ids = ["cora", "dan"].map(
+    name => members.add_account(edit first, name, members.no_password(), database).id
+  )
+  for id in ids {
+    members.set_role(edit first, id, coordinator_role, members.allowed_by_app(), database)
+  }
+
+  (caller, role) = (each(0, 1), each(0, coordinator_role))
+  var tx = saved_state.fake_tx(ids[caller], agreed, role)
+  tx.members = first.members
+  members.set_role(edit tx, ids[0], 0, members.allowed_by_app(), database)
+  saved_state.run_rules(city(), city(), edit tx)
+  expect (tx.broken_rule is none) == (caller == 1 and role == coordinator_role)
 }

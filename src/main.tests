@@ -5,8 +5,8 @@ import server/access_test { Customer }
 import server/request_search
 import server/scenarios { TestClient, wait }
 import ./scenes {
-  ask, beds, coordinator, follow, id_of, in_the_evening, march, open_shelter, profile, request_body,
-  set_clock, sign_up, sign_up_as, time_until, worker,
+  add_coordinator, ask, beds, coordinator, follow, id_of, in_the_evening, log_in, march,
+  open_shelter, profile, request_body, set_clock, sign_up, sign_up_as, time_until, worker,
 }
 
 with scenarios
@@ -15,9 +15,19 @@ with scenarios
 // here, including any that's added later.
 fn accounts_with_no_role(name: Str) -> List<(TestClient, Text)> {
   routes = "/* except /join /login /logout /password /me /healthz"
-  (stranger, dismissed) = (sign_up("{name}-stranger"), worker("{name}-dismissed"))
-  expect coordinator().delete("/people/{id_of(dismissed)}/role").status() == 204
-  [(stranger, routes), (dismissed, routes)]
+  dismissed = [worker("{name}-dismissed"), log_in("{name}-coordinator")]
+  for client in dismissed {
+    expect coordinator().delete("/people/{id_of(client)}/role").status() == 204
+  }
+
+  (dismissed[..] + [sign_up("{name}-stranger")]).map(client => (client, routes))
+}
+
+fn with_spare_coordinators(scene: fn()) {
+  in_the_evening(() => {
+    for name in access_test.names { _ = add_coordinator("{name}-coordinator") }
+    scene()
+  })
 }
 
 // Any team may send people to any shelter, so shelters are kept apart in one test, and teams in
@@ -50,7 +60,7 @@ fn set_up_shelter(name: Str) -> Customer {
 
 test "each route keeps shelters apart" {
   set_time_limit(15m)
-  access_test.run(in_the_evening, set_up_shelter, [
+  access_test.run(with_spare_coordinators, set_up_shelter, [
     // Everyone with a role sees every shelter's hours, rooms and counts.
     :shared("GET /shelters"),
     :shared("GET /shelters/:id/rooms"),
@@ -61,7 +71,7 @@ test "each route keeps shelters apart" {
 }
 
 fn with_one_shelter(scene: fn()) {
-  in_the_evening(() => {
+  with_spare_coordinators(() => {
     open_shelter("north").put_room("dorm", beds(100))
     for name in ["south", "west"] { _ = coordinator().post("/shelters", profile(name)) }
     scene()
