@@ -1,11 +1,5 @@
 # Notes
 
-## Open questions
-SPEC.md is a short brief. These are the readings that the program follows until the owner says
-otherwise.
-
-12. **How does a coordinator lose the job?** There's no route for it.
-
 ## What must always hold
 1. A bed that I promise is really there: no bed is held for two people at once.
 2. A family is placed together, or keeps its place in line.
@@ -21,6 +15,9 @@ otherwise.
    it's given up.
 9. A party whose room shut, and that's offered beds at the same shelter that night, is never due before
    `return_by`.
+10. The city always has a coordinator, from the start that adds its first. One who's been removed has
+    none of that job's rights.
+11. An account with no role sees nothing of the city.
 
 ## Other rules
 - "Together" means one room. A family that no single room can take waits, even if one shelter has
@@ -64,6 +61,8 @@ otherwise.
 - Every start gives reservations their 30 minutes, however short the stop. Whoever was already `missed`
   stays so, and offers and renewals that are made at the start keep their own times. If nothing can be
   saved at the start, as on a full disk, the 30 minutes count from when something can.
+- A party whose bed is held past noon, and that's checked in after noon, is in for the new night, even
+  if its room is shut for that night.
 - A stay that's renewed late gets the shelter's grace from then, or the time since noon if that's less,
   even past `return_by` or closing. If the doors have already closed, and no excused time is still to
   come, it stays checked in until the next noon.
@@ -74,6 +73,8 @@ otherwise.
   that it missed. If the server was down at that night's end, the days count from when it came back.
 - A shelter can't be removed. To retire one, close its rooms.
 - A coordinator can't hold another role, but could give one to a second account of their own. So
-  coordinators have to be trusted with that.
+  coordinators have to be trusted with that. The roles that one gave stay when they're removed.
+- A coordinator who's been removed stays signed in, and can be given another role. To be a coordinator
+  again, they need a new name.
 - A password can't be recovered. Someone who forgets theirs joins under a new name, and is given their
   role again.

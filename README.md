@@ -3,7 +3,7 @@
 An HTTP service that books beds across a city's shelters. An outreach worker asks for beds, and is
 told at once either a room and an arrival time, or a place in line. Stays are renewed each noon, and a
 bed that isn't claimed in time goes to the first in line who can still reach it. NOTES.md has the
-rules, and the open questions.
+rules.
 
 ## Running it
 
@@ -11,10 +11,10 @@ rules, and the open questions.
     TIME_ZONE=America/Chicago COORDINATOR_NAME=cora COORDINATOR_PASSWORD='a long password' tmp/main
 
 `TIME_ZONE` is the city's, as a name or a POSIX rule. The other two add a coordinator, once for each
-name. It listens on `HOST` and `PORT` (127.0.0.1:8080), and keeps its data in `DATA` (./data). The data
-isn't encrypted and has guests' names in it, so use an encrypted disk, and TLS in front of the server.
-Set `STET_BEHIND_PROXY=https` then, or every caller shares the proxy's limits on sign-ups and wrong
-passwords.
+name, so they don't bring back one who's been removed. It listens on `HOST` and `PORT`
+(127.0.0.1:8080), and keeps its data in `DATA` (./data). The data isn't encrypted and has guests'
+names in it, so use an encrypted disk, and TLS in front of the server. Set `STET_BEHIND_PROXY=https`
+then, or every caller shares the proxy's limits on sign-ups and wrong passwords.
 
 This opens a shelter and books a bed:
 
@@ -64,7 +64,7 @@ coordinator gives them a role.
 | Who | Route | What it does |
 |-|-|-|
 | Coordinator | `GET /people` | Lists accounts |
-| | `PUT`, `DELETE /people/:id/role` | Gives `{"outreach": TEAM_NAME}` or `{"shelter": ID}`, or takes it away |
+| | `PUT`, `DELETE /people/:id/role` | Gives `{"outreach": TEAM_NAME}` or `{"shelter": ID}`, or takes it away. `DELETE` also removes another coordinator, and gets 409 for yourself |
 | | `POST /shelters` | Adds a *shelter* |
 | | `PUT`, `DELETE /cold-nights/:date` | Opens every overflow room for that night, or stops filling them |
 | A shelter's staff | `PUT /shelters/:id` | Replaces the *shelter* |
@@ -149,9 +149,10 @@ What those return, or how they refuse, doesn't depend on the name or note, excep
 team and the staff of the shelter whose list it's on (src/privacy.stet). That routes pass the real
 caller, and keep the rest of a booking as private, is only tested.
 
-**Only checked on every change:** that only coordinators change roles and cold nights, that a request
-says where and when its room last shut, and the limits on a city's size. It's proved that every request
-that's waiting or has a deadline counts toward its limit.
+**Only checked on every change:** that only coordinators change roles and cold nights, that whoever
+removes a coordinator remains one, that a request says where and when its room last shut, and the
+limits on a city's size. It's proved that every request that's waiting or has a deadline counts toward
+its limit.
 
 **Only tested:**
 - which night it is, and when a shelter's doors open and close in it, which the proofs take as given
@@ -159,9 +160,12 @@ that's waiting or has a deadline counts toward its limit.
   old request is erased on time
 - the exact arrival time of an offer or a late renewal, the choice between rooms that spare as many
   accessible beds, and which excuses are accepted
+- that an account with no role, such as a coordinator who's been removed, is refused by every route
+  that shows or changes the city
 - what a reply shows, such as `place_in_line`, and surviving crashes and races
 
 Beside the scenes, src/random_city.tests sends random requests to the server and compares it with a
-model after each one, with outages between them. src/privacy.tests looks for five kinds of secret in all that outsiders are sent,
-and src/main.tests tries each route as each kind of caller, including accounts that have no role. Those leave out `POST /password`, which has
-its own scenes. slow/full_city.py runs the largest city.
+model after each one, with outages between them. src/privacy.tests looks for five kinds of secret in
+all that outsiders are sent, and src/main.tests tries each route as each kind of caller, including
+accounts that have no role. Those leave out `POST /password`, which has its own scenes.
+slow/full_city.py runs the largest city.

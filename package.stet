@@ -11,6 +11,10 @@ limits src/main.stet
   only src/access may use private_rows.read_as
   only src/allocation may use src/shelter.Room.with_party, src/shelter.Room.without_party
 
+  // A rule checks that a change of role leaves a coordinator. It wouldn't see the others.
+  only src/routes/people may use members.set_role, members.allowed_by_app
+  nobody may use members.disable, members.remove_account, members.delete_account
+
   // main catches up as it starts. A route that did this would go around the proof of the line.
   only src/main may use saved_state.Database.change
 

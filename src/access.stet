@@ -11,6 +11,13 @@ pub fn require_any_role(state: State, caller: SignedIn<Text>) {
   if caller.role < coordinator_role and not state.roles.has(caller.id) { fail not_allowed() }
 }
 
+// A coordinator can only be removed by another, so that the city always has one.
+pub fn require_another_person(member_id: Str, removed_id: Str) {
+  if member_id == removed_id {
+    fail error.conflict("Another coordinator has to remove you.", code: "is_self")
+  }
+}
+
 pub fn require_staff_of(state: State, member_id: Str, shelter_id: Str) {
   if state.roles.get(member_id) != some(:shelter(shelter_id)) { fail not_allowed() }
 }

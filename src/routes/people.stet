@@ -1,9 +1,10 @@
-// Coordinators say who works for which outreach team or shelter.
+// Coordinators say who works for which outreach team or shelter, and can remove one another.
 import error
 import json { Json }
 import server/http { Request, Response, SignedIn, Staff }
 import server/members { Member }
 import server/verbs { Verbs }
+import ../access
 import ../state { coordinator_role, database, Role, State }
 import ./paging { Wanted }
 
@@ -51,8 +52,15 @@ fn give_role(caller: Staff<Text>, request: Request, id: Str, role: Role) -> Resp
 
 fn take_role(caller: Staff<Text>, request: Request, id: Str) -> Response {
   database.write(request, caller, (state, tx) => {
-    _ = error.found(state.roles.get(id))
-    state.roles.remove(id)
+    if error.found(tx.members.get(id)).role >= coordinator_role {
+      // If two remove each other at once, the library refuses the second one's write.
+      access.require_another_person(tx.user_id, id)
+      members.set_role(edit tx, id, 0, members.allowed_by_app(), database)
+    } else {
+      _ = error.found(state.roles.get(id))
+      state.roles.remove(id)
+    }
+
     tx.withhold_stored_responses(id)
     http.empty(204)
   })

@@ -142,15 +142,18 @@ test "a request that a coordinator began before they were removed saves nothing"
   with_server(() => {
     (cora, ann, dan) = (coordinator(), sign_up("ann"), add_coordinator("dan"))
     (hers, anns) = ("/people/{id_of(cora)}/role", "/people/{id_of(ann)}/role")
+
+    // If the request is several seconds old by then, the library asks for it to be sent again.
+    (duration, refusal) = each((1s, 403), (10s, 503))
     (late, removal) = tasks.all(
-      () => cora.with_slow_body(10s).put(anns, `{"outreach":"east"}`),
+      () => cora.with_slow_body(duration).put(anns, `{"outreach":"east"}`),
       () => {
-        scenarios.wait(5s)
+        scenarios.wait(duration / 2)
         dan.delete(hers)
       },
     )
 
-    expect removal.status() == 204 and late.status() == 403
+    expect removal.status() == 204 and late.status() == refusal
     expect ann.get("/shelters").status() == 403
   })
 }
