@@ -18,7 +18,8 @@ import ./shelter { RoomKey }
 import ./state { State }
 import ./transitions {
   frees_no_beds, has_just_started, has_ruled_out, holds_reservations, is_renewal, only_beds_moved,
-  only_caught_up, only_line_served, only_moved, only_postponed, only_time_passed, status_of,
+  only_caught_up, only_line_served, only_line_served_besides, only_moved, only_postponed,
+  only_time_passed, status_of,
 }
 import ./trip { Trip }
 import ./vacancies { lists_city }
@@ -28,6 +29,11 @@ pub fn rejoin(edit state: State, id: Str, take trip: Trip, now: Now) {
   proved require now.finds_line_served(state)
   claim if succeeds { now.finds_line_served(state) }
   claim if adds_up(old state) { adds_up(state) }
+  claim only_line_served_besides(old state, state, id)
+  claim if succeeds {
+    status_of(old state, id) is some(:waiting | :overdue(_, _) | :missed(_))
+      and status_of(state, id) is some(:waiting | :reserved(_, _))
+  }
 
   if state.booking(id).status is not (:waiting | :overdue(_, _) | :missed(_)) {
     fail wrong_status("They aren't waiting, and haven't missed a bed.")
@@ -63,6 +69,11 @@ pub fn decline(edit state: State, id: Str, now: Now) {
 // The party no longer wants beds.
 pub fn cancel(edit state: State, id: Str, now: Now) {
   claim if succeeds and now.finds_line_served(old state) { now.finds_line_served(state) }
+  claim only_beds_moved(old state, state), only_line_served_besides(old state, state, id)
+  claim if succeeds {
+    status_of(old state, id) is not some(:checked_in(_))
+      and status_of(state, id) is some(:canceled(_))
+  }
 
   match state.booking(id).status {
     :waiting | :overdue(_, _) | :missed(_) => set_status(edit state, id, :canceled(now.moment))

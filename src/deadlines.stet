@@ -84,6 +84,7 @@ fn pass_deadlines(edit state: State, due: [Text], tonight: Night, now: Moment) {
   for id in due {
     invariant only_beds_moved(old state, state)
     invariant only_time_passed(old state, state, tonight, now)
+    invariant if due.is_empty() { renewed.is_empty() and identical(state, old state) }
     invariant every each in renewed {
       status_of(old state, each) is some(:checked_in(stay)) and now >= stay.night_ends
     }
@@ -137,6 +138,7 @@ fn renewal(state: State, stay: Stay, tonight: Night, now: Moment) -> Status {
 fn free_accessible_beds(edit state: State, renewed: [Text], tonight: Night) {
   claim only_beds_moved(old state, state)
   claim only_moved(old state, state, renewed)
+  claim if renewed.is_empty() { identical(state, old state) }
 
   var ids = copy renewed
   while not ids.is_empty() {

@@ -51,6 +51,16 @@ pub spec fn only_line_served(was: State, state: State) -> Bool {
   }
 }
 
+// Apart from this one, each booking is as it was, or has gone from the line to a reservation.
+pub spec fn only_line_served_besides(was: State, state: State, id: Text) -> Bool {
+  every other: Text {
+    other == id
+      or identical(status_of(state, other), status_of(was, other))
+      or (status_of(was, other) is some(:waiting)
+        and status_of(state, other) is some(:reserved(_, _)))
+  }
+}
+
 pub spec fn has_ruled_out(state: State, id: Text, shelter: Text) -> Bool {
   state.trips.row(id) is some(trip) and trip.avoid.has(shelter)
 }
