@@ -1,8 +1,9 @@
 #!/usr/bin/env python3
 """Runs the built server, whose path is in PROGRAM, on the largest city that its limits allow.
 
-Every request is as large as it can be. The two slowest changes are tried: a line that has to be
-compared with every room and fits none, and a noon at which every stay is renewed.
+Every request is as large as it can be. The slowest changes are tried: a line that has to be
+compared with every room and fits none, a start that holds every reservation, and a noon at which
+every stay is renewed.
 """
 import http.client, json, os, subprocess, sys, tempfile, threading, time
 from concurrent.futures import ThreadPoolExecutor
@@ -44,7 +45,7 @@ def join(cora, name, role):
     return member["token"]
 
 
-def run(noon):
+def run(noon, restart):
     cora = call(None, "POST", "/login", {"name": "cora", "password": "a long password"})["token"]
     ann = join(cora, "ann", {"outreach": "e" * 200})
     hours = {"opens": "12:00", "return_by": "11:59:59", "closes": "11:59:59", "grace_minutes": 720}
@@ -77,6 +78,7 @@ def run(noon):
     city = lambda: call(ann, "GET", "/shelters")
     cold = "/cold-nights/" + city()["night"]
     timed("declare a cold night that suits nobody", lambda: call(cora, "PUT", cold))
+    timed("start with that line", restart)
     assert timed("list the city", city)["requests_waiting"] == REQUESTS
     timed("list requests", lambda: call(ann, "GET", "/requests?limit=200"))
 
@@ -84,6 +86,10 @@ def run(noon):
     put_rooms(max_age=130)
     timed("declare a cold night that suits everyone", lambda: call(cora, "PUT", cold))
     assert city()["requests_waiting"] == 0
+    held_until = time.strftime("%FT%T", time.gmtime(time.time() + 30 * 60))
+    timed("start, and hold every reservation", restart)
+    times = each(requests, lambda id: call(ann, "GET", f"/requests/{id}")["arrive_by"])
+    assert min(times) >= held_until, min(times)
     timed("list guests", lambda: call(staff[ids[0]], "GET", f"/shelters/{ids[0]}/guests?limit=200"))
 
     def check_in(id):
@@ -121,15 +127,27 @@ def main():
             "COORDINATOR_NAME": "cora",
             "COORDINATOR_PASSWORD": "a long password",
         }
-        server = subprocess.Popen(
-            [os.environ["PROGRAM"]], env=settings, stdout=subprocess.PIPE, stderr=sys.stderr
-        )
-        try:
+        server = None
+
+        def stop():
+            if server:
+                server.terminate()
+                server.wait()
+
+        def restart():
+            nonlocal server
+            stop()
+            vars(local).clear()
+            server = subprocess.Popen(
+                [os.environ["PROGRAM"]], env=settings, stdout=subprocess.PIPE, stderr=sys.stderr
+            )
             assert server.stdout.readline(), "the server didn't start"
-            run(noon)
+
+        try:
+            restart()
+            run(noon, restart)
         finally:
-            server.terminate()
-            server.wait()
+            stop()
 
 
 main()
