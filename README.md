@@ -156,7 +156,7 @@ its limit.
 
 **Only tested:**
 - which night it is, and when a shelter's doors open and close in it, which the proofs take as given
-- that the jobs run, and find what's due, so that a missed bed is released, a stay is renewed and an
+- that the jobs run, and act on all that's due, so that a missed bed is released, a stay is renewed and an
   old request is erased on time
 - the exact arrival time of an offer or a late renewal, the choice between rooms that spare as many
   accessible beds, and which excuses are accepted

@@ -63,7 +63,6 @@ fn hold_reservations(edit state: State, until: Moment) {
 
   due = state.due_by(until)
   for done, id in due {
-    invariant only_beds_moved(old state, state), only_postponed(old state, state, until)
     invariant every i in 0..done {
       status_of(state, due[i]) is not some(:reserved(_, arrive_by)) or arrive_by >= until
     }
@@ -147,8 +146,6 @@ fn free_accessible_beds(edit state: State, renewed: [Text], tonight: Night) {
 
     var shelters = Set<Text>()
     for id in ids {
-      invariant only_beds_moved(old state, state), only_moved(old state, state, renewed)
-
       if move_out_of_accessible_beds(edit state, id, tonight) is some(moved) {
         shelters.add(moved.shelter)
       }

@@ -12,7 +12,7 @@ pub fn serve_line(edit state: State, now: Now) {
   line = state.line()
   for done, id in line {
     invariant only_beds_moved(old state, state), only_line_served(old state, state)
-    invariant lists_city(sites, state, now.night)
+    invariant lists_city(sites, state, now.night)  // The list is kept up to date as beds go.
     invariant every i in 0..done { is_passed_over(state, line[i], now.night, now.moment) }
     invariant every i in done..line.size { status_of(state, line[i]) is some(:waiting) }
 
@@ -81,6 +81,8 @@ fn try_to_place(edit state: State, edit sites: List<Site>, id: Str, now: Now) {
 
   spec was = state
   put_status(edit state, id, :reserved(place, arrive_by))
+
+  // Taking beds can't make a room suit anyone whom it didn't suit before.
   proof others_are_still_passed_over(was, state, id, now.night, now.moment)
   vacancies.refresh(edit sites, offer.site, offer.pick.room, state, now.night, proof_only(was))
 }

@@ -54,8 +54,10 @@ pub fn in_city(state: State, tonight: Night) -> List<Site> {
   var sites = List<Site>()
   rows = state.shelters.all().to_list()
   for done, (id, shelter) in rows {
-    // The sites so far are real and distinct, and no shelter so far with a free bed is left out.
+    // The sites so far are real, and no shelter so far with a free bed is left out.
     invariant every site in sites { lists_site(site, state, tonight) }
+
+    // No shelter is listed twice.
     invariant every j in 0..sites.size {
       every i in 0..j { sites[i].id != sites[j].id }
     }
