@@ -1,7 +1,7 @@
 # Notes
 
 ## What must always hold
-1. A bed that I promise is really there: no bed is held for two people at once.
+1. A bed that I promise or offer is really there: no bed is held for two people at once.
 2. A family is placed together, or keeps its place in line.
 3. A bed is never released before its holder's agreed arrival time, unless they give it up. That
    includes a time that's been excused for the next night. A guest who is checked in keeps their beds
@@ -9,15 +9,20 @@
 4. An accessible bed goes to someone who doesn't need it only when no other suitable bed is free.
 5. Nobody is sent to a shelter that won't admit them, that has no bed they can use, or that closes
    before they can get there.
-6. Nobody waits while a bed that suits them is free, or loses it to someone who asked later.
+6. Nobody waits while a bed that suits them is free, or loses it to someone who asked later. A paused
+   party isn't waiting.
 7. Only a shelter's own staff can see its guest list.
 8. After a start, a bed that was reserved before the stop stays held for at least 30 minutes, unless
    it's given up.
-9. A party whose room shut, and that's offered beds at the same shelter that night, is never due before
+9. A party whose room shut, and that's given beds at the same shelter that night, is never due before
    `return_by`.
 10. The city always has a coordinator, from the start that adds its first. One who's been removed has
     none of that job's rights.
 11. An account with no role sees nothing of the city.
+12. Offered beds are held for that party until its team accepts them or gives them up, or `answer_by`
+    comes.
+13. An unanswered offer never makes a party `missed`, or moves it back in line.
+14. An offer never shows a shelter the party's name or note until the team accepts.
 
 ## Other rules
 - "Together" means one room. A family that no single room can take waits, even if one shelter has
@@ -26,13 +31,18 @@
   it, but a bed that it can't use goes to someone behind it.
 - Someone who needs an accessible bed doesn't go ahead of the line for one. If it's the only suitable
   bed for someone who asked earlier, that person gets it.
-- A waiting party doesn't have to accept an offer. Its journey is counted from the offer, so if its
-  worker doesn't look in time, it misses the bed and has to rejoin.
+- A waiting party's team has to accept an offer by `answer_by`, or the party is paused. Only a party
+  that gets beds by its own new request, rejoin or decline, or at the shelter where its room shut that
+  night, is reserved at once. Anyone else who gets beds from that decline has an offer.
+- An acceptance goes by the shelter's hours as they are then, and by the trip's `leaves_at`, even if it
+  gives new `minutes`. Conditions are judged when beds are offered, and not again at the acceptance.
+- An offered request counts toward the 10,000. A paused one doesn't, so it can't rejoin while the city
+  is at that limit.
 - Two requests for the same person aren't noticed, since saying so would give away a guest list.
 - A waiting request never expires, and a team has no share of its own of the 10,000. One that leaves
   enough requests open keeps every other from asking, and only that team can cancel them.
 - A request keeps its first place in line for as long as it exists, even after it has declined or
-  missed a bed, or its overflow room has closed.
+  missed a bed, it has been paused, or its overflow room has closed.
 - Among suitable rooms, a party gets the one that uses the fewest accessible beds. Ties go to the one
   that shuts the fewest accessible beds in a private room, then to regular before overflow, then to
   the one that shuts the fewest other beds, and then to the nearest.
@@ -43,11 +53,12 @@
   Nobody is moved during a night.
 - A child who comes with an adult is exempt from a condition on gender, but not from one on age.
 - A stay has no maximum length, and is renewed even if the conditions have changed since it began.
-- Changing a shelter's hours, closing a room or withdrawing a cold night leaves held beds held.
+- Changing a shelter's hours, closing a room or withdrawing a cold night leaves held beds held, whether
+  they're offered or reserved.
 - Overflow guests go back to the line at noon if the night hasn't been declared cold. If it's declared
   later, someone who asked earlier may get their beds.
-- A party whose room shut has until that shelter's `return_by`, as it is at the offer, for the whole of
-  that night, even if it has rejoined or declined another shelter since.
+- A party whose room shut has until that shelter's `return_by`, as it is when the beds are given, for
+  the whole of that night, even if it has rejoined or declined another shelter since.
 - Only a shelter's staff can excuse a late arrival.
 - A stay that has been excused for the coming night is renewed even if its room is closed afterward.
   An excuse is refused if the room is already due to be shut that night.
@@ -61,6 +72,8 @@
 - Every start gives reservations their 30 minutes, however short the stop. Whoever was already `missed`
   stays so, and offers and renewals that are made at the start keep their own times. If nothing can be
   saved at the start, as on a full disk, the 30 minutes count from when something can.
+- A start gives an open offer no more time. If its `answer_by` has passed, the party is waiting again.
+  That includes one that passed after the start, while nothing could yet be saved.
 - A party whose bed is held past noon, and that's checked in after noon, is in for the new night, even
   if its room is shut for that night.
 - A stay that's renewed late gets the shelter's grace from then, or the time since noon if that's less,
@@ -69,8 +82,10 @@
 - If the clock is set back or `TIME_ZONE` is changed, the line is served again within a minute. Times
   that have been agreed stay as they are.
 - If the clocks repeat one of a shelter's times, the first counts. If they skip it, the jump does.
-- A request is erased 30 days after it's canceled or checked out, or after the end of the night
-  that it missed. If the server was down at that night's end, the days count from when it came back.
+- A request is erased 30 days after it's paused, canceled or checked out, or after the end of the
+  night that it missed. If the server was down at that night's end, the days count from when it came
+  back.
+- `GET /requests?status=` with no word lists every status.
 - A shelter can't be removed. To retire one, close its rooms.
 - A coordinator can't hold another role, but could give one to a second account of their own. So
   coordinators have to be trusted with that. The roles that one gave stay when they're removed.
