@@ -24,19 +24,19 @@ import ./transitions {
 import ./trip { Trip }
 import ./vacancies { lists_city }
 
-// Gives a party a new trip. If they missed a bed, this puts them back at their place in line.
+// Gives a party a new trip. If they're paused or missed a bed, it puts them back at their place.
 pub fn rejoin(edit state: State, id: Str, take trip: Trip, now: Now) {
   proved require now.finds_line_served(state)
   claim if succeeds { now.finds_line_served(state) }
   claim if adds_up(old state) { adds_up(state) }
   claim only_line_served_besides(old state, state, id)
   claim if succeeds {
-    status_of(old state, id) is some(:waiting | :overdue(_, _) | :missed(_))
+    status_of(old state, id) is some(:waiting | :paused(_) | :overdue(_, _) | :missed(_))
       and status_of(state, id) is some(:waiting | :reserved(_, _))
   }
 
-  if state.booking(id).status is not (:waiting | :overdue(_, _) | :missed(_)) {
-    fail wrong_status("They aren't waiting, and haven't missed a bed.")
+  if state.booking(id).status is not (:waiting | :paused(_) | :overdue(_, _) | :missed(_)) {
+    fail wrong_status("They aren't waiting or paused, and haven't missed a bed.")
   }
 
   // A worker who only has a new travel time mustn't undo what was ruled out for the party's safety.
@@ -66,6 +66,20 @@ pub fn decline(edit state: State, id: Str, now: Now) {
   give_up_beds(edit state, id, :waiting, now)
 }
 
+// The party can't be found. It leaves the line, and has its place again if it rejoins.
+pub fn pause(edit state: State, id: Str, now: Now) {
+  claim if succeeds and now.finds_line_served(old state) { now.finds_line_served(state) }
+  claim only_beds_moved(old state, state), only_line_served_besides(old state, state, id)
+  claim if succeeds {
+    status_of(old state, id) is some(:waiting) and status_of(state, id) is some(:paused(_))
+  }
+
+  match state.booking(id).status {
+    :waiting => set_status(edit state, id, :paused(now.moment))
+    else => fail wrong_status("They aren't waiting.")
+  }
+}
+
 // The party no longer wants beds.
 pub fn cancel(edit state: State, id: Str, now: Now) {
   claim if succeeds and now.finds_line_served(old state) { now.finds_line_served(state) }
@@ -76,7 +90,8 @@ pub fn cancel(edit state: State, id: Str, now: Now) {
   }
 
   match state.booking(id).status {
-    :waiting | :overdue(_, _) | :missed(_) => set_status(edit state, id, :canceled(now.moment))
+    :waiting | :paused(_) | :overdue(_, _) | :missed(_) =>
+      set_status(edit state, id, :canceled(now.moment))
     :reserved(_, _) => give_up_beds(edit state, id, :canceled(now.moment), now)
     :checked_in(_) => fail wrong_status("They have checked in, so the shelter checks them out.")
     :checked_out(_) | :canceled(_) => fail wrong_status("This request has already ended.")
@@ -186,9 +201,12 @@ pub fn check_out(edit state: State, id: Str, now: Now) {
   give_up_beds(edit state, id, :checked_out(now.moment), now)
 }
 
-// Erases a request that ended long ago.
+// Erases a request that ended or was paused long ago.
 pub fn forget(edit state: State, id: Str) {
-  if state.booking(id).status is not (:missed(_) | :checked_out(_) | :canceled(_)) { return }
+  if state.booking(id).status is not (:paused(_) | :missed(_) | :checked_out(_) | :canceled(_)) {
+    return
+  }
+
   state.bookings.remove(id)
   state.trips.remove(id)
   state.identities.remove(id)

@@ -19,6 +19,8 @@ pub data Stay { place: Place, night_ends: Moment, excused_until: Moment? = none 
 
 pub type Status =
   | waiting
+  // They couldn't be found, and get no beds until they rejoin.
+  | paused(at: Moment)
   | reserved(place: Place, arrive_by: Moment)
   | checked_in(Stay)
   // They missed their time and hold nothing, but the shelter may still take them in tonight.
@@ -32,7 +34,7 @@ pub fn Status.place(self) -> Place? {
   match self {
     :reserved(place, _) => place
     :checked_in(stay) => stay.place
-    :waiting | :overdue(_, _) | :missed(_) | :checked_out(_) | :canceled(_) => none
+    :waiting | :paused(_) | :overdue(_, _) | :missed(_) | :checked_out(_) | :canceled(_) => none
   }
 }
 
@@ -47,14 +49,14 @@ pub fn Status.deadline(self) -> Moment? {
     :reserved(_, arrive_by) => arrive_by
     :checked_in(stay) => stay.night_ends
     :overdue(_, night_ends) => night_ends
-    :waiting | :missed(_) | :checked_out(_) | :canceled(_) => none
+    :waiting | :paused(_) | :missed(_) | :checked_out(_) | :canceled(_) => none
   }
 }
 
 // Returns when the booking is erased, along with who it was for.
 pub fn Status.forget_at(self) -> Moment? {
   match self {
-    :missed(at) | :checked_out(at) | :canceled(at) => at + 24h * 30
+    :paused(at) | :missed(at) | :checked_out(at) | :canceled(at) => at + 24h * 30
     :waiting | :reserved(_, _) | :checked_in(_) | :overdue(_, _) => none
   }
 }

@@ -7,7 +7,7 @@ import ./booking { Place }
 import ./shelter { Beds, RoomKey, RoomPlan, Shelter }
 import ./trip { Trip }
 
-pub type Stage = waiting | reserved | checked_in | missed | checked_out | canceled
+pub type Stage = waiting | paused | reserved | checked_in | missed | checked_out | canceled
 
 // A request, as its team sees it.
 pub data Seen {
@@ -134,6 +134,7 @@ pub fn City.serve_line(edit self, shown: [Seen]) {
     expect seen.id == was.id and seen.party == was.party and seen.trip == was.trip
     if was.status is not :waiting {
       expect (seen.status, seen.place, seen.arrive_by) == (was.status, was.place, was.arrive_by)
+      expect seen.place_in_line is none
       continue
     }
 

@@ -35,6 +35,7 @@ pub fn keep_promises(before: State, after: State, edit tx: Tx) {
           next.status,
           is_open: is_open_on(before, stay.place, after.last_night_served),
           is_staff: role == some(:shelter(stay.place.shelter)),
+          is_team: role == some(:outreach(booking.team)),
           now: now,
         ))
   })
@@ -58,7 +59,8 @@ pub fn keep_promises(before: State, after: State, edit tx: Tx) {
     was is not some(booking)
       or booking.status is not :waiting
       or became?.status is some(:waiting | :reserved(_, _) | :checked_in(_))
-      or (became?.status is some(:canceled(_)) and role == some(:outreach(booking.team)))
+      or (became?.status is some(:paused(_) | :canceled(_))
+        and role == some(:outreach(booking.team)))
   })
 
   kept_line = tx.keeps_rule("only its team takes a party out of the line unplaced", none_dropped)
@@ -122,7 +124,14 @@ fn is_given_up(was: Booking, became: Booking?, trip: Trip?, role: Role?) -> Bool
 }
 
 // A change may renew a stay and then act on it, as when staff check a guest in just after noon.
-fn keeps_stay(stay: Stay, next: Status, is_open: Bool, is_staff: Bool, now: Moment) -> Bool {
+fn keeps_stay(
+  stay: Stay,
+  next: Status,
+  is_open: Bool,
+  is_staff: Bool,
+  is_team: Bool,
+  now: Moment,
+) -> Bool {
   if next is :checked_out(_) { return is_staff }
   if now < stay.night_ends {
     return next is :checked_in(kept)
@@ -132,7 +141,7 @@ fn keeps_stay(stay: Stay, next: Status, is_open: Bool, is_staff: Bool, now: Mome
   }
 
   if not is_open and (stay.excused_until else now) <= now {
-    return next is :waiting | :reserved(_, _) | :checked_in(_)
+    return next is :waiting | :reserved(_, _) | :checked_in(_) or (is_team and next is :paused(_))
   }
 
   match next {

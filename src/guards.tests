@@ -159,6 +159,13 @@ test "a stay is renewed at noon if its room is open" {
   expect not may_change("ann", stay(excused), :reserved(place(), excused - 1ms), noon)
 }
 
+test "a guest is paused only by their team, once their room has shut" {
+  (user, use) = (each("", "ann", "bo", "nia"), each(Use.regular, Use.closed))
+  now = each(noon - 1ms, noon)
+  expect may_change(user, stay(), :paused(now), now, use)
+    == (user == "ann" and use is :closed and now == noon)
+}
+
 test "a party whose room shuts is noted for that shelter and night, and stays so" {
   (tonight, closed) = (time.date(noon), RoomPlan { ..empty_dorm().plan, use: :closed })
   var before = city()
@@ -202,6 +209,11 @@ test "a party can't be dropped from the line, except by its team" {
   expect broken("bo", state => put(edit state, "b", :canceled(agreed))).contains("line")
   expect broken("ann", state => put(edit state, "b", :canceled(agreed))) == ""
   expect broken("ann", state => put(edit state, "b", :missed(agreed))).contains("line")
+  for user in ["", "bo", "nia"] {
+    expect broken(user, state => put(edit state, "b", :paused(agreed))).contains("line")
+  }
+
+  expect broken("ann", state => put(edit state, "b", :paused(agreed))) == ""
 }
 
 test "a request keeps its team and party, and leaves nothing behind when it's erased" {
@@ -236,6 +248,17 @@ test "nobody acts outside their role" {
 test "a city has at most 10,000 open requests" {
   expect broken("ann", state => for i in 0..9_998 { put(edit state, "{i}", :waiting) }) == ""
   expect broken("ann", state => for i in 0..9_999 { put(edit state, "{i}", :waiting) })
+    .contains("10,000")
+}
+
+test "a paused request isn't open, so it can't rejoin a city that's at its limit" {
+  var before = city()
+  for i in 0..9_997 { put(edit before, "{i}", :waiting) }
+  put(edit before, "away", :paused(agreed))
+  expect broken_from(before, "ann", agreed, state => put(edit state, "new", :waiting)) == ""
+
+  put(edit before, "new", :waiting)
+  expect broken_from(before, "ann", agreed, state => put(edit state, "away", :waiting))
     .contains("10,000")
 }
 

@@ -83,6 +83,7 @@ fn set_up_team(name: Str) -> Customer {
   dismissal = cora.new_request("DELETE", "/people/{id_of(spare)}/role", "")
   requests = List.filled_by(3, _ => follow(team))
   _ = requests[0].post("decline")
+  _ = requests[0].post("pause")
   _ = requests[0].post("rejoin", `{"minutes":5}`)
 
   // These have the fields that the others leave out.
@@ -133,7 +134,9 @@ fn set_up_for_search(name: Str) -> Customer {
   for guest in guests[1..3] { _ = shelter.post(guest, "check-in") }
   _ = guests[3].post("decline")
   _ = follow(team)
-  _ = follow(team, people: 5).post("rejoin", `{"minutes":20}`)
+  family = follow(team, people: 5)
+  _ = family.post("pause")
+  _ = family.post("rejoin", `{"minutes":20}`)
   Customer { people: [shelter.staff, team], staff: [cora] }
 }
 

@@ -24,6 +24,7 @@ fn city() -> City {
 fn pry(outsiders: [TestClient], id: Str) {
   for outsider in outsiders {
     _ = outsider.post("/requests/{id}/decline", "")
+    _ = outsider.post("/requests/{id}/pause", "")
     _ = outsider.post("/requests/{id}/rejoin", `{"minutes":5}`)
   }
 }

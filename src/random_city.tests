@@ -6,7 +6,7 @@ import time { TimeOfDay }
 import server/scenarios { Reply, TestClient, checkpoint, move_clock, wait }
 import ./admission { Conditions, Gender, Party, Person }
 import ./booking
-import ./city_model { City, night_of, Seen }
+import ./city_model { City, night_of, Seen, Stage }
 import ./night { Hours }
 import ./scenes { coordinator, in_the_evening, open_shelter, request_body, TestShelter, worker }
 import ./shelter { Beds, RoomPlan, Shelter, Use }
@@ -125,29 +125,30 @@ fn edit_cold_night(edit city: City, edit rng: Rng, cora: TestClient) {
 // party that's "waiting" may have been given beds at once.
 fn act_as_worker(city: City, edit rng: Rng, ann: TestClient, seen: Seen) -> Seen? {
   var trip = seen.trip
-  (action, body, is_allowed): (Str, Text, Bool) = match rng.below(3) {
-    0 => ("cancel", "", seen.status is :waiting | :reserved | :missed)
+  (action, body, is_allowed): (Str, Text, Bool) = match rng.below(4) {
+    0 => ("cancel", "", seen.status is :waiting | :paused | :reserved | :missed)
     1 => {
       if seen.place is some(place) { trip.avoid.add(place.shelter) }
       ("decline", "", seen.status is :reserved)
     }
+    2 => ("pause", "", seen.status is :waiting)
     else => {
       sent = random_trip(edit rng, city.shelters.keys(), city.now)
       trip = Trip { ..sent, avoid: sent.avoid.union(trip.avoid) }
-      ("rejoin", json.encode(sent), seen.status is :waiting | :missed)
+      ("rejoin", json.encode(sent), seen.status is :waiting | :paused | :missed)
     }
   }
 
   expect ann.post("/requests/{seen.id}/{action}", body).status()
     == if is_allowed { 200 } else { 409 }
   if not is_allowed { return none }
-  Seen {
-    ..seen,
-    trip,
-    status: if action == "cancel" { :canceled } else { :waiting },
-    place: none,
-    arrive_by: none,
+  status: Stage = match action {
+    "cancel" => :canceled
+    "pause" => :paused
+    else => :waiting
   }
+
+  Seen { ..seen, trip, status, place: none, arrive_by: none }
 }
 
 fn check_in(city: City, staff: TestClient, path: Str, shelter: Str, seen: Seen) -> Seen? {

@@ -137,7 +137,7 @@ spec fn can_follow(was: State, status: Status, next: Status, tonight: Night, now
     :reserved(_, arrive_by) => now >= arrive_by and next is :overdue(_, _) | :missed(_)
     :checked_in(stay) => now >= stay.night_ends and is_renewal(was, stay, next, tonight, now)
     :overdue(_, night_ends) => now >= night_ends and next is :missed(_)
-    :waiting | :missed(_) | :checked_out(_) | :canceled(_) => false
+    :waiting | :paused(_) | :missed(_) | :checked_out(_) | :canceled(_) => false
   }
 }
 

@@ -25,6 +25,7 @@ pub fn add_routes(edit router: http.Router<Text>) {
   router.write("POST /requests", add_request)
   router.write("POST /requests/:id/cancel", cancel)
   router.write("POST /requests/:id/decline", decline)
+  router.write("POST /requests/:id/pause", pause)
 
   // allow(mass-assignment): as above.
   router.write("POST /requests/:id/rejoin", rejoin)
@@ -91,6 +92,14 @@ fn decline(caller: SignedIn<Text>, request: Request, id: Str) -> Response {
   changes.write(request, caller, (state, tx, now) => {
     _ = access.client(state, tx.user_id, id)
     allocation.decline(edit state, id, now)
+    http.json_of(200, view(state, tx.user_id, id))
+  })
+}
+
+fn pause(caller: SignedIn<Text>, request: Request, id: Str) -> Response {
+  changes.write(request, caller, (state, tx, now) => {
+    _ = access.client(state, tx.user_id, id)
+    allocation.pause(edit state, id, now)
     http.json_of(200, view(state, tx.user_id, id))
   })
 }

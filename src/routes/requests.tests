@@ -29,7 +29,8 @@ test "only the team that made a request can see or change it" {
     expect bo.get(path).status() == 404 and bo.get("/requests").int_at("requests.size") == 0
     expect north.staff.get(path).status() == 403 and coordinator().get(path).status() == 403
 
-    for (action, body) in [("cancel", ""), ("decline", ""), ("rejoin", `{"minutes":1}`)] {
+    for action in ["cancel", "decline", "pause", "rejoin"] {
+      body = if action == "rejoin" { `{"minutes":1}` } else { "" }
       expect bo.post("{path}/{action}", body).status() == 404
       expect north.staff.post("{path}/{action}", body).status() == 403
     }
@@ -100,5 +101,43 @@ test "a request is erased 30 days after it ends, and never while it's waiting" {
     scenarios.wait(scenarios.day * 2)
     expect scenarios.count_files_containing("Guest of ann") == 0
     expect log_in("bo").get("/requests/{waiting.id}").text_at("status") == "waiting"
+  })
+}
+
+test "a paused party is out of the line, and has its first place again when it rejoins" {
+  with_server(() => {
+    (north, ann) = (open_shelter("north"), worker("ann"))
+    set_clock("18:00")
+    (away, second, third) = (follow(ann), follow(ann), follow(ann))
+    paused = away.post("pause")
+    expect paused.text_at("status") == "paused" and not paused.contains("place_in_line")
+    expect second.show().int_at("place_in_line") == 1
+    expect ann.get("/shelters").int_at("requests_waiting") == 2
+    for action in ["pause", "decline"] {
+      expect away.post(action).text_at("error") == "wrong_status"
+    }
+
+    north.put_room("dorm", beds(1))
+    expect away.status() == "paused" and second.show().text_at("place.room") == "dorm"
+    expect away.post("rejoin", `{"minutes":20}`).int_at("place_in_line") == 1
+    expect third.show().int_at("place_in_line") == 2
+
+    expect third.post("pause").status() == 200
+    expect third.post("cancel").text_at("status") == "canceled"
+  })
+}
+
+test "a paused request is erased after 30 days, unless it has rejoined" {
+  with_server(() => {
+    ann = worker("ann")
+    (away, back) = (follow(ann), follow(ann))
+    for request in [away, back] { expect request.post("pause").status() == 200 }
+    expect back.post("rejoin", `{"minutes":20}`).status() == 200
+    set_clock("08:55", day: 31)
+    expect away.status() == "paused"
+
+    set_clock("09:05", day: 31)
+    expect log_in("ann").get("/requests/{away.id}").status() == 404
+    for name in ["bookings", "trips", "identities"] { expect scenarios.stored_rows(name).size == 1 }
   })
 }

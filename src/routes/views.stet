@@ -8,6 +8,7 @@ pub StatusView is Json
 pub fn status_view(status: Status) -> StatusView {
   match status {
     :waiting => StatusView { status: "waiting" }
+    :paused(_) => StatusView { status: "paused" }
     :reserved(place, arrive_by) => StatusView { status: "reserved", place, arrive_by }
     :checked_in(stay) => StatusView {
       status: "checked_in",
