@@ -15,18 +15,24 @@ pub data Trip {
 
 pub Trip is Json
 
-pub data Arrival { minutes: Minutes, arrive_by: Moment }
+// A party that's offered beds has until `answer_by`, and one that takes them now until `arrive_by`.
+pub data Arrival { minutes: Minutes, answer_by: Moment, arrive_by: Moment }
 
 // Returns none if the party won't go to this shelter, or can't be there before it closes.
 pub fn Trip.arrival(self, shelter: Str, doors: Doors, now: Moment) -> Arrival? {
   claim (result is not none) == @is_in_time(shelter, doors, now)
   claim if result is some(found) { @allows_time(shelter, doors, now, found.arrive_by) }
+  claim if result is some(found) { @is_time_to_answer(shelter, doors, now, found.answer_by) }
 
   if @avoid.has(shelter) { return none }
   minutes = try (@minutes_to.get(shelter) else @minutes)
   earliest = max(max(now, @leaves_at else now) + 1m * minutes, doors.opens)
   if earliest >= doors.closes { return none }
-  Arrival { minutes, arrive_by: min(earliest + doors.grace, doors.closes) }
+  Arrival {
+    minutes,
+    answer_by: min(max(now + 30m, doors.opens), doors.closes - 1m * minutes),
+    arrive_by: min(earliest + doors.grace, doors.closes),
+  }
 }
 
 spec fn Trip.can_be_there_by(self, shelter: Str, now: Moment, deadline: Moment) -> Bool {
@@ -44,4 +50,21 @@ pub spec fn Trip.is_in_time(self, shelter: Str, doors: Doors, now: Moment) -> Bo
 // A fair arrival time is one that the party can make, while the doors are open.
 pub spec fn Trip.allows_time(self, shelter: Str, doors: Doors, now: Moment, by: Moment) -> Bool {
   @can_be_there_by(shelter, now, by) and doors.opens < by <= doors.closes
+}
+
+// A team has 30 minutes to answer, or until the doors open. It has less only if the party couldn't
+// get there after that, and an answer that's in time is never too late for the journey.
+pub spec fn Trip.is_time_to_answer(
+  self,
+  shelter: Str,
+  doors: Doors,
+  now: Moment,
+  by: Moment,
+) -> Bool {
+  usual = max(now + 30m, doors.opens)
+  now < by <= usual
+    and (by == usual or not @is_in_time(shelter, doors, by))
+    and every answered: Moment {
+      if now <= answered < by { @is_in_time(shelter, doors, answered) }
+    }
 }
