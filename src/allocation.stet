@@ -9,7 +9,7 @@ import ./booking { Booking, Place, ShutOut, Status, Stay }
 import ./fairness {
   free_in, has_room_for, is_best_regular_place, is_fair_in_shelter, is_fair_move, is_fair_offer,
   is_line_served, is_passed_over, keeps_return_by, nothing_suits, others_are_still_passed_over,
-  suits,
+  suits, is_fair_answer_by, is_fair_arrive_by, was_shut_out,
 }
 import ./night { Night, night_at }
 import ./occupancy { adds_up }
@@ -46,11 +46,29 @@ pub fn rejoin(edit state: State, id: Str, take trip: Trip, now: Now) {
   place_newcomer(edit state, id, now)
 }
 
+// The party takes the beds that it was offered, and its journey is counted from now.
+pub fn accept(edit state: State, id: Str, now: Now) {
+  claim if succeeds and now.finds_line_served(old state) { now.finds_line_served(state) }
+  claim only_beds_moved(old state, state), state.bookings.differs_only_at((old state).bookings, id)
+  claim if succeeds {
+    status_of(old state, id) is some(:offered(place, _))
+      and status_of(state, id) is some(:reserved(kept, arrive_by))
+      and identical(kept, place)
+      and is_fair_arrive_by(old state, id, place.shelter, arrive_by, now.night, now.moment)
+  }
+
+  :offered(place, _) = state.booking(id).status else fail wrong_status("They have no offer.")
+  doors = state.shelter(place.shelter).hours.on(now.night)
+  arrival = state.trip(id).arrival(place.shelter, doors, now.moment)
+    else fail error.conflict("They couldn't arrive before closing.", code: "too_late")
+  set_status(edit state, id, :reserved(place, arrival.arrive_by))
+}
+
 // The party won't go to the shelter that they were given, and goes back to its place in line.
 pub fn decline(edit state: State, id: Str, now: Now) {
   claim if succeeds { now.finds_line_served(state) }
   claim if succeeds {
-    status_of(old state, id) is some(:reserved(from, _))
+    status_of(old state, id) is some(:offered(from, _) | :reserved(from, _))
       and has_ruled_out(state, id, from.shelter)
       and match status_of(state, id) {
         some(:waiting) => true
@@ -59,7 +77,11 @@ pub fn decline(edit state: State, id: Str, now: Now) {
       }
   }
 
-  :reserved(place, _) = state.booking(id).status else fail wrong_status("They have no reservation.")
+  place = match state.booking(id).status {
+    :offered(held, _) | :reserved(held, _) => held
+    else => fail wrong_status("They have no offer or reservation.")
+  }
+
   var trip = state.trip(id)
   trip.avoid.add(place.shelter)
   state.trips.put(id, trip)
@@ -71,12 +93,14 @@ pub fn pause(edit state: State, id: Str, now: Now) {
   claim if succeeds and now.finds_line_served(old state) { now.finds_line_served(state) }
   claim only_beds_moved(old state, state), only_line_served_besides(old state, state, id)
   claim if succeeds {
-    status_of(old state, id) is some(:waiting) and status_of(state, id) is some(:paused(_))
+    status_of(old state, id) is some(:waiting | :offered(_, _))
+      and status_of(state, id) is some(:paused(_))
   }
 
   match state.booking(id).status {
     :waiting => set_status(edit state, id, :paused(now.moment))
-    else => fail wrong_status("They aren't waiting.")
+    :offered(_, _) => give_up_beds(edit state, id, :paused(now.moment), now)
+    else => fail wrong_status("They aren't waiting, and have no offer.")
   }
 }
 
@@ -92,7 +116,7 @@ pub fn cancel(edit state: State, id: Str, now: Now) {
   match state.booking(id).status {
     :waiting | :paused(_) | :overdue(_, _) | :missed(_) =>
       set_status(edit state, id, :canceled(now.moment))
-    :reserved(_, _) => give_up_beds(edit state, id, :canceled(now.moment), now)
+    :offered(_, _) | :reserved(_, _) => give_up_beds(edit state, id, :canceled(now.moment), now)
     :checked_in(_) => fail wrong_status("They have checked in, so the shelter checks them out.")
     :checked_out(_) | :canceled(_) => fail wrong_status("This request has already ended.")
   }
@@ -212,12 +236,13 @@ pub fn forget(edit state: State, id: Str) {
   state.identities.remove(id)
 }
 
+// If the party goes back to the line, any other beds that it gets are reserved at once.
 fn give_up_beds(edit state: State, id: Str, take status: Status, now: Now) {
   proved require status.place() is none
   claim now.finds_line_served(state)
 
   set_status(edit state, id, status)
-  serve_line(edit state, now)
+  serve_line(edit state, now, asker: id)
 }
 
 fn wrong_status(take reason: error.Sentence) -> error.Error {

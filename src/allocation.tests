@@ -20,7 +20,7 @@ test "a family that doesn't fit keeps its place, and gets the first room that do
     expect single.post("cancel").text_at("status") == "canceled"
     pair = follow(ann, people: 2)
     expect first.post("cancel").status() == 200
-    expect family.status() == "reserved" and pair.show().int_at("place_in_line") == 1
+    expect family.status() == "offered" and pair.show().int_at("place_in_line") == 1
     expect first.post("cancel").status() == 409
     expect worker("bo").post("/requests/{family.id}/cancel", "").status() == 404
   })
@@ -32,13 +32,14 @@ test "new beds and later hours go to the line, in order" {
     set_clock("22:00")
     (far, near, last) = (follow(ann, trip: `{"minutes":90}`), follow(ann), follow(ann))
     north.put_room("dorm", beds(1))
-    expect [far, near, last].map(each => each.status()) == ["waiting", "reserved", "waiting"]
+    expect [far, near, last].map(each => each.status()) == ["waiting", "offered", "waiting"]
+    expect near.post("accept").status() == 200
 
     set_clock("22:45")
     north.put_room("annex", beds(1))
     expect last.status() == "waiting"
     _ = north.staff.put("/shelters/{north.id}", profile("north", closes: "01:00"))
-    expect far.status() == "reserved" and last.status() == "waiting"
+    expect far.status() == "offered" and last.status() == "waiting"
   })
 }
 
@@ -50,7 +51,8 @@ test "those who ask after closing time are placed at noon" {
     set_clock("11:59")
     expect early.status() == "waiting"
     set_clock("12:00")
-    expect early.show().text_at("arrive_by") == march("17:30")
+    expect early.show().text_at("answer_by") == march("17:00")
+    expect early.post("accept").text_at("arrive_by") == march("17:30")
   })
 }
 
@@ -64,8 +66,8 @@ test "a missed bed goes to the first in line who can still get there" {
     expect absent.status() == "reserved"
 
     set_clock("21:51")
-    expect [absent, far, near].map(each => each.status()) == ["missed", "waiting", "reserved"]
-    expect near.show().text_at("arrive_by").starts_with("2027-03-01T22:41")
+    expect [absent, far, near].map(each => each.status()) == ["missed", "waiting", "offered"]
+    expect near.post("accept").text_at("arrive_by").starts_with("2027-03-01T22:41")
   })
 }
 
@@ -80,7 +82,7 @@ test "beds that are missed at the same time go to a family before those behind i
 
     (family, single) = (follow(ann, people: 2), follow(ann))
     set_clock("17:30")
-    expect family.status() == "reserved" and single.status() == "waiting"
+    expect family.status() == "offered" and single.status() == "waiting"
   })
 }
 
@@ -114,7 +116,7 @@ test "a party that missed a bed can go back to its place in line" {
     set_clock("19:00")
     expect family.post("rejoin", `{"minutes":5}`).int_at("place_in_line") == 1
     _ = second.post("cancel")
-    expect family.status() == "reserved" and third.status() == "waiting"
+    expect family.status() == "offered" and third.status() == "waiting"
   })
 }
 
@@ -125,7 +127,7 @@ test "a party that declines a shelter keeps its place, and isn't sent there agai
     set_clock("18:00")
     (wary, pair) = (follow(ann), follow(ann, people: 2))
     expect wary.post("decline").int_at("place_in_line") == 1
-    expect pair.status() == "reserved" and north.guests().int_at("guests.size") == 1
+    expect pair.post("accept").status() == 200 and north.guests().int_at("guests.size") == 1
 
     _ = pair.post("cancel")
     expect wary.post("rejoin", `{"minutes":5}`).text_at("status") == "waiting"
@@ -143,7 +145,7 @@ test "someone who turns up late is taken in that night, but not in another's bed
     set_clock("19:00")
     expect north.post(lucky, "check-in").text_at("status") == "checked_in"
     expect north.post(unlucky, "check-in").text_at("error") == "no_beds"
-    expect next.status() == "reserved"
+    expect next.status() == "offered"
 
     set_clock("12:00", day: 2)
     expect north.post(unlucky, "check-in").status() == 404 and unlucky.status() == "missed"
@@ -163,7 +165,7 @@ test "a stay is renewed ahead of the line, until the guest doesn't come back" {
     }
 
     set_clock("21:00", day: 3)
-    expect guest.status() == "missed" and next.status() == "reserved"
+    expect guest.status() == "missed" and next.status() == "offered"
   })
 }
 
@@ -180,7 +182,7 @@ test "a long grace for newcomers doesn't hold a renewed bed past the time to ret
     set_clock("12:00", day: 2)
     expect guest.show().text_at("arrive_by") == march("20:00", day: 2)
     set_clock("20:00", day: 2)
-    expect guest.status() == "missed" and next.status() == "reserved"
+    expect guest.status() == "missed" and next.status() == "offered"
   })
 }
 
@@ -266,7 +268,8 @@ test "a request that comes before the jobs have run doesn't jump the line" {
     north.put_room("dorm", beds(1))
     early = follow(ann)
     jump_clock("12:01")
-    expect ask(ann).int_at("place_in_line") == 1 and early.status() == "reserved"
+    expect ask(ann).int_at("place_in_line") == 1 and early.status() == "offered"
+    expect early.post("accept").status() == 200
 
     next = follow(ann)
     jump_clock("17:31")
@@ -291,10 +294,10 @@ test "a party that was too late gets the bed first, once the clocks say that it 
     // It shouldn't take another request for the bed to be offered.
     if each(false, true) {
       scenarios.wait(65s)
-      expect first.status() == "reserved"
+      expect first.status() == "offered"
     }
 
-    expect ask(ann).text_at("status") == "waiting" and first.status() == "reserved"
+    expect ask(ann).text_at("status") == "waiting" and first.status() == "offered"
   })
 }
 

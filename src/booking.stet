@@ -21,6 +21,8 @@ pub type Status =
   | waiting
   // They couldn't be found, and get no beds until they rejoin.
   | paused(at: Moment)
+  // The beds are held, but the shelter isn't told who for until the team accepts.
+  | offered(place: Place, answer_by: Moment)
   | reserved(place: Place, arrive_by: Moment)
   | checked_in(Stay)
   // They missed their time and hold nothing, but the shelter may still take them in tonight.
@@ -32,7 +34,7 @@ pub type Status =
 // Returns the beds that are held, if any are.
 pub fn Status.place(self) -> Place? {
   match self {
-    :reserved(place, _) => place
+    :offered(place, _) | :reserved(place, _) => place
     :checked_in(stay) => stay.place
     :waiting | :paused(_) | :overdue(_, _) | :missed(_) | :checked_out(_) | :canceled(_) => none
   }
@@ -40,12 +42,18 @@ pub fn Status.place(self) -> Place? {
 
 // Returns the shelter whose guest list the party is on.
 pub fn Status.shelter(self) -> Text? {
-  if self is :overdue(shelter, _) { shelter } else { @place()?.shelter }
+  match self {
+    :reserved(place, _) => place.shelter
+    :checked_in(stay) => stay.place.shelter
+    :overdue(shelter, _) => shelter
+    :waiting | :paused(_) | :offered(_, _) | :missed(_) | :checked_out(_) | :canceled(_) => none
+  }
 }
 
 // Returns when the status changes by itself, if nobody changes it first.
 pub fn Status.deadline(self) -> Moment? {
   match self {
+    :offered(_, answer_by) => answer_by
     :reserved(_, arrive_by) => arrive_by
     :checked_in(stay) => stay.night_ends
     :overdue(_, night_ends) => night_ends
@@ -57,7 +65,7 @@ pub fn Status.deadline(self) -> Moment? {
 pub fn Status.forget_at(self) -> Moment? {
   match self {
     :paused(at) | :missed(at) | :checked_out(at) | :canceled(at) => at + 24h * 30
-    :waiting | :reserved(_, _) | :checked_in(_) | :overdue(_, _) => none
+    :waiting | :offered(_, _) | :reserved(_, _) | :checked_in(_) | :overdue(_, _) => none
   }
 }
 

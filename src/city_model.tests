@@ -7,7 +7,15 @@ import ./booking { Place }
 import ./shelter { Beds, RoomKey, RoomPlan, Shelter }
 import ./trip { Trip }
 
-pub type Stage = waiting | paused | reserved | checked_in | missed | checked_out | canceled
+pub type Stage =
+  | waiting
+  | paused
+  | offered
+  | reserved
+  | checked_in
+  | missed
+  | checked_out
+  | canceled
 
 // A request, as its team sees it.
 pub data Seen {
@@ -16,6 +24,7 @@ pub data Seen {
   party: Party,
   trip: Trip,
   place: Place? = none,
+  answer_by: Moment? = none,
   arrive_by: Moment? = none,
   place_in_line: Int? = none,
 }
@@ -43,7 +52,11 @@ fn City.tonight_at(self, wall: TimeOfDay) -> Moment {
 pub fn City.places(self) -> List<Place> { @requests.filter_map(it => it.place) }
 
 pub fn City.guest_list_of(self, seen: Seen) -> Text? {
-  if seen.status is :missed { @missed_tonight.get(seen.id) } else { seen.place?.shelter }
+  match seen.status {
+    :reserved | :checked_in => seen.place?.shelter
+    :missed => @missed_tonight.get(seen.id)
+    else => none
+  }
 }
 
 pub fn City.is_open(self, key: RoomKey, night: Date) -> Bool {
@@ -92,19 +105,23 @@ pub fn City.rooms_for(self, party: Party, held: [Place]) -> List<Choice> {
   })
 }
 
-// Returns the arrival time that this shelter would give, or none if the party can't go there.
-fn City.arrival(self, seen: Seen, shelter: Str) -> Moment? {
+// Returns the arrival time that this shelter would give, or none if the party can't get there.
+pub fn City.arrival(self, seen: Seen, shelter: Str) -> Moment? {
   (trip, profile) = (seen.trip, @shelters[shelter])
   minutes = try (trip.minutes_to.get(shelter) else trip.minutes)
   at_door = max(@now, trip.leaves_at else @now) + 1m * minutes
   closes = @tonight_at(profile.hours.closes)
-  if trip.avoid.has(shelter) or at_door >= closes or not admits(profile.conditions, seen.party) {
-    return none
-  }
+  if trip.avoid.has(shelter) or at_door >= closes { return none }
 
   usual = min(max(at_door, @tonight_at(profile.hours.opens)) + 30m, closes)
   is_returning = @shut_out_tonight.get(seen.id) == some(shelter)
   if is_returning { max(usual, @tonight_at(profile.hours.return_by)) } else { usual }
+}
+
+fn City.answer_by(self, trip: Trip, shelter: Str) -> Moment? {
+  hours = @shelters[shelter].hours
+  minutes = try (trip.minutes_to.get(shelter) else trip.minutes)
+  min(max(@now + 30m, @tonight_at(hours.opens)), @tonight_at(hours.closes) - 1m * minutes)
 }
 
 fn accessible_beds_taken(party: Party, choice: Choice) -> Int {
@@ -120,13 +137,13 @@ pub fn check_choice(place: Place, party: Party, choices: [Choice]) {
 }
 
 // The server's clock is up to 5 s ahead of `now`.
-fn is_about(actual: Moment?, expected: Moment?) -> Bool {
+pub fn is_about(actual: Moment?, expected: Moment?) -> Bool {
   actual is some(a) and expected is some(e) and e <= a < e + 5s
 }
 
 // Goes down the line, and expects `shown` to have given each party beds if any suited it at its
-// turn, and to have changed nothing else.
-pub fn City.serve_line(edit self, shown: [Seen]) {
+// turn, and to have changed nothing else. `asker` has just been asked for, rejoined or declined.
+pub fn City.serve_line(edit self, shown: [Seen], asker: Str? = none) {
   expect shown.size == @requests.size
   var held = @places(), ahead = 0
   for i, was in @requests {
@@ -134,21 +151,31 @@ pub fn City.serve_line(edit self, shown: [Seen]) {
     expect seen.id == was.id and seen.party == was.party and seen.trip == was.trip
     if was.status is not :waiting {
       expect (seen.status, seen.place, seen.arrive_by) == (was.status, was.place, was.arrive_by)
-      expect seen.place_in_line is none
+      expect seen.answer_by == was.answer_by and seen.place_in_line is none
       continue
     }
 
-    choices = @rooms_for(was.party, held).filter(it => @arrival(was, it.key.0) is not none)
+    choices = @rooms_for(was.party, held).filter(
+      it => admits(@shelters[it.key.0].conditions, was.party)
+        and @arrival(was, it.key.0) is not none
+    )
     if choices.is_empty() {
       ahead += 1
       expect seen.status is :waiting and seen.place_in_line == ahead
       continue
     }
 
-    expect seen.status is :reserved
-    place = seen.place else panic("a reservation has a place")
+    expect seen.place is not none
+    place = seen.place else panic("that was just tested")
     check_choice(place, was.party, choices)
-    expect is_about(seen.arrive_by, @arrival(was, place.shelter))
+    if asker == some(was.id) or @shut_out_tonight.get(was.id) == some(place.shelter) {
+      expect seen.status is :reserved and seen.answer_by is none
+      expect is_about(seen.arrive_by, @arrival(was, place.shelter))
+    } else {
+      expect seen.status is :offered and seen.arrive_by is none
+      expect is_about(seen.answer_by, @answer_by(was.trip, place.shelter))
+    }
+
     held.push(place)
   }
 
@@ -167,7 +194,8 @@ pub fn City.restart(edit self, now: Moment, shown: [Seen]) {
   }
 }
 
-// Releases what has been missed by `now`, renews stays if a night has begun, and serves the line.
+// Ends the offers and reservations whose time has come, renews stays if a night has begun, and
+// serves the line.
 pub fn City.pass_time(edit self, now: Moment, shown: [Seen]) {
   is_new_night = night_of(now) != night_of(@now)
   @now = now
@@ -180,7 +208,9 @@ pub fn City.pass_time(edit self, now: Moment, shown: [Seen]) {
   for i in 0..@requests.size {
     was = @requests[i]
     place = was.place else continue
-    if was.status is :reserved and (was.arrive_by else now) <= now {
+    if was.status is :offered and (was.answer_by else now) <= now {
+      @requests[i] = Seen { ..was, status: :paused, place: none, answer_by: none }
+    } else if was.status is :reserved and (was.arrive_by else now) <= now {
       @missed_tonight[was.id] = place.shelter
       @requests[i] = Seen { ..was, status: :missed, place: none, arrive_by: none }
     } else if was.status is :checked_in and is_new_night {

@@ -1,4 +1,5 @@
-// What the passing of time does: releasing missed beds, and renewing stays.
+// What the passing of time does: ending unanswered offers, releasing missed beds and renewing
+// stays.
 part of allocation
 
 // The time of a change. Only `catch_up` makes one, so a step that takes it can't come before what
@@ -89,6 +90,7 @@ fn pass_deadlines(edit state: State, due: [Text], tonight: Night, now: Moment) {
     }
 
     next: Status = match state.booking(id).status {
+      :offered(_, answer_by) if now >= answer_by => :paused(now)
       :reserved(place, arrive_by) if now >= arrive_by => :overdue(place.shelter, tonight.ends())
       :checked_in(stay) if now >= stay.night_ends => {
         renewed.push(id)

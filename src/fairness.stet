@@ -96,26 +96,48 @@ pub spec fn is_free_for(state: State, place: Place, party: Party, night: Night) 
     and place.beds.accessible <= free_in(state, key, night).accessible
 }
 
-// The party can get to these beds by this time. If they include an accessible one that it doesn't
+// The party can get to these beds tonight. If they include an accessible one that it doesn't
 // need, no room that suits it, anywhere in the city, has more standard beds for it.
-pub spec fn is_fair_offer(
-  state: State,
-  id: Text,
-  place: Place,
-  arrive_by: Moment,
-  night: Night,
-  now: Moment,
-) -> Bool {
+pub spec fn is_fair_offer(state: State, id: Text, place: Place, night: Night, now: Moment) -> Bool {
   state.bookings.row(id) is some(booking)
-    and state.trips.row(id) is some(trip)
-    and state.shelters.row(place.shelter) is some(profile)
     and can_go_to(state, id, place.shelter, night, now)
-    and trip.allows_time(place.shelter, profile.hours.on(night), now, arrive_by)
     and is_free_for(state, place, booking.party, night)
     and (place.beds.accessible == need_of(booking.party) or every key: RoomKey {
       not suits(state, id, key, night, now)
         or free_in(state, key, night).standard <= place.beds.standard
     })
+}
+
+pub spec fn is_fair_answer_by(
+  state: State,
+  id: Text,
+  shelter: Text,
+  by: Moment,
+  night: Night,
+  now: Moment,
+) -> Bool {
+  state.trips.row(id) is some(trip)
+    and state.shelters.row(shelter) is some(profile)
+    and trip.is_time_to_answer(shelter, profile.hours.on(night), now, by)
+}
+
+pub spec fn is_fair_arrive_by(
+  state: State,
+  id: Text,
+  shelter: Text,
+  by: Moment,
+  night: Night,
+  now: Moment,
+) -> Bool {
+  state.trips.row(id) is some(trip)
+    and state.shelters.row(shelter) is some(profile)
+    and trip.allows_time(shelter, profile.hours.on(night), now, by)
+}
+
+pub spec fn was_shut_out(state: State, id: Text, shelter: Text, night: Night) -> Bool {
+  state.bookings.row(id)?.shut_out is some(shut)
+    and shut.shelter == shelter
+    and shut.night == night.date
 }
 
 // A party whose room in this shelter shut tonight isn't due there before the other guests are.
@@ -126,8 +148,7 @@ pub spec fn keeps_return_by(
   arrive_by: Moment,
   night: Night,
 ) -> Bool {
-  shut = state.bookings.row(id)?.shut_out else return true
-  if shut.shelter != shelter or shut.night != night.date { return true }
+  if not was_shut_out(state, id, shelter, night) { return true }
   state.shelters.row(shelter) is some(profile) and arrive_by >= profile.hours.on(night).return_by
 }
 

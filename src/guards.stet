@@ -58,7 +58,7 @@ pub fn keep_promises(before: State, after: State, edit tx: Tx) {
   none_dropped = after.bookings.all_changes(before.bookings, (_, was, became) => {
     was is not some(booking)
       or booking.status is not :waiting
-      or became?.status is some(:waiting | :reserved(_, _) | :checked_in(_))
+      or became?.status is some(:waiting | :offered(_, _) | :reserved(_, _) | :checked_in(_))
       or (became?.status is some(:paused(_) | :canceled(_))
         and role == some(:outreach(booking.team)))
   })
@@ -141,7 +141,8 @@ fn keeps_stay(
   }
 
   if not is_open and (stay.excused_until else now) <= now {
-    return next is :waiting | :reserved(_, _) | :checked_in(_) or (is_team and next is :paused(_))
+    return next is :waiting | :offered(_, _) | :reserved(_, _) | :checked_in(_)
+      or (is_team and next is :paused(_))
   }
 
   match next {

@@ -2,8 +2,9 @@
 part of allocation
 
 // Offers the free beds to everyone who is waiting, in the order that they asked. A party that
-// nothing suits is left as it is, and so keeps its place.
-pub fn serve_line(edit state: State, now: Now) {
+// nothing suits is left as it is, and so keeps its place. `asker` is a party whose team is asking
+// for beds in this change, and so needn't be asked to accept them.
+pub fn serve_line(edit state: State, now: Now, asker: Str? = none) {
   claim is_line_served(state, now.night, now.moment)
   claim only_beds_moved(old state, state), only_line_served(old state, state)
 
@@ -16,7 +17,7 @@ pub fn serve_line(edit state: State, now: Now) {
     invariant every i in 0..done { is_passed_over(state, line[i], now.night, now.moment) }
     invariant every i in done..line.size { status_of(state, line[i]) is some(:waiting) }
 
-    try_to_place(edit state, edit sites, id, now)
+    try_to_place(edit state, edit sites, id, now, is_asking: asker == some(id))
   }
 }
 
@@ -31,13 +32,14 @@ pub fn place_newcomer(edit state: State, id: Str, now: Now) {
   }
 
   claim now.finds_line_served(state)
+  claim status_of(state, id) is some(:waiting | :reserved(_, _))
   claim only_beds_moved(old state, state), only_line_served(old state, state)
 
   var sites = vacancies.in_city(state, now.night)
-  try_to_place(edit state, edit sites, id, now)
+  try_to_place(edit state, edit sites, id, now, is_asking: true)
 }
 
-fn try_to_place(edit state: State, edit sites: List<Site>, id: Str, now: Now) {
+fn try_to_place(edit state: State, edit sites: List<Site>, id: Str, now: Now, is_asking: Bool) {
   proved require status_of(state, id) is some(:waiting)
   proved require lists_city(sites, state, now.night)
 
@@ -56,13 +58,24 @@ fn try_to_place(edit state: State, edit sites: List<Site>, id: Str, now: Now) {
   }
 
   claim match status_of(state, id) {
-    some(:reserved(place, arrive_by)) =>
-      is_fair_offer(old state, id, place, arrive_by, now.night, now.moment)
+    some(:offered(place, _) | :reserved(place, _)) =>
+      is_fair_offer(old state, id, place, now.night, now.moment)
     else => identical(state, old state) and nothing_suits(state, id, now.night, now.moment)
   }
 
+  // Just two kinds of party are reserved without an answer.
+  claim if status_of(state, id)?.place() is some(place) {
+    (status_of(state, id) is some(:reserved(_, _)))
+      == (is_asking or was_shut_out(old state, id, place.shelter, now.night))
+  }
+
+  claim if status_of(state, id) is some(:offered(place, answer_by)) {
+    is_fair_answer_by(old state, id, place.shelter, answer_by, now.night, now.moment)
+  }
+
   claim if status_of(state, id) is some(:reserved(place, arrive_by)) {
-    keeps_return_by(old state, id, place.shelter, arrive_by, now.night)
+    is_fair_arrive_by(old state, id, place.shelter, arrive_by, now.night, now.moment)
+      and keeps_return_by(old state, id, place.shelter, arrive_by, now.night)
   }
 
   claim lists_city(sites, state, now.night)
@@ -73,14 +86,19 @@ fn try_to_place(edit state: State, edit sites: List<Site>, id: Str, now: Now) {
   site = sites[offer.site]
   place = Place { shelter: site.id, room: site.rooms[offer.pick.room].name, beds: offer.pick.beds }
 
-  // Last night's guests may not hear of the offer, and would come back at the usual hour.
-  var arrive_by = offer.arrive_by
-  if state.booking(id).shut_out == some(ShutOut { shelter: site.id, night: now.night.date }) {
-    arrive_by = max(arrive_by, site.doors.return_by)
+  // Last night's guests may not hear of the beds, and would come back at the usual hour.
+  is_returning =
+    state.booking(id).shut_out == some(ShutOut { shelter: site.id, night: now.night.date })
+  status: Status = if is_returning {
+    :reserved(place, max(offer.arrive_by, site.doors.return_by))
+  } else if is_asking {
+    :reserved(place, offer.arrive_by)
+  } else {
+    :offered(place, offer.answer_by)
   }
 
   spec was = state
-  put_status(edit state, id, :reserved(place, arrive_by))
+  put_status(edit state, id, status)
 
   // Taking beds can't make a room suit anyone whom it didn't suit before.
   proof others_are_still_passed_over(was, state, id, now.night, now.moment)
@@ -101,10 +119,11 @@ fn find_offer(state: State, sites: [Site], id: Str, now: Now) -> Offer? {
           room: sites[offer.site].rooms[offer.pick.room].name,
           beds: offer.pick.beds,
         },
-        offer.arrive_by,
         now.night,
         now.moment,
       )
+      and is_fair_answer_by(state, id, sites[offer.site].id, offer.answer_by, now.night, now.moment)
+      and is_fair_arrive_by(state, id, sites[offer.site].id, offer.arrive_by, now.night, now.moment)
   }
 
   (party, trip) = (state.booking(id).party, state.trip(id))

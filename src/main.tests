@@ -72,6 +72,8 @@ test "each route keeps shelters apart" {
 
 fn with_one_shelter(scene: fn()) {
   with_spare_coordinators(() => {
+    // Each team is already waiting, and so has an offer to accept.
+    for name in access_test.names { _ = ask(sign_up_as("{name}-early", "outreach", name)) }
     open_shelter("north").put_room("dorm", beds(100))
     for name in ["south", "west"] { _ = coordinator().post("/shelters", profile(name)) }
     scene()
@@ -81,6 +83,7 @@ fn with_one_shelter(scene: fn()) {
 fn set_up_team(name: Str) -> Customer {
   (team, spare, cora) = (worker(name), sign_up_as("{name}-spare", "outreach", name), coordinator())
   dismissal = cora.new_request("DELETE", "/people/{id_of(spare)}/role", "")
+  offered = team.get("/requests").text_at("requests.0.id")
   requests = List.filled_by(3, _ => follow(team))
   _ = requests[0].post("decline")
   _ = requests[0].post("pause")
@@ -100,10 +103,12 @@ fn set_up_team(name: Str) -> Customer {
   expect team.post("/requests", request_body("Family of {name}", party, trip, note: "From {name}"))
       .status()
     == 201
+  no_role = accounts_with_no_role(name)
+  expect team.post("/requests/{offered}/accept", "").status() == 200
   Customer {
     people: [team],
     staff: [cora],
-    refused: [(cora, "/requests/*")] + accounts_with_no_role(name),
+    refused: [(cora, "/requests/*")] + no_role,
     leavers: [(spare, dismissal)],
   }
 }
@@ -126,9 +131,10 @@ fn set_up_for_search(name: Str) -> Customer {
   (shelter, team, cora) = (open_shelter(name), worker(name), coordinator())
   _ = shelter.staff.put("/shelters/{shelter.id}", profile(name))
   _ = cora.put("/cold-nights/2027-03-02", "")
+  guests = List.filled_by(4, _ => follow(team))
   shelter.put_room("dorm", beds(3, accessible: 1))
   shelter.put_room("hall", beds(1, use: "overflow"))
-  guests = List.filled_by(4, _ => follow(team))
+  for guest in guests { _ = guest.post("accept") }
   _ = shelter.guests()
   _ = shelter.excuse(guests[0], march("23:30"))
   for guest in guests[1..3] { _ = shelter.post(guest, "check-in") }
@@ -177,6 +183,6 @@ test "a check-in that races with the release of its bed leaves one party in it" 
     reply = simulate(only: [], () => north.post(guest, "check-in"))
     wait(3s)
     expect [guest.status(), next.status()]
-      == if reply.status() == 200 { ["checked_in", "waiting"] } else { ["missed", "reserved"] }
+      == if reply.status() == 200 { ["checked_in", "waiting"] } else { ["missed", "offered"] }
   })
 }

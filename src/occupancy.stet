@@ -38,7 +38,7 @@ spec fn parties_in(state: State, key: RoomKey) -> Int {
 
 spec fn place_in(booking: Booking, key: RoomKey) -> Place? {
   place = match booking.status {
-    :reserved(held, _) => held
+    :offered(held, _) | :reserved(held, _) => held
     :checked_in(stay) => stay.place
     else => return none
   }

@@ -48,7 +48,7 @@ test "a bed that isn't claimed within 30 minutes of a start goes to the line" {
     set_clock("19:39")
     expect wes.is_due_at("19:40")
     set_clock("19:40")
-    expect wes.status() == "missed" and bo.is_due_at("20:30")
+    expect wes.status() == "missed" and bo.is_offered_until("20:10")
   })
 }
 
@@ -83,6 +83,8 @@ test "a start leaves a later time as it is" {
 test "a start doesn't bring back a party that had missed its bed" {
   in_the_evening(() => {
     (_, wes, bo) = wes_and_bo()
+    set_clock("18:51")
+    expect bo.post("accept").status() == 200
     stop_at("19:00")
     start_at("19:40")
     expect wes.status() == "missed" and bo.is_due_at("20:10")
@@ -97,7 +99,7 @@ test "an offer that's made at a start keeps its own time" {
     wes = follow(ann)
     stop_at("22:50")
     start_at("22:35", day: 2)
-    expect wes.is_due_at("23:00", day: 2)
+    expect wes.is_offered_until("22:40", day: 2)
   })
 }
 

@@ -24,7 +24,7 @@ pub type Pick { pub readonly room: Size, pub readonly beds: Beds, cost: Cost }
   claim @cost.accessible_beds == @beds.accessible
 
 // `site` is a position in the list of sites.
-pub data Offer { site: Size, pick: Pick, arrive_by: Moment }
+pub data Offer { site: Size, pick: Pick, answer_by: Moment, arrive_by: Moment }
 
 // Returns the best place in the city for this party, or none if there's nowhere that suits it.
 // Between rooms that cost the same, the nearest wins.
@@ -42,6 +42,12 @@ pub fn best_offer(sites: [Site], applicant: Applicant, trip: Trip, now: Moment) 
       and sites[offer.site].is_option(party, trip, now)
       and offer.pick.is_sound(sites[offer.site].rooms, party)
       and trip.allows_time(sites[offer.site].id, sites[offer.site].doors, now, offer.arrive_by)
+      and trip.is_time_to_answer(
+        sites[offer.site].id,
+        sites[offer.site].doors,
+        now,
+        offer.answer_by,
+      )
   }
 
   // No room that suits the party, anywhere in the city, would have spared an accessible bed.
@@ -60,7 +66,7 @@ pub fn best_offer(sites: [Site], applicant: Applicant, trip: Trip, now: Moment) 
       continue
     }
 
-    best = Offer { site: at, pick, arrive_by: arrival.arrive_by }
+    best = Offer { site: at, pick, answer_by: arrival.answer_by, arrive_by: arrival.arrive_by }
     best_minutes = arrival.minutes
   }
 

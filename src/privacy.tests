@@ -23,6 +23,7 @@ fn city() -> City {
 // Only one of these can work for the owner, so the test wouldn't find both by itself.
 fn pry(outsiders: [TestClient], id: Str) {
   for outsider in outsiders {
+    _ = outsider.post("/requests/{id}/accept", "")
     _ = outsider.post("/requests/{id}/decline", "")
     _ = outsider.post("/requests/{id}/pause", "")
     _ = outsider.post("/requests/{id}/rejoin", `{"minutes":5}`)

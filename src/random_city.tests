@@ -121,17 +121,38 @@ fn edit_cold_night(edit city: City, edit rng: Rng, cora: TestClient) {
   }
 }
 
+fn accept(city: City, ann: TestClient, seen: Seen) -> Seen? {
+  reply = ann.post("/requests/{seen.id}/accept", "")
+  expected = if seen.status is :offered {
+    seen.place.map(it => city.arrival(seen, it.shelter))
+  } else {
+    none
+  }
+
+  some(some(due)) = expected else {
+    expect reply.status() == 409
+    expect reply.text_at("error")
+      == if seen.status is :offered { "too_late" } else { "wrong_status" }
+    return none
+  }
+
+  arrive_by = time.parse(reply.text_at("arrive_by"))
+  expect city_model.is_about(arrive_by, due)
+  Seen { ..seen, status: :reserved, answer_by: none, arrive_by }
+}
+
 // Returns the status that the request should have afterward, or none if the step was refused. A
 // party that's "waiting" may have been given beds at once.
 fn act_as_worker(city: City, edit rng: Rng, ann: TestClient, seen: Seen) -> Seen? {
   var trip = seen.trip
-  (action, body, is_allowed): (Str, Text, Bool) = match rng.below(4) {
-    0 => ("cancel", "", seen.status is :waiting | :paused | :reserved | :missed)
+  (action, body, is_allowed): (Str, Text, Bool) = match rng.below(5) {
+    0 => ("cancel", "", seen.status is :waiting | :paused | :offered | :reserved | :missed)
     1 => {
       if seen.place is some(place) { trip.avoid.add(place.shelter) }
-      ("decline", "", seen.status is :reserved)
+      ("decline", "", seen.status is :offered | :reserved)
     }
-    2 => ("pause", "", seen.status is :waiting)
+    2 => ("pause", "", seen.status is :waiting | :offered)
+    3 => return accept(city, ann, seen)
     else => {
       sent = random_trip(edit rng, city.shelters.keys(), city.now)
       trip = Trip { ..sent, avoid: sent.avoid.union(trip.avoid) }
@@ -148,7 +169,7 @@ fn act_as_worker(city: City, edit rng: Rng, ann: TestClient, seen: Seen) -> Seen
     else => :waiting
   }
 
-  Seen { ..seen, trip, status, place: none, arrive_by: none }
+  Seen { ..seen, trip, status, place: none, answer_by: none, arrive_by: none }
 }
 
 fn check_in(city: City, staff: TestClient, path: Str, shelter: Str, seen: Seen) -> Seen? {
@@ -201,30 +222,48 @@ fn act_as_staff(city: City, edit rng: Rng, people: People, seen: Seen) -> Seen? 
   }
 }
 
-// Sends one request, and makes the same change in the model, apart from serving the line.
-fn take_step(edit city: City, edit rng: Rng, people: People) {
+// Sends one request, and makes the same change in the model, apart from serving the line. Returns
+// the request that it was about, as it should be now, if that has changed.
+fn take_step(edit city: City, edit rng: Rng, people: People) -> Seen? {
   shelter = people.shelters[rng.below(2)]
   live = city.requests.filter(it => it.status is not (:canceled | :checked_out))
   guests = live.filter(it => city.guest_list_of(it) is not none)
-  changed: Seen? = match rng.below(16) {
+  match rng.below(16) {
     0..=3 => {
       (party, trip) =
         (random_party(edit rng), random_trip(edit rng, city.shelters.keys(), city.now))
       reply =
         people.ann.post("/requests", request_body("Wes", json.encode(party), json.encode(trip)))
       city.requests.push(Seen { id: reply.text_at("id"), status: :waiting, party, trip })
-      none
+      return city.requests.last()
     }
-    4 | 5 => return edit_room(edit city, edit rng, shelter)
-    6 => return edit_shelter(edit city, edit rng, shelter)
-    7 => return edit_cold_night(edit city, edit rng, people.cora)
-    8..=10 => act_as_worker(city, edit rng, people.ann, rng.choice(live) else return)
-    else => act_as_staff(city, edit rng, people, rng.choice(guests) else return)
+    4 | 5 => edit_room(edit city, edit rng, shelter)
+    6 => edit_shelter(edit city, edit rng, shelter)
+    7 => edit_cold_night(edit city, edit rng, people.cora)
+    8..=10 => return act_as_worker(city, edit rng, people.ann, try rng.choice(live))
+    else => return act_as_staff(city, edit rng, people, try rng.choice(guests))
   }
 
+  none
+}
+
+// Few offers would last until a step chose them, so they get a step of their own.
+fn answer_an_offer(city: City, edit rng: Rng, people: People) -> Seen? {
+  offers = city.requests.filter(it => it.status is :offered)
+  seen = try rng.choice(offers)
+  match rng.below(4) {
+    0 => none
+    1 => act_as_worker(city, edit rng, people.ann, seen)
+    else => accept(city, people.ann, seen)
+  }
+}
+
+fn check_step(edit city: City, people: People, changed: Seen?) {
   for edit seen in city.requests {
     if changed is some(next) and next.id == seen.id { seen = next }
   }
+
+  city.serve_line(people.read_requests(), asker: changed?.id)
 }
 
 test "no run of requests, arrivals, nights and outages does any of the harms" (seed: u64) {
@@ -252,8 +291,11 @@ test "no run of requests, arrivals, nights and outages does any of the harms" (s
       if is_outage { city.restart(now, shown) }
       city.pass_time(now, shown)
 
-      take_step(edit city, edit rng, people)
-      city.serve_line(people.read_requests())
+      changed = take_step(edit city, edit rng, people)
+      check_step(edit city, people, changed)
+      if answer_an_offer(city, edit rng, people) is some(answered) {
+        check_step(edit city, people, answered)
+      }
     }
   })
 }

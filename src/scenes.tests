@@ -94,7 +94,28 @@ pub fn TestRequest.status(self) -> Text { @show().text_at("status") }
 pub fn TestRequest.is_due_at(self, wall: Str, day: Int = 1) -> Bool {
   shown = @show()
   shown.text_at("status") == "reserved"
-    and shown.text_at("arrive_by").starts_with(march(wall, day).trim_suffix("00.000Z"))
+    and is_in_minute(shown.text_at("arrive_by"), wall, day)
+    and not shown.contains("answer_by")
+}
+
+// The same, for an offer and the time to answer it.
+pub fn TestRequest.is_offered_until(self, wall: Str, day: Int = 1) -> Bool {
+  shown = @show()
+  shown.text_at("status") == "offered"
+    and is_in_minute(shown.text_at("answer_by"), wall, day)
+    and not shown.contains("arrive_by")
+}
+
+fn is_in_minute(moment: Str, wall: Str, day: Int) -> Bool {
+  moment.starts_with(march(wall, day).trim_suffix("00.000Z"))
+}
+
+// Moves the clock to the end of their offer or reservation, and gives the jobs time to notice.
+pub fn TestRequest.let_time_run_out(self) {
+  sent = @show().text_at(if @status() == "offered" { "answer_by" } else { "arrive_by" })
+  deadline = time.parse(sent) else panic("that's a time")
+  move_clock(deadline - Moment.from_ms(checkpoint().at))
+  wait(3s)
 }
 
 pub fn TestRequest.post(self, action: Str, body: Str = "") -> Reply {

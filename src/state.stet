@@ -40,7 +40,9 @@ pub BookingIndexes is store.Indexes<Text, Booking> {
     @forget_at.add(booking.status.forget_at())
     if booking.status.shelter() is some(shelter) { @guest_list.add(shelter) }
     if booking.status is :waiting { @stage.add("waiting") }
-    if booking.status is :waiting or booking.status.shelter() is not none { @stage.add("open") }
+    if booking.status is :waiting | :offered(_, _) or booking.status.shelter() is not none {
+      @stage.add("open")
+    }
   }
 }
 

@@ -46,18 +46,18 @@ pub spec fn only_line_served(was: State, state: State) -> Bool {
   every id: Text {
     identical(status_of(state, id), status_of(was, id))
       or (status_of(was, id) is some(:waiting)
-        and status_of(state, id) is some(:reserved(place, _))
+        and status_of(state, id) is some(:offered(place, _) | :reserved(place, _))
         and not has_ruled_out(was, id, place.shelter))
   }
 }
 
-// Apart from this one, each booking is as it was, or has gone from the line to a reservation.
+// Apart from this one, each booking is as it was, or has gone from the line to beds.
 pub spec fn only_line_served_besides(was: State, state: State, id: Text) -> Bool {
   every other: Text {
     other == id
       or identical(status_of(state, other), status_of(was, other))
       or (status_of(was, other) is some(:waiting)
-        and status_of(state, other) is some(:reserved(_, _)))
+        and status_of(state, other) is some(:offered(_, _) | :reserved(_, _)))
   }
 }
 
@@ -119,7 +119,8 @@ pub spec fn only_caught_up(was: State, state: State, tonight: Night, now: Moment
     if status_of(was, id) is some(status) {
       status_of(state, id) is some(next)
         and (can_follow(was, status, next, tonight, now)
-          or (can_follow(was, status, :waiting, tonight, now) and next is :reserved(_, _))
+          or (can_follow(was, status, :waiting, tonight, now)
+            and next is :offered(_, _) | :reserved(_, _))
           or (has_just_started(was) and is_put_off(status, next)))
     }
   }
@@ -134,6 +135,7 @@ spec fn is_put_off(status: Status, next: Status) -> Bool {
 
 spec fn can_follow(was: State, status: Status, next: Status, tonight: Night, now: Moment) -> Bool {
   identical(next, status) or match status {
+    :offered(_, answer_by) => now >= answer_by and next is :paused(_)
     :reserved(_, arrive_by) => now >= arrive_by and next is :overdue(_, _) | :missed(_)
     :checked_in(stay) => now >= stay.night_ends and is_renewal(was, stay, next, tonight, now)
     :overdue(_, night_ends) => now >= night_ends and next is :missed(_)

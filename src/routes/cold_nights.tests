@@ -21,7 +21,7 @@ test "overflow opens to the line when a coordinator declares a cold night" {
     expect first.status() == "waiting" and ann.get("/shelters").int_at("requests_waiting") == 1
 
     expect cora.put("/cold-nights/2027-03-01", "").status() == 204
-    expect first.status() == "reserved"
+    expect first.post("accept").text_at("status") == "reserved"
     expect ann.get("/shelters").int_at("shelters.0.free.standard") == 2
 
     // A promise outlasts the declaration, but no more are made.
@@ -66,6 +66,9 @@ test "last night's guest isn't due before return_by when a cold night is declare
     (declared, due, day) = each(("14:00", "20:00", 2), ("19:45", "20:35", 2), ("14:00", "17:30", 3))
     set_clock(declared, day)
     expect coordinator().put("/cold-nights/2027-03-0{day}", "").status() == 204
+
+    // Only on the night that the room shut is there nothing to accept.
+    expect wes.post("accept").status() == if day == 2 { 409 } else { 200 }
     expect wes.is_due_at(due, day)
   })
 }
@@ -76,7 +79,7 @@ test "a guest whose room shut has until return_by in any room of that shelter, a
     set_clock("14:00", day: 2)
     if each(true, false) {
       south.put_room("dorm", beds(1))
-      expect wes.is_due_at("17:30", day: 2)
+      expect wes.is_offered_until("17:00", day: 2)
       expect wes.post("decline").text_at("status") == "waiting"
     }
 
@@ -122,6 +125,6 @@ test "a guest whose room shut doesn't go ahead of someone who asked earlier" {
 
     set_clock("14:00", day: 2)
     _ = cora.put("/cold-nights/2027-03-02", "")
-    expect far.is_due_at("19:30", day: 2) and wes.status() == "waiting"
+    expect far.is_offered_until("17:00", day: 2) and wes.status() == "waiting"
   })
 }

@@ -18,7 +18,7 @@ test "a guest is checked in, and their bed goes to the line when they check out"
     expect next.status() == "waiting"
 
     expect north.post(guest, "check-out").text_at("status") == "checked_out"
-    expect next.status() == "reserved"
+    expect next.post("accept").text_at("status") == "reserved"
     expect north.guests().int_at("guests.size") == 1
   })
 }

@@ -23,6 +23,7 @@ pub fn add_routes(edit router: http.Router<Text>) {
 
   // allow(mass-assignment): a Party and a Trip are only what the worker says about them.
   router.write("POST /requests", add_request)
+  router.write("POST /requests/:id/accept", accept)
   router.write("POST /requests/:id/cancel", cancel)
   router.write("POST /requests/:id/decline", decline)
   router.write("POST /requests/:id/pause", pause)
@@ -77,6 +78,14 @@ fn add_request(caller: SignedIn<Text>, request: Request, new: NewRequest) -> Res
     state.trips.insert(id, new.trip)
     allocation.place_newcomer(edit state, id, now)
     Created(view(state, tx.user_id, id)).respond()
+  })
+}
+
+fn accept(caller: SignedIn<Text>, request: Request, id: Str) -> Response {
+  changes.write(request, caller, (state, tx, now) => {
+    _ = access.client(state, tx.user_id, id)
+    allocation.accept(edit state, id, now)
+    http.json_of(200, view(state, tx.user_id, id))
   })
 }
 

@@ -29,7 +29,7 @@ test "only the team that made a request can see or change it" {
     expect bo.get(path).status() == 404 and bo.get("/requests").int_at("requests.size") == 0
     expect north.staff.get(path).status() == 403 and coordinator().get(path).status() == 403
 
-    for action in ["cancel", "decline", "pause", "rejoin"] {
+    for action in ["accept", "cancel", "decline", "pause", "rejoin"] {
       body = if action == "rejoin" { `{"minutes":1}` } else { "" }
       expect bo.post("{path}/{action}", body).status() == 404
       expect north.staff.post("{path}/{action}", body).status() == 403
