@@ -25,6 +25,40 @@ pub fn keep_promises(before: State, after: State, edit tx: Tx) {
     tx.keeps_rule("only its holder gives up a bed before the arrival time", no_early_release)
   proved require kept_time
 
+  offers_held = after.bookings.all_changes(before.bookings, (id, was, became) => {
+    was is not some(booking)
+      or is_offered_long_enough(booking, became, role, now)
+      or is_given_up(booking, became, after.trips.get(id), role)
+  })
+
+  kept_offers =
+    tx.keeps_rule("an offer stands until its team answers, or its time is up", offers_held)
+  proved require kept_offers
+
+  // A booking's id is its place in line, and these are the statuses that have one or have beds.
+  no_penalty = after.bookings.all_changes(before.bookings, (_, was, became) => {
+    was is not some(booking)
+      or booking.status is not :offered(_, _)
+      or became?.status
+        is some(:waiting | :paused(_) | :offered(_, _) | :reserved(_, _) | :checked_in(_))
+      or (became?.status is some(:canceled(_)) and role == some(:outreach(booking.team)))
+  })
+
+  kept_place = tx.keeps_rule("an unanswered offer doesn't cost a party its place", no_penalty)
+  proved require kept_place
+
+  // A shelter can read the names on its guest list.
+  all_agreed = after.bookings.all_changes(before.bookings, (_, was, became) => {
+    became is not some(next)
+      or next.status.shelter() is not some(shelter)
+      or was?.status.shelter() == some(shelter)
+      or role == some(:outreach(next.team))
+      or (after.last_night_served is some(night)
+        and next.shut_out == some(ShutOut { shelter, night }))
+  })
+
+  tx.guard_rule("only its team puts a party on a new shelter's guest list", all_agreed)
+
   stays_kept = after.bookings.all_changes(before.bookings, (id, was, became) => {
     was is not some(booking)
       or booking.status is not :checked_in(stay)
@@ -104,6 +138,19 @@ fn is_held_long_enough(was: Booking, became: Booking?, role: Role?, now: Moment)
     :reserved(place, agreed) if now < agreed => match became?.status {
       some(:reserved(kept, arrive_by)) => kept == place and arrive_by >= agreed
       some(:checked_in(stay)) => stay.place == place and role == some(:shelter(place.shelter))
+      else => false
+    }
+    else => true
+  }
+}
+
+fn is_offered_long_enough(was: Booking, became: Booking?, role: Role?, now: Moment) -> Bool {
+  is_team = role == some(:outreach(was.team))
+  match was.status {
+    :offered(place, answer_by) if now < answer_by => match became?.status {
+      some(:offered(kept, until)) => kept == place and until == answer_by
+      some(:reserved(kept, _)) => is_team and kept == place
+      some(:paused(_)) => is_team
       else => false
     }
     else => true

@@ -94,6 +94,70 @@ test "only its shelter can check a party in before its time" {
   }
 }
 
+// Returns the rule that's broken if this user gives `next` to "a", who has an offer until `agreed`.
+fn broken_by_answer(user: Str, next: Status, now: Moment, avoids_north: Bool = false) -> Text {
+  var before = city()
+  put(edit before, "a", :offered(place(), agreed))
+  before.rooms.put(("north", "annex"), empty_dorm())
+  broken_from(before, user, now, state => {
+    release(edit state)
+    put(edit state, "a", next)
+    if next.place() is some(held) {
+      state.rooms.put(held.room_key(), empty_dorm().with_party(held.beds))
+    }
+
+    if avoids_north { avoid_north(edit state) }
+  })
+}
+
+test "before its time is up, only its team ends an offer, and nobody changes it" {
+  (user, now) = (each("", "ann", "bo", "nia"), agreed - 1ms)
+  answers: List<Status> = [:reserved(place(), agreed), :paused(now), :canceled(now), :waiting]
+  for next in answers {
+    rule = broken_by_answer(user, next, now, avoids_north: next is :waiting)
+    expect if user == "ann" { rule == "" } else { rule.contains("offer stands") }
+  }
+
+  annex = Place { ..place(), room: "annex" }
+  changes: List<Status> = [
+    :waiting,
+    :offered(place(), agreed - 1ms),
+    :offered(place(), agreed + 1ms),
+    :offered(annex, agreed),
+    :reserved(annex, agreed),
+    :checked_in(stay()),
+  ]
+
+  for next in changes {
+    expect broken_by_answer(user, next, now).contains("offer stands")
+  }
+}
+
+test "an offer whose time is up doesn't make a party missed, or end its request" {
+  expect broken_by_answer("", :paused(agreed), agreed) == ""
+  endings: List<Status> = [:overdue("north", noon), :missed(agreed), :canceled(agreed)]
+  for next in endings {
+    expect broken_by_answer("", next, agreed).contains("its place")
+  }
+}
+
+test "only its team puts a party on a guest list, unless its room there shut that night" {
+  (user, tonight) = (each("", "ann", "bo", "nia"), time.date(noon))
+  (shelter, night) = (each("north", "south"), each(tonight, time.date(noon - 24h)))
+  var before = city()
+  release(edit before)
+  put(edit before, "a", each(Status.waiting, :paused(agreed)))
+  note_shut_out(edit before, shelter, night)
+  rule = broken_from(before, user, noon, state => {
+    state.last_night_served = tonight
+    _ = state.bookings.update("a", it => { it.status = :reserved(place(), excused) })
+    state.rooms.put(("north", "dorm"), empty_dorm().with_party(place().beds))
+  })
+
+  is_allowed = user == "ann" or (shelter == "north" and night == tonight)
+  expect if is_allowed { rule == "" } else { rule.contains("guest list") }
+}
+
 const noon = Moment.epoch() + 12h
 const excused = noon + 11h
 
@@ -248,6 +312,14 @@ test "nobody acts outside their role" {
 test "a city has at most 10,000 open requests" {
   expect broken("ann", state => for i in 0..9_998 { put(edit state, "{i}", :waiting) }) == ""
   expect broken("ann", state => for i in 0..9_999 { put(edit state, "{i}", :waiting) })
+    .contains("10,000")
+}
+
+test "an offered request is open" {
+  var before = city()
+  put(edit before, "a", :offered(place(), agreed))
+  for i in 0..9_998 { put(edit before, "{i}", :waiting) }
+  expect broken_from(before, "ann", agreed, state => put(edit state, "new", :waiting))
     .contains("10,000")
 }
 

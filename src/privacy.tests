@@ -4,7 +4,7 @@ import server/scenarios { TestClient, anonymous }
 import server/two_worlds
 import ./scenes {
   ask, beds, coordinator, follow, in_the_evening, march, open_shelter, request_body, sign_up,
-  TestShelter, worker,
+  TestRequest, TestShelter, worker,
 }
 
 with scenarios
@@ -64,6 +64,28 @@ test "nobody but their team can tell who is waiting" {
     )
 
     pry(outsiders + [north.staff], asked.text_at("id"))
+  })
+}
+
+test "not even the shelter can tell who has been offered its bed" {
+  set_time_limit(5m)
+  two_worlds.run(in_the_evening, worlds => {
+    City { north, ann, outsiders, .. } = city()
+    family = follow(ann, people: 2)
+    man = `{"people":[{"age":40,"gender":"man"}]}`
+    asked = worlds.secretly_either(
+      owner: ann,
+      outsiders: outsiders + [north.staff],
+      () => ann.post("/requests", request_body("Wes", man, `{"minutes":5}`)),
+      () => ann.post("/requests", request_body("Xia", man, `{"minutes":90}`, note: "Has asthma")),
+    )
+
+    offered = TestRequest { id: asked.text_at("id"), worker: ann }
+    _ = family.post("cancel")
+    expect offered.status() == "offered"
+    for action in ["check-in", "check-out"] { _ = north.post(offered, action) }
+    _ = north.excuse(offered, march("23:30"))
+    pry(outsiders + [north.staff], offered.id)
   })
 }
 
