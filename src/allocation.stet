@@ -21,7 +21,7 @@ import ./transitions {
   only_caught_up, only_line_served, only_line_served_besides, only_moved, only_postponed,
   only_time_passed, status_of,
 }
-import ./trip { Trip }
+import ./trip { Minutes, Trip }
 import ./vacancies { lists_city }
 
 // Gives a party a new trip. If they're paused or missed a bed, it puts them back at their place.
@@ -46,20 +46,24 @@ pub fn rejoin(edit state: State, id: Str, take trip: Trip, now: Now) {
   place_newcomer(edit state, id, now)
 }
 
-// The party takes the beds that it was offered, and its journey is counted from now.
-pub fn accept(edit state: State, id: Str, now: Now) {
+// The party takes the beds that it was offered, and its journey is counted from now. If it has
+// moved, `minutes` is the travel time for this journey, and the stored trip stays as it is.
+pub fn accept(edit state: State, id: Str, minutes: Minutes?, now: Now) {
   claim if succeeds and now.finds_line_served(old state) { now.finds_line_served(state) }
   claim only_beds_moved(old state, state), state.bookings.differs_only_at((old state).bookings, id)
   claim if succeeds {
     status_of(old state, id) is some(:offered(place, _))
       and status_of(state, id) is some(:reserved(kept, arrive_by))
       and identical(kept, place)
-      and is_fair_arrive_by(old state, id, place.shelter, arrive_by, now.night, now.moment)
+      and (old state).trips.row(id) is some(trip)
+      and (old state).shelters.row(place.shelter) is some(profile)
+      and trip.taking(minutes)
+        .allows_time(place.shelter, profile.hours.on(now.night), now.moment, arrive_by)
   }
 
   :offered(place, _) = state.booking(id).status else fail wrong_status("They have no offer.")
   doors = state.shelter(place.shelter).hours.on(now.night)
-  arrival = state.trip(id).arrival(place.shelter, doors, now.moment)
+  arrival = state.trip(id).taking(minutes).arrival(place.shelter, doors, now.moment)
     else fail error.conflict("They couldn't arrive before closing.", code: "too_late")
   set_status(edit state, id, :reserved(place, arrival.arrive_by))
 }

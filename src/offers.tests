@@ -1,7 +1,9 @@
 // How a waiting party's team is asked before the party is promised a bed.
+import json
 import server/scenarios
 import ./scenes {
-  beds, follow, in_the_evening, open_shelter, set_clock, TestRequest, TestShelter, worker,
+  beds, follow, in_the_evening, march, open_shelter, profile, set_clock, TestRequest, TestShelter,
+  worker,
 }
 
 with scenarios
@@ -27,7 +29,7 @@ test "an offered bed is held, and the shelter hears of the party only once its t
     expect north.guests().int_at("guests.size") == 1
     expect north.guests().text_at("guests.0.id") == wes.id
     for action in ["check-in", "check-out"] { expect north.post(bo, action).status() == 404 }
-    expect north.excuse(bo, scenes.march("21:00")).status() == 404
+    expect north.excuse(bo, march("21:00")).status() == 404
     expect worker("west").post("/requests/{bo.id}/accept", "").status() == 404
 
     set_clock("19:10")
@@ -60,5 +62,59 @@ test "an unanswered offer goes to the next in line, and the party can have its p
     expect di.show().int_at("place_in_line") == 2
     cy.let_time_run_out()
     expect cy.status() == "paused" and bo.is_offered_until("20:20")
+  })
+}
+
+test "a bed passes parties that have moved on, and one that's now nearer can still take it" {
+  in_the_evening(() => {
+    (north, ann) = (open_shelter("north"), worker("ann"))
+    north.put_room("dorm", beds(1))
+    (wes, al, ed, bo) = (follow(ann), follow(ann), follow(ann), follow(ann))
+    _ = north.post(wes, "check-in")
+    set_clock("21:20")
+    _ = north.post(wes, "check-out")
+    for (absent, until) in [(al, "21:50"), (ed, "22:20")] {
+      expect absent.is_offered_until(until)
+      absent.let_time_run_out()
+    }
+
+    expect bo.is_offered_until("22:40")
+    set_clock("22:30")
+    for body in [`{"minutes":-1}`, `{"minutes":1441}`, `{"minuets":10}`, "ten"] {
+      expect bo.post("accept", body).status() == 400
+      expect north.staff.post("/requests/{bo.id}/accept", body).status() == 403
+    }
+
+    late = bo.post("accept", `{"minutes":30}`)
+    expect late.status() == 409 and late.text_at("error") == "too_late"
+    expect bo.is_offered_until("22:40")
+    expect bo.post("accept", `{"minutes":10}`).int_at("trip.minutes") == 20
+    expect bo.is_due_at("23:00")
+  })
+}
+
+test "new minutes replace those to that shelter, and the party still leaves when it said" {
+  in_the_evening(() => {
+    north = open_shelter("north")
+    trip = json
+      .object()
+      .object("minutes_to", json.object().put(north.id, 60))
+      .put("leaves_at", march("20:00"))
+    bo = follow(worker("ann"), trip: trip.finish())
+    north.put_room("dorm", beds(1))
+    (body, due) = each(("", "21:30"), ("\{}", "21:30"), (`{"minutes":0}`, "20:30"))
+    expect bo.post("accept", body).status() == 200 and bo.is_due_at(due)
+  })
+}
+
+test "an offer keeps its time if the shelter is to close earlier, but may be too late to accept" {
+  in_the_evening(() => {
+    (north, bo) = (open_shelter("north"), follow(worker("ann")))
+    set_clock("21:45")
+    north.put_room("dorm", beds(1))
+    expect north.staff.put("/shelters/{north.id}", profile("north", closes: "22:00")).status()
+      == 200
+    expect bo.post("accept").text_at("error") == "too_late" and bo.is_offered_until("22:15")
+    expect bo.post("accept", `{"minutes":5}`).status() == 200 and bo.is_due_at("22:00")
   })
 }

@@ -121,10 +121,17 @@ fn edit_cold_night(edit city: City, edit rng: Rng, cora: TestClient) {
   }
 }
 
-fn accept(city: City, ann: TestClient, seen: Seen) -> Seen? {
-  reply = ann.post("/requests/{seen.id}/accept", "")
+fn accept(city: City, edit rng: Rng, ann: TestClient, seen: Seen) -> Seen? {
+  var moved = copy seen, body = ""
+  if one_in(edit rng, 2) {
+    minutes = rng.below(10) * 30
+    moved.trip = Trip { minutes, leaves_at: seen.trip.leaves_at }
+    body = json.object().put("minutes", minutes).finish()
+  }
+
+  reply = ann.post("/requests/{seen.id}/accept", body)
   expected = if seen.status is :offered {
-    seen.place.map(it => city.arrival(seen, it.shelter))
+    seen.place.map(it => city.arrival(moved, it.shelter))
   } else {
     none
   }
@@ -152,7 +159,7 @@ fn act_as_worker(city: City, edit rng: Rng, ann: TestClient, seen: Seen) -> Seen
       ("decline", "", seen.status is :offered | :reserved)
     }
     2 => ("pause", "", seen.status is :waiting | :offered)
-    3 => return accept(city, ann, seen)
+    3 => return accept(city, edit rng, ann, seen)
     else => {
       sent = random_trip(edit rng, city.shelters.keys(), city.now)
       trip = Trip { ..sent, avoid: sent.avoid.union(trip.avoid) }
@@ -254,7 +261,7 @@ fn answer_an_offer(city: City, edit rng: Rng, people: People) -> Seen? {
   match rng.below(4) {
     0 => none
     1 => act_as_worker(city, edit rng, people.ann, seen)
-    else => accept(city, people.ann, seen)
+    else => accept(city, edit rng, people.ann, seen)
   }
 }
 

@@ -15,6 +15,11 @@ pub data Trip {
 
 pub Trip is Json
 
+// Returns this trip with another travel time, if one is given.
+pub fn Trip.taking(self, minutes: Minutes?) -> Trip {
+  if minutes is none { self } else { Trip { ..self, minutes, minutes_to: Map() } }
+}
+
 // A party that's offered beds has until `answer_by`, and one that takes them now until `arrive_by`.
 pub data Arrival { minutes: Minutes, answer_by: Moment, arrive_by: Moment }
 

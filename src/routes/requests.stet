@@ -12,7 +12,7 @@ import ../allocation
 import ../booking { Booking, Identity, Note }
 import ../shelter { Name }
 import ../state { database, State }
-import ../trip { Trip }
+import ../trip { Minutes, Trip }
 import ./changes
 import ./paging { Wanted }
 import ./views { status_view, StatusView }
@@ -81,10 +81,20 @@ fn add_request(caller: SignedIn<Text>, request: Request, new: NewRequest) -> Res
   })
 }
 
-fn accept(caller: SignedIn<Text>, request: Request, id: Str) -> Response {
+data Acceptance is Json { minutes: Minutes? = none }
+
+// The body is optional, so it's only read if there is one.
+fn accept(
+  caller: SignedIn<Text>,
+  request: Request,
+  id: Str,
+  body: http.Body,
+  sent: http.Later<Acceptance>,
+) -> Response {
   changes.write(request, caller, (state, tx, now) => {
     _ = access.client(state, tx.user_id, id)
-    allocation.accept(edit state, id, now)
+    minutes = if body.bytes.is_empty() { none } else { sent.read().minutes }
+    allocation.accept(edit state, id, minutes, now)
     http.json_of(200, view(state, tx.user_id, id))
   })
 }
