@@ -72,8 +72,9 @@
 - Every start gives reservations their 30 minutes, however short the stop. Whoever was already `missed`
   stays so, and offers and renewals that are made at the start keep their own times. If nothing can be
   saved at the start, as on a full disk, the 30 minutes count from when something can.
-- A start gives an open offer no more time. If its `answer_by` has passed, the party is waiting again.
-  That includes one that passed after the start, while nothing could yet be saved.
+- A start gives an open offer no more time. If its `answer_by` has passed, the party is waiting again,
+  as soon as that can be saved. A disk that fills while the server is up isn't an outage, so a party
+  whose offer ends meanwhile is paused.
 - A party whose bed is held past noon, and that's checked in after noon, is in for the new night, even
   if its room is shut for that night.
 - A stay that's renewed late gets the shelter's grace from then, or the time since noon if that's less,

@@ -190,6 +190,8 @@ pub fn City.restart(edit self, now: Moment, shown: [Seen]) {
     if was.status is :reserved and (was.arrive_by else now) < now + 30m {
       expect is_about(shown[i].arrive_by, now + 30m)
       @requests[i].arrive_by = shown[i].arrive_by
+    } else if was.status is :offered and (was.answer_by else now) <= now {
+      @requests[i] = Seen { ..was, status: :waiting, place: none, answer_by: none }
     }
   }
 }

@@ -20,9 +20,10 @@ pub fn catch_up(edit state: State, moment: Moment) -> Now {
   now = Now { moment, night: night_at(moment), saved: proof_only(state) }
 
   // Staff couldn't check anyone in while the server was down, so this gives them time to.
-  if state.served_at.size() == 0 { hold_reservations(edit state, until: moment + 30m) }
+  is_start = state.served_at.size() == 0
+  if is_start { hold_reservations(edit state, until: moment + 30m) }
   due = state.due_by(moment)
-  pass_deadlines(edit state, due, now.night, moment)
+  pass_deadlines(edit state, due, now.night, moment, is_start)
 
   // If the clock has gone back, a party that was too late for a free bed may now be in time.
   is_still_served =
@@ -75,7 +76,8 @@ fn hold_reservations(edit state: State, until: Moment) {
 }
 
 // Each time is compared again here, so that no release rests on what the index found.
-fn pass_deadlines(edit state: State, due: [Text], tonight: Night, now: Moment) {
+fn pass_deadlines(edit state: State, due: [Text], tonight: Night, now: Moment, is_start: Bool) {
+  proved require is_start == has_just_started(state)
   claim only_beds_moved(old state, state)
   claim only_time_passed(old state, state, tonight, now)
   claim if due.is_empty() { identical(state, old state) }
@@ -90,7 +92,8 @@ fn pass_deadlines(edit state: State, due: [Text], tonight: Night, now: Moment) {
     }
 
     next: Status = match state.booking(id).status {
-      :offered(_, answer_by) if now >= answer_by => :paused(now)
+      // Nobody could answer while the server was down.
+      :offered(_, answer_by) if now >= answer_by => if is_start { :waiting } else { :paused(now) }
       :reserved(place, arrive_by) if now >= arrive_by => :overdue(place.shelter, tonight.ends())
       :checked_in(stay) if now >= stay.night_ends => {
         renewed.push(id)

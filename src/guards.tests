@@ -134,7 +134,7 @@ test "before its time is up, only its team ends an offer, and nobody changes it"
 }
 
 test "an offer whose time is up doesn't make a party missed, or end its request" {
-  expect broken_by_answer("", :paused(agreed), agreed) == ""
+  for next in [Status.paused(agreed), :waiting] { expect broken_by_answer("", next, agreed) == "" }
   endings: List<Status> = [:overdue("north", noon), :missed(agreed), :canceled(agreed)]
   for next in endings {
     expect broken_by_answer("", next, agreed).contains("its place")

@@ -1,9 +1,10 @@
 // How a waiting party's team is asked before the party is promised a bed.
 import json
+import tasks
 import server/scenarios
 import ./scenes {
   beds, follow, in_the_evening, march, open_shelter, profile, set_clock, TestRequest, TestShelter,
-  worker,
+  time_until, worker,
 }
 
 with scenarios
@@ -116,5 +117,81 @@ test "an offer keeps its time if the shelter is to close earlier, but may be too
       == 200
     expect bo.post("accept").text_at("error") == "too_late" and bo.is_offered_until("22:15")
     expect bo.post("accept", `{"minutes":5}`).status() == 200 and bo.is_due_at("22:00")
+  })
+}
+
+test "an offer at noon stands until opening time, even if its room is closed" {
+  in_the_evening(() => {
+    (north, ann) = (open_shelter("north"), worker("ann"))
+    north.put_room("dorm", beds(1))
+    (wes, bo) = (follow(ann), follow(ann))
+    _ = north.post(wes, "check-in")
+    set_clock("08:00", day: 2)
+    _ = north.post(wes, "check-out")
+    set_clock("12:00", day: 2)
+    expect bo.is_offered_until("17:00", day: 2)
+
+    set_clock("12:30", day: 2)
+    only_men = `{"beds":{"standard":1},"conditions":{"genders":["man"]}}`
+    north.put_room("dorm", each(beds(1), beds(1, use: "closed"), only_men))
+    expect north.staff.delete("/shelters/{north.id}/rooms/dorm").status() == 409
+
+    (accepted, due) = each(("13:00", "17:30"), ("16:55", "17:45"))
+    set_clock(accepted, day: 2)
+    expect bo.post("accept").status() == 200 and bo.is_due_at(due, day: 2)
+  })
+}
+
+test "pausing gives up an offer, and only declining rules the shelter out" {
+  in_the_evening(() => {
+    Evening { bo, cy, .. } = offer_to_bo()
+    set_clock("19:00")
+    expect bo.post("rejoin", `{"minutes":20}`).text_at("error") == "wrong_status"
+    (action, status) = each(("pause", "paused"), ("decline", "waiting"))
+    expect bo.post(action).text_at("status") == status and cy.is_offered_until("19:30")
+
+    set_clock("19:05")
+    expect cy.post("cancel").text_at("status") == "canceled" and bo.status() == status
+    set_clock("19:10")
+    expect bo.post("rejoin", `{"minutes":20}`).status() == 200
+    expect if action == "pause" { bo.is_due_at("20:00") } else { bo.status() == "waiting" }
+  })
+}
+
+test "a decline reserves other beds for that party, and only offers its own to the next" {
+  in_the_evening(() => {
+    (north, south, ann) = (open_shelter("north"), open_shelter("south"), worker("ann"))
+    avoids_south = json.object().put("minutes", 20).put("avoid", [south.id]).finish()
+    (bo, cy) = (follow(ann), follow(ann, trip: avoids_south))
+    for shelter in [north, south] { shelter.put_room("dorm", beds(1)) }
+    expect bo.post("decline").text_at("place.shelter") == south.id and bo.is_due_at("18:50")
+    expect cy.is_offered_until("18:30") and north.guests().int_at("guests.size") == 0
+  })
+}
+
+test "an acceptance that races with the end of its offer leaves one party with the bed" {
+  set_time_limit(5m)
+  in_the_evening(() => {
+    (north, ann) = (open_shelter("north"), worker("ann"))
+    set_clock("13:00", day: 2)
+    (bo, cy) = (follow(ann), follow(ann))
+    north.put_room("dorm", beds(1))
+    set_clock("16:59", day: 2)
+    scenarios.wait(time_until("17:00", day: 2) - 1ms)
+    reply = simulate(only: [], () => bo.post("accept"))
+    scenarios.wait(3s)
+    expect [bo.status(), cy.status()]
+      == if reply.status() == 200 { ["reserved", "waiting"] } else { ["paused", "offered"] }
+  })
+}
+
+test "when several workers answer an offer at once, one answer counts" {
+  in_the_evening(() => {
+    Evening { bo, cy, .. } = offer_to_bo()
+    actions = ["accept", "pause", "accept"]
+    codes = simulate(only: [], () => tasks.map_index(3, i => bo.post(actions[i]).status()))
+    expect codes.sorted() == [200, 409, 409]
+    expect [bo.status(), cy.status()]
+      == if codes[1] == 200 { ["paused", "offered"] } else { ["reserved", "waiting"] }
   })
 }

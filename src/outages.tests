@@ -1,4 +1,4 @@
-// What becomes of reservations and stays while the server is down.
+// What becomes of offers, reservations and stays while the server is down.
 import server/scenarios { kill, start }
 import ./scenes {
   beds, follow, in_the_evening, jump_clock, march, open_shelter, set_clock, TestRequest,
@@ -100,6 +100,59 @@ test "an offer that's made at a start keeps its own time" {
     stop_at("22:50")
     start_at("22:35", day: 2)
     expect wes.is_offered_until("22:40", day: 2)
+  })
+}
+
+// Bo is offered the bed that Wes missed, until 19:20, and Cy is waiting behind him.
+fn stop_with_bo_offered() -> (TestRequest, TestRequest) {
+  (_, wes, bo) = wes_and_bo()
+  cy = follow(bo.worker)
+  wes.let_time_run_out()
+  stop_at("19:00")
+  (bo, cy)
+}
+
+test "a start leaves an open offer its time, and makes a fresh one if that has passed" {
+  in_the_evening(() => {
+    (bo, cy) = stop_with_bo_offered()
+    (started, until) = each(("19:10", "19:20"), ("19:40", "20:10"))
+    start_at(started)
+    expect bo.is_offered_until(until) and cy.status() == "waiting"
+    bo.let_time_run_out()
+    expect bo.status() == "paused" and cy.status() == "offered"
+  })
+}
+
+test "a party whose offer ended in an outage is still first in line the next day" {
+  in_the_evening(() => {
+    (bo, cy) = stop_with_bo_offered()
+    start_at("22:45")
+    expect [bo, cy].map(each => each.show().int_at("place_in_line")) == [1, 2]
+    set_clock("12:00", day: 2)
+    expect bo.is_offered_until("17:00", day: 2)
+  })
+}
+
+test "after a start on a full disk, an offer that ended in the outage is still made again" {
+  in_the_evening(() => {
+    (bo, _) = stop_with_bo_offered()
+    scenarios.set_disk_fault(:full)
+    start_at("19:40")
+    expect bo.post("accept").status() == 507
+    set_clock("20:00")
+    scenarios.set_disk_fault(:ok)
+    expect scenarios.becomes_true(2m, () => not bo.is_offered_until("19:20"))
+    expect bo.post("accept").status() == 200
+  })
+}
+
+test "a start that's cut short doesn't pause a party whose offer ended in the outage" {
+  set_time_limit(5m)
+  in_the_evening(() => {
+    (bo, cy) = stop_with_bo_offered()
+    simulate(() => start_at("19:40"))
+    set_clock("20:09")
+    expect bo.post("accept").status() == 200 and cy.status() == "waiting"
   })
 }
 

@@ -135,7 +135,8 @@ spec fn is_put_off(status: Status, next: Status) -> Bool {
 
 spec fn can_follow(was: State, status: Status, next: Status, tonight: Night, now: Moment) -> Bool {
   identical(next, status) or match status {
-    :offered(_, answer_by) => now >= answer_by and next is :paused(_)
+    :offered(_, answer_by) => now >= answer_by
+      and if has_just_started(was) { next is :waiting } else { next is :paused(_) }
     :reserved(_, arrive_by) => now >= arrive_by and next is :overdue(_, _) | :missed(_)
     :checked_in(stay) => now >= stay.night_ends and is_renewal(was, stay, next, tonight, now)
     :overdue(_, night_ends) => now >= night_ends and next is :missed(_)
