@@ -31,6 +31,30 @@ pub type Status =
   | checked_out(at: Moment)
   | canceled(at: Moment)
 
+// What workers and staff call a status.
+pub type StatusName =
+  | waiting
+  | paused
+  | offered
+  | reserved
+  | checked_in
+  | missed
+  | checked_out
+  | canceled
+
+pub fn Status.shown_as(self) -> StatusName {
+  match self {
+    :waiting => :waiting
+    :paused(_) => :paused
+    :offered(_, _) => :offered
+    :reserved(_, _) => :reserved
+    :checked_in(_) => :checked_in
+    :overdue(_, _) | :missed(_) => :missed
+    :checked_out(_) => :checked_out
+    :canceled(_) => :canceled
+  }
+}
+
 // Returns the beds that are held, if any are.
 pub fn Status.place(self) -> Place? {
   match self {

@@ -1,10 +1,10 @@
 // How a waiting party's team is asked before the party is promised a bed.
 import json
 import tasks
-import server/scenarios
+import server/scenarios { TestClient }
 import ./scenes {
-  beds, follow, in_the_evening, march, open_shelter, profile, set_clock, TestRequest, TestShelter,
-  time_until, worker,
+  beds, follow, in_the_evening, log_in, march, open_shelter, profile, set_clock, TestRequest,
+  TestShelter, time_until, worker,
 }
 
 with scenarios
@@ -193,5 +193,37 @@ test "when several workers answer an offer at once, one answer counts" {
     expect codes.sorted() == [200, 409, 409]
     expect [bo.status(), cy.status()]
       == if codes[1] == 200 { ["paused", "offered"] } else { ["reserved", "waiting"] }
+  })
+}
+
+// Returns the ids of a team's requests that have this status.
+fn listed(client: TestClient, status: Str) -> List<Text> {
+  page = client.get("/requests?status={status}")
+  List.filled_by(page.int_at("requests.size"), i => page.text_at("requests.{i}.id"))
+}
+
+test "a team finds its requests by their status, until a paused one is erased" {
+  in_the_evening(() => {
+    Evening { wes, bo, cy, .. } = offer_to_bo()
+    bo.let_time_run_out()
+    ann = bo.worker
+    di = follow(ann)
+    for (status, only) in [("offered", cy), ("paused", bo), ("waiting", di), ("missed", wes)] {
+      expect listed(ann, status) == [only.id]
+    }
+
+    expect listed(ann, "reserved").is_empty() and listed(worker("west"), "offered").is_empty()
+    for word in ["asleep", "overdue", "Offered"] {
+      expect ann.get("/requests?status={word}").status() == 400
+    }
+
+    expect listed(ann, "").size == 4
+
+    set_clock("19:15", day: 31)
+    again = log_in("ann")
+    expect again.get("/requests/{bo.id}").text_at("status") == "paused"
+    expect listed(again, "missed") == [wes.id]
+    set_clock("19:25", day: 31)
+    expect again.get("/requests/{bo.id}").status() == 404
   })
 }

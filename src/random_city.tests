@@ -83,8 +83,9 @@ fn People.staff(self, shelter: Str) -> TestClient {
 
 data Page is json.Json { requests: List<Seen> }
 
-fn People.read_requests(self) -> List<Seen> {
-  page = json.try_decode<Page>(@ann.get("/requests?limit=200").body) else panic("that's a page")
+fn People.read_requests(self, filter: Str = "") -> List<Seen> {
+  page =
+    json.try_decode<Page>(@ann.get("/requests?limit=200{filter}").body) else panic("that's a page")
   page.requests.reversed()
 }
 
@@ -297,6 +298,10 @@ test "no run of requests, arrivals, nights and outages does any of the harms" (s
       shown = people.read_requests()
       if is_outage { city.restart(now, shown) }
       city.pass_time(now, shown)
+
+      status = Stage.all[rng.below(Stage.all.size)]
+      expect people.read_requests("&status={status.name}")
+        == shown.filter(it => it.status == status)
 
       changed = take_step(edit city, edit rng, people)
       check_step(edit city, people, changed)

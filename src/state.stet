@@ -22,6 +22,7 @@ pub data Forgetting {}
 
 pub data BookingIndexes {
   team: store.Index<Text>,
+  team_and_status: store.Index<(Text, Text)>,
   guest_list: store.Index<Text>,
   stage: store.Index<Text>,
   deadline: store.Due,
@@ -36,6 +37,7 @@ pub BookingIndexes is store.Indexes<Text, Booking> {
     }
 
     @team.add(booking.team)
+    @team_and_status.add((booking.team, booking.status.shown_as().name))
     @deadline.add(booking.status.deadline())
     @forget_at.add(booking.status.forget_at())
     if booking.status.shelter() is some(shelter) { @guest_list.add(shelter) }

@@ -9,7 +9,7 @@ import server/verbs { Verbs }
 import ../access
 import ../admission { Party }
 import ../allocation
-import ../booking { Booking, Identity, Note }
+import ../booking { Booking, Identity, Note, StatusName }
 import ../shelter { Name }
 import ../state { database, State }
 import ../trip { Minutes, Trip }
@@ -53,10 +53,22 @@ fn view(state: State, member_id: Str, id: Str) -> RequestView {
   RequestView { id, name, note, progress: Flat(status_view(status)), place_in_line, party, trip }
 }
 
-fn list_requests(caller: SignedIn<Text>, request: Request, wanted: Wanted) -> RequestPage {
+data Filter is http.Query { status: StatusName? = none }
+
+fn list_requests(
+  caller: SignedIn<Text>,
+  request: Request,
+  filter: Filter,
+  wanted: Wanted,
+) -> RequestPage {
   database.read(request, state => {
-    newest_first =
-      state.bookings.all_with_key(it => it.team, access.team_of(state, caller.id)).reversed()
+    team = access.team_of(state, caller.id)
+    newest_first = match filter.status {
+      some(status) =>
+        state.bookings.all_with_key(it => it.team_and_status, (team, status.name)).reversed()
+      none => state.bookings.all_with_key(it => it.team, team).reversed()
+    }
+
     page = newest_first.page(wanted.from, wanted.limit, (id, _) => some(view(state, caller.id, id)))
     RequestPage { requests: page.items, next: page.next }
   })

@@ -141,3 +141,20 @@ test "a paused request is erased after 30 days, unless it has rejoined" {
     for name in ["bookings", "trips", "identities"] { expect scenarios.stored_rows(name).size == 1 }
   })
 }
+
+test "requests with one status come in full pages, newest first" {
+  with_server(() => {
+    ann = worker("ann")
+    requests = List.filled_by(7, _ => follow(ann))
+    for i in 0..7 by 2 { _ = requests[i].post("pause") }
+    first = ann.get("/requests?status=paused&limit=3")
+    expect List.filled_by(3, i => first.text_at("requests.{i}.id"))
+      == [6, 4, 2].map(i => requests[i].id)
+
+    // A cursor still works once the request that it came from has another status.
+    _ = requests[2].post("cancel")
+    rest = ann.get("/requests?status=paused&limit=3&from={first.text_at("next")}")
+    expect rest.int_at("requests.size") == 1 and rest.text_at("requests.0.id") == requests[0].id
+    expect not rest.contains(`"next"`)
+  })
+}

@@ -1,9 +1,9 @@
 // What both a worker and a shelter are shown of a booking's status.
 import json { Json }
-import ../booking { Place, Status }
+import ../booking { Place, Status, StatusName }
 
 pub data StatusView {
-  status: Text,
+  status: StatusName,
   place: Place? = none,
   answer_by: Moment? = none,
   arrive_by: Moment? = none,
@@ -12,18 +12,11 @@ pub data StatusView {
 pub StatusView is Json
 
 pub fn status_view(status: Status) -> StatusView {
+  shown = StatusView { status: status.shown_as(), place: status.place() }
   match status {
-    :waiting => StatusView { status: "waiting" }
-    :paused(_) => StatusView { status: "paused" }
-    :offered(place, answer_by) => StatusView { status: "offered", place, answer_by }
-    :reserved(place, arrive_by) => StatusView { status: "reserved", place, arrive_by }
-    :checked_in(stay) => StatusView {
-      status: "checked_in",
-      place: stay.place,
-      arrive_by: stay.excused_until,
-    }
-    :overdue(_, _) | :missed(_) => StatusView { status: "missed" }
-    :checked_out(_) => StatusView { status: "checked_out" }
-    :canceled(_) => StatusView { status: "canceled" }
+    :offered(_, answer_by) => StatusView { ..shown, answer_by }
+    :reserved(_, arrive_by) => StatusView { ..shown, arrive_by }
+    :checked_in(stay) => StatusView { ..shown, arrive_by: stay.excused_until }
+    else => shown
   }
 }
