@@ -2,8 +2,8 @@
 """Runs the built server, whose path is in PROGRAM, on the largest city that its limits allow.
 
 Every request is as large as it can be. The slowest changes are tried: a line that has to be
-compared with every room and fits none, a start that holds every reservation, and a noon at which
-every stay is renewed.
+compared with every room and fits none, an offer to everyone, a start that holds every reservation,
+and a noon at which every stay is renewed.
 """
 import http.client, json, os, subprocess, sys, tempfile, threading, time
 from concurrent.futures import ThreadPoolExecutor
@@ -86,6 +86,25 @@ def run(noon, restart):
     put_rooms(max_age=130)
     timed("declare a cold night that suits everyone", lambda: call(cora, "PUT", cold))
     assert city()["requests_waiting"] == 0
+    timed("start with every offer open", restart)
+
+    def listed(status):
+        found, cursor = [], ""
+        while cursor is not None:
+            page = call(ann, "GET", f"/requests?status={status}&limit=200&from={cursor}")
+            found += [request["id"] for request in page["requests"]]
+            cursor = page.get("next")
+        return found
+
+    assert timed("list every offer", lambda: listed("offered")) == sorted(requests, reverse=True)
+    assert timed("list a status that nobody has", lambda: listed("paused")) == []
+
+    answer = lambda id, action, body=None: call(ann, "POST", f"/requests/{id}/{action}", body)
+    timed("pause an offer", lambda: answer(requests[0], "pause"))
+    assert answer(requests[0], "rejoin", wanted["trip"])["status"] == "reserved"
+    assert timed("decline an offer", lambda: answer(requests[1], "decline"))["status"] == "reserved"
+    accept = lambda id: answer(id, "accept", {"minutes": 0})
+    timed("accept every other offer", lambda: each(requests[2:], accept))
     held_until = time.strftime("%FT%T", time.gmtime(time.time() + 30 * 60))
     timed("start, and hold every reservation", restart)
     times = each(requests, lambda id: call(ann, "GET", f"/requests/{id}")["arrive_by"])
