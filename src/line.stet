@@ -7,6 +7,9 @@ part of allocation
 pub fn serve_line(edit state: State, now: Now, asker: Str? = none) {
   claim is_line_served(state, now.night, now.moment)
   claim only_beds_moved(old state, state), only_line_served(old state, state)
+  claim if asker is some(own) and status_of(old state, own) is some(:waiting) {
+    status_of(state, own) is some(:waiting | :reserved(_, _))
+  }
 
   var sites = vacancies.in_city(state, now.night)
   if sites.is_empty() { return }
