@@ -59,13 +59,29 @@ pub fn accept(edit state: State, id: Str, minutes: Minutes?, now: Now) {
       and (old state).shelters.row(place.shelter) is some(profile)
       and trip.taking(minutes)
         .allows_time(place.shelter, profile.hours.on(now.night), now.moment, arrive_by)
+      and keeps_return_by(old state, id, place.shelter, arrive_by, now.night)
+  }
+
+  // An offer can be accepted whenever the party can get there, whatever has become of the room.
+  claim if status_of(old state, id) is some(:offered(place, _))
+      and (old state).trips.row(id) is some(trip)
+      and (old state).shelters.row(place.shelter) is some(profile) {
+    succeeds
+      == trip.taking(minutes).is_in_time(place.shelter, profile.hours.on(now.night), now.moment)
   }
 
   :offered(place, _) = state.booking(id).status else fail wrong_status("They have no offer.")
   doors = state.shelter(place.shelter).hours.on(now.night)
   arrival = state.trip(id).taking(minutes).arrival(place.shelter, doors, now.moment)
     else fail error.conflict("They couldn't arrive before closing.", code: "too_late")
-  set_status(edit state, id, :reserved(place, arrival.arrive_by))
+
+  // A party whose room here shut tonight can have an offer if the clock has been set back.
+  var arrive_by = arrival.arrive_by
+  if is_returning(state, id, place.shelter, now.night) {
+    arrive_by = max(arrive_by, doors.return_by)
+  }
+
+  set_status(edit state, id, :reserved(place, arrive_by))
 }
 
 // The party won't go to the shelter that they were given, and goes back to its place in line.

@@ -89,10 +89,7 @@ fn try_to_place(edit state: State, edit sites: List<Site>, id: Str, now: Now, is
   site = sites[offer.site]
   place = Place { shelter: site.id, room: site.rooms[offer.pick.room].name, beds: offer.pick.beds }
 
-  // Last night's guests may not hear of the beds, and would come back at the usual hour.
-  is_returning =
-    state.booking(id).shut_out == some(ShutOut { shelter: site.id, night: now.night.date })
-  status: Status = if is_returning {
+  status: Status = if is_returning(state, id, site.id, now.night) {
     :reserved(place, max(offer.arrive_by, site.doors.return_by))
   } else if is_asking {
     :reserved(place, offer.arrive_by)
@@ -106,6 +103,11 @@ fn try_to_place(edit state: State, edit sites: List<Site>, id: Str, now: Now, is
   // Taking beds can't make a room suit anyone whom it didn't suit before.
   proof others_are_still_passed_over(was, state, id, now.night, now.moment)
   vacancies.refresh(edit sites, offer.site, offer.pick.room, state, now.night, proof_only(was))
+}
+
+// Last night's guests may not hear of their new beds, and would come back at the usual hour.
+fn is_returning(state: State, id: Str, shelter: Str, tonight: Night) -> Bool {
+  state.booking(id).shut_out == some(ShutOut { shelter, night: tonight.date })
 }
 
 fn find_offer(state: State, sites: [Site], id: Str, now: Now) -> Offer? {

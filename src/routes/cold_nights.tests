@@ -128,3 +128,13 @@ test "a guest whose room shut doesn't go ahead of someone who asked earlier" {
     expect far.is_offered_until("17:00", day: 2) and wes.status() == "waiting"
   })
 }
+
+test "a guest whose room shut has until return_by, though the clock was a day ahead at the offer" {
+  in_the_evening(() => {
+    (north, wes) = wes_after_a_cold_night()
+    set_clock("14:00", day: 3)
+    north.put_room("dorm", beds(1))
+    set_clock("14:05", day: 2)
+    expect wes.post("accept").status() == 200 and wes.is_due_at("20:00", day: 2)
+  })
+}
