@@ -2,8 +2,8 @@
 
 An HTTP service that books beds across a city's shelters. An outreach worker asks for beds, and is
 told at once either a room and an arrival time, or a place in line. Stays are renewed each noon, and a
-bed that isn't claimed in time goes to the first in line who can still reach it. NOTES.md has the
-rules.
+bed that isn't claimed in time is offered to the first in line who can still reach it. NOTES.md has
+the rules.
 
 ## Running it
 
@@ -41,20 +41,26 @@ after the doors have closed waits for noon.
 
 | Status | Meaning |
 |-|-|
-| `waiting` | It's in line, at `place_in_line`. It's given beds as soon as some suit it. Nothing is pushed, so workers poll `GET /requests` |
-| `reserved` | `place` is held until `arrive_by`. For a new offer, that's when the party can be there, or opening time if that's later, plus the shelter's grace, and never past closing unless it's excused |
+| `waiting` | It's in line, at `place_in_line`. It's offered beds as soon as some suit it. Nothing is pushed, so workers poll `GET /requests?status=offered` |
+| `offered` | `place` is held until `answer_by`, for the team to accept. That's in 30 minutes, or at opening time if that's later, but never after closing time less the journey. The shelter isn't told who it's for |
+| `paused` | The offer wasn't answered, or the team couldn't find the party. It gets no more offers until it rejoins, at its old place in line, and is erased after 30 days |
+| `reserved` | `place` is held until `arrive_by`. For new beds, that's when the party can be there, or opening time if that's later, plus the shelter's grace, and never past closing unless it's excused |
 | `checked_in` | They're in for tonight. At noon they become `reserved` again until the shelter's `return_by`, or `waiting` if their room isn't open that night |
 | `missed` | The beds were released. The party gets no more offers until it rejoins, at its old place in line |
 | `checked_out`, `canceled` | It's over |
 
+**There's nothing to accept** if a party gets beds by its own new request, `rejoin` or `decline`. It's
+`reserved` at once.
+
 **Declare a cold night before noon** if you can, so that those in overflow keep their beds. A party
 whose room is shut goes back to its place in line, where someone who asked earlier may get them. If
-it's offered beds at the same shelter that night, it's due at the usual time for an offer or at
-`return_by`, whichever is later.
+it gets beds at the same shelter that night, it's `reserved` at once, until the usual time for new beds
+or `return_by`, whichever is later.
 
 **Staff have 30 minutes after an outage** to check in whoever came while the server was down. When it
 starts, each reservation that was open is held for at least that long, even past closing or noon, and
-its `arrive_by` shows the new time. After that, a bed that hasn't been claimed goes to the line.
+its `arrive_by` shows the new time. After that, a bed that hasn't been claimed goes to the line. An
+offer keeps its `answer_by`, and if that passed during the outage, the party is `waiting` again.
 
 ## Routes
 Anyone can `POST /join` and `POST /login` with a `name` and `password`, and gets a bearer token. That
@@ -73,10 +79,12 @@ coordinator gives them a role.
 | | `POST /shelters/:id/guests/:request/check-in`, `check-out` | Guests check in each night, and out when they leave for good |
 | | `POST /shelters/:id/guests/:request/excuse` | Agrees a later `arrive_by`. For a guest who is checked in, it's for the next night |
 | Outreach worker | `POST /requests` | Takes a `name`, a `note` for the shelter if you like, a *party* and a *trip* |
-| | `GET /requests`, `GET /requests/:id` | The team's requests, newest first |
+| | `GET /requests`, `GET /requests/:id` | The team's requests, newest first. `?status=` lists only those with one status |
+| | `POST /requests/:id/accept` | Reserves the offered beds, with the journey counted from now. It may take `{"minutes": 10}`, for this journey only. It gets 409 `too_late` if the party couldn't arrive before closing |
+| | `POST /requests/:id/pause` | Takes a waiting or offered party out of the line, and gives up any offer |
 | | `POST /requests/:id/cancel` | Gives up the beds or the place in line |
 | | `POST /requests/:id/decline` | Turns down this shelter, and keeps the place in line |
-| | `POST /requests/:id/rejoin` | Gives a waiting or missed request a new *trip* |
+| | `POST /requests/:id/rejoin` | Gives a waiting, paused or missed request a new *trip* |
 | Any of those | `GET /shelters`, `GET /shelters/:id/rooms`, `GET /cold-nights` | Hours, conditions and counts, with no names |
 
 - A **shelter** has a `name`, an `address`, `hours` (`opens`, `return_by`, `closes`, and
@@ -92,7 +100,8 @@ coordinator gives them a role.
 
 Lists of people, requests and guests take `?limit=`, and `?from=` with the last page's `next`. Send an
 `idempotency-key` header to make a retry safe. A city can have 100 shelters of 50 rooms each, and
-10,000 open requests of up to 20 people. A request is open while it's in line or on a guest list.
+10,000 open requests of up to 20 people. A request is open while it's in line, has an offer or is on
+a guest list.
 
 ## What's proved, checked and tested
 The proofs take the store's word for its tables. They're about changes that are saved: one that panics
@@ -105,11 +114,15 @@ or is refused saves nothing, and that valid requests are accepted is only tested
 - A reserved bed isn't released, moved or given an earlier time before its arrival time, unless the
   party's own team cancels the request or rules that shelter out. Until then, only the shelter's staff
   can check the party in. Their word is taken for that, and they can then check it out.
+- An offer keeps its beds and its `answer_by` until that time, unless the party's own team accepts it,
+  pauses or cancels the request, or rules that shelter out. No change takes a party from `offered` to
+  `missed`, or erases its request, whose id is its place in line.
 - A guest who is checked in keeps the same beds, and any time that's been excused, until their night
   ends or their shelter checks them out. They then keep beds in that shelter if their room is open or
   the excused time is still to come, and until that time at least. Otherwise they go back to the line.
-  Once the night has ended, their team may give the beds up in the same two ways.
-- A waiting party doesn't leave the line unplaced, unless its own team cancels it.
+  Once the night has ended, their team may give the beds up in the same two ways, or pause a party
+  that has gone back to the line.
+- A waiting party doesn't leave the line unplaced, unless its own team cancels or pauses it.
 - A request keeps its team and its party, and is saved and erased along with its trip and its name.
 - Only its staff change a shelter or its rooms' plans.
 
@@ -117,18 +130,27 @@ or is refused saves nothing, and that valid requests are accepted is only tested
 (src/fairness.stet). In each, the whole party gets beds in one open room that admits it, with an
 accessible one for each person who needs it. A new route that wrote to the tables itself would be
 outside these claims, though not outside the ones above.
-- *An offer to the line* is of free beds, in a shelter that admits the party and that it hasn't ruled
-  out, with an arrival time that it can make while the doors are open. It includes an accessible bed
-  that isn't needed only if no suitable room in the city could have given more standard beds. If the
-  request says that its room in that shelter shut that night, the time is never before `return_by`.
+- *Beds for the line* are free, in a shelter that admits the party and that it hasn't ruled out. They
+  include an accessible bed that isn't needed only if no suitable room in the city could have given
+  more standard beds. If they're offered, the team has 30 minutes or until opening time, and less only
+  if the party couldn't get there after that. By the hours at the offer, an answer that's in time is
+  never too late for the journey. If they're reserved at once, it's with an arrival time that the party
+  can make while the doors are open. If the request says that its room in that shelter shut that night,
+  they're reserved at once, and the time is never before `return_by`.
 - *A latecomer* is found beds at the shelter that they missed if, and only if, it admits them and has
   a room that suits them. The beds are free, and spare accessible ones in the same way, among its rooms.
 - *A move at renewal* stays within the shelter, keeps the arrival time and uses fewer accessible beds.
   It goes into overflow only from overflow. That everyone who could be moved is moved is only tested.
 
+**Proved of an acceptance:** it's refused only if there's no offer or the party can't arrive before
+closing. The party keeps the same beds, with an arrival time that it can make while the doors are open,
+and never before `return_by` if its room there shut that night. That the team's `minutes` take the
+trip's place is only tested.
+
 **Proved of a start:** the first change to catch up after it leaves each reservation in the same beds,
 due 30 minutes later or at its own time if that's later. The rule above then holds it until that time.
-That the server makes this change as it starts is only tested.
+It pauses nobody, and leaves each offer whose time is still to come as it is. That the server makes
+this change as it starts is only tested.
 
 **Proved of renewal:** the time that a guest is given to return is never before the shelter's
 `return_by`. If the stay is renewed within a minute of noon, and `return_by` is at least a minute off,
@@ -136,7 +158,7 @@ it's just that time or an excused one. A renewal leaves them checked in only if 
 and no excused time is still to come.
 
 **Proved of the line,** for every route that uses `changes.write` and for the jobs that catch up:
-- A party is offered beds only when no free bed suits anyone who's waiting and asked earlier.
+- A party is given beds only when no free bed suits anyone who's waiting and asked earlier.
 - A change ends with nobody waiting whom a free bed suits.
 
 Both suppose that the change before it left the line served, at the time that it recorded, as it's
@@ -146,26 +168,28 @@ since they free no beds. So is the order of requests' ids, which comes from the 
 
 **Proved of privacy:** a party's name and note can be read only through two lookups in src/access.stet.
 What those return, or how they refuse, doesn't depend on the name or note, except for the party's own
-team and the staff of the shelter whose list it's on (src/privacy.stet). That routes pass the real
-caller, and keep the rest of a booking as private, is only tested.
+team and the staff of the shelter whose list it's on (src/privacy.stet). An offer doesn't put it on
+a list. That routes pass the real caller, and keep the rest of a booking as private, is only tested.
 
 **Only checked on every change:** that only coordinators change roles and cold nights, that whoever
-removes a coordinator remains one, that a request says where and when its room last shut, and the
-limits on a city's size. It's proved that every request that's waiting or has a deadline counts toward
-its limit.
+removes a coordinator remains one, that a request says where and when its room last shut, that a party
+joins a guest list only in a change by its own team or where its room shut that night, and the limits
+on a city's size. It's proved that every request that's waiting or has a deadline counts toward its
+limit.
 
 **Only tested:**
 - which night it is, and when a shelter's doors open and close in it, which the proofs take as given
-- that the jobs run, and act on all that's due, so that a missed bed is released, a stay is renewed and an
-  old request is erased on time
-- the exact arrival time of an offer or a late renewal, the choice between rooms that spare as many
+- that the jobs run, and act on all that's due, so that an unanswered offer ends, a missed bed is
+  released, a stay is renewed and an old request is erased on time
+- that a team's change reserves beds at once only for the request that it's about
+- the exact arrival time for new beds or a late renewal, the choice between rooms that spare as many
   accessible beds, and which excuses are accepted
 - that an account with no role, such as a coordinator who's been removed, is refused by every route
   that shows or changes the city
-- what a reply shows, such as `place_in_line`, and surviving crashes and races
+- what a reply shows, such as `place_in_line` or a list by status, and surviving crashes and races
 
 Beside the scenes, src/random_city.tests sends random requests to the server and compares it with a
-model after each one, with outages between them. src/privacy.tests looks for five kinds of secret in
+model after each one, with outages between them. src/privacy.tests looks for six kinds of secret in
 all that outsiders are sent, and src/main.tests tries each route as each kind of caller, including
 accounts that have no role. Those leave out `POST /password`, which has its own scenes.
 slow/full_city.py runs the largest city.
