@@ -1,5 +1,11 @@
 # Notes
 
+## Open question
+- Should a team be able to give up a reservation without ruling its shelter out? If that shelter can't
+  take a party as corrected, the correction is refused and the beds stay held. The only way on is to
+  decline them, which rules the shelter out for good, and may reserve other beds for the party as it
+  was. An offer has no such cost, since it can be paused.
+
 ## What must always hold
 1. A bed that I promise or offer is really there: no bed is held for two people at once.
 2. A family is placed together, or keeps its place in line.
@@ -23,6 +29,9 @@
     comes.
 13. An unanswered offer never makes a party `missed`, or moves it back in line.
 14. An offer never shows a shelter the party's name or note until the team accepts.
+15. A correction never costs a party its place in line.
+16. Only its own team can change a request's party.
+17. A correction that's refused changes nothing.
 
 ## Other rules
 - "Together" means one room. A family that no single room can take waits, even if one shelter has
@@ -47,10 +56,21 @@
   that shuts the fewest accessible beds in a private room, then to regular before overflow, then to
   the one that shuts the fewest other beds, and then to the nearest.
 - A standard overflow bed counts as suitable on a cold night, so it's used before an accessible one.
+- A corrected party that holds beds stays in that shelter, with the same `answer_by` or `arrive_by`.
+  It keeps the very same beds if its size and its need for accessible beds are as they were, and the
+  room admits it. Otherwise it gives up those that it no longer needs, and takes free ones.
+- A corrected party changes room only if its own can't take it, or another would spare an accessible
+  bed. It isn't moved from a regular room to an overflow one to spare accessible beds that it already
+  holds. In a room that's shut, it can keep its beds but gets no others.
+- A correction is refused if the shelter whose beds are held doesn't admit the corrected party, or has
+  no room for all of it. That goes by the conditions as they are then, even if they've changed since
+  the beds were given. Sending the party just as it's stored is never refused for that.
+- A correction is also refused if it would take more accessible beds than the party holds or needs,
+  while another shelter that suits the party could spare some of them.
 - For a renewal or a latecomer at the door, "suitable" means within that shelter. At renewal, a guest
   in an accessible bed that they don't need is moved if a better place is free there, or comes free
   as another guest is moved, but never from a regular room to an overflow one, or to another shelter.
-  Nobody is moved during a night.
+  Nobody is moved during a night, except by a correction before they've checked in.
 - A child who comes with an adult is exempt from a condition on gender, but not from one on age.
 - A stay has no maximum length, and is renewed even if the conditions have changed since it began.
 - Changing a shelter's hours, closing a room or withdrawing a cold night leaves held beds held, whether
