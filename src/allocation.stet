@@ -1,6 +1,6 @@
 // Moves bookings between the line and the beds. Each pub function leaves nobody waiting who could
 // use a free bed. The claims are in the terms of fairness.stet and transitions.stet.
-part deadlines, line
+part corrections, deadlines, line
 
 import error
 import time { Date }
@@ -43,7 +43,7 @@ pub fn rejoin(edit state: State, id: Str, take trip: Trip, now: Now) {
   trip.avoid.add_all(state.trip(id).avoid)
   state.trips.put(id, trip)
   set_status(edit state, id, :waiting)
-  place_newcomer(edit state, id, now)
+  place_newcomer(edit state, id, now, is_asking: true)
 }
 
 // The party takes the beds that it was offered, and its journey is counted from now. If it has

@@ -100,14 +100,16 @@ pub fn keep_promises(before: State, after: State, edit tx: Tx) {
   kept_line = tx.keeps_rule("only its team takes a party out of the line unplaced", none_dropped)
   proved require kept_line
 
-  // Another team or party would be another request, in this one's place in line.
+  // Another team's would be another request, in this one's place in line.
   same_request = after.bookings.all_changes(before.bookings, (_, was, became) => {
     was is not some(booking)
       or became is not some(next)
-      or (next.team == booking.team and next.party == booking.party)
+      or (next.team == booking.team
+        and (next.party == booking.party or role == some(:outreach(booking.team))))
   })
 
-  kept_request = tx.keeps_rule("a request keeps its team and its party", same_request)
+  kept_request =
+    tx.keeps_rule("a request keeps its team, which alone changes its party", same_request)
   proved require kept_request
 
   is_whole = after.bookings.all_changes(before.bookings, (id, was, became) => {

@@ -280,13 +280,18 @@ test "a party can't be dropped from the line, except by its team" {
   expect broken("ann", state => put(edit state, "b", :paused(agreed))) == ""
 }
 
-test "a request keeps its team and party, and leaves nothing behind when it's erased" {
+test "only its own team changes a request's party" {
+  user = each("", "ann", "bo", "nia")
+  rule = broken(user, state => {
+    _ = state.bookings.update("b", it => { it.party.has_pet = true })
+  })
+
+  expect if user == "ann" { rule == "" } else { rule.contains("changes its party") }
+}
+
+test "a request keeps its team, and leaves nothing behind when it's erased" {
   expect broken("ann", state => {
     _ = state.bookings.update("b", it => { it.team = "west" })
-  }).contains("keeps its team")
-
-  expect broken("ann", state => {
-    _ = state.bookings.update("b", it => { it.party.has_pet = true })
   }).contains("keeps its team")
 
   left = each("trip", "identity", "nothing")

@@ -24,9 +24,9 @@ pub fn serve_line(edit state: State, now: Now, asker: Str? = none) {
   }
 }
 
-// Finds beds for a party that has just joined the line. Those ahead of it can't use any that are
-// free, or they'd have them already.
-pub fn place_newcomer(edit state: State, id: Str, now: Now) {
+// Finds beds for a party that has just joined the line, or been corrected. Those ahead of it can't
+// use any that are free, or they'd have them already.
+pub fn place_newcomer(edit state: State, id: Str, now: Now, is_asking: Bool) {
   proved require status_of(state, id) is some(:waiting)
   proved require if now.is_in_step() {
     every other: Text {
@@ -35,11 +35,12 @@ pub fn place_newcomer(edit state: State, id: Str, now: Now) {
   }
 
   claim now.finds_line_served(state)
-  claim status_of(state, id) is some(:waiting | :reserved(_, _))
+  claim if is_asking { status_of(state, id) is some(:waiting | :reserved(_, _)) }
+  claim state.bookings.differs_only_at((old state).bookings, id)
   claim only_beds_moved(old state, state), only_line_served(old state, state)
 
   var sites = vacancies.in_city(state, now.night)
-  try_to_place(edit state, edit sites, id, now, is_asking: true)
+  try_to_place(edit state, edit sites, id, now, is_asking)
 }
 
 fn try_to_place(edit state: State, edit sites: List<Site>, id: Str, now: Now, is_asking: Bool) {

@@ -103,6 +103,7 @@ fn set_up_team(name: Str) -> Customer {
   expect team.post("/requests", request_body("Family of {name}", party, trip, note: "From {name}"))
       .status()
     == 201
+  expect requests[0].correct(party).status() == 200
   no_role = accounts_with_no_role(name)
   expect team.post("/requests/{offered}/accept", "").status() == 200
   Customer {
@@ -116,8 +117,9 @@ fn set_up_team(name: Str) -> Customer {
 test "each route keeps teams apart" {
   set_time_limit(15m)
   access_test.run(with_one_shelter, set_up_team, [
-    :shared_table("rooms"),    // A room counts the beds that every team holds.
+    :shared_table("rooms"),  // A room counts the beds that every team holds.
     :shared("GET /shelters"),  // Every team sees the shelters that a trip names.
+    :shared_input("PUT /requests/:id/party", "age"),  // It's no id: two teams may send the same.
     :untested("/shelters/*"),
     :untested("/people/*"),
     :untested("POST /password"),
@@ -143,6 +145,7 @@ fn set_up_for_search(name: Str) -> Customer {
   family = follow(team, people: 5)
   _ = family.post("pause")
   _ = family.post("rejoin", `{"minutes":20}`)
+  _ = family.correct(`{"people":[{"age":41,"gender":"woman"},{"age":6,"gender":"man"}]}`)
   Customer { people: [shelter.staff, team], staff: [cora] }
 }
 

@@ -27,6 +27,7 @@ fn pry(outsiders: [TestClient], id: Str) {
     _ = outsider.post("/requests/{id}/decline", "")
     _ = outsider.post("/requests/{id}/pause", "")
     _ = outsider.post("/requests/{id}/rejoin", `{"minutes":5}`)
+    _ = outsider.put("/requests/{id}/party", `{"people":[{"age":40,"gender":"man"}]}`)
   }
 }
 

@@ -122,6 +122,10 @@ pub fn TestRequest.post(self, action: Str, body: Str = "") -> Reply {
   @worker.post("/requests/{@id}/{action}", body)
 }
 
+pub fn TestRequest.correct(self, party: Str) -> Reply {
+  @worker.put("/requests/{@id}/party", party)
+}
+
 pub fn TestShelter.guests(self) -> Reply { @staff.get("/shelters/{@id}/guests") }
 
 pub fn TestShelter.post(self, guest: TestRequest, action: Str, body: Str = "") -> Reply {

@@ -30,6 +30,9 @@ pub fn add_routes(edit router: http.Router<Text>) {
 
   // allow(mass-assignment): as above.
   router.write("POST /requests/:id/rejoin", rejoin)
+
+  // allow(mass-assignment): as above.
+  router.write("PUT /requests/:id/party", correct_party)
 }
 
 data RequestView is Json {
@@ -88,7 +91,7 @@ fn add_request(caller: SignedIn<Text>, request: Request, new: NewRequest) -> Res
     state.identities.insert(id, Private(team, Identity { name: new.name, note: new.note }))
     state.bookings.insert(id, Booking { team, party: new.party })
     state.trips.insert(id, new.trip)
-    allocation.place_newcomer(edit state, id, now)
+    allocation.place_newcomer(edit state, id, now, is_asking: true)
     Created(view(state, tx.user_id, id)).respond()
   })
 }
@@ -140,6 +143,19 @@ fn rejoin(caller: SignedIn<Text>, request: Request, id: Str, trip: Trip) -> Resp
     _ = access.client(state, tx.user_id, id)
     check_trip(state, trip)
     allocation.rejoin(edit state, id, trip, now)
+    http.json_of(200, view(state, tx.user_id, id))
+  })
+}
+
+fn correct_party(
+  caller: SignedIn<Text>,
+  request: Request,
+  id: Str,
+  sent: http.Later<Party>,
+) -> Response {
+  changes.write(request, caller, (state, tx, now) => {
+    _ = access.client(state, tx.user_id, id)
+    allocation.correct(edit state, id, sent.read(), now)
     http.json_of(200, view(state, tx.user_id, id))
   })
 }

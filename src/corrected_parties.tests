@@ -1,0 +1,157 @@
+// What becomes of a request when its team corrects its party.
+import server/scenarios
+import ./scenes {
+  beds, coordinator, follow, in_the_evening, log_in, open_shelter, set_clock, TestShelter, worker,
+}
+
+with scenarios
+
+const adult = `{"age":40,"gender":"woman"}`
+const older = `{"age":41,"gender":"woman"}`
+const child = `{"age":6,"gender":"man"}`
+const with_id = `,"meets":["photo_id"]`
+const needs_id = `,"conditions":{"requires":["photo_id"]}`
+
+// `more` is any further fields, each after a comma.
+fn party(people: [Str], more: Str = "") -> Text {
+  `{"people":[` + people.join(",") + "]" + more + "}"
+}
+
+fn north_with(plan: Str, more: Str = "") -> TestShelter {
+  north = open_shelter("north", more: more)
+  north.put_room("dorm", plan)
+  north
+}
+
+fn TestShelter.free(self, kind: Str = "standard") -> Int {
+  @staff.get("/shelters").int_at("shelters.0.free.{kind}")
+}
+
+test "a waiting party that a free bed now suits is offered it" {
+  in_the_evening(() => {
+    (north, ann) = (north_with(beds(1), needs_id), worker("ann"))
+    (bo, cy) = (follow(ann), follow(ann))
+    set_clock("18:10")
+    reply = bo.correct(party([adult], with_id))
+    expect reply.status() == 200 and reply.text_at("id") == bo.id
+    expect reply.text_at("status") == "offered" and bo.is_offered_until("18:40")
+    expect cy.show().int_at("place_in_line") == 1 and north.guests().int_at("guests.size") == 0
+  })
+}
+
+test "a waiting party that grows keeps its place, and gets the first room that fits it" {
+  in_the_evening(() => {
+    (north, ann) = (north_with(beds(1)), worker("ann"))
+    (wes, bo, cy) = (follow(ann), follow(ann), follow(ann))
+    _ = north.post(wes, "check-in")
+    set_clock("18:10")
+    reply = bo.correct(party([adult, child]))
+    expect reply.text_at("status") == "waiting" and reply.int_at("place_in_line") == 1
+    expect cy.show().int_at("place_in_line") == 2
+
+    set_clock("19:00")
+    if each(true, false) {
+      _ = north.post(wes, "check-out")
+      expect cy.is_offered_until("19:30") and bo.show().int_at("place_in_line") == 1
+    } else {
+      north.put_room("annex", beds(2))
+      expect bo.is_offered_until("19:30") and bo.show().int_at("place.beds.standard") == 2
+      expect cy.show().int_at("place_in_line") == 1
+    }
+  })
+}
+
+test "a waiting party whose room shut is reserved at once there, until return_by" {
+  in_the_evening(() => {
+    (north, wes) = (north_with(beds(1)), follow(worker("ann")))
+    _ = north.post(wes, "check-in")
+    north.put_room("dorm", beds(1, use: "closed"))
+    north.put_room("annex", `{"beds":{"standard":1}` + needs_id + "}")
+    set_clock("13:00", day: 2)
+    expect wes.status() == "waiting"
+    expect wes.correct(party([adult], with_id)).status() == 200 and wes.is_due_at("20:00", day: 2)
+  })
+}
+
+test "a paused party stays paused, and is erased when it would have been" {
+  in_the_evening(() => {
+    (north, bo) = (north_with(beds(1), needs_id), follow(worker("ann")))
+    set_clock("18:05")
+    _ = bo.post("pause")
+    set_clock("18:10")
+    expect bo.correct(party([adult], with_id)).text_at("status") == "paused" and north.free() == 1
+
+    if each(true, false) {
+      set_clock("18:20")
+      expect bo.post("rejoin", `{"minutes":20}`).status() == 200 and bo.is_due_at("19:10")
+    } else {
+      set_clock("18:00", day: 31)
+      ann = log_in("ann")
+      expect ann.get("/requests/{bo.id}").status() == 200
+      set_clock("18:08", day: 31)
+      expect ann.get("/requests/{bo.id}").status() == 404
+    }
+  })
+}
+
+test "a missed party stays missed, and its shelter sees it as corrected" {
+  in_the_evening(() => {
+    (north, wes) = (north_with(beds(1)), follow(worker("ann")))
+    set_clock("19:00")
+    expect wes.correct(party([older])).text_at("status") == "missed" and north.free() == 1
+    expect north.guests().int_at("guests.0.party.people.0.age") == 41
+    expect north.post(wes, "check-in").text_at("status") == "checked_in"
+  })
+}
+
+test "a party that missed an earlier night is erased when it would have been" {
+  in_the_evening(() => {
+    (_, wes) = (north_with(beds(1)), follow(worker("ann")))
+    set_clock("19:00")
+    set_clock("12:00", day: 2)
+    set_clock("12:00", day: 3)
+    expect wes.correct(party([older])).text_at("status") == "missed"
+    set_clock("11:55", day: 31)
+    scenarios.move_clock(24h)
+    scenarios.wait(3s)
+    ann = log_in("ann")
+    expect ann.get("/requests/{wes.id}").int_at("party.people.0.age") == 41
+    scenarios.wait(10m)
+    expect ann.get("/requests/{wes.id}").status() == 404
+  })
+}
+
+test "an outsider, an invalid party or the wrong status is refused, and nothing changes" {
+  in_the_evening(() => {
+    (north, ann) = (north_with(beds(1)), worker("ann"))
+    (wes, bo) = (follow(ann), follow(ann))
+    _ = north.post(wes, "check-in")
+    before = ann.get("/requests").body
+    invalid: List<Text> = [
+      party([]),
+      party(List.filled(21, adult)),
+      party([`{"age":131,"gender":"man"}`]),
+      party([adult], `,"name":"Bo"`),
+      "",
+    ]
+
+    for (outsider, status) in [(worker("west"), 404), (north.staff, 403), (coordinator(), 403)] {
+      for body in [party([older]), invalid[0]] {
+        expect outsider.put("/requests/{bo.id}/party", body).status() == status
+      }
+    }
+
+    for body in invalid { expect bo.correct(body).status() == 400 }
+    refused = wes.correct(party([older]))
+    expect refused.status() == 409 and refused.text_at("error") == "wrong_status"
+    expect ann.get("/requests").body == before
+
+    expect bo.correct(party(List.filled(20, adult))).status() == 200
+    _ = bo.post("cancel")
+    _ = north.post(wes, "check-out")
+    for ended in [bo, wes] {
+      reply = ended.correct(party([older]))
+      expect reply.status() == 409 and reply.text_at("error") == "wrong_status"
+    }
+  })
+}
