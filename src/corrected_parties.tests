@@ -1,7 +1,8 @@
 // What becomes of a request when its team corrects its party.
-import server/scenarios
+import server/scenarios { TestClient }
 import ./scenes {
-  beds, coordinator, follow, in_the_evening, log_in, open_shelter, set_clock, TestShelter, worker,
+  beds, coordinator, follow, in_the_evening, log_in, open_shelter, profile, request_body, set_clock,
+  TestRequest, TestShelter, worker,
 }
 
 with scenarios
@@ -27,7 +28,7 @@ fn TestShelter.free(self, kind: Str = "standard") -> Int {
   @staff.get("/shelters").int_at("shelters.0.free.{kind}")
 }
 
-test "a waiting party that a free bed now suits is offered it" {
+test "a waiting party that a free bed now suits is offered it, and keeps it if corrected again" {
   in_the_evening(() => {
     (north, ann) = (north_with(beds(1), needs_id), worker("ann"))
     (bo, cy) = (follow(ann), follow(ann))
@@ -36,6 +37,12 @@ test "a waiting party that a free bed now suits is offered it" {
     expect reply.status() == 200 and reply.text_at("id") == bo.id
     expect reply.text_at("status") == "offered" and bo.is_offered_until("18:40")
     expect cy.show().int_at("place_in_line") == 1 and north.guests().int_at("guests.size") == 0
+
+    set_clock("18:20")
+    expect bo.correct(party([older], with_id)).text_at("answer_by") == reply.text_at("answer_by")
+    expect bo.is_offered_until("18:40") and north.guests().int_at("guests.size") == 0
+    set_clock("18:25")
+    expect bo.post("accept").int_at("party.people.0.age") == 41 and bo.is_due_at("19:15")
   })
 }
 
@@ -153,5 +160,80 @@ test "an outsider, an invalid party or the wrong status is refused, and nothing 
       reply = ended.correct(party([older]))
       expect reply.status() == 409 and reply.text_at("error") == "wrong_status"
     }
+  })
+}
+
+test "a reserved party keeps its bed, time, name, note and trip, even after a restart" {
+  in_the_evening(() => {
+    (north, ann) = (north_with(beds(1)), worker("ann"))
+    body = request_body("Wes", party([adult]), `{"minutes":20}`, note: "Has asthma")
+    asked = ann.post("/requests", body)
+    wes = TestRequest { id: asked.text_at("id"), worker: ann }
+    set_clock("18:10")
+    corrected = asked.body.replace(`"age":40`, `"age":41`)
+    expect wes.correct(party([older])).body == corrected and corrected != asked.body
+
+    if each(false, true) {
+      set_clock("18:15")
+      scenarios.start([])
+    }
+
+    expect wes.show().body == corrected and wes.is_due_at("18:50")
+    expect north.guests().int_at("guests.0.party.people.0.age") == 41
+  })
+}
+
+// Returns a party that has been given beds, which are offered in one run and reserved in another.
+fn with_beds(ann: TestClient, add_room: fn(), people: [Str] = [adult]) -> TestRequest {
+  asked = ann.post("/requests", request_body("Wes", party(people), `{"minutes":20}`))
+  wes = TestRequest { id: asked.text_at("id"), worker: ann }
+  add_room()
+  expect wes.status() == "offered"
+  if each(false, true) { expect wes.post("accept").status() == 200 }
+  set_clock("18:10")
+  wes
+}
+
+// Returns the reason, having checked that the refusal changed no request and no count of beds.
+fn TestRequest.refusal_of(self, corrected: Str) -> Text {
+  before = ["/requests", "/shelters"].map(path => @worker.get(path).body)
+  reply = @correct(corrected)
+  expect reply.status() == 409
+  expect ["/requests", "/shelters"].map(path => @worker.get(path).body) == before
+  reply.text_at("error")
+}
+
+test "a correction that the shelter can't take is refused, and the worker can still make it" {
+  in_the_evening(() => {
+    (north, ann) =
+      (open_shelter("north", more: `,"conditions":{"allows_pets":false}`), worker("ann"))
+    only_women = `{"beds":{"standard":1},"conditions":{"genders":["woman"]}}`
+    wes = with_beds(ann, () => north.put_room("dorm", only_women))
+    bo = follow(ann, people: 5)
+    (corrected, reason) = each(
+      (party([adult], `,"has_pet":true`), "not_admitted"),
+      (party([`{"age":40,"gender":"man"}`]), "no_beds"),
+      (party([adult, child]), "no_beds"),
+      (party([`{"age":40,"gender":"woman","needs_accessible_bed":true}`]), "no_beds"),
+    )
+
+    expect wes.refusal_of(corrected) == reason
+    is_offered = wes.status() == "offered"
+    expect wes.post(if is_offered { "pause" } else { "decline" }).status() == 200
+    expect wes.correct(corrected).status() == 200
+    if is_offered { _ = wes.post("rejoin", `{"minutes":20}`) }
+    expect wes.show().int_at("place_in_line") == 1 and bo.show().int_at("place_in_line") == 2
+  })
+}
+
+test "a correction goes by the conditions as they are now, unless it changes nothing" {
+  in_the_evening(() => {
+    north = open_shelter("north")
+    wes = with_beds(worker("ann"), () => north.put_room("dorm", beds(1)))
+    expect north.staff.put("/shelters/{north.id}", profile("north", more: needs_id)).status() == 200
+    expect wes.refusal_of(party([older])) == "not_admitted"
+    before = wes.show().body
+    expect wes.correct(party([adult])).body == before
+    expect wes.correct(party([older], with_id)).status() == 200
   })
 }
