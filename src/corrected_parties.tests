@@ -1,8 +1,9 @@
 // What becomes of a request when its team corrects its party.
+import tasks
 import server/scenarios { TestClient }
 import ./scenes {
-  beds, coordinator, follow, in_the_evening, log_in, open_shelter, profile, request_body, set_clock,
-  TestRequest, TestShelter, worker,
+  ask, beds, coordinator, follow, in_the_evening, jump_clock, log_in, march, open_shelter, profile,
+  request_body, set_clock, TestRequest, TestShelter, worker,
 }
 
 with scenarios
@@ -10,6 +11,7 @@ with scenarios
 const adult = `{"age":40,"gender":"woman"}`
 const older = `{"age":41,"gender":"woman"}`
 const child = `{"age":6,"gender":"man"}`
+const in_wheelchair = `{"age":40,"gender":"woman","needs_accessible_bed":true}`
 const with_id = `,"meets":["photo_id"]`
 const needs_id = `,"conditions":{"requires":["photo_id"]}`
 
@@ -214,7 +216,7 @@ test "a correction that the shelter can't take is refused, and the worker can st
       (party([adult], `,"has_pet":true`), "not_admitted"),
       (party([`{"age":40,"gender":"man"}`]), "no_beds"),
       (party([adult, child]), "no_beds"),
-      (party([`{"age":40,"gender":"woman","needs_accessible_bed":true}`]), "no_beds"),
+      (party([in_wheelchair]), "no_beds"),
     )
 
     expect wes.refusal_of(corrected) == reason
@@ -235,5 +237,125 @@ test "a correction goes by the conditions as they are now, unless it changes not
     before = wes.show().body
     expect wes.correct(party([adult])).body == before
     expect wes.correct(party([older], with_id)).status() == 200
+  })
+}
+
+// Returns the room, and its standard and accessible beds, that the corrected party has. The
+// correction has to leave its status, its shelter and its time as they were.
+fn TestRequest.beds_for(self, corrected: Str) -> (Text, Int, Int) {
+  (before, reply) = (@show(), @correct(corrected))
+  time = if before.text_at("status") == "offered" { "answer_by" } else { "arrive_by" }
+  for field in ["status", "place.shelter", time] {
+    expect reply.text_at(field) == before.text_at(field)
+  }
+
+  (standard, accessible) =
+    (reply.int_at("place.beds.standard"), reply.int_at("place.beds.accessible"))
+  (reply.text_at("place.room"), standard, accessible)
+}
+
+test "a party that grows takes free beds in its own room, or else moves together" {
+  in_the_evening(() => {
+    (north, ann) = (open_shelter("north"), worker("ann"))
+    is_private = each("false", "true")
+    plan = `{"beds":{"standard":2},"is_private":` + is_private + "}"
+    wes = with_beds(ann, () => north.put_room("dorm", plan))
+    north.put_room("annex", beds(3))
+    expect wes.beds_for(party([adult, child])) == ("dorm", 2, 0) and north.free() == 3
+    expect wes.beds_for(party([adult, child, child])) == ("annex", 3, 0) and north.free() == 2
+    expect wes.refusal_of(party([adult, child, child, child])) == "no_beds"
+  })
+}
+
+test "the beds that a corrected party no longer needs go to the first in line" {
+  in_the_evening(() => {
+    (north, ann) = (open_shelter("north"), worker("ann"))
+    wes = with_beds(ann, () => north.put_room("dorm", beds(2)), people: [adult, child])
+    (bo, cy) = (follow(ann), follow(ann))
+    expect wes.beds_for(party([adult])) == ("dorm", 1, 0)
+    expect bo.is_offered_until("18:40") and cy.show().int_at("place_in_line") == 1
+    expect wes.refusal_of(party([adult, child])) == "no_beds"
+  })
+}
+
+test "a party that its room no longer admits moves to one that does" {
+  in_the_evening(() => {
+    north = open_shelter("north")
+    no_pets = `{"beds":{"standard":1},"conditions":{"allows_pets":false}}`
+    wes = with_beds(worker("ann"), () => north.put_room("dorm", no_pets))
+    north.put_room("kennel", beds(1))
+    expect wes.beds_for(party([adult], `,"has_pet":true`)) == ("kennel", 1, 0)
+    expect wes.beds_for(party([adult])) == ("kennel", 1, 0)
+  })
+}
+
+test "an accessible bed is taken when it's needed, and given back when another is free" {
+  in_the_evening(() => {
+    north = open_shelter("north")
+    wes = with_beds(worker("ann"), () => north.put_room("dorm", beds(1)))
+    north.put_room("annex", beds(0, accessible: 1))
+    expect wes.beds_for(party([in_wheelchair])) == ("annex", 0, 1) and north.free() == 1
+    expect wes.beds_for(party([adult])) == ("dorm", 1, 0) and north.free("accessible") == 1
+
+    _ = wes.correct(party([in_wheelchair]))
+    other = follow(wes.worker)
+    expect wes.beds_for(party([adult])) == ("annex", 0, 1)
+
+    // A correction that needs no other beds moves nobody.
+    _ = other.post("cancel")
+    expect wes.beds_for(party([older])) == ("annex", 0, 1)
+  })
+}
+
+test "overflow spares an accessible bed that would be taken, but not one that's held" {
+  in_the_evening(() => {
+    north = open_shelter("north")
+    plan = beds(0, accessible: 2)
+    wes = with_beds(worker("ann"), () => north.put_room("dorm", plan), people: [in_wheelchair])
+    north.put_room("hall", beds(2, use: "overflow"))
+    _ = coordinator().put("/cold-nights/2027-03-01", "")
+    expect wes.beds_for(party([adult])) == ("dorm", 0, 1)
+    expect wes.beds_for(party([adult, child])) == ("hall", 2, 0)
+  })
+}
+
+test "in a room that has shut, a corrected party keeps its beds but gets no more" {
+  in_the_evening(() => {
+    north = open_shelter("north")
+    wes = with_beds(worker("ann"), () => north.put_room("dorm", beds(3)), people: [adult, child])
+    north.put_room("dorm", beds(3, use: each("closed", "overflow")))
+    expect wes.beds_for(party([older, child])) == ("dorm", 2, 0)
+    expect wes.beds_for(party([older])) == ("dorm", 1, 0)
+    expect wes.refusal_of(party([older, child])) == "no_beds"
+  })
+}
+
+test "a stay that's just been renewed can be corrected, and keeps an excused time" {
+  in_the_evening(() => {
+    (north, wes) = (north_with(beds(2)), follow(worker("ann")))
+    _ = north.post(wes, "check-in")
+    _ = north.excuse(wes, march("23:30", day: 2))
+    jump_clock("12:00", day: 2)
+    expect wes.correct(party([adult, child])).int_at("place.beds.standard") == 2
+    expect wes.is_due_at("23:30", day: 2)
+  })
+}
+
+test "when two corrections and a newcomer want the last bed at once, one of them gets it" {
+  in_the_evening(() => {
+    (north, ann) = (north_with(beds(3)), worker("ann"))
+    guests = [follow(ann), follow(ann)]
+    got_it = simulate(only: [], () => tasks.map_index(3, i => if i < 2 {
+      guests[i].correct(party([adult, child])).status() == 200
+    } else {
+      ask(ann).text_at("status") == "reserved"
+    }))
+
+    expect got_it.count(it => it) == 1 and north.free() == 0
+    for i, guest in guests {
+      size = if got_it[i] { 2 } else { 1 }
+      expect guest.show().int_at("party.people.size") == size
+      expect guest.show().int_at("place.beds.standard") == size
+    }
   })
 }

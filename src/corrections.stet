@@ -14,18 +14,38 @@ pub fn correct(edit state: State, id: Str, party: Party, now: Now) {
       place_newcomer(edit state, id, now, is_asking: false)
     }
     :paused(_) | :overdue(_, _) | :missed(_) => set_party(edit state, id, party)
-    :offered(held, _) | :reserved(held, _) => {
-      _ = place_for_correction(state, id, party, held)
-      set_party(edit state, id, party)
+    :offered(_, _) | :reserved(_, _) => if refit(edit state, id, party, now) {
+      serve_line(edit state, now)
     }
     :checked_in(_) => fail wrong_status("They have checked in, so tell the shelter's staff.")
     :checked_out(_) | :canceled(_) => fail wrong_status("This request has already ended.")
   }
 }
 
+// Corrects a party that holds beds, along with the beds. Returns whether those have changed.
+fn refit(edit state: State, id: Str, party: Party, now: Now) -> Bool {
+  status = state.booking(id).status
+  held = status.place() else panic("they have an offer or a reservation")
+  place = place_for_correction(state, id, party, held, now)
+  if place == held {
+    set_party(edit state, id, party)
+    return false
+  }
+
+  set_status(edit state, id, :waiting)  // since a Booking's beds always have to fit its party
+  set_party(edit state, id, party)
+  put_status(edit state, id, match status {
+    :offered(_, answer_by) => :offered(place, answer_by)
+    :reserved(_, arrive_by) => :reserved(place, arrive_by)
+    else => panic("they have an offer or a reservation")
+  })
+
+  true
+}
+
 // Fails if the shelter can't take the party as corrected. The beds then stay held, since only their
 // holder may give them up.
-fn place_for_correction(state: State, id: Str, party: Party, held: Place) -> Place {
+fn place_for_correction(state: State, id: Str, party: Party, held: Place, now: Now) -> Place {
   was = state.booking(id).party
   if party == was { return held }
 
@@ -42,10 +62,34 @@ fn place_for_correction(state: State, id: Str, party: Party, held: Place) -> Pla
     party.people.size == was.people.size and party.accessible_need() == was.accessible_need()
   if has_same_needs and room.plan.conditions.admit(applicant) { return held }
 
-  fail error.conflict(
+  place_in_same_shelter(state, party, held, now.night) else fail error.conflict(
     "Their shelter has no room that admits the corrected party and has beds for all of it. Pause an offer or decline a reservation, which keeps their place in line, and then correct it.",
     code: "no_beds",
   )
+}
+
+// The party stays in its room if it can, unless another would spare an accessible bed.
+fn place_in_same_shelter(state: State, party: Party, held: Place, tonight: Night) -> Place? {
+  (room, is_cold) = (state.room(held.room_key()), state.is_cold(tonight))
+  free = if room.plan.is_open(is_cold) {
+    room.without_party(held.beds).free_beds(is_cold)
+  } else {
+    held.beds
+  }
+
+  var rooms = vacancies.in_shelter(state, held.shelter, tonight)
+  staying = best_place(held.shelter, [Vacancy { name: held.room, plan: room.plan, free }], party)
+    else return best_place(held.shelter, rooms, party)
+
+  // As at renewal, they don't leave a regular room for one that would end the stay with the cold.
+  if room.plan.use is :regular and staying.beds.accessible <= held.beds.accessible {
+    rooms.retain(other => other.plan.use is :regular)
+  }
+
+  match best_place(held.shelter, rooms, party) {
+    some(other) if other.beds.accessible < staying.beds.accessible => other
+    else => staying
+  }
 }
 
 fn set_party(edit state: State, id: Str, take party: Party) {

@@ -138,7 +138,8 @@ fn no_room() -> RoomKey { ("", "") }
 fn is_held_long_enough(was: Booking, became: Booking?, role: Role?, now: Moment) -> Bool {
   match was.status {
     :reserved(place, agreed) if now < agreed => match became?.status {
-      some(:reserved(kept, arrive_by)) => kept == place and arrive_by >= agreed
+      some(:reserved(kept, arrive_by)) =>
+        arrive_by >= agreed and (kept == place or is_refitted(was, became, role))
       some(:checked_in(stay)) => stay.place == place and role == some(:shelter(place.shelter))
       else => false
     }
@@ -150,13 +151,22 @@ fn is_offered_long_enough(was: Booking, became: Booking?, role: Role?, now: Mome
   is_team = role == some(:outreach(was.team))
   match was.status {
     :offered(place, answer_by) if now < answer_by => match became?.status {
-      some(:offered(kept, until)) => kept == place and until == answer_by
+      some(:offered(kept, until)) =>
+        until == answer_by and (kept == place or is_refitted(was, became, role))
       some(:reserved(kept, _)) => is_team and kept == place
       some(:paused(_)) => is_team
       else => false
     }
     else => true
   }
+}
+
+// The party's own team has corrected it, and it has beds in the same shelter.
+fn is_refitted(was: Booking, became: Booking?, role: Role?) -> Bool {
+  role == some(:outreach(was.team))
+    and became is some(next)
+    and next.party != was.party
+    and next.status.place()?.shelter == was.status.place()?.shelter
 }
 
 // The party's own team has canceled it, or has ruled out the shelter and sent it back to the line.

@@ -133,6 +133,28 @@ test "before its time is up, only its team ends an offer, and nobody changes it"
   }
 }
 
+test "held beds change only with their party, by its team, in that shelter and for as long" {
+  (user, shelter) = (each("", "ann", "bo", "nia"), each("north", "south"))
+  (is_offer, is_corrected, until) =
+    (each(true, false), each(true, false), each(agreed, agreed - 1ms))
+  annex = Place { ..place(), shelter, room: "annex" }
+  var before = city()
+  if is_offer { put(edit before, "a", :offered(place(), agreed)) }
+  before.rooms.put(annex.room_key(), empty_dorm())
+  rule = broken_from(before, user, Moment.epoch(), state => {
+    release(edit state)
+    put(edit state, "a", if is_offer { :offered(annex, until) } else { :reserved(annex, until) })
+    _ = state.bookings.update("a", it => { it.party.has_pet = is_corrected })
+    state.rooms.put(annex.room_key(), empty_dorm().with_party(annex.beds))
+  })
+
+  if user == "ann" and shelter == "north" and is_corrected and until == agreed {
+    expect rule == ""
+  } else {
+    expect rule.contains(if is_offer { "offer stands" } else { "arrival time" })
+  }
+}
+
 test "an offer whose time is up doesn't make a party missed, or end its request" {
   for next in [Status.paused(agreed), :waiting] { expect broken_by_answer("", next, agreed) == "" }
   endings: List<Status> = [:overdue("north", noon), :missed(agreed), :canceled(agreed)]
