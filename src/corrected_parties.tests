@@ -319,6 +319,20 @@ test "overflow spares an accessible bed that would be taken, but not one that's 
   })
 }
 
+test "a party that grows takes an accessible bed only if no shelter that suits it could spare it" {
+  in_the_evening(() => {
+    (north, south) = (open_shelter("north"), open_shelter("south", more: needs_id))
+    wes = with_beds(worker("ann"), () => north.put_room("dorm", beds(1, accessible: 1)))
+    south.put_room("dorm", beds(2))
+    expect wes.refusal_of(party([adult, child], with_id)) == "beds_elsewhere"
+    expect wes.beds_for(party([adult, child])) == ("dorm", 1, 1)
+
+    // Once they hold it, a refusal would spare nothing.
+    _ = wes.correct(party([in_wheelchair, child]))
+    expect wes.beds_for(party([adult, child], with_id)) == ("dorm", 1, 1)
+  })
+}
+
 test "in a room that has shut, a corrected party keeps its beds but gets no more" {
   in_the_evening(() => {
     north = open_shelter("north")

@@ -62,10 +62,24 @@ fn place_for_correction(state: State, id: Str, party: Party, held: Place, now: N
     party.people.size == was.people.size and party.accessible_need() == was.accessible_need()
   if has_same_needs and room.plan.conditions.admit(applicant) { return held }
 
-  place_in_same_shelter(state, party, held, now.night) else fail error.conflict(
+  place = place_in_same_shelter(state, party, held, now.night) else fail error.conflict(
     "Their shelter has no room that admits the corrected party and has beds for all of it. Pause an offer or decline a reservation, which keeps their place in line, and then correct it.",
     code: "no_beds",
   )
+
+  // Their time was agreed for this shelter, so they can't be moved to another to spare these beds.
+  if place.beds.accessible > max(party.accessible_need(), held.beds.accessible) {
+    sites = vacancies.in_city(state, now.night)
+    best = placement.best_offer(sites, applicant, state.trip(id), now.moment)
+    if best is some(offer) and offer.pick.beds.accessible < place.beds.accessible {
+      fail error.conflict(
+        "The corrected party would take an accessible bed that it doesn't need, and another shelter has standard ones. Pause an offer or decline a reservation, which keeps their place in line, and then correct it.",
+        code: "beds_elsewhere",
+      )
+    }
+  }
+
+  place
 }
 
 // The party stays in its room if it can, unless another would spare an accessible bed.
