@@ -136,6 +136,46 @@ pub fn check_choice(place: Place, party: Party, choices: [Choice]) {
     == choices.map(it => accessible_beds_taken(party, it)).min()
 }
 
+pub type Correction = unchanged | one_of(List<Choice>) | refused(Text)
+
+// Returns what should become of a request's beds if it's given this party.
+pub fn City.correction(self, seen: Seen, party: Party) -> Correction {
+  if seen.status is :checked_in | :checked_out | :canceled { return :refused("wrong_status") }
+  held = seen.place else return :unchanged
+  if party == seen.party { return :unchanged }
+  if not admits(@shelters[held.shelter].conditions, party) { return :refused("not_admitted") }
+
+  own: RoomKey = (held.shelter, held.room)
+  could_keep = admits(@rooms[own].conditions, party)
+    and party.people.size <= seen.party.people.size
+    and need(party) <= held.beds.accessible
+  if could_keep and (party.people.size, need(party)) == (seen.party.people.size, need(seen.party)) {
+    return :unchanged
+  }
+
+  anywhere = @rooms_for(party, @requests.filter(it => it.id != seen.id).filter_map(it => it.place))
+  var choices = anywhere.filter(it => it.key.0 == held.shelter)
+  if could_keep and not @is_open(own, night_of(@now)) {
+    choices.push(Choice { key: own, free: held.beds })
+  }
+
+  if choices.any(it => it.key == own and accessible_beds_taken(party, it) <= held.beds.accessible)
+      and @rooms[own].use is :regular {
+    choices.retain(it => @rooms[it.key].use is :regular)
+  }
+
+  fewest = choices.map(it => accessible_beds_taken(party, it)).min() else return :refused("no_beds")
+  could_spare = anywhere.any(
+    it => accessible_beds_taken(party, it) < fewest
+      and admits(@shelters[it.key.0].conditions, party)
+      and @arrival(seen, it.key.0) is not none
+  )
+  if could_spare and fewest > held.beds.accessible { return :refused("beds_elsewhere") }
+
+  staying = choices.filter(it => it.key == own and accessible_beds_taken(party, it) == fewest)
+  :one_of(if staying.is_empty() { choices } else { staying })
+}
+
 // The server's clock is up to 5 s ahead of `now`.
 pub fn is_about(actual: Moment?, expected: Moment?) -> Bool {
   actual is some(a) and expected is some(e) and e <= a < e + 5s

@@ -266,12 +266,47 @@ fn answer_an_offer(city: City, edit rng: Rng, people: People) -> Seen? {
   }
 }
 
-fn check_step(edit city: City, people: People, changed: Seen?) {
+// Half of these are a new party, and the rest differ from the old one in one way.
+fn corrected_party(edit rng: Rng, was: Party) -> Party {
+  other = random_party(edit rng)
+  match rng.below(6) {
+    0 => Party { ..was, has_pet: other.has_pet }
+    1 => Party { ..was, people: was.people.first_items(3) + other.people[..1] }
+    2 => Party { ..was, people: was.people[..1] }
+    else => other
+  }
+}
+
+// Most requests hold no beds, so those that do are chosen more often.
+fn correct_a_party(city: City, edit rng: Rng, ann: TestClient) -> Seen? {
+  is_any = one_in(edit rng, 2)
+  candidates = city.requests.filter(it => is_any or it.status is :offered | :reserved)
+  seen = try rng.choice(candidates)
+  party = corrected_party(edit rng, seen.party)
+  reply = ann.put("/requests/{seen.id}/party", json.encode(party))
+  match city.correction(seen, party) {
+    :refused(reason) => {
+      expect reply.status() == 409 and reply.text_at("error") == reason
+      seen
+    }
+    :unchanged => {
+      expect reply.status() == 200
+      Seen { ..seen, party }
+    }
+    :one_of(choices) => {
+      place = json.try_decode<booking.Place>(reply.json_at("place")) else panic("that's a place")
+      city_model.check_choice(place, party, choices)
+      Seen { ..seen, party, place }
+    }
+  }
+}
+
+fn check_step(edit city: City, people: People, changed: Seen?, is_asking: Bool = true) {
   for edit seen in city.requests {
     if changed is some(next) and next.id == seen.id { seen = next }
   }
 
-  city.serve_line(people.read_requests(), asker: changed?.id)
+  city.serve_line(people.read_requests(), asker: if is_asking { changed?.id } else { none })
 }
 
 test "no run of requests, arrivals, nights and outages does any of the harms" (seed: u64) {
@@ -307,6 +342,10 @@ test "no run of requests, arrivals, nights and outages does any of the harms" (s
       check_step(edit city, people, changed)
       if answer_an_offer(city, edit rng, people) is some(answered) {
         check_step(edit city, people, answered)
+      }
+
+      if one_in(edit rng, 2) and correct_a_party(city, edit rng, people.ann) is some(corrected) {
+        check_step(edit city, people, corrected, is_asking: false)
       }
     }
   })
