@@ -2,8 +2,8 @@
 """Runs the built server, whose path is in PROGRAM, on the largest city that its limits allow.
 
 Every request is as large as it can be. The slowest changes are tried: a line that has to be
-compared with every room and fits none, an offer to everyone, a start that holds every reservation,
-and a noon at which every stay is renewed.
+compared with every room and fits none, a correction that frees beds with that line, an offer to
+everyone, a start that holds every reservation, and a noon at which every stay is renewed.
 """
 import http.client, json, os, subprocess, sys, tempfile, threading, time
 from concurrent.futures import ThreadPoolExecutor
@@ -82,6 +82,17 @@ def run(noon, restart):
     assert timed("list the city", city)["requests_waiting"] == REQUESTS
     timed("list requests", lambda: call(ann, "GET", "/requests?limit=200"))
 
+    def correct(id, people):
+        return call(ann, "PUT", f"/requests/{id}/party", {"people": people, "meets": everything})
+
+    last, younger = max(requests), people[:1] * PARTY
+    assert timed("correct the last in line", lambda: correct(last, younger))["status"] == "offered"
+    smaller = timed("free a bed by a correction", lambda: correct(last, younger[1:]))
+    assert smaller["place"]["beds"] == {"standard": PARTY - 1, "accessible": 0}
+    call(ann, "POST", f"/requests/{last}/pause")
+    correct(last, people)
+    assert call(ann, "POST", f"/requests/{last}/rejoin", wanted["trip"])["status"] == "waiting"
+
     call(cora, "DELETE", cold)
     put_rooms(max_age=130)
     timed("declare a cold night that suits everyone", lambda: call(cora, "PUT", cold))
@@ -105,6 +116,8 @@ def run(noon, restart):
     assert timed("decline an offer", lambda: answer(requests[1], "decline"))["status"] == "reserved"
     accept = lambda id: answer(id, "accept", {"minutes": 0})
     timed("accept every other offer", lambda: each(requests[2:], accept))
+    older = [{"age": 41, "gender": "other"}] * PARTY
+    timed("correct every party", lambda: each(requests, lambda id: correct(id, older)))
     held_until = time.strftime("%FT%T", time.gmtime(time.time() + 30 * 60))
     timed("start, and hold every reservation", restart)
     times = each(requests, lambda id: call(ann, "GET", f"/requests/{id}")["arrive_by"])
