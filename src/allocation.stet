@@ -7,9 +7,10 @@ import time { Date }
 import ./admission { Applicant, Party }
 import ./booking { Booking, Place, ShutOut, Status, Stay }
 import ./fairness {
-  free_in, has_room_for, is_best_regular_place, is_fair_in_shelter, is_fair_move, is_fair_offer,
-  is_line_served, is_passed_over, keeps_return_by, nothing_suits, others_are_still_passed_over,
-  suits, is_fair_answer_by, is_fair_arrive_by, was_shut_out,
+  free_in, has_room_for, is_best_in_city, is_best_regular_place, is_fair_correction,
+  is_fair_in_shelter, is_fair_move, is_fair_offer, is_line_served, is_passed_over, keeps_return_by,
+  nothing_suits, others_are_still_passed_over, suits, is_fair_answer_by, is_fair_arrive_by,
+  was_shut_out,
 }
 import ./night { Night, night_at }
 import ./occupancy { adds_up }
@@ -17,9 +18,9 @@ import ./placement { Offer, Site, Vacancy }
 import ./shelter { RoomKey }
 import ./state { State }
 import ./transitions {
-  frees_no_beds, has_just_started, has_ruled_out, holds_reservations, is_renewal, only_beds_moved,
-  only_caught_up, only_line_served, only_line_served_besides, only_moved, only_postponed,
-  only_time_passed, status_of,
+  frees_no_beds, has_just_started, has_ruled_out, holds_reservations, is_renewal,
+  keeps_shelter_and_time, only_corrected, only_beds_moved, only_caught_up, only_line_served,
+  only_line_served_besides, only_moved, only_postponed, only_time_passed, status_of,
 }
 import ./trip { Minutes, Trip }
 import ./vacancies { lists_city }
@@ -87,6 +88,7 @@ pub fn accept(edit state: State, id: Str, minutes: Minutes?, now: Now) {
 // The party won't go to the shelter that they were given, and goes back to its place in line.
 pub fn decline(edit state: State, id: Str, now: Now) {
   claim if succeeds { now.finds_line_served(state) }
+  claim if adds_up(old state) { adds_up(state) }
   claim if succeeds {
     status_of(old state, id) is some(:offered(from, _) | :reserved(from, _))
       and has_ruled_out(state, id, from.shelter)

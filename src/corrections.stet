@@ -7,10 +7,22 @@ pub fn correct(edit state: State, id: Str, party: Party, now: Now) {
   claim if succeeds { now.finds_line_served(state) }
   claim if succeeds { state.bookings.row(id)?.party == some(party) }
   claim if fails { identical(state, old state) }
+  claim only_corrected(old state, state, id), only_line_served_besides(old state, state, id)
+
+  // Only a party that holds beds can be refused for anything but its status.
+  claim match status_of(old state, id) {
+    some(:waiting) =>
+      succeeds and status_of(state, id) is some(:waiting | :offered(_, _) | :reserved(_, _))
+    some(:paused(_) | :overdue(_, _) | :missed(_)) =>
+      succeeds and identical(status_of(state, id), status_of(old state, id))
+    some(:offered(_, _) | :reserved(_, _)) => keeps_shelter_and_time(old state, state, id)
+    else => fails
+  }
 
   match state.booking(id).status {
     :waiting => {
       set_party(edit state, id, party)
+      proof others_are_still_passed_over(old state, state, id, now.night, now.moment)
       place_newcomer(edit state, id, now, is_asking: false)
     }
     :paused(_) | :overdue(_, _) | :missed(_) => set_party(edit state, id, party)
@@ -24,6 +36,18 @@ pub fn correct(edit state: State, id: Str, party: Party, now: Now) {
 
 // Corrects a party that holds beds, along with the beds. Returns whether those have changed.
 fn refit(edit state: State, id: Str, party: Party, now: Now) -> Bool {
+  proved require status_of(state, id) is some(:offered(_, _) | :reserved(_, _))
+  claim if fails { identical(state, old state) }
+  claim only_corrected(old state, state, id), keeps_shelter_and_time(old state, state, id)
+  claim state.bookings.differs_only_at((old state).bookings, id)
+  claim if succeeds {
+    state.bookings.row(id)?.party == some(party)
+      and status_of(old state, id)?.place() is some(held)
+      and status_of(state, id)?.place() is some(place)
+      and is_fair_correction(old state, id, party, held, place, now.night, now.moment)
+      and (result or identical(state.rooms, (old state).rooms))
+  }
+
   status = state.booking(id).status
   held = status.place() else panic("they have an offer or a reservation")
   place = place_for_correction(state, id, party, held, now)
@@ -46,6 +70,11 @@ fn refit(edit state: State, id: Str, party: Party, now: Now) -> Bool {
 // Fails if the shelter can't take the party as corrected. The beds then stay held, since only their
 // holder may give them up.
 fn place_for_correction(state: State, id: Str, party: Party, held: Place, now: Now) -> Place {
+  proved require status_of(state, id)?.place() == some(held)
+  claim if succeeds {
+    is_fair_correction(state, id, party, held, result, now.night, now.moment)
+  }
+
   was = state.booking(id).party
   if party == was { return held }
 
@@ -68,18 +97,28 @@ fn place_for_correction(state: State, id: Str, party: Party, held: Place, now: N
   )
 
   // Their time was agreed for this shelter, so they can't be moved to another to spare these beds.
-  if place.beds.accessible > max(party.accessible_need(), held.beds.accessible) {
-    sites = vacancies.in_city(state, now.night)
-    best = placement.best_offer(sites, applicant, state.trip(id), now.moment)
-    if best is some(offer) and offer.pick.beds.accessible < place.beds.accessible {
-      fail error.conflict(
-        "The corrected party would take an accessible bed that it doesn't need, and another shelter has standard ones. Pause an offer or decline a reservation, which keeps their place in line, and then correct it.",
-        code: "beds_elsewhere",
-      )
-    }
+  if place.beds.accessible > max(party.accessible_need(), held.beds.accessible)
+      and city_could_spare(state, id, party, place, now) {
+    fail error.conflict(
+      "The corrected party would take an accessible bed that it doesn't need, and another shelter has standard ones. Pause an offer or decline a reservation, which keeps their place in line, and then correct it.",
+      code: "beds_elsewhere",
+    )
   }
 
   place
+}
+
+// Whether a room that suits the party would give it fewer accessible beds than these.
+fn city_could_spare(state: State, id: Str, party: Party, place: Place, now: Now) -> Bool {
+  claim if not result
+      and place.beds.standard + place.beds.accessible == party.people.size
+      and place.beds.accessible > party.accessible_need() {
+    is_best_in_city(state, id, party, place, now.night, now.moment)
+  }
+
+  sites = vacancies.in_city(state, now.night)
+  best = placement.best_offer(sites, Applicant(party), state.trip(id), now.moment)
+  best is some(offer) and offer.pick.beds.accessible < place.beds.accessible
 }
 
 // The party stays in its room if it can, unless another would spare an accessible bed.

@@ -196,3 +196,59 @@ pub spec fn is_best_regular_place(state: State, place: Place, party: Party, nigh
       or free_in(state, key, night).standard <= place.beds.standard
   }
 }
+
+// A party that held `held`, and is corrected to `party`, may have `place`.
+pub spec fn is_fair_correction(
+  state: State,
+  id: Text,
+  party: Party,
+  held: Place,
+  place: Place,
+  night: Night,
+  now: Moment,
+) -> Bool {
+  was = state.bookings.row(id)?.party else return false
+  if party == was { return place == held }
+
+  has_same_needs = party.people.size == was.people.size and need_of(party) == need_of(was)
+  place.shelter == held.shelter
+    and state.shelters.row(place.shelter) is some(profile)
+    and profile.conditions.are_met_by(party)
+    and state.rooms.row((place.shelter, place.room)) is some(room)
+    and room.plan.conditions.are_met_by(party)
+    and is_for_everyone(place.beds, party)
+    and is_held_or_open(state, held, place, night)
+    and ((has_same_needs and place == held) or is_best_regular_place(state, place, party, night))
+    and (place.beds.accessible <= max(need_of(party), held.beds.accessible)
+      or is_best_in_city(state, id, party, place, night, now))
+}
+
+// A room that's shut gives a party no beds that it didn't hold.
+spec fn is_held_or_open(state: State, held: Place, place: Place, night: Night) -> Bool {
+  use = state.rooms.row((place.shelter, place.room))?.plan.use
+  use is some(:regular)
+    or (use is some(:overflow) and state.cold_nights.row(night.date) is not none)
+    or (place.room == held.room
+      and place.beds.standard <= held.beds.standard
+      and place.beds.accessible <= held.beds.accessible)
+}
+
+// No room that this party could go to, on this request's trip, has more standard beds for it.
+pub spec fn is_best_in_city(
+  state: State,
+  id: Text,
+  party: Party,
+  place: Place,
+  night: Night,
+  now: Moment,
+) -> Bool {
+  every key: RoomKey {
+    if state.trips.row(id) is some(trip)
+        and state.shelters.row(key.0) is some(profile)
+        and profile.conditions.are_met_by(party)
+        and trip.is_in_time(key.0, profile.hours.on(night), now)
+        and has_room_for(state, key, party, night) {
+      free_in(state, key, night).standard <= place.beds.standard
+    }
+  }
+}

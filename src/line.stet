@@ -36,7 +36,6 @@ pub fn place_newcomer(edit state: State, id: Str, now: Now, is_asking: Bool) {
 
   claim now.finds_line_served(state)
   claim if is_asking { status_of(state, id) is some(:waiting | :reserved(_, _)) }
-  claim state.bookings.differs_only_at((old state).bookings, id)
   claim only_beds_moved(old state, state), only_line_served(old state, state)
 
   var sites = vacancies.in_city(state, now.night)

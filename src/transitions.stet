@@ -12,6 +12,19 @@ pub spec fn status_of(state: State, id: Text) -> Status? { state.bookings.row(id
 // Nothing has changed but bookings' statuses, rooms' counts and the night that was last served. If
 // the counts added up before, they still do.
 pub spec fn only_beds_moved(was: State, state: State) -> Bool {
+  only_beds_and_parties_changed(was, state) and every id: Text {
+    identical(state.bookings.row(id)?.party, was.bookings.row(id)?.party)
+  }
+}
+
+// The same, but this one party may have changed too.
+pub spec fn only_corrected(was: State, state: State, id: Text) -> Bool {
+  only_beds_and_parties_changed(was, state) and every other: Text {
+    other == id or identical(state.bookings.row(other)?.party, was.bookings.row(other)?.party)
+  }
+}
+
+spec fn only_beds_and_parties_changed(was: State, state: State) -> Bool {
   (adds_up(state) or not adds_up(was))
     and identical(state.roles, was.roles)
     and identical(state.shelters, was.shelters)
@@ -25,7 +38,6 @@ pub spec fn only_beds_moved(was: State, state: State) -> Bool {
     }
     and every id: Text {
       identical(state.bookings.row(id)?.team, was.bookings.row(id)?.team)
-        and identical(state.bookings.row(id)?.party, was.bookings.row(id)?.party)
     }
 }
 
@@ -58,6 +70,16 @@ pub spec fn only_line_served_besides(was: State, state: State, id: Text) -> Bool
       or identical(status_of(state, other), status_of(was, other))
       or (status_of(was, other) is some(:waiting)
         and status_of(state, other) is some(:offered(_, _) | :reserved(_, _)))
+  }
+}
+
+// This offer or reservation is still one, in the same shelter and until the same time.
+pub spec fn keeps_shelter_and_time(was: State, state: State, id: Text) -> Bool {
+  match (status_of(was, id), status_of(state, id)) {
+    (some(:offered(from, agreed)), some(:offered(to, until)))
+      | (some(:reserved(from, agreed)), some(:reserved(to, until))) =>
+        to.shelter == from.shelter and until == agreed
+    else => false
   }
 }
 
