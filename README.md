@@ -52,6 +52,20 @@ after the doors have closed waits for noon.
 **There's nothing to accept** if a party gets beds by its own new request, `rejoin` or `decline`. It's
 `reserved` at once.
 
+**Correct a party in place** with `PUT /requests/:id/party`, until it has checked in or the request is
+over (409 `wrong_status`). It keeps its place in line, and if it's waiting, it's offered any beds that
+now suit it. If it holds beds, they're fitted to it within that shelter and until the same time, so
+read `place` in the reply. Otherwise it gets one of these 409s, and nothing changes:
+
+| `error` | Why |
+|-|-|
+| `not_admitted` | The shelter's conditions rule the corrected party out |
+| `no_beds` | None of its rooms both admits the party and has beds for all of it |
+| `beds_elsewhere` | It would take an accessible bed that it doesn't need, and another shelter could spare that |
+
+To go on after one, `pause` an offer, correct the party and `rejoin`. Or `decline` a reservation, which
+rules that shelter out, and correct the party then. Both keep its place in line.
+
 **Declare a cold night before noon** if you can, so that those in overflow keep their beds. A party
 whose room is shut goes back to its place in line, where someone who asked earlier may get them. If
 it gets beds at the same shelter that night, it's `reserved` at once, until the usual time for new beds
@@ -85,6 +99,7 @@ coordinator gives them a role.
 | | `POST /requests/:id/cancel` | Gives up the beds or the place in line |
 | | `POST /requests/:id/decline` | Turns down this shelter, and keeps the place in line |
 | | `POST /requests/:id/rejoin` | Gives a waiting, paused or missed request a new *trip* |
+| | `PUT /requests/:id/party` | Replaces the *party* of a waiting, offered, reserved, paused or missed request |
 | Any of those | `GET /shelters`, `GET /shelters/:id/rooms`, `GET /cold-nights` | Hours, conditions and counts, with no names |
 
 - A **shelter** has a `name`, an `address`, `hours` (`opens`, `return_by`, `closes`, and
@@ -112,10 +127,12 @@ or is refused saves nothing, and that valid requests are accepted is only tested
   is that each room's counts stay equal to its bookings, if they were at first, as in a new city. That
   the counts are within the room's beds is checked whenever a `Room` is made.
 - A reserved bed isn't released, moved or given an earlier time before its arrival time, unless the
-  party's own team cancels the request or rules that shelter out. Until then, only the shelter's staff
+  party's own team cancels the request or rules that shelter out. If that team corrects the party, it
+  may have other beds in the same shelter, and no earlier time. Until its time, only the shelter's staff
   can check the party in. Their word is taken for that, and they can then check it out.
 - An offer keeps its beds and its `answer_by` until that time, unless the party's own team accepts it,
-  pauses or cancels the request, or rules that shelter out. No change takes a party from `offered` to
+  pauses or cancels the request, or rules that shelter out. If that team corrects the party, it may have
+  other beds in the same shelter, until the same time. No change takes a party from `offered` to
   `missed`, or erases its request, whose id is its place in line.
 - A guest who is checked in keeps the same beds, and any time that's been excused, until their night
   ends or their shelter checks them out. They then keep beds in that shelter if their room is open or
@@ -123,13 +140,15 @@ or is refused saves nothing, and that valid requests are accepted is only tested
   Once the night has ended, their team may give the beds up in the same two ways, or pause a party
   that has gone back to the line.
 - A waiting party doesn't leave the line unplaced, unless its own team cancels or pauses it.
-- A request keeps its team and its party, and is saved and erased along with its trip and its name.
+- A request keeps its team, and only that team changes its party. It's saved and erased along with its
+  trip and its name.
 - Only its staff change a shelter or its rooms' plans.
 
-**Proved of the three steps that give a party beds,** against the rows that are stored at that moment
-(src/fairness.stet). In each, the whole party gets beds in one open room that admits it, with an
-accessible one for each person who needs it. A new route that wrote to the tables itself would be
-outside these claims, though not outside the ones above.
+**Proved of the three steps that give a party beds,** apart from a correction, against the rows that are
+stored at that moment (src/fairness.stet).
+In each, the whole party gets beds in one open room that admits it, with an accessible one for each
+person who needs it. A new route that wrote to the tables itself would be outside these claims, though
+not outside the ones above.
 - *Beds for the line* are free, in a shelter that admits the party and that it hasn't ruled out. They
   include an accessible bed that isn't needed only if no suitable room in the city could have given
   more standard beds. If they're offered, the team has 30 minutes or until opening time, and less only
@@ -146,6 +165,20 @@ outside these claims, though not outside the ones above.
 closing. The party keeps the same beds, with an arrival time that it can make while the doors are open,
 and never before `return_by` if its room there shut that night. That the team's `minutes` take the
 trip's place is only tested.
+
+**Proved of a correction:** one that's refused changes nothing. One that's made stores the party that was
+sent under the same id, which is its place in line, and changes no trip, name or note, and no other party.
+- A waiting, paused or missed party is never refused. A waiting one stays in line or gets beds for the
+  line, as above. The others keep their status, and the time at which they're erased.
+- An offer or a reservation stays one, in the same shelter and until the same time. If the party has
+  changed, the shelter and the room admit it, everyone has a bed that they can use, and a shut room gives
+  it no more beds than it held there.
+- If its beds or its needs have changed, it has an accessible bed that it doesn't need only if none of the
+  shelter's regular rooms had more standard beds free for it. If that's more than it held, nor had any
+  suitable room in the city.
+
+That a party with beds is refused only when it has to be, with which reason, and that it stays in its
+own room if it can, are only tested.
 
 **Proved of a start:** the first change to catch up after it leaves each reservation in the same beds,
 due 30 minutes later or at its own time if that's later. The rule above then holds it until that time.
