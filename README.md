@@ -73,7 +73,8 @@ or `return_by`, whichever is later.
 
 **Staff have 30 minutes after an outage** to check in whoever came while the server was down. When it
 starts, each reservation that was open is held for at least that long, even past closing or noon, and
-its `arrive_by` shows the new time. After that, a bed that hasn't been claimed goes to the line. An
+its `arrive_by` shows the new time. After that, a bed that hasn't been claimed goes to the line. If the
+outage spanned noon, last night's guests get the shelter's own grace instead, which may be shorter. An
 offer keeps its `answer_by`, and if that passed during the outage, the party is `waiting` again.
 
 ## Routes
@@ -119,8 +120,12 @@ Lists of people, requests and guests take `?limit=`, and `?from=` with the last 
 a guest list.
 
 ## What's proved, checked and tested
-The proofs take the store's word for its tables. They're about changes that are saved: one that panics
-or is refused saves nothing, and that valid requests are accepted is only tested.
+The proofs assume that the store works. They're about changes that are saved: one that panics or is
+refused saves nothing, and that valid requests are accepted is only tested.
+
+The first list below is proved of every route. Most of the rest is proved of one step, such as an
+acceptance or a correction. That each request reaches the right step, with what the caller sent, is
+only tested.
 
 **Proved for every route and job,** and also checked on every change (src/guards.stet):
 - No room has more beds held than it has, and no private room is shared (src/occupancy.stet). The proof
@@ -135,29 +140,31 @@ or is refused saves nothing, and that valid requests are accepted is only tested
   other beds in the same shelter, until the same time. No change takes a party from `offered` to
   `missed`, or erases its request, whose id is its place in line.
 - A guest who is checked in keeps the same beds, and any time that's been excused, until their night
-  ends or their shelter checks them out. They then keep beds in that shelter if their room is open or
-  the excused time is still to come, and until that time at least. Otherwise they go back to the line.
-  Once the night has ended, their team may give the beds up in the same two ways, or pause a party
-  that has gone back to the line.
+  ends or their shelter checks them out.
+- When the night ends, they keep beds in that shelter if their room is open or an excused time is still
+  to come, and aren't due before that time. From then on, their team may cancel or rule the shelter out.
+  Otherwise they go back to the line, but that's only tested.
 - A waiting party doesn't leave the line unplaced, unless its own team cancels or pauses it.
 - A request keeps its team, and only that team changes its party. It's saved and erased along with its
   trip and its name.
 - Only its staff change a shelter or its rooms' plans.
 
-**Proved of the three steps that give a party beds,** apart from a correction, against the rows that are
-stored at that moment (src/fairness.stet).
-In each, the whole party gets beds in one open room that admits it, with an accessible one for each
-person who needs it. A new route that wrote to the tables itself would be outside these claims, though
-not outside the ones above.
+**Proved of giving a party beds,** in each of the three ways below (src/fairness.stet). The whole party
+gets beds in one open room that admits it, with an accessible one for each person who needs it. That
+goes by the conditions and hours at that moment. If a shelter changes them later, the beds stay held,
+even for a party that it no longer admits or that can't arrive while it's open.
 - *Beds for the line* are free, in a shelter that admits the party and that it hasn't ruled out. They
   include an accessible bed that isn't needed only if no suitable room in the city could have given
-  more standard beds. If they're offered, the team has 30 minutes or until opening time, and less only
-  if the party couldn't get there after that. By the hours at the offer, an answer that's in time is
-  never too late for the journey. If they're reserved at once, it's with an arrival time that the party
-  can make while the doors are open. If the request says that its room in that shelter shut that night,
-  they're reserved at once, and the time is never before `return_by`.
+  more standard beds.
+  - If they're offered, the team has 30 minutes to answer, or until opening time if that's later. It has
+    less only if the party couldn't get there after that. An answer that's in time leaves time for the
+    journey.
+  - If they're reserved at once, the party can make its arrival time, and the doors are open then.
+  - If the request says that its room in that shelter shut that night, they're reserved at once, and the
+    party isn't due before `return_by`.
 - *A latecomer* is found beds at the shelter that they missed if, and only if, it admits them and has
-  a room that suits them. The beds are free, and spare accessible ones in the same way, among its rooms.
+  a room that suits them. The beds are free, and include an accessible one that isn't needed only if
+  none of its suitable rooms could have given more standard beds.
 - *A move at renewal* stays within the shelter, keeps the arrival time and uses fewer accessible beds.
   It goes into overflow only from overflow. That everyone who could be moved is moved is only tested.
 
@@ -173,31 +180,33 @@ sent under the same id, which is its place in line, and changes no trip, name or
 - An offer or a reservation stays one, in the same shelter and until the same time. If the party has
   changed, the shelter and the room admit it, everyone has a bed that they can use, and a shut room gives
   it no more beds than it held there.
-- If its beds or its needs have changed, it has an accessible bed that it doesn't need only if none of the
-  shelter's regular rooms had more standard beds free for it. If that's more than it held, nor had any
-  suitable room in the city.
+- If its beds, its size or its need for accessible beds have changed, it has an accessible bed that it
+  doesn't need only if no suitable regular room in that shelter had more standard beds free.
+- It gains an accessible bed that it doesn't need only if no suitable room in the city had more standard
+  beds free. It can keep one that it already held, even if another shelter has standard beds.
 
-That a party with beds is refused only when it has to be, with which reason, and that it stays in its
-own room if it can, are only tested.
+For a party that holds beds, these are only tested: that it's refused only when it has to be, and with
+the right reason, that it stays in its own room if it can, and that it gives up a spare accessible bed
+before a standard one.
 
-**Proved of a start:** the first change to catch up after it leaves each reservation in the same beds,
-due 30 minutes later or at its own time if that's later. The rule above then holds it until that time.
-It pauses nobody, and leaves each offer whose time is still to come as it is. That the server makes
-this change as it starts is only tested.
+**Proved of a start:** when the server first catches up, each reservation keeps its beds, and is due 30
+minutes later, or at its own time if that's later. Nobody is paused, and an offer whose time is still to
+come stays as it is. That the server does this as soon as it starts is only tested.
 
 **Proved of renewal:** the time that a guest is given to return is never before the shelter's
 `return_by`. If the stay is renewed within a minute of noon, and `return_by` is at least a minute off,
 it's just that time or an excused one. A renewal leaves them checked in only if the doors have closed
 and no excused time is still to come.
 
-**Proved of the line,** for every route that uses `changes.write` and for the jobs that catch up:
-- A party is given beds only when no free bed suits anyone who's waiting and asked earlier.
+**Proved of the line,** even if the clock or `TIME_ZONE` is corrected:
+- A party in line is given beds only when no free bed suits anyone who's waiting and asked earlier.
 - A change ends with nobody waiting whom a free bed suits.
 
-Both suppose that the change before it left the line served, at the time that it recorded, as it's
-proved to. The first change after a start supposes nothing, so the clock and `TIME_ZONE` may be
-corrected. Giving or taking a role, adding a shelter and erasing a request are outside this proof,
-since they free no beds. So is the order of requests' ids, which comes from the store.
+**A move at renewal isn't covered, and can break the line's order.** At noon, a guest who's moved out of
+an accessible bed may take a free bed that suits someone who asked earlier. REVIEWS.md has the case.
+
+Giving or taking a role, adding a shelter and erasing a request are outside this proof, since they free
+no beds. Who asked earlier goes by the order of requests' ids, which comes from the store.
 
 **Proved of privacy:** a party's name and note can be read only through two lookups in src/access.stet.
 What those return, or how they refuse, doesn't depend on the name or note, except for the party's own
@@ -212,6 +221,8 @@ limit.
 
 **Only tested:**
 - which night it is, and when a shelter's doors open and close in it, which the proofs take as given
+- that a check-in lasts until the next noon
+- that a shelter that's been ruled out stays so when the party rejoins
 - that the jobs run, and act on all that's due, so that an unanswered offer ends, a missed bed is
   released, a stay is renewed and an old request is erased on time
 - that a team's change reserves beds at once only for the request that it's about
