@@ -1,0 +1,132 @@
+// Who gets a free bed at noon: those who are waiting, or a guest who'd leave an accessible one.
+import server/scenarios
+import ./scenes {
+  beds, follow, in_the_evening, open_shelter, set_clock, TestRequest, TestShelter, worker,
+}
+
+with scenarios
+
+fn TestShelter.take_in(self, guest: TestRequest) -> TestRequest {
+  expect @post(guest, "check-in").status() == 200
+  guest
+}
+
+fn TestRequest.room(self) -> Text { @show().text_at("place.room") }
+
+const twin = `{"beds":{"standard":2},"conditions":{"min_party_size":2}}`
+
+data Morning { north: TestShelter, mo: TestRequest, wes: TestRequest }
+
+// Mo and her child are waiting, and Wes is in an accessible bed. At 08:00 a couple leaves `family`.
+fn couple_leaves(is_mo_first: Bool) -> Morning {
+  (north, ann) = (open_shelter("north"), worker("ann"))
+  north.put_room("family", beds(2))
+  north.put_room("ground", beds(0, accessible: 1))
+  couple = north.take_in(follow(ann, people: 2))
+  asked = (if is_mo_first { [2, 1] } else { [1, 2] }).map(size => follow(ann, people: size))
+  (mo, wes) = if is_mo_first { (asked[0], asked[1]) } else { (asked[1], asked[0]) }
+  expect north.take_in(wes).room() == "ground" and mo.status() == "waiting"
+  set_clock("08:00", day: 2)
+  expect north.post(couple, "check-out").status() == 200
+  Morning { north, mo, wes }
+}
+
+test "a move at noon doesn't take the room of a family that asked earlier" {
+  in_the_evening(() => {
+    Morning { mo, wes, .. } = couple_leaves(is_mo_first: true)
+    set_clock("12:02", day: 2)
+    expect mo.is_offered_until("17:00", day: 2) and mo.room() == "family"
+    expect mo.show().int_at("place.beds.standard") == 2
+    expect wes.is_due_at("20:00", day: 2) and wes.room() == "ground"
+  })
+}
+
+test "a move at noon goes ahead of a family that asked later" {
+  in_the_evening(() => {
+    Morning { mo, wes, .. } = couple_leaves(is_mo_first: false)
+    set_clock("12:02", day: 2)
+    expect wes.is_due_at("20:00", day: 2) and wes.room() == "family"
+    expect mo.show().int_at("place_in_line") == 1
+  })
+}
+
+test "a move at noon takes what those ahead have left, before anyone who asked later" {
+  in_the_evening(() => {
+    Morning { north, mo, wes } = couple_leaves(is_mo_first: true)
+    north.put_room("family", beds(3))
+    cy = follow(mo.worker)
+    set_clock("12:02", day: 2)
+    expect mo.is_offered_until("17:00", day: 2) and mo.room() == "family"
+    expect wes.is_due_at("20:00", day: 2) and wes.room() == "family"
+    expect cy.is_offered_until("17:00", day: 2) and cy.room() == "ground"
+  })
+}
+
+test "a move at noon doesn't take the bed of an earlier party whose room has just shut" {
+  in_the_evening(() => {
+    (north, ann) = (open_shelter("north"), worker("ann"))
+    north.put_room("hall", beds(1))
+    north.put_room("ground", beds(0, accessible: 1))
+    (mo, wes) = (north.take_in(follow(ann)), north.take_in(follow(ann)))
+    north.put_room("hall", beds(1, use: "closed"))
+    north.put_room("annex", beds(1))
+    set_clock("12:02", day: 2)
+    expect mo.is_due_at("20:00", day: 2) and mo.room() == "annex" and wes.room() == "ground"
+  })
+}
+
+test "a move at noon doesn't take beds that another move has freed for an earlier party" {
+  in_the_evening(() => {
+    (north, ann) = (open_shelter("north"), worker("ann"))
+    family = follow(ann, people: 3)
+    expect family.post("pause").status() == 200
+    north.put_room("dorm", beds(1, accessible: 1))
+    pair = north.take_in(follow(ann, people: 2))
+    north.put_room("ground", beds(0, accessible: 1))
+    wes = north.take_in(follow(ann))
+
+    set_clock("08:00", day: 2)
+    north.put_room("dorm", beds(1, accessible: 2))
+    north.put_room("twin", twin)
+    expect family.post("rejoin", `{"minutes":20}`).status() == 200
+    set_clock("12:02", day: 2)
+    expect [family, pair, wes].map(each => each.room()) == ["dorm", "twin", "ground"]
+  })
+}
+
+test "a bed that a move frees goes to an earlier guest, before a later one or a later party" {
+  in_the_evening(() => {
+    (north, ann) = (open_shelter("north"), worker("ann"))
+    north.put_room("ground", beds(0, accessible: 1))
+    first = north.take_in(follow(ann))
+    north.put_room("dorm", beds(1, accessible: 1))
+    pair = north.take_in(follow(ann, people: 2))
+    cy = follow(ann)
+    expect cy.post("pause").status() == 200
+    north.put_room("ground", beds(0, accessible: 2))
+    last = north.take_in(follow(ann))
+
+    set_clock("08:00", day: 2)
+    north.put_room("twin", twin)
+    if each(false, true) { expect cy.post("rejoin", `{"minutes":20}`).status() == 200 }
+    set_clock("12:02", day: 2)
+    expect [first, pair, last].map(each => each.room()) == ["dorm", "twin", "ground"]
+    expect first.show().int_at("place.beds.standard") == 1
+  })
+}
+
+test "beds that two moves free together go to a family before those behind it" {
+  in_the_evening(() => {
+    (north, ann) = (open_shelter("north"), worker("ann"))
+    (family, single) = (follow(ann, people: 4), follow(ann))
+    for party in [family, single] { expect party.post("pause").status() == 200 }
+    north.put_room("ground", beds(0, accessible: 4))
+    for _ in 0..2 { _ = north.take_in(follow(ann, people: 2)) }
+
+    set_clock("08:00", day: 2)
+    for name in ["east", "west"] { north.put_room(name, twin) }
+    for party in [family, single] { _ = party.post("rejoin", `{"minutes":20}`) }
+    set_clock("12:02", day: 2)
+    expect family.room() == "ground" and single.show().int_at("place_in_line") == 1
+  })
+}
