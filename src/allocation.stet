@@ -8,9 +8,9 @@ import ./admission { Applicant, Party }
 import ./booking { Booking, Place, ShutOut, Status, Stay }
 import ./fairness {
   free_in, has_room_for, is_best_in_city, is_best_regular_place, is_fair_correction,
-  is_fair_in_shelter, is_fair_move, is_fair_offer, is_line_served, is_passed_over, keeps_return_by,
-  nothing_suits, others_are_still_passed_over, suits, is_fair_answer_by, is_fair_arrive_by,
-  was_shut_out,
+  is_fair_in_shelter, is_fair_move, is_fair_offer, is_line_served, is_passed_over, jumps_nobody,
+  keeps_return_by, nothing_suits, others_are_still_passed_over, suits, is_fair_answer_by,
+  is_fair_arrive_by, was_shut_out,
 }
 import ./night { Night, night_at }
 import ./occupancy { adds_up }
@@ -145,42 +145,44 @@ pub fn cancel(edit state: State, id: Str, now: Now) {
 }
 
 pub fn check_in(edit state: State, id: Str, now: Now) {
-  claim if succeeds and now.finds_line_served(old state) { now.finds_line_served(state) }
+  proved require now.finds_line_served(state)
+  claim if succeeds { now.finds_line_served(state) }
 
   match state.booking(id).status {
     :reserved(place, _) =>
       set_status(edit state, id, :checked_in(Stay { place, night_ends: now.night.ends() }))
-    :overdue(shelter, _) => take_in_late(edit state, id, shelter, now.night)
+    :overdue(shelter, _) => take_in_late(edit state, id, shelter, now)
     else => fail wrong_status("They aren't expected.")
   }
 
   proof others_are_still_passed_over(old state, state, id, now.night, now.moment)
 }
 
-fn take_in_late(edit state: State, id: Str, shelter: Str, tonight: Night) {
+fn take_in_late(edit state: State, id: Str, shelter: Str, now: Now) {
   proved require status_of(state, id) is some(:overdue(missed_at, _)) and missed_at == shelter
+  proved require now.finds_line_served(state)
 
   // They're taken in if, and only if, the shelter admits them and one of its rooms can take them.
   claim if (old state).bookings.row(id) is some(booking)
       and (old state).shelters.row(shelter) is some(profile) {
     succeeds
       == (profile.conditions.are_met_by(booking.party) and any name: Text {
-        has_room_for(old state, (shelter, name), booking.party, tonight)
+        has_room_for(old state, (shelter, name), booking.party, now.night)
       })
   }
 
   claim if succeeds {
     (old state).bookings.row(id) is some(booking)
       and status_of(state, id) is some(:checked_in(stay))
-      and is_fair_in_shelter(old state, shelter, stay.place, booking.party, tonight)
+      and is_fair_in_shelter(old state, shelter, stay.place, booking.party, now.night)
   }
 
   claim only_beds_moved(old state, state), frees_no_beds(old state, state)
   claim state.bookings.differs_only_at((old state).bookings, id)
 
-  place = place_for_latecomer(state, shelter, state.booking(id).party, tonight)
+  place = place_for_latecomer(state, shelter, state.booking(id).party, now.night)
     else fail error.conflict("Their beds were released, and none are left.", code: "no_beds")
-  put_status(edit state, id, :checked_in(Stay { place, night_ends: tonight.ends() }))
+  give_beds(edit state, id, :checked_in(Stay { place, night_ends: now.night.ends() }), now)
 }
 
 fn place_for_latecomer(state: State, shelter: Str, party: Party, tonight: Night) -> Place? {
@@ -274,6 +276,15 @@ fn wrong_status(take reason: error.Sentence) -> error.Error {
 // Changes the status of a party that keeps the beds it has, or gives them up.
 fn set_status(edit state: State, id: Str, take status: Status) {
   proved require status.place() is none or identical(status.place(), status_of(state, id)?.place())
+
+  put_status(edit state, id, status)
+}
+
+// Gives a party beds that it didn't have, which it can't take from anyone who asked earlier.
+fn give_beds(edit state: State, id: Str, take status: Status, now: Now) {
+  proved require if now.is_in_step() and status.place() is some(place) {
+    jumps_nobody(state, id, place, now.night, now.moment)
+  }
 
   put_status(edit state, id, status)
 }

@@ -181,29 +181,22 @@ pub fn is_about(actual: Moment?, expected: Moment?) -> Bool {
   actual is some(a) and expected is some(e) and e <= a < e + 5s
 }
 
-// Goes down the line, and expects `shown` to have given each party beds if any suited it at its
-// turn, and to have changed nothing else. `asker` has just been asked for, rejoined or declined.
-pub fn City.serve_line(edit self, shown: [Seen], asker: Str? = none) {
-  expect shown.size == @requests.size
-  var held = @places(), ahead = 0
-  for i, was in @requests {
-    seen = shown[i]
-    expect seen.id == was.id and seen.party == was.party and seen.trip == was.trip
-    if was.status is not :waiting {
-      expect (seen.status, seen.place, seen.arrive_by) == (was.status, was.place, was.arrive_by)
-      expect seen.answer_by == was.answer_by and seen.place_in_line is none
-      continue
-    }
+// Returns the free rooms that suit this party, if it's waiting.
+fn City.choices_in_line(self, seen: Seen) -> List<Choice> {
+  if seen.status is not :waiting { return [] }
+  @rooms_for(seen.party, @places()).filter(
+    it => admits(@shelters[it.key.0].conditions, seen.party)
+      and @arrival(seen, it.key.0) is not none
+  )
+}
 
-    choices = @rooms_for(was.party, held).filter(
-      it => admits(@shelters[it.key.0].conditions, was.party)
-        and @arrival(was, it.key.0) is not none
-    )
-    if choices.is_empty() {
-      ahead += 1
-      expect seen.status is :waiting and seen.place_in_line == ahead
-      continue
-    }
+// Goes down the first `count` requests, and expects `shown` to have given each waiting party beds
+// if any suited it at its turn.
+fn City.serve_first(edit self, count: Int, shown: [Seen], asker: Str? = none) {
+  for i in 0..count {
+    (was, seen) = (@requests[i], shown[i])
+    choices = @choices_in_line(was)
+    if choices.is_empty() { continue }
 
     expect seen.place is not none
     place = seen.place else panic("that was just tested")
@@ -216,9 +209,23 @@ pub fn City.serve_line(edit self, shown: [Seen], asker: Str? = none) {
       expect is_about(seen.answer_by, @answer_by(was.trip, place.shelter))
     }
 
-    held.push(place)
+    @requests[i] = Seen { ..seen, id: was.id, party: was.party, trip: was.trip }
+  }
+}
+
+// Serves the whole line, and expects `shown` to have changed nothing else. `asker` has just been
+// asked for, rejoined or declined.
+pub fn City.serve_line(edit self, shown: [Seen], asker: Str? = none) {
+  expect shown.size == @requests.size
+  @serve_first(shown.size, shown, asker)
+  var ahead = 0
+  for i, expected in @requests {
+    if expected.status is :waiting { ahead += 1 }
+    place_in_line = if expected.status is :waiting { some(ahead) } else { none }
+    expect shown[i] == Seen { ..expected, place_in_line }
   }
 
+  held = @places()
   expect held.all(place => @rooms.has((place.shelter, place.room)))
   expect @rooms.all((key, plan) => can_hold(key, plan, held))
   @requests = shown
@@ -262,7 +269,7 @@ pub fn City.pass_time(edit self, now: Moment, shown: [Seen]) {
     }
   }
 
-  for i in renewed { @check_has_no_better_place(@requests[i]) }
+  @move_guests(renewed, shown)
   @serve_line(shown)
 }
 
@@ -275,28 +282,50 @@ fn City.renewal(self, was: Seen, place: Place, seen: Seen) -> Seen {
   hours = @shelters[place.shelter].hours
   if @now >= @tonight_at(hours.closes) and excused_until <= @now { return was }
   expect is_about(seen.arrive_by, max(max(@tonight_at(hours.return_by), @now + 30m), excused_until))
-
-  kept = seen.place else panic("a renewed stay has a place")
-  if kept != place {
-    key: RoomKey = (kept.shelter, kept.room)
-    expect kept.shelter == place.shelter and kept.beds.accessible < place.beds.accessible
-    expect @is_open(key, night_of(@now)) and admits(@rooms[key].conditions, was.party)
-    expect @may_move((place.shelter, place.room), key)
-  }
-
-  Seen { ..was, status: :reserved, place: kept, arrive_by: seen.arrive_by }
+  Seen { ..was, status: :reserved, arrive_by: seen.arrive_by }
 }
 
-fn City.may_move(self, from: RoomKey, to: RoomKey) -> Bool {
-  to.0 == from.0 and (@rooms[to].use is :regular or @rooms[from].use is :overflow)
-}
-
-fn City.check_has_no_better_place(self, seen: Seen) {
-  place = seen.place else panic("a renewed stay has a place")
-  others = @requests.filter(it => it.id != seen.id).filter_map(it => it.place)
-  for choice in @rooms_for(seen.party, others) {
-    if @may_move((place.shelter, place.room), choice.key) {
-      expect accessible_beds_taken(seen.party, choice) >= place.beds.accessible
+// The earliest guest who has a better place is moved to it, again and again. But if that room suits
+// someone who asked before them, those ahead of them are served first.
+fn City.move_guests(edit self, renewed: [Int], shown: [Seen]) {
+  loop {
+    (i, place) =
+      renewed.filter_map(i => @better_place(@requests[i]).map(it => (i, it))).first() else return
+    key: RoomKey = (place.shelter, place.room)
+    if @requests[..i].any(ahead => @choices_in_line(ahead).any(it => it.key == key)) {
+      @serve_first(i, shown)
+    } else {
+      @requests[i].place = place
     }
   }
+}
+
+fn City.better_place(self, seen: Seen) -> Place? {
+  (held, party) = (try seen.place, seen.party)
+  is_in_overflow = @rooms[(held.shelter, held.room)].use is :overflow
+  others = @requests.filter(it => it.id != seen.id).filter_map(it => it.place)
+  choices = @rooms_for(party, others).filter(
+    it => it.key.0 == held.shelter
+      and (is_in_overflow or @rooms[it.key].use is :regular)
+      and accessible_beds_taken(party, it) < held.beds.accessible
+  )
+
+  best = try choices.min_by(it => {
+    (plan, beds) = (@rooms[it.key], beds_taken(party, it))
+    shut = if plan.is_private { it.free } else { beds }
+    (
+      Int(beds.accessible),
+      shut.accessible - beds.accessible,
+      plan.use is :overflow,
+      shut.standard - beds.standard,
+      it.key.1,
+    )
+  })
+
+  Place { shelter: held.shelter, room: best.key.1, beds: beds_taken(party, best) }
+}
+
+fn beds_taken(party: Party, choice: Choice) -> Beds {
+  accessible = accessible_beds_taken(party, choice)
+  Beds { standard: party.people.size - accessible, accessible }
 }

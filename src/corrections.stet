@@ -37,6 +37,7 @@ pub fn correct(edit state: State, id: Str, party: Party, now: Now) {
 // Corrects a party that holds beds, along with the beds. Returns whether those have changed.
 fn refit(edit state: State, id: Str, party: Party, now: Now) -> Bool {
   proved require status_of(state, id) is some(:offered(_, _) | :reserved(_, _))
+  proved require now.finds_line_served(state)
   claim if fails { identical(state, old state) }
   claim only_corrected(old state, state, id), keeps_shelter_and_time(old state, state, id)
   claim state.bookings.differs_only_at((old state).bookings, id)
@@ -45,6 +46,7 @@ fn refit(edit state: State, id: Str, party: Party, now: Now) -> Bool {
       and status_of(old state, id)?.place() is some(held)
       and status_of(state, id)?.place() is some(place)
       and is_fair_correction(old state, id, party, held, place, now.night, now.moment)
+      and (not now.is_in_step() or jumps_nobody(old state, id, place, now.night, now.moment))
       and (result or identical(state.rooms, (old state).rooms))
   }
 

@@ -23,7 +23,7 @@ pub fn catch_up(edit state: State, moment: Moment) -> Now {
   is_start = state.served_at.size() == 0
   if is_start { hold_reservations(edit state, until: moment + 30m) }
   due = state.due_by(moment)
-  pass_deadlines(edit state, due, now.night, moment, is_start)
+  pass_deadlines(edit state, due, now, is_start)
 
   // If the clock has gone back, a party that was too late for a free bed may now be in time.
   is_still_served =
@@ -76,12 +76,13 @@ fn hold_reservations(edit state: State, until: Moment) {
 }
 
 // Each time is compared again here, so that no release rests on what the index found.
-fn pass_deadlines(edit state: State, due: [Text], tonight: Night, now: Moment, is_start: Bool) {
+fn pass_deadlines(edit state: State, due: [Text], at: Now, is_start: Bool) {
   proved require is_start == has_just_started(state)
   claim only_beds_moved(old state, state)
-  claim only_time_passed(old state, state, tonight, now)
+  claim only_time_passed(old state, state, at.night, at.moment)
   claim if due.is_empty() { identical(state, old state) }
 
+  (tonight, now) = (at.night, at.moment)
   var renewed = List<Text>()
   for id in due {
     invariant only_beds_moved(old state, state)
@@ -112,7 +113,7 @@ fn pass_deadlines(edit state: State, due: [Text], tonight: Night, now: Moment, i
     set_status(edit state, id, next)
   }
 
-  free_accessible_beds(edit state, renewed, tonight)
+  free_accessible_beds(edit state, renewed, at)
 }
 
 // Carries a stay into a new night. If its room has closed, the party goes back to its place in
@@ -139,7 +140,7 @@ fn renewal(state: State, stay: Stay, tonight: Night, now: Moment) -> Status {
 
 // One party's move can free standard beds for another, so a shelter is gone through again until
 // nobody in it moves. That ends, since each move takes up fewer accessible beds.
-fn free_accessible_beds(edit state: State, renewed: [Text], tonight: Night) {
+fn free_accessible_beds(edit state: State, renewed: [Text], now: Now) {
   claim only_beds_moved(old state, state)
   claim only_moved(old state, state, renewed)
   claim if renewed.is_empty() { identical(state, old state) }
@@ -151,7 +152,7 @@ fn free_accessible_beds(edit state: State, renewed: [Text], tonight: Night) {
 
     var shelters = Set<Text>()
     for id in ids {
-      if move_out_of_accessible_beds(edit state, id, tonight) is some(moved) {
+      if move_out_of_accessible_beds(edit state, id, now) is some(moved) {
         shelters.add(moved.shelter)
       }
     }
@@ -163,33 +164,43 @@ fn free_accessible_beds(edit state: State, renewed: [Text], tonight: Night) {
 // A renewed stay keeps accessible beds that it doesn't need only if its shelter has no others. It
 // isn't moved from a regular room to an overflow one, which would end the stay with the cold.
 // Returns the new place, if there is one.
-fn move_out_of_accessible_beds(edit state: State, id: Str, tonight: Night) -> Place? {
+fn move_out_of_accessible_beds(edit state: State, id: Str, now: Now) -> Place? {
   claim only_beds_moved(old state, state)
   claim only_moved(old state, state, [id])
   claim match result {
     some(place) =>
-      status_of(state, id)?.place() == some(place) and is_fair_move(old state, id, place, tonight)
+      status_of(state, id)?.place() == some(place) and is_fair_move(old state, id, place, now.night)
     none => identical(status_of(state, id), status_of(old state, id))
   }
 
   claim if (old state).bookings.row(id) is some(booking)
       and status_of(state, id) is some(:reserved(place, _)) {
-    is_best_regular_place(old state, place, booking.party, tonight)
+    is_best_regular_place(old state, place, booking.party, now.night)
+  }
+
+  :reserved(_, arrive_by) = state.booking(id).status else return none
+  place = try better_place(state, id, now.night)
+  give_beds(edit state, id, :reserved(place, arrive_by), now)
+  place
+}
+
+fn better_place(state: State, id: Str, tonight: Night) -> Place? {
+  claim if result is some(place) { is_fair_move(state, id, place, tonight) }
+  claim if state.bookings.row(id) is some(row) and row.status is :reserved(place, _) {
+    is_best_regular_place(state, result else place, row.party, tonight)
   }
 
   booking = state.booking(id)
-  :reserved(place, arrive_by) = booking.status else return none
-  if place.beds.accessible == booking.party.accessible_need() { return none }
+  :reserved(held, _) = booking.status else return none
+  if held.beds.accessible == booking.party.accessible_need() { return none }
 
-  is_in_overflow = state.room(place.room_key()).plan.use is :overflow
-  set_status(edit state, id, :waiting)  // so that the party's own beds count as free
-  var rooms = vacancies.in_shelter(state, place.shelter, tonight)
+  var without = copy state
+
+  // allow(lost-edit): it's only so that the party's own beds count as free.
+  set_status(edit without, id, :waiting)
+  var rooms = vacancies.in_shelter(without, held.shelter, tonight)
+  is_in_overflow = state.room(held.room_key()).plan.use is :overflow
   rooms.retain(room => is_in_overflow or room.plan.use is :regular)
-  better: Place? = match best_place(place.shelter, rooms, booking.party) {
-    some(other) if other.beds.accessible < place.beds.accessible => other
-    else => none
-  }
-
-  put_status(edit state, id, :reserved(better else place, arrive_by))
-  better
+  place = try best_place(held.shelter, rooms, booking.party)
+  if place.beds.accessible < held.beds.accessible { place } else { none }
 }

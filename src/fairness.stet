@@ -57,6 +57,15 @@ pub spec fn is_line_served(state: State, night: Night, now: Moment) -> Bool {
   every id: Text { is_passed_over(state, id, night, now) }
 }
 
+// Nobody who's waiting, and asked before this party, could have had beds in that room.
+pub spec fn jumps_nobody(state: State, id: Text, to: Place, night: Night, now: Moment) -> Bool {
+  every ahead: Text {
+    if ahead < id and status_of(state, ahead) is some(:waiting) {
+      not suits(state, ahead, (to.shelter, to.room), night, now)
+    }
+  }
+}
+
 // So the line is still served when the night's next change begins, unless the clock has gone back.
 pub proof fn time_brings_no_bed_nearer(state: State, night: Night, now: Moment, later: Moment) {
   require now <= later, is_line_served(state, night, now)

@@ -98,7 +98,7 @@ fn try_to_place(edit state: State, edit sites: List<Site>, id: Str, now: Now, is
   }
 
   spec was = state
-  put_status(edit state, id, status)
+  give_beds(edit state, id, status, now)
 
   // Taking beds can't make a room suit anyone whom it didn't suit before.
   proof others_are_still_passed_over(was, state, id, now.night, now.moment)

@@ -41,13 +41,18 @@ claim never uses saved_state.Database.write except [
 
 claim never uses saved_state.Database.change except [catch_up_at_start]
 
-// A party gets beds that it didn't have only in the last four, whose claims say which it may get.
+// A party gets beds that it didn't have only in the last two, which keep to the line's order.
 claim never uses allocation.put_status except [
   allocation.set_status,
+  allocation.give_beds,
+  allocation.refit,
+]
+
+// Like refit, these have claims that say which beds a party may get.
+claim never uses allocation.give_beds except [
   allocation.try_to_place,
   allocation.take_in_late,
   allocation.move_out_of_accessible_beds,
-  allocation.refit,
 ]
 
 fn add_routes(edit router: http.Router<Text>) {

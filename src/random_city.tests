@@ -16,7 +16,7 @@ with scenarios
 
 // ## What's drawn
 
-fn one_in(edit rng: Rng, n: Int) -> Bool { rng.below(n) == 0 }
+pub fn one_in(edit rng: Rng, n: Int) -> Bool { rng.below(n) == 0 }
 
 fn hour(n: Int) -> TimeOfDay { TimeOfDay.of(n % 24, 0, 0) else panic("that's an hour") }
 
@@ -30,7 +30,7 @@ fn random_conditions(edit rng: Rng) -> Conditions {
   }
 }
 
-fn random_shelter(edit rng: Rng) -> Shelter {
+pub fn random_shelter(edit rng: Rng) -> Shelter {
   hours = Hours { opens: hour(17), return_by: hour(20), closes: hour(22 + rng.below(5)) }
   Shelter {
     name: "A shelter",
@@ -40,7 +40,7 @@ fn random_shelter(edit rng: Rng) -> Shelter {
   }
 }
 
-fn random_plan(edit rng: Rng) -> RoomPlan {
+pub fn random_plan(edit rng: Rng) -> RoomPlan {
   uses: List<Use> = [:regular, :regular, :regular, :overflow, :overflow, :closed]
   RoomPlan {
     beds: Beds { standard: rng.below(4), accessible: rng.below(3) },
@@ -50,7 +50,7 @@ fn random_plan(edit rng: Rng) -> RoomPlan {
   }
 }
 
-fn random_party(edit rng: Rng) -> Party {
+pub fn random_party(edit rng: Rng) -> Party {
   var people = List<Person>()
   for _ in 0..=rng.below(3) {
     age = if one_in(edit rng, 5) { 9 } else { 40 }
@@ -61,7 +61,7 @@ fn random_party(edit rng: Rng) -> Party {
   Party { people, has_pet: one_in(edit rng, 5) }
 }
 
-fn random_trip(edit rng: Rng, shelters: [Text], now: Moment) -> Trip {
+pub fn random_trip(edit rng: Rng, shelters: [Text], now: Moment) -> Trip {
   var trip = Trip {}
   for id in shelters {
     if one_in(edit rng, 3) { trip.minutes_to[id] = rng.below(5) * 30 }
