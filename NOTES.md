@@ -15,8 +15,8 @@
 4. An accessible bed goes to someone who doesn't need it only when no other suitable bed is free.
 5. Nobody is sent to a shelter that won't admit them, that has no bed they can use, or that closes
    before they can get there.
-6. Nobody waits while a bed that suits them is free, or loses it to someone who asked later. A paused
-   party isn't waiting.
+6. Nobody waits while a bed that suits them is free, or loses it to someone who asked later, even
+   at noon. A paused party isn't waiting.
 7. Only a shelter's own staff can see its guest list.
 8. After a start, a bed that was reserved before the stop stays held for at least 30 minutes, unless
    it's given up.
@@ -71,6 +71,10 @@
   in an accessible bed that they don't need is moved if a better place is free there, or comes free
   as another guest is moved, but never from a regular room to an overflow one, or to another shelter.
   Nobody is moved during a night, except by a correction before they've checked in.
+- A move at renewal takes its turn by when the guest asked. If the room suits a waiting party that asked
+  earlier, even one whose own room has just shut, everyone ahead of the guest is served first, from the
+  beds that are free then. The guest gets any better place that's left, ahead of all who asked later.
+  Otherwise the line is served after the moves, so that the beds they free are offered together.
 - A child who comes with an adult is exempt from a condition on gender, but not from one on age.
 - A stay has no maximum length, and is renewed even if the conditions have changed since it began.
 - Changing a shelter's hours, closing a room or withdrawing a cold night leaves held beds held, whether

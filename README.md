@@ -166,7 +166,8 @@ even for a party that it no longer admits or that can't arrive while it's open.
   a room that suits them. The beds are free, and include an accessible one that isn't needed only if
   none of its suitable rooms could have given more standard beds.
 - *A move at renewal* stays within the shelter, keeps the arrival time and uses fewer accessible beds.
-  It goes into overflow only from overflow. That everyone who could be moved is moved is only tested.
+  It goes into overflow only from overflow. That everyone who could be moved is moved, and ahead of
+  those who asked later, is only tested.
 
 **Proved of an acceptance:** it's refused only if there's no offer or the party can't arrive before
 closing. The party keeps the same beds, with an arrival time that it can make while the doors are open,
@@ -200,10 +201,9 @@ and no excused time is still to come.
 
 **Proved of the line,** even if the clock or `TIME_ZONE` is corrected:
 - A party in line is given beds only when no free bed suits anyone who's waiting and asked earlier.
+- A guest who's moved at renewal, a latecomer or a corrected party gets beds only in a room that, just
+  then, suits nobody who's waiting and asked earlier.
 - A change ends with nobody waiting whom a free bed suits.
-
-**A move at renewal isn't covered, and can break the line's order.** At noon, a guest who's moved out of
-an accessible bed may take a free bed that suits someone who asked earlier. REVIEWS.md has the case.
 
 Giving or taking a role, adding a shelter and erasing a request are outside this proof, since they free
 no beds. Who asked earlier goes by the order of requests' ids, which comes from the store.
@@ -233,7 +233,8 @@ limit.
 - what a reply shows, such as `place_in_line` or a list by status, and surviving crashes and races
 
 Beside the scenes, src/random_city.tests sends random requests to the server and compares it with a
-model after each one, with outages between them. src/privacy.tests looks for six kinds of secret in
-all that outsiders are sent, and src/main.tests tries each route as each kind of caller, including
-accounts that have no role. Those leave out `POST /password`, which has its own scenes.
+model after each one, with outages between them. src/random_noon.tests compares crowded cities with that
+model as they're renewed. src/privacy.tests looks for six kinds of secret in all that outsiders are
+sent, and src/main.tests tries each route as each kind of caller, including accounts that have no role.
+Those leave out `POST /password`, which has its own scenes.
 slow/full_city.py runs the largest city.

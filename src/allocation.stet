@@ -1,13 +1,13 @@
 // Moves bookings between the line and the beds. Each pub function leaves nobody waiting who could
 // use a free bed. The claims are in the terms of fairness.stet and transitions.stet.
-part corrections, deadlines, line
+part corrections, deadlines, line, moves
 
 import error
 import time { Date }
 import ./admission { Applicant, Party }
 import ./booking { Booking, Place, ShutOut, Status, Stay }
 import ./fairness {
-  free_in, has_room_for, is_best_in_city, is_best_regular_place, is_fair_correction,
+  can_go_to, free_in, has_room_for, is_best_in_city, is_best_regular_place, is_fair_correction,
   is_fair_in_shelter, is_fair_move, is_fair_offer, is_line_served, is_passed_over, jumps_nobody,
   keeps_return_by, nothing_suits, others_are_still_passed_over, suits, is_fair_answer_by,
   is_fair_arrive_by, was_shut_out,
@@ -20,7 +20,7 @@ import ./state { State }
 import ./transitions {
   frees_no_beds, has_just_started, has_ruled_out, holds_reservations, is_renewal,
   keeps_shelter_and_time, only_corrected, only_beds_moved, only_caught_up, only_line_served,
-  only_line_served_besides, only_moved, only_postponed, only_time_passed, status_of,
+  only_line_served_besides, only_moved_or_served, only_postponed, only_time_passed, status_of,
 }
 import ./trip { Minutes, Trip }
 import ./vacancies { lists_city }
@@ -299,6 +299,12 @@ fn put_status(edit state: State, id: Str, take status: Status) {
   claim if held is none or identical(status.place(), held) { frees_no_beds(old state, state) }
   claim if held is none and status.place() is some(place) {
     state.rooms.differs_only_at((old state).rooms, place.room_key())
+  }
+
+  claim every key: RoomKey {
+    held?.shelter == some(key.0)
+      or status.place()?.shelter == some(key.0)
+      or identical(state.rooms.row(key), (old state).rooms.row(key))
   }
 
   booking = state.booking(id)

@@ -23,7 +23,8 @@ pub fn catch_up(edit state: State, moment: Moment) -> Now {
   is_start = state.served_at.size() == 0
   if is_start { hold_reservations(edit state, until: moment + 30m) }
   due = state.due_by(moment)
-  pass_deadlines(edit state, due, now, is_start)
+  renewed = pass_deadlines(edit state, due, now.night, moment, is_start)
+  free_accessible_beds(edit state, renewed, now)
 
   // If the clock has gone back, a party that was too late for a free bed may now be in time.
   is_still_served =
@@ -75,14 +76,23 @@ fn hold_reservations(edit state: State, until: Moment) {
   }
 }
 
-// Each time is compared again here, so that no release rests on what the index found.
-fn pass_deadlines(edit state: State, due: [Text], at: Now, is_start: Bool) {
+// Each time is compared again here, so that no release rests on what the index found. Returns the
+// ids of the stays whose night has ended.
+fn pass_deadlines(
+  edit state: State,
+  due: [Text],
+  tonight: Night,
+  now: Moment,
+  is_start: Bool,
+) -> List<Text> {
   proved require is_start == has_just_started(state)
   claim only_beds_moved(old state, state)
-  claim only_time_passed(old state, state, at.night, at.moment)
-  claim if due.is_empty() { identical(state, old state) }
+  claim only_time_passed(old state, state, tonight, now)
+  claim if due.is_empty() { result.is_empty() and identical(state, old state) }
+  claim every id in result {
+    status_of(old state, id) is some(:checked_in(stay)) and now >= stay.night_ends
+  }
 
-  (tonight, now) = (at.night, at.moment)
   var renewed = List<Text>()
   for id in due {
     invariant only_beds_moved(old state, state)
@@ -113,7 +123,7 @@ fn pass_deadlines(edit state: State, due: [Text], at: Now, is_start: Bool) {
     set_status(edit state, id, next)
   }
 
-  free_accessible_beds(edit state, renewed, at)
+  renewed
 }
 
 // Carries a stay into a new night. If its room has closed, the party goes back to its place in
@@ -136,71 +146,4 @@ fn renewal(state: State, stay: Stay, tonight: Night, now: Moment) -> Status {
   // The grace makes up for a late renewal, so it's no longer than the delay was.
   grace = min(doors.grace, max(now - tonight.starts(), 1m))
   :reserved(stay.place, max(max(doors.return_by, now + grace), excused_until))
-}
-
-// One party's move can free standard beds for another, so a shelter is gone through again until
-// nobody in it moves. That ends, since each move takes up fewer accessible beds.
-fn free_accessible_beds(edit state: State, renewed: [Text], now: Now) {
-  claim only_beds_moved(old state, state)
-  claim only_moved(old state, state, renewed)
-  claim if renewed.is_empty() { identical(state, old state) }
-
-  var ids = copy renewed
-  while not ids.is_empty() {
-    invariant only_beds_moved(old state, state), only_moved(old state, state, renewed)
-    invariant every id in ids { renewed.has(id) }
-
-    var shelters = Set<Text>()
-    for id in ids {
-      if move_out_of_accessible_beds(edit state, id, now) is some(moved) {
-        shelters.add(moved.shelter)
-      }
-    }
-
-    ids.retain(id => state.booking(id).status.shelter() is some(shelter) and shelters.has(shelter))
-  }
-}
-
-// A renewed stay keeps accessible beds that it doesn't need only if its shelter has no others. It
-// isn't moved from a regular room to an overflow one, which would end the stay with the cold.
-// Returns the new place, if there is one.
-fn move_out_of_accessible_beds(edit state: State, id: Str, now: Now) -> Place? {
-  claim only_beds_moved(old state, state)
-  claim only_moved(old state, state, [id])
-  claim match result {
-    some(place) =>
-      status_of(state, id)?.place() == some(place) and is_fair_move(old state, id, place, now.night)
-    none => identical(status_of(state, id), status_of(old state, id))
-  }
-
-  claim if (old state).bookings.row(id) is some(booking)
-      and status_of(state, id) is some(:reserved(place, _)) {
-    is_best_regular_place(old state, place, booking.party, now.night)
-  }
-
-  :reserved(_, arrive_by) = state.booking(id).status else return none
-  place = try better_place(state, id, now.night)
-  give_beds(edit state, id, :reserved(place, arrive_by), now)
-  place
-}
-
-fn better_place(state: State, id: Str, tonight: Night) -> Place? {
-  claim if result is some(place) { is_fair_move(state, id, place, tonight) }
-  claim if state.bookings.row(id) is some(row) and row.status is :reserved(place, _) {
-    is_best_regular_place(state, result else place, row.party, tonight)
-  }
-
-  booking = state.booking(id)
-  :reserved(held, _) = booking.status else return none
-  if held.beds.accessible == booking.party.accessible_need() { return none }
-
-  var without = copy state
-
-  // allow(lost-edit): it's only so that the party's own beds count as free.
-  set_status(edit without, id, :waiting)
-  var rooms = vacancies.in_shelter(without, held.shelter, tonight)
-  is_in_overflow = state.room(held.room_key()).plan.use is :overflow
-  rooms.retain(room => is_in_overflow or room.plan.use is :regular)
-  place = try best_place(held.shelter, rooms, booking.party)
-  if place.beds.accessible < held.beds.accessible { place } else { none }
 }

@@ -81,7 +81,9 @@ fn try_to_place(edit state: State, edit sites: List<Site>, id: Str, now: Now, is
       and keeps_return_by(old state, id, place.shelter, arrive_by, now.night)
   }
 
-  claim lists_city(sites, state, now.night)
+  claim lists_city(sites, state, now.night), frees_no_beds(old state, state)
+  claim sites.size == (old sites).size
+    and every at in 0..sites.size { sites[at].id == (old sites)[at].id }
   claim only_beds_moved(old state, state), only_line_served(old state, state)
   claim state.bookings.differs_only_at((old state).bookings, id)
 

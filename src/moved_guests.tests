@@ -130,3 +130,23 @@ test "beds that two moves free together go to a family before those behind it" {
     expect family.room() == "ground" and single.show().int_at("place_in_line") == 1
   })
 }
+
+test "if the line leaves too little for one guest, the next who can use it is moved" {
+  in_the_evening(() => {
+    (north, ann) = (open_shelter("north"), worker("ann"))
+    mo = follow(ann)
+    expect mo.post("pause").status() == 200
+    guests = [("annex", 1, 1), ("ground", 0, 1), ("dorm", 2, 1)].map(
+      ((name, standard, accessible)) => {
+        north.put_room(name, beds(standard, accessible))
+        north.take_in(follow(ann, people: standard + accessible))
+      }
+    )
+
+    set_clock("08:00", day: 2)
+    north.put_room("triple", `{"beds":{"standard":3},"conditions":{"min_party_size":3}}`)
+    expect mo.post("rejoin", `{"minutes":20}`).status() == 200
+    set_clock("12:02", day: 2)
+    expect mo.room() == "dorm" and guests.map(each => each.room()) == ["annex", "dorm", "triple"]
+  })
+}

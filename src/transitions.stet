@@ -87,11 +87,13 @@ pub spec fn has_ruled_out(state: State, id: Text, shelter: Text) -> Bool {
   state.trips.row(id) is some(trip) and trip.avoid.has(shelter)
 }
 
-// Each booking is as it was, or is one of `ids` and has other beds in its shelter until the same
-// time.
-pub spec fn only_moved(was: State, state: State, ids: [Text]) -> Bool {
+// Each booking is as it was, or has gone from the line to beds, or is one of `ids` and has other
+// beds in its shelter until the same time.
+pub spec fn only_moved_or_served(was: State, state: State, ids: [Text]) -> Bool {
   every id: Text {
     identical(status_of(state, id), status_of(was, id))
+      or (status_of(was, id) is some(:waiting)
+        and status_of(state, id) is some(:offered(_, _) | :reserved(_, _)))
       or (ids.has(id)
         and status_of(was, id) is some(:reserved(from, agreed))
         and status_of(state, id) is some(:reserved(to, arrive_by))

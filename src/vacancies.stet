@@ -48,7 +48,7 @@ pub fn in_shelter(state: State, shelter: Str, tonight: Night) -> List<Vacancy> {
   rooms
 }
 
-pub fn in_city(state: State, tonight: Night) -> List<Site> {
+pub fn in_city(state: State, tonight: Night, includes_full: Bool = false) -> List<Site> {
   claim lists_city(result, state, tonight)
 
   var sites = List<Site>()
@@ -71,7 +71,7 @@ pub fn in_city(state: State, tonight: Night) -> List<Site> {
     }
 
     rooms = in_shelter(state, id, tonight)
-    if rooms.is_empty() { continue }
+    if rooms.is_empty() and not includes_full { continue }
     sites.push(Site { id, conditions: shelter.conditions, doors: shelter.hours.on(tonight), rooms })
   }
 
@@ -95,6 +95,8 @@ pub fn refresh(
     (sites[site_at].id, sites[site_at].rooms[room_at].name),
   )
   claim lists_city(sites, state, tonight)
+  claim sites.size == (old sites).size
+    and every at in 0..sites.size { sites[at].id == (old sites)[at].id }
 
   edit site = sites[site_at]
   free = state.room((site.id, site.rooms[room_at].name)).free_beds(state.is_cold(tonight))
