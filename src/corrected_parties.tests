@@ -1,4 +1,5 @@
 // What becomes of a request when its team corrects its party.
+import json
 import tasks
 import server/scenarios { TestClient }
 import ./scenes {
@@ -196,12 +197,15 @@ fn with_beds(ann: TestClient, add_room: fn(), people: [Str] = [adult]) -> TestRe
   wes
 }
 
-// Returns the reason, having checked that the refusal changed no request and no count of beds.
+// Returns the reason, having checked that the refusal changed no request and no count of beds, and
+// that its advice rules out no shelter.
 fn TestRequest.refusal_of(self, corrected: Str) -> Text {
   before = ["/requests", "/shelters"].map(path => @worker.get(path).body)
   reply = @correct(corrected)
   expect reply.status() == 409
   expect ["/requests", "/shelters"].map(path => @worker.get(path).body) == before
+  expect ["pause", "correct", "rejoin"].all(word => reply.text_at("message").contains(word))
+  expect not reply.contains("decline")
   reply.text_at("error")
 }
 
@@ -225,6 +229,33 @@ test "a correction that the shelter can't take is refused, and the worker can st
     expect wes.correct(corrected).status() == 200
     if is_offered { _ = wes.post("rejoin", `{"minutes":20}`) }
     expect wes.show().int_at("place_in_line") == 1 and bo.show().int_at("place_in_line") == 2
+  })
+}
+
+test "a reserved party that does what a refusal says keeps its place, and every shelter" {
+  in_the_evening(() => {
+    (north, ann) = (north_with(beds(1)), worker("ann"))
+    for name in ["south", "west"] { open_shelter(name).put_room("dorm", beds(1)) }
+    trip = json.object()
+      .put("minutes", 30)
+      .object("minutes_to", json.object().put(north.id, 20))
+      .finish()
+    mo = follow(ann, trip: trip)
+    expect mo.is_due_at("18:50") and mo.show().text_at("place.shelter") == north.id
+    expect mo.refusal_of(party([adult, child])) == "no_beds"
+
+    expect mo.post("pause").status() == 200 and mo.status() == "paused"
+    for i in 0..3 {
+      expect ann.get("/shelters").int_at("shelters.{i}.free.standard") == 1
+    }
+
+    expect north.guests().int_at("guests.size") == 0
+    expect mo.correct(party([adult, child])).status() == 200
+    expect mo.post("rejoin", trip).int_at("place_in_line") == 1
+
+    set_clock("19:00")
+    north.put_room("dorm", beds(2))
+    expect mo.is_offered_until("19:30") and mo.show().int_at("place.beds.standard") == 2
   })
 }
 

@@ -1,7 +1,8 @@
 import tasks
 import server/scenarios
 import ../scenes {
-  ask, beds, coordinator, follow, log_in, open_shelter, set_clock, sign_up_as, with_server, worker,
+  ask, beds, coordinator, follow, in_the_evening, jump_clock, log_in, open_shelter, set_clock,
+  sign_up_as, with_server, worker,
 }
 
 with scenarios
@@ -124,6 +125,32 @@ test "a paused party is out of the line, and has its first place again when it r
 
     expect third.post("pause").status() == 200
     expect third.post("cancel").text_at("status") == "canceled"
+  })
+}
+
+test "a renewed guest can be paused by their own team, and has their place again afterward" {
+  in_the_evening(() => {
+    (north, ann, west) = (open_shelter("north"), worker("ann"), worker("west"))
+    north.put_room("dorm", beds(1))
+    (wes, bo, cy) = (follow(ann), follow(ann), follow(ann))
+    _ = north.post(wes, "check-in")
+    refused = wes.post("pause")
+    expect refused.status() == 409 and refused.text_at("error") == "wrong_status"
+
+    // In the second run, the pause is the change that renews the stay.
+    if each(true, false) {
+      set_clock("13:00", day: 2)
+      expect wes.status() == "reserved"
+      expect west.post("/requests/{wes.id}/pause", "").status() == 404
+    } else {
+      jump_clock("13:00", day: 2)
+    }
+
+    expect wes.post("pause").text_at("status") == "paused" and bo.is_offered_until("17:00", day: 2)
+    expect north.post(wes, "check-in").status() == 404
+    set_clock("13:10", day: 2)
+    expect wes.post("rejoin", `{"minutes":20}`).int_at("place_in_line") == 1
+    expect cy.show().int_at("place_in_line") == 2
   })
 }
 
