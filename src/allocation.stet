@@ -114,9 +114,12 @@ pub fn decline(edit state: State, id: Str, now: Now) {
 pub fn pause(edit state: State, id: Str, now: Now) {
   claim if succeeds and now.finds_line_served(old state) { now.finds_line_served(state) }
   claim only_beds_moved(old state, state), only_line_served_besides(old state, state, id)
-  claim if succeeds {
-    status_of(old state, id) is some(:waiting | :offered(_, _))
-      and status_of(state, id) is some(:paused(_))
+  claim if succeeds { status_of(state, id) is some(:paused(_)) }
+
+  // Until it checks in, any party can give up its beds this way, which rules out no shelter.
+  claim if status_of(old state, id) is some(status) {
+    succeeds
+      == (status is :waiting or (status.place() is not none and status is not :checked_in(_)))
   }
 
   match state.booking(id).status {

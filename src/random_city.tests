@@ -159,7 +159,7 @@ fn act_as_worker(city: City, edit rng: Rng, ann: TestClient, seen: Seen) -> Seen
       if seen.place is some(place) { trip.avoid.add(place.shelter) }
       ("decline", "", seen.status is :offered | :reserved)
     }
-    2 => ("pause", "", seen.status is :waiting | :offered)
+    2 => ("pause", "", seen.status is :waiting | :offered | :reserved)
     3 => return accept(city, edit rng, ann, seen)
     else => {
       sent = random_trip(edit rng, city.shelters.keys(), city.now)
