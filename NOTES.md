@@ -1,11 +1,5 @@
 # Notes
 
-## Open question
-- Should a team be able to give up a reservation without ruling its shelter out? If that shelter can't
-  take a party as corrected, the correction is refused and the beds stay held. The only way on is to
-  decline them, which rules the shelter out for good, and may reserve other beds for the party as it
-  was. An offer has no such cost, since it can be paused.
-
 ## What must always hold
 1. A bed that I promise or offer is really there: no bed is held for two people at once.
 2. A family is placed together, or keeps its place in line.
@@ -32,6 +26,8 @@
 15. A correction never costs a party its place in line.
 16. Only its own team can change a request's party.
 17. A correction that's refused changes nothing.
+18. Until it checks in, a party can give up its beds without losing its place in line or ruling out a
+    shelter. So can one whose stay has been renewed, until it checks in again.
 
 ## Other rules
 - "Together" means one room. A family that no single room can take waits, even if one shelter has

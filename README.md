@@ -43,7 +43,7 @@ after the doors have closed waits for noon.
 |-|-|
 | `waiting` | It's in line, at `place_in_line`. It's offered beds as soon as some suit it. Nothing is pushed, so workers poll `GET /requests?status=offered` |
 | `offered` | `place` is held until `answer_by`, for the team to accept. That's in 30 minutes, or at opening time if that's later, but never after closing time less the journey. The shelter isn't told who it's for |
-| `paused` | The offer wasn't answered, or the team couldn't find the party. It gets no more offers until it rejoins, at its old place in line, and is erased after 30 days |
+| `paused` | The offer wasn't answered, or the team paused the party. It gets no more offers until it rejoins, at its old place in line, and is erased after 30 days |
 | `reserved` | `place` is held until `arrive_by`. For new beds, that's when the party can be there, or opening time if that's later, plus the shelter's grace, and never past closing unless it's excused |
 | `checked_in` | They're in for tonight. At noon they become `reserved` again until the shelter's `return_by`, or `waiting` if their room isn't open that night |
 | `missed` | The beds were released. The party gets no more offers until it rejoins, at its old place in line |
@@ -63,8 +63,8 @@ read `place` in the reply. Otherwise it gets one of these 409s, and nothing chan
 | `no_beds` | None of its rooms both admits the party and has beds for all of it |
 | `beds_elsewhere` | It would take an accessible bed that it doesn't need, and another shelter could spare that |
 
-To go on after one, `pause` an offer, correct the party and `rejoin`. Or `decline` a reservation, which
-rules that shelter out, and correct the party then. Both keep its place in line.
+To go on after one, `pause` the request, correct the party and `rejoin`. That gives up its beds, but
+keeps its place in line and rules out no shelter.
 
 **Declare a cold night before noon** if you can, so that those in overflow keep their beds. A party
 whose room is shut goes back to its place in line, where someone who asked earlier may get them. If
@@ -96,7 +96,7 @@ coordinator gives them a role.
 | Outreach worker | `POST /requests` | Takes a `name`, a `note` for the shelter if you like, a *party* and a *trip* |
 | | `GET /requests`, `GET /requests/:id` | The team's requests, newest first. `?status=` lists only those with one status |
 | | `POST /requests/:id/accept` | Reserves the offered beds, with the journey counted from now. It may take `{"minutes": 10}`, for this journey only. It gets 409 `too_late` if the party couldn't arrive before closing |
-| | `POST /requests/:id/pause` | Takes a waiting or offered party out of the line, and gives up any offer |
+| | `POST /requests/:id/pause` | Pauses a waiting, offered or reserved party, even if its stay has been renewed. It leaves any guest list, and its beds go to the line |
 | | `POST /requests/:id/cancel` | Gives up the beds or the place in line |
 | | `POST /requests/:id/decline` | Turns down this shelter, and keeps the place in line |
 | | `POST /requests/:id/rejoin` | Gives a waiting, paused or missed request a new *trip* |
@@ -132,9 +132,9 @@ only tested.
   is that each room's counts stay equal to its bookings, if they were at first, as in a new city. That
   the counts are within the room's beds is checked whenever a `Room` is made.
 - A reserved bed isn't released, moved or given an earlier time before its arrival time, unless the
-  party's own team cancels the request or rules that shelter out. If that team corrects the party, it
-  may have other beds in the same shelter, and no earlier time. Until its time, only the shelter's staff
-  can check the party in. Their word is taken for that, and they can then check it out.
+  party's own team pauses or cancels the request, or rules that shelter out. If that team corrects the
+  party, it may have other beds in the same shelter, and no earlier time. Until its time, only the
+  shelter's staff can check the party in. Their word is taken for that, and they can then check it out.
 - An offer keeps its beds and its `answer_by` until that time, unless the party's own team accepts it,
   pauses or cancels the request, or rules that shelter out. If that team corrects the party, it may have
   other beds in the same shelter, until the same time. No change takes a party from `offered` to
@@ -142,8 +142,8 @@ only tested.
 - A guest who is checked in keeps the same beds, and any time that's been excused, until their night
   ends or their shelter checks them out.
 - When the night ends, they keep beds in that shelter if their room is open or an excused time is still
-  to come, and aren't due before that time. From then on, their team may cancel or rule the shelter out.
-  Otherwise they go back to the line, but that's only tested.
+  to come, and aren't due before that time. From then on, their team may pause, cancel or rule the
+  shelter out. Otherwise they go back to the line, but that's only tested.
 - A waiting party doesn't leave the line unplaced, unless its own team cancels or pauses it.
 - A request keeps its team, and only that team changes its party. It's saved and erased along with its
   trip and its name.
@@ -173,6 +173,9 @@ even for a party that it no longer admits or that can't arrive while it's open.
 closing. The party keeps the same beds, with an arrival time that it can make while the doors are open,
 and never before `return_by` if its room there shut that night. That the team's `minutes` take the
 trip's place is only tested.
+
+**Proved of a pause:** it's refused only if the party is neither waiting, offered nor reserved. The
+request keeps its id, which is its place in line, and its trip, so no shelter is ruled out.
 
 **Proved of a correction:** one that's refused changes nothing. One that's made stores the party that was
 sent under the same id, which is its place in line, and changes no trip, name or note, and no other party.

@@ -110,7 +110,7 @@ pub fn decline(edit state: State, id: Str, now: Now) {
   give_up_beds(edit state, id, :waiting, now)
 }
 
-// The party can't be found. It leaves the line, and has its place again if it rejoins.
+// The party leaves the line, or gives up its beds, and has its place again if it rejoins.
 pub fn pause(edit state: State, id: Str, now: Now) {
   claim if succeeds and now.finds_line_served(old state) { now.finds_line_served(state) }
   claim only_beds_moved(old state, state), only_line_served_besides(old state, state, id)
@@ -124,8 +124,8 @@ pub fn pause(edit state: State, id: Str, now: Now) {
 
   match state.booking(id).status {
     :waiting => set_status(edit state, id, :paused(now.moment))
-    :offered(_, _) => give_up_beds(edit state, id, :paused(now.moment), now)
-    else => fail wrong_status("They aren't waiting, and have no offer.")
+    :offered(_, _) | :reserved(_, _) => give_up_beds(edit state, id, :paused(now.moment), now)
+    else => fail wrong_status("They aren't waiting, and have no offer or reservation.")
   }
 }
 

@@ -224,10 +224,10 @@ test "a correction that the shelter can't take is refused, and the worker can st
     )
 
     expect wes.refusal_of(corrected) == reason
-    is_offered = wes.status() == "offered"
-    expect wes.post(if is_offered { "pause" } else { "decline" }).status() == 200
+    action = each("pause", "decline")
+    expect wes.post(action).status() == 200
     expect wes.correct(corrected).status() == 200
-    if is_offered { _ = wes.post("rejoin", `{"minutes":20}`) }
+    if action == "pause" { _ = wes.post("rejoin", `{"minutes":20}`) }
     expect wes.show().int_at("place_in_line") == 1 and bo.show().int_at("place_in_line") == 2
   })
 }

@@ -82,10 +82,7 @@ fn place_for_correction(state: State, id: Str, party: Party, held: Place, now: N
 
   applicant = Applicant(party)
   if not state.shelter(held.shelter).conditions.admit(applicant) {
-    fail error.conflict(
-      "Their shelter doesn't admit the corrected party. Pause an offer or decline a reservation, which keeps their place in line, and then correct it.",
-      code: "not_admitted",
-    )
+    fail refusal("Their shelter doesn't admit the corrected party.", code: "not_admitted")
   }
 
   room = state.room(held.room_key())
@@ -93,21 +90,28 @@ fn place_for_correction(state: State, id: Str, party: Party, held: Place, now: N
     party.people.size == was.people.size and party.accessible_need() == was.accessible_need()
   if has_same_needs and room.plan.conditions.admit(applicant) { return held }
 
-  place = place_in_same_shelter(state, party, held, now.night) else fail error.conflict(
-    "Their shelter has no room that admits the corrected party and has beds for all of it. Pause an offer or decline a reservation, which keeps their place in line, and then correct it.",
+  place = place_in_same_shelter(state, party, held, now.night) else fail refusal(
+    "Their shelter has no room that admits the corrected party and has beds for all of it.",
     code: "no_beds",
   )
 
   // Their time was agreed for this shelter, so they can't be moved to another to spare these beds.
   if place.beds.accessible > max(party.accessible_need(), held.beds.accessible)
       and city_could_spare(state, id, party, place, now) {
-    fail error.conflict(
-      "The corrected party would take an accessible bed that it doesn't need, and another shelter has standard ones. Pause an offer or decline a reservation, which keeps their place in line, and then correct it.",
+    fail refusal(
+      "The corrected party would take an accessible bed that it doesn't need, and another shelter has standard ones.",
       code: "beds_elsewhere",
     )
   }
 
   place
+}
+
+fn refusal(reason: error.Sentence, take code: error.Sentence) -> error.Error {
+  error.conflict(
+    "{reason} To keep their place in line, pause the request, correct it and rejoin.",
+    code: code,
+  )
 }
 
 // Whether a room that suits the party would give it fewer accessible beds than these.

@@ -69,7 +69,6 @@ pub fn keep_promises(before: State, after: State, edit tx: Tx) {
           next.status,
           is_open: is_open_on(before, stay.place, after.last_night_served),
           is_staff: role == some(:shelter(stay.place.shelter)),
-          is_team: role == some(:outreach(booking.team)),
           now: now,
         ))
   })
@@ -154,7 +153,6 @@ fn is_offered_long_enough(was: Booking, became: Booking?, role: Role?, now: Mome
       some(:offered(kept, until)) =>
         until == answer_by and (kept == place or is_refitted(was, became, role))
       some(:reserved(kept, _)) => is_team and kept == place
-      some(:paused(_)) => is_team
       else => false
     }
     else => true
@@ -169,13 +167,14 @@ fn is_refitted(was: Booking, became: Booking?, role: Role?) -> Bool {
     and next.status.place()?.shelter == was.status.place()?.shelter
 }
 
-// The party's own team has canceled it, or has ruled out the shelter and sent it back to the line.
+// The party's own team has canceled or paused it, or has ruled out the shelter and sent it back to
+// the line.
 fn is_given_up(was: Booking, became: Booking?, trip: Trip?, role: Role?) -> Bool {
   if role != some(:outreach(was.team)) { return false }
   held = was.status.place() else return false
   is_ruled_out = trip is some(kept) and kept.avoid.has(held.shelter)
   match became?.status {
-    some(:canceled(_)) => true
+    some(:canceled(_) | :paused(_)) => true
     some(:waiting) => is_ruled_out
     some(:reserved(place, _)) => is_ruled_out and place.shelter != held.shelter
     else => false
@@ -183,14 +182,7 @@ fn is_given_up(was: Booking, became: Booking?, trip: Trip?, role: Role?) -> Bool
 }
 
 // A change may renew a stay and then act on it, as when staff check a guest in just after noon.
-fn keeps_stay(
-  stay: Stay,
-  next: Status,
-  is_open: Bool,
-  is_staff: Bool,
-  is_team: Bool,
-  now: Moment,
-) -> Bool {
+fn keeps_stay(stay: Stay, next: Status, is_open: Bool, is_staff: Bool, now: Moment) -> Bool {
   if next is :checked_out(_) { return is_staff }
   if now < stay.night_ends {
     return next is :checked_in(kept)
@@ -201,7 +193,6 @@ fn keeps_stay(
 
   if not is_open and (stay.excused_until else now) <= now {
     return next is :waiting | :offered(_, _) | :reserved(_, _) | :checked_in(_)
-      or (is_team and next is :paused(_))
   }
 
   match next {

@@ -72,11 +72,16 @@ test "a bed can't be released early, or given an earlier time" {
   expect broken("", release, now: agreed) == ""
 }
 
-test "a team gives up a bed only by canceling, or by ruling out its shelter" {
-  (user, how) = (each("", "ann", "bo", "nia"), each("cancel", "decline", "drop"))
+test "a team gives up a bed only by canceling, pausing or ruling out its shelter" {
+  (user, how) = (each("", "ann", "bo", "nia"), each("cancel", "pause", "decline", "drop"))
   rule = broken(user, state => {
     release(edit state)
-    put(edit state, "a", if how == "cancel" { :canceled(agreed) } else { :waiting })
+    put(edit state, "a", match how {
+      "cancel" => :canceled(agreed)
+      "pause" => :paused(agreed)
+      else => :waiting
+    })
+
     if how == "decline" { avoid_north(edit state) }
   })
 
@@ -245,11 +250,10 @@ test "a stay is renewed at noon if its room is open" {
   expect not may_change("ann", stay(excused), :reserved(place(), excused - 1ms), noon)
 }
 
-test "a guest is paused only by their team, once their room has shut" {
+test "a guest is paused only by their team, once their night has ended" {
   (user, use) = (each("", "ann", "bo", "nia"), each(Use.regular, Use.closed))
   now = each(noon - 1ms, noon)
-  expect may_change(user, stay(), :paused(now), now, use)
-    == (user == "ann" and use is :closed and now == noon)
+  expect may_change(user, stay(), :paused(now), now, use) == (user == "ann" and now == noon)
 }
 
 test "a party whose room shuts is noted for that shelter and night, and stays so" {

@@ -37,10 +37,8 @@ test "an offered bed is held, and the shelter hears of the party only once its t
     place = bo.show().json_at("place")
     expect bo.post("accept").json_at("place") == place and bo.is_due_at("20:00")
     expect north.guests().text_at("guests.1.id") == bo.id
-    for action in ["accept", "pause"] {
-      refused = bo.post(action)
-      expect refused.status() == 409 and refused.text_at("error") == "wrong_status"
-    }
+    refused = bo.post("accept")
+    expect refused.status() == 409 and refused.text_at("error") == "wrong_status"
   })
 }
 
@@ -185,14 +183,13 @@ test "an acceptance that races with the end of its offer leaves one party with t
   })
 }
 
-test "when several workers answer an offer at once, one answer counts" {
+test "when several workers answer an offer at once, it's accepted once at most, and a pause stands" {
   in_the_evening(() => {
     Evening { bo, cy, .. } = offer_to_bo()
     actions = ["accept", "pause", "accept"]
     codes = simulate(only: [], () => tasks.map_index(3, i => bo.post(actions[i]).status()))
-    expect codes.sorted() == [200, 409, 409]
-    expect [bo.status(), cy.status()]
-      == if codes[1] == 200 { ["paused", "offered"] } else { ["reserved", "waiting"] }
+    expect [[200, 200, 409], [409, 200, 200], [409, 200, 409]].any(it => codes == it)
+    expect [bo.status(), cy.status()] == ["paused", "offered"]
   })
 }
 
