@@ -1,5 +1,9 @@
+import json
 import server/scenarios { anonymous }
-import ../scenes { open_shelter, coordinator, profile, sign_up, with_server }
+import ../scenes {
+  beds, coordinator, follow, in_the_evening, jump_clock, march, open_shelter, profile, set_clock,
+  sign_up, TestRequest, TestShelter, with_server, worker,
+}
 
 with scenarios
 
@@ -25,5 +29,79 @@ test "only its own staff can change a shelter's hours" {
     listed = south.staff.get("/shelters")
     expect listed.text_at("night") == "2027-02-28"
     expect listed.text_at("shelters.0.closes_at") == "2027-03-01T02:00:00.000Z"
+  })
+}
+
+fn TestShelter.set_hours(self, opens: Str, return_by: Str, closes: Str = "23:00") {
+  hours = json.object().put("opens", opens).put("return_by", return_by).put("closes", closes)
+  body = json.object().put("name", "north").put("address", "1 Main St").object("hours", hours)
+  expect @staff.put("/shelters/{@id}", body.finish()).status() == 200
+}
+
+// Wes is checked in to north's only bed, and Bo is waiting.
+fn wes_and_bo() -> (TestShelter, TestRequest, TestRequest) {
+  (north, ann) = (open_shelter("north"), worker("ann"))
+  north.put_room("dorm", beds(1))
+  (wes, bo) = (follow(ann), follow(ann))
+  expect north.post(wes, "check-in").status() == 200
+  (north, wes, bo)
+}
+
+test "when the opening is put off, a renewed guest has until the new return_by" {
+  in_the_evening(() => {
+    (north, wes, bo) = wes_and_bo()
+
+    // In the second run, the new hours come in the change that renews the stay.
+    if each(true, false) { set_clock("13:00", day: 2) } else { jump_clock("13:00", day: 2) }
+    north.set_hours("21:00", return_by: "22:00")
+    expect wes.is_due_at("22:00", day: 2)
+
+    if each(true, false) {
+      set_clock("21:00", day: 2)
+      expect north.post(wes, "check-in").status() == 200 and bo.status() == "waiting"
+    } else {
+      set_clock("22:00", day: 2)
+      expect wes.status() == "missed" and bo.is_offered_until("22:30", day: 2)
+    }
+  })
+}
+
+test "a later opening leaves a time that's later still" {
+  in_the_evening(() => {
+    (north, wes, _) = wes_and_bo()
+    set_clock("13:00", day: 2)
+    expect north.excuse(wes, march("22:30", day: 2)).status() == 200
+    north.set_hours("21:00", return_by: "22:00")
+    expect wes.is_due_at("22:30", day: 2)
+  })
+}
+
+test "a later opening holds a newcomer's bed too, but no offer and no bed elsewhere" {
+  in_the_evening(() => {
+    (north, south, ann) = (open_shelter("north"), open_shelter("south"), worker("ann"))
+    south.put_room("dorm", beds(1))
+    (elsewhere, offered) = (follow(ann), follow(ann))
+    north.put_room("dorm", beds(2))
+    newcomer = follow(ann)
+    north.set_hours("23:30", return_by: "00:30", closes: "02:00")
+    expect newcomer.is_due_at("00:30", day: 2)
+    expect offered.is_offered_until("18:30") and elsewhere.is_due_at("18:50")
+  })
+}
+
+test "no other change of hours moves a time that's been agreed" {
+  in_the_evening(() => {
+    (north, wes, _) = wes_and_bo()
+    (changed_at, opens, return_by, closes) = each(
+      ("13:00", "17:00", "22:00", "23:00"),
+      ("13:00", "16:00", "22:00", "23:00"),
+      ("13:00", "17:00", "18:00", "19:00"),
+      ("13:00", "18:00", "19:00", "23:00"),
+      ("18:30", "18:00", "22:00", "23:00"),  // That opening has already come.
+    )
+
+    set_clock(changed_at, day: 2)
+    north.set_hours(opens, return_by, closes)
+    expect wes.is_due_at("20:00", day: 2)
   })
 }
