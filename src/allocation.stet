@@ -10,7 +10,7 @@ import ./fairness {
   can_go_to, free_in, has_room_for, is_best_in_city, is_best_regular_place, is_fair_correction,
   is_fair_in_shelter, is_fair_move, is_fair_offer, is_line_served, is_passed_over, jumps_nobody,
   keeps_return_by, nothing_suits, others_are_still_passed_over, suits, is_fair_answer_by,
-  is_fair_arrive_by, was_shut_out,
+  is_fair_arrive_by, waits_for_openings, was_shut_out,
 }
 import ./night { Night, night_at }
 import ./occupancy { adds_up }

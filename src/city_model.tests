@@ -231,6 +231,20 @@ pub fn City.serve_line(edit self, shown: [Seen], asker: Str? = none) {
   @requests = shown
 }
 
+// An opening that's put off, to a time that's still to come, holds reservations until return_by.
+pub fn City.edit_shelter(edit self, id: Str, profile: Shelter) {
+  (opens, return_by) = (@tonight_at(profile.hours.opens), @tonight_at(profile.hours.return_by))
+  if @shelters.get(id) is some(was) and opens > @tonight_at(was.hours.opens) and opens > @now {
+    for edit seen in @requests {
+      if seen.status is :reserved and seen.place?.shelter == some(id) {
+        seen.arrive_by = seen.arrive_by.map(agreed => max(agreed, return_by))
+      }
+    }
+  }
+
+  @shelters[id] = profile
+}
+
 // The server has been down, and has started at `now`.
 pub fn City.restart(edit self, now: Moment, shown: [Seen]) {
   for i, was in copy @requests {

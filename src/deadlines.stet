@@ -38,9 +38,10 @@ pub fn catch_up(edit state: State, moment: Moment) -> Now {
 }
 
 // A route's change ends with this. It does nothing, but the route has to be proved to leave nobody
-// waiting whom a free bed suits.
+// waiting whom a free bed suits, and nobody due too soon at a shelter whose opening it put off.
 pub fn finish(state: State, now: Now) {
   proved require now.finds_line_served(state), now.is_recorded_in(state)
+  proved require waits_for_openings(now.saved, state, now.night, now.moment)
 }
 
 spec fn Now.is_recorded_in(self, state: State) -> Bool {

@@ -161,6 +161,19 @@ pub spec fn keeps_return_by(
   state.shelters.row(shelter) is some(profile) and arrive_by >= profile.hours.on(night).return_by
 }
 
+// If a shelter's opening has been put off since `was`, to a time that's still to come, nobody with
+// a reservation there is due before its return_by.
+pub spec fn waits_for_openings(was: State, state: State, night: Night, now: Moment) -> Bool {
+  every id: Text {
+    if status_of(state, id) is some(:reserved(place, arrive_by))
+        and was.shelters.row(place.shelter) is some(earlier)
+        and state.shelters.row(place.shelter) is some(profile)
+        and profile.hours.on(night).opens > max(earlier.hours.on(night).opens, now) {
+      arrive_by >= profile.hours.on(night).return_by
+    }
+  }
+}
+
 // The same as a fair offer, for someone at a shelter's door, who can only choose among its rooms.
 pub spec fn is_fair_in_shelter(
   state: State,

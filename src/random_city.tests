@@ -31,7 +31,9 @@ fn random_conditions(edit rng: Rng) -> Conditions {
 }
 
 pub fn random_shelter(edit rng: Rng) -> Shelter {
-  hours = Hours { opens: hour(17), return_by: hour(20), closes: hour(22 + rng.below(5)) }
+  opens = 17 + rng.below(5)
+  (return_by, closes) = (opens + 1 + rng.below(22 - opens), 22 + rng.below(5))
+  hours = Hours { opens: hour(opens), return_by: hour(return_by), closes: hour(closes) }
   Shelter {
     name: "A shelter",
     address: "1 Main St",
@@ -92,7 +94,7 @@ fn People.read_requests(self, filter: Str = "") -> List<Seen> {
 fn edit_shelter(edit city: City, edit rng: Rng, shelter: TestShelter) {
   profile = random_shelter(edit rng)
   expect shelter.staff.put("/shelters/{shelter.id}", json.encode(profile)).status() == 200
-  city.shelters[shelter.id] = profile
+  city.edit_shelter(shelter.id, profile)
 }
 
 fn edit_room(edit city: City, edit rng: Rng, shelter: TestShelter) {
