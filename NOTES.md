@@ -28,6 +28,8 @@
 17. A correction that's refused changes nothing.
 18. Until it checks in, a party can give up its beds without losing its place in line or ruling out a
     shelter. So can one whose stay has been renewed, until it checks in again.
+19. When staff move a shelter's opening later, to a time that's still to come that night, each
+    reservation there is held until at least the new `return_by`.
 
 ## Other rules
 - "Together" means one room. A family that no single room can take waits, even if one shelter has
@@ -75,6 +77,8 @@
 - A stay has no maximum length, and is renewed even if the conditions have changed since it began.
 - Changing a shelter's hours, closing a room or withdrawing a cold night leaves held beds held, whether
   they're offered or reserved.
+- A later opening is judged against the hours just before the change, in the night that's under way.
+  Changing the hours back afterward takes no time away.
 - Overflow guests go back to the line at noon if the night hasn't been declared cold. If it's declared
   later, someone who asked earlier may get their beds.
 - A party whose room shut has until that shelter's `return_by`, as it is when the beds are given, for

@@ -71,6 +71,11 @@ whose room is shut goes back to its place in line, where someone who asked earli
 it gets beds at the same shelter that night, it's `reserved` at once, until the usual time for new beds
 or `return_by`, whichever is later.
 
+**Putting off the opening holds the beds.** When staff move `opens` later, to a time that's still to
+come that night, each reservation there is held until at least the new `return_by`. That's the limit:
+offers keep their `answer_by`, and no other change of hours moves a time that's been agreed. So after
+changing only `return_by` or `closes`, excuse each guest who should have longer.
+
 **Staff have 30 minutes after an outage** to check in whoever came while the server was down. When it
 starts, each reservation that was open is held for at least that long, even past closing or noon, and
 its `arrive_by` shows the new time. After that, a bed that hasn't been claimed goes to the line. If the
@@ -192,6 +197,10 @@ sent under the same id, which is its place in line, and changes no trip, name or
 For a party that holds beds, these are only tested: that it's refused only when it has to be, and with
 the right reason, that it stays in its own room if it can, and that it gives up a spare accessible bed
 before a standard one.
+
+**Proved of a change of hours:** if it puts off the opening to a time that's still to come that night,
+each reservation there keeps its beds, and is due at the new `return_by`, or at its own time if that's
+later. No other offer or reservation changes.
 
 **Proved of a start:** when the server first catches up, each reservation keeps its beds, and is due 30
 minutes later, or at its own time if that's later. Nobody is paused, and an offer whose time is still to

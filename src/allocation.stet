@@ -10,12 +10,12 @@ import ./fairness {
   can_go_to, free_in, has_room_for, is_best_in_city, is_best_regular_place, is_fair_correction,
   is_fair_in_shelter, is_fair_move, is_fair_offer, is_line_served, is_passed_over, jumps_nobody,
   keeps_return_by, nothing_suits, others_are_still_passed_over, suits, is_fair_answer_by,
-  is_fair_arrive_by, waits_for_openings, was_shut_out,
+  is_fair_arrive_by, is_opening_put_off, waits_for_openings, was_shut_out,
 }
 import ./night { Night, night_at }
 import ./occupancy { adds_up }
 import ./placement { Offer, Site, Vacancy }
-import ./shelter { RoomKey }
+import ./shelter { RoomKey, Shelter }
 import ./state { State }
 import ./transitions {
   frees_no_beds, has_just_started, has_ruled_out, holds_reservations, is_renewal,
@@ -250,6 +250,33 @@ pub fn check_out(edit state: State, id: Str, now: Now) {
   }
 
   give_up_beds(edit state, id, :checked_out(now.moment), now)
+}
+
+// Replaces a shelter's hours and conditions. If it's to open later tonight, those who have a
+// reservation there get until its return_by.
+pub fn replace_shelter(edit state: State, id: Str, shelter: Shelter, now: Now) {
+  claim now.finds_line_served(state), waits_for_openings(old state, state, now.night, now.moment)
+  claim if adds_up(old state) { adds_up(state) }
+
+  // No other time that's been agreed is moved, and only those who were waiting get other beds.
+  claim every other: Text {
+    match status_of(old state, other) {
+      some(:waiting) => status_of(state, other) is some(:waiting | :offered(_, _) | :reserved(_, _))
+      some(:reserved(place, agreed))
+        if is_opening_put_off(old state, state, place.shelter, now.night, now.moment) => identical(
+          status_of(state, other),
+          some(:reserved(place, max(agreed, shelter.hours.on(now.night).return_by))),
+        )
+      else => identical(status_of(state, other), status_of(old state, other))
+    }
+  }
+
+  (was, doors) = (state.shelter(id).hours.on(now.night), shelter.hours.on(now.night))
+  state.shelters.put(id, shelter)
+  serve_line(edit state, now)
+  if doors.opens > was.opens and doors.opens > now.moment {
+    hold_reservations(edit state, until: doors.return_by, shelter: id)
+  }
 }
 
 // Erases a request that ended or was paused long ago.

@@ -15,7 +15,9 @@ pub fn catch_up(edit state: State, moment: Moment) -> Now {
   claim only_caught_up(old state, state, result.night, moment)
   claim identical(result.saved, old state) and result.finds_line_served(state)
   claim result.is_recorded_in(state)
-  claim if has_just_started(old state) { holds_reservations(old state, state, moment + 30m) }
+  claim if has_just_started(old state) {
+    holds_reservations(old state, state, moment + 30m, shelter: none)
+  }
 
   now = Now { moment, night: night_at(moment), saved: proof_only(state) }
 
@@ -61,17 +63,23 @@ pub spec fn Now.finds_line_served(self, state: State) -> Bool {
   not @is_in_step() or is_line_served(state, @night, @moment)
 }
 
-fn hold_reservations(edit state: State, until: Moment) {
-  claim only_beds_moved(old state, state), only_postponed(old state, state, until)
-  claim holds_reservations(old state, state, until)
+// This covers the whole city, unless it's given a shelter.
+fn hold_reservations(edit state: State, until: Moment, shelter: Str? = none) {
+  claim only_beds_moved(old state, state), frees_no_beds(old state, state)
+  claim only_postponed(old state, state, until, shelter)
+  claim holds_reservations(old state, state, until, shelter)
 
   due = state.due_by(until)
   for done, id in due {
     invariant every i in 0..done {
-      status_of(state, due[i]) is not some(:reserved(_, arrive_by)) or arrive_by >= until
+      if status_of(state, due[i]) is some(:reserved(place, arrive_by))
+          and (shelter is none or shelter == some(place.shelter)) {
+        arrive_by >= until
+      }
     }
 
-    if state.booking(id).status is :reserved(place, arrive_by) and arrive_by < until {
+    :reserved(place, arrive_by) = state.booking(id).status else continue
+    if arrive_by < until and (shelter is none or shelter == some(place.shelter)) {
       set_status(edit state, id, :reserved(place, until))
     }
   }

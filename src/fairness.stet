@@ -161,14 +161,25 @@ pub spec fn keeps_return_by(
   state.shelters.row(shelter) is some(profile) and arrive_by >= profile.hours.on(night).return_by
 }
 
-// If a shelter's opening has been put off since `was`, to a time that's still to come, nobody with
-// a reservation there is due before its return_by.
+// This shelter opens later than it did in `was`, at a time that's still to come.
+pub spec fn is_opening_put_off(
+  was: State,
+  state: State,
+  shelter: Text,
+  night: Night,
+  now: Moment,
+) -> Bool {
+  was.shelters.row(shelter) is some(earlier)
+    and state.shelters.row(shelter) is some(profile)
+    and profile.hours.on(night).opens > max(earlier.hours.on(night).opens, now)
+}
+
+// Nobody with a reservation at such a shelter is due before its return_by.
 pub spec fn waits_for_openings(was: State, state: State, night: Night, now: Moment) -> Bool {
   every id: Text {
     if status_of(state, id) is some(:reserved(place, arrive_by))
-        and was.shelters.row(place.shelter) is some(earlier)
-        and state.shelters.row(place.shelter) is some(profile)
-        and profile.hours.on(night).opens > max(earlier.hours.on(night).opens, now) {
+        and is_opening_put_off(was, state, place.shelter, night, now)
+        and state.shelters.row(place.shelter) is some(profile) {
       arrive_by >= profile.hours.on(night).return_by
     }
   }

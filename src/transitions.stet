@@ -108,21 +108,24 @@ pub spec fn has_just_started(state: State) -> Bool {
 }
 
 // Whoever had a reservation has the same beds, and is due at `until` or their own time if it's
-// later.
-pub spec fn holds_reservations(was: State, state: State, until: Moment) -> Bool {
+// later. If a shelter is given, this is only about those there.
+pub spec fn holds_reservations(was: State, state: State, until: Moment, shelter: Text?) -> Bool {
   every id: Text {
-    if status_of(was, id) is some(:reserved(place, agreed)) {
+    if status_of(was, id) is some(:reserved(place, agreed))
+        and (shelter is none or shelter == some(place.shelter)) {
       identical(status_of(state, id), some(:reserved(place, max(agreed, until))))
     }
   }
 }
 
-// Each booking is as it was, or is a reservation whose time has been put off until `until`.
-pub spec fn only_postponed(was: State, state: State, until: Moment) -> Bool {
+// Each booking is as it was, or is a reservation whose time has been put off until `until`. If a
+// shelter is given, it's one there.
+pub spec fn only_postponed(was: State, state: State, until: Moment, shelter: Text?) -> Bool {
   every id: Text {
     identical(status_of(state, id), status_of(was, id))
       or (status_of(was, id) is some(:reserved(place, agreed))
         and agreed < until
+        and (shelter is none or shelter == some(place.shelter))
         and identical(status_of(state, id), some(:reserved(place, until))))
   }
 }

@@ -80,8 +80,7 @@ fn edit_shelter(caller: SignedIn<Text>, request: Request, id: Str, shelter: Shel
   changes.write(request, caller, (state, tx, now) => {
     access.require_staff_of(state, tx.user_id, id)
     _ = error.found(state.shelters.get(id))
-    state.shelters.put(id, shelter)
-    allocation.serve_line(edit state, now)
+    allocation.replace_shelter(edit state, id, shelter, now)
     http.json_of(200, view(state, id, now.night))
   })
 }
