@@ -1,0 +1,104 @@
+// What becomes of tonight's guests when the server is started with another TIME_ZONE. All the times
+// here are UTC's, which is six hours ahead of Chicago.
+import server/scenarios { kill, start }
+import ./scenes {
+  beds, follow, in_the_evening, jump_clock, march, open_shelter, set_clock, TestRequest,
+  TestShelter, worker,
+}
+
+with scenarios
+
+const chicago = "America/Chicago"
+
+fn start_in(zone: Str, wall: Str, day: Int = 1) {
+  kill()
+  jump_clock(wall, day)
+  start(["TIME_ZONE={zone}"])
+}
+
+// Wes is checked in to north's only bed, and Bo is waiting.
+fn wes_and_bo(closes: Str = "23:00") -> (TestShelter, TestRequest, TestRequest) {
+  (north, ann) = (open_shelter("north", closes), worker("ann"))
+  north.put_room("dorm", beds(1))
+  (wes, bo) = (follow(ann), follow(ann))
+  expect north.post(wes, "check-in").status() == 200
+  (north, wes, bo)
+}
+
+test "a guest isn't woken by the old zone's noon, even if it passed while the server was down" {
+  in_the_evening(() => {
+    set_clock("01:00", day: 2)
+    (_, wes, bo) = wes_and_bo(closes: "07:00")
+    start_in(chicago, each("02:00", "12:15"), day: 2)
+    for wall in ["12:20", "12:31", "17:59"] {
+      set_clock(wall, day: 2)
+      expect wes.status() == "checked_in" and bo.status() == "waiting"
+    }
+
+    set_clock("18:02", day: 2)
+    expect wes.is_due_at("02:00", day: 3) and bo.status() == "waiting"
+  })
+}
+
+test "a guest is renewed at the new zone's noon, if that comes sooner" {
+  in_the_evening(() => {
+    start_in(chicago, "19:00")
+    (north, wes, bo) = wes_and_bo()
+    start_in("UTC", "20:00")
+    set_clock("11:59", day: 2)
+    expect wes.status() == "checked_in" and bo.status() == "waiting"
+    set_clock("12:02", day: 2)
+    expect wes.is_due_at("20:00", day: 2) and bo.status() == "waiting"
+
+    set_clock("17:30", day: 2)
+    expect north.post(wes, "check-in").status() == 200
+    set_clock("20:01", day: 2)
+    expect wes.status() == "checked_in" and bo.status() == "waiting"
+  })
+}
+
+test "times that have been agreed outlast a change of zone" {
+  in_the_evening(() => {
+    (north, wes, bo) = wes_and_bo()
+    north.put_room("dorm", beds(3))
+    cy = follow(wes.worker)
+    expect north.excuse(wes, march("04:00", day: 3)).status() == 200
+    start_in(chicago, "18:10")
+    expect bo.is_offered_until("18:30") and cy.is_due_at("18:50")
+    set_clock("18:00", day: 2)
+    expect wes.is_due_at("04:00", day: 3)
+  })
+}
+
+test "a guest whose room is to shut keeps it until the new zone's noon, or a check-out" {
+  in_the_evening(() => {
+    (north, wes, _) = wes_and_bo()
+    north.put_room("dorm", beds(1, use: "closed"))
+
+    // On a full disk, the check-out may be the first change since the start.
+    is_leaving = each(false, true)
+    if is_leaving { scenarios.set_disk_fault(:full) }
+    start_in(chicago, "13:00", day: 2)
+    scenarios.set_disk_fault(:ok)
+    if is_leaving { expect north.post(wes, "check-out").status() == 200 }
+
+    set_clock("17:59", day: 2)
+    expect wes.status() == if is_leaving { "checked_out" } else { "checked_in" }
+    set_clock("18:00", day: 2)
+    expect wes.status() == if is_leaving { "checked_out" } else { "waiting" }
+  })
+}
+
+test "a party that missed its bed is on the guest list until the new zone's noon" {
+  in_the_evening(() => {
+    north = open_shelter("north")
+    north.put_room("dorm", beds(1))
+    late = follow(worker("ann"))
+    late.let_time_run_out()
+    start_in(chicago, "02:00", day: 2)
+    set_clock("17:59", day: 2)
+    expect late.status() == "missed" and north.guests().int_at("guests.size") == 1
+    set_clock("18:00", day: 2)
+    expect north.guests().int_at("guests.size") == 0
+  })
+}
