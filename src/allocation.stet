@@ -19,7 +19,7 @@ import ./shelter { RoomKey, Shelter }
 import ./state { State }
 import ./transitions {
   frees_no_beds, has_just_started, has_ruled_out, holds_reservations, is_renewal,
-  keeps_shelter_and_time, only_corrected, only_beds_moved, only_caught_up, only_line_served,
+  keeps_shelter_and_time, keeps_stays_for_tonight, only_corrected, only_beds_moved, only_caught_up, only_line_served,
   only_line_served_besides, only_moved_or_served, only_postponed, only_time_passed, status_of,
 }
 import ./trip { Minutes, Trip }

@@ -19,6 +19,10 @@ pub fn catch_up(edit state: State, moment: Moment) -> Now {
     holds_reservations(old state, state, moment + 30m, shelter: none)
   }
 
+  claim if has_just_started(old state) and moment < result.night.ends() {
+    keeps_stays_for_tonight(old state, state, result.night)
+  }
+
   now = Now { moment, night: night_at(moment), saved: proof_only(state) }
 
   // Staff couldn't check anyone in while the server was down, so this gives them time to.

@@ -23,6 +23,11 @@ pub fn Night.next(self) -> Night { Night { date: add_days(@date, 1), clocks: @cl
 pub fn Night.starts(self) -> Moment { @at(noon) }
 pub fn Night.ends(self) -> Moment { @next().starts() }
 
+// Whether this or any other night starts at that moment.
+pub fn Night.is_noon(self, moment: Moment) -> Bool {
+  Night.containing(@clocks, moment).starts() == moment
+}
+
 // Returns when the clocks first reach this time during the night. If they skip it, that's when they
 // jump, so a later time of the night is never an earlier moment.
 pub fn Night.at(self, wall: TimeOfDay) -> Moment {

@@ -130,6 +130,15 @@ pub spec fn only_postponed(was: State, state: State, until: Moment, shelter: Tex
   }
 }
 
+// A stay that was to end at another zone's noon is as it was, but ends when tonight does.
+pub spec fn keeps_stays_for_tonight(was: State, state: State, tonight: Night) -> Bool {
+  every id: Text {
+    if status_of(was, id) is some(:checked_in(stay)) and not tonight.is_noon(stay.night_ends) {
+      identical(status_of(state, id), some(:checked_in(Stay { ..stay, night_ends: tonight.ends() })))
+    }
+  }
+}
+
 // Each booking is as it was, unless its time has come.
 pub spec fn only_time_passed(was: State, state: State, tonight: Night, now: Moment) -> Bool {
   every id: Text {

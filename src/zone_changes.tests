@@ -1,6 +1,7 @@
 // What becomes of tonight's guests when the server is started with another TIME_ZONE. All the times
 // here are UTC's, which is six hours ahead of Chicago.
-import server/scenarios { kill, start }
+import time
+import server/scenarios { checkpoint, kill, move_clock, start, wait }
 import ./scenes {
   beds, follow, in_the_evening, jump_clock, march, open_shelter, set_clock, TestRequest,
   TestShelter, worker,
@@ -100,5 +101,60 @@ test "a party that missed its bed is on the guest list until the new zone's noon
     expect late.status() == "missed" and north.guests().int_at("guests.size") == 1
     set_clock("18:00", day: 2)
     expect north.guests().int_at("guests.size") == 0
+  })
+}
+
+// Each of these is in quarters of an hour.
+type Noon = Int where 0 <= it < 96
+type Shift = Int where 1 <= it < 96
+type Outage = Int where 0 <= it < 200
+
+// Returns a zone whose noon comes this many quarters of an hour after UTC's midnight.
+fn zone_with_noon_at(quarters: Int) -> Text {
+  behind = (quarters - 48) * 15
+  sign = if behind < 0 { "-" } else { "" }
+  "CITY{sign}{behind.abs() / 60}:{(behind.abs() % 60).zero_pad(2)}"
+}
+
+fn go_to(moment: Moment) {
+  move_clock(moment - Moment.from_ms(checkpoint().at))
+  wait(3s)
+}
+
+test "whatever the zones and the outage, a guest is checked in until noon, and then renewed" (
+  first: Noon,
+  shift: Shift,
+  outage: Outage,
+) {
+  set_time_limit(5m)
+  second = (first + shift) % 96
+  in_the_evening(() => {
+    start_in(zone_with_noon_at(first), "18:05")
+    (north, ann) = (open_shelter("north", closes: "11:59"), worker("ann"))
+    north.put_room("dorm", beds(1))
+    (wes, bo) = (follow(ann, trip: `{"minutes":0}`), follow(ann))
+    expect north.post(wes, "check-in").status() == 200
+
+    midnight = time.date(Moment.from_ms(checkpoint().at)).start_of_day()
+    started = midnight + 18h + 10m + 15m * outage
+    kill()
+    go_to(started)
+    start(["TIME_ZONE={zone_with_noon_at(second)}"])
+
+    noons = [first, second].map(quarters => {
+      var noon = midnight + 15m * quarters
+      while noon <= started { noon += 24h }
+      noon
+    })
+
+    for moment in [started + 1m, noons[0] + 1m, noons[1] - 1m] {
+      if moment >= noons[1] { continue }
+      go_to(moment)
+      expect wes.status() == "checked_in" and bo.status() == "waiting"
+    }
+
+    go_to(noons[1])
+    expect wes.status() == "reserved" and wes.show().text_at("arrive_by") == "{noons[1] + 8h}"
+    expect bo.status() == "waiting"
   })
 }
