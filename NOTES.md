@@ -5,7 +5,7 @@
 2. A family is placed together, or keeps its place in line.
 3. A bed is never released before its holder's agreed arrival time, unless they give it up. That
    includes a time that's been excused for the next night. A guest who is checked in keeps their beds
-   for the night, unless their shelter checks them out.
+   for the night, unless their shelter checks them out, even if the city's zone is corrected.
 4. An accessible bed goes to someone who doesn't need it only when no other suitable bed is free.
 5. Nobody is sent to a shelter that won't admit them, that has no bed they can use, or that closes
    before they can get there.
@@ -106,6 +106,9 @@
   come, it stays checked in until the next noon.
 - If the clock is set back or `TIME_ZONE` is changed, the line is served again within a minute. Times
   that have been agreed stay as they are.
+- After a start in a zone whose noon is different, a guest who's checked in stays so until the first noon
+  there after the start, however long the stop. A party that's still on a guest list after missing its bed
+  stays on it until then too.
 - If the clocks repeat one of a shelter's times, the first counts. If they skip it, the jump does.
 - A request is erased 30 days after it's paused, canceled or checked out, or after the end of the
   night that it missed. If the server was down at that night's end, the days count from when it came

@@ -82,6 +82,9 @@ its `arrive_by` shows the new time. After that, a bed that hasn't been claimed g
 outage spanned noon, last night's guests get the shelter's own grace instead, which may be shorter. An
 offer keeps its `answer_by`, and if that passed during the outage, the party is `waiting` again.
 
+**To correct `TIME_ZONE`,** start the server again. Guests who are checked in stay so until the next
+noon in the new zone, and are then renewed as usual. Times that have been agreed stay as they are.
+
 ## Routes
 Anyone can `POST /join` and `POST /login` with a `name` and `password`, and gets a bearer token. That
 allows only `GET /me`, `POST /logout` and `POST /password` (`password`, `new_password`) until a
@@ -145,7 +148,7 @@ only tested.
   other beds in the same shelter, until the same time. No change takes a party from `offered` to
   `missed`, or erases its request, whose id is its place in line.
 - A guest who is checked in keeps the same beds, and any time that's been excused, until their night
-  ends or their shelter checks them out.
+  ends or their shelter checks them out. Only a start brings that end forward, as below.
 - When the night ends, they keep beds in that shelter if their room is open or an excused time is still
   to come, and aren't due before that time. From then on, their team may pause, cancel or rule the
   shelter out. Otherwise they go back to the line, but that's only tested.
@@ -204,7 +207,9 @@ later. No other offer or reservation changes.
 
 **Proved of a start:** when the server first catches up, each reservation keeps its beds, and is due 30
 minutes later, or at its own time if that's later. Nobody is paused, and an offer whose time is still to
-come stays as it is. That the server does this as soon as it starts is only tested.
+come stays as it is. A guest whose night was to end at another zone's noon stays checked in, with the
+same beds and any excused time, until tonight ends in this one. That the server does this as soon as it
+starts is only tested.
 
 **Proved of renewal:** the time that a guest is given to return is never before the shelter's
 `return_by`. If the stay is renewed within a minute of noon, and `return_by` is at least a minute off,
@@ -232,7 +237,8 @@ on a city's size. It's proved that every request that's waiting or has a deadlin
 limit.
 
 **Only tested:**
-- which night it is, and when a shelter's doors open and close in it, which the proofs take as given
+- which night it is, which moments are noons, and when a shelter's doors open and close, which the
+  proofs take as given
 - that a check-in lasts until the next noon
 - that a shelter that's been ruled out stays so when the party rejoins
 - that the jobs run, and act on all that's due, so that an unanswered offer ends, a missed bed is

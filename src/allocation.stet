@@ -19,8 +19,9 @@ import ./shelter { RoomKey, Shelter }
 import ./state { State }
 import ./transitions {
   frees_no_beds, has_just_started, has_ruled_out, holds_reservations, is_renewal,
-  keeps_shelter_and_time, keeps_stays_for_tonight, only_corrected, only_beds_moved, only_caught_up, only_line_served,
-  only_line_served_besides, only_moved_or_served, only_postponed, only_time_passed, status_of,
+  keeps_shelter_and_time, keeps_stays_for_tonight, only_corrected, only_followed_zone,
+  only_beds_moved, only_caught_up, only_line_served, only_line_served_besides, only_moved_or_served,
+  only_postponed, only_time_passed, start_then_time, status_of,
 }
 import ./trip { Minutes, Trip }
 import ./vacancies { lists_city }
@@ -256,7 +257,7 @@ pub fn check_out(edit state: State, id: Str, now: Now) {
 // reservation there get until its return_by.
 pub fn replace_shelter(edit state: State, id: Str, shelter: Shelter, now: Now) {
   claim now.finds_line_served(state), waits_for_openings(old state, state, now.night, now.moment)
-  claim if adds_up(old state) { adds_up(state) }
+  claim only_beds_moved(State { ..old state, shelters: state.shelters }, state)
 
   // No other time that's been agreed is moved, and only those who were waiting get other beds.
   claim every other: Text {

@@ -25,9 +25,14 @@ pub fn catch_up(edit state: State, moment: Moment) -> Now {
 
   now = Now { moment, night: night_at(moment), saved: proof_only(state) }
 
-  // Staff couldn't check anyone in while the server was down, so this gives them time to.
   is_start = state.served_at.size() == 0
-  if is_start { hold_reservations(edit state, until: moment + 30m) }
+  if is_start {
+    // Staff couldn't check anyone in while the server was down, so this gives them time to.
+    hold_reservations(edit state, until: moment + 30m)
+    follow_zone(edit state, now.night, moment)
+  }
+
+  spec started = state
   due = state.due_by(moment)
   renewed = pass_deadlines(edit state, due, now.night, moment, is_start)
   free_accessible_beds(edit state, renewed, now)
@@ -36,6 +41,7 @@ pub fn catch_up(edit state: State, moment: Moment) -> Now {
   is_still_served =
     due.is_empty() and state.served_at.get(now.night.date) is some(at) and at <= moment
   if not is_still_served { serve_line(edit state, now) }
+  proof start_then_time(old state, started, state, now.night, moment)
 
   state.last_night_served = now.night.date
   state.served_at.clear()
@@ -86,6 +92,35 @@ fn hold_reservations(edit state: State, until: Moment, shelter: Str? = none) {
     if arrive_by < until and (shelter is none or shelter == some(place.shelter)) {
       set_status(edit state, id, :reserved(place, until))
     }
+  }
+}
+
+// If TIME_ZONE has changed, stays are still to end at the old zone's noon. This gives them the next
+// one in the new zone, and does the same for those whom a shelter may still take in tonight.
+fn follow_zone(edit state: State, tonight: Night, now: Moment) {
+  claim only_beds_moved(old state, state), only_followed_zone(old state, state, tonight, now)
+  claim if now < tonight.ends() { keeps_stays_for_tonight(old state, state, tonight) }
+
+  ends = tonight.ends()
+  if ends <= now { return }  // The clocks are repeating the hour before noon.
+  ids = state.open_requests()
+  for done, id in ids {
+    invariant only_beds_moved(old state, state), only_followed_zone(old state, state, tonight, now)
+    invariant every i in 0..done {
+      if status_of(state, ids[i]) is some(:checked_in(stay)) {
+        stay.night_ends == ends or tonight.is_noon(stay.night_ends)
+      }
+    }
+
+    next: Status = match state.booking(id).status {
+      :checked_in(stay) if not tonight.is_noon(stay.night_ends) =>
+        :checked_in(Stay { ..stay, night_ends: ends })
+      :overdue(shelter, until) if now < until and not tonight.is_noon(until) =>
+        :overdue(shelter, ends)
+      else => continue
+    }
+
+    set_status(edit state, id, next)
   }
 }
 

@@ -59,6 +59,8 @@ pub fn keep_promises(before: State, after: State, edit tx: Tx) {
 
   tx.guard_rule("only its team puts a party on a new shelter's guest list", all_agreed)
 
+  // The first change after a start may move the end of a stay's night, to the noon of a new zone.
+  is_start = before.served_at.size() == 0
   stays_kept = after.bookings.all_changes(before.bookings, (id, was, became) => {
     was is not some(booking)
       or booking.status is not :checked_in(stay)
@@ -69,6 +71,7 @@ pub fn keep_promises(before: State, after: State, edit tx: Tx) {
           next.status,
           is_open: is_open_on(before, stay.place, after.last_night_served),
           is_staff: role == some(:shelter(stay.place.shelter)),
+          is_start: is_start,
           now: now,
         ))
   })
@@ -83,6 +86,9 @@ pub fn keep_promises(before: State, after: State, edit tx: Tx) {
       or became is not some(next)
       or next.shut_out
         == (new_shut_out(before, booking, after.last_night_served, now) else booking.shut_out)
+      or (is_start
+        and next.status is :checked_in(_) | :checked_out(_)
+        and next.shut_out == booking.shut_out)
   })
 
   tx.guard_rule("a request says where and when its room last shut", shut_outs_noted)
@@ -182,12 +188,19 @@ fn is_given_up(was: Booking, became: Booking?, trip: Trip?, role: Role?) -> Bool
 }
 
 // A change may renew a stay and then act on it, as when staff check a guest in just after noon.
-fn keeps_stay(stay: Stay, next: Status, is_open: Bool, is_staff: Bool, now: Moment) -> Bool {
+fn keeps_stay(
+  stay: Stay,
+  next: Status,
+  is_open: Bool,
+  is_staff: Bool,
+  is_start: Bool,
+  now: Moment,
+) -> Bool {
   if next is :checked_out(_) { return is_staff }
   if now < stay.night_ends {
     return next is :checked_in(kept)
       and kept.place == stay.place
-      and kept.night_ends >= stay.night_ends
+      and (kept.night_ends >= stay.night_ends or (is_start and kept.night_ends > now))
       and keeps_excuse(stay, kept.excused_until)
   }
 

@@ -29,6 +29,7 @@ fn put(edit state: State, id: Str, take status: Status) {
 // another team, and Nia works at north.
 fn city() -> State {
   var before = State {}
+  before.served_at.put(time.date(Moment.epoch()), Moment.epoch())
   before.roles.put("ann", :outreach("east"))
   before.roles.put("bo", :outreach("west"))
   before.roles.put("nia", :shelter("north"))
@@ -234,6 +235,39 @@ test "only its shelter can end a stay during the night" {
 
     expect endings.all(next => not may_change(user, stay(), next, night))
   }
+}
+
+test "only a start brings the end of a guest's night forward, and only to a time that's to come" {
+  (is_start, night_ends) = (each(false, true), each(agreed, agreed + 1ms))
+  var before = city()
+  if is_start { before.served_at.clear() }
+  put(edit before, "a", :checked_in(stay()))
+  rule = broken_from(before, "", agreed, state => {
+    put(edit state, "a", :checked_in(Stay { ..stay(), night_ends }))
+  })
+
+  expect if is_start and night_ends > agreed {
+    rule == ""
+  } else {
+    rule.contains("until they leave")
+  }
+}
+
+test "only a start keeps a guest in a shut room past the end of their night" {
+  is_start = each(false, true)
+  next = each(Status.waiting, :checked_in(Stay { ..stay(), night_ends: excused }))
+  closed = Room { plan: RoomPlan { ..empty_dorm().plan, use: :closed } }
+  var before = city()
+  if is_start { before.served_at.clear() }
+  before.rooms.put(("north", "dorm"), closed.with_party(place().beds))
+  put(edit before, "a", :checked_in(stay()))
+  rule = broken_from(before, "", noon, state => {
+    state.last_night_served = time.date(noon)
+    put(edit state, "a", next)
+    if next is :waiting { state.rooms.put(("north", "dorm"), closed) }
+  })
+
+  expect if is_start and next is not :waiting { rule == "" } else { rule.contains("last shut") }
 }
 
 test "a stay is renewed at noon if its room is open" {

@@ -114,6 +114,14 @@ pub fn State.due_by(self, now: Moment) -> List<Text> {
   @bookings.all_by(it => it.deadline.index).through(now).keys()
 }
 
+pub fn State.open_requests(self) -> List<Text> {
+  claim every id: Text {
+    if @bookings.row(id)?.status.deadline() is not none { result.has(id) }
+  }
+
+  @bookings.all_with_key(it => it.stage, "open").keys()
+}
+
 pub fn State.count_open(self) -> Int { @bookings.count_by(it => it.stage, "open") }
 
 pub fn State.count_ahead_of(self, id: Str) -> Int {

@@ -130,11 +130,41 @@ pub spec fn only_postponed(was: State, state: State, until: Moment, shelter: Tex
   }
 }
 
+// Each booking is as it was, but for a night that was to end at another zone's noon.
+pub spec fn only_followed_zone(was: State, state: State, tonight: Night, now: Moment) -> Bool {
+  every id: Text {
+    identical(status_of(state, id), status_of(was, id))
+      or (status_of(was, id) is some(status)
+        and status_of(state, id) is some(next)
+        and follows_zone(status, next, tonight, now))
+  }
+}
+
+spec fn follows_zone(status: Status, next: Status, tonight: Night, now: Moment) -> Bool {
+  match (status, next) {
+    (:checked_in(stay), :checked_in(kept)) => identical(kept.place, stay.place)
+      and kept.excused_until == stay.excused_until
+      and kept.night_ends > now
+      and is_new_noon(stay.night_ends, kept.night_ends, tonight)
+    (:overdue(shelter, from), :overdue(kept, to)) =>
+      kept == shelter and to > now and is_new_noon(from, to, tonight)
+    else => false
+  }
+}
+
+spec fn is_new_noon(from: Moment, to: Moment, tonight: Night) -> Bool {
+  opaque
+  not tonight.is_noon(from) and to == tonight.ends()
+}
+
 // A stay that was to end at another zone's noon is as it was, but ends when tonight does.
 pub spec fn keeps_stays_for_tonight(was: State, state: State, tonight: Night) -> Bool {
   every id: Text {
     if status_of(was, id) is some(:checked_in(stay)) and not tonight.is_noon(stay.night_ends) {
-      identical(status_of(state, id), some(:checked_in(Stay { ..stay, night_ends: tonight.ends() })))
+      identical(
+        status_of(state, id),
+        some(:checked_in(Stay { ..stay, night_ends: tonight.ends() })),
+      )
     }
   }
 }
@@ -149,7 +179,7 @@ pub spec fn only_time_passed(was: State, state: State, tonight: Night, now: Mome
 }
 
 // The same, but those who are then waiting may have been given beds, and a start may have put off
-// a reservation's time.
+// a reservation's time or moved the end of a night.
 pub spec fn only_caught_up(was: State, state: State, tonight: Night, now: Moment) -> Bool {
   every id: Text {
     if status_of(was, id) is some(status) {
@@ -157,9 +187,32 @@ pub spec fn only_caught_up(was: State, state: State, tonight: Night, now: Moment
         and (can_follow(was, status, next, tonight, now)
           or (can_follow(was, status, :waiting, tonight, now)
             and next is :offered(_, _) | :reserved(_, _))
-          or (has_just_started(was) and is_put_off(status, next)))
+          or (has_just_started(was)
+            and (is_put_off(status, next) or follows_zone(status, next, tonight, now))))
     }
   }
+}
+
+// What a start changes isn't due yet, so the rest of the catching up leaves it alone.
+pub proof fn start_then_time(
+  was: State,
+  started: State,
+  state: State,
+  tonight: Night,
+  now: Moment,
+) {
+  require only_beds_moved(was, started), identical(started.served_at, was.served_at)
+  require every id: Text {
+    identical(status_of(started, id), status_of(was, id))
+      or (has_just_started(was)
+        and status_of(was, id) is some(status)
+        and status_of(started, id) is some(next)
+        and (is_put_off(status, next) or follows_zone(status, next, tonight, now))
+        and identical(status_of(state, id), some(next)))
+  }
+
+  require only_caught_up(started, state, tonight, now)
+  claim only_caught_up(was, state, tonight, now)
 }
 
 spec fn is_put_off(status: Status, next: Status) -> Bool {

@@ -10,6 +10,7 @@ import ../access
 import ../admission { Party }
 import ../allocation
 import ../booking { Booking, Identity, Note, StatusName }
+import ../occupancy { adds_up }
 import ../shelter { Name }
 import ../state { database, State }
 import ../trip { Minutes, Trip }
@@ -89,7 +90,11 @@ fn add_request(caller: SignedIn<Text>, request: Request, new: NewRequest) -> Res
     check_trip(state, new.trip)
     id = tx.new_id()
     state.identities.insert(id, Private(team, Identity { name: new.name, note: new.note }))
+    spec was = state
     state.bookings.insert(id, Booking { team, party: new.party })
+
+    // A waiting party holds no beds.
+    prove if adds_up(was) { adds_up(state) }
     state.trips.insert(id, new.trip)
     allocation.place_newcomer(edit state, id, now, is_asking: true)
     Created(view(state, tx.user_id, id)).respond()
