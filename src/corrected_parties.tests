@@ -11,6 +11,7 @@ with scenarios
 
 const adult = `{"age":40,"gender":"woman"}`
 const older = `{"age":41,"gender":"woman"}`
+const man = `{"age":40,"gender":"man"}`
 const child = `{"age":6,"gender":"man"}`
 const in_wheelchair = `{"age":40,"gender":"woman","needs_accessible_bed":true}`
 const with_id = `,"meets":["photo_id"]`
@@ -218,7 +219,7 @@ test "a correction that the shelter can't take is refused, and the worker can st
     bo = follow(ann, people: 5)
     (corrected, reason) = each(
       (party([adult], `,"has_pet":true`), "not_admitted"),
-      (party([`{"age":40,"gender":"man"}`]), "no_beds"),
+      (party([man]), "no_beds"),
       (party([adult, child]), "no_beds"),
       (party([in_wheelchair]), "no_beds"),
     )
@@ -361,6 +362,61 @@ test "a party that grows takes an accessible bed only if no shelter that suits i
     // Once they hold it, a refusal would spare nothing.
     _ = wes.correct(party([in_wheelchair, child]))
     expect wes.beds_for(party([adult, child], with_id)) == ("dorm", 1, 1)
+  })
+}
+
+fn only_for(gender: Str, plan: Str) -> Text {
+  plan.trim_suffix("}") + `,"conditions":{"genders":["` + gender + `"]}}`
+}
+
+// Wes is entered as a woman, and so is given the accessible bed in `women`, and not that in `men`.
+fn wes_in_the_wrong_room(plan_at_south: Str) -> (TestShelter, TestShelter, TestRequest) {
+  (north, south) = (open_shelter("north"), open_shelter("south"))
+  north.put_room("women", only_for("woman", beds(0, accessible: 1)))
+  north.put_room("men", only_for("man", beds(0, accessible: 1)))
+  south.put_room("dorm", only_for("man", plan_at_south))
+  wes = follow(worker("ann"))
+  expect wes.is_due_at("18:50") and wes.show().text_at("place.room") == "women"
+  (north, south, wes)
+}
+
+test "a correction doesn't swap for another room's accessible bed while a standard one is free" {
+  in_the_evening(() => {
+    (_, south, wes) = wes_in_the_wrong_room(beds(5))
+    expect wes.refusal_of(party([man])) == "beds_elsewhere"
+    needs_it = party([in_wheelchair.replace("woman", "man")])
+    bo = wes.worker.post("/requests", request_body("Bo", needs_it, `{"minutes":20}`))
+    expect bo.text_at("status") == "reserved" and bo.text_at("place.room") == "men"
+
+    set_clock("18:10")
+    expect wes.post("pause").status() == 200 and wes.correct(party([man])).status() == 200
+    expect wes.post("rejoin", `{"minutes":20}`).text_at("place.shelter") == south.id
+    expect wes.is_due_at("19:00")
+  })
+}
+
+test "a correction takes another room's accessible bed if no shelter would spare it" {
+  in_the_evening(() => {
+    (north, _, wes) = wes_in_the_wrong_room(beds(0, accessible: 1))
+    expect wes.beds_for(party([man])) == ("men", 0, 1) and wes.is_due_at("18:50")
+    rooms = north.staff.get("/shelters/{north.id}/rooms")
+    expect rooms.text_at("rooms.1.name") == "women" and rooms.int_at("rooms.1.held.accessible") == 0
+  })
+}
+
+test "a party is moved to fewer accessible beds than the city could spare only if it could stay" {
+  in_the_evening(() => {
+    (north, south) = (open_shelter("north"), open_shelter("south"))
+    plan = only_for("woman", beds(0, accessible: 3))
+    wes = with_beds(worker("ann"), () => north.put_room("dorm", plan), people: [
+      adult,
+      adult,
+      child,
+    ])
+    north.put_room("annex", beds(1, accessible: 1))
+    south.put_room("dorm", beds(5))
+    expect wes.refusal_of(party([man, child])) == "beds_elsewhere"
+    expect wes.beds_for(party([adult, child])) == ("annex", 1, 1)
   })
 }
 
