@@ -159,8 +159,9 @@ pub fn City.correction(self, seen: Seen, party: Party) -> Correction {
     choices.push(Choice { key: own, free: held.beds })
   }
 
-  if choices.any(it => it.key == own and accessible_beds_taken(party, it) <= held.beds.accessible)
-      and @rooms[own].use is :regular {
+  could_stay =
+    choices.any(it => it.key == own and accessible_beds_taken(party, it) <= held.beds.accessible)
+  if could_stay and @rooms[own].use is :regular {
     choices.retain(it => @rooms[it.key].use is :regular)
   }
 
@@ -170,7 +171,7 @@ pub fn City.correction(self, seen: Seen, party: Party) -> Correction {
       and admits(@shelters[it.key.0].conditions, party)
       and @arrival(seen, it.key.0) is not none
   )
-  if could_spare and fewest > held.beds.accessible { return :refused("beds_elsewhere") }
+  if could_spare and not could_stay { return :refused("beds_elsewhere") }
 
   staying = choices.filter(it => it.key == own and accessible_beds_taken(party, it) == fewest)
   :one_of(if staying.is_empty() { choices } else { staying })

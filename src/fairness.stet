@@ -252,8 +252,20 @@ pub spec fn is_fair_correction(
     and is_for_everyone(place.beds, party)
     and is_held_or_open(state, held, place, night)
     and ((has_same_needs and place == held) or is_best_regular_place(state, place, party, night))
-    and (place.beds.accessible <= max(need_of(party), held.beds.accessible)
+    and (place.beds.accessible == need_of(party)
+      or (place.beds.accessible <= held.beds.accessible and could_stay(state, party, held, night))
       or is_best_in_city(state, id, party, place, night, now))
+}
+
+// The party's own room admits it, and could take it with no more accessible beds than it holds.
+spec fn could_stay(state: State, party: Party, held: Place, night: Night) -> Bool {
+  room = state.rooms.row((held.shelter, held.room)) else return false
+  is_cold = state.cold_nights.row(night.date) is not none
+  is_open = room.plan.use is :regular or (room.plan.use is :overflow and is_cold)
+  spare = if is_open { room.plan.beds.standard - room.held.standard } else { 0 }
+  room.plan.conditions.are_met_by(party)
+    and need_of(party) <= held.beds.accessible
+    and party.people.size <= held.beds.standard + held.beds.accessible + spare
 }
 
 // A room that's shut gives a party no beds that it didn't hold.
