@@ -63,8 +63,10 @@
 - A correction is refused if the shelter whose beds are held doesn't admit the corrected party, or has
   no room for all of it. That goes by the conditions as they are then, even if they've changed since
   the beds were given. Sending the party just as it's stored is never refused for that.
-- A correction is also refused if it would give the party more accessible beds than it holds, and more
-  than it needs, while another shelter that suits it could spare some of them.
+- A correction is also refused if the party would newly take an accessible bed, and have more than it
+  needs, while another shelter that suits it could spare some of them. Those in another room count as
+  newly taken, whatever it gives up. But a party that could have stayed in its room, with no more
+  accessible beds than it holds, isn't refused for this, and may still be moved to use fewer.
 - For a renewal or a latecomer at the door, "suitable" means within that shelter. At renewal, a guest
   in an accessible bed that they don't need is moved if a better place is free there, or comes free
   as another guest is moved, but never from a regular room to an overflow one, or to another shelter.

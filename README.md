@@ -61,7 +61,7 @@ read `place` in the reply. Otherwise it gets one of these 409s, and nothing chan
 |-|-|
 | `not_admitted` | The shelter's conditions rule the corrected party out |
 | `no_beds` | None of its rooms both admits the party and has beds for all of it |
-| `beds_elsewhere` | It would take an accessible bed that it doesn't need, and another shelter could spare that |
+| `beds_elsewhere` | It would take an accessible bed that it doesn't need, and another shelter could spare that. One in another room counts as taken whatever the party gives up, unless it could have stayed in its own room with no more than it holds |
 
 To go on after one, `pause` the request, correct the party and `rejoin`. That gives up its beds, but
 keeps its place in line and rules out no shelter.
@@ -194,8 +194,9 @@ sent under the same id, which is its place in line, and changes no trip, name or
   it no more beds than it held there.
 - If its beds, its size or its need for accessible beds have changed, it has an accessible bed that it
   doesn't need only if no suitable regular room in that shelter had more standard beds free.
-- It gains an accessible bed that it doesn't need only if no suitable room in the city had more standard
-  beds free. It can keep one that it already held, even if another shelter has standard beds.
+- If the party has changed, it has an accessible bed that it doesn't need only if no suitable room in the
+  city had more standard beds free. The exception is a party that could have stayed in its room with no
+  more accessible beds than it held. It may have up to that many, even if another shelter has standard beds.
 
 For a party that holds beds, these are only tested: that it's refused only when it has to be, and with
 the right reason, that it stays in its own room if it can, and that it gives up a spare accessible bed

@@ -96,7 +96,9 @@ fn place_for_correction(state: State, id: Str, party: Party, held: Place, now: N
   )
 
   // Their time was agreed for this shelter, so they can't be moved to another to spare these beds.
-  if place.beds.accessible > max(party.accessible_need(), held.beds.accessible)
+  // What they hold only counts if they could have stayed with it.
+  if place.beds.accessible > party.accessible_need()
+      and not can_stay(state, party, held, now.night)
       and city_could_spare(state, id, party, place, now) {
     fail refusal(
       "The corrected party would take an accessible bed that it doesn't need, and another shelter has standard ones.",
@@ -127,8 +129,7 @@ fn city_could_spare(state: State, id: Str, party: Party, place: Place, now: Now)
   best is some(offer) and offer.pick.beds.accessible < place.beds.accessible
 }
 
-// The party stays in its room if it can, unless another would spare an accessible bed.
-fn place_in_same_shelter(state: State, party: Party, held: Place, tonight: Night) -> Place? {
+fn place_in_own_room(state: State, party: Party, held: Place, tonight: Night) -> Place? {
   (room, is_cold) = (state.room(held.room_key()), state.is_cold(tonight))
   free = if room.plan.is_open(is_cold) {
     room.without_party(held.beds).free_beds(is_cold)
@@ -136,12 +137,24 @@ fn place_in_same_shelter(state: State, party: Party, held: Place, tonight: Night
     held.beds
   }
 
+  best_place(held.shelter, [Vacancy { name: held.room, plan: room.plan, free }], party)
+}
+
+// Whether its own room can take the party, with no more accessible beds than it holds.
+fn can_stay(state: State, party: Party, held: Place, tonight: Night) -> Bool {
+  place_in_own_room(state, party, held, tonight) is some(own)
+    and own.beds.accessible <= held.beds.accessible
+}
+
+// The party stays in its room if it can, unless another would spare an accessible bed.
+fn place_in_same_shelter(state: State, party: Party, held: Place, tonight: Night) -> Place? {
   var rooms = vacancies.in_shelter(state, held.shelter, tonight)
-  staying = best_place(held.shelter, [Vacancy { name: held.room, plan: room.plan, free }], party)
+  staying = place_in_own_room(state, party, held, tonight)
     else return best_place(held.shelter, rooms, party)
 
   // As at renewal, they don't leave a regular room for one that would end the stay with the cold.
-  if room.plan.use is :regular and staying.beds.accessible <= held.beds.accessible {
+  if state.room(held.room_key()).plan.use is :regular
+      and staying.beds.accessible <= held.beds.accessible {
     rooms.retain(other => other.plan.use is :regular)
   }
 
