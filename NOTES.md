@@ -72,9 +72,9 @@
   as another guest is moved, but never from a regular room to an overflow one, or to another shelter.
   Nobody is moved during a night, except by a correction before they've checked in.
 - A move at renewal takes its turn by when the guest asked. If the room suits a waiting party that asked
-  earlier, even one whose own room has just shut, everyone ahead of the guest is served first, from the
+  earlier, even one whose own room has just shut, the line is first served as far as that party, from the
   beds that are free then. The guest gets any better place that's left, ahead of all who asked later.
-  Otherwise the line is served after the moves, so that the beds they free are offered together.
+  The rest of the line is served after the moves, so that the beds they free are offered together.
 - A child who comes with an adult is exempt from a condition on gender, but not from one on age.
 - A stay has no maximum length, and is renewed even if the conditions have changed since it began.
 - Changing a shelter's hours, closing a room or withdrawing a cold night leaves held beds held, whether

@@ -301,16 +301,15 @@ fn City.renewal(self, was: Seen, place: Place, seen: Seen) -> Seen {
 }
 
 // The earliest guest who has a better place is moved to it, again and again. But if that room suits
-// someone who asked before them, those ahead of them are served first.
+// anyone who asked before them, the line is first served as far as the last of those.
 fn City.move_guests(edit self, renewed: [Int], shown: [Seen]) {
   loop {
     (i, place) =
       renewed.filter_map(i => @better_place(@requests[i]).map(it => (i, it))).first() else return
     key: RoomKey = (place.shelter, place.room)
-    if @requests[..i].any(ahead => @choices_in_line(ahead).any(it => it.key == key)) {
-      @serve_first(i, shown)
-    } else {
-      @requests[i].place = place
+    match @requests[..i].find_last_where(it => @choices_in_line(it).any(room => room.key == key)) {
+      some(last) => @serve_first(last + 1, shown)
+      none => @requests[i].place = place
     }
   }
 }

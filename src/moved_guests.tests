@@ -150,3 +150,21 @@ test "if the line leaves too little for one guest, the next who can use it is mo
     expect mo.room() == "dorm" and guests.map(each => each.room()) == ["annex", "dorm", "triple"]
   })
 }
+
+test "a party that couldn't use a guest's new room gets the standard bed that the move frees" {
+  in_the_evening(() => {
+    (north, ann) = (open_shelter("north"), worker("ann"))
+    (couple, single) = (follow(ann, people: 2), follow(ann))
+    for party in [couple, single] { expect party.post("pause").status() == 200 }
+    north.put_room("dorm", beds(1, accessible: 1))
+    pair = north.take_in(follow(ann, people: 2))
+
+    set_clock("08:00", day: 2)
+    north.put_room("ground", beds(0, accessible: 1))
+    north.put_room("quad", `{"beds":{"standard":4},"conditions":{"min_party_size":2}}`)
+    for party in [couple, single] { _ = party.post("rejoin", `{"minutes":20}`) }
+    set_clock("12:02", day: 2)
+    expect [couple, pair, single].map(each => each.room()) == ["quad", "quad", "dorm"]
+    expect single.show().int_at("place.beds.standard") == 1
+  })
+}

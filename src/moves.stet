@@ -29,8 +29,8 @@ fn free_accessible_beds(edit state: State, renewed: [Text], now: Now) {
   }
 }
 
-// Returns the new place, if there is one. The line is only served here if it has to be, so that
-// beds that several moves free are offered together.
+// Returns the new place, if there is one. The line is only served here as far as it has to be, so
+// that the rest of it can choose from all the beds that the moves free.
 fn move_out_of_accessible_beds(edit state: State, edit queue: Queue, id: Str, now: Now) -> Place? {
   proved require queue.is_up_to_date(state, now)
   claim queue.is_up_to_date(state, now)
@@ -41,10 +41,22 @@ fn move_out_of_accessible_beds(edit state: State, edit queue: Queue, id: Str, no
     none => identical(status_of(state, id), status_of(old state, id))
   }
 
-  :reserved(_, arrive_by) = state.booking(id).status else return none
+  claim if result is none
+      and state.bookings.row(id) is some(row)
+      and row.status is :reserved(kept, _) {
+    is_best_regular_place(state, kept, row.party, now.night)
+  }
+
+  booking = state.booking(id)
+  :reserved(_, arrive_by) = booking.status else return none
   var place = try better_place(state, id, now.night)
-  if queue.wants(place, id, proof_only(state), now) {
-    serve_ahead_of(edit state, edit queue, id, now)
+  while queue.last_to_want(place, id, proof_only(state), now) is some(last) {
+    invariant queue.is_up_to_date(state, now)
+    invariant only_beds_moved(old state, state), only_line_served(old state, state)
+    invariant is_fair_move(state, id, place, now.night)
+    invariant is_best_regular_place(state, place, booking.party, now.night)
+
+    serve_through(edit state, edit queue, last, now)
     place = try better_place(state, id, now.night)
   }
 
@@ -140,26 +152,26 @@ fn Queue.site_at(self, shelter: Str) -> Size {
   @sites.find_where(site => site.id == shelter) else panic("every shelter is listed")
 }
 
-// Whether that room suits anyone who's waiting, and asked before this guest.
-fn Queue.wants(self, place: Place, ahead_of: Str, state: ProofOnly<State>, now: Now) -> Bool {
+// Returns the position of the last waiter who asked before this guest, and whom that room suits.
+fn Queue.last_to_want(self, place: Place, id: Str, state: ProofOnly<State>, now: Now) -> Size? {
   proved require @is_up_to_date(state, now)
-  claim result or jumps_nobody(state, ahead_of, place, now.night, now.moment)
+  claim match result {
+    some(last) => last < @waiters.size
+    none => jumps_nobody(state, id, place, now.night, now.moment)
+  }
 
   at = @site_at(place.shelter)
   rooms = @sites[at].rooms.filter(room => room.name == place.room)
-  @waiters.any(waiter => waiter.id < ahead_of and waiter.could_use(at, rooms))
+  @waiters.find_last_where(waiter => waiter.id < id and waiter.could_use(at, rooms))
 }
 
-// Offers the free beds to everyone who's waiting, and asked before this guest.
-fn serve_ahead_of(edit state: State, edit queue: Queue, id: Str, now: Now) {
-  proved require queue.is_up_to_date(state, now)
+// Offers the free beds to the waiters in order, up to and including this one.
+fn serve_through(edit state: State, edit queue: Queue, last: Size, now: Now) {
+  proved require queue.is_up_to_date(state, now) and last < queue.waiters.size
   claim queue.is_up_to_date(state, now)
   claim only_beds_moved(old state, state), only_line_served(old state, state)
-  claim every ahead: Text {
-    if ahead < id { is_passed_over(state, ahead, now.night, now.moment) }
-  }
 
-  count = queue.waiters.find_where(waiter => waiter.id >= id) else queue.waiters.size
+  count = last + 1
   for turn in 0..count {
     invariant only_beds_moved(old state, state), only_line_served(old state, state)
     invariant queue.is_up_to_date(state, now), queue.waiters.size == (old queue).waiters.size
@@ -171,6 +183,10 @@ fn serve_ahead_of(edit state: State, edit queue: Queue, id: Str, now: Now) {
     if not queue.has_bed_for(turn, proof_only(state), now) { continue }
     try_to_place(edit state, edit queue.sites, queue.waiters[turn].id, now, is_asking: false)
     queue.waiters[turn].can_go = List.filled(queue.sites.size, false)
+
+    // These split up the proof that the queue is still up to date.
+    prove lists_line(queue.waiters, state)
+    prove every waiter in queue.waiters { waiter.is_up_to_date(state, queue.sites, now) }
   }
 
   queue.passed = queue.passed.map(passed => max(passed, count))
