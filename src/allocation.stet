@@ -258,6 +258,7 @@ pub fn check_out(edit state: State, id: Str, now: Now) {
 pub fn replace_shelter(edit state: State, id: Str, shelter: Shelter, now: Now) {
   claim now.finds_line_served(state), waits_for_openings(old state, state, now.night, now.moment)
   claim only_beds_moved(State { ..old state, shelters: state.shelters }, state)
+  claim identical(state.shelters.row(id), some(shelter))
 
   // No other time that's been agreed is moved, and only those who were waiting get other beds.
   claim every other: Text {

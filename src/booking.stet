@@ -19,7 +19,7 @@ pub data Stay { place: Place, night_ends: Moment, excused_until: Moment? = none 
 
 pub type Status =
   | waiting
-  // They couldn't be found, and get no beds until they rejoin.
+  // They couldn't be found, or gave up their beds, and get none until they rejoin.
   | paused(at: Moment)
   // The beds are held, but the shelter isn't told who for until the team accepts.
   | offered(place: Place, answer_by: Moment)
