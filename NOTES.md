@@ -108,9 +108,9 @@
   come, it stays checked in until the next noon.
 - If the clock is set back or `TIME_ZONE` is changed, the line is served again within a minute. Times
   that have been agreed stay as they are.
-- After a start in a zone whose noon is different, a guest who's checked in stays so until the first noon
-  there after the start, however long the stop. A party that's still on a guest list after missing its bed
-  stays on it until then too.
+- After a start in a zone whose noon is different, a guest who's checked in stays so until the first
+  noon there after the start, however long the stop. A party that missed its bed stays on the guest
+  list until then too, unless the old zone's noon has already passed.
 - If the clocks repeat one of a shelter's times, the first counts. If they skip it, the jump does.
 - A request is erased 30 days after it's paused, canceled or checked out, or after the end of the
   night that it missed. If the server was down at that night's end, the days count from when it came

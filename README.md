@@ -194,9 +194,10 @@ sent under the same id, which is its place in line, and changes no trip, name or
   it no more beds than it held there.
 - If its beds, its size or its need for accessible beds have changed, it has an accessible bed that it
   doesn't need only if no suitable regular room in that shelter had more standard beds free.
-- If the party has changed, it has an accessible bed that it doesn't need only if no suitable room in the
-  city had more standard beds free. The exception is a party that could have stayed in its room with no
-  more accessible beds than it held. It may have up to that many, even if another shelter has standard beds.
+- If the party has changed, it has an accessible bed that it doesn't need only if no suitable room in
+  the city had more standard beds free. The exception is a party that could have stayed in its room
+  with no more accessible beds than it held. It may have up to that many, even if another shelter has
+  standard beds.
 
 For a party that holds beds, these are only tested: that it's refused only when it has to be, and with
 the right reason, that it stays in its own room if it can, and that it gives up a spare accessible bed
@@ -242,6 +243,7 @@ limit.
   proofs take as given
 - that a check-in lasts until the next noon
 - that a shelter that's been ruled out stays so when the party rejoins
+- that a party that missed its bed stays on the guest list until noon, even after a change of zone
 - that the jobs run, and act on all that's due, so that an unanswered offer ends, a missed bed is
   released, a stay is renewed and an old request is erased on time
 - that a team's change reserves beds at once only for the request that it's about
