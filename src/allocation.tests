@@ -1,8 +1,8 @@
 // How the line is served, as workers and staff see it.
 import server/scenarios
 import ./scenes {
-  ask, beds, coordinator, follow, jump_clock, march, open_shelter, profile, set_clock, TestRequest,
-  with_server, worker,
+  ask, beds, coordinator, follow, in_the_evening, jump_clock, march, open_shelter, profile,
+  set_clock, TestRequest, with_server, worker,
 }
 
 with scenarios
@@ -166,6 +166,23 @@ test "a stay is renewed ahead of the line, until the guest doesn't come back" {
 
     set_clock("21:00", day: 3)
     expect guest.status() == "missed" and next.status() == "offered"
+  })
+}
+
+test "a stay is renewed even if the shelter no longer admits the guest" {
+  in_the_evening(() => {
+    (north, ann) = (open_shelter("north"), worker("ann"))
+    north.put_room("dorm", beds(1))
+    mo = follow(ann)
+    expect north.post(mo, "check-in").text_at("party.people.0.gender") == "woman"
+    set_clock("19:00")
+    only_men = profile("north", more: `,"conditions":{"genders":["man"]}`)
+    expect north.staff.put("/shelters/{north.id}", only_men).status() == 200
+
+    set_clock("12:02", day: 2)
+    expect mo.is_due_at("20:00", day: 2)
+    set_clock("19:00", day: 2)
+    expect north.post(mo, "check-in").status() == 200
   })
 }
 

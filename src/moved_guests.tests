@@ -168,3 +168,21 @@ test "a party that couldn't use a guest's new room gets the standard bed that th
     expect single.show().int_at("place.beds.standard") == 1
   })
 }
+
+test "a single standard bed that a move frees goes to an earlier couple in the same room" {
+  in_the_evening(() => {
+    (north, ann) = (open_shelter("north"), worker("ann"))
+    north.put_room("dorm", beds(1, accessible: 1))
+    couple = north.take_in(follow(ann, people: 2))
+    north.put_room("dorm", beds(2, accessible: 3))
+    family = north.take_in(follow(ann, people: 3))
+    expect family.show().json_at("place.beds") == `{"standard":1,"accessible":2}`
+
+    set_clock("08:00", day: 2)
+    north.put_room("triple", `{"beds":{"standard":3},"conditions":{"min_party_size":3}}`)
+    set_clock("12:02", day: 2)
+    expect family.is_due_at("20:00", day: 2) and family.room() == "triple"
+    expect couple.is_due_at("20:00", day: 2) and couple.room() == "dorm"
+    expect couple.show().json_at("place.beds") == `{"standard":2,"accessible":0}`
+  })
+}

@@ -70,6 +70,25 @@ test "a start holds a bed for 30 minutes, even past closing or noon" {
   })
 }
 
+test "a guest who's checked in after noon is in for the new night, though their room is shut" {
+  in_the_evening(() => {
+    (north, ann) = (open_shelter("north"), worker("ann"))
+    north.put_room("dorm", beds(1))
+    wes = follow(ann)
+    north.put_room("dorm", beds(1, use: "closed"))
+    stop_at("18:30")
+    start_at("11:50", day: 2)
+    expect wes.is_due_at("12:20", day: 2)
+    set_clock("12:10", day: 2)
+    expect north.post(wes, "check-in").status() == 200
+
+    set_clock("11:59", day: 3)
+    expect wes.status() == "checked_in"
+    set_clock("12:02", day: 3)
+    expect wes.status() == "waiting"
+  })
+}
+
 test "a start leaves a later time as it is" {
   in_the_evening(() => {
     (north, wes, _) = wes_and_bo()

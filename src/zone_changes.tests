@@ -104,6 +104,19 @@ test "a party that missed its bed is on the guest list until the new zone's noon
   })
 }
 
+test "a party that missed its bed is off the guest list if the old zone's noon has passed" {
+  in_the_evening(() => {
+    north = open_shelter("north")
+    north.put_room("dorm", beds(1))
+    wes = follow(worker("ann"))
+    set_clock("19:00")
+    expect wes.status() == "missed" and north.guests().text_at("guests.0.id") == wes.id
+    start_in(chicago, "13:00", day: 2)
+    expect wes.status() == "missed" and north.guests().int_at("guests.size") == 0
+    expect north.post(wes, "check-in").status() == 404
+  })
+}
+
 // Each of these is in quarters of an hour.
 type Noon = Int where 0 <= it < 96
 type Shift = Int where 1 <= it < 96

@@ -32,6 +32,21 @@ test "overflow opens to the line when a coordinator declares a cold night" {
   })
 }
 
+test "a night can be declared cold up to a year ahead, any number of times, and withdrawn once" {
+  in_the_evening(() => {
+    cora = coordinator()
+    for _ in 0..2 {
+      expect cora.put("/cold-nights/2028-03-01", "").status() == 204
+    }
+
+    expect cora.put("/cold-nights/2028-03-02", "").status() == 400
+    expect cora.get("/cold-nights").json_at("nights") == `["2028-03-01"]`
+    for status in [204, 404] {
+      expect cora.delete("/cold-nights/2028-03-01").status() == status
+    }
+  })
+}
+
 test "an overflow stay lasts as long as the cold, and then has its place in line" {
   with_server(() => {
     (north, ann, cora) = (open_shelter("north"), worker("ann"), coordinator())

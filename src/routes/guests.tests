@@ -1,5 +1,7 @@
 import server/scenarios { anonymous, checkpoint }
-import ../scenes { beds, coordinator, follow, open_shelter, set_clock, with_server, worker }
+import ../scenes {
+  beds, coordinator, follow, in_the_evening, open_shelter, set_clock, with_server, worker,
+}
 
 with scenarios
 
@@ -20,6 +22,26 @@ test "a guest is checked in, and their bed goes to the line when they check out"
     expect north.post(guest, "check-out").text_at("status") == "checked_out"
     expect next.post("accept").text_at("status") == "reserved"
     expect north.guests().int_at("guests.size") == 1
+  })
+}
+
+test "the guest list comes in pages of up to 200, oldest first" {
+  in_the_evening(() => {
+    (north, ann) = (open_shelter("north"), worker("ann"))
+    north.put_room("dorm", beds(3))
+    (wes, bo, cy) = (follow(ann), follow(ann), follow(ann))
+    path = "/shelters/{north.id}/guests"
+    first = north.staff.get("{path}?limit=2")
+    expect first.int_at("guests.size") == 2
+    expect first.text_at("guests.0.id") == wes.id and first.text_at("guests.1.id") == bo.id
+
+    rest = north.staff.get("{path}?limit=2&from={first.text_at("next")}")
+    expect rest.int_at("guests.size") == 1 and rest.text_at("guests.0.id") == cy.id
+    expect not rest.contains(`"next"`)
+
+    for (limit, status) in [(200, 200), (0, 400), (201, 400)] {
+      expect north.staff.get("{path}?limit={limit}").status() == status
+    }
   })
 }
 

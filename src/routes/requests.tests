@@ -1,8 +1,8 @@
 import tasks
 import server/scenarios
 import ../scenes {
-  ask, beds, coordinator, follow, in_the_evening, jump_clock, log_in, open_shelter, set_clock,
-  sign_up_as, with_server, worker,
+  ask, beds, coordinator, follow, in_the_evening, jump_clock, log_in, march, open_shelter,
+  set_clock, sign_up_as, with_server, worker,
 }
 
 with scenarios
@@ -151,6 +151,21 @@ test "a renewed guest can be paused by their own team, and has their place again
     set_clock("13:10", day: 2)
     expect wes.post("rejoin", `{"minutes":20}`).int_at("place_in_line") == 1
     expect cy.show().int_at("place_in_line") == 2
+  })
+}
+
+test "a guest who is paused gives up an excused time, and rejoins as a newcomer would" {
+  in_the_evening(() => {
+    (north, ann) = (open_shelter("north"), worker("ann"))
+    north.put_room("dorm", beds(1))
+    wes = follow(ann)
+    expect north.post(wes, "check-in").status() == 200
+    expect north.excuse(wes, march("22:30", day: 2)).status() == 200
+    set_clock("13:00", day: 2)
+    expect wes.is_due_at("22:30", day: 2)
+
+    expect wes.post("pause").status() == 200
+    expect wes.post("rejoin", `{"minutes":20}`).status() == 200 and wes.is_due_at("17:30", day: 2)
   })
 }
 

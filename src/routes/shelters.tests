@@ -76,6 +76,22 @@ test "a later opening leaves a time that's later still" {
   })
 }
 
+test "changing the hours back takes no time away that night, and the next night is as usual" {
+  in_the_evening(() => {
+    (north, wes, _) = wes_and_bo()
+    set_clock("13:00", day: 2)
+    north.set_hours("21:00", return_by: "22:00")
+    set_clock("13:05", day: 2)
+    north.set_hours("17:00", return_by: "20:00")
+    expect wes.is_due_at("22:00", day: 2)
+
+    set_clock("21:30", day: 2)
+    expect north.post(wes, "check-in").status() == 200
+    set_clock("12:02", day: 3)
+    expect wes.is_due_at("20:00", day: 3)
+  })
+}
+
 test "a later opening holds a newcomer's bed too, but no offer and no bed elsewhere" {
   in_the_evening(() => {
     (north, south, ann) = (open_shelter("north"), open_shelter("south"), worker("ann"))
