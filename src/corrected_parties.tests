@@ -3,8 +3,8 @@ import json
 import tasks
 import server/scenarios { TestClient }
 import ./scenes {
-  ask, beds, coordinator, follow, in_the_evening, jump_clock, log_in, march, open_shelter, profile,
-  request_body, set_clock, TestRequest, TestShelter, worker,
+  ask, beds, coordinator, follow, in_the_evening, jump_clock, log_in, march, north_with,
+  open_shelter, profile, request_body, set_clock, TestRequest, TestShelter, worker,
 }
 
 with scenarios
@@ -22,19 +22,13 @@ fn party(people: [Str], more: Str = "") -> Text {
   `{"people":[` + people.join(",") + "]" + more + "}"
 }
 
-fn north_with(plan: Str, more: Str = "") -> TestShelter {
-  north = open_shelter("north", more: more)
-  north.put_room("dorm", plan)
-  north
-}
-
 fn TestShelter.free(self, kind: Str = "standard") -> Int {
   @staff.get("/shelters").int_at("shelters.0.free.{kind}")
 }
 
 test "a waiting party that a free bed now suits is offered it, and keeps it if corrected again" {
   in_the_evening(() => {
-    (north, ann) = (north_with(beds(1), needs_id), worker("ann"))
+    (north, ann) = (north_with(beds(1), more: needs_id), worker("ann"))
     (bo, cy) = (follow(ann), follow(ann))
     set_clock("18:10")
     reply = bo.correct(party([adult], with_id))
@@ -86,7 +80,7 @@ test "a waiting party whose room shut is reserved at once there, until return_by
 
 test "a paused party stays paused, and is erased when it would have been" {
   in_the_evening(() => {
-    (north, bo) = (north_with(beds(1), needs_id), follow(worker("ann")))
+    (north, bo) = (north_with(beds(1), more: needs_id), follow(worker("ann")))
     set_clock("18:05")
     _ = bo.post("pause")
     set_clock("18:10")

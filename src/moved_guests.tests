@@ -6,13 +6,6 @@ import ./scenes {
 
 with scenarios
 
-fn TestShelter.take_in(self, guest: TestRequest) -> TestRequest {
-  expect @post(guest, "check-in").status() == 200
-  guest
-}
-
-fn TestRequest.room(self) -> Text { @show().text_at("place.room") }
-
 const twin = `{"beds":{"standard":2},"conditions":{"min_party_size":2}}`
 
 data Morning { north: TestShelter, mo: TestRequest, wes: TestRequest }

@@ -3,28 +3,15 @@ import json
 import tasks
 import server/scenarios { TestClient }
 import ./scenes {
-  beds, follow, in_the_evening, log_in, march, open_shelter, profile, set_clock, TestRequest,
-  TestShelter, time_until, worker,
+  beds, bo_offered_and_cy_waiting, Evening, follow, in_the_evening, log_in, march, open_shelter,
+  profile, set_clock, time_until, worker,
 }
 
 with scenarios
 
-data Evening { north: TestShelter, wes: TestRequest, bo: TestRequest, cy: TestRequest }
-
-// Wes misses north's only bed at 18:50, and it's offered to Bo, with Cy behind him.
-fn offer_to_bo() -> Evening {
-  (north, ann) = (open_shelter("north"), worker("ann"))
-  north.put_room("dorm", beds(1))
-  (wes, bo, cy) = (follow(ann), follow(ann), follow(ann))
-  expect wes.is_due_at("18:50") and bo.status() == "waiting" and cy.status() == "waiting"
-  wes.let_time_run_out()
-  expect wes.status() == "missed" and bo.is_offered_until("19:20")
-  Evening { north, wes, bo, cy }
-}
-
 test "an offered bed is held, and the shelter hears of the party only once its team accepts" {
   in_the_evening(() => {
-    Evening { north, wes, bo, cy } = offer_to_bo()
+    Evening { north, wes, bo, cy } = bo_offered_and_cy_waiting()
     expect cy.show().int_at("place_in_line") == 1 and not bo.show().contains("place_in_line")
     expect bo.worker.get("/shelters").int_at("shelters.0.free.standard") == 0
     expect north.guests().int_at("guests.size") == 1
@@ -44,7 +31,7 @@ test "an offered bed is held, and the shelter hears of the party only once its t
 
 test "an unanswered offer goes to the next in line, and the party can have its place back" {
   in_the_evening(() => {
-    Evening { bo, cy, .. } = offer_to_bo()
+    Evening { bo, cy, .. } = bo_offered_and_cy_waiting()
     set_clock("19:19")
     expect bo.is_offered_until("19:20")
     bo.let_time_run_out()
@@ -142,7 +129,7 @@ test "an offer at noon stands until opening time, even if its room is closed" {
 
 test "pausing gives up an offer, and only declining rules the shelter out" {
   in_the_evening(() => {
-    Evening { bo, cy, .. } = offer_to_bo()
+    Evening { bo, cy, .. } = bo_offered_and_cy_waiting()
     set_clock("19:00")
     expect bo.post("rejoin", `{"minutes":20}`).text_at("error") == "wrong_status"
     (action, status) = each(("pause", "paused"), ("decline", "waiting"))
@@ -185,7 +172,7 @@ test "an acceptance that races with the end of its offer leaves one party with t
 
 test "when several workers answer an offer at once, it's accepted once at most, and a pause stands" {
   in_the_evening(() => {
-    Evening { bo, cy, .. } = offer_to_bo()
+    Evening { bo, cy, .. } = bo_offered_and_cy_waiting()
     actions = ["accept", "pause", "accept"]
     codes = simulate(only: [], () => tasks.map_index(3, i => bo.post(actions[i]).status()))
     expect [[200, 200, 409], [409, 200, 200], [409, 200, 409]].any(it => codes == it)
@@ -201,7 +188,7 @@ fn listed(client: TestClient, status: Str) -> List<Text> {
 
 test "a team finds its requests by their status, until a paused one is erased" {
   in_the_evening(() => {
-    Evening { wes, bo, cy, .. } = offer_to_bo()
+    Evening { wes, bo, cy, .. } = bo_offered_and_cy_waiting()
     bo.let_time_run_out()
     ann = bo.worker
     di = follow(ann)

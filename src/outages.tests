@@ -1,34 +1,16 @@
 // What becomes of offers, reservations and stays while the server is down.
-import server/scenarios { kill, start }
+import server/scenarios
 import ./scenes {
-  beds, follow, in_the_evening, jump_clock, march, open_shelter, set_clock, TestRequest,
-  TestShelter, worker,
+  beds, bo_offered_and_cy_waiting, Evening, follow, in_the_evening, march, open_shelter, set_clock,
+  start_at, stop_at, TestRequest, TestShelter, wes_due_and_bo_waiting, wes_in_and_bo_waiting,
+  worker,
 }
 
 with scenarios
 
-// Wes is due at north's only bed at 18:50, and Bo is waiting.
-fn wes_and_bo() -> (TestShelter, TestRequest, TestRequest) {
-  (north, ann) = (open_shelter("north"), worker("ann"))
-  north.put_room("dorm", beds(1))
-  (wes, bo) = (follow(ann), follow(ann))
-  expect wes.is_due_at("18:50") and bo.status() == "waiting"
-  (north, wes, bo)
-}
-
-fn stop_at(wall: Str, day: Int = 1) {
-  set_clock(wall, day)
-  kill()
-}
-
-fn start_at(wall: Str, day: Int = 1) {
-  jump_clock(wall, day)
-  start([])
-}
-
 test "staff can check in a guest whose time passed while the server was down" {
   in_the_evening(() => {
-    (north, wes, bo) = wes_and_bo()
+    (north, wes, bo) = wes_due_and_bo_waiting()
     stop_at("18:30")
     start_at("19:10")
     expect wes.is_due_at("19:40") and bo.status() == "waiting"
@@ -42,7 +24,7 @@ test "staff can check in a guest whose time passed while the server was down" {
 
 test "a bed that isn't claimed within 30 minutes of a start goes to the line" {
   in_the_evening(() => {
-    (_, wes, bo) = wes_and_bo()
+    (_, wes, bo) = wes_due_and_bo_waiting()
     stop_at("18:30")
     start_at("19:10")
     set_clock("19:39")
@@ -54,7 +36,7 @@ test "a bed that isn't claimed within 30 minutes of a start goes to the line" {
 
 test "a start holds a bed for 30 minutes, even past closing or noon" {
   in_the_evening(() => {
-    (north, wes, bo) = wes_and_bo()
+    (north, wes, bo) = wes_due_and_bo_waiting()
     (started, due, day) = each(
       ("18:45", "19:15", 1),
       ("22:50", "23:20", 1),
@@ -91,7 +73,7 @@ test "a guest who's checked in after noon is in for the new night, though their 
 
 test "a start leaves a later time as it is" {
   in_the_evening(() => {
-    (north, wes, _) = wes_and_bo()
+    (north, wes, _) = wes_due_and_bo_waiting()
     _ = north.excuse(wes, march("21:00"))
     stop_at("18:30")
     start_at("19:10")
@@ -101,7 +83,7 @@ test "a start leaves a later time as it is" {
 
 test "a start doesn't bring back a party that had missed its bed" {
   in_the_evening(() => {
-    (_, wes, bo) = wes_and_bo()
+    (_, wes, bo) = wes_due_and_bo_waiting()
     set_clock("18:51")
     expect bo.post("accept").status() == 200
     stop_at("19:00")
@@ -122,11 +104,8 @@ test "an offer that's made at a start keeps its own time" {
   })
 }
 
-// Bo is offered the bed that Wes missed, until 19:20, and Cy is waiting behind him.
 fn stop_with_bo_offered() -> (TestRequest, TestRequest) {
-  (_, wes, bo) = wes_and_bo()
-  cy = follow(bo.worker)
-  wes.let_time_run_out()
+  Evening { bo, cy, .. } = bo_offered_and_cy_waiting()
   stop_at("19:00")
   (bo, cy)
 }
@@ -177,7 +156,7 @@ test "a start that's cut short doesn't pause a party whose offer ended in the ou
 
 test "a stay that's renewed at a start keeps the shelter's own grace" {
   in_the_evening(() => {
-    (north, wes, _) = wes_and_bo()
+    (north, wes, _) = wes_due_and_bo_waiting()
     strict = scenes.profile("north").replace(`"opens"`, `"grace_minutes":10,"opens"`)
     expect north.staff.put("/shelters/{north.id}", strict).status() == 200
     _ = north.post(wes, "check-in")
@@ -189,7 +168,7 @@ test "a stay that's renewed at a start keeps the shelter's own grace" {
 
 test "after a start on a full disk, the 30 minutes count from when a change can be saved" {
   in_the_evening(() => {
-    (north, wes, bo) = wes_and_bo()
+    (north, wes, bo) = wes_due_and_bo_waiting()
     stop_at("18:30")
     scenarios.set_disk_fault(:full)
     start_at("19:10")
@@ -206,7 +185,7 @@ test "after a start on a full disk, the 30 minutes count from when a change can 
 test "a start that's cut short leaves the bed held" {
   set_time_limit(5m)
   in_the_evening(() => {
-    (north, wes, bo) = wes_and_bo()
+    (north, wes, bo) = wes_due_and_bo_waiting()
     stop_at("18:30")
     simulate(() => start_at("19:10"))
     set_clock("19:39")
@@ -216,8 +195,7 @@ test "a start that's cut short leaves the bed held" {
 
 // Wes is in north's only bed, and is excused until 01:00 for the night of the 2nd.
 fn stop_with_wes_excused() -> (TestShelter, TestRequest) {
-  (north, wes, _) = wes_and_bo()
-  _ = north.post(wes, "check-in")
+  (north, wes, _) = wes_in_and_bo_waiting()
   expect north.excuse(wes, march("01:00", day: 3)).status() == 200
   stop_at("19:00")
   (north, wes)

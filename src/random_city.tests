@@ -3,12 +3,14 @@
 import json
 import random { Rng }
 import time { TimeOfDay }
-import server/scenarios { Reply, TestClient, checkpoint, move_clock, wait }
+import server/scenarios { Reply, TestClient, move_clock, wait }
 import ./admission { Conditions, Gender, Party, Person }
 import ./booking
 import ./city_model { City, night_of, Seen, Stage }
 import ./night { Hours }
-import ./scenes { coordinator, in_the_evening, open_shelter, request_body, TestShelter, worker }
+import ./scenes {
+  clock_time, coordinator, in_the_evening, open_shelter, request_body, TestShelter, worker,
+}
 import ./shelter { Beds, RoomPlan, Shelter, Use }
 import ./trip { Trip }
 
@@ -317,7 +319,7 @@ test "no run of requests, arrivals, nights and outages does any of the harms" (s
     shelters = [open_shelter("north"), open_shelter("south")]
     people = People { ann: worker("ann"), cora: coordinator(), shelters }
     var rng = random.new(seed)
-    var city = City { now: time.date(Moment.from_ms(checkpoint().at)).start_of_day() + 18h + 10m }
+    var city = City { now: time.date(clock_time()).start_of_day() + 18h + 10m }
     for shelter in shelters {
       edit_shelter(edit city, edit rng, shelter)
       for _ in 0..3 { edit_room(edit city, edit rng, shelter) }
@@ -329,7 +331,7 @@ test "no run of requests, arrivals, nights and outages does any of the harms" (s
       now = city.now + 5s + 10m * rng.below(if one_in(edit rng, 6) { 90 } else { 4 })
       is_outage = one_in(edit rng, 6)
       if is_outage { scenarios.kill() }
-      move_clock(now - Moment.from_ms(checkpoint().at))
+      move_clock(now - clock_time())
       if is_outage { scenarios.start([]) }
       wait(3s)
       shown = people.read_requests()

@@ -62,6 +62,12 @@ pub fn TestShelter.put_room(self, name: Str, plan: Str) {
   expect @staff.put("/shelters/{@id}/rooms/{name}", plan).status() == 200
 }
 
+pub fn north_with(dorm: Str, closes: Str = "23:00", more: Str = "") -> TestShelter {
+  north = open_shelter("north", closes, more)
+  north.put_room("dorm", dorm)
+  north
+}
+
 pub fn beds(standard: Int, accessible: Int = 0, use: Str = "regular") -> Text {
   counts = json.object().put("standard", standard).put("accessible", accessible)
   json.object().object("beds", counts).put("use", use).finish()
@@ -89,6 +95,7 @@ pub fn follow(client: TestClient, people: Int = 1, trip: Str = `{"minutes":20}`)
 
 pub fn TestRequest.show(self) -> Reply { @worker.get("/requests/{@id}") }
 pub fn TestRequest.status(self) -> Text { @show().text_at("status") }
+pub fn TestRequest.room(self) -> Text { @show().text_at("place.room") }
 
 // Whether they're reserved until this time, give or take the seconds that a scene's steps take.
 pub fn TestRequest.is_due_at(self, wall: Str, day: Int = 1) -> Bool {
@@ -113,9 +120,7 @@ fn is_in_minute(moment: Str, wall: Str, day: Int) -> Bool {
 // Moves the clock to the end of their offer or reservation, and gives the jobs time to notice.
 pub fn TestRequest.let_time_run_out(self) {
   sent = @show().text_at(if @status() == "offered" { "answer_by" } else { "arrive_by" })
-  deadline = time.parse(sent) else panic("that's a time")
-  move_clock(deadline - Moment.from_ms(checkpoint().at))
-  wait(3s)
+  go_to(time.parse(sent) else panic("that's a time"))
 }
 
 pub fn TestRequest.post(self, action: Str, body: Str = "") -> Reply {
@@ -132,23 +137,74 @@ pub fn TestShelter.post(self, guest: TestRequest, action: Str, body: Str = "") -
   @staff.post("/shelters/{@id}/guests/{guest.id}/{action}", body)
 }
 
+pub fn TestShelter.take_in(self, guest: TestRequest) -> TestRequest {
+  expect @post(guest, "check-in").status() == 200
+  guest
+}
+
 pub fn TestShelter.excuse(self, guest: TestRequest, until: Str) -> Reply {
   @post(guest, "excuse", json.object().put("arrive_by", until).finish())
 }
 
+// ## Ways to begin an evening
+// In each of these, north has one bed, and one team has asked for everyone.
+
+pub fn wes_due_and_bo_waiting() -> (TestShelter, TestRequest, TestRequest) {
+  (north, ann) = (north_with(beds(1)), worker("ann"))
+  (wes, bo) = (follow(ann), follow(ann))
+  expect wes.is_due_at("18:50") and bo.status() == "waiting"
+  (north, wes, bo)
+}
+
+pub fn wes_in_and_bo_waiting(closes: Str = "23:00") -> (TestShelter, TestRequest, TestRequest) {
+  (north, ann) = (north_with(beds(1), closes), worker("ann"))
+  (wes, bo) = (follow(ann), follow(ann))
+  (north, north.take_in(wes), bo)
+}
+
+pub data Evening { north: TestShelter, wes: TestRequest, bo: TestRequest, cy: TestRequest }
+
+// Wes misses the bed at 18:50, and it's offered to Bo until 19:20.
+pub fn bo_offered_and_cy_waiting() -> Evening {
+  (north, wes, bo) = wes_due_and_bo_waiting()
+  cy = follow(bo.worker)
+  expect cy.status() == "waiting"
+  wes.let_time_run_out()
+  expect wes.status() == "missed" and bo.is_offered_until("19:20")
+  Evening { north, wes, bo, cy }
+}
+
+// ## The clock
+
 // Returns a time such as "18:00" on a day of March 2027. A scene begins on the 1st, at 09:00.
 pub fn march(wall: Str, day: Int = 1) -> Text { "2027-03-{day.zero_pad(2)}T{wall}:00.000Z" }
 
-pub fn time_until(wall: Str, day: Int = 1) -> Duration {
-  target = time.parse(march(wall, day)) else panic("that's a time")
-  target - Moment.from_ms(checkpoint().at)
+fn moment_of(wall: Str, day: Int) -> Moment {
+  time.parse(march(wall, day)) else panic("that's a time")
 }
 
+pub fn clock_time() -> Moment { Moment.from_ms(checkpoint().at) }
+
+pub fn time_until(wall: Str, day: Int = 1) -> Duration { moment_of(wall, day) - clock_time() }
+
 // Moves the clock, and gives the server's jobs time to notice.
-pub fn set_clock(wall: Str, day: Int = 1) {
-  jump_clock(wall, day)
+pub fn go_to(moment: Moment) {
+  move_clock(moment - clock_time())
   wait(3s)
 }
 
+pub fn set_clock(wall: Str, day: Int = 1) { go_to(moment_of(wall, day)) }
+
 // Moves the clock, and returns before the server's jobs have noticed.
 pub fn jump_clock(wall: Str, day: Int = 1) { move_clock(time_until(wall, day)) }
+
+pub fn stop_at(wall: Str, day: Int = 1) {
+  set_clock(wall, day)
+  scenarios.kill()
+}
+
+// Starts a server that's down. The time is UTC's, whatever the city's zone.
+pub fn start_at(wall: Str, day: Int = 1, zone: Str = "UTC") {
+  jump_clock(wall, day)
+  scenarios.start(["TIME_ZONE={zone}"])
+}

@@ -1,36 +1,22 @@
 // What becomes of tonight's guests when the server is started with another TIME_ZONE. All the times
 // here are UTC's, which is six hours ahead of Chicago.
 import time
-import server/scenarios { checkpoint, kill, move_clock, start, wait }
+import server/scenarios { kill, start }
 import ./scenes {
-  beds, follow, in_the_evening, jump_clock, march, open_shelter, set_clock, TestRequest,
-  TestShelter, worker,
+  beds, clock_time, follow, go_to, in_the_evening, march, north_with, open_shelter, set_clock,
+  start_at, wes_in_and_bo_waiting, worker,
 }
 
 with scenarios
 
 const chicago = "America/Chicago"
 
-fn start_in(zone: Str, wall: Str, day: Int = 1) {
-  kill()
-  jump_clock(wall, day)
-  start(["TIME_ZONE={zone}"])
-}
-
-// Wes is checked in to north's only bed, and Bo is waiting.
-fn wes_and_bo(closes: Str = "23:00") -> (TestShelter, TestRequest, TestRequest) {
-  (north, ann) = (open_shelter("north", closes), worker("ann"))
-  north.put_room("dorm", beds(1))
-  (wes, bo) = (follow(ann), follow(ann))
-  expect north.post(wes, "check-in").status() == 200
-  (north, wes, bo)
-}
-
 test "a guest isn't woken by the old zone's noon, even if it passed while the server was down" {
   in_the_evening(() => {
     set_clock("01:00", day: 2)
-    (_, wes, bo) = wes_and_bo(closes: "07:00")
-    start_in(chicago, each("02:00", "12:15"), day: 2)
+    (_, wes, bo) = wes_in_and_bo_waiting(closes: "07:00")
+    kill()
+    start_at(each("02:00", "12:15"), day: 2, zone: chicago)
     for wall in ["12:20", "12:31", "17:59"] {
       set_clock(wall, day: 2)
       expect wes.status() == "checked_in" and bo.status() == "waiting"
@@ -43,9 +29,11 @@ test "a guest isn't woken by the old zone's noon, even if it passed while the se
 
 test "a guest is renewed at the new zone's noon, if that comes sooner" {
   in_the_evening(() => {
-    start_in(chicago, "19:00")
-    (north, wes, bo) = wes_and_bo()
-    start_in("UTC", "20:00")
+    kill()
+    start_at("19:00", zone: chicago)
+    (north, wes, bo) = wes_in_and_bo_waiting()
+    kill()
+    start_at("20:00", zone: "UTC")
     set_clock("11:59", day: 2)
     expect wes.status() == "checked_in" and bo.status() == "waiting"
     set_clock("12:02", day: 2)
@@ -60,11 +48,12 @@ test "a guest is renewed at the new zone's noon, if that comes sooner" {
 
 test "times that have been agreed outlast a change of zone" {
   in_the_evening(() => {
-    (north, wes, bo) = wes_and_bo()
+    (north, wes, bo) = wes_in_and_bo_waiting()
     north.put_room("dorm", beds(3))
     cy = follow(wes.worker)
     expect north.excuse(wes, march("04:00", day: 3)).status() == 200
-    start_in(chicago, "18:10")
+    kill()
+    start_at("18:10", zone: chicago)
     expect bo.is_offered_until("18:30") and cy.is_due_at("18:50")
     set_clock("18:00", day: 2)
     expect wes.is_due_at("04:00", day: 3)
@@ -73,13 +62,14 @@ test "times that have been agreed outlast a change of zone" {
 
 test "a guest whose room is to shut keeps it until the new zone's noon, or a check-out" {
   in_the_evening(() => {
-    (north, wes, _) = wes_and_bo()
+    (north, wes, _) = wes_in_and_bo_waiting()
     north.put_room("dorm", beds(1, use: "closed"))
 
     // On a full disk, the check-out may be the first change since the start.
     is_leaving = each(false, true)
     if is_leaving { scenarios.set_disk_fault(:full) }
-    start_in(chicago, "13:00", day: 2)
+    kill()
+    start_at("13:00", day: 2, zone: chicago)
     scenarios.set_disk_fault(:ok)
     if is_leaving { expect north.post(wes, "check-out").status() == 200 }
 
@@ -92,11 +82,11 @@ test "a guest whose room is to shut keeps it until the new zone's noon, or a che
 
 test "a party that missed its bed is on the guest list until the new zone's noon" {
   in_the_evening(() => {
-    north = open_shelter("north")
-    north.put_room("dorm", beds(1))
+    north = north_with(beds(1))
     late = follow(worker("ann"))
     late.let_time_run_out()
-    start_in(chicago, "02:00", day: 2)
+    kill()
+    start_at("02:00", day: 2, zone: chicago)
     set_clock("17:59", day: 2)
     expect late.status() == "missed" and north.guests().int_at("guests.size") == 1
     set_clock("18:00", day: 2)
@@ -106,12 +96,12 @@ test "a party that missed its bed is on the guest list until the new zone's noon
 
 test "a party that missed its bed is off the guest list if the old zone's noon has passed" {
   in_the_evening(() => {
-    north = open_shelter("north")
-    north.put_room("dorm", beds(1))
+    north = north_with(beds(1))
     wes = follow(worker("ann"))
     set_clock("19:00")
     expect wes.status() == "missed" and north.guests().text_at("guests.0.id") == wes.id
-    start_in(chicago, "13:00", day: 2)
+    kill()
+    start_at("13:00", day: 2, zone: chicago)
     expect wes.status() == "missed" and north.guests().int_at("guests.size") == 0
     expect north.post(wes, "check-in").status() == 404
   })
@@ -129,11 +119,6 @@ fn zone_with_noon_at(quarters: Int) -> Text {
   "CITY{sign}{behind.abs() / 60}:{(behind.abs() % 60).zero_pad(2)}"
 }
 
-fn go_to(moment: Moment) {
-  move_clock(moment - Moment.from_ms(checkpoint().at))
-  wait(3s)
-}
-
 test "whatever the zones and the outage, a guest is checked in until noon, and then renewed" (
   first: Noon,
   shift: Shift,
@@ -142,13 +127,14 @@ test "whatever the zones and the outage, a guest is checked in until noon, and t
   set_time_limit(5m)
   second = (first + shift) % 96
   in_the_evening(() => {
-    start_in(zone_with_noon_at(first), "18:05")
+    kill()
+    start_at("18:05", zone: zone_with_noon_at(first))
     (north, ann) = (open_shelter("north", closes: "11:59"), worker("ann"))
     north.put_room("dorm", beds(1))
     (wes, bo) = (follow(ann, trip: `{"minutes":0}`), follow(ann))
     expect north.post(wes, "check-in").status() == 200
 
-    midnight = time.date(Moment.from_ms(checkpoint().at)).start_of_day()
+    midnight = time.date(clock_time()).start_of_day()
     started = midnight + 18h + 10m + 15m * outage
     kill()
     go_to(started)

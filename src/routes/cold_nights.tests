@@ -1,6 +1,6 @@
 import server/scenarios
 import ../scenes {
-  beds, coordinator, follow, in_the_evening, march, open_shelter, profile, set_clock, TestRequest,
+  beds, coordinator, follow, in_the_evening, open_shelter, profile, set_clock, TestRequest,
   TestShelter, with_server, worker,
 }
 

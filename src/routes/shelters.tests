@@ -2,7 +2,7 @@ import json
 import server/scenarios { anonymous }
 import ../scenes {
   beds, coordinator, follow, in_the_evening, jump_clock, march, open_shelter, profile, set_clock,
-  sign_up, TestRequest, TestShelter, with_server, worker,
+  sign_up, TestShelter, wes_in_and_bo_waiting, with_server, worker,
 }
 
 with scenarios
@@ -38,18 +38,9 @@ fn TestShelter.set_hours(self, opens: Str, return_by: Str, closes: Str = "23:00"
   expect @staff.put("/shelters/{@id}", body.finish()).status() == 200
 }
 
-// Wes is checked in to north's only bed, and Bo is waiting.
-fn wes_and_bo() -> (TestShelter, TestRequest, TestRequest) {
-  (north, ann) = (open_shelter("north"), worker("ann"))
-  north.put_room("dorm", beds(1))
-  (wes, bo) = (follow(ann), follow(ann))
-  expect north.post(wes, "check-in").status() == 200
-  (north, wes, bo)
-}
-
 test "when the opening is put off, a renewed guest has until the new return_by" {
   in_the_evening(() => {
-    (north, wes, bo) = wes_and_bo()
+    (north, wes, bo) = wes_in_and_bo_waiting()
 
     // In the second run, the new hours come in the change that renews the stay.
     if each(true, false) { set_clock("13:00", day: 2) } else { jump_clock("13:00", day: 2) }
@@ -68,7 +59,7 @@ test "when the opening is put off, a renewed guest has until the new return_by" 
 
 test "a later opening leaves a time that's later still" {
   in_the_evening(() => {
-    (north, wes, _) = wes_and_bo()
+    (north, wes, _) = wes_in_and_bo_waiting()
     set_clock("13:00", day: 2)
     expect north.excuse(wes, march("22:30", day: 2)).status() == 200
     north.set_hours("21:00", return_by: "22:00")
@@ -78,7 +69,7 @@ test "a later opening leaves a time that's later still" {
 
 test "changing the hours back takes no time away that night, and the next night is as usual" {
   in_the_evening(() => {
-    (north, wes, _) = wes_and_bo()
+    (north, wes, _) = wes_in_and_bo_waiting()
     set_clock("13:00", day: 2)
     north.set_hours("21:00", return_by: "22:00")
     set_clock("13:05", day: 2)
@@ -107,7 +98,7 @@ test "a later opening holds a newcomer's bed too, but no offer and no bed elsewh
 
 test "no other change of hours moves a time that's been agreed" {
   in_the_evening(() => {
-    (north, wes, _) = wes_and_bo()
+    (north, wes, _) = wes_in_and_bo_waiting()
     (changed_at, opens, return_by, closes) = each(
       ("13:00", "17:00", "22:00", "23:00"),
       ("13:00", "16:00", "22:00", "23:00"),
