@@ -1,11 +1,13 @@
 // How the line is served, as workers and staff see it.
 import server/scenarios
 import ./scenes {
-  ask, beds, coordinator, follow, in_the_evening, jump_clock, march, open_shelter, profile,
-  set_clock, TestRequest, with_server, worker,
+  ask, beds, coordinator, follow, in_the_evening, jump_clock, march, open_shelter, set_clock, Terms,
+  TestRequest, with_server, worker,
 }
 
 with scenarios
+
+const only_men = `{"genders":["man"]}`
 
 test "a family that doesn't fit keeps its place, and gets the first room that does" {
   with_server(() => {
@@ -38,7 +40,7 @@ test "new beds and later hours go to the line, in order" {
     set_clock("22:45")
     north.put_room("annex", beds(1))
     expect last.status() == "waiting"
-    _ = north.staff.put("/shelters/{north.id}", profile("north", closes: "01:00"))
+    north.set_terms(Terms { closes: "01:00" })
     expect far.status() == "offered" and last.status() == "waiting"
   })
 }
@@ -176,8 +178,7 @@ test "a stay is renewed even if the shelter no longer admits the guest" {
     mo = follow(ann)
     expect north.post(mo, "check-in").text_at("party.people.0.gender") == "woman"
     set_clock("19:00")
-    only_men = profile("north", more: `,"conditions":{"genders":["man"]}`)
-    expect north.staff.put("/shelters/{north.id}", only_men).status() == 200
+    north.set_terms(Terms { conditions: only_men })
 
     set_clock("12:02", day: 2)
     expect mo.is_due_at("20:00", day: 2)
@@ -189,8 +190,7 @@ test "a stay is renewed even if the shelter no longer admits the guest" {
 test "a long grace for newcomers doesn't hold a renewed bed past the time to return" {
   with_server(() => {
     (north, ann) = (open_shelter("north"), worker("ann"))
-    patient = profile("north").replace(`"opens"`, `"grace_minutes":720,"opens"`)
-    expect north.staff.put("/shelters/{north.id}", patient).status() == 200
+    north.set_terms(Terms { grace_minutes: 720 })
     north.put_room("dorm", beds(1))
     set_clock("18:00")
     (guest, next) = (follow(ann), follow(ann))
@@ -325,11 +325,10 @@ test "a latecomer has to meet the shelter's conditions as they are now" {
     set_clock("18:00")
     late = follow(ann)
     set_clock("19:00")
-    path = "/shelters/{north.id}"
-    _ = north.staff.put(path, profile("north", more: `,"conditions":{"genders":["man"]}`))
+    north.set_terms(Terms { conditions: only_men })
     expect north.post(late, "check-in").text_at("error") == "no_beds"
 
-    _ = north.staff.put(path, profile("north"))
+    north.set_terms(Terms {})
     expect north.post(late, "check-in").status() == 200
   })
 }

@@ -4,7 +4,7 @@ import tasks
 import server/scenarios { TestClient }
 import ./scenes {
   ask, beds, coordinator, follow, in_the_evening, jump_clock, log_in, march, north_with,
-  open_shelter, profile, request_body, set_clock, TestRequest, TestShelter, worker,
+  open_shelter, request_body, set_clock, Terms, TestRequest, TestShelter, worker,
 }
 
 with scenarios
@@ -15,7 +15,7 @@ const man = `{"age":40,"gender":"man"}`
 const child = `{"age":6,"gender":"man"}`
 const in_wheelchair = `{"age":40,"gender":"woman","needs_accessible_bed":true}`
 const with_id = `,"meets":["photo_id"]`
-const needs_id = `,"conditions":{"requires":["photo_id"]}`
+const needs_id = `{"requires":["photo_id"]}`
 
 // `more` is any further fields, each after a comma.
 fn party(people: [Str], more: Str = "") -> Text {
@@ -28,7 +28,7 @@ fn TestShelter.free(self, kind: Str = "standard") -> Int {
 
 test "a waiting party that a free bed now suits is offered it, and keeps it if corrected again" {
   in_the_evening(() => {
-    (north, ann) = (north_with(beds(1), more: needs_id), worker("ann"))
+    (north, ann) = (north_with(beds(1), Terms { conditions: needs_id }), worker("ann"))
     (bo, cy) = (follow(ann), follow(ann))
     set_clock("18:10")
     reply = bo.correct(party([adult], with_id))
@@ -71,7 +71,7 @@ test "a waiting party whose room shut is reserved at once there, until return_by
     (north, wes) = (north_with(beds(1)), follow(worker("ann")))
     _ = north.post(wes, "check-in")
     north.put_room("dorm", beds(1, use: "closed"))
-    north.put_room("annex", `{"beds":{"standard":1}` + needs_id + "}")
+    north.put_room("annex", `{"beds":{"standard":1},"conditions":` + needs_id + "}")
     set_clock("13:00", day: 2)
     expect wes.status() == "waiting"
     expect wes.correct(party([adult], with_id)).status() == 200 and wes.is_due_at("20:00", day: 2)
@@ -80,7 +80,7 @@ test "a waiting party whose room shut is reserved at once there, until return_by
 
 test "a paused party stays paused, and is erased when it would have been" {
   in_the_evening(() => {
-    (north, bo) = (north_with(beds(1), more: needs_id), follow(worker("ann")))
+    (north, bo) = (north_with(beds(1), Terms { conditions: needs_id }), follow(worker("ann")))
     set_clock("18:05")
     _ = bo.post("pause")
     set_clock("18:10")
@@ -207,7 +207,7 @@ fn TestRequest.refusal_of(self, corrected: Str) -> Text {
 test "a correction that the shelter can't take is refused, and the worker can still make it" {
   in_the_evening(() => {
     (north, ann) =
-      (open_shelter("north", more: `,"conditions":{"allows_pets":false}`), worker("ann"))
+      (open_shelter("north", Terms { conditions: `{"allows_pets":false}` }), worker("ann"))
     only_women = `{"beds":{"standard":1},"conditions":{"genders":["woman"]}}`
     wes = with_beds(ann, () => north.put_room("dorm", only_women))
     bo = follow(ann, people: 5)
@@ -258,7 +258,7 @@ test "a correction goes by the conditions as they are now, unless it changes not
   in_the_evening(() => {
     north = open_shelter("north")
     wes = with_beds(worker("ann"), () => north.put_room("dorm", beds(1)))
-    expect north.staff.put("/shelters/{north.id}", profile("north", more: needs_id)).status() == 200
+    north.set_terms(Terms { conditions: needs_id })
     expect wes.refusal_of(party([older])) == "not_admitted"
     before = wes.show().body
     expect wes.correct(party([adult])).body == before
@@ -347,7 +347,7 @@ test "overflow spares an accessible bed that would be taken, but not one that's 
 
 test "a party that grows takes an accessible bed only if no shelter that suits it could spare it" {
   in_the_evening(() => {
-    (north, south) = (open_shelter("north"), open_shelter("south", more: needs_id))
+    (north, south) = (open_shelter("north"), open_shelter("south", Terms { conditions: needs_id }))
     wes = with_beds(worker("ann"), () => north.put_room("dorm", beds(1, accessible: 1)))
     south.put_room("dorm", beds(2))
     expect wes.refusal_of(party([adult, child], with_id)) == "beds_elsewhere"

@@ -4,7 +4,7 @@ import tasks
 import server/scenarios { TestClient }
 import ./scenes {
   beds, bo_offered_and_cy_waiting, Evening, follow, in_the_evening, log_in, march, open_shelter,
-  profile, set_clock, time_until, worker,
+  set_clock, Terms, time_until, worker,
 }
 
 with scenarios
@@ -98,8 +98,7 @@ test "an offer keeps its time if the shelter is to close earlier, but may be too
     (north, bo) = (open_shelter("north"), follow(worker("ann")))
     set_clock("21:45")
     north.put_room("dorm", beds(1))
-    expect north.staff.put("/shelters/{north.id}", profile("north", closes: "22:00")).status()
-      == 200
+    north.set_terms(Terms { closes: "22:00" })
     expect bo.post("accept").text_at("error") == "too_late" and bo.is_offered_until("22:15")
     expect bo.post("accept", `{"minutes":5}`).status() == 200 and bo.is_due_at("22:00")
   })

@@ -2,7 +2,7 @@
 import server/scenarios
 import ./scenes {
   beds, bo_offered_and_cy_waiting, Evening, follow, in_the_evening, march, open_shelter, set_clock,
-  start_at, stop_at, TestRequest, TestShelter, wes_due_and_bo_waiting, wes_in_and_bo_waiting,
+  start_at, stop_at, Terms, TestRequest, TestShelter, wes_due_and_bo_waiting, wes_in_and_bo_waiting,
   worker,
 }
 
@@ -157,8 +157,7 @@ test "a start that's cut short doesn't pause a party whose offer ended in the ou
 test "a stay that's renewed at a start keeps the shelter's own grace" {
   in_the_evening(() => {
     (north, wes, _) = wes_due_and_bo_waiting()
-    strict = scenes.profile("north").replace(`"opens"`, `"grace_minutes":10,"opens"`)
-    expect north.staff.put("/shelters/{north.id}", strict).status() == 200
+    north.set_terms(Terms { grace_minutes: 10 })
     _ = north.post(wes, "check-in")
     stop_at("19:00")
     start_at("21:00", day: 2)

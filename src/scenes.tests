@@ -45,25 +45,42 @@ pub fn sign_up_as(name: Str, kind: Str, value: Str) -> TestClient {
 // Returns an outreach worker, whose team has the same name.
 pub fn worker(name: Str) -> TestClient { sign_up_as(name, "outreach", name) }
 
-pub data TestShelter { id: Text, staff: TestClient }
+pub data TestShelter { id: Text, name: Text, staff: TestClient }
 
-// `more` is any further fields, each after a comma.
-pub fn profile(name: Str, closes: Str = "23:00", more: Str = "") -> Text {
-  hours = json.object().put("opens", "17:00").put("return_by", "20:00").put("closes", closes)
-  `{"name":"` + name + `","address":"1 Main St","hours":` + hours.finish() + more + "}"
+// A shelter's hours and conditions. `conditions` is JSON, and whatever is none isn't sent.
+pub data Terms {
+  opens: Text = "17:00",
+  return_by: Text = "20:00",
+  closes: Text = "23:00",
+  grace_minutes: Int? = none,
+  conditions: Text? = none,
 }
 
-pub fn open_shelter(name: Str, closes: Str = "23:00", more: Str = "") -> TestShelter {
-  id = coordinator().post("/shelters", profile(name, closes, more)).text_at("id")
-  TestShelter { id, staff: sign_up_as("{name}-staff", "shelter", id) }
+pub fn profile(name: Str, terms: Terms = Terms {}) -> Text {
+  var hours = json.object()
+    .put("opens", terms.opens)
+    .put("return_by", terms.return_by)
+    .put("closes", terms.closes)
+  if terms.grace_minutes is some(minutes) { hours = hours.put("grace_minutes", minutes) }
+  conditions = if terms.conditions is some(sent) { `,"conditions":` + sent } else { "" }
+  `{"name":"` + name + `","address":"1 Main St","hours":` + hours.finish() + conditions + "}"
+}
+
+pub fn open_shelter(name: Str, terms: Terms = Terms {}) -> TestShelter {
+  id = coordinator().post("/shelters", profile(name, terms)).text_at("id")
+  TestShelter { id, name, staff: sign_up_as("{name}-staff", "shelter", id) }
+}
+
+pub fn TestShelter.set_terms(self, terms: Terms) {
+  expect @staff.put("/shelters/{@id}", profile(@name, terms)).status() == 200
 }
 
 pub fn TestShelter.put_room(self, name: Str, plan: Str) {
   expect @staff.put("/shelters/{@id}/rooms/{name}", plan).status() == 200
 }
 
-pub fn north_with(dorm: Str, closes: Str = "23:00", more: Str = "") -> TestShelter {
-  north = open_shelter("north", closes, more)
+pub fn north_with(dorm: Str, terms: Terms = Terms {}) -> TestShelter {
+  north = open_shelter("north", terms)
   north.put_room("dorm", dorm)
   north
 }
@@ -156,8 +173,8 @@ pub fn wes_due_and_bo_waiting() -> (TestShelter, TestRequest, TestRequest) {
   (north, wes, bo)
 }
 
-pub fn wes_in_and_bo_waiting(closes: Str = "23:00") -> (TestShelter, TestRequest, TestRequest) {
-  (north, ann) = (north_with(beds(1), closes), worker("ann"))
+pub fn wes_in_and_bo_waiting(terms: Terms = Terms {}) -> (TestShelter, TestRequest, TestRequest) {
+  (north, ann) = (north_with(beds(1), terms), worker("ann"))
   (wes, bo) = (follow(ann), follow(ann))
   (north, north.take_in(wes), bo)
 }

@@ -4,7 +4,7 @@ import time
 import server/scenarios { kill, start }
 import ./scenes {
   beds, clock_time, follow, go_to, in_the_evening, march, north_with, open_shelter, set_clock,
-  start_at, wes_in_and_bo_waiting, worker,
+  start_at, Terms, wes_in_and_bo_waiting, worker,
 }
 
 with scenarios
@@ -14,7 +14,7 @@ const chicago = "America/Chicago"
 test "a guest isn't woken by the old zone's noon, even if it passed while the server was down" {
   in_the_evening(() => {
     set_clock("01:00", day: 2)
-    (_, wes, bo) = wes_in_and_bo_waiting(closes: "07:00")
+    (_, wes, bo) = wes_in_and_bo_waiting(Terms { closes: "07:00" })
     kill()
     start_at(each("02:00", "12:15"), day: 2, zone: chicago)
     for wall in ["12:20", "12:31", "17:59"] {
@@ -129,7 +129,7 @@ test "whatever the zones and the outage, a guest is checked in until noon, and t
   in_the_evening(() => {
     kill()
     start_at("18:05", zone: zone_with_noon_at(first))
-    (north, ann) = (open_shelter("north", closes: "11:59"), worker("ann"))
+    (north, ann) = (open_shelter("north", Terms { closes: "11:59" }), worker("ann"))
     north.put_room("dorm", beds(1))
     (wes, bo) = (follow(ann, trip: `{"minutes":0}`), follow(ann))
     expect north.post(wes, "check-in").status() == 200

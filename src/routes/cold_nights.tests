@@ -1,6 +1,6 @@
 import server/scenarios
 import ../scenes {
-  beds, coordinator, follow, in_the_evening, open_shelter, profile, set_clock, TestRequest,
+  beds, coordinator, follow, in_the_evening, open_shelter, set_clock, Terms, TestRequest,
   TestShelter, with_server, worker,
 }
 
@@ -110,8 +110,7 @@ test "a guest whose room shut has until return_by as it is now, after a restart 
     scenarios.power_loss()
     scenarios.start([])
     expect wes.post("rejoin", `{"minutes":5}`).status() == 200
-    later = profile("north").replace("20:00", "21:00")
-    expect north.staff.put("/shelters/{north.id}", later).status() == 200
+    north.set_terms(Terms { return_by: "21:00" })
     north.put_room("dorm", beds(1))
     expect wes.is_due_at("21:00", day: 2)
   })

@@ -1,8 +1,7 @@
-import json
 import server/scenarios { anonymous }
 import ../scenes {
   beds, coordinator, follow, in_the_evening, jump_clock, march, open_shelter, profile, set_clock,
-  sign_up, TestShelter, wes_in_and_bo_waiting, with_server, worker,
+  sign_up, Terms, wes_in_and_bo_waiting, with_server, worker,
 }
 
 with scenarios
@@ -19,10 +18,10 @@ test "only a coordinator can add a shelter" {
 test "only its own staff can change a shelter's hours" {
   with_server(() => {
     (north, south) = (open_shelter("north"), open_shelter("south"))
-    (path, later) = ("/shelters/{north.id}", profile("north", closes: "02:00"))
+    (path, later) = ("/shelters/{north.id}", profile("north", Terms { closes: "02:00" }))
     expect south.staff.put(path, later).status() == 403
     expect coordinator().put(path, later).status() == 403
-    expect north.staff.put(path, profile("north", closes: "19:00")).status() == 400
+    expect north.staff.put(path, profile("north", Terms { closes: "19:00" })).status() == 400
     expect north.staff.put(path, later).status() == 200
 
     // A scene begins in the morning, which is the end of the night before.
@@ -32,19 +31,13 @@ test "only its own staff can change a shelter's hours" {
   })
 }
 
-fn TestShelter.set_hours(self, opens: Str, return_by: Str, closes: Str = "23:00") {
-  hours = json.object().put("opens", opens).put("return_by", return_by).put("closes", closes)
-  body = json.object().put("name", "north").put("address", "1 Main St").object("hours", hours)
-  expect @staff.put("/shelters/{@id}", body.finish()).status() == 200
-}
-
 test "when the opening is put off, a renewed guest has until the new return_by" {
   in_the_evening(() => {
     (north, wes, bo) = wes_in_and_bo_waiting()
 
     // In the second run, the new hours come in the change that renews the stay.
     if each(true, false) { set_clock("13:00", day: 2) } else { jump_clock("13:00", day: 2) }
-    north.set_hours("21:00", return_by: "22:00")
+    north.set_terms(Terms { opens: "21:00", return_by: "22:00" })
     expect wes.is_due_at("22:00", day: 2)
 
     if each(true, false) {
@@ -62,7 +55,7 @@ test "a later opening leaves a time that's later still" {
     (north, wes, _) = wes_in_and_bo_waiting()
     set_clock("13:00", day: 2)
     expect north.excuse(wes, march("22:30", day: 2)).status() == 200
-    north.set_hours("21:00", return_by: "22:00")
+    north.set_terms(Terms { opens: "21:00", return_by: "22:00" })
     expect wes.is_due_at("22:30", day: 2)
   })
 }
@@ -71,9 +64,9 @@ test "changing the hours back takes no time away that night, and the next night 
   in_the_evening(() => {
     (north, wes, _) = wes_in_and_bo_waiting()
     set_clock("13:00", day: 2)
-    north.set_hours("21:00", return_by: "22:00")
+    north.set_terms(Terms { opens: "21:00", return_by: "22:00" })
     set_clock("13:05", day: 2)
-    north.set_hours("17:00", return_by: "20:00")
+    north.set_terms(Terms {})
     expect wes.is_due_at("22:00", day: 2)
 
     set_clock("21:30", day: 2)
@@ -90,7 +83,7 @@ test "a later opening holds a newcomer's bed too, but no offer and no bed elsewh
     (elsewhere, offered) = (follow(ann), follow(ann))
     north.put_room("dorm", beds(2))
     newcomer = follow(ann)
-    north.set_hours("23:30", return_by: "00:30", closes: "02:00")
+    north.set_terms(Terms { opens: "23:30", return_by: "00:30", closes: "02:00" })
     expect newcomer.is_due_at("00:30", day: 2)
     expect offered.is_offered_until("18:30") and elsewhere.is_due_at("18:50")
   })
@@ -108,7 +101,7 @@ test "no other change of hours moves a time that's been agreed" {
     )
 
     set_clock(changed_at, day: 2)
-    north.set_hours(opens, return_by, closes)
+    north.set_terms(Terms { opens, return_by, closes })
     expect wes.is_due_at("20:00", day: 2)
   })
 }
