@@ -1,8 +1,8 @@
 // How the line is served, as workers and staff see it.
 import server/scenarios
 import ./scenes {
-  ask, beds, coordinator, follow, in_the_evening, jump_clock, march, open_shelter, set_clock, Terms,
-  TestRequest, with_server, worker,
+  ask, beds, coordinator, follow, in_the_evening, jump_clock, march, north_with, open_shelter,
+  set_clock, Terms, with_server, worker,
 }
 
 with scenarios
@@ -10,10 +10,8 @@ with scenarios
 const only_men = `{"genders":["man"]}`
 
 test "a family that doesn't fit keeps its place, and gets the first room that does" {
-  with_server(() => {
-    (north, ann) = (open_shelter("north"), worker("ann"))
-    north.put_room("dorm", beds(3))
-    set_clock("18:00")
+  in_the_evening(() => {
+    (_, ann) = (north_with(beds(3)), worker("ann"))
     first = follow(ann, people: 2)
     family = follow(ann, people: 3)
     single = follow(ann)
@@ -47,8 +45,7 @@ test "new beds and later hours go to the line, in order" {
 
 test "those who ask after closing time are placed at noon" {
   with_server(() => {
-    (north, ann) = (open_shelter("north"), worker("ann"))
-    north.put_room("dorm", beds(1))
+    (_, ann) = (north_with(beds(1)), worker("ann"))
     early = follow(ann)
     set_clock("11:59")
     expect early.status() == "waiting"
@@ -60,8 +57,7 @@ test "those who ask after closing time are placed at noon" {
 
 test "a missed bed goes to the first in line who can still get there" {
   with_server(() => {
-    (north, ann) = (open_shelter("north"), worker("ann"))
-    north.put_room("dorm", beds(1))
+    (_, ann) = (north_with(beds(1)), worker("ann"))
     set_clock("21:00")
     (absent, far, near) = (follow(ann), follow(ann, trip: `{"minutes":75}`), follow(ann))
     set_clock("21:49")
@@ -75,8 +71,7 @@ test "a missed bed goes to the first in line who can still get there" {
 
 test "beds that are missed at the same time go to a family before those behind it" {
   with_server(() => {
-    (north, ann) = (open_shelter("north"), worker("ann"))
-    north.put_room("dorm", beds(2))
+    (_, ann) = (north_with(beds(2)), worker("ann"))
     set_clock("13:00")
     for _ in 0..2 {
       expect follow(ann).show().text_at("arrive_by") == march("17:30")
@@ -89,10 +84,8 @@ test "beds that are missed at the same time go to a family before those behind i
 }
 
 test "an excused guest's bed is kept, even past closing time and a restart" {
-  with_server(() => {
-    (north, ann) = (open_shelter("north"), worker("ann"))
-    north.put_room("dorm", beds(1))
-    set_clock("18:00")
+  in_the_evening(() => {
+    (north, ann) = (north_with(beds(1)), worker("ann"))
     (late, next) = (follow(ann), follow(ann))
     expect north.excuse(late, march("01:00", day: 2)).status() == 200
     expect north.excuse(late, march("22:00")).status() == 409
@@ -108,10 +101,8 @@ test "an excused guest's bed is kept, even past closing time and a restart" {
 }
 
 test "a party that missed a bed can go back to its place in line" {
-  with_server(() => {
-    (north, ann) = (open_shelter("north"), worker("ann"))
-    north.put_room("dorm", beds(2))
-    set_clock("18:00")
+  in_the_evening(() => {
+    (_, ann) = (north_with(beds(2)), worker("ann"))
     (family, second, third) = (follow(ann, people: 2), follow(ann), follow(ann, people: 2))
     expect family.post("rejoin", `{"minutes":5}`).status() == 409
 
@@ -123,10 +114,9 @@ test "a party that missed a bed can go back to its place in line" {
 }
 
 test "a party that declines a shelter keeps its place, and isn't sent there again" {
-  with_server(() => {
+  in_the_evening(() => {
     (north, south, ann) = (open_shelter("north"), open_shelter("south"), worker("ann"))
     north.put_room("dorm", beds(2))
-    set_clock("18:00")
     (wary, pair) = (follow(ann), follow(ann, people: 2))
     expect wary.post("decline").int_at("place_in_line") == 1
     expect pair.post("accept").status() == 200 and north.guests().int_at("guests.size") == 1
@@ -139,10 +129,8 @@ test "a party that declines a shelter keeps its place, and isn't sent there agai
 }
 
 test "someone who turns up late is taken in that night, but not in another's bed" {
-  with_server(() => {
-    (north, ann) = (open_shelter("north"), worker("ann"))
-    north.put_room("dorm", beds(2))
-    set_clock("18:00")
+  in_the_evening(() => {
+    (north, ann) = (north_with(beds(2)), worker("ann"))
     (lucky, unlucky, next) = (follow(ann), follow(ann), follow(ann))
     set_clock("19:00")
     expect north.post(lucky, "check-in").text_at("status") == "checked_in"
@@ -155,10 +143,8 @@ test "someone who turns up late is taken in that night, but not in another's bed
 }
 
 test "a stay is renewed ahead of the line, until the guest doesn't come back" {
-  with_server(() => {
-    (north, ann) = (open_shelter("north"), worker("ann"))
-    north.put_room("dorm", beds(1))
-    set_clock("18:00")
+  in_the_evening(() => {
+    (north, ann) = (north_with(beds(1)), worker("ann"))
     (guest, next) = (follow(ann), follow(ann))
     for day in 2..=3 {
       expect north.post(guest, "check-in").status() == 200
@@ -173,8 +159,7 @@ test "a stay is renewed ahead of the line, until the guest doesn't come back" {
 
 test "a stay is renewed even if the shelter no longer admits the guest" {
   in_the_evening(() => {
-    (north, ann) = (open_shelter("north"), worker("ann"))
-    north.put_room("dorm", beds(1))
+    (north, ann) = (north_with(beds(1)), worker("ann"))
     mo = follow(ann)
     expect north.post(mo, "check-in").text_at("party.people.0.gender") == "woman"
     set_clock("19:00")
@@ -188,11 +173,10 @@ test "a stay is renewed even if the shelter no longer admits the guest" {
 }
 
 test "a long grace for newcomers doesn't hold a renewed bed past the time to return" {
-  with_server(() => {
+  in_the_evening(() => {
     (north, ann) = (open_shelter("north"), worker("ann"))
     north.set_terms(Terms { grace_minutes: 720 })
     north.put_room("dorm", beds(1))
-    set_clock("18:00")
     (guest, next) = (follow(ann), follow(ann))
     _ = north.post(guest, "check-in")
 
@@ -204,10 +188,8 @@ test "a long grace for newcomers doesn't hold a renewed bed past the time to ret
 }
 
 test "a guest can be excused in the morning for the coming night" {
-  with_server(() => {
-    (north, ann) = (open_shelter("north"), worker("ann"))
-    north.put_room("dorm", beds(2))
-    set_clock("18:00")
+  in_the_evening(() => {
+    (north, ann) = (north_with(beds(2)), worker("ann"))
     (late, other) = (follow(ann), follow(ann))
     for guest in [late, other] { _ = north.post(guest, "check-in") }
 
@@ -224,65 +206,9 @@ test "a guest can be excused in the morning for the coming night" {
   })
 }
 
-test "at renewal, an accessible bed that isn't needed is swapped for a standard one" {
-  with_server(() => {
-    (north, ann) = (open_shelter("north"), worker("ann"))
-    north.put_room("dorm", beds(1, accessible: 1))
-    set_clock("18:00")
-    (leaving, staying) = (follow(ann), follow(ann))
-    for guest in [leaving, staying] { _ = north.post(guest, "check-in") }
-    expect staying.show().int_at("place.beds.accessible") == 1
-
-    person = `{"age":70,"gender":"man","needs_accessible_bed":true}`
-    body = `{"name":"Wes","party":{"people":[` + person + `]},"trip":{"minutes":5}}`
-    wes = TestRequest { id: ann.post("/requests", body).text_at("id"), worker: ann }
-    _ = north.post(leaving, "check-out")
-    expect wes.status() == "waiting"
-
-    set_clock("12:00", day: 2)
-    expect staying.show().json_at("place.beds") == `{"standard":1,"accessible":0}`
-    expect wes.show().json_at("place.beds") == `{"standard":0,"accessible":1}`
-  })
-}
-
-test "a stay survives an outage that lasts past the time to return" {
-  with_server(() => {
-    (north, ann) = (open_shelter("north"), worker("ann"))
-    north.put_room("dorm", beds(1))
-    set_clock("18:00")
-    (guest, next) = (follow(ann), follow(ann))
-    _ = north.post(guest, "check-in")
-
-    scenarios.kill()
-    set_clock("21:00", day: 3)
-    scenarios.start([])
-    scenarios.wait(3s)
-    expect guest.show().text_at("arrive_by").starts_with("2027-03-03T21:30")
-    expect next.status() == "waiting"
-  })
-}
-
-test "a stay survives an outage that lasts past closing time" {
-  with_server(() => {
-    (north, ann) = (open_shelter("north"), worker("ann"))
-    north.put_room("dorm", beds(1))
-    set_clock("18:00")
-    (guest, next) = (follow(ann), follow(ann))
-    _ = north.post(guest, "check-in")
-
-    scenarios.kill()
-    set_clock("03:00", day: 3)
-    scenarios.start([])
-    for wall in ["03:01", "06:00", "12:00"] { set_clock(wall, day: 3) }
-    expect guest.show().text_at("arrive_by") == march("20:00", day: 3)
-    expect next.status() == "waiting"
-  })
-}
-
 test "a request that comes before the jobs have run doesn't jump the line" {
   with_server(() => {
-    (north, ann) = (open_shelter("north"), worker("ann"))
-    north.put_room("dorm", beds(1))
+    (north, ann) = (north_with(beds(1)), worker("ann"))
     early = follow(ann)
     jump_clock("12:01")
     expect ask(ann).int_at("place_in_line") == 1 and early.status() == "offered"
@@ -297,8 +223,7 @@ test "a request that comes before the jobs have run doesn't jump the line" {
 
 test "a party that was too late gets the bed first, once the clocks say that it isn't" {
   with_server(() => {
-    (north, ann) = (open_shelter("north"), worker("ann"))
-    north.put_room("dorm", beds(1))
+    (_, ann) = (north_with(beds(1)), worker("ann"))
     set_clock("22:50")
     first = follow(ann)
     expect first.status() == "waiting"
@@ -319,10 +244,8 @@ test "a party that was too late gets the bed first, once the clocks say that it 
 }
 
 test "a latecomer has to meet the shelter's conditions as they are now" {
-  with_server(() => {
-    (north, ann) = (open_shelter("north"), worker("ann"))
-    north.put_room("dorm", beds(1))
-    set_clock("18:00")
+  in_the_evening(() => {
+    (north, ann) = (north_with(beds(1)), worker("ann"))
     late = follow(ann)
     set_clock("19:00")
     north.set_terms(Terms { conditions: only_men })
@@ -334,11 +257,10 @@ test "a latecomer has to meet the shelter's conditions as they are now" {
 }
 
 test "a guest in overflow can be excused only if the next night is cold" {
-  with_server(() => {
+  in_the_evening(() => {
     (north, ann, cora) = (open_shelter("north"), worker("ann"), coordinator())
     north.put_room("hall", beds(1, use: "overflow"))
     _ = cora.put("/cold-nights/2027-03-01", "")
-    set_clock("18:00")
     guest = follow(ann)
     _ = north.post(guest, "check-in")
     expect north.excuse(guest, march("23:30", day: 2)).text_at("error") == "room_closed"
@@ -346,53 +268,5 @@ test "a guest in overflow can be excused only if the next night is cold" {
     _ = cora.delete("/cold-nights/2027-03-01")
     _ = cora.put("/cold-nights/2027-03-02", "")
     expect north.excuse(guest, march("23:30", day: 2)).status() == 200
-  })
-}
-
-test "a guest is moved out of an accessible bed into overflow only from overflow" {
-  with_server(() => {
-    (north, ann, cora) = (open_shelter("north"), worker("ann"), coordinator())
-    use = each("regular", "overflow")
-    for night in ["2027-03-01", "2027-03-02"] { _ = cora.put("/cold-nights/{night}", "") }
-    north.put_room("dorm", beds(0, accessible: 1, use: use))
-    set_clock("18:00")
-    guest = follow(ann)
-    _ = north.post(guest, "check-in")
-    north.put_room("hall", beds(1, use: "overflow"))
-
-    set_clock("12:00", day: 2)
-    expect guest.show().text_at("place.room") == if use == "regular" { "dorm" } else { "hall" }
-  })
-}
-
-test "at renewal, a family is moved out of accessible beds together" {
-  with_server(() => {
-    (north, ann) = (open_shelter("north"), worker("ann"))
-    north.put_room("dorm", beds(1, accessible: 2))
-    set_clock("18:00")
-    family = follow(ann, people: 3)
-    _ = north.post(family, "check-in")
-    north.put_room("annex", beds(3))
-
-    set_clock("12:00", day: 2)
-    expect family.show().text_at("place.room") == "annex"
-    expect family.show().json_at("place.beds") == `{"standard":3,"accessible":0}`
-  })
-}
-
-test "a standard bed that one move frees goes to a guest who was looked at earlier" {
-  with_server(() => {
-    (north, ann) = (open_shelter("north"), worker("ann"))
-    north.put_room("dorm", beds(0, accessible: 1))
-    set_clock("18:00")
-    single = follow(ann)
-    north.put_room("dorm", beds(1, accessible: 2))
-    pair = follow(ann, people: 2)
-    for guest in [single, pair] { _ = north.post(guest, "check-in") }
-    north.put_room("twin", `{"beds":{"standard":2},"conditions":{"min_party_size":2}}`)
-
-    set_clock("12:00", day: 2)
-    expect pair.show().text_at("place.room") == "twin"
-    expect single.show().json_at("place.beds") == `{"standard":1,"accessible":0}`
   })
 }

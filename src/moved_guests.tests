@@ -1,12 +1,76 @@
-// Who gets a free bed at noon: those who are waiting, or a guest who'd leave an accessible one.
+// How renewed guests are moved out of accessible beds, and whether they or the line go first.
 import server/scenarios
 import ./scenes {
-  beds, follow, in_the_evening, open_shelter, set_clock, TestRequest, TestShelter, worker,
+  beds, coordinator, follow, in_the_evening, north_with, open_shelter, set_clock, TestRequest,
+  TestShelter, worker,
 }
 
 with scenarios
 
 const twin = `{"beds":{"standard":2},"conditions":{"min_party_size":2}}`
+const triple = `{"beds":{"standard":3},"conditions":{"min_party_size":3}}`
+
+test "at renewal, an accessible bed that isn't needed is swapped for a standard one" {
+  in_the_evening(() => {
+    (north, ann) = (north_with(beds(1, accessible: 1)), worker("ann"))
+    (leaving, staying) = (follow(ann), follow(ann))
+    for guest in [leaving, staying] { _ = north.post(guest, "check-in") }
+    expect staying.show().int_at("place.beds.accessible") == 1
+
+    person = `{"age":70,"gender":"man","needs_accessible_bed":true}`
+    body = `{"name":"Wes","party":{"people":[` + person + `]},"trip":{"minutes":5}}`
+    wes = TestRequest { id: ann.post("/requests", body).text_at("id"), worker: ann }
+    _ = north.post(leaving, "check-out")
+    expect wes.status() == "waiting"
+
+    set_clock("12:00", day: 2)
+    expect staying.show().json_at("place.beds") == `{"standard":1,"accessible":0}`
+    expect wes.show().json_at("place.beds") == `{"standard":0,"accessible":1}`
+  })
+}
+
+test "a guest is moved out of an accessible bed into overflow only from overflow" {
+  in_the_evening(() => {
+    (north, ann, cora) = (open_shelter("north"), worker("ann"), coordinator())
+    use = each("regular", "overflow")
+    for night in ["2027-03-01", "2027-03-02"] { _ = cora.put("/cold-nights/{night}", "") }
+    north.put_room("dorm", beds(0, accessible: 1, use: use))
+    guest = follow(ann)
+    _ = north.post(guest, "check-in")
+    north.put_room("hall", beds(1, use: "overflow"))
+
+    set_clock("12:00", day: 2)
+    expect guest.show().text_at("place.room") == if use == "regular" { "dorm" } else { "hall" }
+  })
+}
+
+test "at renewal, a family is moved out of accessible beds together" {
+  in_the_evening(() => {
+    (north, ann) = (north_with(beds(1, accessible: 2)), worker("ann"))
+    family = follow(ann, people: 3)
+    _ = north.post(family, "check-in")
+    north.put_room("annex", beds(3))
+
+    set_clock("12:00", day: 2)
+    expect family.show().text_at("place.room") == "annex"
+    expect family.show().json_at("place.beds") == `{"standard":3,"accessible":0}`
+  })
+}
+
+test "a standard bed that one move frees goes to a guest who was looked at earlier" {
+  in_the_evening(() => {
+    (north, ann) = (north_with(beds(0, accessible: 1)), worker("ann"))
+    single = follow(ann)
+    north.put_room("dorm", beds(1, accessible: 2))
+    pair = follow(ann, people: 2)
+    for guest in [single, pair] { _ = north.post(guest, "check-in") }
+    north.put_room("twin", twin)
+
+    set_clock("12:00", day: 2)
+    expect pair.show().text_at("place.room") == "twin"
+    expect single.show().json_at("place.beds") == `{"standard":1,"accessible":0}`
+  })
+}
 
 data Morning { north: TestShelter, mo: TestRequest, wes: TestRequest }
 
@@ -137,7 +201,7 @@ test "if the line leaves too little for one guest, the next who can use it is mo
     )
 
     set_clock("08:00", day: 2)
-    north.put_room("triple", `{"beds":{"standard":3},"conditions":{"min_party_size":3}}`)
+    north.put_room("triple", triple)
     expect mo.post("rejoin", `{"minutes":20}`).status() == 200
     set_clock("12:02", day: 2)
     expect mo.room() == "dorm" and guests.map(each => each.room()) == ["annex", "dorm", "triple"]
@@ -172,7 +236,7 @@ test "a single standard bed that a move frees goes to an earlier couple in the s
     expect family.show().json_at("place.beds") == `{"standard":1,"accessible":2}`
 
     set_clock("08:00", day: 2)
-    north.put_room("triple", `{"beds":{"standard":3},"conditions":{"min_party_size":3}}`)
+    north.put_room("triple", triple)
     set_clock("12:02", day: 2)
     expect family.is_due_at("20:00", day: 2) and family.room() == "triple"
     expect couple.is_due_at("20:00", day: 2) and couple.room() == "dorm"

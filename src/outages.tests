@@ -154,6 +154,28 @@ test "a start that's cut short doesn't pause a party whose offer ended in the ou
   })
 }
 
+test "a stay survives an outage that lasts past the time to return" {
+  in_the_evening(() => {
+    (_, wes, bo) = wes_in_and_bo_waiting()
+    scenarios.kill()
+    start_at("21:00", day: 3)
+    scenarios.wait(3s)
+    expect wes.show().text_at("arrive_by").starts_with("2027-03-03T21:30")
+    expect bo.status() == "waiting"
+  })
+}
+
+test "a stay survives an outage that lasts past closing time" {
+  in_the_evening(() => {
+    (_, wes, bo) = wes_in_and_bo_waiting()
+    scenarios.kill()
+    start_at("03:00", day: 3)
+    for wall in ["03:01", "06:00", "12:00"] { set_clock(wall, day: 3) }
+    expect wes.show().text_at("arrive_by") == march("20:00", day: 3)
+    expect bo.status() == "waiting"
+  })
+}
+
 test "a stay that's renewed at a start keeps the shelter's own grace" {
   in_the_evening(() => {
     (north, wes, _) = wes_due_and_bo_waiting()

@@ -1,16 +1,15 @@
 import server/scenarios
 import ../scenes {
   beds, coordinator, follow, in_the_evening, open_shelter, set_clock, Terms, TestRequest,
-  TestShelter, with_server, worker,
+  TestShelter, worker,
 }
 
 with scenarios
 
 test "overflow opens to the line when a coordinator declares a cold night" {
-  with_server(() => {
+  in_the_evening(() => {
     (north, ann, cora) = (open_shelter("north"), worker("ann"), coordinator())
     north.put_room("hall", beds(3, use: "overflow"))
-    set_clock("18:00")
     first = follow(ann)
     for outsider in [north.staff, ann] {
       expect outsider.put("/cold-nights/2027-03-01", "").status() == 403
@@ -48,11 +47,10 @@ test "a night can be declared cold up to a year ahead, any number of times, and 
 }
 
 test "an overflow stay lasts as long as the cold, and then has its place in line" {
-  with_server(() => {
+  in_the_evening(() => {
     (north, ann, cora) = (open_shelter("north"), worker("ann"), coordinator())
     north.put_room("hall", beds(1, use: "overflow"))
     for night in ["2027-03-01", "2027-03-02"] { _ = cora.put("/cold-nights/{night}", "") }
-    set_clock("18:00")
     (guest, next) = (follow(ann), follow(ann))
     _ = north.post(guest, "check-in")
 

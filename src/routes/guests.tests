@@ -1,15 +1,12 @@
 import server/scenarios { anonymous, checkpoint }
-import ../scenes {
-  beds, coordinator, follow, in_the_evening, open_shelter, set_clock, with_server, worker,
-}
+import ../scenes { beds, coordinator, follow, in_the_evening, open_shelter, worker }
 
 with scenarios
 
 test "a guest is checked in, and their bed goes to the line when they check out" {
-  with_server(() => {
+  in_the_evening(() => {
     (north, ann) = (open_shelter("north"), worker("ann"))
     north.put_room("dorm", beds(1))
-    set_clock("18:00")
     (guest, next) = (follow(ann), follow(ann))
     expect north.post(next, "check-in").status() == 404
     expect north.post(guest, "check-out").status() == 409  // That would release the bed early.
@@ -46,10 +43,9 @@ test "the guest list comes in pages of up to 200, oldest first" {
 }
 
 test "only a shelter's own staff see its guest list" {
-  with_server(() => {
+  in_the_evening(() => {
     (north, south, ann) = (open_shelter("north"), open_shelter("south"), worker("ann"))
     north.put_room("dorm", beds(1))
-    set_clock("18:00")
     since = checkpoint()
     guest = follow(ann)
     expect north.guests().text_at("guests.0.name") == "Guest of ann"

@@ -1,8 +1,8 @@
 import tasks
 import server/scenarios
 import ../scenes {
-  add_coordinator, beds, coordinator, follow, id_of, open_shelter, set_clock, sign_up, with_server,
-  worker,
+  add_coordinator, beds, coordinator, follow, id_of, in_the_evening, open_shelter, sign_up,
+  with_server, worker,
 }
 
 with scenarios
@@ -74,10 +74,9 @@ test "a session can't set a password without the old one, or touch another accou
 }
 
 test "someone who has left a shelter can't get a guest's name by repeating a request" {
-  with_server(() => {
+  in_the_evening(() => {
     (north, ann, cora) = (open_shelter("north"), worker("ann"), coordinator())
     north.put_room("dorm", beds(1))
-    set_clock("18:00")
     check_in = "/shelters/{north.id}/guests/{follow(ann).id}/check-in"
     repeater = north.staff.with_header("idempotency-key", "first")
     for _ in 0..2 {

@@ -8,10 +8,9 @@ import ../scenes {
 with scenarios
 
 test "a worker is told the room and the arrival time, or the place in line" {
-  with_server(() => {
+  in_the_evening(() => {
     (north, ann) = (open_shelter("north"), worker("ann"))
     north.put_room("dorm", beds(2))
-    set_clock("18:00")
 
     expect ask(ann, people: 3).text_at("status") == "waiting"
     placed = ask(ann, people: 2)
@@ -78,10 +77,9 @@ test "at the ends of the calendar, each route takes just the times that it can s
 }
 
 test "when several workers ask for the last bed at once, one of them gets it" {
-  with_server(() => {
+  in_the_evening(() => {
     (north, ann) = (open_shelter("north"), worker("ann"))
     north.put_room("dorm", beds(1))
-    set_clock("18:00")
     statuses = simulate(only: [], () => tasks.map_index(3, _ => ask(ann).text_at("status")))
     expect statuses.sorted() == ["reserved", "waiting", "waiting"]
   })
@@ -106,9 +104,8 @@ test "a request is erased 30 days after it ends, and never while it's waiting" {
 }
 
 test "a paused party is out of the line, and has its first place again when it rejoins" {
-  with_server(() => {
+  in_the_evening(() => {
     (north, ann) = (open_shelter("north"), worker("ann"))
-    set_clock("18:00")
     (away, second, third) = (follow(ann), follow(ann), follow(ann))
     paused = away.post("pause")
     expect paused.text_at("status") == "paused" and not paused.contains("place_in_line")

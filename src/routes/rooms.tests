@@ -1,5 +1,5 @@
 import server/scenarios
-import ../scenes { ask, beds, open_shelter, set_clock, with_server, worker }
+import ../scenes { ask, beds, in_the_evening, open_shelter, with_server, worker }
 
 with scenarios
 
@@ -31,11 +31,10 @@ test "a shelter has at most 50 rooms" {
 }
 
 test "beds that are held can't be taken away" {
-  with_server(() => {
+  in_the_evening(() => {
     (north, ann) = (open_shelter("north"), worker("ann"))
     dorm = "/shelters/{north.id}/rooms/dorm"
     north.put_room("dorm", beds(3))
-    set_clock("18:00")
     for _ in 0..2 { _ = ask(ann) }
 
     expect north.staff.put(dorm, beds(1, accessible: 2)).status() == 409
