@@ -8,13 +8,13 @@ import ./admission { Applicant, Party }
 import ./booking { Booking, Place, ShutOut, Status, Stay }
 import ./fairness {
   can_go_to, free_in, has_room_for, is_best_in_city, is_best_regular_place, is_fair_correction,
-  is_fair_in_shelter, is_fair_move, is_fair_offer, is_line_served, is_passed_over, jumps_nobody,
+  is_fair_in_shelter, is_fair_move, is_fair_choice, is_line_served, is_passed_over, jumps_nobody,
   keeps_return_by, nothing_suits, others_are_still_passed_over, suits, is_fair_answer_by,
   is_fair_arrive_by, is_opening_put_off, waits_for_openings, was_shut_out,
 }
 import ./night { Night, night_at }
 import ./occupancy { adds_up }
-import ./placement { Offer, Site, Vacancy }
+import ./placement { Choice, Site, Vacancy }
 import ./shelter { RoomKey, Shelter }
 import ./state { State }
 import ./transitions {
@@ -45,7 +45,7 @@ pub fn rejoin(edit state: State, id: Str, take trip: Trip, now: Now) {
   trip.avoid.add_all(state.trip(id).avoid)
   state.trips.put(id, trip)
   set_status(edit state, id, :waiting)
-  place_newcomer(edit state, id, now, is_asking: true)
+  serve_party(edit state, id, now, is_asking: true)
 }
 
 // The party takes the beds that it was offered, and its journey is counted from now. If it has

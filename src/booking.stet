@@ -25,7 +25,8 @@ pub type Status =
   | offered(place: Place, answer_by: Moment)
   | reserved(place: Place, arrive_by: Moment)
   | checked_in(Stay)
-  // They missed their time and hold nothing, but the shelter may still take them in tonight.
+  // Both of these are shown as `missed`, and hold no beds. A party is overdue for the rest of the
+  // night, while it's still on that shelter's guest list and may be taken in, and then missed.
   | overdue(shelter: Text, night_ends: Moment)
   | missed(at: Moment)
   | checked_out(at: Moment)

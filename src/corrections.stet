@@ -23,7 +23,7 @@ pub fn correct(edit state: State, id: Str, party: Party, now: Now) {
     :waiting => {
       set_party(edit state, id, party)
       proof others_are_still_passed_over(old state, state, id, now.night, now.moment)
-      place_newcomer(edit state, id, now, is_asking: false)
+      serve_party(edit state, id, now, is_asking: false)
     }
     :paused(_) | :overdue(_, _) | :missed(_) => set_party(edit state, id, party)
     :offered(_, _) | :reserved(_, _) => if refit(edit state, id, party, now) {
@@ -125,8 +125,8 @@ fn city_could_spare(state: State, id: Str, party: Party, place: Place, now: Now)
   }
 
   sites = vacancies.in_city(state, now.night)
-  best = placement.best_offer(sites, Applicant(party), state.trip(id), now.moment)
-  best is some(offer) and offer.pick.beds.accessible < place.beds.accessible
+  best = placement.best_choice(sites, Applicant(party), state.trip(id), now.moment)
+  best is some(choice) and choice.pick.beds.accessible < place.beds.accessible
 }
 
 fn place_in_own_room(state: State, party: Party, held: Place, tonight: Night) -> Place? {

@@ -4,7 +4,7 @@ import ./admission { Party }
 import ./booking { Place }
 import ./night { Night }
 import ./placement { need_of }
-import ./shelter { Beds, Room, RoomKey }
+import ./shelter { Beds, RoomKey }
 import ./state { State }
 import ./transitions { frees_no_beds, status_of }
 
@@ -107,7 +107,13 @@ pub spec fn is_free_for(state: State, place: Place, party: Party, night: Night) 
 
 // The party can get to these beds tonight. If they include an accessible one that it doesn't
 // need, no room that suits it, anywhere in the city, has more standard beds for it.
-pub spec fn is_fair_offer(state: State, id: Text, place: Place, night: Night, now: Moment) -> Bool {
+pub spec fn is_fair_choice(
+  state: State,
+  id: Text,
+  place: Place,
+  night: Night,
+  now: Moment,
+) -> Bool {
   state.bookings.row(id) is some(booking)
     and can_go_to(state, id, place.shelter, night, now)
     and is_free_for(state, place, booking.party, night)
@@ -185,7 +191,7 @@ pub spec fn waits_for_openings(was: State, state: State, night: Night, now: Mome
   }
 }
 
-// The same as a fair offer, for someone at a shelter's door, who can only choose among its rooms.
+// The same as is_fair_choice, for someone at a shelter's door, who can only have one of its rooms.
 pub spec fn is_fair_in_shelter(
   state: State,
   shelter: Text,

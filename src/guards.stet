@@ -80,7 +80,7 @@ pub fn keep_promises(before: State, after: State, edit tx: Tx) {
     tx.keeps_rule("a guest keeps their beds, and an excused time, until they leave", stays_kept)
   proved require kept_stays
 
-  // An offer goes by this, to give last night's guests until the shelter's return_by.
+  // New beds at that shelter that night go by this: they're reserved at once, until return_by.
   shut_outs_noted = after.bookings.all_changes(before.bookings, (_, was, became) => {
     was is not some(booking)
       or became is not some(next)

@@ -24,9 +24,9 @@ pub fn serve_line(edit state: State, now: Now, asker: Str? = none) {
   }
 }
 
-// Finds beds for a party that has just joined the line, or been corrected. Those ahead of it can't
-// use any that are free, or they'd have them already.
-pub fn place_newcomer(edit state: State, id: Str, now: Now, is_asking: Bool) {
+// Finds beds for one waiting party, which has just asked, rejoined or been corrected. Those ahead
+// of it can't use any that are free, or they'd have them already.
+pub fn serve_party(edit state: State, id: Str, now: Now, is_asking: Bool) {
   proved require status_of(state, id) is some(:waiting)
   proved require if now.is_in_step() {
     every other: Text {
@@ -62,7 +62,7 @@ fn try_to_place(edit state: State, edit sites: List<Site>, id: Str, now: Now, is
 
   claim match status_of(state, id) {
     some(:offered(place, _) | :reserved(place, _)) =>
-      is_fair_offer(old state, id, place, now.night, now.moment)
+      is_fair_choice(old state, id, place, now.night, now.moment)
     else => identical(state, old state) and nothing_suits(state, id, now.night, now.moment)
   }
 
@@ -87,16 +87,16 @@ fn try_to_place(edit state: State, edit sites: List<Site>, id: Str, now: Now, is
   claim only_beds_moved(old state, state), only_line_served(old state, state)
   claim state.bookings.differs_only_at((old state).bookings, id)
 
-  offer = find_offer(state, sites, id, now) else return
-  site = sites[offer.site]
-  place = Place { shelter: site.id, room: site.rooms[offer.pick.room].name, beds: offer.pick.beds }
+  choice = choose_beds(state, sites, id, now) else return
+  (site, pick) = (sites[choice.site], choice.pick)
+  place = Place { shelter: site.id, room: site.rooms[pick.room].name, beds: pick.beds }
 
   status: Status = if is_returning(state, id, site.id, now.night) {
-    :reserved(place, max(offer.arrive_by, site.doors.return_by))
+    :reserved(place, max(choice.arrive_by, site.doors.return_by))
   } else if is_asking {
-    :reserved(place, offer.arrive_by)
+    :reserved(place, choice.arrive_by)
   } else {
-    :offered(place, offer.answer_by)
+    :offered(place, choice.answer_by)
   }
 
   spec was = state
@@ -104,7 +104,7 @@ fn try_to_place(edit state: State, edit sites: List<Site>, id: Str, now: Now, is
 
   // Taking beds can't make a room suit anyone whom it didn't suit before.
   proof others_are_still_passed_over(was, state, id, now.night, now.moment)
-  vacancies.refresh(edit sites, offer.site, offer.pick.room, state, now.night, proof_only(was))
+  vacancies.refresh(edit sites, choice.site, pick.room, state, now.night, proof_only(was))
 }
 
 // Last night's guests may not hear of their new beds, and would come back at the usual hour.
@@ -112,25 +112,19 @@ fn is_returning(state: State, id: Str, shelter: Str, tonight: Night) -> Bool {
   state.booking(id).shut_out == some(ShutOut { shelter, night: tonight.date })
 }
 
-fn find_offer(state: State, sites: [Site], id: Str, now: Now) -> Offer? {
+fn choose_beds(state: State, sites: [Site], id: Str, now: Now) -> Choice? {
   proved require lists_city(sites, state, now.night)
   claim if result is none { nothing_suits(state, id, now.night, now.moment) }
-  claim if result is some(offer) {
-    offer.site < sites.size
-      and offer.pick.room < sites[offer.site].rooms.size
-      and is_fair_offer(
-        state,
-        id,
-        Place {
-          shelter: sites[offer.site].id,
-          room: sites[offer.site].rooms[offer.pick.room].name,
-          beds: offer.pick.beds,
-        },
-        now.night,
-        now.moment,
-      )
-      and is_fair_answer_by(state, id, sites[offer.site].id, offer.answer_by, now.night, now.moment)
-      and is_fair_arrive_by(state, id, sites[offer.site].id, offer.arrive_by, now.night, now.moment)
+  claim if result is some(choice) {
+    choice.site < sites.size and choice.pick.room < sites[choice.site].rooms.size
+  }
+
+  claim if result is some(choice) {
+    (site, pick) = (sites[choice.site], choice.pick)
+    place = Place { shelter: site.id, room: site.rooms[pick.room].name, beds: pick.beds }
+    is_fair_choice(state, id, place, now.night, now.moment)
+      and is_fair_answer_by(state, id, site.id, choice.answer_by, now.night, now.moment)
+      and is_fair_arrive_by(state, id, site.id, choice.arrive_by, now.night, now.moment)
   }
 
   (party, trip) = (state.booking(id).party, state.trip(id))
@@ -144,5 +138,5 @@ fn find_offer(state: State, sites: [Site], id: Str, now: Now) -> Offer? {
     }
   }
 
-  placement.best_offer(sites, Applicant(party), trip, now.moment)
+  placement.best_choice(sites, Applicant(party), trip, now.moment)
 }

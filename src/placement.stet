@@ -23,41 +23,42 @@ Cost is Ordered
 pub type Pick { pub readonly room: Size, pub readonly beds: Beds, cost: Cost }
   claim @cost.accessible_beds == @beds.accessible
 
-// `site` is a position in the list of sites.
-pub data Offer { site: Size, pick: Pick, answer_by: Moment, arrive_by: Moment }
+// Beds that a party could have. It gets `answer_by` if they're offered, and `arrive_by` if they're
+// reserved. `site` is a position in the list of sites.
+pub data Choice { site: Size, pick: Pick, answer_by: Moment, arrive_by: Moment }
 
 // Returns the best place in the city for this party, or none if there's nowhere that suits it.
 // Between rooms that cost the same, the nearest wins.
-pub fn best_offer(sites: [Site], applicant: Applicant, trip: Trip, now: Moment) -> Offer? {
+pub fn best_choice(sites: [Site], applicant: Applicant, trip: Trip, now: Moment) -> Choice? {
   spec party = applicant.party
 
-  // The party gets an offer whenever any room suits it.
+  // There's a choice whenever any room suits the party.
   claim (result is not none) == any site in sites {
     site.is_option(party, trip, now) and any room in site.rooms { room.suits(party) }
   }
 
-  // An offer is one that the party can reach, will be admitted to, and all fit in.
-  claim if result is some(offer) {
-    offer.site < sites.size
-      and sites[offer.site].is_option(party, trip, now)
-      and offer.pick.is_sound(sites[offer.site].rooms, party)
-      and trip.allows_time(sites[offer.site].id, sites[offer.site].doors, now, offer.arrive_by)
+  // The party can reach that room, will be admitted to it, and all fit in it.
+  claim if result is some(choice) {
+    choice.site < sites.size
+      and sites[choice.site].is_option(party, trip, now)
+      and choice.pick.is_sound(sites[choice.site].rooms, party)
+      and trip.allows_time(sites[choice.site].id, sites[choice.site].doors, now, choice.arrive_by)
       and trip.is_time_to_answer(
-        sites[offer.site].id,
-        sites[offer.site].doors,
+        sites[choice.site].id,
+        sites[choice.site].doors,
         now,
-        offer.answer_by,
+        choice.answer_by,
       )
   }
 
   // No room that suits the party, anywhere in the city, would have spared an accessible bed.
-  claim if result is some(offer) {
+  claim if result is some(choice) {
     every site in sites {
-      if site.is_option(party, trip, now) { offer.pick.is_sparing(site.rooms, party) }
+      if site.is_option(party, trip, now) { choice.pick.is_sparing(site.rooms, party) }
     }
   }
 
-  var best: Offer? = none, best_minutes = 0
+  var best: Choice? = none, best_minutes = 0
   for at, site in sites {
     arrival = trip.arrival(site.id, site.doors, now) else continue
     if not site.conditions.admit(applicant) { continue }
@@ -66,7 +67,7 @@ pub fn best_offer(sites: [Site], applicant: Applicant, trip: Trip, now: Moment) 
       continue
     }
 
-    best = Offer { site: at, pick, answer_by: arrival.answer_by, arrive_by: arrival.arrive_by }
+    best = Choice { site: at, pick, answer_by: arrival.answer_by, arrive_by: arrival.arrive_by }
     best_minutes = arrival.minutes
   }
 

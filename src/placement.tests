@@ -29,9 +29,9 @@ fn placed(people: [Person], far: [Vacancy], near: [Vacancy]) -> Text {
   ]
 
   trip = Trip { minutes: 50, minutes_to: Map.of_pairs([("near", 5)]) }
-  offer = best_offer(sites, Applicant(Party { people }), trip, now) else return "nowhere"
-  (site, beds) = (sites[offer.site], offer.pick.beds)
-  "{site.id} {site.rooms[offer.pick.room].name} {beds.standard}+{beds.accessible}"
+  choice = best_choice(sites, Applicant(Party { people }), trip, now) else return "nowhere"
+  (site, beds) = (sites[choice.site], choice.pick.beds)
+  "{site.id} {site.rooms[choice.pick.room].name} {beds.standard}+{beds.accessible}"
 }
 
 test "the nearer of two equal rooms is chosen" {

@@ -9,8 +9,8 @@ import ./state { State }
 
 pub spec fn status_of(state: State, id: Text) -> Status? { state.bookings.row(id)?.status }
 
-// Nothing has changed but bookings' statuses, rooms' counts and the night that was last served. If
-// the counts added up before, they still do.
+// Nothing has changed but bookings' `status` and `shut_out`, rooms' counts, `last_night_served` and
+// `served_at`. If the counts added up before, they still do.
 pub spec fn only_beds_moved(was: State, state: State) -> Bool {
   only_beds_and_parties_changed(was, state) and every id: Text {
     identical(state.bookings.row(id)?.party, was.bookings.row(id)?.party)

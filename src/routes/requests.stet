@@ -96,7 +96,7 @@ fn add_request(caller: SignedIn<Text>, request: Request, new: NewRequest) -> Res
     // A waiting party holds no beds.
     prove if adds_up(was) { adds_up(state) }
     state.trips.insert(id, new.trip)
-    allocation.place_newcomer(edit state, id, now, is_asking: true)
+    allocation.serve_party(edit state, id, now, is_asking: true)
     Created(view(state, tx.user_id, id)).respond()
   })
 }
