@@ -2,10 +2,11 @@
 import format { Flat }
 import json { Json }
 import server/http { Request, Response, SignedIn }
+import server/saved_state { EditWith }
 import server/verbs { Verbs }
 import ../access
 import ../admission { Party }
-import ../allocation
+import ../allocation { Now }
 import ../booking { Booking, Identity }
 import ../state { database, State }
 import ./changes
@@ -54,19 +55,31 @@ fn list_guests(
   })
 }
 
-fn check_in(caller: SignedIn<Text>, request: Request, shelter: Str, id: Str) -> Response {
+// Acts on a guest, and replies with them as they then are. Who they are is looked up first, since
+// the action may take them off the list.
+inline fn act_on_guest(
+  caller: SignedIn<Text>,
+  request: Request,
+  shelter: Str,
+  id: Str,
+  action: EditWith<State, Now>,
+) -> Response {
   changes.write(request, caller, (state, tx, now) => {
     identity = access.guest(state, tx.user_id, shelter, id)
-    allocation.check_in(edit state, id, now)
+    action(edit state, edit tx, now)
     http.json_of(200, view(state, id, identity))
   })
 }
 
+fn check_in(caller: SignedIn<Text>, request: Request, shelter: Str, id: Str) -> Response {
+  act_on_guest(caller, request, shelter, id, (state, _, now) => {
+    allocation.check_in(edit state, id, now)
+  })
+}
+
 fn check_out(caller: SignedIn<Text>, request: Request, shelter: Str, id: Str) -> Response {
-  changes.write(request, caller, (state, tx, now) => {
-    identity = access.guest(state, tx.user_id, shelter, id)
+  act_on_guest(caller, request, shelter, id, (state, _, now) => {
     allocation.check_out(edit state, id, now)
-    http.json_of(200, view(state, id, identity))
   })
 }
 
@@ -79,9 +92,7 @@ fn excuse(
   id: Str,
   late: Excuse,
 ) -> Response {
-  changes.write(request, caller, (state, tx, now) => {
-    identity = access.guest(state, tx.user_id, shelter, id)
+  act_on_guest(caller, request, shelter, id, (state, _, now) => {
     allocation.excuse(edit state, id, late.arrive_by, now)
-    http.json_of(200, view(state, id, identity))
   })
 }

@@ -5,10 +5,11 @@ import json { Json }
 import time { Date }
 import server/http { Created, Reply, Request, Response, SignedIn }
 import server/private_rows { Private }
+import server/saved_state { EditWith }
 import server/verbs { Verbs }
 import ../access
 import ../admission { Party }
-import ../allocation
+import ../allocation { Now }
 import ../booking { Booking, Identity, Note, StatusName }
 import ../occupancy { adds_up }
 import ../shelter { Name }
@@ -101,6 +102,20 @@ fn add_request(caller: SignedIn<Text>, request: Request, new: NewRequest) -> Res
   })
 }
 
+// Acts on a request, and replies with it as it then is. Another team's gets 404, and no action.
+inline fn act_on_request(
+  caller: SignedIn<Text>,
+  request: Request,
+  id: Str,
+  action: EditWith<State, Now>,
+) -> Response {
+  changes.write(request, caller, (state, tx, now) => {
+    _ = access.client(state, tx.user_id, id)
+    action(edit state, edit tx, now)
+    http.json_of(200, view(state, tx.user_id, id))
+  })
+}
+
 data Acceptance is Json { minutes: Minutes? = none }
 
 // The body is optional, so it's only read if there is one.
@@ -111,44 +126,28 @@ fn accept(
   body: http.Body,
   sent: http.Later<Acceptance>,
 ) -> Response {
-  changes.write(request, caller, (state, tx, now) => {
-    _ = access.client(state, tx.user_id, id)
+  act_on_request(caller, request, id, (state, _, now) => {
     minutes = if body.bytes.is_empty() { none } else { sent.read().minutes }
     allocation.accept(edit state, id, minutes, now)
-    http.json_of(200, view(state, tx.user_id, id))
   })
 }
 
 fn cancel(caller: SignedIn<Text>, request: Request, id: Str) -> Response {
-  changes.write(request, caller, (state, tx, now) => {
-    _ = access.client(state, tx.user_id, id)
-    allocation.cancel(edit state, id, now)
-    http.json_of(200, view(state, tx.user_id, id))
-  })
+  act_on_request(caller, request, id, (state, _, now) => allocation.cancel(edit state, id, now))
 }
 
 fn decline(caller: SignedIn<Text>, request: Request, id: Str) -> Response {
-  changes.write(request, caller, (state, tx, now) => {
-    _ = access.client(state, tx.user_id, id)
-    allocation.decline(edit state, id, now)
-    http.json_of(200, view(state, tx.user_id, id))
-  })
+  act_on_request(caller, request, id, (state, _, now) => allocation.decline(edit state, id, now))
 }
 
 fn pause(caller: SignedIn<Text>, request: Request, id: Str) -> Response {
-  changes.write(request, caller, (state, tx, now) => {
-    _ = access.client(state, tx.user_id, id)
-    allocation.pause(edit state, id, now)
-    http.json_of(200, view(state, tx.user_id, id))
-  })
+  act_on_request(caller, request, id, (state, _, now) => allocation.pause(edit state, id, now))
 }
 
 fn rejoin(caller: SignedIn<Text>, request: Request, id: Str, trip: Trip) -> Response {
-  changes.write(request, caller, (state, tx, now) => {
-    _ = access.client(state, tx.user_id, id)
+  act_on_request(caller, request, id, (state, _, now) => {
     check_trip(state, trip)
     allocation.rejoin(edit state, id, trip, now)
-    http.json_of(200, view(state, tx.user_id, id))
   })
 }
 
@@ -158,10 +157,8 @@ fn correct_party(
   id: Str,
   sent: http.Later<Party>,
 ) -> Response {
-  changes.write(request, caller, (state, tx, now) => {
-    _ = access.client(state, tx.user_id, id)
+  act_on_request(caller, request, id, (state, _, now) => {
     allocation.correct(edit state, id, sent.read(), now)
-    http.json_of(200, view(state, tx.user_id, id))
   })
 }
 
