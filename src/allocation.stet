@@ -12,7 +12,7 @@ import ./fairness {
   keeps_return_by, nothing_suits, others_are_still_passed_over, suits, is_fair_answer_by,
   is_fair_arrive_by, is_opening_put_off, waits_for_openings, was_shut_out,
 }
-import ./night { Night, night_at }
+import ./night { Doors, Night, night_at }
 import ./occupancy { adds_up }
 import ./placement { Choice, Site, Vacancy }
 import ./shelter { RoomKey, Shelter }
@@ -77,13 +77,9 @@ pub fn accept(edit state: State, id: Str, minutes: Minutes?, now: Now) {
   arrival = state.trip(id).taking(minutes).arrival(place.shelter, doors, now.moment)
     else fail error.conflict("They couldn't arrive before closing.", code: "too_late")
 
-  // A party whose room here shut tonight can have an offer if the clock has been set back.
-  var arrive_by = arrival.arrive_by
-  if is_returning(state, id, place.shelter, now.night) {
-    arrive_by = max(arrive_by, doors.return_by)
-  }
-
-  set_status(edit state, id, :reserved(place, arrive_by))
+  // Even a returning guest can have an offer, if the clock has been set back.
+  status = reservation(state, id, place, doors, arrival.arrive_by, now.night)
+  set_status(edit state, id, status)
 }
 
 // The party won't go to the shelter that they were given, and goes back to its place in line.

@@ -91,10 +91,8 @@ fn try_to_place(edit state: State, edit sites: List<Site>, id: Str, now: Now, is
   (site, pick) = (sites[choice.site], choice.pick)
   place = Place { shelter: site.id, room: site.rooms[pick.room].name, beds: pick.beds }
 
-  status: Status = if is_returning(state, id, site.id, now.night) {
-    :reserved(place, max(choice.arrive_by, site.doors.return_by))
-  } else if is_asking {
-    :reserved(place, choice.arrive_by)
+  status: Status = if is_asking or is_returning(state, id, site.id, now.night) {
+    reservation(state, id, place, site.doors, choice.arrive_by, now.night)
   } else {
     :offered(place, choice.answer_by)
   }
@@ -107,7 +105,21 @@ fn try_to_place(edit state: State, edit sites: List<Site>, id: Str, now: Now, is
   vacancies.refresh(edit sites, choice.site, pick.room, state, now.night, proof_only(was))
 }
 
-// Last night's guests may not hear of their new beds, and would come back at the usual hour.
+// Returns a reservation for beds that the party can reach by `arrive_by`. A returning guest may not
+// hear of them, and would come back at the usual hour, so has at least until return_by.
+fn reservation(
+  state: State,
+  id: Str,
+  take place: Place,
+  doors: Doors,
+  arrive_by: Moment,
+  tonight: Night,
+) -> Status {
+  if not is_returning(state, id, place.shelter, tonight) { return :reserved(place, arrive_by) }
+  :reserved(place, max(arrive_by, doors.return_by))
+}
+
+// Whether the party's stay in this shelter wasn't renewed for tonight, because its room was shut.
 fn is_returning(state: State, id: Str, shelter: Str, tonight: Night) -> Bool {
   state.booking(id).shut_out == some(ShutOut { shelter, night: tonight.date })
 }
