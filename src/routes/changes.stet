@@ -1,4 +1,5 @@
 // The way that a route changes anything to do with beds.
+import error
 import server/http { Request, Response }
 import server/saved_state { Author, EditWith }
 import ../allocation { Now }
@@ -18,3 +19,7 @@ pub inline fn write(
     response
   })
 }
+
+// What a route does to one booking. It's passed the id that the caller was checked against, since
+// the proofs can't tell that an id which it had captured is the same one.
+pub type Action = pure fn(edit State, Str, Now) fails error.Error

@@ -2,14 +2,13 @@
 import format { Flat }
 import json { Json }
 import server/http { Request, Response, SignedIn }
-import server/saved_state { EditWith }
 import server/verbs { Verbs }
 import ../access
 import ../admission { Party }
-import ../allocation { Now }
+import ../allocation
 import ../booking { Booking, Identity }
 import ../state { database, State }
-import ./changes
+import ./changes { Action }
 import ./paging { Wanted }
 import ./views { status_view, StatusView }
 
@@ -62,25 +61,21 @@ inline fn act_on_guest(
   request: Request,
   shelter: Str,
   id: Str,
-  action: EditWith<State, Now>,
+  action: Action,
 ) -> Response {
   changes.write(request, caller, (state, tx, now) => {
     identity = access.guest(state, tx.user_id, shelter, id)
-    action(edit state, edit tx, now)
+    action(edit state, id, now)
     http.json_of(200, view(state, id, identity))
   })
 }
 
 fn check_in(caller: SignedIn<Text>, request: Request, shelter: Str, id: Str) -> Response {
-  act_on_guest(caller, request, shelter, id, (state, _, now) => {
-    allocation.check_in(edit state, id, now)
-  })
+  act_on_guest(caller, request, shelter, id, allocation.check_in)
 }
 
 fn check_out(caller: SignedIn<Text>, request: Request, shelter: Str, id: Str) -> Response {
-  act_on_guest(caller, request, shelter, id, (state, _, now) => {
-    allocation.check_out(edit state, id, now)
-  })
+  act_on_guest(caller, request, shelter, id, allocation.check_out)
 }
 
 data Excuse is Json { arrive_by: Moment }
@@ -92,7 +87,7 @@ fn excuse(
   id: Str,
   late: Excuse,
 ) -> Response {
-  act_on_guest(caller, request, shelter, id, (state, _, now) => {
-    allocation.excuse(edit state, id, late.arrive_by, now)
+  act_on_guest(caller, request, shelter, id, (state, own, now) => {
+    allocation.excuse(edit state, own, late.arrive_by, now)
   })
 }

@@ -5,17 +5,16 @@ import json { Json }
 import time { Date }
 import server/http { Created, Reply, Request, Response, SignedIn }
 import server/private_rows { Private }
-import server/saved_state { EditWith }
 import server/verbs { Verbs }
 import ../access
 import ../admission { Party }
-import ../allocation { Now }
+import ../allocation
 import ../booking { Booking, Identity, Note, StatusName }
 import ../occupancy { adds_up }
 import ../shelter { Name }
 import ../state { database, State }
 import ../trip { Minutes, Trip }
-import ./changes
+import ./changes { Action }
 import ./paging { Wanted }
 import ./views { status_view, StatusView }
 
@@ -107,11 +106,11 @@ inline fn act_on_request(
   caller: SignedIn<Text>,
   request: Request,
   id: Str,
-  action: EditWith<State, Now>,
+  action: Action,
 ) -> Response {
   changes.write(request, caller, (state, tx, now) => {
     _ = access.client(state, tx.user_id, id)
-    action(edit state, edit tx, now)
+    action(edit state, id, now)
     http.json_of(200, view(state, tx.user_id, id))
   })
 }
@@ -126,28 +125,28 @@ fn accept(
   body: http.Body,
   sent: http.Later<Acceptance>,
 ) -> Response {
-  act_on_request(caller, request, id, (state, _, now) => {
+  act_on_request(caller, request, id, (state, own, now) => {
     minutes = if body.bytes.is_empty() { none } else { sent.read().minutes }
-    allocation.accept(edit state, id, minutes, now)
+    allocation.accept(edit state, own, minutes, now)
   })
 }
 
 fn cancel(caller: SignedIn<Text>, request: Request, id: Str) -> Response {
-  act_on_request(caller, request, id, (state, _, now) => allocation.cancel(edit state, id, now))
+  act_on_request(caller, request, id, allocation.cancel)
 }
 
 fn decline(caller: SignedIn<Text>, request: Request, id: Str) -> Response {
-  act_on_request(caller, request, id, (state, _, now) => allocation.decline(edit state, id, now))
+  act_on_request(caller, request, id, allocation.decline)
 }
 
 fn pause(caller: SignedIn<Text>, request: Request, id: Str) -> Response {
-  act_on_request(caller, request, id, (state, _, now) => allocation.pause(edit state, id, now))
+  act_on_request(caller, request, id, allocation.pause)
 }
 
 fn rejoin(caller: SignedIn<Text>, request: Request, id: Str, trip: Trip) -> Response {
-  act_on_request(caller, request, id, (state, _, now) => {
+  act_on_request(caller, request, id, (state, own, now) => {
     check_trip(state, trip)
-    allocation.rejoin(edit state, id, trip, now)
+    allocation.rejoin(edit state, own, trip, now)
   })
 }
 
@@ -157,8 +156,8 @@ fn correct_party(
   id: Str,
   sent: http.Later<Party>,
 ) -> Response {
-  act_on_request(caller, request, id, (state, _, now) => {
-    allocation.correct(edit state, id, sent.read(), now)
+  act_on_request(caller, request, id, (state, own, now) => {
+    allocation.correct(edit state, own, sent.read(), now)
   })
 }
 
