@@ -7,124 +7,85 @@ import ./shelter { Room, RoomKey }
 import ./state { coordinator_role, Role, State }
 import ./trip { Trip }
 
+// Each rule is checked on every change. One with a `proved require` is also proved of every route
+// and job.
 pub fn keep_promises(before: State, after: State, edit tx: Tx) {
-  // A Room's counts can't be over its beds, so this is what stops a bed being promised twice.
-  counts_match = adds_up(before, after, place => place.beds.standard, room => room.held.standard)
-    and adds_up(before, after, place => place.beds.accessible, room => room.held.accessible)
-    and adds_up(before, after, _ => 1, room => room.parties)
-  tx.guard_rule("a room's counts add up the bookings in it", counts_match)
+  change = Change {
+    role: before.roles.get(tx.user_id),
+    now: tx.now,
+    night: after.last_night_served,
+    is_start: before.served_at.size() == 0,
+  }
 
-  (role, now) = (before.roles.get(tx.user_id), tx.now)
-  no_early_release = after.bookings.all_changes(before.bookings, (id, was, became) => {
-    was is not some(booking)
-      or is_held_long_enough(booking, became, role, now)
-      or is_given_up(booking, became, after.trips.get(id), role)
-  })
+  tx.guard_rule("a room's counts add up the bookings in it", keeps_counts(before, after))
 
-  kept_time =
-    tx.keeps_rule("only its holder gives up a bed before the arrival time", no_early_release)
-  proved require kept_time
+  kept_reservations = tx.keeps_rule(
+    "only its holder gives up a bed before the arrival time",
+    keeps_reservations(before, after, change),
+  )
+  proved require kept_reservations
 
-  offers_held = after.bookings.all_changes(before.bookings, (id, was, became) => {
-    was is not some(booking)
-      or is_offered_long_enough(booking, became, role, now)
-      or is_given_up(booking, became, after.trips.get(id), role)
-  })
-
-  kept_offers =
-    tx.keeps_rule("an offer stands until its team answers, or its time is up", offers_held)
+  kept_offers = tx.keeps_rule(
+    "an offer stands until its team answers, or its time is up",
+    keeps_offers(before, after, change),
+  )
   proved require kept_offers
 
-  // A booking's id is its place in line, and these are the statuses that have one or have beds.
-  no_penalty = after.bookings.all_changes(before.bookings, (_, was, became) => {
-    was is not some(booking)
-      or booking.status is not :offered(_, _)
-      or became?.status
-        is some(:waiting | :paused(_) | :offered(_, _) | :reserved(_, _) | :checked_in(_))
-      or (became?.status is some(:canceled(_)) and role == some(:outreach(booking.team)))
-  })
+  kept_places = tx.keeps_rule(
+    "an unanswered offer doesn't cost a party its place",
+    keeps_places(before, after, change),
+  )
+  proved require kept_places
 
-  kept_place = tx.keeps_rule("an unanswered offer doesn't cost a party its place", no_penalty)
-  proved require kept_place
+  tx.guard_rule(
+    "only its team puts a party on a new shelter's guest list",
+    keeps_guest_lists(before, after, change),
+  )
 
-  // A shelter can read the names on its guest list.
-  all_agreed = after.bookings.all_changes(before.bookings, (_, was, became) => {
-    became is not some(next)
-      or next.status.shelter() is not some(shelter)
-      or was?.status.shelter() == some(shelter)
-      or role == some(:outreach(next.team))
-      or (after.last_night_served is some(night)
-        and next.shut_out == some(ShutOut { shelter, night }))
-  })
-
-  tx.guard_rule("only its team puts a party on a new shelter's guest list", all_agreed)
-
-  // The first change after a start may move the end of a stay's night, to the noon of a new zone.
-  is_start = before.served_at.size() == 0
-  stays_kept = after.bookings.all_changes(before.bookings, (id, was, became) => {
-    was is not some(booking)
-      or booking.status is not :checked_in(stay)
-      or (now >= stay.night_ends and is_given_up(booking, became, after.trips.get(id), role))
-      or (became is some(next)
-        and keeps_stay(
-          stay,
-          next.status,
-          is_open: is_open_on(before, stay.place, after.last_night_served),
-          is_staff: role == some(:shelter(stay.place.shelter)),
-          is_start: is_start,
-          now: now,
-        ))
-  })
-
-  kept_stays =
-    tx.keeps_rule("a guest keeps their beds, and an excused time, until they leave", stays_kept)
+  kept_stays = tx.keeps_rule(
+    "a guest keeps their beds, and an excused time, until they leave",
+    keeps_stays(before, after, change),
+  )
   proved require kept_stays
 
-  // New beds at that shelter that night go by this: they're reserved at once, until return_by.
-  shut_outs_noted = after.bookings.all_changes(before.bookings, (_, was, became) => {
-    was is not some(booking)
-      or became is not some(next)
-      or next.shut_out
-        == (new_shut_out(before, booking, after.last_night_served, now) else booking.shut_out)
-      or (is_start
-        and next.status is :checked_in(_) | :checked_out(_)
-        and next.shut_out == booking.shut_out)
-  })
+  tx.guard_rule(
+    "a request says where and when its room last shut",
+    keeps_shut_outs(before, after, change),
+  )
 
-  tx.guard_rule("a request says where and when its room last shut", shut_outs_noted)
-
-  // A booking's id is its place in line, so it has that for as long as it's waiting.
-  none_dropped = after.bookings.all_changes(before.bookings, (_, was, became) => {
-    was is not some(booking)
-      or booking.status is not :waiting
-      or became?.status is some(:waiting | :offered(_, _) | :reserved(_, _) | :checked_in(_))
-      or (became?.status is some(:paused(_) | :canceled(_))
-        and role == some(:outreach(booking.team)))
-  })
-
-  kept_line = tx.keeps_rule("only its team takes a party out of the line unplaced", none_dropped)
+  kept_line = tx.keeps_rule(
+    "only its team takes a party out of the line unplaced",
+    keeps_line(before, after, change),
+  )
   proved require kept_line
 
-  // Another team's would be another request, in this one's place in line.
-  same_request = after.bookings.all_changes(before.bookings, (_, was, became) => {
-    was is not some(booking)
-      or became is not some(next)
-      or (next.team == booking.team
-        and (next.party == booking.party or role == some(:outreach(booking.team))))
-  })
+  kept_teams = tx.keeps_rule(
+    "a request keeps its team, which alone changes its party",
+    keeps_teams(before, after, change),
+  )
+  proved require kept_teams
 
-  kept_request =
-    tx.keeps_rule("a request keeps its team, which alone changes its party", same_request)
-  proved require kept_request
+  kept_requests_whole = tx.keeps_rule(
+    "a request is saved and erased with its trip and identity",
+    keeps_requests_whole(before, after),
+  )
+  proved require kept_requests_whole
+}
 
-  is_whole = after.bookings.all_changes(before.bookings, (id, was, became) => {
-    (was is none) == (became is none)
-      or (after.trips.has(id) == (became is not none)
-        and after.identities.has(id) == (became is not none))
-  })
+// Who makes a change, and when. `is_start` says that it's the first since the server started.
+data Change { role: Role?, now: Moment, night: Date?, is_start: Bool }
 
-  kept_whole = tx.keeps_rule("a request is saved and erased with its trip and identity", is_whole)
-  proved require kept_whole
+fn Change.is_by_team(self, booking: Booking) -> Bool { @role == some(:outreach(booking.team)) }
+
+fn Change.is_by_staff(self, place: Place) -> Bool { @role == some(:shelter(place.shelter)) }
+
+// ## A room's counts
+
+// A Room's counts can't be over its beds, so this is what stops a bed being promised twice.
+fn keeps_counts(before: State, after: State) -> Bool {
+  adds_up(before, after, place => place.beds.standard, room => room.held.standard)
+    and adds_up(before, after, place => place.beds.accessible, room => room.held.accessible)
+    and adds_up(before, after, _ => 1, room => room.parties)
 }
 
 fn adds_up(before: State, after: State, amount: fn(Place) -> Int, total: fn(Room) -> Int) -> Bool {
@@ -140,25 +101,42 @@ fn adds_up(before: State, after: State, amount: fn(Place) -> Int, total: fn(Room
 
 fn no_room() -> RoomKey { ("", "") }
 
-fn is_held_long_enough(was: Booking, became: Booking?, role: Role?, now: Moment) -> Bool {
+// ## Reservations and offers
+
+fn keeps_reservations(before: State, after: State, change: Change) -> Bool {
+  after.bookings.all_changes(before.bookings, (id, was, became) => {
+    was is not some(booking)
+      or is_held_long_enough(booking, became, change)
+      or is_given_up(booking, became, after.trips.get(id), change)
+  })
+}
+
+fn is_held_long_enough(was: Booking, became: Booking?, change: Change) -> Bool {
   match was.status {
-    :reserved(place, agreed) if now < agreed => match became?.status {
+    :reserved(place, agreed) if change.now < agreed => match became?.status {
       some(:reserved(kept, arrive_by)) =>
-        arrive_by >= agreed and (kept == place or is_refitted(was, became, role))
-      some(:checked_in(stay)) => stay.place == place and role == some(:shelter(place.shelter))
+        arrive_by >= agreed and (kept == place or is_refitted(was, became, change))
+      some(:checked_in(stay)) => stay.place == place and change.is_by_staff(place)
       else => false
     }
     else => true
   }
 }
 
-fn is_offered_long_enough(was: Booking, became: Booking?, role: Role?, now: Moment) -> Bool {
-  is_team = role == some(:outreach(was.team))
+fn keeps_offers(before: State, after: State, change: Change) -> Bool {
+  after.bookings.all_changes(before.bookings, (id, was, became) => {
+    was is not some(booking)
+      or is_offered_long_enough(booking, became, change)
+      or is_given_up(booking, became, after.trips.get(id), change)
+  })
+}
+
+fn is_offered_long_enough(was: Booking, became: Booking?, change: Change) -> Bool {
   match was.status {
-    :offered(place, answer_by) if now < answer_by => match became?.status {
+    :offered(place, answer_by) if change.now < answer_by => match became?.status {
       some(:offered(kept, until)) =>
-        until == answer_by and (kept == place or is_refitted(was, became, role))
-      some(:reserved(kept, _)) => is_team and kept == place
+        until == answer_by and (kept == place or is_refitted(was, became, change))
+      some(:reserved(kept, _)) => change.is_by_team(was) and kept == place
       else => false
     }
     else => true
@@ -166,8 +144,8 @@ fn is_offered_long_enough(was: Booking, became: Booking?, role: Role?, now: Mome
 }
 
 // The party's own team has corrected it, and it has beds in the same shelter.
-fn is_refitted(was: Booking, became: Booking?, role: Role?) -> Bool {
-  role == some(:outreach(was.team))
+fn is_refitted(was: Booking, became: Booking?, change: Change) -> Bool {
+  change.is_by_team(was)
     and became is some(next)
     and next.party != was.party
     and next.status.place()?.shelter == was.status.place()?.shelter
@@ -175,8 +153,8 @@ fn is_refitted(was: Booking, became: Booking?, role: Role?) -> Bool {
 
 // The party's own team has canceled or paused it, or has ruled out the shelter and sent it back to
 // the line.
-fn is_given_up(was: Booking, became: Booking?, trip: Trip?, role: Role?) -> Bool {
-  if role != some(:outreach(was.team)) { return false }
+fn is_given_up(was: Booking, became: Booking?, trip: Trip?, change: Change) -> Bool {
+  if not change.is_by_team(was) { return false }
   held = was.status.place() else return false
   is_ruled_out = trip is some(kept) and kept.avoid.has(held.shelter)
   match became?.status {
@@ -187,32 +165,66 @@ fn is_given_up(was: Booking, became: Booking?, trip: Trip?, role: Role?) -> Bool
   }
 }
 
-// A change may renew a stay and then act on it, as when staff check a guest in just after noon.
-fn keeps_stay(
-  stay: Stay,
-  next: Status,
-  is_open: Bool,
-  is_staff: Bool,
-  is_start: Bool,
-  now: Moment,
-) -> Bool {
-  if next is :checked_out(_) { return is_staff }
-  if now < stay.night_ends {
-    return next is :checked_in(kept)
-      and kept.place == stay.place
-      and (kept.night_ends >= stay.night_ends or (is_start and kept.night_ends > now))
-      and keeps_excuse(stay, kept.excused_until)
-  }
+// ## The line
+// A booking's id is its place in line, so what matters is the status that it goes on to.
 
-  if not is_open and (stay.excused_until else now) <= now {
+fn keeps_places(before: State, after: State, change: Change) -> Bool {
+  after.bookings.all_changes(before.bookings, (_, was, became) => {
+    was is not some(booking)
+      or booking.status is not :offered(_, _)
+      or became?.status
+        is some(:waiting | :paused(_) | :offered(_, _) | :reserved(_, _) | :checked_in(_))
+      or (became?.status is some(:canceled(_)) and change.is_by_team(booking))
+  })
+}
+
+fn keeps_line(before: State, after: State, change: Change) -> Bool {
+  after.bookings.all_changes(before.bookings, (_, was, became) => {
+    was is not some(booking)
+      or booking.status is not :waiting
+      or became?.status is some(:waiting | :offered(_, _) | :reserved(_, _) | :checked_in(_))
+      or (became?.status is some(:paused(_) | :canceled(_)) and change.is_by_team(booking))
+  })
+}
+
+// ## Stays
+
+fn keeps_stays(before: State, after: State, change: Change) -> Bool {
+  after.bookings.all_changes(before.bookings, (id, was, became) => {
+    was is not some(booking)
+      or booking.status is not :checked_in(stay)
+      or (change.now >= stay.night_ends
+        and is_given_up(booking, became, after.trips.get(id), change))
+      or (became is some(next) and can_follow_stay(before, stay, next.status, change))
+  })
+}
+
+// A change may renew a stay and then act on it, as when staff check a guest in just after noon.
+fn can_follow_stay(before: State, stay: Stay, next: Status, change: Change) -> Bool {
+  if next is :checked_out(_) { return change.is_by_staff(stay.place) }
+  if change.now < stay.night_ends { return is_still_in(stay, next, change) }
+  if is_shut_out(before, stay, change) {
     return next is :waiting | :offered(_, _) | :reserved(_, _) | :checked_in(_)
   }
 
+  is_renewed(stay, next, change)
+}
+
+// Only a start may bring the end of the night forward, to the noon of a new zone.
+fn is_still_in(stay: Stay, next: Status, change: Change) -> Bool {
+  next is :checked_in(kept)
+    and kept.place == stay.place
+    and (kept.night_ends >= stay.night_ends or (change.is_start and kept.night_ends > change.now))
+    and keeps_excuse(stay, kept.excused_until)
+}
+
+fn is_renewed(stay: Stay, next: Status, change: Change) -> Bool {
   match next {
-    :reserved(place, arrive_by) =>
-      place.shelter == stay.place.shelter and arrive_by > now and keeps_excuse(stay, arrive_by)
+    :reserved(place, arrive_by) => place.shelter == stay.place.shelter
+      and arrive_by > change.now
+      and keeps_excuse(stay, arrive_by)
     :checked_in(kept) => kept.place.shelter == stay.place.shelter
-      and (is_staff or keeps_excuse(stay, kept.excused_until))
+      and (change.is_by_staff(stay.place) or keeps_excuse(stay, kept.excused_until))
     else => false
   }
 }
@@ -221,20 +233,74 @@ fn keeps_excuse(stay: Stay, until: Moment?) -> Bool {
   stay.excused_until is not some(agreed) or (until is some(kept) and kept >= agreed)
 }
 
-fn new_shut_out(state: State, was: Booking, night: Date?, now: Moment) -> ShutOut? {
-  :checked_in(stay) = was.status else return none
-  has_ended = now >= stay.night_ends and (stay.excused_until else now) <= now
-  if not has_ended or is_open_on(state, stay.place, night) { return none }
-  ShutOut { shelter: stay.place.shelter, night: try night }
-}
-
-fn is_open_on(state: State, place: Place, night: Date?) -> Bool {
-  match state.rooms.get(place.room_key())?.plan.use {
+// The stay's night is over, no excused time is still to come, and its room is shut tonight.
+fn is_shut_out(before: State, stay: Stay, change: Change) -> Bool {
+  is_open = match before.rooms.get(stay.place.room_key())?.plan.use {
     some(:regular) => true
-    some(:overflow) => night is some(date) and state.cold_nights.has(date)
+    some(:overflow) => change.night is some(date) and before.cold_nights.has(date)
     some(:closed) | none => false
   }
+
+  change.now >= stay.night_ends
+    and (stay.excused_until else change.now) <= change.now
+    and not is_open
 }
+
+// A party's `shut_out` is why new beds at that shelter are reserved at once, until return_by.
+fn keeps_shut_outs(before: State, after: State, change: Change) -> Bool {
+  after.bookings.all_changes(before.bookings, (_, was, became) => {
+    was is not some(booking)
+      or became is not some(next)
+      or next.shut_out == (new_shut_out(before, booking, change) else booking.shut_out)
+      or may_have_followed_zone(booking, next, change)
+  })
+}
+
+fn new_shut_out(before: State, was: Booking, change: Change) -> ShutOut? {
+  :checked_in(stay) = was.status else return none
+  if not is_shut_out(before, stay, change) { return none }
+  ShutOut { shelter: stay.place.shelter, night: try change.night }
+}
+
+// A start in another zone can put off the end of a night that had seemed to be over, so that the
+// room hasn't shut after all. The guest is then still in, unless that change also checks them out.
+fn may_have_followed_zone(was: Booking, became: Booking, change: Change) -> Bool {
+  change.is_start
+    and became.status is :checked_in(_) | :checked_out(_)
+    and became.shut_out == was.shut_out
+}
+
+// ## Whose a request is, and who sees it
+
+// A shelter can read the names on its guest list.
+fn keeps_guest_lists(before: State, after: State, change: Change) -> Bool {
+  after.bookings.all_changes(before.bookings, (_, was, became) => {
+    became is not some(next)
+      or next.status.shelter() is not some(shelter)
+      or was?.status.shelter() == some(shelter)
+      or change.is_by_team(next)
+      or (change.night is some(night) and next.shut_out == some(ShutOut { shelter, night }))
+  })
+}
+
+// Another team's would be another request, in this one's place in line.
+fn keeps_teams(before: State, after: State, change: Change) -> Bool {
+  after.bookings.all_changes(before.bookings, (_, was, became) => {
+    was is not some(booking)
+      or became is not some(next)
+      or (next.team == booking.team and (next.party == booking.party or change.is_by_team(booking)))
+  })
+}
+
+fn keeps_requests_whole(before: State, after: State) -> Bool {
+  after.bookings.all_changes(before.bookings, (id, was, became) => {
+    (was is none) == (became is none)
+      or (after.trips.has(id) == (became is not none)
+        and after.identities.has(id) == (became is not none))
+  })
+}
+
+// ## Roles and limits
 
 pub fn keep_to_roles(before: State, after: State, edit tx: Tx) {
   is_coordinator = tx.role >= coordinator_role
