@@ -1,11 +1,11 @@
 // Moves bookings between the line and the beds. Each pub function leaves nobody waiting who could
 // use a free bed. The claims are in the terms of fairness.stet and transitions.stet.
-part corrections, deadlines, line, moves
+part catching_up, corrections, deadlines, line, moves, starts
 
 import error
 import time { Date }
 import ./admission { Applicant, Party }
-import ./booking { Booking, Place, ShutOut, Status, Stay }
+import ./booking { Area, Booking, Place, ShutOut, Status, Stay }
 import ./fairness {
   can_go_to, free_in, has_room_for, is_best_in_city, is_best_regular_place, is_fair_correction,
   is_fair_in_shelter, is_fair_move, is_fair_choice, is_line_served, is_passed_over, jumps_nobody,
@@ -18,10 +18,11 @@ import ./placement { Choice, Site, Vacancy }
 import ./shelter { RoomKey, Shelter }
 import ./state { State }
 import ./transitions {
-  frees_no_beds, has_just_started, has_ruled_out, holds_reservations, is_renewal,
-  keeps_shelter_and_time, keeps_stays_for_tonight, only_corrected, only_followed_zone,
-  only_beds_moved, only_caught_up, only_line_served, only_line_served_besides, only_moved_or_served,
-  only_postponed, only_time_passed, start_then_time, status_of,
+  covers, frees_no_beds, has_just_started, has_ruled_out, holds_reservations, is_lapsed_offer,
+  is_renewal, keeps_shelter_and_time, keeps_stays_for_tonight, only_beds_moved, only_caught_up,
+  only_corrected, only_followed_zone, only_line_served, only_line_served_besides,
+  only_moved_or_served, only_postponed, only_started, only_time_passed, only_time_passed_or_served,
+  pauses_nobody, start_then_time, status_of,
 }
 import ./trip { Minutes, Trip }
 import ./vacancies { lists_city }
@@ -86,6 +87,7 @@ pub fn accept(edit state: State, id: Str, minutes: Minutes?, now: Now) {
 pub fn decline(edit state: State, id: Str, now: Now) {
   claim if succeeds { now.finds_line_served(state) }
   claim if adds_up(old state) { adds_up(state) }
+  claim only_line_served_besides(old state, state, id)
   claim if succeeds {
     status_of(old state, id) is some(:offered(from, _) | :reserved(from, _))
       and has_ruled_out(state, id, from.shelter)
@@ -273,7 +275,7 @@ pub fn replace_shelter(edit state: State, id: Str, shelter: Shelter, now: Now) {
   state.shelters.put(id, shelter)
   serve_line(edit state, now)
   if doors.opens > was.opens and doors.opens > now.moment {
-    hold_reservations(edit state, until: doors.return_by, shelter: id)
+    hold_reservations(edit state, until: doors.return_by, :one_shelter(id))
   }
 }
 

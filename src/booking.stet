@@ -14,6 +14,15 @@ pub Place is Json
 
 pub fn Place.room_key(self) -> RoomKey { (@shelter, @room) }
 
+pub type Area = whole_city | one_shelter(Text)
+
+pub fn Place.is_in(self, area: Area) -> Bool {
+  match area {
+    :whole_city => true
+    :one_shelter(id) => id == @shelter
+  }
+}
+
 // `excused_until` is an arrival time that staff have agreed for the following night.
 pub data Stay { place: Place, night_ends: Moment, excused_until: Moment? = none }
 

@@ -62,12 +62,10 @@ pub type State {
   pub trips: store.Table<Text, Trip> = store.Table(),
   pub identities: store.Table<Text, Private<Identity>> = store.Table(),
 
-  // The night of the latest change, from which the rules know which rooms are open.
+  // `note_served` sets both of these in each change. The rules go by the first, to know which rooms
+  // are open. The second is a table only because nothing else can be left unsaved, and it has to be
+  // forgotten at a stop: the next start may have another zone, in which the doors close later.
   pub last_night_served: time.Date? = none,
-
-  // When the line was last left served, under that night's date. It isn't saved, since the next
-  // start may have another zone, in which the doors close later. So it's empty until the first
-  // change after a start has caught up.
   pub served_at: store.Table<time.Date, Moment, store.Unsaved> = store.Table(),
 }
 
@@ -90,6 +88,18 @@ pub fn State.room(self, key: RoomKey) -> Room {
 }
 
 pub fn State.is_cold(self, night: Night) -> Bool { @cold_nights.has(night.date) }
+
+// Whether no change has yet caught up since the server started.
+pub fn State.is_starting(self) -> Bool { @served_at.size() == 0 }
+
+// Returns when the line was last left served, if that was in this night and since the start.
+pub fn State.when_served(self, night: Night) -> Moment? { @served_at.get(night.date) }
+
+pub fn State.note_served(edit self, night: Night, now: Moment) {
+  @last_night_served = night.date
+  @served_at.clear()
+  @served_at.put(night.date, now)
+}
 
 // Returns the ids of those who are waiting, from first to last.
 pub fn State.line(self) -> List<Text> {

@@ -1,7 +1,7 @@
 // What the steps in allocation.stet may do to the stored data. These are the terms of their claims,
 // from which the rules in guards.stet are proved.
 import time { Date }
-import ./booking { Status, Stay }
+import ./booking { Area, Place, Status, Stay }
 import ./night { Night }
 import ./occupancy { adds_up }
 import ./shelter { Shelter }
@@ -107,25 +107,27 @@ pub spec fn has_just_started(state: State) -> Bool {
   every date: Date { state.served_at.row(date) is none }
 }
 
-// Whoever had a reservation has the same beds, and is due at `until` or their own time if it's
-// later. If a shelter is given, this is only about those there.
-pub spec fn holds_reservations(was: State, state: State, until: Moment, shelter: Text?) -> Bool {
+pub spec fn covers(area: Area, place: Place) -> Bool {
+  area is not :one_shelter(shelter) or shelter == place.shelter
+}
+
+// Whoever had a reservation in the area has the same beds, and is due at `until` or their own time
+// if it's later.
+pub spec fn holds_reservations(was: State, state: State, until: Moment, area: Area) -> Bool {
   every id: Text {
-    if status_of(was, id) is some(:reserved(place, agreed))
-        and (shelter is none or shelter == some(place.shelter)) {
+    if status_of(was, id) is some(:reserved(place, agreed)) and covers(area, place) {
       identical(status_of(state, id), some(:reserved(place, max(agreed, until))))
     }
   }
 }
 
-// Each booking is as it was, or is a reservation whose time has been put off until `until`. If a
-// shelter is given, it's one there.
-pub spec fn only_postponed(was: State, state: State, until: Moment, shelter: Text?) -> Bool {
+// Each booking is as it was, or is a reservation in the area that has been put off until `until`.
+pub spec fn only_postponed(was: State, state: State, until: Moment, area: Area) -> Bool {
   every id: Text {
     identical(status_of(state, id), status_of(was, id))
       or (status_of(was, id) is some(:reserved(place, agreed))
         and agreed < until
-        and (shelter is none or shelter == some(place.shelter))
+        and covers(area, place)
         and identical(status_of(state, id), some(:reserved(place, until))))
   }
 }
@@ -178,22 +180,63 @@ pub spec fn only_time_passed(was: State, state: State, tonight: Night, now: Mome
   }
 }
 
-// The same, but those who are then waiting may have been given beds, and a start may have put off
-// a reservation's time or moved the end of a night.
-pub spec fn only_caught_up(was: State, state: State, tonight: Night, now: Moment) -> Bool {
+// The same, but those who are then waiting may have been given beds.
+pub spec fn only_time_passed_or_served(
+  was: State,
+  state: State,
+  tonight: Night,
+  now: Moment,
+) -> Bool {
   every id: Text {
     if status_of(was, id) is some(status) {
       status_of(state, id) is some(next)
-        and (can_follow(was, status, next, tonight, now)
-          or (can_follow(was, status, :waiting, tonight, now)
-            and next is :offered(_, _) | :reserved(_, _))
-          or (has_just_started(was)
-            and (is_put_off(status, next) or follows_zone(status, next, tonight, now))))
+        and can_follow_or_be_served(was, status, next, tonight, now)
     }
   }
 }
 
-// What a start changes isn't due yet, so the rest of the catching up leaves it alone.
+// An offer whose time has passed is back in line. Every other booking is as it was, or has a new
+// deadline that's still to come.
+pub spec fn only_started(was: State, state: State, tonight: Night, now: Moment) -> Bool {
+  every id: Text {
+    if status_of(was, id) is some(status) {
+      status_of(state, id) is some(next)
+        and if is_lapsed_offer(status, now) {
+          next is :waiting
+        } else {
+          identical(next, status) or has_new_deadline(status, next, tonight, now)
+        }
+    }
+  }
+}
+
+// Time has passed and the line has been served, after any start.
+pub spec fn only_caught_up(was: State, state: State, tonight: Night, now: Moment) -> Bool {
+  every id: Text {
+    if status_of(was, id) is some(status) {
+      status_of(state, id) is some(next)
+        and (can_follow_or_be_served(was, status, next, tonight, now)
+          or (has_just_started(was)
+            and (has_new_deadline(status, next, tonight, now)
+              or (is_lapsed_offer(status, now) and is_waiting_or_served(next)))))
+    }
+  }
+}
+
+// No offer whose time had passed has left its party paused.
+pub spec fn pauses_nobody(was: State, state: State, now: Moment) -> Bool {
+  every id: Text {
+    if is_lapsed_offer(status_of(was, id), now) {
+      status_of(state, id) is some(next) and is_waiting_or_served(next)
+    }
+  }
+}
+
+spec fn is_waiting_or_served(status: Status) -> Bool {
+  status is :waiting | :offered(_, _) | :reserved(_, _)
+}
+
+// The deadlines that a start sets aren't due yet, so the passing of time leaves them alone.
 pub proof fn start_then_time(
   was: State,
   started: State,
@@ -201,31 +244,45 @@ pub proof fn start_then_time(
   tonight: Night,
   now: Moment,
 ) {
-  require only_beds_moved(was, started), identical(started.served_at, was.served_at)
-  require every id: Text {
-    identical(status_of(started, id), status_of(was, id))
-      or (has_just_started(was)
-        and status_of(was, id) is some(status)
-        and status_of(started, id) is some(next)
-        and (is_put_off(status, next) or follows_zone(status, next, tonight, now))
-        and identical(status_of(state, id), some(next)))
+  require only_beds_moved(was, started)
+  require if has_just_started(was) {
+    only_started(was, started, tonight, now)
+  } else {
+    identical(started, was)
   }
 
-  require only_caught_up(started, state, tonight, now)
+  require only_time_passed_or_served(started, state, tonight, now)
   claim only_caught_up(was, state, tonight, now)
 }
 
-spec fn is_put_off(status: Status, next: Status) -> Bool {
-  status is :reserved(place, agreed)
-    and next is :reserved(kept, arrive_by)
-    and identical(kept, place)
-    and arrive_by > agreed
+pub spec fn is_lapsed_offer(status: Status?, now: Moment) -> Bool {
+  status is some(:offered(_, answer_by)) and now >= answer_by
+}
+
+// A reservation has been put off, or the end of a night has moved to a new zone's noon.
+spec fn has_new_deadline(status: Status, next: Status, tonight: Night, now: Moment) -> Bool {
+  follows_zone(status, next, tonight, now)
+    or (status is :reserved(place, agreed)
+      and next is :reserved(kept, arrive_by)
+      and identical(kept, place)
+      and arrive_by > max(agreed, now))
+}
+
+spec fn can_follow_or_be_served(
+  was: State,
+  status: Status,
+  next: Status,
+  tonight: Night,
+  now: Moment,
+) -> Bool {
+  can_follow(was, status, next, tonight, now)
+    or (can_follow(was, status, :waiting, tonight, now)
+      and next is :offered(_, _) | :reserved(_, _))
 }
 
 spec fn can_follow(was: State, status: Status, next: Status, tonight: Night, now: Moment) -> Bool {
   identical(next, status) or match status {
-    :offered(_, answer_by) => now >= answer_by
-      and if has_just_started(was) { next is :waiting } else { next is :paused(_) }
+    :offered(_, answer_by) => now >= answer_by and next is :paused(_)
     :reserved(_, arrive_by) => now >= arrive_by and next is :overdue(_, _) | :missed(_)
     :checked_in(stay) => now >= stay.night_ends and is_renewal(was, stay, next, tonight, now)
     :overdue(_, night_ends) => now >= night_ends and next is :missed(_)
