@@ -1,6 +1,6 @@
 // Moves bookings between the line and the beds. Each pub function leaves nobody waiting who could
 // use a free bed. The claims are in the terms of fairness.stet and transitions.stet.
-part catching_up, corrections, deadlines, line, moves, starts
+part catching_up, corrections, deadlines, line, moves, queue, starts
 
 import error
 import time { Date }
