@@ -197,6 +197,19 @@ fn best_place(shelter: Str, rooms: [Vacancy], party: Party) -> Place? {
   Place { shelter, room: rooms[pick.room].name, beds: pick.beds }
 }
 
+// Returns a party's room as it is to them, with their own beds counted as free. If it's shut, those
+// are all that they can have there.
+fn own_room(state: State, held: Place, tonight: Night) -> Vacancy {
+  (room, is_cold) = (state.room(held.room_key()), state.is_cold(tonight))
+  free = if room.plan.is_open(is_cold) {
+    room.without_party(held.beds).free_beds(is_cold)
+  } else {
+    held.beds
+  }
+
+  Vacancy { name: held.room, plan: room.plan, free }
+}
+
 // Agrees a later arrival, which may be after closing time. For a guest who has already checked in
 // tonight, it's for the next night.
 pub fn excuse(edit state: State, id: Str, until: Moment, now: Now) {

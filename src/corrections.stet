@@ -90,7 +90,7 @@ fn place_for_correction(state: State, id: Str, party: Party, held: Place, now: N
     party.people.size == was.people.size and party.accessible_need() == was.accessible_need()
   if has_same_needs and room.plan.conditions.admit(applicant) { return held }
 
-  place = place_in_same_shelter(state, party, held, now.night) else fail refusal(
+  Fit { place, could_stay } = fit_in_same_shelter(state, party, held, now.night) else fail refusal(
     "Their shelter has no room that admits the corrected party and has beds for all of it.",
     code: "no_beds",
   )
@@ -98,7 +98,7 @@ fn place_for_correction(state: State, id: Str, party: Party, held: Place, now: N
   // Their time was agreed for this shelter, so they can't be moved to another to spare these beds.
   // What they hold only counts if they could have stayed with it.
   if place.beds.accessible > party.accessible_need()
-      and not can_stay(state, party, held, now.night)
+      and not could_stay
       and city_could_spare(state, id, party, place, now) {
     fail refusal(
       "The corrected party would take an accessible bed that it doesn't need, and another shelter has standard ones.",
@@ -129,39 +129,27 @@ fn city_could_spare(state: State, id: Str, party: Party, place: Place, now: Now)
   best is some(choice) and choice.pick.beds.accessible < place.beds.accessible
 }
 
-fn place_in_own_room(state: State, party: Party, held: Place, tonight: Night) -> Place? {
-  (room, is_cold) = (state.room(held.room_key()), state.is_cold(tonight))
-  free = if room.plan.is_open(is_cold) {
-    room.without_party(held.beds).free_beds(is_cold)
-  } else {
-    held.beds
-  }
-
-  best_place(held.shelter, [Vacancy { name: held.room, plan: room.plan, free }], party)
-}
-
-// Whether its own room can take the party, with no more accessible beds than it holds.
-fn can_stay(state: State, party: Party, held: Place, tonight: Night) -> Bool {
-  place_in_own_room(state, party, held, tonight) is some(own)
-    and own.beds.accessible <= held.beds.accessible
-}
+// `could_stay` says that the party's own room could take it, with no more accessible beds than it
+// holds.
+data Fit { place: Place, could_stay: Bool }
 
 // The party stays in its room if it can, unless another would spare an accessible bed.
-fn place_in_same_shelter(state: State, party: Party, held: Place, tonight: Night) -> Place? {
+fn fit_in_same_shelter(state: State, party: Party, held: Place, tonight: Night) -> Fit? {
+  own = own_room(state, held, tonight)
   var rooms = vacancies.in_shelter(state, held.shelter, tonight)
-  staying = place_in_own_room(state, party, held, tonight)
-    else return best_place(held.shelter, rooms, party)
+  staying = best_place(held.shelter, [own], party)
+    else return Fit { place: try best_place(held.shelter, rooms, party), could_stay: false }
 
   // As at renewal, they don't leave a regular room for one that would end the stay with the cold.
-  if state.room(held.room_key()).plan.use is :regular
-      and staying.beds.accessible <= held.beds.accessible {
-    rooms.retain(other => other.plan.use is :regular)
-  }
+  could_stay = staying.beds.accessible <= held.beds.accessible
+  if could_stay and own.plan.use is :regular { rooms.retain(other => other.plan.use is :regular) }
 
-  match best_place(held.shelter, rooms, party) {
+  place = match best_place(held.shelter, rooms, party) {
     some(other) if other.beds.accessible < staying.beds.accessible => other
     else => staying
   }
+
+  Fit { place, could_stay }
 }
 
 fn set_party(edit state: State, id: Str, take party: Party) {

@@ -78,13 +78,12 @@ fn better_place(state: State, id: Str, tonight: Night) -> Place? {
   :reserved(held, _) = booking.status else return none
   if held.beds.accessible == booking.party.accessible_need() { return none }
 
-  // The party's own beds count as free. Rooms stay in order of name, which settles a tie.
-  own = state.room(held.room_key())
-  free = own.without_party(held.beds).free_beds(state.is_cold(tonight))
+  // Rooms stay in order of name, which settles a tie.
+  own = own_room(state, held, tonight)
   var rooms = vacancies.in_shelter(state, held.shelter, tonight)
   rooms.retain(room => room.name != held.room)
   at = rooms.count(room => room.name < held.room)
-  rooms.insert(at, Vacancy { name: held.room, plan: own.plan, free })
+  rooms.insert(at, own)
 
   rooms.retain(room => own.plan.use is :overflow or room.plan.use is :regular)
   place = try best_place(held.shelter, rooms, booking.party)
