@@ -15,7 +15,7 @@ import ./fairness {
 import ./night { Doors, Night, night_at }
 import ./occupancy { adds_up }
 import ./placement { Choice, Site, Vacancy }
-import ./shelter { RoomKey, Shelter }
+import ./shelter { Beds, RoomKey, Shelter }
 import ./state { State }
 import ./transitions {
   covers, frees_no_beds, has_just_started, has_ruled_out, holds_reservations, is_lapsed_offer,
@@ -25,7 +25,7 @@ import ./transitions {
   pauses_nobody, start_then_time, status_of,
 }
 import ./trip { Minutes, Trip }
-import ./vacancies { lists_city }
+import ./vacancies { lists_city, lists_shelter }
 
 // Gives a party a new trip. If they're paused or missed a bed, it puts them back at their place.
 pub fn rejoin(edit state: State, id: Str, take trip: Trip, now: Now) {
