@@ -1,43 +1,70 @@
 # Shelter Beds for Tonight
 
-An HTTP service that books beds across a city's shelters. An outreach worker asks for beds, and is
-told at once either a room and an arrival time, or a place in line. Stays are renewed each noon, and a
-bed that isn't claimed in time is offered to the first in line who can still reach it. NOTES.md has
-the rules.
+This is an HTTP service that books beds across a city's shelters, so that an outreach worker can
+promise someone a bed before sending them across town.
 
-## Running it
+Each shelter's staff enter its rooms, its hours and whom it admits. A worker asks for beds for a
+*party*, which is one person or a family. The reply gives either a room and a time to arrive by, or a
+place in line. Stays are renewed each noon, and a bed that isn't claimed in time is offered to the first
+party in line that can still reach it. A coordinator says who works for which team or shelter, and
+declares the cold nights on which overflow rooms open.
 
-    stet build
-    TIME_ZONE=America/Chicago COORDINATOR_NAME=cora COORDINATOR_PASSWORD='a long password' tmp/main
-
-`TIME_ZONE` is the city's, as a name or a POSIX rule. The other two add a coordinator, once for each
-name, so they don't bring back one who's been removed. It listens on `HOST` and `PORT`
-(127.0.0.1:8080), and keeps its data in `DATA` (./data). The data isn't encrypted and has guests'
-names in it, so use an encrypted disk, and TLS in front of the server. Set `STET_BEHIND_PROXY=https`
-then, or every caller shares the proxy's limits on sign-ups and wrong passwords.
-
-This opens a shelter and books a bed:
+## Booking a bed
+Run this in bash, from the project's top. It needs `curl` 7.82 or later, `python3`, and port 8080. It
+starts a server with no data, opens a shelter with one bed, and asks for that bed twice. The shelter is
+open around the clock, so it works at any hour.
 
 ```sh
-api() { curl -s -X "$2" "127.0.0.1:8080$3" -H "Authorization: Bearer $1" ${4:+--json "$4"}; }
+stet build
+DATA=$(mktemp -d) TIME_ZONE=America/Chicago \
+  COORDINATOR_NAME=cora COORDINATOR_PASSWORD='a long password' tmp/main > tmp/example.log 2>&1 &
+server=$!
+curl -s -o /dev/null --retry 10 --retry-connrefused 127.0.0.1:8080/healthz
+
+api() { curl -s -w '\n' -X "$2" "127.0.0.1:8080$3" -H "Authorization: Bearer $1" --json "$4"; }
 field() { python3 -c "import json, sys; print(json.load(sys.stdin)['$1'])"; }
 enter() { curl -s "127.0.0.1:8080/$1" -d "name=$2&password=a+long+password" | field token; }
+give_role() { api $cora PUT /people/$(api $1 GET /me | field id)/role "$2" > /dev/null; }
 
 cora=$(enter login cora); nia=$(enter join nia); ann=$(enter join ann)
 north=$(api $cora POST /shelters '{"name": "North", "address": "1 Main St",
-  "hours": {"opens": "17:00", "return_by": "20:00", "closes": "23:00"}}' | field id)
-api $cora PUT /people/$(api $nia GET /me | field id)/role "{\"shelter\": \"$north\"}"
-api $cora PUT /people/$(api $ann GET /me | field id)/role '{"outreach": "East team"}'
+  "hours": {"opens": "12:00", "return_by": "20:00", "closes": "11:59:59.999"}}' | field id)
+give_role $nia "{\"shelter\": \"$north\"}"
+give_role $ann '{"outreach": "East team"}'
 
-api $nia PUT /shelters/$north/rooms/dorm '{"beds": {"standard": 10, "accessible": 2}}'
-api $ann POST /requests '{"name": "Wes", "party": {"people": [{"age": 52, "gender": "man"}]},
-  "trip": {"minutes": 25}}'
+api $nia PUT /shelters/$north/rooms/dorm '{"beds": {"standard": 1}}'
+man='"party": {"people": [{"age": 52, "gender": "man"}]}, "trip": {"minutes": 0}'
+api $ann POST /requests "{\"name\": \"Wes\", $man}"
+api $ann POST /requests "{\"name\": \"Bo\", $man}"
 api $nia GET /shelters/$north/guests
+kill $server
 ```
+
+After the build's messages, it prints four lines of JSON:
+1. The room `dorm` has one standard bed, and none is `held`.
+2. Wes is `reserved` in `dorm`. His `arrive_by` is given in UTC. It's 30 minutes from now, or just
+   before noon in Chicago if that's sooner.
+3. Bo is `waiting`, and his `place_in_line` is 1.
+4. North's guest list has Wes on it, and not Bo.
+
+A real shelter has hours such as `"opens": "17:00", "return_by": "20:00", "closes": "23:00"`.
+
+## Running it for a city
+`stet build` writes the server to tmp/main. It takes these settings from the environment:
+- `TIME_ZONE` is the city's zone, as a name or a POSIX rule. It has to be set.
+- `COORDINATOR_NAME` and `COORDINATOR_PASSWORD` add a coordinator. That happens once for each name, so
+  they don't bring back one who's been removed.
+- `HOST` and `PORT` say where it listens, which is 127.0.0.1:8080 by default.
+- `DATA` is the folder that it keeps its data in, which is ./data by default.
+
+The data isn't encrypted and has guests' names in it, so use an encrypted disk, and put TLS in front of
+the server. Set `STET_BEHIND_PROXY=https` then, or every caller shares the proxy's limits on sign-ups
+and wrong passwords.
 
 ## How a night goes
 A night runs from noon to noon, and is named by the date on which it starts. A request that's made
-after the doors have closed waits for noon.
+after the doors have closed waits for noon. NOTES.md has the rules that must always hold, and the finer
+points that this page leaves out.
 
 | Status | Meaning |
 |-|-|
@@ -127,135 +154,153 @@ Lists of people, requests and guests take `?limit=`, and `?from=` with the last 
 10,000 open requests of up to 20 people. A request is open while it's in line, has an offer or is on
 a guest list.
 
-## What's proved, checked and tested
-The proofs assume that the store works. They're about changes that are saved: one that panics or is
-refused saves nothing, and that valid requests are accepted is only tested.
+## What's proved, and what's only tested
+`stet prove` checks the proofs, and `stet test --scripts` runs the tests.
 
-The first list below is proved of every route. Most of the rest is proved of one step, such as an
-acceptance or a correction. That each request reaches the right step, with what the caller sent, is
-only tested.
+A promise that's *proved of every change* holds for every route and background job. One that's just
+*proved* holds for the step that does that job, such as accepting an offer. That each request reaches
+the right step, with what the caller sent, is only tested. A rule that's *checked on every change* isn't
+proved, but a change that broke it would be refused (src/guards.stet).
 
-**Proved for every route and job,** and also checked on every change (src/guards.stet):
-- No room has more beds held than it has, and no private room is shared (src/occupancy.stet). The proof
-  is that each room's counts stay equal to its bookings, if they were at first, as in a new city. That
-  the counts are within the room's beds is checked whenever a `Room` is made.
-- A reserved bed isn't released, moved or given an earlier time before its arrival time, unless the
-  party's own team pauses or cancels the request, or rules that shelter out. If that team corrects the
-  party, it may have other beds in the same shelter, and no earlier time. Until its time, only the
-  shelter's staff can check the party in. Their word is taken for that, and they can then check it out.
-- An offer keeps its beds and its `answer_by` until that time, unless the party's own team accepts it,
-  pauses or cancels the request, or rules that shelter out. If that team corrects the party, it may have
-  other beds in the same shelter, until the same time. No change takes a party from `offered` to
-  `missed`, or erases its request, whose id is its place in line.
-- A guest who is checked in keeps the same beds, and any time that's been excused, until their night
-  ends or their shelter checks them out. Only a start brings that end forward, as below.
-- When the night ends, they keep beds in that shelter if their room is open or an excused time is still
-  to come, and aren't due before that time. From then on, their team may pause, cancel or rule the
-  shelter out. Otherwise they go back to the line, but that's only tested.
+The proofs assume that the store works, and are about changes that are saved. They take as given which
+night it is, which moments are noons, and when a shelter's doors open and close. Those are only tested.
+So is that a valid request is accepted, except where it says otherwise below.
+
+### A promised bed is really there
+It's proved of every change that no room has more beds held than it has, and that no private room is
+shared. The proof is that each room's counts stay equal to its bookings, if they were at first, as in a
+new city. That the counts are within the room's beds is checked whenever a room is changed.
+
+### A party is placed together, somewhere that it can go
+These are proved. They go by the conditions and hours at the moment when the beds are given.
+- A party in line, a latecomer or a guest who's moved gets beds for all of it, in one open room that
+  admits it. Each person who needs an accessible bed has one.
+- A party in line is only given a shelter that admits it, that it hasn't ruled out, and that it can
+  reach before closing.
+- A team has 30 minutes to answer an offer, or until opening time if that's later. It has less only if
+  the party couldn't get there after that. An acceptance is refused only if there's no offer, or the
+  party can't arrive before closing.
+- A party that accepts, or is reserved at once, gets an arrival time that it can make. The doors are
+  open then.
+- A party that missed its bed and comes late is taken in if, and only if, the shelter admits it and has
+  a room that suits it.
+
+The exact arrival time is only tested. So is that an acceptance uses the `minutes` that it's sent, and
+that a shelter stays ruled out when the party rejoins.
+
+### Beds aren't released early
+These are proved of every change:
+- An offer keeps its beds until its team accepts it, or its `answer_by` comes. A reservation keeps them
+  until the party is checked in, or its `arrive_by` comes. Neither time is made earlier.
+- Only the party's own team can make an exception to that. It may pause or cancel the request, or rule
+  that shelter out. If it corrects the party, that may have other beds in the same shelter.
+- Only the shelter's staff can check a reserved party in before its time is up. Their word is taken
+  for that, and they can then check it out.
+- A guest who's checked in keeps the same beds, and any excused time, until their night ends or their
+  shelter checks them out. Only a start can bring that end forward.
+
+These are proved:
+- When the server first catches up after a start, each reservation keeps its beds for at least 30
+  minutes, and nobody is paused. A guest whose night was to end at another zone's noon stays checked in
+  until tonight ends in this one.
+- If staff put off the opening to a time that's still to come that night, each reservation there is held
+  until at least the new `return_by`. No other offer or reservation changes.
+- An excuse keeps the party's beds, and gives it the time that was asked for, which is no earlier.
+
+It's only tested that the server catches up as soon as it starts, that a check-in lasts until the next
+noon, and which excuses are accepted.
+
+### A stay is carried into the next night
+It's proved of every change that, when a guest's night ends, they keep beds in that shelter if their
+room is open or an excused time is still to come. They aren't due before that excused time. From then
+on, their team may give the beds up. These are proved too:
+- A renewed guest is never due before the shelter's `return_by`. If the stay is renewed within a minute
+  of noon, and `return_by` is at least a minute off, they're due at just that time or an excused one.
+- A renewal leaves a guest checked in only if the doors have closed, and no excused time is still to
+  come.
+- If a request says that its room shut tonight, any beds that the line gives it in that shelter are
+  reserved at once, and it isn't due before `return_by`. That the request says so is checked on every
+  change.
+
+It's only tested that a guest whose room is shut goes back to the line, and just when a guest is due
+after a late renewal.
+
+### The line is fair
+These are proved of every change:
 - A waiting party doesn't leave the line unplaced, unless its own team cancels or pauses it.
-- A request keeps its team, and only that team changes its party. It's saved and erased along with its
-  trip and its name.
-- Only its staff change a shelter or its rooms' plans.
+- No change takes a party from `offered` to `missed`, or erases a request that has an offer.
 
-**Proved of giving a party beds,** in each of the three ways below (src/fairness.stet). The whole party
-gets beds in one open room that admits it, with an accessible one for each person who needs it. That
-goes by the conditions and hours at that moment. If a shelter changes them later, the beds stay held,
-even for a party that it no longer admits or that can't arrive while it's open.
-- *Beds for the line* are free, in a shelter that admits the party and that it hasn't ruled out. They
-  include an accessible bed that isn't needed only if no suitable room in the city could have given
-  more standard beds.
-  - If they're offered, the team has 30 minutes to answer, or until opening time if that's later. It has
-    less only if the party couldn't get there after that. An answer that's in time leaves time for the
-    journey.
-  - If they're reserved at once, the party can make its arrival time, and the doors are open then.
-  - If the request says that its room in that shelter shut that night, they're reserved at once, and the
-    party isn't due before `return_by`.
-- *A latecomer* is found beds at the shelter that they missed if, and only if, it admits them and has
-  a room that suits them. The beds are free, and include an accessible one that isn't needed only if
-  none of its suitable rooms could have given more standard beds.
-- *A move at renewal* stays within the shelter, keeps the arrival time and uses fewer accessible beds.
-  It goes into overflow only from overflow. That everyone who could be moved is moved, and ahead of
-  those who asked later, is only tested.
-
-**Proved of an acceptance:** it's refused only if there's no offer or the party can't arrive before
-closing. The party keeps the same beds, with an arrival time that it can make while the doors are open,
-and never before `return_by` if its room there shut that night. That the team's `minutes` take the
-trip's place is only tested.
-
-**Proved of a pause:** it's refused only if the party is neither waiting, offered nor reserved. The
-request keeps its id, which is its place in line, and its trip, so no shelter is ruled out.
-
-**Proved of a correction:** one that's refused changes nothing. One that's made stores the party that was
-sent under the same id, which is its place in line, and changes no trip, name or note, and no other party.
-- A waiting, paused or missed party is never refused. A waiting one stays in line or gets beds for the
-  line, as above. The others keep their status, and the time at which they're erased.
-- An offer or a reservation stays one, in the same shelter and until the same time. If the party has
-  changed, the shelter and the room admit it, everyone has a bed that they can use, and a shut room gives
-  it no more beds than it held there.
-- If its beds, its size or its need for accessible beds have changed, it has an accessible bed that it
-  doesn't need only if no suitable regular room in that shelter had more standard beds free.
-- If the party has changed, it has an accessible bed that it doesn't need only if no suitable room in
-  the city had more standard beds free. The exception is a party that could have stayed in its room
-  with no more accessible beds than it held. It may have up to that many, even if another shelter has
-  standard beds.
-
-For a party that holds beds, these are only tested: that it's refused only when it has to be, and with
-the right reason, that it stays in its own room if it can, and that it gives up a spare accessible bed
-before a standard one.
-
-**Proved of a change of hours:** if it puts off the opening to a time that's still to come that night,
-each reservation there keeps its beds, and is due at the new `return_by`, or at its own time if that's
-later. No other offer or reservation changes.
-
-**Proved of a start:** when the server first catches up, each reservation keeps its beds, and is due 30
-minutes later, or at its own time if that's later. Nobody is paused, and an offer whose time is still to
-come stays as it is. A guest whose night was to end at another zone's noon stays checked in, with the
-same beds and any excused time, until tonight ends in this one. That the server does this as soon as it
-starts is only tested.
-
-**Proved of renewal:** the time that a guest is given to return is never before the shelter's
-`return_by`. If the stay is renewed within a minute of noon, and `return_by` is at least a minute off,
-it's just that time or an excused one. A renewal leaves them checked in only if the doors have closed
-and no excused time is still to come.
-
-**Proved of the line,** even if the clock or `TIME_ZONE` is corrected:
+These are proved of every change too, even if the clock or `TIME_ZONE` is corrected. They leave out
+giving or taking a role, adding a shelter and erasing a request, none of which frees a bed.
 - A party in line is given beds only when no free bed suits anyone who's waiting and asked earlier.
-- A guest who's moved at renewal, a latecomer or a corrected party gets beds only in a room that, just
-  then, suits nobody who's waiting and asked earlier.
+- A moved guest, a latecomer or a corrected party gets beds only in a room that, just then, suits nobody
+  who's waiting and asked earlier.
 - A change ends with nobody waiting whom a free bed suits.
 
-Giving or taking a role, adding a shelter and erasing a request are outside this proof, since they free
-no beds. Who asked earlier goes by the order of requests' ids, which comes from the store.
+It's also proved that any waiting, offered or reserved party can be paused, and that this keeps its
+place in line and rules out no shelter. A request's id is its place in line, and the order of ids comes
+from the store.
 
-**Proved of privacy:** a party's name and note can be read only through two lookups in src/access.stet.
-What those return, or how they refuse, doesn't depend on the name or note, except for the party's own
-team and the staff of the shelter whose list it's on (src/privacy.stet). An offer doesn't put it on
-a list. That routes pass the real caller, and keep the rest of a booking as private, is only tested.
+It's only tested that the background jobs run, and act on all that's due. That's what ends an unanswered
+offer, releases a missed bed, renews a stay and erases an old request on time. It's also only tested
+that a party that missed its bed stays on the guest list until noon, and that a team's change reserves
+beds at once only for the request that it's about.
 
-**Only checked on every change:** that only coordinators change roles and cold nights, that whoever
-removes a coordinator remains one, that a request says where and when its room last shut, that a party
-joins a guest list only in a change by its own team or where its room shut that night, and the limits
-on a city's size. It's proved that every request that's waiting or has a deadline counts toward its
-limit.
+### Accessible beds are kept for those who need them
+These are proved, and are about an accessible bed that the party doesn't need:
+- A party in line gets one only if no suitable room in the city could have given it more standard beds.
+  For a latecomer, the same goes for the rooms of that shelter.
+- A move at renewal uses fewer accessible beds. It stays within the shelter, keeps the arrival time, and
+  goes into overflow only from overflow.
+- A party that holds beds, and is corrected to a different party, has one only if no suitable room in
+  the city had more standard beds free. The exception is a party that could have stayed in its room
+  with no more accessible beds than it held, which may have up to that many.
+- If a correction changes a party's beds, its size or its need for accessible beds, it has one only if
+  no suitable regular room in its shelter had more standard beds free.
 
-**Only tested:**
-- which night it is, which moments are noons, and when a shelter's doors open and close, which the
-  proofs take as given
-- that a check-in lasts until the next noon
-- that a shelter that's been ruled out stays so when the party rejoins
-- that a party that missed its bed stays on the guest list until noon, even after a change of zone
-- that the jobs run, and act on all that's due, so that an unanswered offer ends, a missed bed is
-  released, a stay is renewed and an old request is erased on time
-- that a team's change reserves beds at once only for the request that it's about
-- the exact arrival time for new beds or a late renewal, the choice between rooms that spare as many
-  accessible beds, and which excuses are accepted
-- that an account with no role, such as a coordinator who's been removed, is refused by every route
-  that shows or changes the city
-- what a reply shows, such as `place_in_line` or a list by status, and surviving crashes and races
+It's only tested that everyone who could be moved at renewal is moved, and ahead of those who asked
+later. So is the choice between rooms that spare as many accessible beds.
 
-Beside the scenes, src/random_city.tests sends random requests to the server and compares it with a
-model after each one, with outages between them. src/random_noon.tests compares crowded cities with that
-model as they're renewed. src/privacy.tests looks for six kinds of secret in all that outsiders are
-sent, and src/main.tests tries each route as each kind of caller, including accounts that have no role.
-Those leave out `POST /password`, which has its own scenes.
-slow/full_city.py runs the largest city.
+### A correction doesn't cost a party its place
+These are proved:
+- A correction that's refused changes nothing. One that's made stores the party that was sent, at the
+  same place in line, and changes no trip, name or note, and no other party.
+- A waiting, paused or missed party is never refused. A waiting one stays in line or gets beds, and the
+  others keep their status.
+- An offer or a reservation stays one, in the same shelter and until the same time. If the party has
+  changed, the shelter and the room admit it, everyone has a bed that they can use, and a shut room
+  gives it no more beds than it held there.
+
+For a party that holds beds, it's only tested that it's refused only when it has to be, and with the
+right reason. So is that it stays in its own room if it can, and gives up a spare accessible bed before
+a standard one.
+
+### Guest lists are private
+It's proved that a party's name and note can be read only through two lookups (src/access.stet). What
+those return, or how they refuse, doesn't depend on the name or note, except for the party's own team
+and the staff of the shelter whose guest list it's on. An offer doesn't put it on a list.
+
+It's checked on every change that a party joins a guest list only by its own team's doing, or where its
+room shut that night. It's only tested that routes pass the real caller to those lookups, and keep the
+rest of a request as private.
+
+### People change only what's theirs
+These are proved of every change:
+- Only its staff change a shelter, or the plans of its rooms.
+- A request keeps its team, and only that team changes its party. It's saved and erased along with its
+  trip and its name.
+
+It's checked on every change that only coordinators change roles and cold nights, that whoever removes
+a coordinator remains one, and that the city stays within its limits. It's only tested that an account
+with no role, such as a coordinator who's been removed, is refused by every route that shows or changes
+the city.
+
+### How it's tested
+What a reply shows, and surviving crashes and races, are only tested. Most tests are scenes, which run
+the server on a simulated clock. Beside those:
+- src/random_city.tests sends random requests, with outages between them, and compares the server with
+  a model after each one. src/random_noon.tests does the same for crowded cities as they're renewed.
+- src/privacy.tests looks for secrets in all that outsiders are sent, and src/main.tests tries each
+  route as each kind of caller. Both leave out `POST /password`, which has its own scenes.
+- test/run.stet has parallel callers ask the built server for the same beds, and then kills it.
+- slow/full_city.py runs the largest city. It takes several minutes, so it's run by hand.
