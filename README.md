@@ -73,11 +73,11 @@ points that this page leaves out.
 | `paused` | The offer wasn't answered, or the team paused the party. It gets no more offers until it rejoins, at its old place in line, and is erased after 30 days |
 | `reserved` | `place` is held until `arrive_by`. For new beds, that's when the party can be there, or opening time if that's later, plus the shelter's grace, and never past closing unless it's excused |
 | `checked_in` | They're in for tonight. At noon they become `reserved` again until the shelter's `return_by`, or `waiting` if their room isn't open that night |
-| `missed` | The beds were released. The party gets no more offers until it rejoins, at its old place in line |
+| `missed` | The beds were released. The party stays on the guest list until noon, so that staff can take it in if beds are free. It gets no more offers until it rejoins, at its old place in line |
 | `checked_out`, `canceled` | It's over |
 
 **There's nothing to accept** if a party gets beds by its own new request, `rejoin` or `decline`. It's
-`reserved` at once.
+`reserved` at once. Anyone else who gets beds from that change is `offered` them.
 
 **Correct a party in place** with `PUT /requests/:id/party`, until it has checked in or the request is
 over (409 `wrong_status`). It keeps its place in line, and if it's waiting, it's offered any beds that
@@ -88,7 +88,7 @@ read `place` in the reply. Otherwise it gets one of these 409s, and nothing chan
 |-|-|
 | `not_admitted` | The shelter's conditions rule the corrected party out |
 | `no_beds` | None of its rooms both admits the party and has beds for all of it |
-| `beds_elsewhere` | It would take an accessible bed that it doesn't need, and another shelter could spare that. One in another room counts as taken whatever the party gives up, unless it could have stayed in its own room with no more than it holds |
+| `beds_elsewhere` | It would take an accessible bed that it doesn't need, and another shelter that suits it could spare that. One in another room counts as taken whatever the party gives up, unless it could have stayed in its own room with no more than it holds |
 
 To go on after one, `pause` the request, correct the party and `rejoin`. That gives up its beds, but
 keeps its place in line and rules out no shelter.
@@ -110,7 +110,8 @@ outage spanned noon, last night's guests get the shelter's own grace instead, wh
 offer keeps its `answer_by`, and if that passed during the outage, the party is `waiting` again.
 
 **To correct `TIME_ZONE`,** start the server again. Guests who are checked in stay so until the next
-noon in the new zone, and are then renewed as usual. Times that have been agreed stay as they are.
+noon in the new zone, however long the stop, and are then renewed as usual. Times that have been agreed
+stay as they are.
 
 ## Routes
 Anyone can `POST /join` and `POST /login` with a `name` and `password`, and gets a bearer token. That
@@ -122,19 +123,19 @@ coordinator gives them a role.
 | Coordinator | `GET /people` | Lists accounts |
 | | `PUT`, `DELETE /people/:id/role` | Gives `{"outreach": TEAM_NAME}` or `{"shelter": ID}`, or takes it away. `DELETE` also removes another coordinator, and gets 409 for yourself |
 | | `POST /shelters` | Adds a *shelter* |
-| | `PUT`, `DELETE /cold-nights/:date` | Opens every overflow room for that night, or stops filling them |
+| | `PUT`, `DELETE /cold-nights/:date` | Opens every overflow room for that night, or stops filling them. A night can be declared up to 366 days ahead |
 | A shelter's staff | `PUT /shelters/:id` | Replaces the *shelter* |
 | | `PUT`, `DELETE /shelters/:id/rooms/:name` | Adds, replaces or removes a *room* |
 | | `GET /shelters/:id/guests` | The guest list |
 | | `POST /shelters/:id/guests/:request/check-in`, `check-out` | Guests check in each night, and out when they leave for good |
 | | `POST /shelters/:id/guests/:request/excuse` | Agrees a later `arrive_by`. For a guest who is checked in, it's for the next night |
 | Outreach worker | `POST /requests` | Takes a `name`, a `note` for the shelter if you like, a *party* and a *trip* |
-| | `GET /requests`, `GET /requests/:id` | The team's requests, newest first. `?status=` lists only those with one status |
+| | `GET /requests`, `GET /requests/:id` | The team's requests, newest first. `?status=` lists only those with one status, or all of them if it's empty |
 | | `POST /requests/:id/accept` | Reserves the offered beds, with the journey counted from now. It may take `{"minutes": 10}`, for this journey only. It gets 409 `too_late` if the party couldn't arrive before closing |
 | | `POST /requests/:id/pause` | Pauses a waiting, offered or reserved party, even if its stay has been renewed. It leaves any guest list, and its beds go to the line |
-| | `POST /requests/:id/cancel` | Gives up the beds or the place in line |
+| | `POST /requests/:id/cancel` | Gives up the beds or the place in line. Once a party has checked in, only its shelter can end the stay |
 | | `POST /requests/:id/decline` | Turns down this shelter, and keeps the place in line |
-| | `POST /requests/:id/rejoin` | Gives a waiting, paused or missed request a new *trip* |
+| | `POST /requests/:id/rejoin` | Gives a waiting, paused or missed request a new *trip*. Shelters that it has declined or asked to avoid stay ruled out, and only a new request lifts that |
 | | `PUT /requests/:id/party` | Replaces the *party* of a waiting, offered, reserved, paused or missed request |
 | Any of those | `GET /shelters`, `GET /shelters/:id/rooms`, `GET /cold-nights` | Hours, conditions and counts, with no names |
 
@@ -149,10 +150,11 @@ coordinator gives them a role.
 - A **trip** has the travel time in `minutes`, or by shelter id in `minutes_to`, or both. It may have
   `avoid`, a list of shelter ids, and `leaves_at`. Moments are in RFC 3339.
 
-Lists of people, requests and guests take `?limit=`, and `?from=` with the last page's `next`. Send an
-`idempotency-key` header to make a retry safe. A city can have 100 shelters of 50 rooms each, and
-10,000 open requests of up to 20 people. A request is open while it's in line, has an offer or is on
-a guest list.
+Lists of people, requests and guests take a `?limit=` from 1 to 200, and `?from=` with the last page's
+`next`. Send an `idempotency-key` header to make a retry safe.
+
+A city can have 100 shelters of 50 rooms each, and 10,000 open requests of up to 20 people. A request is
+open while it's in line, has an offer or is on a guest list.
 
 ## What's proved, and what's only tested
 `stet prove` checks the proofs, and `stet test --scripts` runs the tests.

@@ -1,5 +1,5 @@
 // What random_city.tests expects of the server, in a city whose clocks are UTC's. It's written from
-// NOTES.md, and calls none of the code that places people.
+// README.md and NOTES.md, and calls none of the code that places people.
 import json { Json }
 import time { Date, TimeOfDay }
 import ./admission { Conditions, Party }

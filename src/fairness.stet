@@ -1,5 +1,5 @@
 // Which beds suit a party, and what makes a choice of them fair, in terms of the stored rows. These
-// are written from NOTES.md, and allocation.stet is proved against them.
+// are written from README.md and NOTES.md, and allocation.stet is proved against them.
 import ./admission { Party }
 import ./booking { Place }
 import ./night { Night }
