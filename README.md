@@ -156,6 +156,38 @@ Lists of people, requests and guests take a `?limit=` from 1 to 200, and `?from=
 A city can have 100 shelters of 50 rooms each, and 10,000 open requests of up to 20 people. A request is
 open while it's in line, has an offer or is on a guest list.
 
+## Known limits
+The service works as it's meant to in each of these cases, but someone could still be hurt by it.
+
+**For outreach workers**
+- `decline` turns down whichever shelter the party has at that moment. If it's repeated without the same
+  `idempotency-key`, as by a teammate, it also rules out the shelter that the first one found.
+- An acceptance doesn't judge the party again. It goes through even if the shelter's conditions have
+  changed since the offer, or a correction was refused because the beds don't suit the party.
+- An offer can last only seconds, if closing time is near or an outage used up the rest. If it isn't
+  answered, the party is still paused.
+- A guest whose room shut at noon may be offered beds elsewhere, and be paused if nobody finds them.
+  Their old shelter then can't check them in, even if it has beds by then, until their team rejoins them.
+- An accessible bed that's held isn't taken back when a standard one comes free, not even in the same
+  room before an offer is accepted. And a party that's corrected to have no need of one keeps it if its
+  own shelter has no other. Both hold even while someone who needs that bed is waiting.
+
+**For a shelter's staff**
+- If you close earlier, a party may keep an `arrive_by` that's after closing, and nobody is told.
+- A party can't be corrected while it's checked in, though its team is told to ask you. So a child who
+  joins it can't be added until the stay is renewed at noon.
+- A latecomer whom the shelter or its rooms no longer admit gets `no_beds`, and a message that none are
+  left, even if some are free.
+
+**For coordinators, and whoever runs the server**
+- Anyone can join under a name that looks like a colleague's, such as with a Cyrillic `о`. So before you
+  give a role, get the account's id from the person, who can read it at `GET /me`.
+- A disk that's full or failing while the server is up doesn't count as an outage. Nobody can check in
+  or accept meanwhile, and nobody gets more time. So a guest who came in time can be `missed`, and their
+  bed offered to the line, and a party whose offer ends is paused.
+- The 30 minutes after a start run even while a shelter is shut. A guest who came during the outage is
+  `missed` unless staff check them in then.
+
 ## What's proved, and what's only tested
 `stet prove` checks the proofs, and `stet test --scripts` runs the tests.
 
