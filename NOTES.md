@@ -16,11 +16,11 @@
 6. An accessible bed goes to someone who doesn't need it only when no other suitable bed is free.
 7. Nobody is sent to a shelter that won't admit them, that has no bed they can use, or that closes
    before they can get there.
-8. A reservation allows for delays that aren't the party's doing. After a start, one that was made
-   before the stop is held for at least 30 minutes. When staff move a shelter's opening later, to a time
-   that's still to come that night, each one there is held until at least the new `return_by`. A party
-   whose room shut, and that's given beds at the same shelter that night, is never due before
-   `return_by`.
+8. Unless it's given up, a reservation lasts at least this long:
+   - If it was made before a stop, it's held for 30 minutes after the start.
+   - If staff move its shelter's opening later, to a time that's still to come that night, it's held
+     until the new `return_by`.
+   - If the party's room in that shelter shut that night, it's held until `return_by`.
 9. Only a shelter's own staff can see its guest list, and an offer doesn't show them a party's name or
    note until its team accepts. An account with no role sees nothing of the city.
 10. Only its own team can change a request's party, and a correction that's refused changes nothing.

@@ -77,7 +77,7 @@ points that this page leaves out.
 | `checked_out`, `canceled` | It's over |
 
 **There's nothing to accept** if a party gets beds by its own new request, `rejoin` or `decline`. It's
-`reserved` at once. Anyone else who gets beds from that change is `offered` them.
+`reserved` at once. So is a guest whose room has shut, as below. Everyone else in line gets an offer.
 
 **Correct a party in place** with `PUT /requests/:id/party`, until it has checked in or the request is
 over (409 `wrong_status`). It keeps its place in line, and if it's waiting, it's offered any beds that
