@@ -18,7 +18,7 @@ fn free_accessible_beds(edit state: State, renewed: [Text], now: Now) {
     site_at = queue.site_at(guest.place.shelter)
     var has_moved = guest.could_move(queue.sites[site_at])
       and move_out_of_accessible_beds(edit state, edit queue, edit guest, now)
-    guests.push(guest)
+    if guest.has_bed_to_spare() { guests.push(guest) }
     while has_moved {
       invariant only_beds_moved(old state, state), only_moved_or_served(old state, state, renewed)
       invariant queue.is_up_to_date(state, now), every each in guests { renewed.has(each.id) }
@@ -160,13 +160,13 @@ data Guest {
 }
 
 fn Guest.new(state: State, id: Str, place: Place, tonight: Night) -> Guest {
-  own = own_room(state, place, tonight)
+  plan = state.room(place.room_key()).plan
   Guest {
     id,
     applicant: Applicant(state.booking(id).party),
     place,
-    is_in_overflow: own.plan.use is :overflow,
-    private_room: if own.plan.is_private { own } else { none },
+    is_in_overflow: plan.use is :overflow,
+    private_room: if plan.is_private { own_room(state, place, tonight) } else { none },
   }
 }
 
@@ -177,6 +177,8 @@ fn guest_to_move(state: State, id: Str, tonight: Night) -> Guest? {
   if place.beds.accessible == booking.party.accessible_need() { return none }
   Guest(state, id, place, tonight)
 }
+
+fn Guest.has_bed_to_spare(self) -> Bool { @place.beds.accessible > @applicant.accessible_need }
 
 // Whether this room has more standard beds for them than they hold, and can take them. They aren't
 // moved from a regular room to an overflow one, which would end the stay with the cold.
@@ -193,8 +195,7 @@ fn Guest.would_gain(self, room: Vacancy, plus: Beds = Beds {}) -> Bool {
 
 // A quick test of whether better_place is worth calling. Their own beds count in their own room.
 fn Guest.could_move(self, site: Site) -> Bool {
-  if @place.beds.accessible == @applicant.accessible_need { return false }
-  if site.id != @place.shelter { return false }
+  if not @has_bed_to_spare() or site.id != @place.shelter { return false }
   if @private_room is some(own) and @would_gain(own) { return true }
   site.rooms.any(room => {
     room.free.standard > 0
