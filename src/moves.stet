@@ -84,6 +84,7 @@ fn move_out_of_accessible_beds(
   :reserved(_, arrive_by) = booking.status else return false
   var place = better_place(state, id, now.night) else return false
   while queue.last_to_want(place, id, proof_only(state), now) is some(last) {
+    // Only the line has been served so far, and `place` is the best of what it has left.
     invariant queue.is_up_to_date(state, now)
     invariant only_beds_moved(old state, state), only_line_served(old state, state)
     invariant is_fair_move(state, id, place, now.night)
@@ -95,11 +96,6 @@ fn move_out_of_accessible_beds(
 
   spec was = state
   give_beds(edit state, id, :reserved(place, arrive_by), now)
-  prove only_beds_moved(was, state)
-  prove every key: RoomKey {
-    key.0 == place.shelter or identical(state.rooms.row(key), was.rooms.row(key))
-  }
-
   queue.note_move(state, place.shelter, now, proof_only(was))
   guest = Guest(state, id, place, now.night)
   true

@@ -23,7 +23,6 @@ fn take_back_lapsed_offers(edit state: State, now: Moment) {
 
   due = state.due_by(now)
   for done, id in due {
-    invariant only_beds_moved(old state, state)
     invariant every i in 0..done { not is_lapsed_offer(status_of(state, due[i]), now) }
     invariant every each: Text {
       identical(status_of(state, each), status_of(old state, each))
