@@ -96,6 +96,13 @@ fn move_out_of_accessible_beds(
 
   spec was = state
   give_beds(edit state, id, :reserved(place, arrive_by), now)
+
+  // The move has changed rooms in just this shelter, so the queue needn't look at any other.
+  prove only_beds_moved(was, state)
+  prove every key: RoomKey {
+    key.0 == place.shelter or identical(state.rooms.row(key), was.rooms.row(key))
+  }
+
   queue.note_move(state, place.shelter, now, proof_only(was))
   guest = Guest(state, id, place, now.night)
   true
